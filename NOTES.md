@@ -1,0 +1,18 @@
+# Notes
+
+## Open questions about the spec
+- **What is "the most even-handed" pairing?** It's taken to be the one with the lowest total rank,
+  the only measure that the spec names. It isn't the one whose two sides' totals are closest, which
+  is NP-hard to find.
+- **Does a rank count people who don't rank you back?** It does here. A rank is a position in the
+  ranking as the caller gave it. Dropping those people first could change which total is lowest.
+
+## Rules that must always hold
+1. No returned pairing leaves two people who would both rather have each other.
+2. Nobody is paired with someone they left unranked, and nobody has two partners.
+3. Every stable pairing is listed exactly once.
+4. The same people are unmatched in every stable pairing.
+5. Nobody on a side does better in any stable pairing than in that side's favorite, and no stable
+   pairing has a lower total rank than the one returned as lowest.
+6. Someone is listed as a possible partner exactly when some stable pairing puts the two together.
+7. An audit passes every stable pairing, and names all that's wrong with any other.

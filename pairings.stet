@@ -1,0 +1,3 @@
+// Finds the stable pairings of mentors with learners, and helps to choose among them.
+
+pub module
