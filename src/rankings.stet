@@ -1,0 +1,85 @@
+// Both sides' rankings, checked once so that the rest of the package can rely on them.
+//
+// People are numbered from 0 on each side. A ranking lists people of the other side, best first,
+// and someone's *place* in it is their index.
+
+pub table Side | noun: Str {
+  mentors      | "mentor"
+  learners     | "learner"
+}
+
+pub fn Side.other(self) -> Side {
+  match self {
+    :mentors => :learners
+    :learners => :mentors
+  }
+}
+
+// Says that `person`, who is on `side`, can't rank `choice` as they did.
+pub data BadRanking { side: Side, person: Int, choice: Int, reason: RankingFault }
+pub type RankingFault = unknown | repeated
+
+pub BadRanking is Shown {
+  fn text(self) -> Text {
+    ranks = "{@side.noun} {@person} ranks {@side.other().noun} {@choice}"
+    match @reason {
+      :unknown => "{ranks}, who doesn't exist"
+      :repeated => "{ranks} more than once"
+    }
+  }
+}
+
+pub type Rankings { pub readonly mentors: List<List<Int>>, pub readonly learners: List<List<Int>> }
+  claim are_strict(@mentors, @learners.size), are_strict(@learners, @mentors.size)
+
+pub fn Rankings.new(take mentors: List<List<Int>>, take learners: List<List<Int>>) -> Rankings {
+  claim succeeds
+    == (are_strict(old mentors, old learners.size) and are_strict(old learners, old mentors.size))
+  claim if succeeds {
+    result.mentors == old mentors and result.learners == old learners
+  }
+
+  check_side(:mentors, mentors, learners.size)
+  check_side(:learners, learners, mentors.size)
+  Rankings { mentors, learners }
+}
+
+fn check_side(side: Side, rankings: [List<Int>], other_count: Size) {
+  claim succeeds == are_strict(rankings, other_count)
+
+  var last_ranked_by = List<Int?>.filled(other_count, none)
+  for person, ranking in rankings {
+    invariant last_ranked_by.size == other_count
+    invariant every ranker in last_ranked_by { (ranker else -1) < person }
+    invariant every done in 0..person { is_strict(rankings[done], other_count) }
+
+    for at, choice in ranking {
+      invariant last_ranked_by.size == other_count
+      invariant every ranker in last_ranked_by { (ranker else -1) <= person }
+      invariant every other, ranker in last_ranked_by {
+        (ranker == person) == ranking[..at].has(other)
+      }
+
+      invariant is_strict(ranking[..at], other_count)
+
+      if not 0 <= choice < other_count {
+        fail BadRanking { side, person, choice, reason: :unknown }
+      }
+
+      if last_ranked_by[choice] == person {
+        fail BadRanking { side, person, choice, reason: :repeated }
+      }
+
+      last_ranked_by[choice] = person
+    }
+  }
+}
+
+// Whether a ranking names only people who exist, and none of them twice.
+pub spec fn is_strict(ranking: [Int], other_count: Int) -> Bool {
+  (every choice in ranking { 0 <= choice < other_count }) and ranking.all_distinct(choice => choice)
+}
+
+pub spec fn are_strict(rankings: [List<Int>], other_count: Int) -> Bool {
+  every ranking in rankings { is_strict(ranking, other_count) }
+}
