@@ -4,11 +4,18 @@
 
 pub module
 
+import ./src/audit
+import ./src/pairing
 import ./src/rankings { Rankings }
 
 pub type Side = rankings.Side
+pub type Pair = pairing.Pair
+pub type Pairing = pairing.Pairing
+pub type Audit = audit.Audit
+pub type Objections = audit.Objections
+pub type NotAPairing = audit.NotAPairing
 pub type BadRanking = rankings.BadRanking
-pub type RankingFault = rankings.RankingFault
+pub type Fault = rankings.Fault
 
 // Two sides with their rankings.
 pub type Market { rankings: Rankings }
@@ -17,6 +24,15 @@ pub type Market { rankings: Rankings }
 // the same for learner l. It fails if a ranking repeats someone, or names someone who doesn't
 // exist.
 pub fn Market.new(take mentors: List<List<Int>>, take learners: List<List<Int>>) -> Market
-    fails rankings.BadRanking {
+    fails BadRanking {
   Market { rankings: Rankings.new(mentors, learners) }
+}
+
+// Says whether some pairs are stable, and if they aren't, all that's wrong with them. They may come
+// in any order, and anyone who's in none of them is unmatched.
+pub fn Market.audit(self, pairs: [Pair]) -> Audit fails NotAPairing {
+  claim succeeds == audit.is_pairing(@rankings, pairs)
+  claim if succeeds { audit.is_verdict_on(@rankings, pairs, result) }
+
+  audit.audit(@rankings, pairs)
 }

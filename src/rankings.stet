@@ -3,6 +3,8 @@
 // People are numbered from 0 on each side. A ranking lists people of the other side, best first,
 // and someone's *place* in it is their index.
 
+import ./standings { are_standings, find_standings }
+
 pub table Side | noun: Str {
   mentors      | "mentor"
   learners     | "learner"
@@ -16,8 +18,8 @@ pub fn Side.other(self) -> Side {
 }
 
 // Says that `person`, who is on `side`, can't rank `choice` as they did.
-pub data BadRanking { side: Side, person: Int, choice: Int, reason: RankingFault }
-pub type RankingFault = unknown | repeated
+pub data BadRanking { side: Side, person: Int, choice: Int, reason: Fault }
+pub type Fault = unknown | repeated
 
 pub BadRanking is Shown {
   fn text(self) -> Text {
@@ -29,8 +31,13 @@ pub BadRanking is Shown {
   }
 }
 
-pub type Rankings { pub readonly mentors: List<List<Int>>, pub readonly learners: List<List<Int>> }
+pub type Rankings {
+  pub readonly mentors: List<List<Int>>,
+  pub readonly learners: List<List<Int>>,
+  pub readonly mentor_standings: List<List<Int>>,
+}
   claim are_strict(@mentors, @learners.size), are_strict(@learners, @mentors.size)
+  claim are_standings(@mentors, @learners, @mentor_standings)
 
 pub fn Rankings.new(take mentors: List<List<Int>>, take learners: List<List<Int>>) -> Rankings {
   claim succeeds
@@ -41,7 +48,8 @@ pub fn Rankings.new(take mentors: List<List<Int>>, take learners: List<List<Int>
 
   check_side(:mentors, mentors, learners.size)
   check_side(:learners, learners, mentors.size)
-  Rankings { mentors, learners }
+  mentor_standings = find_standings(mentors, learners)
+  Rankings { mentors, learners, mentor_standings }
 }
 
 fn check_side(side: Side, rankings: [List<Int>], other_count: Size) {

@@ -1,0 +1,191 @@
+// Judges a pairing that a caller proposes.
+
+import ./pairing { Pair, Pairing }
+import ./rankings { Fault, Rankings, Side }
+import ./stability { are_returned, blocks, is_stable, place }
+
+pub type Audit = stable(Pairing) | unstable(Objections)
+
+// At least one of the lists has something in it, and both are in order of their mentors.
+pub data Objections {
+  // The proposed pairs in which one or both left the other unranked.
+  unranked: List<Pair>,
+  // The mentors and learners who would both rather have each other.
+  blocking: List<Pair>,
+}
+
+// Says that some pairs aren't a pairing at all, because of `person`, who is on `side`.
+pub data NotAPairing { side: Side, person: Int, reason: Fault }
+
+pub NotAPairing is Shown {
+  fn text(self) -> Text {
+    match @reason {
+      :unknown => "{@side.noun} {@person} doesn't exist"
+      :repeated => "{@side.noun} {@person} is in more than one pair"
+    }
+  }
+}
+
+pub fn audit(rankings: Rankings, pairs: [Pair]) -> Audit fails NotAPairing {
+  claim succeeds == is_pairing(rankings, pairs)
+  claim if succeeds { is_verdict_on(rankings, pairs, result) }
+
+  pairing = pairing_of(rankings, pairs)
+  unranked = find_unranked(rankings, pairing)
+  blocking = find_blocking(rankings, pairing)
+  if unranked.is_empty() and blocking.is_empty() {
+    prove pairing.is_stable_in(rankings) by {
+      prove every mentor, partner in pairing.learner_of {
+        if partner is some(learner) { not unranked.has(Pair { mentor, learner }) }
+      }
+
+      prove every mentor in 0..rankings.mentors.size {
+        every learner in 0..rankings.learners.size { not blocking.has(Pair { mentor, learner }) }
+      }
+    }
+
+    return :stable(pairing)
+  }
+
+  prove not pairing.is_stable_in(rankings) by {
+    prove if unranked.size > 0 { unranked.has(unranked[0]) }
+    prove if blocking.size > 0 { blocking.has(blocking[0]) }
+  }
+
+  :unstable(Objections { unranked, blocking })
+}
+
+// Whether the pairs name only people who exist, and none of them twice.
+pub spec fn is_pairing(rankings: Rankings, pairs: [Pair]) -> Bool {
+  pairs.all_distinct(pair => pair.mentor)
+    and pairs.all_distinct(pair => pair.learner)
+    and every pair in pairs {
+      0 <= pair.mentor < rankings.mentors.size and 0 <= pair.learner < rankings.learners.size
+    }
+}
+
+// Whether an audit is the right one for these pairs, with nothing left out and nothing made up.
+pub spec fn is_verdict_on(rankings: Rankings, pairs: [Pair], verdict: Audit) -> Bool {
+  Rankings { mentors, learners, .. } = rankings
+  learner_of = learners_in(pairs, mentors.size)
+  mentor_of = mentors_in(pairs, learners.size)
+  match verdict {
+    :stable(pairing) => pairing.learner_of == learner_of
+      and pairing.mentor_of == mentor_of
+      and pairing.is_stable_in(rankings)
+      and pairing.has_places_in(rankings)
+    :unstable(objections) => not is_stable(mentors, learners, learner_of, mentor_of)
+      and every pair: Pair {
+        objections.unranked.has(pair) == (pairs.has(pair) and not rank_each_other(rankings, pair))
+          and objections.blocking.has(pair)
+            == blocks(mentors, learners, learner_of, mentor_of, pair.mentor, pair.learner)
+      }
+  }
+}
+
+spec fn learners_in(pairs: [Pair], mentor_count: Int) -> [Int?] {
+  range_list(0, mentor_count)
+    .map(mentor => pairs.first_where(pair => pair.mentor == mentor)?.learner)
+}
+
+spec fn mentors_in(pairs: [Pair], learner_count: Int) -> [Int?] {
+  range_list(0, learner_count)
+    .map(learner => pairs.first_where(pair => pair.learner == learner)?.mentor)
+}
+
+spec fn rank_each_other(rankings: Rankings, pair: Pair) -> Bool {
+  0 <= pair.mentor < rankings.mentors.size
+    and 0 <= pair.learner < rankings.learners.size
+    and rankings.mentors[pair.mentor].has(pair.learner)
+    and rankings.learners[pair.learner].has(pair.mentor)
+}
+
+fn pairing_of(rankings: Rankings, pairs: [Pair]) -> Pairing {
+  claim succeeds == is_pairing(rankings, pairs)
+  claim if succeeds {
+    result.learner_of == learners_in(pairs, rankings.mentors.size)
+      and result.mentor_of == mentors_in(pairs, rankings.learners.size)
+      and result.has_places_in(rankings)
+      and are_returned(result.learner_of, result.mentor_of)
+      and are_returned(result.mentor_of, result.learner_of)
+      and every pair: Pair { result.has(pair) == pairs.has(pair) }
+  }
+
+  var learner_of = List<Int?>.filled(rankings.mentors.size, none)
+  var mentor_of = List<Int?>.filled(rankings.learners.size, none)
+  for at, pair in pairs {
+    invariant is_pairing(rankings, pairs[..at])
+    invariant learner_of.size == rankings.mentors.size and mentor_of.size == rankings.learners.size
+    invariant every done in 0..at {
+      learner_of[pairs[done].mentor] == pairs[done].learner
+        and mentor_of[pairs[done].learner] == pairs[done].mentor
+    }
+
+    invariant every mentor, partner in learner_of {
+      if partner is some(learner) { pairs[..at].has(Pair { mentor, learner }) }
+    }
+
+    invariant every learner, partner in mentor_of {
+      if partner is some(mentor) { pairs[..at].has(Pair { mentor, learner }) }
+    }
+
+    check_free(:mentors, learner_of, pair.mentor)
+    check_free(:learners, mentor_of, pair.learner)
+    learner_of[pair.mentor] = pair.learner
+    mentor_of[pair.learner] = pair.mentor
+  }
+
+  Pairing.new(rankings, learner_of, mentor_of)
+}
+
+fn check_free(side: Side, partners: [Int?], person: Int) {
+  if not 0 <= person < partners.size { fail NotAPairing { side, person, reason: :unknown } }
+  if partners[person] is not none { fail NotAPairing { side, person, reason: :repeated } }
+}
+
+fn find_unranked(rankings: Rankings, pairing: Pairing) -> List<Pair> {
+  proved require pairing.has_places_in(rankings)
+  proved require are_returned(pairing.learner_of, pairing.mentor_of)
+  claim every pair: Pair {
+    result.has(pair) == (pairing.has(pair) and not rank_each_other(rankings, pair))
+  }
+
+  pairing.pairs().filter(pair => {
+    pairing.mentor_places[pair.mentor] == rankings.mentors[pair.mentor].size
+      or pairing.learner_places[pair.learner] == rankings.learners[pair.learner].size
+  })
+}
+
+fn find_blocking(rankings: Rankings, pairing: Pairing) -> List<Pair> {
+  proved require pairing.has_places_in(rankings)
+  claim every pair: Pair { result.has(pair) == is_blocking(rankings, pairing, pair) }
+
+  var blocking = List<Pair>()
+  for mentor, ranking in rankings.mentors {
+    invariant every pair: Pair {
+      blocking.has(pair) == (pair.mentor < mentor and is_blocking(rankings, pairing, pair))
+    }
+
+    standings = rankings.mentor_standings[mentor]
+    for at in 0..pairing.mentor_places[mentor] {
+      invariant every pair: Pair {
+        blocking.has(pair)
+          == (is_blocking(rankings, pairing, pair)
+            and (pair.mentor < mentor
+              or pair.mentor == mentor and place(ranking, pair.learner) < at))
+      }
+
+      learner = ranking[at]
+      if standings[at] < pairing.learner_places[learner] { blocking.push(Pair { mentor, learner }) }
+    }
+  }
+
+  blocking
+}
+
+spec fn is_blocking(rankings: Rankings, pairing: Pairing, pair: Pair) -> Bool {
+  blocks(
+    rankings.mentors, rankings.learners, pairing.learner_of, pairing.mentor_of, pair.mentor,
+    pair.learner,
+  )
+}

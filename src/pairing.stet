@@ -1,0 +1,92 @@
+// A pairing, and how well each person does in it.
+
+import ./rankings { Rankings, Side }
+import ./stability { is_stable, place }
+
+pub data Pair { mentor: Int, learner: Int }
+
+// `learner_of[m]` is mentor m's partner, and `mentor_of[l]` is learner l's. Either is none for
+// someone who is unmatched.
+pub type Pairing {
+  pub readonly learner_of: List<Int?>,
+  pub readonly mentor_of: List<Int?>,
+  internal readonly mentor_places: List<Int>,
+  internal readonly learner_places: List<Int>,
+} where mentor_places.size == learner_of.size, learner_places.size == mentor_of.size
+
+pub Pairing is Equal
+
+internal fn Pairing.new(
+  rankings: Rankings,
+  take learner_of: List<Int?>,
+  take mentor_of: List<Int?>,
+) -> Pairing {
+  proved require learner_of.size == rankings.mentors.size, mentor_of.size == rankings.learners.size
+  claim result.learner_of == old learner_of and result.mentor_of == old mentor_of
+  claim result.has_places_in(rankings)
+
+  mentor_places = find_places(rankings.mentors, learner_of)
+  learner_places = find_places(rankings.learners, mentor_of)
+  Pairing { learner_of, mentor_of, mentor_places, learner_places }
+}
+
+fn find_places(rankings: [List<Int>], partners: [Int?]) -> List<Int> {
+  proved require partners.size == rankings.size
+  claim are_places(rankings, partners, result)
+
+  List.filled_by(rankings.size, person => {
+    partner = partners[person] else return rankings[person].size
+    rankings[person].find(partner) else rankings[person].size
+  })
+}
+
+// Returns the pairs in order of their mentors.
+pub fn Pairing.pairs(self) -> List<Pair> {
+  claim every pair: Pair { result.has(pair) == @has(pair) }
+
+  var pairs = List<Pair>()
+  for mentor, partner in @learner_of {
+    invariant every pair: Pair { pairs.has(pair) == (pair.mentor < mentor and @has(pair)) }
+
+    if partner is some(learner) { pairs.push(Pair { mentor, learner }) }
+  }
+
+  pairs
+}
+
+pub fn Pairing.has(self, pair: Pair) -> Bool {
+  0 <= pair.mentor < @learner_of.size and @learner_of[pair.mentor] == pair.learner
+}
+
+// Returns the rank that each person on a side gave their partner, which is 1 for a first choice,
+// and none if they're unmatched.
+pub fn Pairing.ranks(self, side: Side) -> List<Int?> {
+  match side {
+    :mentors => ranks_of(@learner_of, @mentor_places)
+    :learners => ranks_of(@mentor_of, @learner_places)
+  }
+}
+
+fn ranks_of(partners: [Int?], places: [Int]) -> List<Int?> {
+  List.filled_by(partners.size, person => partners[person].map(_ => places[person] + 1))
+}
+
+// Adds up one side's ranks. Those who are unmatched add nothing.
+pub fn Pairing.side_total(self, side: Side) -> Int { @ranks(side).sum(rank => rank else 0) }
+
+pub fn Pairing.total_rank(self) -> Int { @side_total(:mentors) + @side_total(:learners) }
+
+internal spec fn Pairing.is_stable_in(self, rankings: Rankings) -> Bool {
+  is_stable(rankings.mentors, rankings.learners, @learner_of, @mentor_of)
+}
+
+internal spec fn Pairing.has_places_in(self, rankings: Rankings) -> Bool {
+  are_places(rankings.mentors, @learner_of, @mentor_places)
+    and are_places(rankings.learners, @mentor_of, @learner_places)
+}
+
+spec fn are_places(rankings: [List<Int>], partners: [Int?], places: [Int]) -> Bool {
+  partners.size == rankings.size
+    and places.size == rankings.size
+    and every person, ranking in rankings { places[person] == place(ranking, partners[person]) }
+}

@@ -1,0 +1,80 @@
+import pairings { Market, NotAPairing, Objections, Pair }
+import ./model { paired, random_model }
+
+test "a stable proposal comes back with its ranks" {
+  market = Market.new([[1, 0], [1], [1]], [[2, 0], [1, 0]])
+  audit = market.audit([Pair { mentor: 1, learner: 1 }, Pair { mentor: 0, learner: 0 }])
+  :stable(pairing) = audit else panic("it's stable")
+  expect pairing.pairs() == paired([0, 1])
+  expect pairing.learner_of == [0, 1, none] and pairing.mentor_of == [0, 1]
+  expect pairing.ranks(:mentors) == [2, 1, none] and pairing.ranks(:learners) == [2, 1]
+  expect pairing.total_rank() == 6
+}
+
+test "two people who ranked each other can't both be left out" {
+  expect Market.new([[0]], [[0]]).audit([])
+    == :unstable(Objections { unranked: [], blocking: paired([0]) })
+}
+
+test "it takes only one of a pair to leave the other unranked" {
+  market = each(Market.new([[0]], [[]]), Market.new([[]], [[0]]))
+  expect market.audit(paired([0])) == :unstable(Objections { unranked: paired([0]), blocking: [] })
+}
+
+test "someone with an unranked partner would rather have any of their choices" {
+  expect Market.new([[1]], [[0], [0]]).audit(paired([0]))
+    == :unstable(Objections { unranked: paired([0]), blocking: paired([1]) })
+}
+
+test "pairs that name a stranger, or someone twice, aren't a pairing" {
+  market = Market.new([[0], [1]], [[0], [1]])
+  stranger = each(-1, 2, Int.max_value())
+  expect market.audit([Pair { mentor: stranger, learner: 0 }]) fails NotAPairing {
+    side: :mentors,
+    person: stranger,
+    reason: :unknown,
+  }
+
+  expect market.audit(paired([stranger])) fails NotAPairing {
+    side: :learners,
+    person: stranger,
+    reason: :unknown,
+  }
+
+  expect market.audit(paired([0]) + paired([1])) fails NotAPairing {
+    side: :mentors,
+    person: 0,
+    reason: :repeated,
+  }
+
+  expect market.audit(paired([1, 1])) fails NotAPairing {
+    side: :learners,
+    person: 1,
+    reason: :repeated,
+  }
+}
+
+test "a refusal says who is the trouble" {
+  expect "{NotAPairing { side: :mentors, person: 9, reason: :unknown }}" == "mentor 9 doesn't exist"
+  expect "{NotAPairing { side: :learners, person: 1, reason: :repeated }}"
+    == "learner 1 is in more than one pair"
+}
+
+test "every pairing of a small market gets the model's verdict" (seed: u64) {
+  model = random_model(seed, 4)
+  market = Market.new(model.mentors, model.learners)
+  for pairs in model.all_pairings() {
+    match market.audit(pairs.reversed()) {
+      :stable(pairing) => {
+        expect model.is_stable(pairs) and pairing.pairs() == pairs
+        expect pairing.side_total(:mentors) == model.mentor_total(pairs)
+        expect pairing.side_total(:learners) == model.learner_total(pairs)
+      }
+      :unstable(objections) => {
+        expect not model.is_stable(pairs)
+        expect objections
+          == Objections { unranked: model.unranked(pairs), blocking: model.blocking(pairs) }
+      }
+    }
+  }
+}

@@ -1,0 +1,100 @@
+// A slow, plain reading of the spec, which tries every pairing. It calls nothing of the package's.
+
+import pairings { Pair }
+import random
+
+pub data Model { mentors: List<List<Int>>, learners: List<List<Int>> }
+
+// Makes a market of up to `most` people a side. Some have full rankings, and some have gaps.
+pub fn random_model(seed: u64, most: Int) -> Model {
+  var rng = random.new(seed)
+  mentor_count = rng.between(0, most)
+  learner_count = if rng.chance(0.5) { mentor_count } else { rng.between(0, most) }
+  share = [1.0, 0.9, 0.6][rng.below(3)]
+  Model {
+    mentors: List.filled_by(mentor_count, _ => random_ranking(edit rng, learner_count, share)),
+    learners: List.filled_by(learner_count, _ => random_ranking(edit rng, mentor_count, share)),
+  }
+}
+
+fn random_ranking(edit rng: random.Rng, count: Int, share: F64) -> List<Int> {
+  var ranking = List.filled_by(count, person => person).filter(_ => rng.chance(share))
+  rng.shuffle(edit ranking)
+  ranking
+}
+
+// Lists every way to pair people off, whomever they ranked. Each is in order of its mentors.
+pub fn Model.all_pairings(self) -> List<List<Pair>> {
+  var all: List<List<Pair>> = [[]]
+  for mentor in 0..@mentors.size {
+    var longer = List<List<Pair>>()
+    for pairs in all {
+      for learner in 0..@learners.size {
+        if mentor_in(pairs, learner) is none { longer.push(pairs + [Pair { mentor, learner }]) }
+      }
+    }
+
+    all.append(longer)
+  }
+
+  all
+}
+
+pub fn learner_in(pairs: [Pair], mentor: Int) -> Int? {
+  pairs.first_where(pair => pair.mentor == mentor)?.learner
+}
+
+pub fn mentor_in(pairs: [Pair], learner: Int) -> Int? {
+  pairs.first_where(pair => pair.learner == learner)?.mentor
+}
+
+// Reads down a ranking, to see whether `other` comes up before the partner does.
+pub fn prefers(ranking: [Int], other: Int?, partner: Int?) -> Bool {
+  for choice in ranking {
+    if partner == choice { return false }
+    if other == choice { return true }
+  }
+
+  false
+}
+
+pub fn Model.unranked(self, pairs: [Pair]) -> List<Pair> {
+  pairs.filter(pair => {
+    not @mentors[pair.mentor].has(pair.learner) or not @learners[pair.learner].has(pair.mentor)
+  })
+}
+
+pub fn Model.blocking(self, pairs: [Pair]) -> List<Pair> {
+  var blocking = List<Pair>()
+  for mentor, ranking in @mentors {
+    for learner in ranking {
+      if prefers(ranking, learner, learner_in(pairs, mentor))
+          and prefers(@learners[learner], mentor, mentor_in(pairs, learner)) {
+        blocking.push(Pair { mentor, learner })
+      }
+    }
+  }
+
+  blocking
+}
+
+pub fn Model.is_stable(self, pairs: [Pair]) -> Bool {
+  @unranked(pairs).is_empty() and @blocking(pairs).is_empty()
+}
+
+pub fn Model.mentor_total(self, pairs: [Pair]) -> Int {
+  pairs.sum(pair => rank(@mentors[pair.mentor], pair.learner))
+}
+
+pub fn Model.learner_total(self, pairs: [Pair]) -> Int {
+  pairs.sum(pair => rank(@learners[pair.learner], pair.mentor))
+}
+
+fn rank(ranking: [Int], partner: Int) -> Int {
+  1 + (ranking.find(partner) else panic("only a ranked partner has a rank"))
+}
+
+// Writes pairs briefly, as each mentor's learner.
+pub fn paired(learners: [Int]) -> List<Pair> {
+  List.filled_by(learners.size, mentor => Pair { mentor, learner: learners[mentor] })
+}
