@@ -6,6 +6,7 @@ pub module
 
 import ./src/audit
 import ./src/pairing
+import ./src/proposals { favorite_of, is_favorite }
 import ./src/rankings { Rankings }
 
 pub type Side = rankings.Side
@@ -26,6 +27,13 @@ pub type Market { rankings: Rankings }
 pub fn Market.new(take mentors: List<List<Int>>, take learners: List<List<Int>>) -> Market
     fails BadRanking {
   Market { rankings: Rankings.new(mentors, learners) }
+}
+
+// Returns the stable pairing that a side likes best. Nobody on that side does better in any other.
+pub fn Market.favorite_of(self, side: Side) -> Pairing {
+  claim is_favorite(@rankings, side, result)
+
+  favorite_of(@rankings, side)
 }
 
 // Says whether some pairs are stable, and if they aren't, all that's wrong with them. They may come

@@ -73,7 +73,6 @@ pub spec fn is_verdict_on(rankings: Rankings, pairs: [Pair], verdict: Audit) -> 
     :stable(pairing) => pairing.learner_of == learner_of
       and pairing.mentor_of == mentor_of
       and pairing.is_stable_in(rankings)
-      and pairing.has_places_in(rankings)
     :unstable(objections) => not is_stable(mentors, learners, learner_of, mentor_of)
       and every pair: Pair {
         objections.unranked.has(pair) == (pairs.has(pair) and not rank_each_other(rankings, pair))

@@ -77,7 +77,8 @@ pub fn Pairing.side_total(self, side: Side) -> Int { @ranks(side).sum(rank => ra
 pub fn Pairing.total_rank(self) -> Int { @side_total(:mentors) + @side_total(:learners) }
 
 internal spec fn Pairing.is_stable_in(self, rankings: Rankings) -> Bool {
-  is_stable(rankings.mentors, rankings.learners, @learner_of, @mentor_of)
+  @has_places_in(rankings)
+    and is_stable(rankings.mentors, rankings.learners, @learner_of, @mentor_of)
 }
 
 internal spec fn Pairing.has_places_in(self, rankings: Rankings) -> Bool {

@@ -17,6 +17,51 @@ pub fn random_model(seed: u64, most: Int) -> Model {
   }
 }
 
+// Random rankings seldom have more than two or three stable pairings. These have many, since each
+// learner tends to prefer the mentors who think least of them.
+pub fn contrary_model(seed: u64, size: Int) -> Model {
+  var rng = random.new(seed)
+  var model = if rng.chance(0.5) { ring_model(size) } else { crossed_model(size) }
+  for _ in 0..rng.below(2 * size) {
+    edit ranking = if rng.chance(0.5) {
+      model.mentors[rng.below(size)]
+    } else {
+      model.learners[rng.below(size)]
+    }
+
+    if ranking.size < 2 { continue }
+    at = rng.below(ranking.size - 1)
+    if rng.chance(0.8) { ranking.swap(at, at + 1) } else { _ = ranking.remove(at) }
+  }
+
+  model
+}
+
+// Has `size` stable pairings. In the kth, each mentor has the learner k seats further round a ring.
+pub fn ring_model(size: Int) -> Model {
+  Model {
+    mentors: List.filled_by(size, mentor => List.filled_by(size, at => (mentor + at) % size)),
+    learners: List.filled_by(
+      size,
+      learner => List.filled_by(size, at => (learner + 1 + at) % size),
+    ),
+  }
+}
+
+// For a power of two, this is Irving and Leather's market, which has very many stable pairings.
+pub fn crossed_model(size: Int) -> Model {
+  everyone = List.filled_by(size, person => person)
+  Model {
+    mentors: everyone.map(mentor => everyone.sorted_by(learner => mentor ^ learner)),
+    learners: everyone.map(learner => everyone.sorted_by(mentor => -(mentor ^ learner))),
+  }
+}
+
+// Makes a market of either kind that's small enough to try every pairing of.
+pub fn small_model(seed: u64) -> Model {
+  if seed % 3 == 0 { random_model(seed, 5) } else { contrary_model(seed, 3 + Int(seed % 3)) }
+}
+
 fn random_ranking(edit rng: random.Rng, count: Int, share: F64) -> List<Int> {
   var ranking = List.filled_by(count, person => person).filter(_ => rng.chance(share))
   rng.shuffle(edit ranking)
@@ -38,6 +83,10 @@ pub fn Model.all_pairings(self) -> List<List<Pair>> {
   }
 
   all
+}
+
+pub fn Model.stable_pairings(self) -> List<List<Pair>> {
+  @all_pairings().filter(pairs => @is_stable(pairs))
 }
 
 pub fn learner_in(pairs: [Pair], mentor: Int) -> Int? {

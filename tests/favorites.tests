@@ -1,0 +1,36 @@
+import pairings { Market, Pair, Side }
+import ./model { learner_in, mentor_in, paired, prefers, ring_model, small_model }
+
+test "each side's favorite gives it its first choices, where they don't clash" {
+  model = ring_model(3)
+  market = Market.new(model.mentors, model.learners)
+  expect market.favorite_of(:mentors).pairs() == paired([0, 1, 2])
+  expect market.favorite_of(:learners).pairs() == paired([2, 0, 1])
+}
+
+test "someone is left unmatched sooner than paired with a person who didn't rank them" {
+  market = Market.new([[0, 1], [0, 1], []], [[1, 2], [2]])
+  expect market.favorite_of(each(Side.all)).pairs() == [Pair { mentor: 1, learner: 0 }]
+}
+
+test "an empty side leaves everyone unmatched" {
+  expect Market.new([[], []], []).favorite_of(each(Side.all)).learner_of == [none, none]
+}
+
+test "nobody does better than in their side's favorite" (seed: u64) {
+  model = small_model(seed)
+  market = Market.new(model.mentors, model.learners)
+  for_mentors = market.favorite_of(:mentors)
+  for_learners = market.favorite_of(:learners)
+  expect model.is_stable(for_mentors.pairs()) and model.is_stable(for_learners.pairs())
+
+  for pairs in model.stable_pairings() {
+    for mentor, ranking in model.mentors {
+      expect not prefers(ranking, learner_in(pairs, mentor), for_mentors.learner_of[mentor])
+    }
+
+    for learner, ranking in model.learners {
+      expect not prefers(ranking, mentor_in(pairs, learner), for_learners.mentor_of[learner])
+    }
+  }
+}
