@@ -1,6 +1,6 @@
 // Judges a pairing that a caller proposes.
 
-import ./pairing { Pair, Pairing }
+import ./pairing { Pair, Pairing, is_stable_in }
 import ./rankings { Fault, Rankings, Side }
 import ./stability { are_returned, blocks, is_stable, place }
 
@@ -34,7 +34,7 @@ pub fn audit(rankings: Rankings, pairs: [Pair]) -> Audit fails NotAPairing {
   unranked = find_unranked(rankings, pairing)
   blocking = find_blocking(rankings, pairing)
   if unranked.is_empty() and blocking.is_empty() {
-    prove pairing.is_stable_in(rankings) by {
+    prove is_stable_in(rankings, pairing) by {
       prove every mentor, partner in pairing.learner_of {
         if partner is some(learner) { not unranked.has(Pair { mentor, learner }) }
       }
@@ -47,7 +47,7 @@ pub fn audit(rankings: Rankings, pairs: [Pair]) -> Audit fails NotAPairing {
     return :stable(pairing)
   }
 
-  prove not pairing.is_stable_in(rankings) by {
+  prove not is_stable_in(rankings, pairing) by {
     prove if unranked.size > 0 { unranked.has(unranked[0]) }
     prove if blocking.size > 0 { blocking.has(blocking[0]) }
   }
@@ -72,7 +72,7 @@ pub spec fn is_verdict_on(rankings: Rankings, pairs: [Pair], verdict: Audit) -> 
   match verdict {
     :stable(pairing) => pairing.learner_of == learner_of
       and pairing.mentor_of == mentor_of
-      and pairing.is_stable_in(rankings)
+      and is_stable_in(rankings, pairing)
     :unstable(objections) => not is_stable(mentors, learners, learner_of, mentor_of)
       and every pair: Pair {
         objections.unranked.has(pair) == (pairs.has(pair) and not rank_each_other(rankings, pair))

@@ -76,9 +76,10 @@ pub fn Pairing.side_total(self, side: Side) -> Int { @ranks(side).sum(rank => ra
 
 pub fn Pairing.total_rank(self) -> Int { @side_total(:mentors) + @side_total(:learners) }
 
-internal spec fn Pairing.is_stable_in(self, rankings: Rankings) -> Bool {
-  @has_places_in(rankings)
-    and is_stable(rankings.mentors, rankings.learners, @learner_of, @mentor_of)
+// Whether a pairing is a stable one for these rankings, and has their ranks.
+pub spec fn is_stable_in(rankings: Rankings, pairing: Pairing) -> Bool {
+  pairing.has_places_in(rankings)
+    and is_stable(rankings.mentors, rankings.learners, pairing.learner_of, pairing.mentor_of)
 }
 
 internal spec fn Pairing.has_places_in(self, rankings: Rankings) -> Bool {

@@ -1,6 +1,6 @@
 // Deferred acceptance, which finds the stable pairing that the proposing side likes best.
 
-import ./pairing { Pairing }
+import ./pairing { Pairing, is_stable_in }
 import ./rankings { Rankings, Side, are_strict }
 import ./stability { are_returned, are_willing, is_stable, place }
 import ./standings { are_standings, find_standings }
@@ -24,8 +24,8 @@ pub fn favorite_of(rankings: Rankings, side: Side) -> Pairing {
 
 // Whether a pairing is stable, and nobody on the side would rather have their partner in another.
 pub spec fn is_favorite(rankings: Rankings, side: Side, pairing: Pairing) -> Bool {
-  pairing.is_stable_in(rankings) and every rival: Pairing {
-    if rival.is_stable_in(rankings) {
+  is_stable_in(rankings, pairing) and every rival: Pairing {
+    if is_stable_in(rankings, rival) {
       match side {
         :mentors => every mentor, at in pairing.mentor_places { at <= rival.mentor_places[mentor] }
         :learners => every learner, at in pairing.learner_places {

@@ -34,3 +34,17 @@ test "nobody does better than in their side's favorite" (seed: u64) {
     }
   }
 }
+
+test "the same people are unmatched in every stable pairing" (seed: u64) {
+  model = small_model(seed)
+  favorite = Market.new(model.mentors, model.learners).favorite_of(:mentors)
+  for pairs in model.stable_pairings() {
+    for mentor, partner in favorite.learner_of {
+      expect (partner is none) == (learner_in(pairs, mentor) is none)
+    }
+
+    for learner, partner in favorite.mentor_of {
+      expect (partner is none) == (mentor_in(pairs, learner) is none)
+    }
+  }
+}
