@@ -40,6 +40,16 @@ fn find_places(rankings: [List<Int>], partners: [Int?]) -> List<Int> {
   })
 }
 
+// Pairs a mentor with their choice `at`. The pairing is whole again only when both of their former
+// partners have been seated too.
+internal fn Pairing.seat(edit self, rankings: Rankings, mentor: Int, at: Int) {
+  learner = rankings.mentors[mentor][at]
+  @learner_of[mentor] = learner
+  @mentor_of[learner] = mentor
+  @mentor_places[mentor] = at
+  @learner_places[learner] = rankings.mentor_standings[mentor][at]
+}
+
 // Returns the pairs in order of their mentors.
 pub fn Pairing.pairs(self) -> List<Pair> {
   claim every pair: Pair { result.has(pair) == @has(pair) }

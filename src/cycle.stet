@@ -1,0 +1,152 @@
+// A cycle of partner exchanges, and why making one keeps a pairing stable.
+
+import ./opposition { partners_disagree }
+import ./pairing { Pairing, is_stable_in }
+import ./rankings { Rankings }
+import ./stability { are_returned, blocks }
+
+// A mentor moves down their ranking, from one place to a later one.
+pub data Move { mentor: Int, old_place: Int, new_place: Int }
+
+pub fn rotate(rankings: Rankings, edit pairing: Pairing, moves: [Move]) {
+  proved require is_stable_in(rankings, pairing),
+    is_cycle(rankings, moves),
+    is_exposed(rankings, pairing, moves)
+  claim is_stable_in(rankings, pairing) and is_rotated(old pairing, pairing, moves)
+  claim every learner, at in pairing.learner_places { at <= old pairing.learner_places[learner] }
+
+  spec before = pairing
+  prove every move in moves {
+    before.mentor_of[left_by(rankings, move)] == move.mentor
+      and before.learner_of[move.mentor] == left_by(rankings, move)
+  }
+
+  prove every i in 0..moves.size {
+    joined_by(rankings, moves[i]) == left_by(rankings, moves[after(moves, i)])
+      and after(moves, previous(moves, i)) == i
+  }
+
+  prove moves.all_distinct(move => joined_by(rankings, move))
+  for at, move in moves {
+    invariant pairing.learner_of.size == before.learner_of.size
+      and pairing.mentor_of.size == before.mentor_of.size
+    invariant every i in 0..at {
+      is_seated(rankings, pairing, moves[i].mentor, moves[i].new_place)
+    }
+
+    invariant every mentor in 0..before.learner_of.size {
+      (any i in 0..at { moves[i].mentor == mentor })
+        or (pairing.learner_of[mentor] == before.learner_of[mentor]
+          and pairing.mentor_places[mentor] == before.mentor_places[mentor])
+    }
+
+    invariant every learner in 0..before.mentor_of.size {
+      (any i in 0..at { joined_by(rankings, moves[i]) == learner })
+        or (pairing.mentor_of[learner] == before.mentor_of[learner]
+          and pairing.learner_places[learner] == before.learner_places[learner])
+    }
+
+    pairing.seat(rankings, move.mentor, move.new_place)
+  }
+
+  prove every learner, at in pairing.learner_places { at <= before.learner_places[learner] }
+  prove pairing.has_places_in(rankings)
+  prove are_returned(pairing.learner_of, pairing.mentor_of)
+  prove are_returned(pairing.mentor_of, pairing.learner_of)
+  proof stable_means_refused(rankings, before)
+  prove every mentor, at in pairing.mentor_places {
+    is_refused_before(rankings, pairing, mentor, at)
+  }
+
+  proof refused_means_unblocked(rankings, pairing)
+}
+
+// Whether each mentor moves to the learner whom the next one leaves, and who likes them better.
+pub spec fn is_cycle(rankings: Rankings, moves: [Move]) -> Bool {
+  moves.size > 0
+    and moves.all_distinct(move => move.mentor)
+    and (every move in moves { is_move(rankings, move) })
+    and every i, move in moves { displaces(rankings, move, moves[after(moves, i)]) }
+}
+
+pub spec fn is_move(rankings: Rankings, move: Move) -> Bool {
+  0 <= move.mentor < rankings.mentors.size
+    and 0 <= move.old_place < move.new_place < rankings.mentors[move.mentor].size
+}
+
+pub spec fn displaces(rankings: Rankings, move: Move, next: Move) -> Bool {
+  joined_by(rankings, move) == left_by(rankings, next)
+    and rankings.mentor_standings[move.mentor][move.new_place]
+      < rankings.mentor_standings[next.mentor][next.old_place]
+}
+
+pub spec fn left_by(rankings: Rankings, move: Move) -> Int {
+  rankings.mentors[move.mentor][move.old_place]
+}
+
+pub spec fn joined_by(rankings: Rankings, move: Move) -> Int {
+  rankings.mentors[move.mentor][move.new_place]
+}
+
+pub spec fn after(moves: [Move], i: Int) -> Int {
+  if i == moves.size - 1 { 0 } else { i + 1 }
+}
+
+spec fn previous(moves: [Move], i: Int) -> Int {
+  if i == 0 { moves.size - 1 } else { i - 1 }
+}
+
+// Whether the moves can be made now: each starts where its mentor is, and passes over nobody who
+// would have them.
+pub spec fn is_exposed(rankings: Rankings, pairing: Pairing, moves: [Move]) -> Bool {
+  every move in moves {
+    pairing.mentor_places[move.mentor] == move.old_place
+      and is_refused_before(rankings, pairing, move.mentor, move.new_place)
+  }
+}
+
+// Whether none of a mentor's first few choices would leave their partner for that mentor.
+pub spec fn is_refused_before(rankings: Rankings, pairing: Pairing, mentor: Int, end: Int) -> Bool {
+  every at in 0..end {
+    pairing.learner_places[rankings.mentors[mentor][at]] <= rankings.mentor_standings[mentor][at]
+  }
+}
+
+// Whether the mentors in `moves` have made them, and no other mentor has moved.
+pub spec fn is_rotated(before: Pairing, pairing: Pairing, moves: [Move]) -> Bool {
+  pairing.mentor_places.size == before.mentor_places.size
+    and (every move in moves { pairing.mentor_places[move.mentor] == move.new_place })
+    and every mentor, at in before.mentor_places {
+      pairing.mentor_places[mentor] == at or any move in moves { move.mentor == mentor }
+    }
+}
+
+spec fn is_seated(rankings: Rankings, pairing: Pairing, mentor: Int, at: Int) -> Bool {
+  learner = rankings.mentors[mentor][at]
+  pairing.learner_of[mentor] == learner
+    and pairing.mentor_of[learner] == mentor
+    and pairing.mentor_places[mentor] == at
+    and pairing.learner_places[learner] == rankings.mentor_standings[mentor][at]
+}
+
+pub proof fn stable_means_refused(rankings: Rankings, pairing: Pairing) {
+  require is_stable_in(rankings, pairing)
+  claim every mentor, at in pairing.mentor_places {
+    is_refused_before(rankings, pairing, mentor, min(at + 1, rankings.mentors[mentor].size))
+  }
+}
+
+proof fn refused_means_unblocked(rankings: Rankings, pairing: Pairing) {
+  require pairing.has_places_in(rankings)
+  require every mentor, at in pairing.mentor_places {
+    is_refused_before(rankings, pairing, mentor, at)
+  }
+
+  claim every mentor in 0..rankings.mentors.size {
+    every learner in 0..rankings.learners.size {
+      not blocks(
+        rankings.mentors, rankings.learners, pairing.learner_of, pairing.mentor_of, mentor, learner,
+      )
+    }
+  }
+}
