@@ -5,8 +5,9 @@
 pub module
 
 import ./src/audit
+import ./src/lattice { Lattice }
 import ./src/pairing
-import ./src/proposals { favorite_of, is_favorite }
+import ./src/proposals { is_favorite }
 import ./src/rankings { Rankings }
 
 pub type Side = rankings.Side
@@ -18,29 +19,52 @@ pub type NotAPairing = audit.NotAPairing
 pub type BadRanking = rankings.BadRanking
 pub type Fault = rankings.Fault
 
-// Two sides with their rankings.
-pub type Market { rankings: Rankings }
+// Two sides with their rankings, and all of their stable pairings.
+pub type Market { lattice: Lattice }
+
+// A cycle of partner exchanges that leads from one stable pairing to another. Each mentor in it
+// joins the learner whom the next one leaves. Its mentors all do worse, and its learners better.
+pub data Rotation { exchanges: List<Exchange> }
+
+pub data Exchange { mentor: Int, leaves: Int, joins: Int }
 
 // `mentors[m]` lists the learners whom mentor m would accept, best first, and `learners[l]` does
 // the same for learner l. It fails if a ranking repeats someone, or names someone who doesn't
 // exist.
 pub fn Market.new(take mentors: List<List<Int>>, take learners: List<List<Int>>) -> Market
     fails BadRanking {
-  Market { rankings: Rankings.new(mentors, learners) }
+  Market { lattice: Lattice.new(Rankings.new(mentors, learners)) }
 }
 
 // Returns the stable pairing that a side likes best. Nobody on that side does better in any other.
 pub fn Market.favorite_of(self, side: Side) -> Pairing {
-  claim is_favorite(@rankings, side, result)
+  claim is_favorite(@lattice.rankings, side, result)
 
-  favorite_of(@rankings, side)
+  match side {
+    :mentors => @lattice.mentors_favorite
+    :learners => @lattice.learners_favorite
+  }
+}
+
+// Returns every rotation, in an order that leads from the mentors' favorite to the learners'.
+pub fn Market.rotations(self) -> List<Rotation> {
+  @lattice.rotations.map(rotation => Rotation {
+    exchanges: rotation.moves.map(move => {
+      ranking = @lattice.rankings.mentors[move.mentor]
+      Exchange {
+        mentor: move.mentor,
+        leaves: ranking[move.old_place],
+        joins: ranking[move.new_place],
+      }
+    }),
+  })
 }
 
 // Says whether some pairs are stable, and if they aren't, all that's wrong with them. They may come
 // in any order, and anyone who's in none of them is unmatched.
 pub fn Market.audit(self, pairs: [Pair]) -> Audit fails NotAPairing {
-  claim succeeds == audit.is_pairing(@rankings, pairs)
-  claim if succeeds { audit.is_verdict_on(@rankings, pairs, result) }
+  claim succeeds == audit.is_pairing(@lattice.rankings, pairs)
+  claim if succeeds { audit.is_verdict_on(@lattice.rankings, pairs, result) }
 
-  audit.audit(@rankings, pairs)
+  audit.audit(@lattice.rankings, pairs)
 }

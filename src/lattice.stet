@@ -1,0 +1,141 @@
+// All the stable pairings at once, as the rotations that lead from the mentors' favorite to the
+// learners'. There may be exponentially many pairings, but there are fewer rotations than choices
+// in the rankings.
+
+import ./cycle { Move, is_cycle, is_exposed, is_rotated }
+import ./opposition { partners_disagree }
+import ./pairing { Pairing, is_stable_in }
+import ./passing { exposed_means_indivisible, has_passed, is_indivisible }
+import ./proposals { favorite_of, is_favorite }
+import ./rankings { Rankings }
+import ./walk { Walk }
+
+pub data Rotation { moves: List<Move> }
+
+pub type Lattice {
+  pub readonly rankings: Rankings,
+  pub readonly mentors_favorite: Pairing,
+  pub readonly learners_favorite: Pairing,
+  pub readonly rotations: List<Rotation>,
+}
+  claim is_favorite(@rankings, :mentors, @mentors_favorite),
+    is_favorite(@rankings, :learners, @learners_favorite)
+  claim are_rotations(@rankings, @mentors_favorite, @rotations)
+  claim every rival: Pairing {
+    if is_stable_in(@rankings, rival) {
+      every mentor, at in rival.mentor_places { is_stop(@mentors_favorite, @rotations, mentor, at) }
+    }
+  }
+
+pub fn Lattice.new(take rankings: Rankings) -> Lattice {
+  claim result.rankings == old rankings
+
+  mentors_favorite = favorite_of(rankings, :mentors)
+  learners_favorite = favorite_of(rankings, :learners)
+  var walk = Walk.new(rankings, mentors_favorite)
+  var rotations = List<Rotation>()
+  for start, last_place in learners_favorite.mentor_places {
+    invariant walk.is_sound(rankings)
+      and is_route(rankings, mentors_favorite, rotations, walk.pairing)
+    invariant every done in 0..start {
+      walk.pairing.mentor_places[done] >= learners_favorite.mentor_places[done]
+    }
+
+    while walk.pairing.mentor_places[start] < last_place {
+      invariant walk.is_sound(rankings)
+        and is_route(rankings, mentors_favorite, rotations, walk.pairing)
+      invariant every done in 0..start {
+        walk.pairing.mentor_places[done] >= learners_favorite.mentor_places[done]
+      }
+
+      spec before = walk.pairing
+      rotation = Rotation { moves: walk.advance(rankings, start) }
+      proof route_grows(rankings, mentors_favorite, rotations, before, rotation, walk.pairing)
+      rotations.push(rotation)
+    }
+  }
+
+  prove every rival: Pairing {
+    if is_stable_in(rankings, rival) {
+      every mentor, at in rival.mentor_places { at <= learners_favorite.mentor_places[mentor] }
+    }
+  } by {
+    partners_disagree(rankings, learners_favorite, rival)
+  }
+
+  Lattice { rankings, mentors_favorite, learners_favorite, rotations }
+}
+
+// Whether each is an indivisible cycle, and each mentor's moves come in order, from `first` on.
+pub spec fn are_rotations(rankings: Rankings, first: Pairing, rotations: [Rotation]) -> Bool {
+  (every rotation in rotations {
+    is_cycle(rankings, rotation.moves)
+      and is_indivisible(rankings, rotation.moves)
+      and not has_passed(first, rotation.moves)
+  })
+    and every later in 0..rotations.size {
+      every earlier in 0..later {
+        goes_before(rotations[earlier].moves, rotations[later].moves)
+      }
+    }
+}
+
+pub spec fn goes_before(earlier: [Move], later: [Move]) -> Bool {
+  every a in earlier {
+    every b in later {
+      if a.mentor == b.mentor { a.new_place <= b.old_place }
+    }
+  }
+}
+
+// Whether a mentor starts at a place, or some rotation takes them there.
+pub spec fn is_stop(first: Pairing, rotations: [Rotation], mentor: Int, at: Int) -> Bool {
+  first.mentor_places.get(mentor) == at or any rotation in rotations {
+    any move in rotation.moves { move.mentor == mentor and move.new_place == at }
+  }
+}
+
+// Whether the rotations lead from `first` to `reached`, and stop at each stable partner on the way.
+spec fn is_route(
+  rankings: Rankings,
+  first: Pairing,
+  rotations: [Rotation],
+  reached: Pairing,
+) -> Bool {
+  is_stable_in(rankings, reached)
+    and are_rotations(rankings, first, rotations)
+    and (every rotation in rotations {
+      every move in rotation.moves { move.new_place <= reached.mentor_places[move.mentor] }
+    })
+    and every rival: Pairing {
+      if is_stable_in(rankings, rival) {
+        every mentor, at in rival.mentor_places {
+          if at <= reached.mentor_places[mentor] { is_stop(first, rotations, mentor, at) }
+        }
+      }
+    }
+}
+
+proof fn route_grows(
+  rankings: Rankings,
+  first: Pairing,
+  rotations: [Rotation],
+  before: Pairing,
+  rotation: Rotation,
+  reached: Pairing,
+) {
+  require is_favorite(rankings, :mentors, first),
+    is_route(rankings, first, rotations, before),
+    is_stable_in(rankings, reached)
+  require is_cycle(rankings, rotation.moves),
+    is_exposed(rankings, before, rotation.moves),
+    is_rotated(before, reached, rotation.moves)
+  claim is_route(rankings, first, rotations + [rotation], reached)
+
+  exposed_means_indivisible(rankings, before, rotation.moves)
+  prove are_rotations(rankings, first, rotations + [rotation])
+  prove every mentor, at in before.mentor_places { at <= reached.mentor_places[mentor] }
+  prove every move in rotation.moves {
+    is_stop(first, rotations + [rotation], move.mentor, move.new_place)
+  }
+}

@@ -1,0 +1,151 @@
+// Walks from the mentors' favorite pairing to the learners', one cycle at a time.
+//
+// Each mentor points to the next learner who would have them, and so to that learner's mentor.
+// Following the pointers leads round a cycle. The path that led there is still good once the cycle
+// is made, and a learner who refuses a mentor always will, so the whole walk reads each ranking
+// once.
+
+import ./cycle {
+  Move, displaces, is_cycle, is_exposed, is_move, is_refused_before, is_rotated, joined_by, left_by,
+  rotate,
+}
+import ./pairing { Pairing, is_stable_in }
+import ./rankings { Rankings }
+
+pub type Walk {
+  pub readonly pairing: Pairing,
+  // How many of each mentor's first choices are known to refuse them.
+  refusals: List<Int>,
+  path: List<Move>,
+  index_in_path: List<Int?>,
+}
+
+pub fn Walk.new(rankings: Rankings, take pairing: Pairing) -> Walk {
+  proved require is_stable_in(rankings, pairing)
+  claim result.is_sound(rankings) and result.pairing == old pairing
+
+  count = rankings.mentors.size
+  Walk {
+    pairing,
+    refusals: List.filled(count, 0),
+    path: [],
+    index_in_path: List.filled(count, none),
+  }
+}
+
+// Makes a cycle that the mentor `start` is in or is waiting on, and returns it. They must have a
+// worse partner in some stable pairing, and be given as `start` again until they have moved.
+pub fn Walk.advance(edit self, rankings: Rankings, start: Int) -> List<Move> {
+  proved require @is_sound(rankings), 0 <= start < rankings.mentors.size
+  claim @is_sound(rankings)
+  claim is_cycle(rankings, result)
+    and is_exposed(rankings, old @pairing, result)
+    and is_rotated(old @pairing, @pairing, result)
+  claim every learner, at in @pairing.learner_places { at <= old @pairing.learner_places[learner] }
+
+  first = @extend_to_cycle(rankings, start)
+  spec whole = @path
+  moves = @path.split_off(first)
+  for at, move in moves {
+    invariant @index_in_path.size == rankings.mentors.size
+    invariant every i in 0..whole.size {
+      @index_in_path[whole[i].mentor] == if first <= i < first + at { none } else { some(i) }
+    }
+
+    invariant every mentor, index in @index_in_path {
+      if index is some(i) { 0 <= i < whole.size and whole[i].mentor == mentor }
+    }
+
+    @index_in_path[move.mentor] = none
+  }
+
+  // The move that led into the cycle was to a learner who is about to do better.
+  if @path.pop() is some(stale) { @index_in_path[stale.mentor] = none }
+  prove every i, move in moves { move == whole[first + i] }
+  prove is_cycle(rankings, moves)
+  rotate(rankings, edit @pairing, moves)
+  prove every i in 0..first { not moves.any(move => move.mentor == whole[i].mentor) }
+  prove every i in 0..first {
+    @pairing.mentor_places[whole[i].mentor] == whole[i].old_place
+  }
+
+  prove every i, move in @path {
+    @pairing.mentor_places[whole[i + 1].mentor] == whole[i + 1].old_place
+      and @pairing.learner_of[whole[i + 1].mentor] == joined_by(rankings, move)
+  }
+
+  moves
+}
+
+// Follows the pointers until one leads back into the path, and returns where.
+fn Walk.extend_to_cycle(edit self, rankings: Rankings, start: Int) -> Int {
+  proved require @is_sound(rankings), 0 <= start < rankings.mentors.size
+  claim @is_sound(rankings) and @pairing == old @pairing
+  claim 0 <= result < @path.size and displaces(rankings, @path[@path.size - 1], @path[result])
+
+  loop {
+    invariant @is_sound(rankings) and @pairing == old @pairing
+
+    mentor = if @path.last() is some(last) { @displaced_by(rankings, last) } else { start }
+    if @index_in_path[mentor] is some(index) { return index }
+
+    new_place = @next_acceptance(rankings, mentor)
+    @index_in_path[mentor] = @path.size
+    @path.push(Move { mentor, old_place: @pairing.mentor_places[mentor], new_place })
+  }
+}
+
+fn Walk.displaced_by(self, rankings: Rankings, move: Move) -> Int {
+  learner = rankings.mentors[move.mentor][move.new_place]
+  @pairing.mentor_of[learner] else panic("a mentor who can move meets a matched learner first")
+}
+
+// Returns the place of a mentor's first choice who would leave their partner for that mentor.
+fn Walk.next_acceptance(edit self, rankings: Rankings, mentor: Int) -> Int {
+  proved require @is_sound(rankings), 0 <= mentor < rankings.mentors.size
+  claim @is_sound(rankings) and identical(self, Walk { ..old self, refusals: @refusals })
+  claim @is_open(rankings, Move {
+    mentor,
+    old_place: @pairing.mentor_places[mentor],
+    new_place: result,
+  })
+
+  ranking = rankings.mentors[mentor]
+  standings = rankings.mentor_standings[mentor]
+  for at in @refusals[mentor]..ranking.size {
+    invariant is_refused_before(rankings, @pairing, mentor, at) and identical(self, old self)
+
+    if standings[at] < @pairing.learner_places[ranking[at]] {
+      @refusals[mentor] = at
+      return at
+    }
+  }
+
+  panic("a mentor who can move has someone to move to")
+}
+
+pub spec fn Walk.is_sound(self, rankings: Rankings) -> Bool {
+  is_stable_in(rankings, @pairing)
+    and @refusals.size == rankings.mentors.size
+    and @index_in_path.size == rankings.mentors.size
+    and (every mentor, count in @refusals {
+      0 <= count <= rankings.mentors[mentor].size
+        and is_refused_before(rankings, @pairing, mentor, count)
+    })
+    and (every i, move in @path {
+      @is_open(rankings, move) and @index_in_path[move.mentor] == i
+    })
+    and (every i in 1..@path.size { displaces(rankings, @path[i - 1], @path[i]) })
+    and every mentor, index in @index_in_path {
+      if index is some(i) { 0 <= i < @path.size and @path[i].mentor == mentor }
+    }
+}
+
+// Whether a move takes a mentor from where they are to the first choice who would have them.
+spec fn Walk.is_open(self, rankings: Rankings, move: Move) -> Bool {
+  is_move(rankings, move)
+    and @pairing.mentor_places[move.mentor] == move.old_place
+    and is_refused_before(rankings, @pairing, move.mentor, move.new_place)
+    and rankings.mentor_standings[move.mentor][move.new_place]
+      < @pairing.learner_places[joined_by(rankings, move)]
+}
