@@ -7,6 +7,7 @@ pub module
 import ./src/audit
 import ./src/lattice { Lattice }
 import ./src/pairing
+import ./src/partners { are_possible_partners, possible_partners }
 import ./src/proposals { is_favorite }
 import ./src/rankings { Rankings }
 
@@ -58,6 +59,14 @@ pub fn Market.rotations(self) -> List<Rotation> {
       }
     }),
   })
+}
+
+// Lists, for each person on a side, everyone who is their partner in some stable pairing, best
+// first. The list is empty for someone who is always unmatched.
+pub fn Market.possible_partners(self, side: Side) -> List<List<Int>> {
+  claim are_possible_partners(@lattice.rankings, side, result)
+
+  possible_partners(@lattice, side)
 }
 
 // Says whether some pairs are stable, and if they aren't, all that's wrong with them. They may come

@@ -72,12 +72,21 @@ pub spec fn are_rotations(rankings: Rankings, first: Pairing, rotations: [Rotati
     is_cycle(rankings, rotation.moves)
       and is_indivisible(rankings, rotation.moves)
       and not has_passed(first, rotation.moves)
+      and is_attained(rankings, rotation.moves)
   })
     and every later in 0..rotations.size {
       every earlier in 0..later {
         goes_before(rotations[earlier].moves, rotations[later].moves)
       }
     }
+}
+
+// Whether some stable pairing has each mentor where these moves take them.
+spec fn is_attained(rankings: Rankings, moves: [Move]) -> Bool {
+  any pairing: Pairing {
+    is_stable_in(rankings, pairing)
+      and every move in moves { pairing.mentor_places.get(move.mentor) == move.new_place }
+  }
 }
 
 pub spec fn goes_before(earlier: [Move], later: [Move]) -> Bool {
