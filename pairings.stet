@@ -25,7 +25,12 @@ pub type Market { lattice: Lattice }
 
 // A cycle of partner exchanges that leads from one stable pairing to another. Each mentor in it
 // joins the learner whom the next one leaves. Its mentors all do worse, and its learners better.
-pub data Rotation { exchanges: List<Exchange> }
+pub data Rotation {
+  exchanges: List<Exchange>,
+  // Earlier rotations that must be made first, by their indexes in `rotations()`. Those may have
+  // requirements of their own.
+  requires: List<Int>,
+}
 
 pub data Exchange { mentor: Int, leaves: Int, joins: Int }
 
@@ -58,6 +63,7 @@ pub fn Market.rotations(self) -> List<Rotation> {
         joins: ranking[move.new_place],
       }
     }),
+    requires: rotation.requires,
   })
 }
 

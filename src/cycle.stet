@@ -8,6 +8,9 @@ import ./stability { are_returned, blocks }
 // A mentor moves down their ranking, from one place to a later one.
 pub data Move { mentor: Int, old_place: Int, new_place: Int }
 
+// `requires` has the numbers of earlier rotations that must be made before this one.
+pub data Rotation { moves: List<Move>, requires: List<Int> }
+
 pub fn rotate(rankings: Rankings, edit pairing: Pairing, moves: [Move]) {
   proved require is_stable_in(rankings, pairing),
     is_cycle(rankings, moves),
@@ -92,7 +95,7 @@ pub spec fn after(moves: [Move], i: Int) -> Int {
   if i == moves.size - 1 { 0 } else { i + 1 }
 }
 
-spec fn previous(moves: [Move], i: Int) -> Int {
+pub spec fn previous(moves: [Move], i: Int) -> Int {
   if i == 0 { moves.size - 1 } else { i - 1 }
 }
 

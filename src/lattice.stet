@@ -2,15 +2,14 @@
 // learners'. There may be exponentially many pairings, but there are fewer rotations than choices
 // in the rankings.
 
-import ./cycle { Move, is_cycle, is_exposed, is_rotated }
+import ./cycle { Move, Rotation, is_cycle, is_exposed, is_rotated }
 import ./opposition { partners_disagree }
 import ./pairing { Pairing, is_stable_in }
 import ./passing { exposed_means_indivisible, has_passed, is_indivisible }
+import ./prerequisites { Milestones, are_prerequisites }
 import ./proposals { favorite_of, is_favorite }
 import ./rankings { Rankings }
 import ./walk { Walk }
-
-pub data Rotation { moves: List<Move> }
 
 pub type Lattice {
   pub readonly rankings: Rankings,
@@ -33,10 +32,12 @@ pub fn Lattice.new(take rankings: Rankings) -> Lattice {
   mentors_favorite = favorite_of(rankings, :mentors)
   learners_favorite = favorite_of(rankings, :learners)
   var walk = Walk.new(rankings, mentors_favorite)
+  var milestones = Milestones.new(rankings, mentors_favorite)
   var rotations = List<Rotation>()
   for start, last_place in learners_favorite.mentor_places {
     invariant walk.is_sound(rankings)
       and is_route(rankings, mentors_favorite, rotations, walk.pairing)
+    invariant milestones.are_true(rankings, rotations) and milestones.reached == walk.pairing
     invariant every done in 0..start {
       walk.pairing.mentor_places[done] >= learners_favorite.mentor_places[done]
     }
@@ -44,14 +45,17 @@ pub fn Lattice.new(take rankings: Rankings) -> Lattice {
     while walk.pairing.mentor_places[start] < last_place {
       invariant walk.is_sound(rankings)
         and is_route(rankings, mentors_favorite, rotations, walk.pairing)
+      invariant milestones.are_true(rankings, rotations) and milestones.reached == walk.pairing
       invariant every done in 0..start {
         walk.pairing.mentor_places[done] >= learners_favorite.mentor_places[done]
       }
 
       spec before = walk.pairing
-      rotation = Rotation { moves: walk.advance(rankings, start) }
+      moves = walk.advance(rankings, start)
+      rotation = Rotation { moves, requires: milestones.required_by(rankings, rotations, moves) }
       proof route_grows(rankings, mentors_favorite, rotations, before, rotation, walk.pairing)
       rotations.push(rotation)
+      milestones.record(rankings, rotations, walk.pairing)
     }
   }
 
@@ -139,6 +143,7 @@ proof fn route_grows(
   require is_cycle(rankings, rotation.moves),
     is_exposed(rankings, before, rotation.moves),
     is_rotated(before, reached, rotation.moves)
+  require are_prerequisites(rankings, rotations, rotation.moves, rotation.requires)
   claim is_route(rankings, first, rotations + [rotation], reached)
 
   exposed_means_indivisible(rankings, before, rotation.moves)

@@ -1,5 +1,5 @@
 import pairings { Exchange, Market, Pair }
-import ./model { contrary_model, crossed_model, random_model, ring_model }
+import ./model { contrary_model, crossed_model, random_model, ring_model, small_model }
 
 test "two mentors whom the learners would swap make one rotation" {
   [rotation] = Market.new([[0, 1], [1, 0]], [[1, 0], [0, 1]]).rotations() else panic("there's one")
@@ -42,4 +42,30 @@ test "the rotations lead from one favorite to the other, by stable pairings" (se
   }
 
   expect pairs == market.favorite_of(:learners).pairs()
+}
+
+test "a rotation waits for the one that last moved its mentors" {
+  ring = ring_model(4)
+  rotations = Market.new(ring.mentors, ring.learners).rotations()
+  expect rotations.map(rotation => rotation.requires) == [[], [0], [1]]
+}
+
+// Mentors 0 and 1 can swap, and so can 2 and 3. But mentor 0 would pass over learner 2, who would
+// have them until mentor 3 arrives.
+test "a rotation waits for the one that satisfies a learner whom it passes over" {
+  market = Market.new([[0, 2, 1], [1, 0], [2, 3], [3, 2]], [[1, 0], [0, 1], [3, 0, 2], [2, 3]])
+  [first, second] = market.rotations() else panic("there are two")
+  expect first.exchanges.map(exchange => exchange.mentor) == [2, 3] and first.requires == []
+  expect second.exchanges.map(exchange => exchange.mentor) == [0, 1] and second.requires == [0]
+}
+
+test "there's a stable pairing for each set of rotations that meets its requirements" (seed: u64) {
+  model = small_model(seed)
+  var sets: List<List<Int>> = [[]]
+  for number, rotation in Market.new(model.mentors, model.learners).rotations() {
+    ready = sets.filter(set => rotation.requires.all(required => set.has(required)))
+    sets.append(ready.map(set => set + [number]))
+  }
+
+  expect sets.size == model.stable_pairings().size
 }
