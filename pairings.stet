@@ -6,10 +6,11 @@ pub module
 
 import ./src/audit
 import ./src/lattice { Lattice }
-import ./src/pairing
+import ./src/pairing { is_stable_in }
 import ./src/partners { are_possible_partners, possible_partners }
 import ./src/proposals { is_favorite }
 import ./src/rankings { Rankings }
+import ./src/selection
 
 pub type Side = rankings.Side
 pub type Pair = pairing.Pair
@@ -17,6 +18,8 @@ pub type Pairing = pairing.Pairing
 pub type Audit = audit.Audit
 pub type Objections = audit.Objections
 pub type NotAPairing = audit.NotAPairing
+pub type BadSelection = selection.BadSelection
+pub type UnmetRequirement = selection.UnmetRequirement
 pub type BadRanking = rankings.BadRanking
 pub type Fault = rankings.Fault
 
@@ -65,6 +68,15 @@ pub fn Market.rotations(self) -> List<Rotation> {
     }),
     requires: rotation.requires,
   })
+}
+
+// Returns the stable pairing that some rotations lead to from the mentors' favorite. They're given
+// by their indexes in `rotations()`, in any order, and must include all that they require.
+pub fn Market.after_rotations(self, numbers: [Int]) -> Pairing fails BadSelection {
+  claim succeeds == selection.is_closed(@lattice, numbers)
+  claim if succeeds { is_stable_in(@lattice.rankings, result) }
+
+  selection.after_rotations(@lattice, numbers)
 }
 
 // Lists, for each person on a side, everyone who is their partner in some stable pairing, best

@@ -2,11 +2,11 @@
 // learners'. There may be exponentially many pairings, but there are fewer rotations than choices
 // in the rankings.
 
-import ./cycle { Move, Rotation, is_cycle, is_exposed, is_rotated }
+import ./cycle { Move, Rotation, is_cycle, is_exposed, is_rotated, rotate, stable_means_refused }
 import ./opposition { partners_disagree }
 import ./pairing { Pairing, is_stable_in }
 import ./passing { exposed_means_indivisible, has_passed, is_indivisible }
-import ./prerequisites { Milestones, are_prerequisites }
+import ./prerequisites { Milestones, are_prerequisites, has_passed_all, is_unlocked }
 import ./proposals { favorite_of, is_favorite }
 import ./rankings { Rankings }
 import ./walk { Walk }
@@ -70,7 +70,49 @@ pub fn Lattice.new(take rankings: Rankings) -> Lattice {
   Lattice { rankings, mentors_favorite, learners_favorite, rotations }
 }
 
-// Whether each is an indivisible cycle, and each mentor's moves come in order, from `first` on.
+// Makes a rotation whose requirements a stable pairing has met.
+pub fn Lattice.apply(self, edit pairing: Pairing, number: Int) {
+  proved require is_stable_in(@rankings, pairing),
+    0 <= number < @rotations.size,
+    not @has_made(pairing, number)
+  proved require @is_ready(pairing, number)
+  claim is_stable_in(@rankings, pairing)
+  claim is_exposed(@rankings, old pairing, @rotations[number].moves)
+    and is_rotated(old pairing, pairing, @rotations[number].moves)
+  claim every other in 0..@rotations.size {
+    @has_made(pairing, other) == (other == number or @has_made(old pairing, other))
+  }
+
+  proof stable_means_refused(@rankings, pairing)
+  proof ready_means_unlocked(self, pairing, number)
+  rotate(@rankings, edit pairing, @rotations[number].moves)
+}
+
+// Whether a rotation is among those that lead from the mentors' favorite to a pairing.
+pub spec fn Lattice.has_made(self, pairing: Pairing, number: Int) -> Bool {
+  0 <= number < @rotations.size and has_passed(pairing, @rotations[number].moves)
+}
+
+// Whether a pairing has made all the rotations that this one requires.
+pub spec fn Lattice.is_ready(self, pairing: Pairing, number: Int) -> Bool {
+  every required in @rotations[number].requires { @has_made(pairing, required) }
+}
+
+pub proof fn ready_means_unlocked(lattice: Lattice, pairing: Pairing, number: Int) {
+  require is_stable_in(lattice.rankings, pairing), 0 <= number < lattice.rotations.size
+  claim every required in lattice.rotations[number].requires { 0 <= required < number }
+  claim lattice.is_ready(pairing, number)
+    == is_unlocked(lattice.rankings, pairing, lattice.rotations[number].moves)
+
+  rotation = lattice.rotations[number]
+  earlier = lattice.rotations[..number]
+  prove are_prerequisites(lattice.rankings, earlier, rotation.moves, rotation.requires)
+  prove every required in rotation.requires { earlier[required] == lattice.rotations[required] }
+  prove lattice.is_ready(pairing, number) == has_passed_all(pairing, earlier, rotation.requires)
+}
+
+// Whether each is an indivisible cycle with the right requirements, and each mentor's moves come in
+// order, from `first` on.
 pub spec fn are_rotations(rankings: Rankings, first: Pairing, rotations: [Rotation]) -> Bool {
   (every rotation in rotations {
     is_cycle(rankings, rotation.moves)
@@ -79,9 +121,15 @@ pub spec fn are_rotations(rankings: Rankings, first: Pairing, rotations: [Rotati
       and is_attained(rankings, rotation.moves)
   })
     and every later in 0..rotations.size {
-      every earlier in 0..later {
-        goes_before(rotations[earlier].moves, rotations[later].moves)
-      }
+      are_prerequisites(
+        rankings,
+        rotations[..later],
+        rotations[later].moves,
+        rotations[later].requires,
+      )
+        and every earlier in 0..later {
+          goes_before(rotations[earlier].moves, rotations[later].moves)
+        }
     }
 }
 

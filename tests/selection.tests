@@ -1,0 +1,44 @@
+import pairings { BadSelection, Market, UnmetRequirement }
+import ./model { paired, ring_model, small_model }
+
+fn ring_market() -> Market {
+  ring = ring_model(4)
+  Market.new(ring.mentors, ring.learners)
+}
+
+test "a selection may be empty, out of order or repetitive" {
+  market = ring_market()
+  expect market.after_rotations([]) == market.favorite_of(:mentors)
+  expect market.after_rotations([1, 0, 1]).pairs() == paired([2, 3, 0, 1])
+  expect market.after_rotations([2, 1, 0]) == market.favorite_of(:learners)
+}
+
+test "a selection needs rotations that exist, and all that they require" {
+  market = ring_market()
+  stranger = each(-1, 3)
+  expect market.after_rotations([0, stranger]) fails :unknown(number) and number == stranger
+  expect market.after_rotations([0, 2]) fails :unmet(UnmetRequirement { rotation: 2, requires: 1 })
+}
+
+test "a refusal names the rotations" {
+  expect "{BadSelection.unknown(3)}" == "rotation 3 doesn't exist"
+  expect "{BadSelection.unmet(UnmetRequirement { rotation: 2, requires: 1 })}"
+    == "rotation 2 can't be made without rotation 1"
+}
+
+test "the selections that are accepted lead to each stable pairing once" (seed: u64) {
+  model = small_model(seed)
+  market = Market.new(model.mentors, model.learners)
+  var selections: List<List<Int>> = [[]]
+  for number in 0..market.rotations().size {
+    selections.append(selections.map(numbers => numbers + [number]))
+  }
+
+  var unseen = model.stable_pairings()
+  for numbers in selections {
+    pairing = market.after_rotations(numbers) catch _ { continue }
+    _ = unseen.remove(unseen.find(pairing.pairs()) else panic("it's unstable, or came twice"))
+  }
+
+  expect unseen.is_empty()
+}
