@@ -6,6 +6,7 @@ pub module
 
 import ./src/audit
 import ./src/lattice { Lattice }
+import ./src/listing { list_pairings }
 import ./src/pairing { is_stable_in }
 import ./src/partners { are_possible_partners, possible_partners }
 import ./src/proposals { is_favorite }
@@ -15,6 +16,7 @@ import ./src/selection
 pub type Side = rankings.Side
 pub type Pair = pairing.Pair
 pub type Pairing = pairing.Pairing
+pub type Listing = listing.Listing
 pub type Audit = audit.Audit
 pub type Objections = audit.Objections
 pub type NotAPairing = audit.NotAPairing
@@ -55,6 +57,14 @@ pub fn Market.favorite_of(self, side: Side) -> Pairing {
   }
 }
 
+// Gives every stable pairing once, starting with the mentors' favorite and ending with the
+// learners'. There can be exponentially many, so each is only made when it's asked for.
+pub fn Market.pairings(self) -> Listing {
+  claim every pairing: Pairing { result.has_yet_to_give(pairing) == @is_stable(pairing) }
+
+  list_pairings(@lattice)
+}
+
 // Returns every rotation, in an order that leads from the mentors' favorite to the learners'.
 pub fn Market.rotations(self) -> List<Rotation> {
   @lattice.rotations.map(rotation => Rotation {
@@ -74,7 +84,7 @@ pub fn Market.rotations(self) -> List<Rotation> {
 // by their indexes in `rotations()`, in any order, and must include all that they require.
 pub fn Market.after_rotations(self, numbers: [Int]) -> Pairing fails BadSelection {
   claim succeeds == selection.is_closed(@lattice, numbers)
-  claim if succeeds { is_stable_in(@lattice.rankings, result) }
+  claim if succeeds { @is_stable(result) }
 
   selection.after_rotations(@lattice, numbers)
 }
@@ -94,4 +104,9 @@ pub fn Market.audit(self, pairs: [Pair]) -> Audit fails NotAPairing {
   claim if succeeds { audit.is_verdict_on(@lattice.rankings, pairs, result) }
 
   audit.audit(@lattice.rankings, pairs)
+}
+
+// For claims. src/stability.stet has the definition.
+pub spec fn Market.is_stable(self, pairing: Pairing) -> Bool {
+  is_stable_in(@lattice.rankings, pairing)
 }

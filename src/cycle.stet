@@ -64,6 +64,40 @@ pub fn rotate(rankings: Rankings, edit pairing: Pairing, moves: [Move]) {
   proof refused_means_unblocked(rankings, pairing)
 }
 
+// Takes back a cycle that led here from `before`.
+pub fn unrotate(
+  rankings: Rankings,
+  edit pairing: Pairing,
+  moves: [Move],
+  before: ProofOnly<Pairing>,
+) {
+  proved require is_stable_in(rankings, before),
+    is_stable_in(rankings, pairing),
+    is_cycle(rankings, moves)
+  proved require is_exposed(rankings, before, moves), is_rotated(before, pairing, moves)
+  claim pairing == before
+
+  proof others_keep_their_partners(rankings, before, pairing, moves)
+  for at, move in moves {
+    invariant pairing.learner_of.size == before.learner_of.size
+      and pairing.mentor_of.size == before.mentor_of.size
+    invariant every mentor in 0..before.learner_of.size {
+      (any i in at..moves.size { moves[i].mentor == mentor })
+        or (pairing.learner_of[mentor] == before.learner_of[mentor]
+          and pairing.mentor_places[mentor] == before.mentor_places[mentor])
+    }
+
+    invariant every learner in 0..before.mentor_of.size {
+      (any i in at..moves.size { left_by(rankings, moves[i]) == learner })
+        or (pairing.mentor_of[learner] == before.mentor_of[learner]
+          and pairing.learner_places[learner] == before.learner_places[learner])
+    }
+
+    prove is_seated(rankings, before, move.mentor, move.old_place)
+    pairing.seat(rankings, move.mentor, move.old_place)
+  }
+}
+
 // Whether each mentor moves to the learner whom the next one leaves, and who likes them better.
 pub spec fn is_cycle(rankings: Rankings, moves: [Move]) -> Bool {
   moves.size > 0
@@ -152,4 +186,25 @@ proof fn refused_means_unblocked(rankings: Rankings, pairing: Pairing) {
       )
     }
   }
+}
+
+proof fn others_keep_their_partners(
+  rankings: Rankings,
+  before: Pairing,
+  pairing: Pairing,
+  moves: [Move],
+) {
+  require is_stable_in(rankings, before), is_stable_in(rankings, pairing), is_cycle(rankings, moves)
+  require is_exposed(rankings, before, moves), is_rotated(before, pairing, moves)
+  claim every mentor, partner in before.learner_of {
+    pairing.learner_of[mentor] == partner or any move in moves { move.mentor == mentor }
+  }
+
+  claim every learner, partner in before.mentor_of {
+    pairing.mentor_of[learner] == partner
+      or any move in moves { left_by(rankings, move) == learner }
+  }
+
+  partners_disagree(rankings, before, pairing)
+  partners_disagree(rankings, pairing, before)
 }

@@ -1,0 +1,125 @@
+// Lists the stable pairings one at a time, by counting through the sets of rotations as a binary
+// counter would, but skipping any set that lacks a requirement.
+//
+// Each step makes one rotation, and takes back only ones that earlier steps made. So however many
+// pairings there are, a listing holds just the current one.
+
+import ./cycle { unrotate }
+import ./lattice { Lattice, ready_means_unlocked }
+import ./order {
+  differ_by_one, is_cut_at, is_exhausted_from, is_later, is_the_next, parts_before,
+  the_favorite_is_first,
+}
+import ./pairing { Pairing, is_stable_in }
+
+pub type Listing { lattice: read Lattice, cursor: Cursor? }
+  claim if @cursor is some(cursor) { cursor.is_sound(@lattice) }
+
+pub fn list_pairings(lattice: Lattice) -> Listing {
+  claim every pairing: Pairing {
+    result.has_yet_to_give(pairing) == is_stable_in(lattice.rankings, pairing)
+  }
+
+  prove every rival: Pairing {
+    if is_stable_in(lattice.rankings, rival) {
+      rival == lattice.mentors_favorite or is_later(lattice, rival, lattice.mentors_favorite)
+    }
+  } by {
+    the_favorite_is_first(lattice, rival)
+  }
+
+  cursor = Cursor {
+    pairing: lattice.mentors_favorite,
+    is_made: List.filled(lattice.rotations.size, false),
+    made_from: proof_only(lattice.rotations.map(_ => lattice.mentors_favorite)),
+  }
+
+  Listing { lattice, cursor }
+}
+
+pub Listing is Iterator {
+  // Returns a stable pairing that hasn't been given yet, or none once they all have.
+  fn next(edit self) -> Pairing? {
+    claim if result is some(given) { (old self).has_yet_to_give(given) }
+    claim every pairing: Pairing {
+      @has_yet_to_give(pairing) == ((old self).has_yet_to_give(pairing) and result != pairing)
+    }
+
+    claim if result is none {
+      every pairing: Pairing { not (old self).has_yet_to_give(pairing) }
+    }
+
+    var cursor = try @cursor.take()
+    given = copy cursor.pairing
+    if cursor.advance(@lattice) { @cursor = cursor }
+    given
+  }
+}
+
+pub spec fn Listing.has_yet_to_give(self, pairing: Pairing) -> Bool {
+  is_stable_in(@lattice.rankings, pairing)
+    and @cursor is some(cursor)
+    and (pairing == cursor.pairing or is_later(@lattice, pairing, cursor.pairing))
+}
+
+// The next pairing to give, and the rotations that it has made.
+type Cursor { pairing: Pairing, is_made: List<Bool>, made_from: ProofOnly<List<Pairing>> }
+
+// Moves on to the next pairing, or returns false if there's none.
+fn Cursor.advance(edit self, lattice: Lattice) -> Bool {
+  proved require @is_sound(lattice)
+  claim if result { @is_sound(lattice) }
+  claim every rival: Pairing {
+    if is_stable_in(lattice.rankings, rival) {
+      is_later(lattice, rival, old @pairing)
+        == (result and (rival == @pairing or is_later(lattice, rival, @pairing)))
+    }
+  }
+
+  spec start = @pairing
+  for number in reverse 0..lattice.rotations.size {
+    invariant @is_sound(lattice)
+      and is_cut_at(lattice, @pairing, start, number)
+      and is_exhausted_from(lattice, start, number)
+
+    rotation = lattice.rotations[number]
+    proof ready_means_unlocked(lattice, @pairing, number)
+    if @is_made[number] {
+      proof differ_by_one(lattice, @made_from[number], @pairing, number)
+      unrotate(lattice.rankings, edit @pairing, rotation.moves, proof_only(@made_from[number]))
+      @is_made[number] = false
+    } else if rotation.requires.all(required => @is_made[required]) {
+      @made_from = proof_only(@made_from.with_item_at(number, @pairing))
+      lattice.apply(edit @pairing, number)
+      @is_made[number] = true
+      prove every rival: Pairing {
+        if is_stable_in(lattice.rankings, rival) {
+          is_later(lattice, rival, start)
+            == (rival == @pairing or is_later(lattice, rival, @pairing))
+        }
+      } by {
+        is_the_next(lattice, start, number, @pairing, rival)
+      }
+
+      return true
+    }
+  }
+
+  prove every rival: Pairing {
+    if is_stable_in(lattice.rankings, rival) { not is_later(lattice, rival, start) }
+  } by {
+    parts_before(lattice, start, 0, rival)
+  }
+
+  false
+}
+
+spec fn Cursor.is_sound(self, lattice: Lattice) -> Bool {
+  is_stable_in(lattice.rankings, @pairing)
+    and @is_made.size == lattice.rotations.size
+    and @made_from.size == lattice.rotations.size
+    and every number, is_made in @is_made {
+      is_made == lattice.has_made(@pairing, number)
+        and (not is_made or is_cut_at(lattice, @made_from[number], @pairing, number))
+    }
+}

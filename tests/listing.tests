@@ -1,0 +1,50 @@
+import pairings { Market, Pair }
+import ./model { contrary_model, crossed_model, paired, ring_model, small_model }
+
+test "a ring's pairings come in order, from one favorite to the other" {
+  ring = ring_model(3)
+  expect Market.new(ring.mentors, ring.learners).pairings().map(pairing => pairing.pairs())
+    == [paired([0, 1, 2]), paired([1, 2, 0]), paired([2, 0, 1])]
+}
+
+test "a market where nobody can be paired has one stable pairing, and then no more" {
+  market = each(Market.new([], []), Market.new([[0]], [[]]))
+  var listing = market.pairings()
+  expect listing.next()?.pairs() == []
+  expect listing.next() is none and listing.next() is none
+}
+
+test "Irving and Leather's markets have their published counts" {
+  (size, count) = each((1, 1), (2, 2), (4, 10), (8, 268))
+  model = crossed_model(size)
+  expect Market.new(model.mentors, model.learners).pairings().count() == count
+}
+
+test "the first few of 2^100 pairings don't wait for the rest" {
+  mentors = List.filled_by(200, mentor => List.filled_by(2, at => mentor ^ at))
+  market = Market.new(mentors, mentors.map(ranking => ranking.reversed()))
+  expect market.rotations().size == 100 and market.pairings().get(50) is not none
+}
+
+test "every stable pairing is listed exactly once" (seed: u64) {
+  model = small_model(seed)
+  market = Market.new(model.mentors, model.learners)
+  listed = market.pairings().map(pairing => pairing.pairs())
+  stable = model.stable_pairings()
+  expect listed.size == stable.size and stable.all(pairs => listed.has(pairs))
+}
+
+test "a larger listing has only distinct stable pairings, with their true ranks" (seed: u64) {
+  model = contrary_model(seed, 8)
+  market = Market.new(model.mentors, model.learners)
+  var seen = Set<List<Pair>>()
+  for pairing in market.pairings() {
+    pairs = pairing.pairs()
+    expect model.is_stable(pairs) and not seen.has(pairs)
+    expect pairing.total_rank() == model.mentor_total(pairs) + model.learner_total(pairs)
+    seen.add(pairs)
+  }
+
+  expect market.pairings().first() == market.favorite_of(:mentors)
+  expect market.pairings().last() == market.favorite_of(:learners)
+}
