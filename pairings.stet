@@ -5,6 +5,7 @@
 pub module
 
 import ./src/audit
+import ./src/fairness { lowest_total_rank }
 import ./src/lattice { Lattice }
 import ./src/listing { list_pairings }
 import ./src/pairing { is_stable_in }
@@ -55,6 +56,13 @@ pub fn Market.favorite_of(self, side: Side) -> Pairing {
     :mentors => @lattice.mentors_favorite
     :learners => @lattice.learners_favorite
   }
+}
+
+// Returns the stable pairing with the lowest total rank, without listing the others.
+pub fn Market.lowest_total_rank(self) -> Pairing {
+  claim @is_stable(result)
+
+  lowest_total_rank(@lattice)
 }
 
 // Gives every stable pairing once, starting with the mentors' favorite and ending with the

@@ -41,7 +41,7 @@ test "a larger listing has only distinct stable pairings, with their true ranks"
   for pairing in market.pairings() {
     pairs = pairing.pairs()
     expect model.is_stable(pairs) and not seen.has(pairs)
-    expect pairing.total_rank() == model.mentor_total(pairs) + model.learner_total(pairs)
+    expect pairing.total_rank() == model.total(pairs)
     seen.add(pairs)
   }
 

@@ -139,6 +139,8 @@ pub fn Model.learner_total(self, pairs: [Pair]) -> Int {
   pairs.sum(pair => rank(@learners[pair.learner], pair.mentor))
 }
 
+pub fn Model.total(self, pairs: [Pair]) -> Int { @mentor_total(pairs) + @learner_total(pairs) }
+
 fn rank(ranking: [Int], partner: Int) -> Int {
   1 + (ranking.find(partner) else panic("only a ranked partner has a rank"))
 }

@@ -1,0 +1,30 @@
+import pairings { Market }
+import ./model { contrary_model, paired, random_model, small_model }
+
+test "a rank counts the choices who didn't rank you back" {
+  // Learners 2 and 3 rank nobody, but they make the swap cost mentor 0 more than it saves.
+  costly = Market.new([[0, 2, 3, 1], [1, 0], []], [[1, 2, 0], [0, 1], [], []])
+  expect costly.lowest_total_rank().pairs() == paired([0, 1])
+
+  cheap = Market.new([[0, 1], [1, 0], []], [[1, 2, 0], [0, 1], [], []])
+  expect cheap.lowest_total_rank().pairs() == paired([1, 0])
+}
+
+test "an empty market has a total of 0" {
+  expect Market.new([], []).lowest_total_rank().total_rank() == 0
+}
+
+test "no stable pairing has a lower total" (seed: u64) {
+  model = small_model(seed)
+  lowest = Market.new(model.mentors, model.learners).lowest_total_rank().pairs()
+  expect model.is_stable(lowest)
+  expect model.stable_pairings().all(pairs => model.total(pairs) >= model.total(lowest))
+}
+
+// These are too large for the model to search, so the listing stands in for it.
+test "no listed pairing of a larger market has a lower total" (seed: u64) {
+  model = if seed % 2 == 0 { random_model(seed, 40) } else { contrary_model(seed, 8) }
+  market = Market.new(model.mentors, model.learners)
+  expect market.pairings().map(pairing => model.total(pairing.pairs())).min()
+    == model.total(market.lowest_total_rank().pairs())
+}
