@@ -5,18 +5,49 @@
 // feeds each rotation that lowers the total, each one that raises it drains to a sink, and an edge
 // too wide to cut leads from a rotation to each that it requires.
 
-import graph { Network }
+import graph { Graph, Network }
 import ./cycle { Rotation }
 import ./lattice { Lattice }
 import ./pairing { Pairing, is_stable_in }
-import ./rankings { Rankings }
+import ./rankings { Rankings, Side }
 import ./selection { after_rotations }
 
 const uncuttable: u32 = u32.max_value()
 
+// Of the pairings that tie, this returns one whose worst rank is lowest. Otherwise a tie would
+// always go to the same side.
 pub fn lowest_total_rank(lattice: Lattice) -> Pairing {
   claim is_stable_in(lattice.rankings, result)
 
+  ties = find_ties(lattice)
+
+  // No stable pairing treats a side better than its favorite does, or worse than the other's.
+  var low = max(
+    worst_rank(lattice.mentors_favorite, :mentors),
+    worst_rank(lattice.learners_favorite, :learners),
+  )
+  var high = max(
+    worst_rank(lattice.learners_favorite, :mentors),
+    worst_rank(lattice.mentors_favorite, :learners),
+  )
+  while low < high {
+    middle = low + (high - low) / 2
+    if ties.fewest_within(lattice, middle) is none { low = middle + 1 } else { high = middle }
+  }
+
+  chosen = ties.fewest_within(lattice, high) else panic("some set of rotations is the cheapest")
+  after_rotations(lattice, chosen) catch _ { panic("a minimum cut leaves no requirement unmet") }
+}
+
+fn worst_rank(pairing: Pairing, side: Side) -> Int {
+  pairing.ranks(side).filter_map(rank => rank).max() else 0
+}
+
+// The edges that a maximum flow leaves room on. A set of rotations is among the cheapest just when
+// none of those leads out of it and the source (Picard and Queyranne, 1980).
+type Ties { residual: Graph, source: Int, sink: Int }
+
+fn find_ties(lattice: Lattice) -> Ties {
   source = lattice.rotations.size
   sink = source + 1
   var edges = List<(Int, Int)>(), capacities = List<u32>()
@@ -34,9 +65,33 @@ pub fn lowest_total_rank(lattice: Lattice) -> Pairing {
   }
 
   network = Network.from_edges(sink + 1, edges) else panic("a network has at most 2^30 edges")
-  is_chosen = network.max_flow(source, sink, capacities).is_source_side
-  chosen = List.filled_by(source, number => number).filter(number => is_chosen[number])
-  after_rotations(lattice, chosen) catch _ { panic("a minimum cut leaves no requirement unmet") }
+  var open_edges = List<(Int, Int)>()
+  for edge, flow in network.max_flow(source, sink, capacities).edge_flows {
+    (tail, head) = edges[edge]
+    if flow < capacities[edge] { open_edges.push((tail, head)) }
+    if flow > 0 { open_edges.push((head, tail)) }
+  }
+
+  residual = Graph.from_edges(sink + 1, open_edges) else panic("a graph has at most 2^30 edges")
+  Ties { residual, source, sink }
+}
+
+// Returns the smallest of the cheapest sets that leaves nobody with a rank above the limit, if any
+// does. It has to make each rotation that rescues a learner, and none that takes a mentor too far.
+fn Ties.fewest_within(self, lattice: Lattice, rank_limit: Int) -> List<Int>? {
+  numbers = List.filled_by(lattice.rotations.size, number => number)
+  needed = numbers.filter(number => lattice.rotations[number].moves.any(move => {
+    lattice.rankings.mentor_standings[move.mentor][move.old_place] >= rank_limit
+  }))
+
+  // allow(slow-guard): it checks each start once, which costs less than the search does.
+  is_chosen = @residual.reached(needed + [@source])
+  if is_chosen[@sink] { return none }
+
+  chosen = numbers.filter(number => is_chosen[number])
+  goes_too_far =
+    chosen.any(number => lattice.rotations[number].moves.any(move => move.new_place >= rank_limit))
+  if goes_too_far { none } else { chosen }
 }
 
 // Every learner in a rotation is left by one of its mentors and joined by another, so both sides'

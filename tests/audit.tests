@@ -9,6 +9,8 @@ test "a stable proposal comes back with its ranks" {
   expect pairing.learner_of == [0, 1, none] and pairing.mentor_of == [0, 1]
   expect pairing.ranks(:mentors) == [2, 1, none] and pairing.ranks(:learners) == [2, 1]
   expect pairing.total_rank() == 6
+  expect pairing.has(Pair { mentor: 1, learner: 1 })
+  expect not pairing.has(Pair { mentor: each(-1, 0, 2, 3), learner: 1 })
 }
 
 test "two people who ranked each other can't both be left out" {

@@ -1,5 +1,5 @@
 import pairings { Market }
-import ./model { contrary_model, paired, random_model, small_model }
+import ./model { contrary_model, paired, random_model, ring_model, small_model }
 
 test "a rank counts the choices who didn't rank you back" {
   // Learners 2 and 3 rank nobody, but they make the swap cost mentor 0 more than it saves.
@@ -27,4 +27,24 @@ test "no listed pairing of a larger market has a lower total" (seed: u64) {
   market = Market.new(model.mentors, model.learners)
   expect market.pairings().map(pairing => model.total(pairing.pairs())).min()
     == model.total(market.lowest_total_rank().pairs())
+}
+
+test "when every total is the same, the sides meet in the middle" {
+  ring = ring_model(5)
+  lowest = Market.new(ring.mentors, ring.learners).lowest_total_rank()
+  expect lowest.ranks(:mentors) == [3, 3, 3, 3, 3] and lowest.ranks(:learners) == [3, 3, 3, 3, 3]
+}
+
+test "a tie goes to the lowest worst rank, and then to the mentors" (seed: u64) {
+  model = if seed % 3 == 0 {
+    random_model(seed, 40)
+  } else {
+    contrary_model(seed, 4 + Int(seed % 5))
+  }
+
+  market = Market.new(model.mentors, model.learners)
+  listed = market.pairings().map(pairing => pairing.pairs())
+  expect listed.min_by(
+    pairs => (model.total(pairs), model.worst_rank(pairs), model.mentor_total(pairs))
+  ) == market.lowest_total_rank().pairs()
 }

@@ -141,6 +141,18 @@ pub fn Model.learner_total(self, pairs: [Pair]) -> Int {
 
 pub fn Model.total(self, pairs: [Pair]) -> Int { @mentor_total(pairs) + @learner_total(pairs) }
 
+pub fn Model.worst_rank(self, pairs: [Pair]) -> Int {
+  pairs
+      .map(
+        pair => max(
+          rank(@mentors[pair.mentor], pair.learner),
+          rank(@learners[pair.learner], pair.mentor),
+        )
+      )
+      .max()
+    else 0
+}
+
 fn rank(ranking: [Int], partner: Int) -> Int {
   1 + (ranking.find(partner) else panic("only a ranked partner has a rank"))
 }
