@@ -1,0 +1,128 @@
+// Runs large markets of several shapes through the package, checks the answers, and prints the
+// times. An argument multiplies their sizes.
+
+import pairings { Market, Pairing }
+import random
+
+data Shape { name: Text, mentors: List<List<Int>>, learners: List<List<Int>> }
+data Wrong { shape: Text, what: Text }
+data NotANumber {}
+
+fn shuffled(size: Int, edit rng: random.Rng) -> List<Int> {
+  var people = List.filled_by(size, person => person)
+  rng.shuffle(edit people)
+  people
+}
+
+fn dense(size: Int) -> Shape {
+  var rng = random.new(1)
+  Shape {
+    name: "{size} a side, in random order",
+    mentors: List.filled_by(size, _ => shuffled(size, edit rng)),
+    learners: List.filled_by(size, _ => shuffled(size, edit rng)),
+  }
+}
+
+fn sparse(size: Int) -> Shape {
+  var rng = random.new(2)
+  var mentors = List<List<Int>>.filled(size, []), learners = List<List<Int>>.filled(size, [])
+  for mentor in 0..size {
+    while mentors[mentor].size < 10 {
+      learner = rng.below(size)
+      if mentors[mentor].has(learner) { continue }
+      mentors[mentor].push(learner)
+      learners[learner].push(mentor)
+    }
+  }
+
+  for edit ranking in learners { rng.shuffle(edit ranking) }
+  Shape { name: "{size} a side, with ten choices each", mentors, learners }
+}
+
+// Nearly every choice is in a rotation of two, which is the most rotations that a market can have.
+// Some neighbors are swapped, so that the totals differ.
+fn crossed(size: Int) -> Shape {
+  var rng = random.new(3)
+  everyone = List.filled_by(size, person => person)
+  var learners = everyone.map(learner => everyone.sorted_by(mentor => -(mentor ^ learner)))
+  for edit ranking in learners {
+    for _ in 0..size / 20 {
+      at = rng.below(size - 1)
+      ranking.swap(at, at + 1)
+    }
+  }
+
+  mentors = everyone.map(mentor => everyone.sorted_by(learner => mentor ^ learner))
+  Shape { name: "{size} a side, crossed", mentors, learners }
+}
+
+// Each couple's swap waits for the couple before. The early swaps raise the total and the late ones
+// lower it, so the minimum cut has to weigh rotations that are far apart.
+fn chain(couples: Int) -> Shape {
+  var mentors = List<List<Int>>(), learners = List<List<Int>>()
+  loner = 2 * couples
+  for couple in 0..couples {
+    (a, b) = (2 * couple, 2 * couple + 1)
+    is_early = couple < couples / 2
+    mentors.push(if couple == 0 { [a, b] } else { [a, a - 2, b] })
+    mentors.push(if is_early { [b, loner, a] } else { [b, a] })
+    learners.push(if couple == couples - 1 { [b, a] } else { [b, a + 2, a] })
+    learners.push(if is_early { [a, b] } else { [a, loner, b] })
+  }
+
+  Shape {
+    name: "a chain of {couples} rotations",
+    mentors: mentors + [[]],
+    learners: learners + [[]],
+  }
+}
+
+fn check(shape: Shape) {
+  started = Clock.monotonic()
+  market = Market.new(shape.mentors, shape.learners)
+  built = Clock.monotonic()
+  lowest = market.lowest_total_rank()
+  chosen = Clock.monotonic()
+  if find_fault(market, lowest) is some(what) { fail Wrong { shape: shape.name, what } }
+
+  times = "built in {built - started}, lowest total in {chosen - built}"
+  Console.print("{shape.name}: {times}, the rest in {Clock.monotonic() - chosen}")
+}
+
+fn find_fault(market: Market, lowest: Pairing) -> Text? {
+  if market.audit(lowest.pairs()) != :stable(lowest) { return "the audit" }
+
+  all = List.filled_by(market.rotations().size, number => number)
+  if market.after_rotations(all) != market.favorite_of(:learners) { return "the rotations" }
+
+  partners = market.possible_partners(:learners)
+  if not lowest.pairs().all(pair => partners[pair.learner].has(pair.mentor)) {
+    return "the possible partners"
+  }
+
+  var listing = market.pairings()
+  for _ in 0..100 {
+    pairing = listing.next() else break
+    if pairing.total_rank() < lowest.total_rank() { return "the lowest total" }
+  }
+
+  none
+}
+
+// Irving and Leather's market of 16 a side has a published count, which is too many for a quick
+// test.
+fn check_count() {
+  everyone = List.filled_by(16, person => person)
+  mentors = everyone.map(mentor => everyone.map(at => mentor ^ at))
+  market = Market.new(mentors, mentors.map(ranking => ranking.reversed()))
+  if market.pairings().count() != 195_472 { fail Wrong { shape: "16 a side", what: "the count" } }
+}
+
+fn main() {
+  scale = if Env.args().first() is some(arg) { arg.to_int() else fail NotANumber {} } else { 1 }
+  check_count()
+  check(dense(1000 * scale))
+  check(sparse(100_000 * scale))
+  check(crossed(256 * scale))
+  check(chain(10_000 * scale))
+}
