@@ -11,7 +11,7 @@ import ./src/listing { list_pairings }
 import ./src/pairing { is_stable_in }
 import ./src/partners { are_possible_partners, possible_partners }
 import ./src/proposals { is_favorite }
-import ./src/rankings { Rankings }
+import ./src/rankings { Rankings, are_strict }
 import ./src/selection
 
 pub type Side = rankings.Side
@@ -45,6 +45,10 @@ pub data Exchange { mentor: Int, leaves: Int, joins: Int }
 // exist.
 pub fn Market.new(take mentors: List<List<Int>>, take learners: List<List<Int>>) -> Market
     fails BadRanking {
+  claim succeeds
+    == (are_strict(old mentors, old learners.size) and are_strict(old learners, old mentors.size))
+  claim if succeeds { result.has_rankings(old mentors, old learners) }
+
   Market { lattice: Lattice.new(Rankings.new(mentors, learners)) }
 }
 
@@ -115,7 +119,12 @@ pub fn Market.audit(self, pairs: [Pair]) -> Audit fails NotAPairing {
   audit.audit(@lattice.rankings, pairs)
 }
 
-// For claims. src/stability.stet has the definition.
+// The rest is for claims. src/stability.stet defines stability.
+
+pub spec fn Market.has_rankings(self, mentors: [List<Int>], learners: [List<Int>]) -> Bool {
+  @lattice.rankings.mentors == mentors and @lattice.rankings.learners == learners
+}
+
 pub spec fn Market.is_stable(self, pairing: Pairing) -> Bool {
   is_stable_in(@lattice.rankings, pairing)
 }

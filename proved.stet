@@ -5,6 +5,41 @@ import ./src/opposition { partners_disagree }
 import ./src/pairing { Pairing, is_stable_in }
 import ./src/rankings { Rankings }
 
+// The next two say what must never happen in terms of the caller's own lists, so that they don't
+// share a slip with the definition of stability.
+
+pub proof fn nobody_has_an_unranked_or_shared_partner(
+  market: Market,
+  mentors: [List<Int>],
+  learners: [List<Int>],
+  pairing: Pairing,
+  mentor: Int,
+  learner: Int,
+) {
+  require market.has_rankings(mentors, learners), market.is_stable(pairing)
+  require pairing.learner_of.get(mentor) == some(some(learner))
+    or pairing.mentor_of.get(learner) == some(some(mentor))
+  claim pairing.learner_of[mentor] == learner and pairing.mentor_of[learner] == mentor
+  claim mentors[mentor].has(learner) and learners[learner].has(mentor)
+}
+
+// If two people ranked each other, one of them has a partner who's at least as high on their list.
+pub proof fn no_two_would_rather_have_each_other(
+  market: Market,
+  mentors: [List<Int>],
+  learners: [List<Int>],
+  pairing: Pairing,
+  mentor: Int,
+  learner: Int,
+) {
+  require market.has_rankings(mentors, learners), market.is_stable(pairing)
+  require 0 <= mentor < mentors.size, 0 <= learner < learners.size
+  claim if mentors[mentor].find(learner) is some(i) and learners[learner].find(mentor) is some(j) {
+    (pairing.learner_of[mentor] is some(partner) and mentors[mentor][..i + 1].has(partner))
+      or (pairing.mentor_of[learner] is some(rival) and learners[learner][..j + 1].has(rival))
+  }
+}
+
 pub proof fn the_same_people_are_unmatched(rankings: Rankings, first: Pairing, second: Pairing) {
   require is_stable_in(rankings, first), is_stable_in(rankings, second)
   claim every mentor in 0..rankings.mentors.size {
