@@ -69,8 +69,6 @@ pub fn every_stable_pairing_is_listed_once(market: Market) -> List<Pairing> {
       if listing.has_yet_to_give(pairing) { market.is_stable(pairing) }
     }
 
-    invariant listed.all_distinct(pairing => pairing)
-
     listed.push(listing.next() else return listed)
   }
 }

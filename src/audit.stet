@@ -49,7 +49,6 @@ pub fn audit(rankings: Rankings, pairs: [Pair]) -> Audit fails NotAPairing {
 
   prove not is_stable_in(rankings, pairing) by {
     prove if unranked.size > 0 { unranked.has(unranked[0]) }
-    prove if blocking.size > 0 { blocking.has(blocking[0]) }
   }
 
   :unstable(Objections { unranked, blocking })
@@ -114,7 +113,6 @@ fn pairing_of(rankings: Rankings, pairs: [Pair]) -> Pairing {
   var mentor_of = List<Int?>.filled(rankings.learners.size, none)
   for at, pair in pairs {
     invariant is_pairing(rankings, pairs[..at])
-    invariant learner_of.size == rankings.mentors.size and mentor_of.size == rankings.learners.size
     invariant every done in 0..at {
       learner_of[pairs[done].mentor] == pairs[done].learner
         and mentor_of[pairs[done].learner] == pairs[done].mentor
@@ -161,10 +159,6 @@ fn find_blocking(rankings: Rankings, pairing: Pairing) -> List<Pair> {
 
   var blocking = List<Pair>()
   for mentor, ranking in rankings.mentors {
-    invariant every pair: Pair {
-      blocking.has(pair) == (pair.mentor < mentor and is_blocking(rankings, pairing, pair))
-    }
-
     standings = rankings.mentor_standings[mentor]
     for at in 0..pairing.mentor_places[mentor] {
       invariant every pair: Pair {

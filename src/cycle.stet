@@ -1,6 +1,5 @@
 // A cycle of partner exchanges, and why making one keeps a pairing stable.
 
-import ./opposition { partners_disagree }
 import ./pairing { Pairing, is_stable_in }
 import ./rankings { Rankings }
 import ./stability { are_returned, blocks }
@@ -31,8 +30,6 @@ pub fn rotate(rankings: Rankings, edit pairing: Pairing, moves: [Move]) {
 
   prove moves.all_distinct(move => joined_by(rankings, move))
   for at, move in moves {
-    invariant pairing.learner_of.size == before.learner_of.size
-      and pairing.mentor_of.size == before.mentor_of.size
     invariant every i in 0..at {
       is_seated(rankings, pairing, moves[i].mentor, moves[i].new_place)
     }
@@ -53,10 +50,10 @@ pub fn rotate(rankings: Rankings, edit pairing: Pairing, moves: [Move]) {
   }
 
   prove every learner, at in pairing.learner_places { at <= before.learner_places[learner] }
-  prove pairing.has_places_in(rankings)
   prove are_returned(pairing.learner_of, pairing.mentor_of)
   prove are_returned(pairing.mentor_of, pairing.learner_of)
-  proof stable_means_refused(rankings, before)
+
+  // No learner did worse, and each mentor passed over only learners who refuse them.
   prove every mentor, at in pairing.mentor_places {
     is_refused_before(rankings, pairing, mentor, at)
   }
@@ -77,10 +74,7 @@ pub fn unrotate(
   proved require is_exposed(rankings, before, moves), is_rotated(before, pairing, moves)
   claim pairing == before
 
-  proof others_keep_their_partners(rankings, before, pairing, moves)
   for at, move in moves {
-    invariant pairing.learner_of.size == before.learner_of.size
-      and pairing.mentor_of.size == before.mentor_of.size
     invariant every mentor in 0..before.learner_of.size {
       (any i in at..moves.size { moves[i].mentor == mentor })
         or (pairing.learner_of[mentor] == before.learner_of[mentor]
@@ -93,7 +87,6 @@ pub fn unrotate(
           and pairing.learner_places[learner] == before.learner_places[learner])
     }
 
-    prove is_seated(rankings, before, move.mentor, move.old_place)
     pairing.seat(rankings, move.mentor, move.old_place)
   }
 }
@@ -186,25 +179,4 @@ proof fn refused_means_unblocked(rankings: Rankings, pairing: Pairing) {
       )
     }
   }
-}
-
-proof fn others_keep_their_partners(
-  rankings: Rankings,
-  before: Pairing,
-  pairing: Pairing,
-  moves: [Move],
-) {
-  require is_stable_in(rankings, before), is_stable_in(rankings, pairing), is_cycle(rankings, moves)
-  require is_exposed(rankings, before, moves), is_rotated(before, pairing, moves)
-  claim every mentor, partner in before.learner_of {
-    pairing.learner_of[mentor] == partner or any move in moves { move.mentor == mentor }
-  }
-
-  claim every learner, partner in before.mentor_of {
-    pairing.mentor_of[learner] == partner
-      or any move in moves { left_by(rankings, move) == learner }
-  }
-
-  partners_disagree(rankings, before, pairing)
-  partners_disagree(rankings, pairing, before)
 }

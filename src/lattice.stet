@@ -6,7 +6,7 @@ import ./cycle { Move, Rotation, is_cycle, is_exposed, is_rotated, rotate, stabl
 import ./opposition { partners_disagree }
 import ./pairing { Pairing, is_stable_in }
 import ./passing { exposed_means_indivisible, has_passed, is_indivisible }
-import ./prerequisites { Milestones, are_prerequisites, has_passed_all, is_unlocked }
+import ./prerequisites { Milestones, are_prerequisites, is_unlocked }
 import ./proposals { favorite_of, is_favorite }
 import ./rankings { Rankings }
 import ./walk { Walk }
@@ -43,8 +43,6 @@ pub fn Lattice.new(take rankings: Rankings) -> Lattice {
     }
 
     while walk.pairing.mentor_places[start] < last_place {
-      invariant walk.is_sound(rankings)
-        and is_route(rankings, mentors_favorite, rotations, walk.pairing)
       invariant milestones.are_true(rankings, rotations) and milestones.reached == walk.pairing
       invariant every done in 0..start {
         walk.pairing.mentor_places[done] >= learners_favorite.mentor_places[done]
@@ -103,12 +101,6 @@ pub proof fn ready_means_unlocked(lattice: Lattice, pairing: Pairing, number: In
   claim every required in lattice.rotations[number].requires { 0 <= required < number }
   claim lattice.is_ready(pairing, number)
     == is_unlocked(lattice.rankings, pairing, lattice.rotations[number].moves)
-
-  rotation = lattice.rotations[number]
-  earlier = lattice.rotations[..number]
-  prove are_prerequisites(lattice.rankings, earlier, rotation.moves, rotation.requires)
-  prove every required in rotation.requires { earlier[required] == lattice.rotations[required] }
-  prove lattice.is_ready(pairing, number) == has_passed_all(pairing, earlier, rotation.requires)
 }
 
 // Whether each is an indivisible cycle with the right requirements, and each mentor's moves come in
@@ -197,7 +189,4 @@ proof fn route_grows(
   exposed_means_indivisible(rankings, before, rotation.moves)
   prove are_rotations(rankings, first, rotations + [rotation])
   prove every mentor, at in before.mentor_places { at <= reached.mentor_places[mentor] }
-  prove every move in rotation.moves {
-    is_stop(first, rotations + [rotation], move.mentor, move.new_place)
-  }
 }

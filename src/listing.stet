@@ -5,11 +5,8 @@
 // pairings there are, a listing holds just the current one.
 
 import ./cycle { unrotate }
-import ./lattice { Lattice, ready_means_unlocked }
-import ./order {
-  differ_by_one, is_cut_at, is_exhausted_from, is_later, is_the_next, parts_before,
-  the_favorite_is_first,
-}
+import ./lattice { Lattice }
+import ./order { differ_by_one, is_cut_at, is_exhausted_from, is_later, is_the_next, parts_before }
 import ./pairing { Pairing, is_stable_in }
 
 pub type Listing { lattice: read Lattice, cursor: Cursor? }
@@ -18,14 +15,6 @@ pub type Listing { lattice: read Lattice, cursor: Cursor? }
 pub fn list_pairings(lattice: Lattice) -> Listing {
   claim every pairing: Pairing {
     result.has_yet_to_give(pairing) == is_stable_in(lattice.rankings, pairing)
-  }
-
-  prove every rival: Pairing {
-    if is_stable_in(lattice.rankings, rival) {
-      rival == lattice.mentors_favorite or is_later(lattice, rival, lattice.mentors_favorite)
-    }
-  } by {
-    the_favorite_is_first(lattice, rival)
   }
 
   cursor = Cursor {
@@ -62,7 +51,8 @@ pub spec fn Listing.has_yet_to_give(self, pairing: Pairing) -> Bool {
     and (pairing == cursor.pairing or is_later(@lattice, pairing, cursor.pairing))
 }
 
-// The next pairing to give, and the rotations that it has made.
+// The next pairing to give, and the rotations that it has made. For the proof, `made_from` keeps
+// the pairing that each of those was made from.
 type Cursor { pairing: Pairing, is_made: List<Bool>, made_from: ProofOnly<List<Pairing>> }
 
 // Moves on to the next pairing, or returns false if there's none.
@@ -83,7 +73,6 @@ fn Cursor.advance(edit self, lattice: Lattice) -> Bool {
       and is_exhausted_from(lattice, start, number)
 
     rotation = lattice.rotations[number]
-    proof ready_means_unlocked(lattice, @pairing, number)
     if @is_made[number] {
       proof differ_by_one(lattice, @made_from[number], @pairing, number)
       unrotate(lattice.rankings, edit @pairing, rotation.moves, proof_only(@made_from[number]))

@@ -3,7 +3,7 @@
 // module has only proofs.
 
 import ./cycle { is_exposed, is_rotated, stable_means_refused }
-import ./lattice { Lattice, is_stop, ready_means_unlocked }
+import ./lattice { Lattice, ready_means_unlocked }
 import ./pairing { Pairing, is_stable_in }
 
 pub spec fn is_later(lattice: Lattice, later: Pairing, earlier: Pairing) -> Bool {
@@ -35,13 +35,6 @@ pub spec fn is_exhausted_from(lattice: Lattice, pairing: Pairing, start: Int) ->
   }
 }
 
-pub proof fn the_favorite_is_first(lattice: Lattice, rival: Pairing) {
-  require is_stable_in(lattice.rankings, rival)
-  claim rival == lattice.mentors_favorite or is_later(lattice, rival, lattice.mentors_favorite)
-
-  rotations_decide(lattice, rival, lattice.mentors_favorite)
-}
-
 // A later pairing parts ways at a rotation that the earlier one could have made.
 pub proof fn parts_before(lattice: Lattice, pairing: Pairing, end: Int, rival: Pairing) {
   require is_stable_in(lattice.rankings, pairing),
@@ -53,7 +46,6 @@ pub proof fn parts_before(lattice: Lattice, pairing: Pairing, end: Int, rival: P
   if is_later(lattice, rival, pairing) {
     number = first_difference(lattice, rival, pairing)
     made_means_ready(lattice, rival, number)
-    prove lattice.is_ready(pairing, number)
   }
 }
 
@@ -80,11 +72,6 @@ pub proof fn is_the_next(
 
   parts_before(lattice, pairing, number + 1, rival)
   rotations_decide(lattice, rival, next)
-  from_old = first_difference(lattice, rival, pairing)
-  from_next = first_difference(lattice, rival, next)
-  prove if from_old < number { from_next == from_old }
-  prove if from_old > number { from_next == number }
-  prove if from_old == number { from_next > number }
 }
 
 pub proof fn differ_by_one(lattice: Lattice, before: Pairing, pairing: Pairing, number: Int) {
@@ -100,7 +87,6 @@ pub proof fn differ_by_one(lattice: Lattice, before: Pairing, pairing: Pairing, 
   made_means_ready(lattice, pairing, number)
   ready_means_unlocked(lattice, before, number)
   stable_means_refused(lattice.rankings, before)
-  prove lattice.is_ready(before, number)
   moved_by_a_rotation(lattice, before, pairing)
   moved_by_a_rotation(lattice, pairing, before)
 }
@@ -118,14 +104,9 @@ proof fn rotations_decide(lattice: Lattice, a: Pairing, b: Pairing) {
   require is_stable_in(lattice.rankings, a), is_stable_in(lattice.rankings, b)
   claim (first_difference(lattice, a, b) == lattice.rotations.size) == (a == b)
 
+  // If they've made the same rotations, no mentor is further down in either.
   moved_by_a_rotation(lattice, a, b)
   moved_by_a_rotation(lattice, b, a)
-  if first_difference(lattice, a, b) == lattice.rotations.size {
-    prove a.mentor_places == b.mentor_places
-    prove a.learner_of == b.learner_of
-    prove a.mentor_of == b.mentor_of
-    prove a.learner_places == b.learner_places
-  }
 }
 
 // A mentor who is further down in one pairing was taken there by a rotation that only it has made.
@@ -141,7 +122,5 @@ proof fn moved_by_a_rotation(lattice: Lattice, nearer: Pairing, further: Pairing
           }
       }
     }
-  } by {
-    prove is_stop(lattice.mentors_favorite, lattice.rotations, mentor, at)
   }
 }

@@ -56,8 +56,6 @@ pub fn Pairing.pairs(self) -> List<Pair> {
 
   var pairs = List<Pair>()
   for mentor, partner in @learner_of {
-    invariant every pair: Pair { pairs.has(pair) == (pair.mentor < mentor and @has(pair)) }
-
     if partner is some(learner) { pairs.push(Pair { mentor, learner }) }
   }
 

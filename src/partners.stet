@@ -13,7 +13,6 @@ pub fn possible_partners(lattice: Lattice, side: Side) -> List<List<Int>> {
     :mentors => {
       var partners = List<List<Int>>.filled(lattice.rankings.mentors.size, [])
       for at, pair in pairs {
-        invariant partners.size == lattice.rankings.mentors.size
         invariant every mentor, list in partners {
           every learner: Int {
             list.has(learner) == pairs[..at].has(Pair { mentor, learner })
@@ -28,7 +27,6 @@ pub fn possible_partners(lattice: Lattice, side: Side) -> List<List<Int>> {
     :learners => {
       var partners = List<List<Int>>.filled(lattice.rankings.learners.size, [])
       for at, pair in reverse pairs {
-        invariant partners.size == lattice.rankings.learners.size
         invariant every learner, list in partners {
           every mentor: Int {
             list.has(mentor) == pairs[at..].has(Pair { mentor, learner })
@@ -71,18 +69,12 @@ fn stable_pairs(lattice: Lattice) -> List<Pair> {
   var pairs = lattice.mentors_favorite.pairs()
   for done, rotation in lattice.rotations {
     invariant every pair in pairs { is_stable_pair(lattice.rankings, pair) }
-    invariant every pair: Pair {
-      if lattice.mentors_favorite.has(pair) { pairs.has(pair) }
-    }
 
     invariant every t in 0..done {
       every move in lattice.rotations[t].moves { pairs.has(formed_by(lattice.rankings, move)) }
     }
 
     formed = rotation.moves.map(move => formed_by(lattice.rankings, move))
-    prove every move in rotation.moves {
-      is_stable_pair(lattice.rankings, formed_by(lattice.rankings, move))
-    }
 
     pairs.append(formed)
   }

@@ -1,7 +1,7 @@
 // A cycle that's exposed in one stable pairing divides all of them in two: those in which each of
 // its mentors has yet to move, and those in which each has. This module has only proofs.
 
-import ./cycle { Move, after, is_cycle, is_exposed, joined_by, stable_means_refused }
+import ./cycle { Move, after, is_cycle, is_exposed }
 import ./opposition { partners_disagree }
 import ./pairing { Pairing, is_stable_in }
 import ./rankings { Rankings }
@@ -55,6 +55,7 @@ pub proof fn exposed_means_indivisible(rankings: Rankings, pairing: Pairing, mov
     }
 
     prove every i in 0..moves.size { has_left(rival, moves[i]) == has_left(rival, moves[0]) } by {
+      // It spreads from the first mentor to this one, and from this one round to the first.
       spreads(moves, rival, 0, i)
       spreads(moves, rival, i, moves.size - 1)
     }
@@ -84,13 +85,6 @@ proof fn one_pushes_the_next(
 
   partners_disagree(rankings, pairing, rival)
   partners_disagree(rankings, rival, pairing)
-  stable_means_refused(rankings, rival)
-  move = moves[i]
-  next = moves[after(moves, i)]
-  learner = joined_by(rankings, move)
-  prove rival.mentor_places[move.mentor] >= move.new_place
-  prove pairing.learner_of[next.mentor] == learner
-  prove rival.learner_places[learner] < pairing.learner_places[learner]
 }
 
 proof fn spreads(moves: [Move], rival: Pairing, first: Int, last: Int) {

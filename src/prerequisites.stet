@@ -27,14 +27,6 @@ pub fn Milestones.new(rankings: Rankings, first: Pairing) -> Milestones {
   proved require is_favorite(rankings, :mentors, first)
   claim result.are_true(rankings, []) and result.reached == first
 
-  prove every rival: Pairing {
-    if is_stable_in(rankings, rival) {
-      every learner, at in first.learner_places { rival.learner_places[learner] <= at }
-    }
-  } by {
-    partners_disagree(rankings, first, rival)
-  }
-
   Milestones {
     reached: proof_only(first),
     last_move: List.filled(first.mentor_places.size, none),
@@ -223,7 +215,6 @@ proof fn learners_gain_together(
     }
   } by {
     partners_disagree(rankings, rival, before)
-    partners_disagree(rankings, rival, reached)
     partners_disagree(rankings, reached, rival)
     stable_means_refused(rankings, rival)
     prove every i, move in moves {

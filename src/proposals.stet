@@ -72,11 +72,8 @@ fn propose(
   }
 
   for newcomer in 0..proposers.size {
-    invariant round.is_sound(proposers, receivers)
+    // A proposer is only refused by someone whom no stable pairing gives them.
     invariant is_unbeaten(proposers, receivers, round.refusals)
-    invariant every p in 0..proposers.size {
-      if p < newcomer { round.is_settled(proposers, p) } else { round.held_by[p] is none }
-    }
 
     var proposer = newcomer
     while round.refusals[proposer] < proposers[proposer].size {

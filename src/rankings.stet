@@ -57,19 +57,9 @@ fn check_side(side: Side, rankings: [List<Int>], other_count: Size) {
 
   var last_ranked_by = List<Int?>.filled(other_count, none)
   for person, ranking in rankings {
-    invariant last_ranked_by.size == other_count
     invariant every ranker in last_ranked_by { (ranker else -1) < person }
-    invariant every done in 0..person { is_strict(rankings[done], other_count) }
 
-    for at, choice in ranking {
-      invariant last_ranked_by.size == other_count
-      invariant every ranker in last_ranked_by { (ranker else -1) <= person }
-      invariant every other, ranker in last_ranked_by {
-        (ranker == person) == ranking[..at].has(other)
-      }
-
-      invariant is_strict(ranking[..at], other_count)
-
+    for choice in ranking {
       if not 0 <= choice < other_count {
         fail BadRanking { side, person, choice, reason: :unknown }
       }

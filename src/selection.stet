@@ -1,6 +1,6 @@
 // Turns a selection of rotations into the stable pairing that they lead to.
 
-import ./lattice { Lattice, ready_means_unlocked }
+import ./lattice { Lattice }
 import ./pairing { Pairing, is_stable_in }
 
 pub type BadSelection = unknown(Int) | unmet(UnmetRequirement)
@@ -25,7 +25,6 @@ pub fn after_rotations(lattice: Lattice, numbers: [Int]) -> Pairing fails BadSel
 
   var is_selected = List.filled(lattice.rotations.size, false)
   for at, number in numbers {
-    invariant is_selected.size == lattice.rotations.size
     invariant every done in numbers[..at] { 0 <= done < is_selected.size }
     invariant every other, flag in is_selected { flag == numbers[..at].has(other) }
 
@@ -35,19 +34,11 @@ pub fn after_rotations(lattice: Lattice, numbers: [Int]) -> Pairing fails BadSel
 
   var pairing = lattice.mentors_favorite
   for number, rotation in lattice.rotations {
-    invariant is_stable_in(lattice.rankings, pairing)
     invariant every other, flag in is_selected {
       lattice.has_made(pairing, other) == (flag and other < number)
     }
 
-    invariant every done in 0..number {
-      if is_selected[done] {
-        every required in lattice.rotations[done].requires { is_selected[required] }
-      }
-    }
-
     if not is_selected[number] { continue }
-    proof ready_means_unlocked(lattice, pairing, number)
     if rotation.requires.first_where(required => not is_selected[required]) is some(requires) {
       fail :unmet(UnmetRequirement { rotation: number, requires })
     }

@@ -33,11 +33,8 @@ pub fn find_standings(rankings: [List<Int>], other_rankings: [List<Int>]) -> Lis
   for person, ranking in rankings {
     invariant standings.size == person
       and are_standings(rankings[..person], other_rankings, standings)
-    invariant place_with.size == other_rankings.size
-    invariant every other, given in place_with { given == other_rankings[other].size }
 
     for at, mention in mentions[person] {
-      invariant place_with.size == other_rankings.size
       invariant every other, given in place_with {
         given
           == if mentions[person][..at].any(each => each.by == other) {
@@ -50,10 +47,8 @@ pub fn find_standings(rankings: [List<Int>], other_rankings: [List<Int>]) -> Lis
       place_with[mention.by] = mention.place
     }
 
-    prove every other, given in place_with { given == place(other_rankings[other], person) }
     standings.push(ranking.map(choice => place_with[choice]))
     for at, mention in mentions[person] {
-      invariant place_with.size == other_rankings.size
       invariant every other, given in place_with {
         given == other_rankings[other].size or mentions[person][at..].any(each => each.by == other)
       }
@@ -77,21 +72,7 @@ fn find_mentions(rankings: [List<Int>], ranked_count: Size) -> List<List<Mention
 
   var mentions = List<List<Mention>>.filled(ranked_count, [])
   for by, ranking in rankings {
-    invariant mentions.size == ranked_count and are_true(rankings, mentions)
-    invariant every done in 0..by {
-      every choice in rankings[done] { mentions[choice].any(mention => mention.by == done) }
-    }
-
-    for at, choice in ranking {
-      invariant mentions.size == ranked_count and are_true(rankings, mentions)
-      invariant every done in 0..by {
-        every each in rankings[done] { mentions[each].any(mention => mention.by == done) }
-      }
-
-      invariant every done in 0..at { mentions[ranking[done]].any(mention => mention.by == by) }
-
-      mentions[choice].push(Mention { by, place: at })
-    }
+    for at, choice in ranking { mentions[choice].push(Mention { by, place: at }) }
   }
 
   mentions

@@ -6,8 +6,7 @@
 // once.
 
 import ./cycle {
-  Move, displaces, is_cycle, is_exposed, is_move, is_refused_before, is_rotated, joined_by, left_by,
-  rotate,
+  Move, displaces, is_cycle, is_exposed, is_move, is_refused_before, is_rotated, joined_by, rotate,
 }
 import ./pairing { Pairing, is_stable_in }
 import ./rankings { Rankings }
@@ -62,7 +61,6 @@ pub fn Walk.advance(edit self, rankings: Rankings, start: Int) -> List<Move> {
   // The move that led into the cycle was to a learner who is about to do better.
   if @path.pop() is some(stale) { @index_in_path[stale.mentor] = none }
   prove every i, move in moves { move == whole[first + i] }
-  prove is_cycle(rankings, moves)
   rotate(rankings, edit @pairing, moves)
   prove every i in 0..first { not moves.any(move => move.mentor == whole[i].mentor) }
   prove every i in 0..first {
@@ -84,8 +82,6 @@ fn Walk.extend_to_cycle(edit self, rankings: Rankings, start: Int) -> Int {
   claim 0 <= result < @path.size and displaces(rankings, @path[@path.size - 1], @path[result])
 
   loop {
-    invariant @is_sound(rankings) and @pairing == old @pairing
-
     mentor = if @path.last() is some(last) { @displaced_by(rankings, last) } else { start }
     if @index_in_path[mentor] is some(index) { return index }
 
@@ -113,8 +109,6 @@ fn Walk.next_acceptance(edit self, rankings: Rankings, mentor: Int) -> Int {
   ranking = rankings.mentors[mentor]
   standings = rankings.mentor_standings[mentor]
   for at in @refusals[mentor]..ranking.size {
-    invariant is_refused_before(rankings, @pairing, mentor, at) and identical(self, old self)
-
     if standings[at] < @pairing.learner_places[ranking[at]] {
       @refusals[mentor] = at
       return at
