@@ -3,8 +3,9 @@
 ## Open questions about the spec
 - **What is "the most even-handed" pairing?** It's taken to be the one with the lowest total rank,
   the only measure that the spec names. It isn't the one whose two sides' totals are closest, which
-  is NP-hard to find. The spec doesn't say who wins a tie. Here it's the pairing whose worst rank is
-  lowest, and then the mentors.
+  is NP-hard to find.
+- **Who wins a tie for the lowest total?** The pairing with the lowest worst rank, among the people
+  who don't get their best possible partner. If that ties too, the mentors do.
 - **Does a rank count people who don't rank you back?** It does here. A rank is a position in the
   ranking as the caller gave it. Dropping those people first could change which total is lowest.
 

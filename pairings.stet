@@ -63,7 +63,8 @@ pub fn Market.favorite_of(self, side: Side) -> Pairing {
 }
 
 // Returns the stable pairing with the lowest total rank, without listing the others. A tie goes to
-// the pairing whose worst rank is lowest, and then to the one that the mentors prefer.
+// the pairing with the lowest worst rank, among the people who don't get their best possible
+// partner, and then to the one that the mentors prefer.
 pub fn Market.lowest_total_rank(self) -> Pairing {
   claim @is_stable(result)
 

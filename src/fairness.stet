@@ -9,27 +9,20 @@ import graph { Graph, Network }
 import ./cycle { Rotation }
 import ./lattice { Lattice }
 import ./pairing { Pairing, is_stable_in }
-import ./rankings { Rankings, Side }
+import ./rankings { Rankings }
 import ./selection { after_rotations }
 
 const uncuttable: u32 = u32.max_value()
 
-// Of the pairings that tie, this returns one whose worst rank is lowest. Otherwise a tie would
-// always go to the same side.
+// Someone *concedes* if another stable pairing would give them a better partner. Of the pairings
+// that tie, this returns one in which the worst rank of anyone who concedes is lowest. Otherwise a
+// tie would always go to the same side.
 pub fn lowest_total_rank(lattice: Lattice) -> Pairing {
   claim is_stable_in(lattice.rankings, result)
 
   ties = find_ties(lattice)
 
-  // No stable pairing treats a side better than its favorite does, or worse than the other's.
-  var low = max(
-    worst_rank(lattice.mentors_favorite, :mentors),
-    worst_rank(lattice.learners_favorite, :learners),
-  )
-  var high = max(
-    worst_rank(lattice.learners_favorite, :mentors),
-    worst_rank(lattice.mentors_favorite, :learners),
-  )
+  var low = 0, high = max(lattice.rankings.mentors.size, lattice.rankings.learners.size)
   while low < high {
     middle = low + (high - low) / 2
     if ties.fewest_within(lattice, middle) is none { low = middle + 1 } else { high = middle }
@@ -37,10 +30,6 @@ pub fn lowest_total_rank(lattice: Lattice) -> Pairing {
 
   chosen = ties.fewest_within(lattice, high) else panic("some set of rotations is the cheapest")
   after_rotations(lattice, chosen) catch _ { panic("a minimum cut leaves no requirement unmet") }
-}
-
-fn worst_rank(pairing: Pairing, side: Side) -> Int {
-  pairing.ranks(side).filter_map(rank => rank).max() else 0
 }
 
 // The edges that a maximum flow leaves room on. A set of rotations is among the cheapest just when
@@ -76,8 +65,9 @@ fn find_ties(lattice: Lattice) -> Ties {
   Ties { residual, source, sink }
 }
 
-// Returns the smallest of the cheapest sets that leaves nobody with a rank above the limit, if any
-// does. It has to make each rotation that rescues a learner, and none that takes a mentor too far.
+// Returns the smallest of the cheapest sets in which nobody concedes a rank above the limit, if
+// there's one. It has to make each rotation that rescues a learner, and none that takes a mentor
+// too far.
 fn Ties.fewest_within(self, lattice: Lattice, rank_limit: Int) -> List<Int>? {
   numbers = List.filled_by(lattice.rotations.size, number => number)
   needed = numbers.filter(number => lattice.rotations[number].moves.any(move => {

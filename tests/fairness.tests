@@ -35,7 +35,13 @@ test "when every total is the same, the sides meet in the middle" {
   expect lowest.ranks(:mentors) == [3, 3, 3, 3, 3] and lowest.ranks(:learners) == [3, 3, 3, 3, 3]
 }
 
-test "a tie goes to the lowest worst rank, and then to the mentors" (seed: u64) {
+test "someone with a poor partner in every pairing doesn't hand a tie to the mentors" {
+  ring = ring_model(3)
+  market = Market.new(ring.mentors + [[0, 1, 2, 3]], ring.learners + [[3]])
+  expect market.lowest_total_rank().ranks(:mentors) == [2, 2, 2, 4]
+}
+
+test "a tie goes to the mildest worst concession, and then to the mentors" (seed: u64) {
   model = if seed % 3 == 0 {
     random_model(seed, 40)
   } else {
@@ -45,6 +51,6 @@ test "a tie goes to the lowest worst rank, and then to the mentors" (seed: u64) 
   market = Market.new(model.mentors, model.learners)
   listed = market.pairings().map(pairing => pairing.pairs())
   expect listed.min_by(
-    pairs => (model.total(pairs), model.worst_rank(pairs), model.mentor_total(pairs))
+    pairs => (model.total(pairs), model.worst_concession(pairs, listed), model.mentor_total(pairs))
   ) == market.lowest_total_rank().pairs()
 }

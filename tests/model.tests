@@ -141,16 +141,22 @@ pub fn Model.learner_total(self, pairs: [Pair]) -> Int {
 
 pub fn Model.total(self, pairs: [Pair]) -> Int { @mentor_total(pairs) + @learner_total(pairs) }
 
-pub fn Model.worst_rank(self, pairs: [Pair]) -> Int {
-  pairs
-      .map(
-        pair => max(
-          rank(@mentors[pair.mentor], pair.learner),
-          rank(@learners[pair.learner], pair.mentor),
-        )
-      )
-      .max()
-    else 0
+// Returns the worst rank of anyone who would rather have their partner in one of the others.
+pub fn Model.worst_concession(self, pairs: [Pair], others: [List<Pair>]) -> Int {
+  var worst = 0
+  for pair in pairs {
+    ranking = @mentors[pair.mentor]
+    if others.any(other => prefers(ranking, learner_in(other, pair.mentor), pair.learner)) {
+      worst = max(worst, rank(ranking, pair.learner))
+    }
+
+    other_ranking = @learners[pair.learner]
+    if others.any(other => prefers(other_ranking, mentor_in(other, pair.learner), pair.mentor)) {
+      worst = max(worst, rank(other_ranking, pair.mentor))
+    }
+  }
+
+  worst
 }
 
 fn rank(ranking: [Int], partner: Int) -> Int {
