@@ -18,3 +18,12 @@
    pairing has a lower total rank than the one returned as lowest.
 6. Someone is listed as a possible partner exactly when some stable pairing puts the two together.
 7. An audit passes every stable pairing, and names all that's wrong with any other.
+
+## Other rules
+- Someone whom an audited proposal pairs with a person they left unranked would rather have anyone
+  they did rank, so they can be in blocking pairs too.
+- A refusal names only the first fault found. Mentors' rankings are read before learners'.
+- A selection of rotations may repeat an index, which counts once.
+- A rotation's `requires` may name one that another of its requirements already implies.
+- `lowest_total_rank` panics if its flow network has over 2^30 edges, the most that the graph
+  library holds. That takes hundreds of millions of ranked choices.

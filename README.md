@@ -1,4 +1,82 @@
 # pairings
 
-A Stet package that finds the stable pairings of mentors with learners, and helps to choose among
-them.
+A Stet package that pairs mentors with learners, so that no two people would both rather have each
+other. There are often many such *stable* pairings, and the usual method, deferred acceptance,
+gives the one that the proposing side likes best. This package finds them all, and helps you choose.
+
+Add it to your project with `stet add PATH/TO/pairings local/pairings`.
+
+```stet
+import local/pairings { Market }
+
+fn main() {
+  // People are numbered from 0 on each side. Each ranks the other side, best first.
+  market = Market.new(
+    mentors: [[0, 1, 2], [1, 2, 0], [2, 0, 1]],
+    learners: [[1, 2, 0], [2, 0, 1], [0, 1, 2]],
+  )
+
+  for pair in market.lowest_total_rank().pairs() {
+    Console.print("mentor {pair.mentor} has learner {pair.learner}")
+  }
+}
+```
+
+Either side's favorite would give the other side its last choices. This gives everyone their second:
+
+    mentor 0 has learner 1
+    mentor 1 has learner 2
+    mentor 2 has learner 0
+
+The sides may differ in size, and a ranking may leave people out. `Market.new` fails with a
+`BadRanking` if one repeats someone, or names someone who doesn't exist. demo/main.stet is a longer
+example, with names.
+
+| A `Market`'s | Gives |
+|-|-|
+| `favorite_of(side)` | The stable pairing that the `:mentors` or the `:learners` like best. |
+| `lowest_total_rank()` | The most even-handed one, whose ranks add up to the least. |
+| `pairings()` | Every stable pairing, one at a time. There can be exponentially many, so stop when you've seen enough. |
+| `possible_partners(side)` | For each person, their partners across all the stable pairings, best first. |
+| `rotations()` | The cycles of partner exchanges that lead from the mentors' favorite to the learners', each with the earlier ones that it requires. |
+| `after_rotations(numbers)` | The stable pairing that some of those lead to. It fails with a `BadSelection` if one is unknown, or lacks a requirement. |
+| `audit(pairs)` | `:stable(pairing)`, or `:unstable(objections)` with every unranked pair and every two people who would rather have each other. It fails with `NotAPairing` if someone is unknown, or in two pairs. |
+
+A `Pairing` has `pairs()`, `has(pair)`, `ranks(side)`, `side_total(side)` and `total_rank()`, and
+the lists `learner_of` and `mentor_of`, which have none for someone unmatched. A rank is a position
+in the ranking as you gave it, from 1 for a first choice. Unmatched people add nothing to a total.
+
+If several pairings have the lowest total, you get the one with the lowest worst rank, among the
+people who don't get their best possible partner. If that ties too, you get the mentors' choice.
+
+## Speed
+Building a market takes time and memory roughly in proportion to the rankings' total length. With
+4,000 people a side who rank everyone, that was half a second and 1 GB, and with 800,000 a side and
+ten choices each, about a second. On such random rankings, the lowest total takes milliseconds more.
+It's slower on markets that are built to have very many rotations: 18 s for a crossed market of
+2,048 a side, and 30 s for a chain of 80,000 rotations. test/large.stet makes those markets.
+
+## What's proved
+These hold for all rankings, on every call that returns.
+- No returned pairing leaves two people who would both rather have each other, pairs someone with a
+  person they left unranked, or gives anyone two partners.
+- `pairings()` gives every stable pairing exactly once.
+- The same people are unmatched in every stable pairing.
+- Nobody on a side does better in any stable pairing than in that side's favorite.
+- `possible_partners` lists someone exactly when some stable pairing puts the two together.
+- `audit` passes exactly the stable pairings, and otherwise names exactly the unranked pairs and
+  the people who would rather have each other.
+- `Market.new`, `audit` and `after_rotations` refuse just the input that's described above.
+
+src/stability.stet defines stability, and proved.stet has the laws that cover several pairings.
+
+## What's only tested
+- That `lowest_total_rank` is the lowest, and how it breaks ties. That it's stable is proved, but
+  whether its rotations meet their requirements is checked on every call.
+- A pairing's ranks and totals, the order of any list, and that the lists of partners and
+  objections have no repeats.
+- That `rotations()` reports the rotations that the package works with, and what a refusal says.
+- That every call ends, and doesn't panic.
+
+The tests compare the package with a plain model that tries every pairing of small markets, and
+with published counts for larger ones.
