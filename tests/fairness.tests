@@ -1,5 +1,5 @@
 import pairings { Market }
-import ./model { contrary_model, paired, random_model, ring_model, small_model }
+import ./model { contrary_model, medium_model, paired, random_model, ring_model, small_model }
 
 test "a rank counts the choices who didn't rank you back" {
   // Learners 2 and 3 rank nobody, but they make the swap cost mentor 0 more than it saves.
@@ -53,4 +53,12 @@ test "a tie goes to the mildest worst concession, and then to the mentors" (seed
   expect listed.min_by(
     pairs => (model.total(pairs), model.worst_concession(pairs, listed), model.mentor_total(pairs))
   ) == market.lowest_total_rank().pairs()
+}
+
+test "a medium market's lowest total and its tie are those that the model finds" (seed: u64) {
+  model = medium_model(seed)
+  stable = model.search_stable_pairings()
+  expect stable.min_by(
+    pairs => (model.total(pairs), model.worst_concession(pairs, stable), model.mentor_total(pairs))
+  ) == Market.new(model.mentors, model.learners).lowest_total_rank().pairs()
 }

@@ -1,5 +1,5 @@
 import pairings { Market, Pair }
-import ./model { contrary_model, crossed_model, paired, ring_model, small_model }
+import ./model { contrary_model, crossed_model, medium_model, paired, ring_model, small_model }
 
 test "a ring's pairings come in order, from one favorite to the other" {
   ring = ring_model(3)
@@ -31,6 +31,20 @@ test "every stable pairing is listed exactly once" (seed: u64) {
   market = Market.new(model.mentors, model.learners)
   listed = market.pairings().map(pairing => pairing.pairs())
   stable = model.stable_pairings()
+  expect listed.size == stable.size and stable.all(pairs => listed.has(pairs))
+}
+
+test "the model's search finds just what trying every pairing does" (seed: u64) {
+  model = small_model(seed)
+  found = model.search_stable_pairings()
+  stable = model.stable_pairings()
+  expect found.size == stable.size and stable.all(pairs => found.has(pairs))
+}
+
+test "a medium market's listing has each pairing that the model's search finds" (seed: u64) {
+  model = medium_model(seed)
+  listed = Market.new(model.mentors, model.learners).pairings().map(pairing => pairing.pairs())
+  stable = model.search_stable_pairings()
   expect listed.size == stable.size and stable.all(pairs => listed.has(pairs))
 }
 

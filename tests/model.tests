@@ -62,6 +62,11 @@ pub fn small_model(seed: u64) -> Model {
   if seed % 3 == 0 { random_model(seed, 5) } else { contrary_model(seed, 3 + Int(seed % 3)) }
 }
 
+// Makes a market that's too large for that, but that `search_stable_pairings` can manage.
+pub fn medium_model(seed: u64) -> Model {
+  if seed % 4 == 0 { random_model(seed, 9) } else { contrary_model(seed, 5 + Int(seed % 4)) }
+}
+
 fn random_ranking(edit rng: random.Rng, count: Int, share: F64) -> List<Int> {
   var ranking = List.filled_by(count, person => person).filter(_ => rng.chance(share))
   rng.shuffle(edit ranking)
@@ -87,6 +92,40 @@ pub fn Model.all_pairings(self) -> List<List<Pair>> {
 
 pub fn Model.stable_pairings(self) -> List<List<Pair>> {
   @all_pairings().filter(pairs => @is_stable(pairs))
+}
+
+// Finds the same pairings, but gives up on one as soon as two of its pairs clash. That's quick
+// enough for about ten people a side.
+pub fn Model.search_stable_pairings(self) -> List<List<Pair>> {
+  var starts: List<List<Pair>> = [[]]
+  for mentor, ranking in @mentors {
+    var longer = List<List<Pair>>()
+    for pairs in starts {
+      if not pairs.any(pair => @would_steal(mentor, none, pair)) { longer.push(pairs) }
+      for learner in ranking {
+        added = Pair { mentor, learner }
+        if not pairs.any(pair => @clash(pair, added)) and @learners[learner].has(mentor) {
+          longer.push(pairs + [added])
+        }
+      }
+    }
+
+    starts = longer
+  }
+
+  starts.filter(pairs => @is_stable(pairs))
+}
+
+fn Model.clash(self, a: Pair, b: Pair) -> Bool {
+  a.learner == b.learner
+    or @would_steal(a.mentor, a.learner, b)
+    or @would_steal(b.mentor, b.learner, a)
+}
+
+// Whether a mentor and the learner in a pair would both rather have each other.
+fn Model.would_steal(self, mentor: Int, partner: Int?, pair: Pair) -> Bool {
+  prefers(@mentors[mentor], pair.learner, partner)
+    and prefers(@learners[pair.learner], mentor, pair.mentor)
 }
 
 pub fn learner_in(pairs: [Pair], mentor: Int) -> Int? {
