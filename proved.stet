@@ -3,7 +3,7 @@
 import ./pairings { Market }
 import ./src/opposition { partners_disagree }
 import ./src/pairing { Pairing, is_stable_in }
-import ./src/rankings { Rankings }
+import ./src/rankings { Rankings, Side }
 
 // The next two say what must never happen in terms of the caller's own lists, so that they don't
 // share a slip with the definition of stability.
@@ -38,6 +38,31 @@ pub proof fn no_two_would_rather_have_each_other(
     (pairing.learner_of[mentor] is some(partner) and mentors[mentor][..i + 1].has(partner))
       or (pairing.mentor_of[learner] is some(rival) and learners[learner][..j + 1].has(rival))
   }
+}
+
+// Counting down a ranking as far as the rank says leads to the partner.
+pub proof fn ranks_lead_to_partners(
+  market: Market,
+  mentors: [List<Int>],
+  learners: [List<Int>],
+  pairing: Pairing,
+) {
+  require market.has_rankings(mentors, learners), market.is_stable(pairing)
+  claim pairing.ranks(:mentors).size == mentors.size
+  claim every mentor, rank in pairing.ranks(:mentors) {
+    pairing.learner_of[mentor] == rank.map(given => mentors[mentor][given - 1])
+  }
+
+  claim pairing.ranks(:learners).size == learners.size
+  claim every learner, rank in pairing.ranks(:learners) {
+    pairing.mentor_of[learner] == rank.map(given => learners[learner][given - 1])
+  }
+}
+
+pub proof fn totals_add_up_the_ranks(market: Market, pairing: Pairing, side: Side) {
+  require market.is_stable(pairing)
+  claim pairing.side_total(side) == pairing.ranks(side).sum(rank => rank else 0)
+  claim pairing.total_rank() == pairing.side_total(:mentors) + pairing.side_total(:learners)
 }
 
 pub proof fn the_same_people_are_unmatched(rankings: Rankings, first: Pairing, second: Pairing) {

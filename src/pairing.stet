@@ -1,7 +1,7 @@
 // A pairing, and how well each person does in it.
 
 import ./rankings { Rankings, Side }
-import ./stability { is_stable, place }
+import ./stability { is_stable, place, rank, sum_of_ranks }
 
 pub data Pair { mentor: Int, learner: Int }
 
@@ -69,6 +69,10 @@ pub fn Pairing.has(self, pair: Pair) -> Bool {
 // Returns the rank that each person on a side gave their partner, which is 1 for a first choice,
 // and none if they're unmatched.
 pub fn Pairing.ranks(self, side: Side) -> List<Int?> {
+  claim every rankings: Rankings {
+    if @has_places_in(rankings) { are_ranks(rankings.of(side), @partners_of(side), result) }
+  }
+
   match side {
     :mentors => ranks_of(@learner_of, @mentor_places)
     :learners => ranks_of(@mentor_of, @learner_places)
@@ -80,9 +84,47 @@ fn ranks_of(partners: [Int?], places: [Int]) -> List<Int?> {
 }
 
 // Adds up one side's ranks. Those who are unmatched add nothing.
-pub fn Pairing.side_total(self, side: Side) -> Int { @ranks(side).sum(rank => rank else 0) }
+pub fn Pairing.side_total(self, side: Side) -> Int {
+  claim every rankings: Rankings {
+    if @has_places_in(rankings) {
+      result == sum_of_ranks(rankings.of(side), @partners_of(side))
+    }
+  }
 
-pub fn Pairing.total_rank(self) -> Int { @side_total(:mentors) + @side_total(:learners) }
+  @ranks(side).sum(rank => rank else 0)
+}
+
+pub fn Pairing.total_rank(self) -> Int {
+  claim every rankings: Rankings {
+    if @has_places_in(rankings) { result == total_in(rankings, self) }
+  }
+
+  @side_total(:mentors) + @side_total(:learners)
+}
+
+pub spec fn total_in(rankings: Rankings, pairing: Pairing) -> Int {
+  sum_of_ranks(rankings.mentors, pairing.learner_of)
+    + sum_of_ranks(rankings.learners, pairing.mentor_of)
+}
+
+pub spec fn Pairing.partners_of(self, side: Side) -> [Int?] {
+  match side {
+    :mentors => @learner_of
+    :learners => @mentor_of
+  }
+}
+
+spec fn are_ranks(rankings: [List<Int>], partners: [Int?], ranks: [Int?]) -> Bool {
+  ranks.size == rankings.size
+    and partners.size == rankings.size
+    and every person, partner in partners {
+      if ranks[person] is some(given) {
+        partner is not none and given == rank(rankings[person], partner)
+      } else {
+        partner is none
+      }
+    }
+}
 
 // Whether a pairing is a stable one for these rankings, and has their ranks.
 pub spec fn is_stable_in(rankings: Rankings, pairing: Pairing) -> Bool {

@@ -52,6 +52,13 @@ pub fn Rankings.new(take mentors: List<List<Int>>, take learners: List<List<Int>
   Rankings { mentors, learners, mentor_standings }
 }
 
+pub spec fn Rankings.of(self, side: Side) -> [List<Int>] {
+  match side {
+    :mentors => @mentors
+    :learners => @learners
+  }
+}
+
 fn check_side(side: Side, rankings: [List<Int>], other_count: Size) {
   claim succeeds == are_strict(rankings, other_count)
 

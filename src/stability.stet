@@ -17,6 +17,15 @@ pub spec fn would_rather(ranking: [Int], other: Int?, partner: Int?) -> Bool {
   place(ranking, other) < place(ranking, partner)
 }
 
+// What a partner adds to a total: 1 for a first choice, and nothing for nobody.
+pub spec fn rank(ranking: [Int], partner: Int?) -> Int {
+  if partner is none { 0 } else { place(ranking, partner) + 1 }
+}
+
+pub spec fn sum_of_ranks(rankings: [List<Int>], partners: [Int?]) -> Int {
+  range_list(0, rankings.size).sum(person => rank(rankings[person], partners.get(person) else none))
+}
+
 // Whether everyone is their partner's partner, so that no two of them share one.
 pub spec fn are_returned(partners: [Int?], other_partners: [Int?]) -> Bool {
   every person, partner in partners {

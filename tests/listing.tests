@@ -1,5 +1,7 @@
 import pairings { Market, Pair }
-import ./model { contrary_model, crossed_model, medium_model, paired, ring_model, small_model }
+import ./model {
+  contrary_model, crossed_model, medium_model, paired, rank, ring_model, small_model,
+}
 
 test "a ring's pairings come in order, from one favorite to the other" {
   ring = ring_model(3)
@@ -56,6 +58,12 @@ test "a larger listing has only distinct stable pairings, with their true ranks"
     pairs = pairing.pairs()
     expect model.is_stable(pairs) and not seen.has(pairs)
     expect pairing.total_rank() == model.total(pairs)
+    for pair in pairs {
+      expect pairing.ranks(:mentors)[pair.mentor] == rank(model.mentors[pair.mentor], pair.learner)
+      expect pairing.ranks(:learners)[pair.learner]
+        == rank(model.learners[pair.learner], pair.mentor)
+    }
+
     seen.add(pairs)
   }
 

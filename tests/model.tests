@@ -198,7 +198,7 @@ pub fn Model.worst_concession(self, pairs: [Pair], others: [List<Pair>]) -> Int 
   worst
 }
 
-fn rank(ranking: [Int], partner: Int) -> Int {
+pub fn rank(ranking: [Int], partner: Int) -> Int {
   1 + (ranking.find(partner) else panic("only a ranked partner has a rank"))
 }
 
