@@ -5,6 +5,10 @@
 pub module
 
 import ./src/audit
+import ./src/exchanges {
+  describe_rotations, describes, described_means_cycles, is_cycle_of_exchanges, is_selection,
+  leads_to, made_rotations_lead_there,
+}
 import ./src/fairness { lowest_total_rank }
 import ./src/lattice { Lattice }
 import ./src/listing { list_pairings }
@@ -18,6 +22,8 @@ pub type Side = rankings.Side
 pub type Pair = pairing.Pair
 pub type Pairing = pairing.Pairing
 pub type Listing = listing.Listing
+pub type Rotation = exchanges.Rotation
+pub type Exchange = exchanges.Exchange
 pub type Audit = audit.Audit
 pub type Objections = audit.Objections
 pub type NotAPairing = audit.NotAPairing
@@ -27,18 +33,7 @@ pub type BadRanking = rankings.BadRanking
 pub type Fault = rankings.Fault
 
 // Two sides with their rankings, and all of their stable pairings.
-pub type Market { lattice: Lattice }
-
-// A cycle of partner exchanges that leads from one stable pairing to another. Each mentor in it
-// joins the learner whom the next one leaves. Its mentors all do worse, and its learners better.
-pub data Rotation {
-  exchanges: List<Exchange>,
-  // Earlier rotations that must be made first, by their indexes in `rotations()`. Those may have
-  // requirements of their own.
-  requires: List<Int>,
-}
-
-pub data Exchange { mentor: Int, leaves: Int, joins: Int }
+pub type Market { internal readonly lattice: Lattice }
 
 // `mentors[m]` lists the learners whom mentor m would accept, best first, and `learners[l]` does
 // the same for learner l. It fails if a ranking repeats someone, or names someone who doesn't
@@ -81,24 +76,30 @@ pub fn Market.pairings(self) -> Listing {
 
 // Returns every rotation, in an order that leads from the mentors' favorite to the learners'.
 pub fn Market.rotations(self) -> List<Rotation> {
-  @lattice.rotations.map(rotation => Rotation {
-    exchanges: rotation.moves.map(move => {
-      ranking = @lattice.rankings.mentors[move.mentor]
-      Exchange {
-        mentor: move.mentor,
-        leaves: ranking[move.old_place],
-        joins: ranking[move.new_place],
-      }
-    }),
-    requires: rotation.requires,
-  })
+  claim describes(@lattice, result)
+  claim every rotation in result {
+    is_cycle_of_exchanges(@lattice.rankings, rotation.exchanges)
+  } by {
+    described_means_cycles(@lattice, result)
+  }
+
+  claim every number, rotation in result {
+    every required in rotation.requires { 0 <= required < number }
+  }
+
+  describe_rotations(@lattice)
 }
 
 // Returns the stable pairing that some rotations lead to from the mentors' favorite. They're given
 // by their indexes in `rotations()`, in any order, and must include all that they require.
 pub fn Market.after_rotations(self, numbers: [Int]) -> Pairing fails BadSelection {
-  claim succeeds == selection.is_closed(@lattice, numbers)
+  claim succeeds == is_selection(@rotations(), numbers)
   claim if succeeds { @is_stable(result) }
+  claim if succeeds {
+    leads_to(@favorite_of(:mentors), @rotations(), numbers, result)
+  } by {
+    made_rotations_lead_there(@lattice, @rotations(), numbers, result)
+  }
 
   selection.after_rotations(@lattice, numbers)
 }

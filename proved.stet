@@ -2,8 +2,10 @@
 
 import ./pairings { Market }
 import ./src/opposition { partners_disagree }
+import ./src/order { made_means_ready, rotations_decide }
 import ./src/pairing { Pairing, is_stable_in }
 import ./src/rankings { Rankings, Side }
+import ./src/route { last_has_made }
 
 // The next two say what must never happen in terms of the caller's own lists, so that they don't
 // share a slip with the definition of stability.
@@ -77,6 +79,54 @@ pub proof fn the_same_people_are_unmatched(rankings: Rankings, first: Pairing, s
 
   partners_disagree(rankings, first, second)
   partners_disagree(rankings, second, first)
+}
+
+// So no requirement is needless: it would put some stable pairing out of reach.
+pub proof fn some_selection_leads_to_each_stable_pairing(market: Market, pairing: Pairing) {
+  spec numbers = range_list(0, market.lattice.rotations.size)
+    .filter(number => market.lattice.has_made(pairing, number))
+
+  require market.is_stable(pairing)
+
+  claim market.after_rotations(numbers) == pairing
+
+  prove every number in numbers { market.lattice.is_ready(pairing, number) } by {
+    made_means_ready(market.lattice, pairing, number)
+  }
+
+  prove every number: Int {
+    numbers.has(number) == market.lattice.has_made(pairing, number)
+  }
+
+  rotations_decide(market.lattice, market.after_rotations(numbers), pairing)
+}
+
+pub proof fn different_selections_lead_to_different_pairings(market: Market, a: [Int], b: [Int]) {
+  claim if market.after_rotations(a) returns first
+      and market.after_rotations(b) returns second
+      and first == second {
+    every number in a { b.has(number) }
+  }
+}
+
+pub proof fn all_the_rotations_lead_to_the_learners_favorite(market: Market, numbers: [Int]) {
+  require every number: Int {
+    numbers.has(number) == (0 <= number < market.rotations().size)
+  }
+
+  claim market.after_rotations(numbers) == market.favorite_of(:learners)
+
+  prove every number in numbers {
+    market.lattice.has_made(market.lattice.learners_favorite, number)
+  } by {
+    last_has_made(market.lattice, number)
+  }
+
+  rotations_decide(
+    market.lattice,
+    market.after_rotations(numbers),
+    market.lattice.learners_favorite,
+  )
 }
 
 pub fn every_stable_pairing_is_listed_once(market: Market) -> List<Pairing> {

@@ -16,10 +16,15 @@ pub type Lattice {
   pub readonly mentors_favorite: Pairing,
   pub readonly learners_favorite: Pairing,
   pub readonly rotations: List<Rotation>,
+  // For proofs, the pairing that each rotation was found in, and then the one that the last led to.
+  pub readonly stations: ProofOnly<List<Pairing>>,
 }
   claim is_favorite(@rankings, :mentors, @mentors_favorite),
     is_favorite(@rankings, :learners, @learners_favorite)
   claim are_rotations(@rankings, @mentors_favorite, @rotations)
+  claim are_stations(@rankings, @rotations, @stations)
+    and @stations[0] == @mentors_favorite
+    and @stations[@rotations.size] == @learners_favorite
   claim every rival: Pairing {
     if is_stable_in(@rankings, rival) {
       every mentor, at in rival.mentor_places { is_stop(@mentors_favorite, @rotations, mentor, at) }
@@ -34,15 +39,22 @@ pub fn Lattice.new(take rankings: Rankings) -> Lattice {
   var walk = Walk.new(rankings, mentors_favorite)
   var milestones = Milestones.new(rankings, mentors_favorite)
   var rotations = List<Rotation>()
+  spec var stations: [Pairing] = [mentors_favorite]
   for start, last_place in learners_favorite.mentor_places {
     invariant walk.is_sound(rankings)
       and is_route(rankings, mentors_favorite, rotations, walk.pairing)
+    invariant are_stations(rankings, rotations, stations)
+      and stations[0] == mentors_favorite
+      and stations[rotations.size] == walk.pairing
     invariant milestones.are_true(rankings, rotations) and milestones.reached == walk.pairing
     invariant every done in 0..start {
       walk.pairing.mentor_places[done] >= learners_favorite.mentor_places[done]
     }
 
     while walk.pairing.mentor_places[start] < last_place {
+      invariant are_stations(rankings, rotations, stations)
+        and stations[0] == mentors_favorite
+        and stations[rotations.size] == walk.pairing
       invariant milestones.are_true(rankings, rotations) and milestones.reached == walk.pairing
       invariant every done in 0..start {
         walk.pairing.mentor_places[done] >= learners_favorite.mentor_places[done]
@@ -52,6 +64,8 @@ pub fn Lattice.new(take rankings: Rankings) -> Lattice {
       moves = walk.advance(rankings, start)
       rotation = Rotation { moves, requires: milestones.required_by(rankings, rotations, moves) }
       proof route_grows(rankings, mentors_favorite, rotations, before, rotation, walk.pairing)
+      proof stations_grow(rankings, rotations, stations, rotation, walk.pairing)
+      spec stations = stations + [walk.pairing]
       rotations.push(rotation)
       milestones.record(rankings, rotations, walk.pairing)
     }
@@ -65,7 +79,14 @@ pub fn Lattice.new(take rankings: Rankings) -> Lattice {
     partners_disagree(rankings, learners_favorite, rival)
   }
 
-  Lattice { rankings, mentors_favorite, learners_favorite, rotations }
+  proof mentors_decide(rankings, walk.pairing, learners_favorite)
+  Lattice {
+    rankings,
+    mentors_favorite,
+    learners_favorite,
+    rotations,
+    stations: proof_only(stations),
+  }
 }
 
 // Makes a rotation whose requirements a stable pairing has met.
@@ -123,6 +144,24 @@ pub spec fn are_rotations(rankings: Rankings, first: Pairing, rotations: [Rotati
           goes_before(rotations[earlier].moves, rotations[later].moves)
         }
     }
+}
+
+// Whether each rotation leads from one of these stable pairings to the next.
+pub spec fn are_stations(rankings: Rankings, rotations: [Rotation], stations: [Pairing]) -> Bool {
+  stations.size == rotations.size + 1
+    and (every station in stations { is_stable_in(rankings, station) })
+    and every number, rotation in rotations {
+      is_step(rankings, stations[number], stations[number + 1], rotation.moves)
+    }
+}
+
+pub spec fn is_step(rankings: Rankings, before: Pairing, reached: Pairing, moves: [Move]) -> Bool {
+  opaque
+  is_stable_in(rankings, before)
+    and is_stable_in(rankings, reached)
+    and is_cycle(rankings, moves)
+    and is_exposed(rankings, before, moves)
+    and is_rotated(before, reached, moves)
 }
 
 // Whether some stable pairing has each mentor where these moves take them.
@@ -189,4 +228,24 @@ proof fn route_grows(
   exposed_means_indivisible(rankings, before, rotation.moves)
   prove are_rotations(rankings, first, rotations + [rotation])
   prove every mentor, at in before.mentor_places { at <= reached.mentor_places[mentor] }
+}
+
+proof fn stations_grow(
+  rankings: Rankings,
+  rotations: [Rotation],
+  stations: [Pairing],
+  rotation: Rotation,
+  reached: Pairing,
+) {
+  require are_stations(rankings, rotations, stations), is_stable_in(rankings, reached)
+  require is_cycle(rankings, rotation.moves),
+    is_exposed(rankings, stations[rotations.size], rotation.moves),
+    is_rotated(stations[rotations.size], reached, rotation.moves)
+  claim are_stations(rankings, rotations + [rotation], stations + [reached])
+}
+
+pub proof fn mentors_decide(rankings: Rankings, a: Pairing, b: Pairing) {
+  require is_stable_in(rankings, a), is_stable_in(rankings, b)
+  require every mentor, at in a.mentor_places { b.mentor_places[mentor] == at }
+  claim a == b
 }

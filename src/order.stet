@@ -100,7 +100,7 @@ pub proof fn made_means_ready(lattice: Lattice, pairing: Pairing, number: Int) {
   stable_means_refused(lattice.rankings, pairing)
 }
 
-proof fn rotations_decide(lattice: Lattice, a: Pairing, b: Pairing) {
+pub proof fn rotations_decide(lattice: Lattice, a: Pairing, b: Pairing) {
   require is_stable_in(lattice.rankings, a), is_stable_in(lattice.rankings, b)
   claim (first_difference(lattice, a, b) == lattice.rotations.size) == (a == b)
 

@@ -1,5 +1,6 @@
 import pairings { BadSelection, Market, UnmetRequirement }
-import ./model { paired, ring_model, small_model }
+import random
+import ./model { medium_model, paired, ring_model, small_model }
 
 fn ring_market() -> Market {
   ring = ring_model(4)
@@ -41,4 +42,22 @@ test "the selections that are accepted lead to each stable pairing once" (seed: 
   }
 
   expect unseen.is_empty()
+}
+
+test "a selection makes just the exchanges of its own rotations" (seed: u64) {
+  model = medium_model(seed)
+  market = Market.new(model.mentors, model.learners)
+  var rng = random.new(seed), numbers = List<Int>()
+  var learner_of = market.favorite_of(:mentors).learner_of
+  for number, rotation in market.rotations() {
+    if not rotation.requires.all(required => numbers.has(required)) or rng.chance(0.2) { continue }
+    numbers.push(number)
+    for exchange in rotation.exchanges {
+      expect learner_of[exchange.mentor] == exchange.leaves
+      learner_of[exchange.mentor] = exchange.joins
+    }
+  }
+
+  rng.shuffle(edit numbers)
+  expect market.after_rotations(numbers).learner_of == learner_of
 }

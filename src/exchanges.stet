@@ -1,0 +1,190 @@
+// The rotations as callers see them, with people in place of places.
+
+import ./cycle { Move, after, is_cycle }
+import ./lattice { Lattice }
+import ./pairing { Pairing, is_stable_in }
+import ./rankings { Rankings }
+import ./route { place_by, route_ends, route_step }
+import ./stability { place, would_rather }
+
+// A cycle of partner exchanges that leads from one stable pairing to another. Each mentor in it
+// joins the learner whom the next one leaves. Its mentors all do worse, and its learners better.
+pub data Rotation {
+  exchanges: List<Exchange>,
+  // Earlier rotations that must be made first, by their indexes in `rotations()`. Those may have
+  // requirements of their own.
+  requires: List<Int>,
+}
+
+pub data Exchange { mentor: Int, leaves: Int, joins: Int }
+
+pub fn describe_rotations(lattice: Lattice) -> List<Rotation> {
+  claim describes(lattice, result)
+
+  lattice.rotations.map(rotation => Rotation {
+    exchanges: rotation.moves.map(move => {
+      ranking = lattice.rankings.mentors[move.mentor]
+      Exchange {
+        mentor: move.mentor,
+        leaves: ranking[move.old_place],
+        joins: ranking[move.new_place],
+      }
+    }),
+    requires: rotation.requires,
+  })
+}
+
+// Whether these are the lattice's own rotations, in its order.
+pub spec fn describes(lattice: Lattice, rotations: [Rotation]) -> Bool {
+  rotations.size == lattice.rotations.size and every number, rotation in rotations {
+    moves = lattice.rotations[number].moves
+    rotation.requires == lattice.rotations[number].requires
+      and rotation.exchanges.size == moves.size
+      and every i, exchange in rotation.exchanges {
+        stands_for(lattice.rankings, exchange, moves[i])
+      }
+  }
+}
+
+spec fn stands_for(rankings: Rankings, exchange: Exchange, move: Move) -> Bool {
+  exchange.mentor == move.mentor
+    and rankings.mentors.get(move.mentor) is some(ranking)
+    and ranking.get(move.old_place) == exchange.leaves
+    and ranking.get(move.new_place) == exchange.joins
+}
+
+// Whether each mentor moves down their ranking to the learner whom the next one leaves, and that
+// learner prefers them.
+pub spec fn is_cycle_of_exchanges(rankings: Rankings, exchanges: [Exchange]) -> Bool {
+  exchanges.size >= 2
+    and exchanges.all_distinct(exchange => exchange.mentor)
+    and every i, exchange in exchanges {
+      next = exchanges[if i + 1 < exchanges.size { i + 1 } else { 0 }]
+      exchange.joins == next.leaves
+        and 0 <= exchange.mentor < rankings.mentors.size
+        and 0 <= exchange.joins < rankings.learners.size
+        and would_rather(rankings.mentors[exchange.mentor], exchange.leaves, exchange.joins)
+        and would_rather(rankings.learners[exchange.joins], exchange.mentor, next.mentor)
+    }
+}
+
+// Whether the numbers are those of rotations, and include all that they require.
+pub spec fn is_selection(rotations: [Rotation], numbers: [Int]) -> Bool {
+  every number in numbers {
+    0 <= number < rotations.size
+      and every required in rotations[number].requires { numbers.has(required) }
+  }
+}
+
+// Whether a pairing is what `start` becomes when the selected rotations are made, in order.
+pub spec fn leads_to(
+  start: Pairing,
+  rotations: [Rotation],
+  numbers: [Int],
+  pairing: Pairing,
+) -> Bool {
+  every mentor, partner in start.learner_of {
+    pairing.learner_of.get(mentor)
+      == some(partner_after(rotations, numbers, rotations.size, mentor, partner))
+  }
+}
+
+// Whom a mentor has once the selected rotations among the first `count` have been made.
+spec fn partner_after(
+  rotations: [Rotation],
+  numbers: [Int],
+  count: Int,
+  mentor: Int,
+  start: Int?,
+) -> Int? {
+  decreases count
+
+  if not 0 < count <= rotations.size { return start }
+  if numbers.has(count - 1)
+      and rotations[count - 1].exchanges.first_where(exchange => exchange.mentor == mentor)
+        is some(exchange) {
+    return exchange.joins
+  }
+
+  partner_after(rotations, numbers, count - 1, mentor, start)
+}
+
+pub proof fn described_means_cycles(lattice: Lattice, rotations: [Rotation]) {
+  require describes(lattice, rotations)
+  claim every rotation in rotations { is_cycle_of_exchanges(lattice.rankings, rotation.exchanges) }
+
+  prove every number, rotation in rotations {
+    is_cycle_of_exchanges(lattice.rankings, rotation.exchanges)
+  } by {
+    cycle_in_people(lattice.rankings, rotation.exchanges, lattice.rotations[number].moves)
+  }
+}
+
+proof fn cycle_in_people(rankings: Rankings, exchanges: [Exchange], moves: [Move]) {
+  require is_cycle(rankings, moves), exchanges.size == moves.size
+  require every i, exchange in exchanges { stands_for(rankings, exchange, moves[i]) }
+  claim is_cycle_of_exchanges(rankings, exchanges)
+
+  prove every i, exchange in exchanges {
+    place(rankings.mentors[exchange.mentor], exchange.leaves) == moves[i].old_place
+      and place(rankings.mentors[exchange.mentor], exchange.joins) == moves[i].new_place
+  }
+
+  prove every i, exchange in exchanges {
+    next = exchanges[after(moves, i)]
+    exchange.joins == next.leaves
+      and would_rather(rankings.learners[exchange.joins], exchange.mentor, next.mentor)
+  }
+}
+
+pub proof fn made_rotations_lead_there(
+  lattice: Lattice,
+  rotations: [Rotation],
+  numbers: [Int],
+  pairing: Pairing,
+) {
+  require describes(lattice, rotations), is_stable_in(lattice.rankings, pairing)
+  require every number in 0..rotations.size {
+    lattice.has_made(pairing, number) == numbers.has(number)
+  }
+
+  claim leads_to(lattice.mentors_favorite, rotations, numbers, pairing)
+
+  route_ends(lattice, pairing)
+  prove every mentor, partner in lattice.mentors_favorite.learner_of {
+    pairing.learner_of[mentor] == partner_after(rotations, numbers, rotations.size, mentor, partner)
+  } by {
+    follows_the_route(lattice, rotations, numbers, pairing, rotations.size, mentor)
+  }
+}
+
+proof fn follows_the_route(
+  lattice: Lattice,
+  rotations: [Rotation],
+  numbers: [Int],
+  pairing: Pairing,
+  count: Int,
+  mentor: Int,
+) {
+  require describes(lattice, rotations), is_stable_in(lattice.rankings, pairing)
+  require every number in 0..rotations.size {
+    lattice.has_made(pairing, number) == numbers.has(number)
+  }
+
+  require 0 <= count <= rotations.size, 0 <= mentor < lattice.rankings.mentors.size
+  decreases count
+  claim partner_after(
+    rotations,
+    numbers,
+    count,
+    mentor,
+    lattice.mentors_favorite.learner_of[mentor],
+  ) == lattice.rankings.mentors[mentor].get(place_by(lattice, pairing, count, mentor))
+
+  if count == 0 {
+    route_ends(lattice, pairing)
+  } else {
+    follows_the_route(lattice, rotations, numbers, pairing, count - 1, mentor)
+    route_step(lattice, pairing, count - 1)
+  }
+}
