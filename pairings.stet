@@ -4,6 +4,8 @@
 
 pub module
 
+must terminate
+
 import ./src/audit
 import ./src/exchanges {
   describe_rotations, describes, described_means_cycles, is_cycle_of_exchanges, is_selection,
@@ -43,6 +45,7 @@ pub fn Market.new(take mentors: List<List<Int>>, take learners: List<List<Int>>)
   claim succeeds
     == (are_strict(old mentors, old learners.size) and are_strict(old learners, old mentors.size))
   claim if succeeds { result.has_rankings(old mentors, old learners) }
+  claim never panics
 
   Market { lattice: Lattice.new(Rankings.new(mentors, learners)) }
 }

@@ -36,12 +36,13 @@ pub fn Lattice.new(take rankings: Rankings) -> Lattice {
 
   mentors_favorite = favorite_of(rankings, :mentors)
   learners_favorite = favorite_of(rankings, :learners)
-  var walk = Walk.new(rankings, mentors_favorite)
+  var walk = Walk.new(rankings, mentors_favorite, proof_only(learners_favorite))
   var milestones = Milestones.new(rankings, mentors_favorite)
   var rotations = List<Rotation>()
   spec var stations: [Pairing] = [mentors_favorite]
   for start, last_place in learners_favorite.mentor_places {
     invariant walk.is_sound(rankings)
+      and walk.goal == learners_favorite
       and is_route(rankings, mentors_favorite, rotations, walk.pairing)
     invariant are_stations(rankings, rotations, stations)
       and stations[0] == mentors_favorite
@@ -52,6 +53,8 @@ pub fn Lattice.new(take rankings: Rankings) -> Lattice {
     }
 
     while walk.pairing.mentor_places[start] < last_place {
+      decreases room_below(rankings, walk.pairing)
+      invariant walk.goal == learners_favorite
       invariant are_stations(rankings, rotations, stations)
         and stations[0] == mentors_favorite
         and stations[rotations.size] == walk.pairing
@@ -64,6 +67,7 @@ pub fn Lattice.new(take rankings: Rankings) -> Lattice {
       moves = walk.advance(rankings, start)
       rotation = Rotation { moves, requires: milestones.required_by(rankings, rotations, moves) }
       proof route_grows(rankings, mentors_favorite, rotations, before, rotation, walk.pairing)
+      proof cycle_uses_room(rankings, before, walk.pairing, rotation.moves)
       proof stations_grow(rankings, rotations, stations, rotation, walk.pairing)
       spec stations = stations + [walk.pairing]
       rotations.push(rotation)
@@ -242,6 +246,21 @@ proof fn stations_grow(
     is_exposed(rankings, stations[rotations.size], rotation.moves),
     is_rotated(stations[rotations.size], reached, rotation.moves)
   claim are_stations(rankings, rotations + [rotation], stations + [reached])
+}
+
+// How many places the mentors could still move down, in all.
+spec fn room_below(rankings: Rankings, pairing: Pairing) -> Int {
+  range_list(0, rankings.mentors.size)
+    .sum(mentor => rankings.mentors[mentor].size - (pairing.mentor_places.get(mentor) else 0))
+}
+
+proof fn cycle_uses_room(rankings: Rankings, before: Pairing, reached: Pairing, moves: [Move]) {
+  require is_step(rankings, before, reached, moves)
+  claim 0 <= room_below(rankings, reached) < room_below(rankings, before)
+
+  unfold is_step(rankings, before, reached, moves)
+  prove every mentor, at in before.mentor_places { at <= reached.mentor_places[mentor] }
+  prove before.mentor_places[moves[0].mentor] < reached.mentor_places[moves[0].mentor]
 }
 
 pub proof fn mentors_decide(rankings: Rankings, a: Pairing, b: Pairing) {

@@ -77,6 +77,7 @@ fn propose(
 
     var proposer = newcomer
     while round.refusals[proposer] < proposers[proposer].size {
+      decreases choice_count(proposers) - round.refusals.sum()
       invariant round.is_sound(proposers, receivers)
       invariant is_unbeaten(proposers, receivers, round.refusals)
       invariant 0 <= proposer <= newcomer and round.held_by[proposer] is none
@@ -88,6 +89,7 @@ fn propose(
         }
       }
 
+      proof refusals_run_out(proposers, round.refusals)
       at = round.refusals[proposer]
       receiver = proposers[proposer][at]
       standing = standings[proposer][at]
@@ -139,4 +141,11 @@ spec fn Round.is_sound(self, proposers: [List<Int>], receivers: [List<Int>]) -> 
 
 spec fn Round.is_settled(self, proposers: [List<Int>], proposer: Int) -> Bool {
   @held_by[proposer] is not none or @refusals[proposer] == proposers[proposer].size
+}
+
+spec fn choice_count(rankings: [List<Int>]) -> Int { rankings.sum(ranking => ranking.size) }
+
+proof fn refusals_run_out(proposers: [List<Int>], refusals: [Int]) {
+  require refusals.size == proposers.size, every p, count in refusals { count <= proposers[p].size }
+  claim refusals.sum() <= choice_count(proposers)
 }

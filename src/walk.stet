@@ -7,36 +7,41 @@
 
 import ./cycle {
   Move, displaces, is_cycle, is_exposed, is_move, is_refused_before, is_rotated, joined_by, rotate,
+  stable_means_refused,
 }
+import ./opposition { partners_disagree }
 import ./pairing { Pairing, is_stable_in }
 import ./rankings { Rankings }
 
 pub type Walk {
   pub readonly pairing: Pairing,
+  // A stable pairing in which each mentor on the path is further down, so none of them is stuck.
+  pub readonly goal: ProofOnly<Pairing>,
   // How many of each mentor's first choices are known to refuse them.
   refusals: List<Int>,
   path: List<Move>,
   index_in_path: List<Int?>,
 }
 
-pub fn Walk.new(rankings: Rankings, take pairing: Pairing) -> Walk {
-  proved require is_stable_in(rankings, pairing)
-  claim result.is_sound(rankings) and result.pairing == old pairing
+pub fn Walk.new(rankings: Rankings, take pairing: Pairing, goal: ProofOnly<Pairing>) -> Walk {
+  proved require is_stable_in(rankings, pairing), is_stable_in(rankings, goal)
+  claim result.is_sound(rankings) and result.pairing == old pairing and result.goal == goal
 
   count = rankings.mentors.size
   Walk {
     pairing,
+    goal,
     refusals: List.filled(count, 0),
     path: [],
     index_in_path: List.filled(count, none),
   }
 }
 
-// Makes a cycle that the mentor `start` is in or is waiting on, and returns it. They must have a
-// worse partner in some stable pairing, and be given as `start` again until they have moved.
+// Makes a cycle that the mentor `start` is in or is waiting on, and returns it. They must be given
+// as `start` again until they have moved.
 pub fn Walk.advance(edit self, rankings: Rankings, start: Int) -> List<Move> {
-  proved require @is_sound(rankings), 0 <= start < rankings.mentors.size
-  claim @is_sound(rankings)
+  proved require @is_sound(rankings), @can_move(start)
+  claim @is_sound(rankings) and @goal == old @goal
   claim is_cycle(rankings, result)
     and is_exposed(rankings, old @pairing, result)
     and is_rotated(old @pairing, @pairing, result)
@@ -77,11 +82,13 @@ pub fn Walk.advance(edit self, rankings: Rankings, start: Int) -> List<Move> {
 
 // Follows the pointers until one leads back into the path, and returns where.
 fn Walk.extend_to_cycle(edit self, rankings: Rankings, start: Int) -> Int {
-  proved require @is_sound(rankings), 0 <= start < rankings.mentors.size
-  claim @is_sound(rankings) and @pairing == old @pairing
+  proved require @is_sound(rankings), @can_move(start)
+  claim @is_sound(rankings) and @pairing == old @pairing and @goal == old @goal
   claim 0 <= result < @path.size and displaces(rankings, @path[@path.size - 1], @path[result])
 
   loop {
+    decreases @index_in_path.count(index => index is none)
+
     mentor = if @path.last() is some(last) { @displaced_by(rankings, last) } else { start }
     if @index_in_path[mentor] is some(index) { return index }
 
@@ -92,13 +99,20 @@ fn Walk.extend_to_cycle(edit self, rankings: Rankings, start: Int) -> Int {
 }
 
 fn Walk.displaced_by(self, rankings: Rankings, move: Move) -> Int {
+  proved require @is_sound(rankings), @is_open(rankings, move)
+  claim @pairing.mentor_of[joined_by(rankings, move)] == result and @can_move(result)
+
+  // The learner does at least this well in the goal, so they have a mentor who does worse there.
+  proof stable_means_refused(rankings, @goal)
+  proof partners_disagree(rankings, @pairing, @goal)
+  proof partners_disagree(rankings, @goal, @pairing)
   learner = rankings.mentors[move.mentor][move.new_place]
   @pairing.mentor_of[learner] else panic("a mentor who can move meets a matched learner first")
 }
 
 // Returns the place of a mentor's first choice who would leave their partner for that mentor.
 fn Walk.next_acceptance(edit self, rankings: Rankings, mentor: Int) -> Int {
-  proved require @is_sound(rankings), 0 <= mentor < rankings.mentors.size
+  proved require @is_sound(rankings), @can_move(mentor)
   claim @is_sound(rankings) and identical(self, Walk { ..old self, refusals: @refusals })
   claim @is_open(rankings, Move {
     mentor,
@@ -106,6 +120,8 @@ fn Walk.next_acceptance(edit self, rankings: Rankings, mentor: Int) -> Int {
     new_place: result,
   })
 
+  // Their partner in the goal would have them, if nobody earlier will.
+  proof partners_disagree(rankings, @pairing, @goal)
   ranking = rankings.mentors[mentor]
   standings = rankings.mentor_standings[mentor]
   for at in @refusals[mentor]..ranking.size {
@@ -120,6 +136,7 @@ fn Walk.next_acceptance(edit self, rankings: Rankings, mentor: Int) -> Int {
 
 pub spec fn Walk.is_sound(self, rankings: Rankings) -> Bool {
   is_stable_in(rankings, @pairing)
+    and is_stable_in(rankings, @goal)
     and @refusals.size == rankings.mentors.size
     and @index_in_path.size == rankings.mentors.size
     and (every mentor, count in @refusals {
@@ -135,9 +152,15 @@ pub spec fn Walk.is_sound(self, rankings: Rankings) -> Bool {
     }
 }
 
+pub spec fn Walk.can_move(self, mentor: Int) -> Bool {
+  0 <= mentor < min(@pairing.mentor_places.size, @goal.mentor_places.size)
+    and @pairing.mentor_places[mentor] < @goal.mentor_places[mentor]
+}
+
 // Whether a move takes a mentor from where they are to the first choice who would have them.
 spec fn Walk.is_open(self, rankings: Rankings, move: Move) -> Bool {
   is_move(rankings, move)
+    and @can_move(move.mentor)
     and @pairing.mentor_places[move.mentor] == move.old_place
     and is_refused_before(rankings, @pairing, move.mentor, move.new_place)
     and rankings.mentor_standings[move.mentor][move.new_place]
