@@ -6,11 +6,10 @@
 // too wide to cut leads from a rotation to each that it requires.
 
 import graph { Graph, Network }
-import ./cycle { Rotation }
 import ./lattice { Lattice }
 import ./pairing { Pairing, is_stable_in }
-import ./rankings { Rankings }
 import ./selection { after_rotations }
+import ./totals { changes_in_total }
 
 const uncuttable: u32 = u32.max_value()
 
@@ -40,14 +39,13 @@ fn find_ties(lattice: Lattice) -> Ties {
   source = lattice.rotations.size
   sink = source + 1
   var edges = List<(Int, Int)>(), capacities = List<u32>()
-  for number, rotation in lattice.rotations {
-    change = change_in_total(lattice.rankings, rotation)
+  for number, change in changes_in_total(lattice) {
     if change != 0 {
       edges.push(if change < 0 { (source, number) } else { (number, sink) })
       capacities.push(u32(change.abs()))
     }
 
-    for required in rotation.requires {
+    for required in lattice.rotations[number].requires {
       edges.push((number, required))
       capacities.push(uncuttable)
     }
@@ -82,13 +80,4 @@ fn Ties.fewest_within(self, lattice: Lattice, rank_limit: Int) -> List<Int>? {
   goes_too_far =
     chosen.any(number => lattice.rotations[number].moves.any(move => move.new_place >= rank_limit))
   if goes_too_far { none } else { chosen }
-}
-
-// Every learner in a rotation is left by one of its mentors and joined by another, so both sides'
-// changes can be read off the mentors' moves.
-fn change_in_total(rankings: Rankings, rotation: Rotation) -> Int {
-  rotation.moves.sum(move => {
-    standings = rankings.mentor_standings[move.mentor]
-    move.new_place - move.old_place + standings[move.new_place] - standings[move.old_place]
-  })
 }

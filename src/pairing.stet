@@ -102,6 +102,10 @@ pub fn Pairing.total_rank(self) -> Int {
   @side_total(:mentors) + @side_total(:learners)
 }
 
+// This is the package's only way to panic. A total is no more than the rankings' length, so no
+// machine has room for a market that reaches it, but a proof can't know that.
+pub fn checked_total(sum: i128) -> Int { Int.of(sum) else panic("a total of ranks fits in an Int") }
+
 pub spec fn total_in(rankings: Rankings, pairing: Pairing) -> Int {
   sum_of_ranks(rankings.mentors, pairing.learner_of)
     + sum_of_ranks(rankings.learners, pairing.mentor_of)

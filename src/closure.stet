@@ -1,0 +1,9 @@
+// The problem that's behind the lowest total rank. Each of some numbered items has a cost, which
+// may be negative, and may require other items. Which sets meet their own requirements at the least
+// cost? A set has a flag for each item.
+
+pub spec fn includes(set: [Bool], item: Int) -> Bool { 0 <= item < set.size and set[item] }
+
+pub spec fn cost_of(costs: [Int], set: [Bool]) -> Int {
+  range_list(0, costs.size).sum(item => if includes(set, item) { costs[item] } else { 0 })
+}

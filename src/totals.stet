@@ -1,0 +1,193 @@
+// Each rotation changes the total rank by a fixed amount, whichever pairing it's made in.
+
+import ./closure { cost_of, includes }
+import ./cycle { Move, is_cycle }
+import ./lattice { Lattice }
+import ./pairing { Pairing, checked_total, is_stable_in, total_in }
+import ./rankings { Rankings }
+import ./route { place_by, route_ends, route_step }
+import ./stability { rank, sum_of_ranks }
+import ./sums { only_movers_count, partner_or_nobody, sum_by_partners, sums_add }
+
+// Returns what each rotation adds to the total.
+pub fn changes_in_total(lattice: Lattice) -> List<Int> {
+  claim result.size == lattice.rotations.size
+  claim every pairing: Pairing {
+    if is_stable_in(lattice.rankings, pairing) {
+      total_in(lattice.rankings, pairing)
+        == total_in(lattice.rankings, lattice.mentors_favorite)
+          + cost_of(result, made_by(lattice, pairing))
+    }
+  } by {
+    changes_add_up(lattice, result, pairing)
+  }
+
+  lattice.rotations.map(rotation => change_in_total(lattice.rankings, rotation.moves))
+}
+
+// Every learner in a rotation is left by one of its mentors and joined by another, so both sides'
+// changes can be read off the mentors' moves.
+fn change_in_total(rankings: Rankings, moves: [Move]) -> Int {
+  proved require is_cycle(rankings, moves)
+  claim result == change_of(rankings, moves)
+
+  var change: i128 = 0
+  for done, move in moves {
+    invariant change == change_of(rankings, moves[..done])
+    invariant -done * (1 << 50) <= change <= done * (1 << 50)
+
+    standings = rankings.mentor_standings[move.mentor]
+    change += move.new_place
+      - move.old_place
+      + standings[move.new_place]
+      - standings[move.old_place]
+  }
+
+  checked_total(change)
+}
+
+// The set of the rotations that a pairing has made.
+pub spec fn made_by(lattice: Lattice, pairing: Pairing) -> [Bool] {
+  claim result.size == lattice.rotations.size
+  claim every number, flag in result { flag == lattice.has_made(pairing, number) }
+
+  range_list(0, lattice.rotations.size).map(number => lattice.has_made(pairing, number))
+}
+
+spec fn change_of(rankings: Rankings, moves: [Move]) -> Int {
+  moves.sum(
+    move => both_ranks(rankings, move.mentor, move.new_place)
+      - both_ranks(rankings, move.mentor, move.old_place)
+  )
+}
+
+// What a mentor and their choice `at` add to the total, if they have such a choice.
+spec fn both_ranks(rankings: Rankings, mentor: Int, at: Int) -> Int {
+  if 0 <= mentor < rankings.mentor_standings.size
+      and 0 <= at < rankings.mentor_standings[mentor].size {
+    at + 1 + rankings.mentor_standings[mentor][at] + 1
+  } else {
+    0
+  }
+}
+
+// The total once those of a pairing's rotations that are among the first `count` are made.
+spec fn total_by(lattice: Lattice, pairing: Pairing, count: Int) -> Int {
+  range_list(0, lattice.rankings.mentors.size)
+    .sum(mentor => both_ranks(lattice.rankings, mentor, place_by(lattice, pairing, count, mentor)))
+}
+
+proof fn changes_add_up(lattice: Lattice, changes: [Int], pairing: Pairing) {
+  require is_stable_in(lattice.rankings, pairing), changes.size == lattice.rotations.size
+  require every number, change in changes {
+    change == change_of(lattice.rankings, lattice.rotations[number].moves)
+  }
+
+  claim total_in(lattice.rankings, pairing)
+    == total_in(lattice.rankings, lattice.mentors_favorite)
+      + cost_of(changes, made_by(lattice, pairing))
+
+  route_ends(lattice, pairing)
+  total_is_of_pairs(lattice.rankings, pairing)
+  total_is_of_pairs(lattice.rankings, lattice.mentors_favorite)
+  prove total_by(lattice, pairing, 0) == total_in(lattice.rankings, lattice.mentors_favorite)
+  prove total_by(lattice, pairing, changes.size) == total_in(lattice.rankings, pairing)
+  prove every number, change in changes {
+    total_by(lattice, pairing, number + 1) - total_by(lattice, pairing, number)
+      == if includes(made_by(lattice, pairing), number) { change } else { 0 }
+  } by {
+    one_change(lattice, pairing, number)
+  }
+
+  steps_add_up(
+    changes,
+    made_by(lattice, pairing),
+    changes.size,
+    count => total_by(lattice, pairing, count),
+  )
+}
+
+proof fn steps_add_up(changes: [Int], set: [Bool], count: Int, total: fn(Int) -> Int) {
+  require 0 <= count <= changes.size,
+    every number, change in changes {
+      total(number + 1) - total(number) == if includes(set, number) { change } else { 0 }
+    }
+
+  claim total(count) - total(0)
+    == range_list(0, count).sum(item => if includes(set, item) { changes[item] } else { 0 })
+
+  if count > 0 { steps_add_up(changes, set, count - 1, total) }
+}
+
+proof fn one_change(lattice: Lattice, pairing: Pairing, number: Int) {
+  require is_stable_in(lattice.rankings, pairing), 0 <= number < lattice.rotations.size
+  claim total_by(lattice, pairing, number + 1) - total_by(lattice, pairing, number)
+    == if lattice.has_made(pairing, number) {
+      change_of(lattice.rankings, lattice.rotations[number].moves)
+    } else {
+      0
+    }
+
+  route_step(lattice, pairing, number)
+  if lattice.has_made(pairing, number) {
+    only_movers_count(
+      lattice.rankings.mentors.size,
+      lattice.rotations[number].moves,
+      mentor => both_ranks(lattice.rankings, mentor, place_by(lattice, pairing, number + 1, mentor))
+        - both_ranks(lattice.rankings, mentor, place_by(lattice, pairing, number, mentor)),
+    )
+  }
+}
+
+// Each matched learner's rank can be counted with their mentor's.
+proof fn total_is_of_pairs(rankings: Rankings, pairing: Pairing) {
+  require is_stable_in(rankings, pairing)
+  claim total_in(rankings, pairing) == range_list(0, rankings.mentors.size)
+    .sum(mentor => both_ranks(rankings, mentor, pairing.mentor_places.get(mentor) else 0))
+
+  sum_by_partners(
+    pairing.learner_of,
+    pairing.mentor_of,
+    learner => rank_of(rankings.learners, pairing.mentor_of, learner),
+  )
+  prove every mentor in 0..rankings.mentors.size {
+    both_ranks(rankings, mentor, pairing.mentor_places.get(mentor) else 0)
+      == rank_of(rankings.mentors, pairing.learner_of, mentor) + rank_of(
+        rankings.learners,
+        pairing.mentor_of,
+        partner_or_nobody(pairing.learner_of, mentor),
+      )
+  }
+
+  mentors = range_list(0, rankings.mentors.size)
+  prove sum_of_ranks(rankings.mentors, pairing.learner_of)
+    == mentors.sum(mentor => rank_of(rankings.mentors, pairing.learner_of, mentor))
+  prove sum_of_ranks(rankings.learners, pairing.mentor_of)
+    == range_list(0, rankings.learners.size)
+      .sum(learner => rank_of(rankings.learners, pairing.mentor_of, learner))
+  prove sum_of_ranks(rankings.learners, pairing.mentor_of) == mentors.sum(
+    mentor => rank_of(
+      rankings.learners,
+      pairing.mentor_of,
+      partner_or_nobody(pairing.learner_of, mentor),
+    )
+  )
+  sums_add(
+    mentors,
+    mentor => rank_of(rankings.mentors, pairing.learner_of, mentor),
+    mentor => rank_of(
+      rankings.learners,
+      pairing.mentor_of,
+      partner_or_nobody(pairing.learner_of, mentor),
+    ),
+    mentor => both_ranks(rankings, mentor, pairing.mentor_places.get(mentor) else 0),
+  )
+}
+
+spec fn rank_of(rankings: [List<Int>], partners: [Int?], person: Int) -> Int {
+  if 0 <= person < rankings.size {
+    rank(rankings[person], partners.get(person) else none)
+  } else {
+    0
+  }
+}
