@@ -2,8 +2,24 @@
 // may be negative, and may require other items. Which sets meet their own requirements at the least
 // cost? A set has a flag for each item.
 
+pub data Link { item: Int, required: Int }
+
 pub spec fn includes(set: [Bool], item: Int) -> Bool { 0 <= item < set.size and set[item] }
+
+pub spec fn is_subset(set: [Bool], other: [Bool]) -> Bool {
+  every item, flag in set { not flag or includes(other, item) }
+}
+
+pub spec fn is_closure(links: [Link], set: [Bool]) -> Bool {
+  every link in links { not includes(set, link.item) or includes(set, link.required) }
+}
 
 pub spec fn cost_of(costs: [Int], set: [Bool]) -> Int {
   range_list(0, costs.size).sum(item => if includes(set, item) { costs[item] } else { 0 })
+}
+
+pub spec fn is_cheapest(costs: [Int], links: [Link], set: [Bool]) -> Bool {
+  is_closure(links, set) and every rival: List<Bool> {
+    if is_closure(links, rival) { cost_of(costs, set) <= cost_of(costs, rival) }
+  }
 }
