@@ -11,7 +11,7 @@ import ./src/exchanges {
   describe_rotations, describes, described_means_cycles, is_cycle_of_exchanges, is_selection,
   leads_to, made_rotations_lead_there,
 }
-import ./src/fairness { lowest_total_rank }
+import ./src/fairness { is_lowest, lowest_total_rank }
 import ./src/lattice { Lattice }
 import ./src/listing { list_pairings }
 import ./src/pairing { is_stable_in }
@@ -64,7 +64,7 @@ pub fn Market.favorite_of(self, side: Side) -> Pairing {
 // the pairing with the lowest worst rank, among the people who don't get their best possible
 // partner, and then to the one that the mentors prefer.
 pub fn Market.lowest_total_rank(self) -> Pairing {
-  claim @is_stable(result)
+  claim is_lowest(@lattice.rankings, result)
 
   lowest_total_rank(@lattice)
 }

@@ -67,6 +67,14 @@ pub proof fn totals_add_up_the_ranks(market: Market, pairing: Pairing, side: Sid
   claim pairing.total_rank() == pairing.side_total(:mentors) + pairing.side_total(:learners)
 }
 
+// This is by the totals that a caller would compare.
+pub proof fn nothing_stable_beats_the_lowest_total(market: Market, rival: Pairing) {
+  require market.is_stable(rival)
+  claim if market.lowest_total_rank() returns lowest {
+    market.is_stable(lowest) and lowest.total_rank() <= rival.total_rank()
+  }
+}
+
 pub proof fn the_same_people_are_unmatched(rankings: Rankings, first: Pairing, second: Pairing) {
   require is_stable_in(rankings, first), is_stable_in(rankings, second)
   claim every mentor in 0..rankings.mentors.size {

@@ -17,9 +17,3 @@ pub spec fn is_closure(links: [Link], set: [Bool]) -> Bool {
 pub spec fn cost_of(costs: [Int], set: [Bool]) -> Int {
   range_list(0, costs.size).sum(item => if includes(set, item) { costs[item] } else { 0 })
 }
-
-pub spec fn is_cheapest(costs: [Int], links: [Link], set: [Bool]) -> Bool {
-  is_closure(links, set) and every rival: List<Bool> {
-    if is_closure(links, rival) { cost_of(costs, set) <= cost_of(costs, rival) }
-  }
-}

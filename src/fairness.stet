@@ -1,83 +1,137 @@
 // Finds the stable pairing with the lowest total rank.
 //
 // Each rotation changes the total by a fixed amount, so this is the cheapest set of rotations that
-// meets its own requirements. That's a minimum cut (Irving, Leather and Gusfield, 1987): a source
-// feeds each rotation that lowers the total, each one that raises it drains to a sink, and an edge
-// too wide to cut leads from a rotation to each that it requires.
+// meets its own requirements. That's a minimum cut (Irving, Leather and Gusfield, 1987), and the
+// flow that shows it also describes every set that ties (Picard and Queyranne, 1980).
 
-import graph { Graph, Network }
+import ./closure { Link, includes, is_closure }
+import ./cut { Cut }
+import ./flow { are_links, paid_means_cheapest }
 import ./lattice { Lattice }
-import ./pairing { Pairing, is_stable_in }
+import ./order { made_means_ready }
+import ./pairing { Pairing, is_stable_in, total_in }
+import ./rankings { Rankings }
 import ./selection { after_rotations }
-import ./totals { changes_in_total }
-
-const uncuttable: u32 = u32.max_value()
+import ./totals { are_changes, changes_in_total, made_by }
 
 // Someone *concedes* if another stable pairing would give them a better partner. Of the pairings
 // that tie, this returns one in which the worst rank of anyone who concedes is lowest. Otherwise a
 // tie would always go to the same side.
 pub fn lowest_total_rank(lattice: Lattice) -> Pairing {
-  claim is_stable_in(lattice.rankings, result)
+  claim is_lowest(lattice.rankings, result)
 
-  ties = find_ties(lattice)
+  cut = Cut.new(changes_in_total(lattice), list_requirements(lattice))
 
+  var chosen = copy cut.smallest
   var low = 0, high = max(lattice.rankings.mentors.size, lattice.rankings.learners.size)
   while low < high {
+    invariant chosen.size == lattice.rotations.size and cut.flow.is_paid_by(chosen)
+
     middle = low + (high - low) / 2
-    if ties.fewest_within(lattice, middle) is none { low = middle + 1 } else { high = middle }
+    if fewest_within(lattice, cut, middle) is some(set) {
+      chosen = set
+      high = middle
+    } else {
+      low = middle + 1
+    }
   }
 
-  chosen = ties.fewest_within(lattice, high) else panic("some set of rotations is the cheapest")
-  after_rotations(lattice, chosen) catch _ { panic("a minimum cut leaves no requirement unmet") }
+  pairing = pairing_of(lattice, proof_only(cut.flow.links), chosen)
+  proof lowest_means_paid(lattice, cut, pairing)
+  pairing
 }
 
-// The edges that a maximum flow leaves room on. A set of rotations is among the cheapest just when
-// none of those leads out of it and the source (Picard and Queyranne, 1980).
-type Ties { residual: Graph, source: Int, sink: Int }
+// Whether a pairing is stable, and no stable pairing has a lower total.
+pub spec fn is_lowest(rankings: Rankings, pairing: Pairing) -> Bool {
+  is_stable_in(rankings, pairing) and every rival: Pairing {
+    if is_stable_in(rankings, rival) { total_in(rankings, pairing) <= total_in(rankings, rival) }
+  }
+}
 
-fn find_ties(lattice: Lattice) -> Ties {
-  source = lattice.rotations.size
-  sink = source + 1
-  var edges = List<(Int, Int)>(), capacities = List<u32>()
-  for number, change in changes_in_total(lattice) {
-    if change != 0 {
-      edges.push(if change < 0 { (source, number) } else { (number, sink) })
-      capacities.push(u32(change.abs()))
-    }
+fn list_requirements(lattice: Lattice) -> List<Link> {
+  claim are_requirements(lattice, result, lattice.rotations.size)
+    and are_links(result, lattice.rotations.size)
 
-    for required in lattice.rotations[number].requires {
-      edges.push((number, required))
-      capacities.push(uncuttable)
-    }
+  var links = List<Link>()
+  for number, rotation in lattice.rotations {
+    invariant are_requirements(lattice, links, number) and are_links(links, lattice.rotations.size)
+
+    links.append(rotation.requires.map(required => Link { item: number, required }))
   }
 
-  network = Network.from_edges(sink + 1, edges) else panic("a network has at most 2^30 edges")
-  var open_edges = List<(Int, Int)>()
-  for edge, flow in network.max_flow(source, sink, capacities).edge_flows {
-    (tail, head) = edges[edge]
-    if flow < capacities[edge] { open_edges.push((tail, head)) }
-    if flow > 0 { open_edges.push((head, tail)) }
-  }
-
-  residual = Graph.from_edges(sink + 1, open_edges) else panic("a graph has at most 2^30 edges")
-  Ties { residual, source, sink }
+  links
 }
 
 // Returns the smallest of the cheapest sets in which nobody concedes a rank above the limit, if
 // there's one. It has to make each rotation that rescues a learner, and none that takes a mentor
 // too far.
-fn Ties.fewest_within(self, lattice: Lattice, rank_limit: Int) -> List<Int>? {
-  numbers = List.filled_by(lattice.rotations.size, number => number)
-  needed = numbers.filter(number => lattice.rotations[number].moves.any(move => {
+fn fewest_within(lattice: Lattice, cut: Cut, rank_limit: Int) -> List<Bool>? {
+  proved require cut.smallest.size == lattice.rotations.size
+  claim if result is some(set) {
+    set.size == lattice.rotations.size and cut.flow.is_paid_by(set)
+  }
+
+  needed = lattice.rotations.map(rotation => rotation.moves.any(move => {
     lattice.rankings.mentor_standings[move.mentor][move.old_place] >= rank_limit
   }))
 
-  // allow(slow-guard): it checks each start once, which costs less than the search does.
-  is_chosen = @residual.reached(needed + [@source])
-  if is_chosen[@sink] { return none }
+  chosen = try cut.smallest_with(needed)
+  for number, rotation in lattice.rotations {
+    if chosen[number] and rotation.moves.any(move => move.new_place >= rank_limit) { return none }
+  }
 
-  chosen = numbers.filter(number => is_chosen[number])
-  goes_too_far =
-    chosen.any(number => lattice.rotations[number].moves.any(move => move.new_place >= rank_limit))
-  if goes_too_far { none } else { chosen }
+  chosen
+}
+
+fn pairing_of(lattice: Lattice, links: ProofOnly<List<Link>>, set: [Bool]) -> Pairing {
+  proved require are_requirements(lattice, links, lattice.rotations.size),
+    is_closure(links, set),
+    set.size == lattice.rotations.size
+  claim is_stable_in(lattice.rankings, result) and made_by(lattice, result) == set
+  claim never panics
+
+  numbers = List.filled_by(set.size, number => number).filter(number => set[number])
+  prove every number: Int { numbers.has(number) == includes(set, number) }
+  after_rotations(lattice, numbers) catch _ { never }
+}
+
+// Whether the links are the requirements of the first `count` rotations.
+spec fn are_requirements(lattice: Lattice, links: [Link], count: Int) -> Bool {
+  (every link in links {
+    0 <= link.item < lattice.rotations.size
+      and lattice.rotations[link.item].requires.has(link.required)
+  })
+    and every number in 0..min(count, lattice.rotations.size) {
+      every required in lattice.rotations[number].requires {
+        any link in links { link.item == number and link.required == required }
+      }
+    }
+}
+
+spec fn is_cut_of(lattice: Lattice, cut: Cut) -> Bool {
+  are_changes(lattice, cut.flow.costs)
+    and are_requirements(lattice, cut.flow.links, lattice.rotations.size)
+}
+
+// Once one pairing's rotations are a cheapest set, it has the lowest total, and so have just those
+// others whose rotations are.
+proof fn lowest_means_paid(lattice: Lattice, cut: Cut, pairing: Pairing) {
+  require is_cut_of(lattice, cut),
+    is_stable_in(lattice.rankings, pairing),
+    cut.flow.is_paid_by(made_by(lattice, pairing))
+  claim every rival: Pairing {
+    if is_stable_in(lattice.rankings, rival) {
+      total_in(lattice.rankings, pairing) <= total_in(lattice.rankings, rival)
+        and (total_in(lattice.rankings, pairing) < total_in(lattice.rankings, rival)
+          or cut.flow.is_paid_by(made_by(lattice, rival)))
+    }
+  } by {
+    prove every link in cut.flow.links {
+      not lattice.has_made(rival, link.item) or lattice.has_made(rival, link.required)
+    } by {
+      if lattice.has_made(rival, link.item) { made_means_ready(lattice, rival, link.item) }
+    }
+
+    paid_means_cheapest(cut.flow, made_by(lattice, pairing), made_by(lattice, rival))
+  }
 }

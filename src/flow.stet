@@ -5,7 +5,7 @@
 // from one inside. So no set costs less than the negative balances add up to, and one that costs
 // just that is among the cheapest.
 
-import ./closure { Link, cost_of, includes, is_cheapest, is_closure }
+import ./closure { Link, cost_of, includes, is_closure }
 
 pub type Flow {
   pub readonly costs: ProofOnly<List<Int>>,
@@ -121,18 +121,15 @@ pub spec fn Flow.is_sealed(self, set: [Bool]) -> Bool {
   }
 }
 
-// Once one set pays no more than it must, the cheapest sets are just those that do the same.
-pub proof fn cheapest_means_paid(flow: Flow, witness: List<Bool>, set: List<Bool>) {
-  require flow.is_paid_by(witness), set.size <= 1 << 48, witness.size <= 1 << 48
-  claim is_cheapest(flow.costs, flow.links, set) == flow.is_paid_by(set)
+// No set costs less than one that pays no more than it must, and any that ties does the same.
+pub proof fn paid_means_cheapest(flow: Flow, set: List<Bool>, rival: List<Bool>) {
+  require set.size == flow.costs.size, rival.size == flow.costs.size
+  require flow.is_paid_by(set), is_closure(flow.links, rival)
+  claim cost_of(flow.costs, set) <= cost_of(flow.costs, rival)
+  claim (cost_of(flow.costs, set) == cost_of(flow.costs, rival)) == flow.is_paid_by(rival)
 
-  lower_bound(flow, witness)
   lower_bound(flow, set)
-  prove every rival: List<Bool> {
-    if is_closure(flow.links, rival) { cost_of(flow.costs, rival) >= savings(flow.balances) }
-  } by {
-    lower_bound(flow, rival)
-  }
+  lower_bound(flow, rival)
 }
 
 spec fn savings(balances: [Int]) -> Int {
@@ -140,7 +137,7 @@ spec fn savings(balances: [Int]) -> Int {
 }
 
 proof fn lower_bound(flow: Flow, set: List<Bool>) {
-  require set.size <= 1 << 48
+  require set.size == flow.balances.size
   claim if is_closure(flow.links, set) {
     cost_of(flow.costs, set) >= savings(flow.balances)
       and (cost_of(flow.costs, set) == savings(flow.balances)) == flow.is_paid_by(set)

@@ -11,15 +11,12 @@ import ./sums { only_movers_count, partner_or_nobody, sum_by_partners, sums_add 
 
 // Returns what each rotation adds to the total.
 pub fn changes_in_total(lattice: Lattice) -> List<Int> {
-  claim result.size == lattice.rotations.size
-  claim every pairing: Pairing {
-    if is_stable_in(lattice.rankings, pairing) {
-      total_in(lattice.rankings, pairing)
-        == total_in(lattice.rankings, lattice.mentors_favorite)
-          + cost_of(result, made_by(lattice, pairing))
+  claim are_changes(lattice, result) by {
+    prove every pairing: Pairing {
+      if is_stable_in(lattice.rankings, pairing) { adds_up(lattice, result, pairing) }
+    } by {
+      changes_add_up(lattice, result, pairing)
     }
-  } by {
-    changes_add_up(lattice, result, pairing)
   }
 
   lattice.rotations.map(rotation => change_in_total(lattice.rankings, rotation.moves))
@@ -44,6 +41,18 @@ fn change_in_total(rankings: Rankings, moves: [Move]) -> Int {
   }
 
   checked_total(change)
+}
+
+pub spec fn are_changes(lattice: Lattice, changes: [Int]) -> Bool {
+  changes.size == lattice.rotations.size and every pairing: Pairing {
+    if is_stable_in(lattice.rankings, pairing) { adds_up(lattice, changes, pairing) }
+  }
+}
+
+spec fn adds_up(lattice: Lattice, changes: [Int], pairing: Pairing) -> Bool {
+  total_in(lattice.rankings, pairing)
+    == total_in(lattice.rankings, lattice.mentors_favorite)
+      + cost_of(changes, made_by(lattice, pairing))
 }
 
 // The set of the rotations that a pairing has made.
@@ -83,9 +92,7 @@ proof fn changes_add_up(lattice: Lattice, changes: [Int], pairing: Pairing) {
     change == change_of(lattice.rankings, lattice.rotations[number].moves)
   }
 
-  claim total_in(lattice.rankings, pairing)
-    == total_in(lattice.rankings, lattice.mentors_favorite)
-      + cost_of(changes, made_by(lattice, pairing))
+  claim adds_up(lattice, changes, pairing)
 
   route_ends(lattice, pairing)
   total_is_of_pairs(lattice.rankings, pairing)
