@@ -7,6 +7,7 @@ pub module
 must terminate
 
 import ./src/audit
+import ./src/concessions { wins_ties }
 import ./src/exchanges {
   describe_rotations, describes, described_means_cycles, is_cycle_of_exchanges, is_selection,
   leads_to, made_rotations_lead_there,
@@ -65,6 +66,7 @@ pub fn Market.favorite_of(self, side: Side) -> Pairing {
 // partner, and then to the one that the mentors prefer.
 pub fn Market.lowest_total_rank(self) -> Pairing {
   claim is_lowest(@lattice.rankings, result)
+  claim any worst: Size { wins_ties(@lattice.rankings, result, worst) }
 
   lowest_total_rank(@lattice)
 }

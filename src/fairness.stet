@@ -4,11 +4,14 @@
 // meets its own requirements. That's a minimum cut (Irving, Leather and Gusfield, 1987), and the
 // flow that shows it also describes every set that ties (Picard and Queyranne, 1980).
 
-import ./closure { Link, includes, is_closure }
+import ./closure { Link, includes, is_closure, is_subset }
+import ./concessions {
+  all_are_within, concedes_at_most, is_within, rotations_show_concessions, suits_mentors, wins_ties,
+}
 import ./cut { Cut }
 import ./flow { are_links, paid_means_cheapest }
 import ./lattice { Lattice }
-import ./order { made_means_ready }
+import ./order { made_means_ready, moved_by_a_rotation }
 import ./pairing { Pairing, is_stable_in, total_in }
 import ./rankings { Rankings }
 import ./selection { after_rotations }
@@ -19,13 +22,16 @@ import ./totals { are_changes, changes_in_total, made_by }
 // tie would always go to the same side.
 pub fn lowest_total_rank(lattice: Lattice) -> Pairing {
   claim is_lowest(lattice.rankings, result)
+  claim any worst: Size { wins_ties(lattice.rankings, result, worst) }
 
   cut = Cut.new(changes_in_total(lattice), list_requirements(lattice))
 
   var chosen = copy cut.smallest
   var low = 0, high = max(lattice.rankings.mentors.size, lattice.rankings.learners.size)
+  proof all_are_within(lattice, chosen, high)
   while low < high {
-    invariant chosen.size == lattice.rotations.size and cut.flow.is_paid_by(chosen)
+    invariant 0 <= low <= high and is_fewest_within(lattice, cut, chosen, high)
+    invariant low == 0 or is_none_within(lattice, cut, low - 1)
 
     middle = low + (high - low) / 2
     if fewest_within(lattice, cut, middle) is some(set) {
@@ -38,6 +44,7 @@ pub fn lowest_total_rank(lattice: Lattice) -> Pairing {
 
   pairing = pairing_of(lattice, proof_only(cut.flow.links), chosen)
   proof lowest_means_paid(lattice, cut, pairing)
+  proof fewest_wins_ties(lattice, cut, pairing, high)
   pairing
 }
 
@@ -68,7 +75,9 @@ fn list_requirements(lattice: Lattice) -> List<Link> {
 fn fewest_within(lattice: Lattice, cut: Cut, rank_limit: Int) -> List<Bool>? {
   proved require cut.smallest.size == lattice.rotations.size
   claim if result is some(set) {
-    set.size == lattice.rotations.size and cut.flow.is_paid_by(set)
+    is_fewest_within(lattice, cut, set, rank_limit)
+  } else {
+    is_none_within(lattice, cut, rank_limit)
   }
 
   needed = lattice.rotations.map(rotation => rotation.moves.any(move => {
@@ -108,6 +117,20 @@ spec fn are_requirements(lattice: Lattice, links: [Link], count: Int) -> Bool {
     }
 }
 
+spec fn is_fewest_within(lattice: Lattice, cut: Cut, set: [Bool], rank_limit: Int) -> Bool {
+  cut.flow.is_paid_by(set) and is_within(lattice, set, rank_limit) and every rival: List<Bool> {
+    if cut.flow.is_paid_by(rival) and is_within(lattice, rival, rank_limit) {
+      is_subset(set, rival)
+    }
+  }
+}
+
+spec fn is_none_within(lattice: Lattice, cut: Cut, rank_limit: Int) -> Bool {
+  every set: List<Bool> {
+    not (cut.flow.is_paid_by(set) and is_within(lattice, set, rank_limit))
+  }
+}
+
 spec fn is_cut_of(lattice: Lattice, cut: Cut) -> Bool {
   are_changes(lattice, cut.flow.costs)
     and are_requirements(lattice, cut.flow.links, lattice.rotations.size)
@@ -133,5 +156,26 @@ proof fn lowest_means_paid(lattice: Lattice, cut: Cut, pairing: Pairing) {
     }
 
     paid_means_cheapest(cut.flow, made_by(lattice, pairing), made_by(lattice, rival))
+  }
+}
+
+proof fn fewest_wins_ties(lattice: Lattice, cut: Cut, pairing: Pairing, worst: Int) {
+  require is_cut_of(lattice, cut), is_stable_in(lattice.rankings, pairing)
+  require is_fewest_within(lattice, cut, made_by(lattice, pairing), worst),
+    worst == 0 or is_none_within(lattice, cut, worst - 1)
+  claim wins_ties(lattice.rankings, pairing, worst)
+
+  rankings = lattice.rankings
+  lowest_means_paid(lattice, cut, pairing)
+  rotations_show_concessions(lattice, pairing, worst)
+  prove every rival: Pairing {
+    if is_stable_in(rankings, rival) and total_in(rankings, rival) == total_in(rankings, pairing) {
+      (worst == 0 or not concedes_at_most(rankings, rival, worst - 1))
+        and (not concedes_at_most(rankings, rival, worst) or suits_mentors(pairing, rival))
+    }
+  } by {
+    rotations_show_concessions(lattice, rival, worst - 1)
+    rotations_show_concessions(lattice, rival, worst)
+    moved_by_a_rotation(lattice, rival, pairing)
   }
 }

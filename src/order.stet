@@ -110,7 +110,7 @@ pub proof fn rotations_decide(lattice: Lattice, a: Pairing, b: Pairing) {
 }
 
 // A mentor who is further down in one pairing was taken there by a rotation that only it has made.
-proof fn moved_by_a_rotation(lattice: Lattice, nearer: Pairing, further: Pairing) {
+pub proof fn moved_by_a_rotation(lattice: Lattice, nearer: Pairing, further: Pairing) {
   require is_stable_in(lattice.rankings, nearer), is_stable_in(lattice.rankings, further)
   claim every mentor, at in further.mentor_places {
     if nearer.mentor_places[mentor] < at {

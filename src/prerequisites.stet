@@ -186,7 +186,7 @@ pub spec fn is_free_up_to(rankings: Rankings, pairing: Pairing, move: Move, end:
 }
 
 // A rotation divides the stable pairings for its learners as it does for its mentors.
-proof fn learners_gain_together(
+pub proof fn learners_gain_together(
   rankings: Rankings,
   before: Pairing,
   reached: Pairing,

@@ -59,3 +59,28 @@ pub proof fn last_has_made(lattice: Lattice, number: Int) {
   )
   route_ends(lattice, lattice.stations[number + 1])
 }
+
+// If the route takes a mentor past their place in a pairing, some rotation starts from that place.
+pub proof fn left_by_a_rotation(lattice: Lattice, pairing: Pairing, mentor: Int, count: Int) {
+  require is_stable_in(lattice.rankings, pairing),
+    0 <= mentor < lattice.rankings.mentors.size,
+    0 <= count <= lattice.rotations.size
+  decreases count
+  claim if pairing.mentor_places[mentor] < lattice.stations[count].mentor_places[mentor] {
+    any number in 0..count {
+      not lattice.has_made(pairing, number) and any move in lattice.rotations[number].moves {
+        move.mentor == mentor and move.old_place == pairing.mentor_places[mentor]
+      }
+    }
+  }
+
+  if count > 0 {
+    left_by_a_rotation(lattice, pairing, mentor, count - 1)
+    unfold is_step(
+      lattice.rankings,
+      lattice.stations[count - 1],
+      lattice.stations[count],
+      lattice.rotations[count - 1].moves,
+    )
+  }
+}

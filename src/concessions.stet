@@ -1,0 +1,167 @@
+// How a tie for the lowest total is broken, and what that asks of the rotations. Someone *concedes*
+// if another stable pairing would give them a better partner. This module has only proofs.
+
+import ./cycle { Move, left_by }
+import ./lattice { Lattice, is_step }
+import ./opposition { partners_disagree }
+import ./order { moved_by_a_rotation }
+import ./pairing { Pairing, is_stable_in, total_in }
+import ./prerequisites { learners_gain_together }
+import ./rankings { Rankings }
+import ./route { left_by_a_rotation, route_ends }
+import ./totals { made_by }
+
+// Whether nobody concedes a rank above `worst`, every pairing that ties has someone who concedes
+// that much, and no mentor does better in one that has nobody concede more.
+pub spec fn wins_ties(rankings: Rankings, pairing: Pairing, worst: Int) -> Bool {
+  concedes_at_most(rankings, pairing, worst) and every rival: Pairing {
+    if is_stable_in(rankings, rival) and total_in(rankings, rival) == total_in(rankings, pairing) {
+      (worst == 0 or not concedes_at_most(rankings, rival, worst - 1))
+        and (not concedes_at_most(rankings, rival, worst) or suits_mentors(pairing, rival))
+    }
+  }
+}
+
+// Whether everyone whose rank is above the limit has their best possible partner.
+pub spec fn concedes_at_most(rankings: Rankings, pairing: Pairing, rank_limit: Int) -> Bool {
+  opaque
+  every rival: Pairing {
+    if is_stable_in(rankings, rival) { trails_within(pairing, rival, rank_limit) }
+  }
+}
+
+// Whether everyone who does better in `rival` has a rank within the limit in `pairing`.
+spec fn trails_within(pairing: Pairing, rival: Pairing, rank_limit: Int) -> Bool {
+  (every mentor, at in pairing.mentor_places {
+    at < rank_limit or at <= (rival.mentor_places.get(mentor) else 0)
+  })
+    and every learner, at in pairing.learner_places {
+      at < rank_limit or at <= (rival.learner_places.get(learner) else 0)
+    }
+}
+
+pub spec fn suits_mentors(pairing: Pairing, rival: Pairing) -> Bool {
+  every mentor, at in pairing.mentor_places { at <= (rival.mentor_places.get(mentor) else 0) }
+}
+
+// Whether a set has each rotation that rescues a learner from a rank above the limit, and none that
+// takes a mentor there.
+pub spec fn is_within(lattice: Lattice, set: [Bool], rank_limit: Int) -> Bool {
+  set.size == lattice.rotations.size and every number, rotation in lattice.rotations {
+    every move in rotation.moves {
+      if set[number] {
+        move.new_place < rank_limit
+      } else {
+        standing_before(lattice.rankings, move) < rank_limit
+      }
+    }
+  }
+}
+
+spec fn standing_before(rankings: Rankings, move: Move) -> Int {
+  rankings.mentor_standings.get(move.mentor)?.get(move.old_place) else 0
+}
+
+pub proof fn rotations_show_concessions(lattice: Lattice, pairing: Pairing, rank_limit: Int) {
+  require is_stable_in(lattice.rankings, pairing)
+  claim concedes_at_most(lattice.rankings, pairing, rank_limit)
+    == is_within(lattice, made_by(lattice, pairing), rank_limit)
+
+  unfold concedes_at_most(lattice.rankings, pairing, rank_limit)
+  if concedes_at_most(lattice.rankings, pairing, rank_limit) {
+    prove every number, rotation in lattice.rotations {
+      every move in rotation.moves {
+        if lattice.has_made(pairing, number) {
+          move.new_place < rank_limit
+        } else {
+          standing_before(lattice.rankings, move) < rank_limit
+        }
+      }
+    } by {
+      someone_concedes(lattice, pairing, number, rank_limit)
+    }
+  } else if is_within(lattice, made_by(lattice, pairing), rank_limit) {
+    prove every rival: Pairing {
+      if is_stable_in(lattice.rankings, rival) { trails_within(pairing, rival, rank_limit) }
+    } by {
+      nobody_concedes(lattice, pairing, rival, rank_limit)
+    }
+  }
+}
+
+// A rotation's mentors concede if it's made, and its learners do if it isn't.
+proof fn someone_concedes(lattice: Lattice, pairing: Pairing, number: Int, rank_limit: Int) {
+  require is_stable_in(lattice.rankings, pairing), 0 <= number < lattice.rotations.size
+  require trails_within(pairing, lattice.stations[number], rank_limit),
+    trails_within(pairing, lattice.stations[number + 1], rank_limit)
+  claim every move in lattice.rotations[number].moves {
+    if lattice.has_made(pairing, number) {
+      move.new_place < rank_limit
+    } else {
+      standing_before(lattice.rankings, move) < rank_limit
+    }
+  }
+
+  before = lattice.stations[number]
+  reached = lattice.stations[number + 1]
+  moves = lattice.rotations[number].moves
+  unfold is_step(lattice.rankings, before, reached, moves)
+  learners_gain_together(lattice.rankings, before, reached, moves)
+  prove every move in moves {
+    learner = left_by(lattice.rankings, move)
+    before.learner_places[learner] == standing_before(lattice.rankings, move)
+      and reached.learner_places[learner] < before.learner_places[learner]
+  }
+}
+
+// A mentor who concedes was moved by a rotation that's made, and a learner who does would be
+// rescued by one that isn't.
+proof fn nobody_concedes(lattice: Lattice, pairing: Pairing, rival: Pairing, rank_limit: Int) {
+  require is_stable_in(lattice.rankings, pairing), is_stable_in(lattice.rankings, rival)
+  require is_within(lattice, made_by(lattice, pairing), rank_limit)
+  claim trails_within(pairing, rival, rank_limit)
+
+  prove every mentor, at in pairing.mentor_places {
+    at < rank_limit or at <= rival.mentor_places[mentor]
+  } by {
+    moved_by_a_rotation(lattice, rival, pairing)
+  }
+
+  prove every learner, at in pairing.learner_places {
+    at < rank_limit or at <= rival.learner_places[learner]
+  } by {
+    partners_disagree(lattice.rankings, rival, pairing)
+    if pairing.mentor_of[learner] is some(mentor) {
+      route_ends(lattice, rival)
+      left_by_a_rotation(lattice, pairing, mentor, lattice.rotations.size)
+    }
+  }
+}
+
+// No ranking is longer than the other side.
+pub proof fn all_are_within(lattice: Lattice, set: [Bool], rank_limit: Int) {
+  require set.size == lattice.rotations.size,
+    rank_limit >= max(lattice.rankings.mentors.size, lattice.rankings.learners.size)
+  claim is_within(lattice, set, rank_limit)
+
+  prove every ranking in lattice.rankings.mentors { ranking.size <= rank_limit } by {
+    pigeonhole_in_range(ranking, choice => choice, 0, lattice.rankings.learners.size)
+  }
+
+  prove every ranking in lattice.rankings.learners { ranking.size <= rank_limit } by {
+    pigeonhole_in_range(ranking, choice => choice, 0, lattice.rankings.mentors.size)
+  }
+
+  prove every number, rotation in lattice.rotations {
+    every move in rotation.moves {
+      move.new_place < rank_limit and standing_before(lattice.rankings, move) < rank_limit
+    }
+  } by {
+    unfold is_step(
+      lattice.rankings,
+      lattice.stations[number],
+      lattice.stations[number + 1],
+      rotation.moves,
+    )
+  }
+}
