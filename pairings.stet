@@ -5,7 +5,9 @@
 pub module
 
 must terminate
+must only panic explicitly
 
+import graph
 import ./src/audit
 import ./src/concessions { wins_ties }
 import ./src/exchanges {
@@ -18,7 +20,7 @@ import ./src/listing { list_pairings }
 import ./src/pairing { is_stable_in }
 import ./src/partners { are_possible_partners, possible_partners }
 import ./src/proposals { is_favorite }
-import ./src/rankings { Rankings, are_strict }
+import ./src/rankings { Rankings, are_strict, too_many_choices }
 import ./src/selection
 
 pub type Side = rankings.Side
@@ -46,7 +48,7 @@ pub fn Market.new(take mentors: List<List<Int>>, take learners: List<List<Int>>)
   claim succeeds
     == (are_strict(old mentors, old learners.size) and are_strict(old learners, old mentors.size))
   claim if succeeds { result.has_rankings(old mentors, old learners) }
-  claim never panics
+  claim never panics except [too_many_choices]
 
   Market { lattice: Lattice.new(Rankings.new(mentors, learners)) }
 }
@@ -54,6 +56,7 @@ pub fn Market.new(take mentors: List<List<Int>>, take learners: List<List<Int>>)
 // Returns the stable pairing that a side likes best. Nobody on that side does better in any other.
 pub fn Market.favorite_of(self, side: Side) -> Pairing {
   claim is_favorite(@lattice.rankings, side, result)
+  claim never panics
 
   match side {
     :mentors => @lattice.mentors_favorite
@@ -67,6 +70,13 @@ pub fn Market.favorite_of(self, side: Side) -> Pairing {
 pub fn Market.lowest_total_rank(self) -> Pairing {
   claim is_lowest(@lattice.rankings, result)
   claim any worst: Size { wins_ties(@lattice.rankings, result, worst) }
+  claim never panics except [
+    graph.ResidualNetwork.of,
+    graph.Network.edge_of_arc,
+    graph.ResidualNetwork.push_flow,
+    graph.ResidualNetwork.levels,
+    graph.ResidualNetwork.push,
+  ]
 
   lowest_total_rank(@lattice)
 }
@@ -75,6 +85,7 @@ pub fn Market.lowest_total_rank(self) -> Pairing {
 // learners'. There can be exponentially many, so each is only made when it's asked for.
 pub fn Market.pairings(self) -> Listing {
   claim every pairing: Pairing { result.has_yet_to_give(pairing) == @is_stable(pairing) }
+  claim never panics
 
   list_pairings(@lattice)
 }
@@ -92,6 +103,8 @@ pub fn Market.rotations(self) -> List<Rotation> {
     every required in rotation.requires { 0 <= required < number }
   }
 
+  claim never panics
+
   describe_rotations(@lattice)
 }
 
@@ -106,6 +119,8 @@ pub fn Market.after_rotations(self, numbers: [Int]) -> Pairing fails BadSelectio
     made_rotations_lead_there(@lattice, @rotations(), numbers, result)
   }
 
+  claim never panics
+
   selection.after_rotations(@lattice, numbers)
 }
 
@@ -113,6 +128,7 @@ pub fn Market.after_rotations(self, numbers: [Int]) -> Pairing fails BadSelectio
 // first. The list is empty for someone who is always unmatched.
 pub fn Market.possible_partners(self, side: Side) -> List<List<Int>> {
   claim are_possible_partners(@lattice.rankings, side, result)
+  claim never panics
 
   possible_partners(@lattice, side)
 }
@@ -122,6 +138,7 @@ pub fn Market.possible_partners(self, side: Side) -> List<List<Int>> {
 pub fn Market.audit(self, pairs: [Pair]) -> Audit fails NotAPairing {
   claim succeeds == audit.is_pairing(@lattice.rankings, pairs)
   claim if succeeds { audit.is_verdict_on(@lattice.rankings, pairs, result) }
+  claim never panics
 
   audit.audit(@lattice.rankings, pairs)
 }

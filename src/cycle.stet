@@ -30,6 +30,7 @@ pub fn rotate(rankings: Rankings, edit pairing: Pairing, moves: [Move]) {
 
   prove moves.all_distinct(move => joined_by(rankings, move))
   for at, move in moves {
+    invariant pairing.fits(rankings)
     invariant every i in 0..at {
       is_seated(rankings, pairing, moves[i].mentor, moves[i].new_place)
     }
@@ -75,6 +76,7 @@ pub fn unrotate(
   claim pairing == before
 
   for at, move in moves {
+    invariant pairing.fits(rankings)
     invariant every mentor in 0..before.learner_of.size {
       (any i in at..moves.size { moves[i].mentor == mentor })
         or (pairing.learner_of[mentor] == before.learner_of[mentor]

@@ -97,7 +97,6 @@ fn pairing_of(lattice: Lattice, links: ProofOnly<List<Link>>, set: [Bool]) -> Pa
     is_closure(links, set),
     set.size == lattice.rotations.size
   claim is_stable_in(lattice.rankings, result) and made_by(lattice, result) == set
-  claim never panics
 
   numbers = List.filled_by(set.size, number => number).filter(number => set[number])
   prove every number: Int { numbers.has(number) == includes(set, number) }

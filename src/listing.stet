@@ -38,6 +38,8 @@ pub Listing is Iterator {
       every pairing: Pairing { not (old self).has_yet_to_give(pairing) }
     }
 
+    claim never panics
+
     var cursor = try @cursor.take()
     given = copy cursor.pairing
     if cursor.advance(@lattice) { @cursor = cursor }

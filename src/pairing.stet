@@ -1,6 +1,6 @@
 // A pairing, and how well each person does in it.
 
-import ./rankings { Rankings, Side }
+import ./rankings { Rankings, Side, are_in_reach, max_choices, places_are_bounded }
 import ./stability { is_stable, place, rank, sum_of_ranks }
 
 pub data Pair { mentor: Int, learner: Int }
@@ -13,6 +13,7 @@ pub type Pairing {
   internal readonly mentor_places: List<Int>,
   internal readonly learner_places: List<Int>,
 } where mentor_places.size == learner_of.size, learner_places.size == mentor_of.size
+  claim are_bounded(@mentor_places), are_bounded(@learner_places)
 
 pub Pairing is Equal
 
@@ -27,6 +28,8 @@ internal fn Pairing.new(
 
   mentor_places = find_places(rankings.mentors, learner_of)
   learner_places = find_places(rankings.learners, mentor_of)
+  proof places_are_bounded(rankings.mentors, mentor_places)
+  proof places_are_bounded(rankings.learners, learner_places)
   Pairing { learner_of, mentor_of, mentor_places, learner_places }
 }
 
@@ -43,16 +46,24 @@ fn find_places(rankings: [List<Int>], partners: [Int?]) -> List<Int> {
 // Pairs a mentor with their choice `at`. The pairing is whole again only when both of their former
 // partners have been seated too.
 internal fn Pairing.seat(edit self, rankings: Rankings, mentor: Int, at: Int) {
+  proved require @fits(rankings),
+    0 <= mentor < rankings.mentors.size,
+    0 <= at < rankings.mentors[mentor].size
+  claim @fits(rankings)
+
   learner = rankings.mentors[mentor][at]
   @learner_of[mentor] = learner
   @mentor_of[learner] = mentor
   @mentor_places[mentor] = at
   @learner_places[learner] = rankings.mentor_standings[mentor][at]
+  proof places_are_bounded(rankings.mentors, @mentor_places)
+  proof places_are_bounded(rankings.learners, @learner_places)
 }
 
 // Returns the pairs in order of their mentors.
 pub fn Pairing.pairs(self) -> List<Pair> {
   claim every pair: Pair { result.has(pair) == @has(pair) }
+  claim never panics
 
   var pairs = List<Pair>()
   for mentor, partner in @learner_of {
@@ -63,6 +74,8 @@ pub fn Pairing.pairs(self) -> List<Pair> {
 }
 
 pub fn Pairing.has(self, pair: Pair) -> Bool {
+  claim never panics
+
   0 <= pair.mentor < @learner_of.size and @learner_of[pair.mentor] == pair.learner
 }
 
@@ -72,6 +85,8 @@ pub fn Pairing.ranks(self, side: Side) -> List<Int?> {
   claim every rankings: Rankings {
     if @has_places_in(rankings) { are_ranks(rankings.of(side), @partners_of(side), result) }
   }
+
+  claim never panics
 
   match side {
     :mentors => ranks_of(@learner_of, @mentor_places)
@@ -91,7 +106,12 @@ pub fn Pairing.side_total(self, side: Side) -> Int {
     }
   }
 
-  @ranks(side).sum(rank => rank else 0)
+  claim never panics
+  claim 0 <= result <= 2 * max_choices
+
+  ranks = @ranks(side)
+  proof ranks_are_bounded(ranks, if side is :mentors { @mentor_places } else { @learner_places })
+  ranks.sum(rank => rank else 0)
 }
 
 pub fn Pairing.total_rank(self) -> Int {
@@ -99,12 +119,10 @@ pub fn Pairing.total_rank(self) -> Int {
     if @has_places_in(rankings) { result == total_in(rankings, self) }
   }
 
+  claim never panics
+
   @side_total(:mentors) + @side_total(:learners)
 }
-
-// This is the package's only way to panic. A total is no more than the rankings' length, so no
-// machine has room for a market that reaches it, but a proof can't know that.
-pub fn checked_total(sum: i128) -> Int { Int.of(sum) else panic("a total of ranks fits in an Int") }
 
 pub spec fn total_in(rankings: Rankings, pairing: Pairing) -> Int {
   sum_of_ranks(rankings.mentors, pairing.learner_of)
@@ -145,4 +163,23 @@ spec fn are_places(rankings: [List<Int>], partners: [Int?], places: [Int]) -> Bo
   partners.size == rankings.size
     and places.size == rankings.size
     and every person, ranking in rankings { places[person] == place(ranking, partners[person]) }
+}
+
+spec fn are_bounded(places: [Int]) -> Bool {
+  places.sum() <= max_choices and every at in places { 0 <= at <= max_choices }
+}
+
+proof fn ranks_are_bounded(ranks: [Int?], places: [Int]) {
+  require ranks.size == places.size,
+    every person, given in ranks { 0 <= (given else 0) <= places[person] + 1 }
+  claim 0 <= ranks.sum(given => given else 0) <= places.sum() + places.size
+  claim every count in 0..=ranks.size {
+    0 <= ranks[..count].sum(given => given else 0) <= ranks.sum(given => given else 0)
+  }
+}
+
+// This much holds even while a pairing is being reseated.
+internal spec fn Pairing.fits(self, rankings: Rankings) -> Bool {
+  are_in_reach(rankings.mentors, @mentor_places)
+    and are_in_reach(rankings.learners, @learner_places)
 }

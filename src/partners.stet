@@ -1,6 +1,6 @@
 // The partners whom each person could have, read off the rotations without listing any pairings.
 
-import ./cycle { Move }
+import ./cycle { Move, is_move }
 import ./lattice { Lattice }
 import ./pairing { Pair, Pairing, is_stable_in }
 import ./rankings { Rankings, Side }
@@ -83,5 +83,7 @@ fn stable_pairs(lattice: Lattice) -> List<Pair> {
 }
 
 fn formed_by(rankings: Rankings, move: Move) -> Pair {
+  proved require is_move(rankings, move)
+
   Pair { mentor: move.mentor, learner: rankings.mentors[move.mentor][move.new_place] }
 }

@@ -1,7 +1,7 @@
 // Deferred acceptance, which finds the stable pairing that the proposing side likes best.
 
 import ./pairing { Pairing, is_stable_in }
-import ./rankings { Rankings, Side, are_strict }
+import ./rankings { Rankings, Side, are_strict, choice_count, places_are_bounded }
 import ./stability { are_returned, are_willing, is_stable, place }
 import ./standings { are_standings, find_standings }
 
@@ -89,7 +89,7 @@ fn propose(
         }
       }
 
-      proof refusals_run_out(proposers, round.refusals)
+      proof places_are_bounded(proposers, round.refusals)
       at = round.refusals[proposer]
       receiver = proposers[proposer][at]
       standing = standings[proposer][at]
@@ -141,11 +141,4 @@ spec fn Round.is_sound(self, proposers: [List<Int>], receivers: [List<Int>]) -> 
 
 spec fn Round.is_settled(self, proposers: [List<Int>], proposer: Int) -> Bool {
   @held_by[proposer] is not none or @refusals[proposer] == proposers[proposer].size
-}
-
-spec fn choice_count(rankings: [List<Int>]) -> Int { rankings.sum(ranking => ranking.size) }
-
-proof fn refusals_run_out(proposers: [List<Int>], refusals: [Int]) {
-  require refusals.size == proposers.size, every p, count in refusals { count <= proposers[p].size }
-  claim refusals.sum() <= choice_count(proposers)
 }

@@ -31,6 +31,10 @@ pub BadRanking is Shown {
   }
 }
 
+// No total of ranks can overflow if each side makes at most this many choices. They would take 2^63
+// bytes, so no machine can get near it, but a proof has to be told.
+pub const max_choices = 1 << 60
+
 pub type Rankings {
   pub readonly mentors: List<List<Int>>,
   pub readonly learners: List<List<Int>>,
@@ -38,6 +42,7 @@ pub type Rankings {
 }
   claim are_strict(@mentors, @learners.size), are_strict(@learners, @mentors.size)
   claim are_standings(@mentors, @learners, @mentor_standings)
+  claim choice_count(@mentors) <= max_choices, choice_count(@learners) <= max_choices
 
 pub fn Rankings.new(take mentors: List<List<Int>>, take learners: List<List<Int>>) -> Rankings {
   claim succeeds
@@ -48,6 +53,8 @@ pub fn Rankings.new(take mentors: List<List<Int>>, take learners: List<List<Int>
 
   check_side(:mentors, mentors, learners.size)
   check_side(:learners, learners, mentors.size)
+  check_count(mentors)
+  check_count(learners)
   mentor_standings = find_standings(mentors, learners)
   Rankings { mentors, learners, mentor_standings }
 }
@@ -78,6 +85,32 @@ fn check_side(side: Side, rankings: [List<Int>], other_count: Size) {
       last_ranked_by[choice] = person
     }
   }
+}
+
+fn check_count(rankings: [List<Int>]) {
+  claim choice_count(rankings) <= max_choices
+
+  var count = 0
+  for done, ranking in rankings {
+    invariant count == choice_count(rankings[..done]) and 0 <= count <= max_choices
+
+    count += ranking.size
+    if count > max_choices { too_many_choices() }
+  }
+}
+
+pub fn too_many_choices() -> never { panic("a side makes at most 2^60 choices") }
+
+pub spec fn choice_count(rankings: [List<Int>]) -> Int { rankings.sum(ranking => ranking.size) }
+
+// Whether each person has a place in their ranking, or just past its end.
+pub spec fn are_in_reach(rankings: [List<Int>], places: [Int]) -> Bool {
+  places.size == rankings.size and every person, at in places { 0 <= at <= rankings[person].size }
+}
+
+pub proof fn places_are_bounded(rankings: [List<Int>], places: [Int]) {
+  require are_in_reach(rankings, places)
+  claim places.sum() <= choice_count(rankings)
 }
 
 // Whether a ranking names only people who exist, and none of them twice.

@@ -58,6 +58,8 @@ pub fn search(flow: Flow, starts: [Bool]) -> Search {
 
 // A link always leads to the item that's required, and leads back if anything was taken over.
 fn follow(flow: Flow, number: Int, from: Int) -> Int? {
+  proved require 0 <= number < flow.links.size
+
   link = flow.links[number]
   if link.item == from { return link.required }
   if flow.amounts[number] > 0 { link.item } else { none }

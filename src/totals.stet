@@ -3,9 +3,9 @@
 import ./closure { cost_of, includes }
 import ./cycle { Move, is_cycle }
 import ./lattice { Lattice }
-import ./pairing { Pairing, checked_total, is_stable_in, total_in }
-import ./rankings { Rankings }
-import ./route { place_by, route_ends, route_step }
+import ./pairing { Pairing, is_stable_in, total_in }
+import ./rankings { Rankings, max_choices }
+import ./route { last_has_made, place_by, route_ends, route_step }
 import ./stability { rank, sum_of_ranks }
 import ./sums { only_movers_count, partner_or_nobody, sum_by_partners, sums_add }
 
@@ -19,13 +19,19 @@ pub fn changes_in_total(lattice: Lattice) -> List<Int> {
     }
   }
 
+  prove every number, rotation in lattice.rotations {
+    fits_an_int(change_of(lattice.rankings, rotation.moves))
+  } by {
+    change_is_bounded(lattice, number)
+  }
+
   lattice.rotations.map(rotation => change_in_total(lattice.rankings, rotation.moves))
 }
 
 // Every learner in a rotation is left by one of its mentors and joined by another, so both sides'
 // changes can be read off the mentors' moves.
 fn change_in_total(rankings: Rankings, moves: [Move]) -> Int {
-  proved require is_cycle(rankings, moves)
+  proved require is_cycle(rankings, moves), fits_an_int(change_of(rankings, moves))
   claim result == change_of(rankings, moves)
 
   var change: i128 = 0
@@ -40,7 +46,7 @@ fn change_in_total(rankings: Rankings, moves: [Move]) -> Int {
       - standings[move.old_place]
   }
 
-  checked_total(change)
+  Int(change)
 }
 
 pub spec fn are_changes(lattice: Lattice, changes: [Int]) -> Bool {
@@ -112,6 +118,30 @@ proof fn changes_add_up(lattice: Lattice, changes: [Int], pairing: Pairing) {
     changes.size,
     count => total_by(lattice, pairing, count),
   )
+}
+
+spec fn fits_an_int(change: Int) -> Bool { Int.min_value() <= change <= Int.max_value() }
+
+// It's the difference between two stable pairings' totals.
+proof fn change_is_bounded(lattice: Lattice, number: Int) {
+  require 0 <= number < lattice.rotations.size
+  claim fits_an_int(change_of(lattice.rankings, lattice.rotations[number].moves))
+
+  last_has_made(lattice, number)
+  one_change(lattice, lattice.learners_favorite, number)
+  total_by_is_bounded(lattice, number)
+  total_by_is_bounded(lattice, number + 1)
+}
+
+proof fn total_by_is_bounded(lattice: Lattice, count: Int) {
+  require 0 <= count <= lattice.rotations.size
+  claim 0 <= total_by(lattice, lattice.learners_favorite, count) <= 4 * max_choices
+
+  station = lattice.stations[count]
+  route_ends(lattice, station)
+  total_is_of_pairs(lattice.rankings, station)
+  prove total_by(lattice, lattice.learners_favorite, count) == total_in(lattice.rankings, station)
+  prove station.total_rank() == total_in(lattice.rankings, station)
 }
 
 proof fn steps_add_up(changes: [Int], set: [Bool], count: Int, total: fn(Int) -> Int) {
