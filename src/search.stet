@@ -18,39 +18,41 @@ pub fn search(flow: Flow, starts: [Bool]) -> Search {
     stays_inside(flow, starts, result, set, result.steps.size)
   }
 
-  var is_reached = copy starts, steps = List<Step>(), pending = List<Int>()
+  var is_reached = copy starts, steps = List<Step>(), queue = List<Int>()
   for item, is_start in starts {
-    if is_start { pending.push(item) }
+    invariant queue.size == starts[..item].count(flag => flag)
+
+    if is_start { queue.push(item) }
   }
 
-  while pending.pop() is some(from) {
-    decreases pending.size + is_reached.count(flag => not flag)
+  // No item is queued twice, so this many turns are enough.
+  for turn in 0..starts.size {
     invariant is_trail(flow, starts, is_reached, steps)
-    invariant every item in pending { includes(is_reached, item) }
-    invariant every item, flag in is_reached {
-      not flag or pending.has(item) or is_explored(flow, is_reached, item, flow.links_at[item].size)
+      and is_queue(queue, is_reached)
+      and turn <= queue.size
+    invariant every item in queue[..turn] {
+      is_explored(flow, is_reached, item, flow.links_at[item].size)
     }
 
-    spec left = pending.size + is_reached.count(flag => not flag)
+    from = queue.get(turn) else break
     for done, link in flow.links_at[from] {
-      invariant pending.size + is_reached.count(flag => not flag) == left
-      invariant is_trail(flow, starts, is_reached, steps)
-      invariant includes(is_reached, from) and is_explored(flow, is_reached, from, done)
-      invariant every item in pending { includes(is_reached, item) }
-      invariant every item, flag in is_reached {
-        not flag
-          or item == from
-          or pending.has(item)
-          or is_explored(flow, is_reached, item, flow.links_at[item].size)
+      invariant is_trail(flow, starts, is_reached, steps) and is_queue(queue, is_reached)
+      invariant queue.get(turn) == from and is_explored(flow, is_reached, from, done)
+      invariant every item in queue[..turn] {
+        is_explored(flow, is_reached, item, flow.links_at[item].size)
       }
 
       to = follow(flow, link, from) else continue
       if is_reached[to] { continue }
       proof trail_grows(flow, starts, is_reached, steps, Step { link, from, to })
       is_reached[to] = true
-      pending.push(to)
+      queue.push(to)
       steps.push(Step { link, from, to })
     }
+  }
+
+  prove every item, flag in is_reached {
+    not flag or is_explored(flow, is_reached, item, flow.links_at[item].size)
   }
 
   Search { is_reached, steps }
@@ -89,6 +91,13 @@ pub spec fn is_trail(flow: Flow, starts: [Bool], is_reached: [Bool], steps: [Ste
 
 pub spec fn is_reached_by(starts: [Bool], steps: [Step], count: Int, item: Int) -> Bool {
   includes(starts, item) or any i in 0..min(count, steps.size) { steps[i].to == item }
+}
+
+// Whether the queue has each item that's reached, once.
+spec fn is_queue(queue: [Int], is_reached: [Bool]) -> Bool {
+  queue.size == is_reached.count(flag => flag)
+    and (every item in queue { includes(is_reached, item) })
+    and every item, flag in is_reached { not flag or queue.has(item) }
 }
 
 // Whether an item's first few links lead only to items that are reached.

@@ -120,7 +120,7 @@ proof fn changes_add_up(lattice: Lattice, changes: [Int], pairing: Pairing) {
   )
 }
 
-spec fn fits_an_int(change: Int) -> Bool { Int.min_value() <= change <= Int.max_value() }
+spec fn fits_an_int(change: Int) -> Bool { -(1 << 63) <= change < 1 << 63 }
 
 // It's the difference between two stable pairings' totals.
 proof fn change_is_bounded(lattice: Lattice, number: Int) {

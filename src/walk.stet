@@ -107,7 +107,7 @@ fn Walk.displaced_by(self, rankings: Rankings, move: Move) -> Int {
   proof partners_disagree(rankings, @pairing, @goal)
   proof partners_disagree(rankings, @goal, @pairing)
   learner = rankings.mentors[move.mentor][move.new_place]
-  @pairing.mentor_of[learner] else panic("a mentor who can move meets a matched learner first")
+  @pairing.mentor_of[learner] else never
 }
 
 // Returns the place of a mentor's first choice who would leave their partner for that mentor.
@@ -131,7 +131,7 @@ fn Walk.next_acceptance(edit self, rankings: Rankings, mentor: Int) -> Int {
     }
   }
 
-  panic("a mentor who can move has someone to move to")
+  never
 }
 
 pub spec fn Walk.is_sound(self, rankings: Rankings) -> Bool {
