@@ -12,7 +12,7 @@ import ./src/audit
 import ./src/concessions { wins_ties }
 import ./src/exchanges {
   describe_rotations, describes, described_means_cycles, is_cycle_of_exchanges, is_selection,
-  leads_to, made_rotations_lead_there,
+  is_selection_fault, leads_to, made_rotations_lead_there,
 }
 import ./src/fairness { is_lowest, lowest_total_rank }
 import ./src/lattice { Lattice }
@@ -20,7 +20,7 @@ import ./src/listing { list_pairings }
 import ./src/pairing { is_stable_in }
 import ./src/partners { are_possible_partners, possible_partners }
 import ./src/proposals { is_favorite }
-import ./src/rankings { Rankings, are_strict, too_many_choices }
+import ./src/rankings { Rankings, are_strict, is_ranking_fault, too_many_choices }
 import ./src/selection
 
 pub type Side = rankings.Side
@@ -48,6 +48,7 @@ pub fn Market.new(take mentors: List<List<Int>>, take learners: List<List<Int>>)
   claim succeeds
     == (are_strict(old mentors, old learners.size) and are_strict(old learners, old mentors.size))
   claim if succeeds { result.has_rankings(old mentors, old learners) }
+  claim if fails BadRanking(bad) { is_ranking_fault(bad, old mentors, old learners) }
   claim never panics except [too_many_choices]
 
   Market { lattice: Lattice.new(Rankings.new(mentors, learners)) }
@@ -112,6 +113,7 @@ pub fn Market.rotations(self) -> List<Rotation> {
 // by their indexes in `rotations()`, in any order, and must include all that they require.
 pub fn Market.after_rotations(self, numbers: [Int]) -> Pairing fails BadSelection {
   claim succeeds == is_selection(@rotations(), numbers)
+  claim if fails BadSelection(bad) { is_selection_fault(bad, @rotations(), numbers) }
   claim if succeeds { @is_stable(result) }
   claim if succeeds {
     leads_to(@favorite_of(:mentors), @rotations(), numbers, result)
@@ -138,6 +140,7 @@ pub fn Market.possible_partners(self, side: Side) -> List<List<Int>> {
 pub fn Market.audit(self, pairs: [Pair]) -> Audit fails NotAPairing {
   claim succeeds == audit.is_pairing(@lattice.rankings, pairs)
   claim if succeeds { audit.is_verdict_on(@lattice.rankings, pairs, result) }
+  claim if fails NotAPairing(bad) { audit.is_pairing_fault(bad, @lattice.rankings, pairs) }
   claim never panics
 
   audit.audit(@lattice.rankings, pairs)

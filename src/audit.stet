@@ -28,6 +28,7 @@ pub NotAPairing is Shown {
 
 pub fn audit(rankings: Rankings, pairs: [Pair]) -> Audit fails NotAPairing {
   claim succeeds == is_pairing(rankings, pairs)
+  claim if fails NotAPairing(bad) { is_pairing_fault(bad, rankings, pairs) }
   claim if succeeds { is_verdict_on(rankings, pairs, result) }
 
   pairing = pairing_of(rankings, pairs)
@@ -61,6 +62,19 @@ pub spec fn is_pairing(rankings: Rankings, pairs: [Pair]) -> Bool {
     and every pair in pairs {
       0 <= pair.mentor < rankings.mentors.size and 0 <= pair.learner < rankings.learners.size
     }
+}
+
+pub spec fn is_pairing_fault(bad: NotAPairing, rankings: Rankings, pairs: [Pair]) -> Bool {
+  any at, pair in pairs {
+    bad.is_in(pair) and match bad.reason {
+      :unknown => not 0 <= bad.person < rankings.of(bad.side).size
+      :repeated => any earlier in 0..at { bad.is_in(pairs[earlier]) }
+    }
+  }
+}
+
+spec fn NotAPairing.is_in(self, pair: Pair) -> Bool {
+  @person == if @side is :mentors { pair.mentor } else { pair.learner }
 }
 
 // Whether an audit is the right one for these pairs, with nothing left out and nothing made up.
@@ -100,6 +114,7 @@ spec fn rank_each_other(rankings: Rankings, pair: Pair) -> Bool {
 
 fn pairing_of(rankings: Rankings, pairs: [Pair]) -> Pairing {
   claim succeeds == is_pairing(rankings, pairs)
+  claim if fails NotAPairing(bad) { is_pairing_fault(bad, rankings, pairs) }
   claim if succeeds {
     result.learner_of == learners_in(pairs, rankings.mentors.size)
       and result.mentor_of == mentors_in(pairs, rankings.learners.size)

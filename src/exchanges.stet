@@ -5,6 +5,7 @@ import ./lattice { Lattice }
 import ./pairing { Pairing, is_stable_in }
 import ./rankings { Rankings }
 import ./route { place_by, route_ends, route_step }
+import ./selection { BadSelection }
 import ./stability { place, would_rather }
 
 // A cycle of partner exchanges that leads from one stable pairing to another. Each mentor in it
@@ -73,6 +74,16 @@ pub spec fn is_selection(rotations: [Rotation], numbers: [Int]) -> Bool {
   every number in numbers {
     0 <= number < rotations.size
       and every required in rotations[number].requires { numbers.has(required) }
+  }
+}
+
+pub spec fn is_selection_fault(bad: BadSelection, rotations: [Rotation], numbers: [Int]) -> Bool {
+  match bad {
+    :unknown(number) => numbers.has(number) and not 0 <= number < rotations.size
+    :unmet(unmet) => numbers.has(unmet.rotation)
+      and not numbers.has(unmet.requires)
+      and rotations.get(unmet.rotation) is some(rotation)
+      and rotation.requires.has(unmet.requires)
   }
 }
 

@@ -129,7 +129,7 @@ pub spec fn total_in(rankings: Rankings, pairing: Pairing) -> Int {
     + sum_of_ranks(rankings.learners, pairing.mentor_of)
 }
 
-pub spec fn Pairing.partners_of(self, side: Side) -> [Int?] {
+spec fn Pairing.partners_of(self, side: Side) -> [Int?] {
   match side {
     :mentors => @learner_of
     :learners => @mentor_of

@@ -51,6 +51,8 @@ pub fn Rankings.new(take mentors: List<List<Int>>, take learners: List<List<Int>
     result.mentors == old mentors and result.learners == old learners
   }
 
+  claim if fails BadRanking(bad) { is_ranking_fault(bad, old mentors, old learners) }
+
   check_side(:mentors, mentors, learners.size)
   check_side(:learners, learners, mentors.size)
   check_count(mentors)
@@ -68,12 +70,17 @@ pub spec fn Rankings.of(self, side: Side) -> [List<Int>] {
 
 fn check_side(side: Side, rankings: [List<Int>], other_count: Size) {
   claim succeeds == are_strict(rankings, other_count)
+  claim if fails BadRanking(bad) { bad.side == side and bad.is_fault_in(rankings, other_count) }
 
   var last_ranked_by = List<Int?>.filled(other_count, none)
   for person, ranking in rankings {
     invariant every ranker in last_ranked_by { (ranker else -1) < person }
 
-    for choice in ranking {
+    for at, choice in ranking {
+      invariant every other, ranker in last_ranked_by {
+        (ranker == person) == ranking[..at].has(other)
+      }
+
       if not 0 <= choice < other_count {
         fail BadRanking { side, person, choice, reason: :unknown }
       }
@@ -111,6 +118,21 @@ pub spec fn are_in_reach(rankings: [List<Int>], places: [Int]) -> Bool {
 pub proof fn places_are_bounded(rankings: [List<Int>], places: [Int]) {
   require are_in_reach(rankings, places)
   claim places.sum() <= choice_count(rankings)
+}
+
+pub spec fn is_ranking_fault(bad: BadRanking, mentors: [List<Int>], learners: [List<Int>]) -> Bool {
+  match bad.side {
+    :mentors => bad.is_fault_in(mentors, learners.size)
+    :learners => bad.is_fault_in(learners, mentors.size)
+  }
+}
+
+spec fn BadRanking.is_fault_in(self, rankings: [List<Int>], other_count: Int) -> Bool {
+  ranking = rankings.get(@person) else return false
+  match @reason {
+    :unknown => ranking.has(@choice) and not 0 <= @choice < other_count
+    :repeated => any at, choice in ranking { choice == @choice and ranking[..at].has(choice) }
+  }
 }
 
 // Whether a ranking names only people who exist, and none of them twice.

@@ -17,6 +17,17 @@ pub BadSelection is Shown {
 
 pub fn after_rotations(lattice: Lattice, numbers: [Int]) -> Pairing fails BadSelection {
   claim succeeds == is_closed(lattice, numbers)
+  claim if fails :unknown(number) {
+    numbers.has(number) and not 0 <= number < lattice.rotations.size
+  }
+
+  claim if fails :unmet(unmet) {
+    numbers.has(unmet.rotation)
+      and not numbers.has(unmet.requires)
+      and lattice.rotations.get(unmet.rotation) is some(rotation)
+      and rotation.requires.has(unmet.requires)
+  }
+
   claim if succeeds {
     is_stable_in(lattice.rankings, result) and every number in 0..lattice.rotations.size {
       lattice.has_made(result, number) == numbers.has(number)
