@@ -18,7 +18,7 @@ import ./src/fairness { is_lowest, lowest_total_rank }
 import ./src/lattice { Lattice }
 import ./src/listing { list_pairings }
 import ./src/pairing { is_stable_in }
-import ./src/partners { are_possible_partners, possible_partners }
+import ./src/partners { are_best_first, are_possible_partners, possible_partners }
 import ./src/proposals { is_favorite }
 import ./src/rankings { Rankings, are_strict, is_ranking_fault, too_many_choices }
 import ./src/selection
@@ -130,6 +130,7 @@ pub fn Market.after_rotations(self, numbers: [Int]) -> Pairing fails BadSelectio
 // first. The list is empty for someone who is always unmatched.
 pub fn Market.possible_partners(self, side: Side) -> List<List<Int>> {
   claim are_possible_partners(@lattice.rankings, side, result)
+  claim are_best_first(@lattice.rankings.of(side), result)
   claim never panics
 
   possible_partners(@lattice, side)

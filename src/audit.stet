@@ -87,11 +87,20 @@ pub spec fn is_verdict_on(rankings: Rankings, pairs: [Pair], verdict: Audit) -> 
       and pairing.mentor_of == mentor_of
       and is_stable_in(rankings, pairing)
     :unstable(objections) => not is_stable(mentors, learners, learner_of, mentor_of)
+      and are_in_order(objections.unranked)
+      and are_in_order(objections.blocking)
       and every pair: Pair {
         objections.unranked.has(pair) == (pairs.has(pair) and not rank_each_other(rankings, pair))
           and objections.blocking.has(pair)
             == blocks(mentors, learners, learner_of, mentor_of, pair.mentor, pair.learner)
       }
+  }
+}
+
+// Whether the pairs are in order of their mentors, and none comes twice.
+spec fn are_in_order(pairs: [Pair]) -> Bool {
+  every j in 0..pairs.size {
+    every i in 0..j { pairs[i].mentor <= pairs[j].mentor and pairs[i] != pairs[j] }
   }
 }
 
@@ -162,6 +171,8 @@ fn find_unranked(rankings: Rankings, pairing: Pairing) -> List<Pair> {
     result.has(pair) == (pairing.has(pair) and not rank_each_other(rankings, pair))
   }
 
+  claim are_in_order(result)
+
   pairing.pairs().filter(pair => {
     pairing.mentor_places[pair.mentor] == rankings.mentors[pair.mentor].size
       or pairing.learner_places[pair.learner] == rankings.learners[pair.learner].size
@@ -171,11 +182,13 @@ fn find_unranked(rankings: Rankings, pairing: Pairing) -> List<Pair> {
 fn find_blocking(rankings: Rankings, pairing: Pairing) -> List<Pair> {
   proved require pairing.has_places_in(rankings)
   claim every pair: Pair { result.has(pair) == is_blocking(rankings, pairing, pair) }
+  claim are_in_order(result)
 
   var blocking = List<Pair>()
   for mentor, ranking in rankings.mentors {
     standings = rankings.mentor_standings[mentor]
     for at in 0..pairing.mentor_places[mentor] {
+      invariant are_in_order(blocking)
       invariant every pair: Pair {
         blocking.has(pair)
           == (is_blocking(rankings, pairing, pair)

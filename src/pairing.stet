@@ -63,6 +63,10 @@ internal fn Pairing.seat(edit self, rankings: Rankings, mentor: Int, at: Int) {
 // Returns the pairs in order of their mentors.
 pub fn Pairing.pairs(self) -> List<Pair> {
   claim every pair: Pair { result.has(pair) == @has(pair) }
+  claim every j in 0..result.size {
+    every i in 0..j { result[i].mentor < result[j].mentor }
+  }
+
   claim never panics
 
   var pairs = List<Pair>()

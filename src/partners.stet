@@ -1,22 +1,32 @@
 // The partners whom each person could have, read off the rotations without listing any pairings.
 
-import ./cycle { Move, is_move }
-import ./lattice { Lattice }
+import ./cycle { Move, is_move, joined_by }
+import ./lattice { Lattice, is_step }
+import ./opposition { partners_disagree }
 import ./pairing { Pair, Pairing, is_stable_in }
 import ./rankings { Rankings, Side }
+import ./stability { place, would_rather }
 
 pub fn possible_partners(lattice: Lattice, side: Side) -> List<List<Int>> {
   claim are_possible_partners(lattice.rankings, side, result)
+  claim are_best_first(lattice.rankings.of(side), result)
 
   pairs = stable_pairs(lattice)
   match side {
     :mentors => {
       var partners = List<List<Int>>.filled(lattice.rankings.mentors.size, [])
       for at, pair in pairs {
+        invariant are_best_first(lattice.rankings.mentors, partners)
         invariant every mentor, list in partners {
           every learner: Int {
             list.has(learner) == pairs[..at].has(Pair { mentor, learner })
           }
+        }
+
+        prove every better in partners[pair.mentor] {
+          would_rather(lattice.rankings.mentors[pair.mentor], better, pair.learner)
+        } by {
+          prove pairs[..at].has(Pair { mentor: pair.mentor, learner: better })
         }
 
         partners[pair.mentor].push(pair.learner)
@@ -27,10 +37,17 @@ pub fn possible_partners(lattice: Lattice, side: Side) -> List<List<Int>> {
     :learners => {
       var partners = List<List<Int>>.filled(lattice.rankings.learners.size, [])
       for at, pair in reverse pairs {
+        invariant are_best_first(lattice.rankings.learners, partners)
         invariant every learner, list in partners {
           every mentor: Int {
             list.has(mentor) == pairs[at..].has(Pair { mentor, learner })
           }
+        }
+
+        prove every better in partners[pair.learner] {
+          would_rather(lattice.rankings.learners[pair.learner], better, pair.mentor)
+        } by {
+          prove pairs[at + 1..].has(Pair { mentor: better, learner: pair.learner })
         }
 
         partners[pair.learner].push(pair.mentor)
@@ -57,6 +74,16 @@ pub spec fn are_possible_partners(rankings: Rankings, side: Side, partners: [Lis
   }
 }
 
+// Whether each person would rather have each of their partners than any later one, so that none
+// comes twice.
+pub spec fn are_best_first(rankings: [List<Int>], partners: [List<Int>]) -> Bool {
+  partners.size == rankings.size and every person, list in partners {
+    every j in 0..list.size {
+      every i in 0..j { would_rather(rankings[person], list[i], list[j]) }
+    }
+  }
+}
+
 spec fn is_stable_pair(rankings: Rankings, pair: Pair) -> Bool {
   any pairing: Pairing { is_stable_in(rankings, pairing) and pairing.has(pair) }
 }
@@ -65,9 +92,13 @@ spec fn is_stable_pair(rankings: Rankings, pair: Pair) -> Bool {
 // and worst first for each learner.
 fn stable_pairs(lattice: Lattice) -> List<Pair> {
   claim every pair: Pair { result.has(pair) == is_stable_pair(lattice.rankings, pair) }
+  claim are_in_order(lattice.rankings, result)
 
   var pairs = lattice.mentors_favorite.pairs()
+  proof own_pairs_are_in_order(lattice.rankings, lattice.mentors_favorite, pairs)
   for done, rotation in lattice.rotations {
+    invariant are_in_order(lattice.rankings, pairs)
+      and are_formed_by(lattice.rankings, pairs, lattice.stations[done])
     invariant every pair in pairs { is_stable_pair(lattice.rankings, pair) }
 
     invariant every t in 0..done {
@@ -76,6 +107,14 @@ fn stable_pairs(lattice: Lattice) -> List<Pair> {
 
     formed = rotation.moves.map(move => formed_by(lattice.rankings, move))
 
+    proof order_is_kept(
+      lattice.rankings,
+      pairs,
+      formed,
+      lattice.stations[done],
+      lattice.stations[done + 1],
+      rotation.moves,
+    )
     pairs.append(formed)
   }
 
@@ -86,4 +125,76 @@ fn formed_by(rankings: Rankings, move: Move) -> Pair {
   proved require is_move(rankings, move)
 
   Pair { mentor: move.mentor, learner: rankings.mentors[move.mentor][move.new_place] }
+}
+
+spec fn are_in_order(rankings: Rankings, pairs: [Pair]) -> Bool {
+  every j in 0..pairs.size {
+    every i in 0..j { may_precede(rankings, pairs[i], pairs[j]) }
+  }
+}
+
+spec fn may_precede(rankings: Rankings, a: Pair, b: Pair) -> Bool {
+  (a.mentor != b.mentor or mentor_place(rankings, a) < mentor_place(rankings, b))
+    and (a.learner != b.learner or learner_place(rankings, a) > learner_place(rankings, b))
+}
+
+// Whether each pair is one that a pairing has, or has left behind.
+spec fn are_formed_by(rankings: Rankings, pairs: [Pair], pairing: Pairing) -> Bool {
+  every pair in pairs {
+    pairing.mentor_places.get(pair.mentor) is some(at)
+      and mentor_place(rankings, pair) <= at
+      and pairing.learner_places.get(pair.learner) is some(standing)
+      and learner_place(rankings, pair) >= standing
+  }
+}
+
+spec fn mentor_place(rankings: Rankings, pair: Pair) -> Int {
+  if rankings.mentors.get(pair.mentor) is some(ranking) { place(ranking, pair.learner) } else { 0 }
+}
+
+spec fn learner_place(rankings: Rankings, pair: Pair) -> Int {
+  if rankings.learners.get(pair.learner) is some(ranking) { place(ranking, pair.mentor) } else { 0 }
+}
+
+proof fn own_pairs_are_in_order(rankings: Rankings, pairing: Pairing, pairs: [Pair]) {
+  require is_stable_in(rankings, pairing),
+    pairs.all_distinct(pair => pair.mentor),
+    every pair in pairs { pairing.has(pair) }
+  claim are_in_order(rankings, pairs) and are_formed_by(rankings, pairs, pairing)
+}
+
+// Each pair that a rotation forms is its mentor's worst so far, and its learner's best.
+proof fn order_is_kept(
+  rankings: Rankings,
+  pairs: [Pair],
+  formed: [Pair],
+  before: Pairing,
+  reached: Pairing,
+  moves: [Move],
+) {
+  require is_step(rankings, before, reached, moves), formed.size == moves.size
+  require every i, move in moves {
+    is_move(rankings, move)
+      and formed[i].mentor == move.mentor
+      and formed[i].learner == joined_by(rankings, move)
+  }
+
+  require are_in_order(rankings, pairs), are_formed_by(rankings, pairs, before)
+  claim are_in_order(rankings, pairs + formed) and are_formed_by(rankings, pairs + formed, reached)
+
+  unfold is_step(rankings, before, reached, moves)
+  partners_disagree(rankings, before, reached)
+  partners_disagree(rankings, reached, before)
+  prove every mentor, at in before.mentor_places { at <= reached.mentor_places[mentor] }
+  prove every learner, at in before.learner_places { at >= reached.learner_places[learner] }
+  prove every pair in formed {
+    reached.has(pair)
+      and before.mentor_places[pair.mentor] < reached.mentor_places[pair.mentor]
+      and before.learner_places[pair.learner] > reached.learner_places[pair.learner]
+  }
+
+  own_pairs_are_in_order(rankings, reached, formed)
+  prove every a in pairs {
+    every b in formed { may_precede(rankings, a, b) }
+  }
 }
