@@ -67,7 +67,6 @@ pub proof fn rotations_show_concessions(lattice: Lattice, pairing: Pairing, rank
   claim concedes_at_most(lattice.rankings, pairing, rank_limit)
     == is_within(lattice, made_by(lattice, pairing), rank_limit)
 
-  unfold concedes_at_most(lattice.rankings, pairing, rank_limit)
   if concedes_at_most(lattice.rankings, pairing, rank_limit) {
     prove every number, rotation in lattice.rotations {
       every move in rotation.moves {

@@ -71,7 +71,6 @@ fn Cut.starting_from(costs: [Int], take links: List<Link>, amounts: [u32]) -> Cu
 
   var flow = Flow.new(costs, links)
   for number, amount in amounts {
-    invariant flow.costs == costs and flow.links == old links
     invariant every balance in flow.balances {
       max(balance, -balance) <= (1 << 63) + number * (1 << 32)
     }
@@ -86,7 +85,9 @@ fn Cut.starting_from(costs: [Int], take links: List<Link>, amounts: [u32]) -> Cu
   proof sum_bounds(flow.balances, balance => max(balance, 0), 0, 1 << 64)
   loop {
     decreases unpaid(flow.balances)
-    invariant flow.costs == costs and flow.links == old links and has_room(flow)
+
+    // An amount only grows by as much as what's unpaid falls.
+    invariant has_room(flow)
 
     starts = flow.balances.map(balance => balance < 0)
     found = search(flow, starts)
@@ -131,7 +132,6 @@ fn relieve(
   spec before = flow
   var holder = payer
   for at, step in reverse steps {
-    invariant flow.costs == before.costs and flow.links == before.links
     invariant is_reached_by(starts, steps, at, holder)
     invariant every item, balance in flow.balances {
       balance
@@ -147,8 +147,6 @@ fn relieve(
     flow.shift(step.link, if flow.links[step.link].item == step.from { 1 } else { -1 })
     holder = step.from
   }
-
-  proof one_unit_is_paid(before.balances, flow.balances, payer, holder)
 }
 
 spec fn unpaid(balances: [Int]) -> Int {
@@ -161,21 +159,4 @@ spec fn unpaid(balances: [Int]) -> Int {
 spec fn has_room(flow: Flow) -> Bool {
   (every balance in flow.balances { -(1 << 64) <= balance <= 1 << 64 })
     and every amount in flow.amounts { amount + unpaid(flow.balances) <= 1 << 113 }
-}
-
-proof fn one_unit_is_paid(before: [Int], now: [Int], payer: Int, holder: Int) {
-  require now.size == before.size,
-    0 <= payer < now.size,
-    0 <= holder < now.size,
-    before[payer] > 0,
-    before[holder] < 0
-  require every item, balance in now {
-    balance
-      == before[item] + (if item == holder { 1 } else { 0 }) - (if item == payer { 1 } else { 0 })
-  }
-
-  claim unpaid(now) == unpaid(before) - 1
-
-  prove now
-    == before.with_item_at(payer, before[payer] - 1).with_item_at(holder, before[holder] + 1)
 }

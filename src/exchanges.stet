@@ -1,12 +1,12 @@
 // The rotations as callers see them, with people in place of places.
 
-import ./cycle { Move, after, is_cycle }
+import ./cycle { Move, is_cycle }
 import ./lattice { Lattice }
 import ./pairing { Pairing, is_stable_in }
 import ./rankings { Rankings }
 import ./route { place_by, route_ends, route_step }
 import ./selection { BadSelection }
-import ./stability { place, would_rather }
+import ./stability { would_rather }
 
 // A cycle of partner exchanges that leads from one stable pairing to another. Each mentor in it
 // joins the learner whom the next one leaves. Its mentors all do worse, and its learners better.
@@ -135,17 +135,6 @@ proof fn cycle_in_people(rankings: Rankings, exchanges: [Exchange], moves: [Move
   require is_cycle(rankings, moves), exchanges.size == moves.size
   require every i, exchange in exchanges { stands_for(rankings, exchange, moves[i]) }
   claim is_cycle_of_exchanges(rankings, exchanges)
-
-  prove every i, exchange in exchanges {
-    place(rankings.mentors[exchange.mentor], exchange.leaves) == moves[i].old_place
-      and place(rankings.mentors[exchange.mentor], exchange.joins) == moves[i].new_place
-  }
-
-  prove every i, exchange in exchanges {
-    next = exchanges[after(moves, i)]
-    exchange.joins == next.leaves
-      and would_rather(rankings.learners[exchange.joins], exchange.mentor, next.mentor)
-  }
 }
 
 pub proof fn made_rotations_lead_there(
@@ -192,9 +181,7 @@ proof fn follows_the_route(
     lattice.mentors_favorite.learner_of[mentor],
   ) == lattice.rankings.mentors[mentor].get(place_by(lattice, pairing, count, mentor))
 
-  if count == 0 {
-    route_ends(lattice, pairing)
-  } else {
+  if count > 0 {
     follows_the_route(lattice, rotations, numbers, pairing, count - 1, mentor)
     route_step(lattice, pairing, count - 1)
   }

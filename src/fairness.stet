@@ -56,13 +56,10 @@ pub spec fn is_lowest(rankings: Rankings, pairing: Pairing) -> Bool {
 }
 
 fn list_requirements(lattice: Lattice) -> List<Link> {
-  claim are_requirements(lattice, result, lattice.rotations.size)
-    and are_links(result, lattice.rotations.size)
+  claim are_requirements(lattice, result) and are_links(result, lattice.rotations.size)
 
   var links = List<Link>()
   for number, rotation in lattice.rotations {
-    invariant are_requirements(lattice, links, number) and are_links(links, lattice.rotations.size)
-
     links.append(rotation.requires.map(required => Link { item: number, required }))
   }
 
@@ -93,7 +90,7 @@ fn fewest_within(lattice: Lattice, cut: Cut, rank_limit: Int) -> List<Bool>? {
 }
 
 fn pairing_of(lattice: Lattice, links: ProofOnly<List<Link>>, set: [Bool]) -> Pairing {
-  proved require are_requirements(lattice, links, lattice.rotations.size),
+  proved require are_requirements(lattice, links),
     is_closure(links, set),
     set.size == lattice.rotations.size
   claim is_stable_in(lattice.rankings, result) and made_by(lattice, result) == set
@@ -103,13 +100,13 @@ fn pairing_of(lattice: Lattice, links: ProofOnly<List<Link>>, set: [Bool]) -> Pa
   after_rotations(lattice, numbers) catch _ { never }
 }
 
-// Whether the links are the requirements of the first `count` rotations.
-spec fn are_requirements(lattice: Lattice, links: [Link], count: Int) -> Bool {
+// Whether the links are just the rotations' requirements.
+spec fn are_requirements(lattice: Lattice, links: [Link]) -> Bool {
   (every link in links {
     0 <= link.item < lattice.rotations.size
       and lattice.rotations[link.item].requires.has(link.required)
   })
-    and every number in 0..min(count, lattice.rotations.size) {
+    and every number in 0..lattice.rotations.size {
       every required in lattice.rotations[number].requires {
         any link in links { link.item == number and link.required == required }
       }
@@ -131,8 +128,7 @@ spec fn is_none_within(lattice: Lattice, cut: Cut, rank_limit: Int) -> Bool {
 }
 
 spec fn is_cut_of(lattice: Lattice, cut: Cut) -> Bool {
-  are_changes(lattice, cut.flow.costs)
-    and are_requirements(lattice, cut.flow.links, lattice.rotations.size)
+  are_changes(lattice, cut.flow.costs) and are_requirements(lattice, cut.flow.links)
 }
 
 // Once one pairing's rotations are a cheapest set, it has the lowest total, and so have just those

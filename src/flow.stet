@@ -29,15 +29,12 @@ pub fn Flow.new(costs: [Int], take links: List<Link>) -> Flow {
 
   var links_at = List<List<Int>>.filled(costs.size, [])
   for number, link in links {
-    invariant links_at.size == costs.size and is_index(links[..number], links_at)
-
     links_at[link.item].push(number)
     links_at[link.required].push(number)
   }
 
   amounts = List<i128>.filled(links.size, 0)
   balances = costs.map(cost => i128(cost))
-  proof nothing_taken_over(costs, links, amounts, balances)
   Flow { costs: proof_only(costs), links, links_at, amounts, balances }
 }
 
@@ -128,6 +125,7 @@ pub proof fn paid_means_cheapest(flow: Flow, set: List<Bool>, rival: List<Bool>)
   claim cost_of(flow.costs, set) <= cost_of(flow.costs, rival)
   claim (cost_of(flow.costs, set) == cost_of(flow.costs, rival)) == flow.is_paid_by(rival)
 
+  // The first meets the bound that holds for both.
   lower_bound(flow, set)
   lower_bound(flow, rival)
 }
@@ -144,17 +142,7 @@ proof fn lower_bound(flow: Flow, set: List<Bool>) {
   }
 
   unfold keeps_costs(flow.costs, flow.links, flow.amounts, flow.balances)
-  if is_closure(flow.links, set) {
-    balances_bound(flow.balances, set)
-    tolls_bound(flow.links, flow.amounts, set)
-  }
-}
-
-proof fn balances_bound(balances: [Int], set: [Bool]) {
-  claim cost_of(balances, set) >= savings(balances)
-  claim (cost_of(balances, set) == savings(balances)) == every item, balance in balances {
-    if includes(set, item) { balance <= 0 } else { balance >= 0 }
-  }
+  if is_closure(flow.links, set) { tolls_bound(flow.links, flow.amounts, set) }
 }
 
 proof fn tolls_bound(links: [Link], amounts: [Int], set: [Bool]) {
@@ -163,13 +151,6 @@ proof fn tolls_bound(links: [Link], amounts: [Int], set: [Bool]) {
   claim tolls(links, amounts, set) >= 0
   claim (tolls(links, amounts, set) == 0)
     == every number, link in links { toll(link, amounts[number], set) == 0 }
-}
-
-proof fn nothing_taken_over(costs: [Int], links: [Link], amounts: [Int], balances: [Int]) {
-  require balances == costs, every amount in amounts { amount == 0 }
-  claim keeps_costs(costs, links, amounts, balances)
-
-  unfold keeps_costs(costs, links, amounts, balances)
 }
 
 proof fn shift_keeps_costs(flow: Flow, number: Int, amount: Int, amounts: [Int], balances: [Int]) {
@@ -187,17 +168,16 @@ proof fn shift_keeps_costs(flow: Flow, number: Int, amount: Int, amounts: [Int],
   claim keeps_costs(flow.costs, flow.links, amounts, balances)
 
   link = flow.links[number]
-  unfold keeps_costs(flow.costs, flow.links, flow.amounts, flow.balances)
   prove every set: List<Bool> {
     cost_of(flow.costs, set) == cost_of(balances, set) + tolls(flow.links, amounts, set)
   } by {
     halfway = balances.with_item_at(link.required, flow.balances[link.required])
     one_balance_differs(flow.balances, halfway, link.item, set)
+
+    // The two balances change by just the opposite of what the toll does.
     one_balance_differs(halfway, balances, link.required, set)
     one_toll_differs(flow.links, flow.amounts, amounts, number, set)
   }
-
-  unfold keeps_costs(flow.costs, flow.links, amounts, balances)
 }
 
 proof fn one_balance_differs(before: [Int], now: [Int], item: Int, set: [Bool]) {

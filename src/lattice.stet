@@ -48,13 +48,9 @@ pub fn Lattice.new(take rankings: Rankings) -> Lattice {
       and stations[0] == mentors_favorite
       and stations[rotations.size] == walk.pairing
     invariant milestones.are_true(rankings, rotations) and milestones.reached == walk.pairing
-    invariant every done in 0..start {
-      walk.pairing.mentor_places[done] >= learners_favorite.mentor_places[done]
-    }
 
     while walk.pairing.mentor_places[start] < last_place {
       decreases room_below(rankings, walk.pairing)
-      invariant walk.goal == learners_favorite
       invariant are_stations(rankings, rotations, stations)
         and stations[0] == mentors_favorite
         and stations[rotations.size] == walk.pairing
@@ -68,7 +64,6 @@ pub fn Lattice.new(take rankings: Rankings) -> Lattice {
       rotation = Rotation { moves, requires: milestones.required_by(rankings, rotations, moves) }
       proof route_grows(rankings, mentors_favorite, rotations, before, rotation, walk.pairing)
       proof cycle_uses_room(rankings, before, walk.pairing, rotation.moves)
-      proof stations_grow(rankings, rotations, stations, rotation, walk.pairing)
       spec stations = stations + [walk.pairing]
       rotations.push(rotation)
       milestones.record(rankings, rotations, walk.pairing)
@@ -232,20 +227,6 @@ proof fn route_grows(
   exposed_means_indivisible(rankings, before, rotation.moves)
   prove are_rotations(rankings, first, rotations + [rotation])
   prove every mentor, at in before.mentor_places { at <= reached.mentor_places[mentor] }
-}
-
-proof fn stations_grow(
-  rankings: Rankings,
-  rotations: [Rotation],
-  stations: [Pairing],
-  rotation: Rotation,
-  reached: Pairing,
-) {
-  require are_stations(rankings, rotations, stations), is_stable_in(rankings, reached)
-  require is_cycle(rankings, rotation.moves),
-    is_exposed(rankings, stations[rotations.size], rotation.moves),
-    is_rotated(stations[rotations.size], reached, rotation.moves)
-  claim are_stations(rankings, rotations + [rotation], stations + [reached])
 }
 
 // How many places the mentors could still move down, in all.

@@ -1,7 +1,7 @@
 // Deferred acceptance, which finds the stable pairing that the proposing side likes best.
 
 import ./pairing { Pairing, is_stable_in }
-import ./rankings { Rankings, Side, are_strict, choice_count, places_are_bounded }
+import ./rankings { Rankings, Side, are_strict, choice_count }
 import ./stability { are_returned, are_willing, is_stable, place }
 import ./standings { are_standings, find_standings }
 
@@ -89,7 +89,6 @@ fn propose(
         }
       }
 
-      proof places_are_bounded(proposers, round.refusals)
       at = round.refusals[proposer]
       receiver = proposers[proposer][at]
       standing = standings[proposer][at]

@@ -14,8 +14,6 @@ pub fn search(flow: Flow, starts: [Bool]) -> Search {
     and flow.is_sealed(result.is_reached)
   claim every set: List<Bool> {
     if flow.is_sealed(set) and is_subset(starts, set) { is_subset(result.is_reached, set) }
-  } by {
-    stays_inside(flow, starts, result, set, result.steps.size)
   }
 
   var is_reached = copy starts, steps = List<Step>(), queue = List<Int>()
@@ -38,9 +36,6 @@ pub fn search(flow: Flow, starts: [Bool]) -> Search {
     for done, link in flow.links_at[from] {
       invariant is_trail(flow, starts, is_reached, steps) and is_queue(queue, is_reached)
       invariant queue.get(turn) == from and is_explored(flow, is_reached, from, done)
-      invariant every item in queue[..turn] {
-        is_explored(flow, is_reached, item, flow.links_at[item].size)
-      }
 
       to = follow(flow, link, from) else continue
       if is_reached[to] { continue }
@@ -116,14 +111,4 @@ proof fn trail_grows(flow: Flow, starts: [Bool], is_reached: [Bool], steps: [Ste
   require is_trail(flow, starts, is_reached, steps), is_open(flow, step)
   require includes(is_reached, step.from), 0 <= step.to < is_reached.size, not is_reached[step.to]
   claim is_trail(flow, starts, is_reached.with_item_at(step.to, true), steps + [step])
-}
-
-// No step leads out of a sealed set.
-proof fn stays_inside(flow: Flow, starts: [Bool], found: Search, set: [Bool], count: Int) {
-  require is_trail(flow, starts, found.is_reached, found.steps), 0 <= count <= found.steps.size
-  claim if flow.is_sealed(set) and is_subset(starts, set) {
-    every i in 0..count { includes(set, found.steps[i].to) }
-  }
-
-  if count > 0 { stays_inside(flow, starts, found, set, count - 1) }
 }

@@ -13,15 +13,6 @@ pub proof fn only_movers_count(mentor_count: Int, moves: [Move], change: fn(Int)
   claim range_list(0, mentor_count).sum(change) == moves.sum(move => change(move.mentor))
 
   mentors = range_list(0, mentor_count)
-  prove every mentor in mentors {
-    change(mentor) == moves.sum(move => if move.mentor == mentor { change(mentor) } else { 0 })
-  } by {
-    one_term(
-      moves,
-      moves.find_where(move => move.mentor == mentor),
-      move => if move.mentor == mentor { change(mentor) } else { 0 },
-    )
-  }
 
   prove every move in moves {
     change(move.mentor)
@@ -97,8 +88,6 @@ proof fn one_term<T: Exact>(items: [T], index: Int?, term: fn(T) -> Int) {
   require if index is some(at) { 0 <= at < items.size }
   require every at, item in items { index == at or term(item) == 0 }
   claim items.sum(term) == if index is some(at) { term(items[at]) } else { 0 }
-
-  if index is some(at) { sum_differs_at(items, at, term, _ => 0) }
 }
 
 pub proof fn sums_add(

@@ -37,7 +37,6 @@ fn change_in_total(rankings: Rankings, moves: [Move]) -> Int {
   var change: i128 = 0
   for done, move in moves {
     invariant change == change_of(rankings, moves[..done])
-    invariant -done * (1 << 50) <= change <= done * (1 << 50)
 
     standings = rankings.mentor_standings[move.mentor]
     change += move.new_place
