@@ -1,6 +1,7 @@
 // Laws that cover several pairings or calls. This file is only here for its proofs.
 
 import ./pairings { Market }
+import ./src/lattice { ready_means_unlocked }
 import ./src/opposition { partners_disagree }
 import ./src/order { made_means_ready, rotations_decide }
 import ./src/pairing { Pairing, is_stable_in }
@@ -89,7 +90,7 @@ pub proof fn the_same_people_are_unmatched(rankings: Rankings, first: Pairing, s
   partners_disagree(rankings, second, first)
 }
 
-// So no requirement is needless: it would put some stable pairing out of reach.
+// So no rotation requires one that it could be made without.
 pub proof fn some_selection_leads_to_each_stable_pairing(market: Market, pairing: Pairing) {
   spec numbers = range_list(0, market.lattice.rotations.size)
     .filter(number => market.lattice.has_made(pairing, number))
@@ -107,6 +108,25 @@ pub proof fn some_selection_leads_to_each_stable_pairing(market: Market, pairing
   }
 
   rotations_decide(market.lattice, market.after_rotations(numbers), pairing)
+}
+
+// Once a rotation's requirements are met, each of its mentors has the partner whom they leave.
+pub proof fn a_ready_rotation_starts_from_the_partners_it_names(
+  market: Market,
+  numbers: [Int],
+  next: Int,
+) {
+  require 0 <= next < market.rotations().size, not numbers.has(next)
+  require every required in market.rotations()[next].requires { numbers.has(required) }
+  claim if market.after_rotations(numbers) returns pairing {
+    every exchange in market.rotations()[next].exchanges {
+      pairing.learner_of[exchange.mentor] == exchange.leaves
+    }
+  }
+
+  if market.after_rotations(numbers) returns reached {
+    ready_means_unlocked(market.lattice, reached, next)
+  }
 }
 
 pub proof fn different_selections_lead_to_different_pairings(market: Market, a: [Int], b: [Int]) {
