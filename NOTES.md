@@ -18,6 +18,9 @@
    pairing has a lower total rank than the one returned as lowest.
 6. Someone is listed as a possible partner exactly when some stable pairing puts the two together.
 7. An audit passes every stable pairing, and names all that's wrong with any other.
+8. Each stable pairing comes from exactly one set of rotations that meets its own requirements, by
+   making those rotations' exchanges in the mentors' favorite.
+9. Every call ends, and no input that fits in memory makes one panic.
 
 ## Other rules
 - Someone whom an audited proposal pairs with a person they left unranked would rather have anyone
@@ -25,5 +28,5 @@
 - A refusal names only the first fault found. Mentors' rankings are read before learners'.
 - A selection of rotations may repeat an index, which counts once.
 - A rotation's `requires` may name one that another of its requirements already implies.
-- `lowest_total_rank` panics if its flow network has over 2^30 edges, the most that the graph
+- `lowest_total_rank` is far slower if its flow network has over 2^30 edges, the most that the graph
   library holds. That takes hundreds of millions of ranked choices.

@@ -57,26 +57,46 @@ It's slower on markets that are built to have very many rotations: 18 s for a cr
 2,048 a side, and 30 s for a chain of 80,000 rotations. test/large.stet makes those markets.
 
 ## What's proved
-These hold for all rankings, on every call that returns.
+These hold for all rankings.
 - No returned pairing leaves two people who would both rather have each other, pairs someone with a
   person they left unranked, or gives anyone two partners.
 - `pairings()` gives every stable pairing exactly once.
 - The same people are unmatched in every stable pairing.
 - Nobody on a side does better in any stable pairing than in that side's favorite.
-- `possible_partners` lists someone exactly when some stable pairing puts the two together.
+- No stable pairing has a lower total than `lowest_total_rank`, and a tie is broken as above.
+- `ranks` gives each partner's position in your own rankings, and the totals add those up.
+- Each rotation is a cycle of exchanges whose mentors all do worse and whose learners all do better,
+  and it requires only earlier ones. Once those are made, its mentors have the partners whom it says
+  they leave.
+- `after_rotations` makes just the selected rotations' exchanges, starting from the mentors'
+  favorite. Every stable pairing comes from exactly one set of rotations, and all of them together
+  lead to the learners' favorite.
+- `possible_partners` lists someone exactly when some stable pairing puts the two together, once
+  each and best first.
 - `audit` passes exactly the stable pairings, and otherwise names exactly the unranked pairs and
-  the people who would rather have each other.
-- `Market.new`, `audit` and `after_rotations` refuse just the input that's described above.
+  the people who would rather have each other, once each and in order of their mentors.
+- `Market.new`, `audit` and `after_rotations` refuse just the input that's described above, and the
+  fault that a refusal names is really there.
+- Every call ends, and no method of a market, a pairing or a listing panics, apart from the two
+  cases below.
 
-src/stability.stet defines stability, and proved.stet has the laws that cover several pairings.
+src/stability.stet defines stability and ranks, src/concessions.stet the tie-break, and proved.stet
+has the laws that cover several pairings or calls.
+
+### Where the proofs stop
+- `lowest_total_rank` gets a head start from `max_flow` in Stet's graph library, and it's only
+  tested that `max_flow` doesn't panic. If it gave a wrong flow, the answer would be slow but right.
+- `Market.new` checks on every call that neither side makes over 2^60 choices, and panics if one
+  does. No machine has room for that many. It's what shows that no total can overflow.
+- They say nothing of how long a call takes, or of running out of memory.
+
+`stet add` counts a few panics, guards and loops that it can't rule out by itself. The proofs rule
+out all but those above, and `stet prove deps` runs them in your project.
 
 ## What's only tested
-- That `lowest_total_rank` is the lowest, and how it breaks ties. That it's stable is proved, but
-  whether its rotations meet their requirements is checked on every call.
-- A pairing's ranks and totals, the order of any list, and that the lists of partners and
-  objections have no repeats.
-- That `rotations()` reports the rotations that the package works with, and what a refusal says.
-- That every call ends, and doesn't panic.
+- The order of `pairings()`, including that it starts and ends with the two favorites.
+- Which fault a refusal names if there are several, and its wording.
+- That the library's flow needs no improving, which is what keeps `lowest_total_rank` quick.
 
-The tests compare the package with a plain model that tries every pairing of small markets, and
-with published counts for larger ones.
+The tests compare the package with a plain model, which tries every pairing of up to five people a
+side and searches those of up to nine, and with published counts for larger markets.
