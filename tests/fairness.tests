@@ -1,5 +1,7 @@
 import pairings { Market }
-import ./model { contrary_model, medium_model, paired, random_model, ring_model, small_model }
+import ./model {
+  contrary_model, medium_model, paired, planned_model, random_model, ring_model, small_model,
+}
 
 test "a rank counts the choices who didn't rank you back" {
   // Learners 2 and 3 rank nobody, but they make the swap cost mentor 0 more than it saves.
@@ -61,4 +63,17 @@ test "a medium market's lowest total and its tie are those that the model finds"
   expect stable.min_by(
     pairs => (model.total(pairs), model.worst_concession(pairs, stable), model.mentor_total(pairs))
   ) == Market.new(model.mentors, model.learners).lowest_total_rank().pairs()
+}
+
+// Quadratic time would take this far past the time limit for a test.
+test "a long chain of rotations is weighed quickly" {
+  count = 60_000
+  model = planned_model(
+    List.filled_by(count, number => if number == 0 { count - 2 } else { -1 }),
+    List.filled_by(count, number => if number == 0 { [] } else { [number - 1] }),
+  )
+
+  // Only all of the others together make up for the first.
+  market = Market.new(model.mentors, model.learners)
+  expect market.lowest_total_rank() == market.favorite_of(:learners)
 }

@@ -57,6 +57,31 @@ pub fn crossed_model(size: Int) -> Model {
   }
 }
 
+// Has a rotation for each cost, which swaps the partners of two mentors, changes the total by that
+// much, and requires the given earlier ones. Rankings are padded with people who rank nobody.
+pub fn planned_model(costs: [Int], requires: [List<Int>]) -> Model {
+  var admirers = List<List<Int>>.filled(costs.size, [])
+  for number, earlier in requires {
+    for required in earlier { admirers[required].push(2 * number) }
+  }
+
+  var model = Model { mentors: [], learners: [] }, loner_count = 0
+  for number, cost in costs {
+    (a, b) = (2 * number, 2 * number + 1)
+    padding = cost - requires[number].size + admirers[number].size
+    loners = List.filled_by(padding.abs(), loner => 2 * costs.size + loner)
+    loner_count = max(loner_count, loners.size)
+    model.mentors.push([a] + requires[number].map(required => 2 * required) + [b])
+    model.mentors.push(if padding > 0 { [b] + loners + [a] } else { [b, a] })
+    model.learners.push([b] + admirers[number] + [a])
+    model.learners.push(if padding < 0 { [a] + loners + [b] } else { [a, b] })
+  }
+
+  model.mentors.grow_by(loner_count, [])
+  model.learners.grow_by(loner_count, [])
+  model
+}
+
 // Makes a market of either kind that's small enough to try every pairing of.
 pub fn small_model(seed: u64) -> Model {
   if seed % 3 == 0 { random_model(seed, 5) } else { contrary_model(seed, 3 + Int(seed % 3)) }
