@@ -53,8 +53,10 @@ people who don't get their best possible partner. If that ties too, you get the 
 Building a market takes time and memory roughly in proportion to the rankings' total length. With
 4,000 people a side who rank everyone, that was half a second and 1 GB, and with 800,000 a side and
 ten choices each, about a second. On such random rankings, the lowest total takes milliseconds more.
-It's slower on markets that are built to have very many rotations: 18 s for a crossed market of
-2,048 a side, and 30 s for a chain of 80,000 rotations. test/large.stet makes those markets.
+With very many rotations, it can take time that grows faster than the rankings do. A chain of 80,000
+rotations takes a tenth of a second, but a crossed market of 2,048 a side, which has two million,
+takes about 20 s, and that grows with the cube of the side. test/large.stet makes those markets.
+Each step of `pairings()` takes time in proportion to the people and the rotations' sizes, at worst.
 
 ## What's proved
 These hold for all rankings.
@@ -96,7 +98,8 @@ out all but those above, and `stet prove deps` runs them in your project.
 ## What's only tested
 - The order of `pairings()`, including that it starts and ends with the two favorites.
 - Which fault a refusal names if there are several, and its wording.
-- That the library's flow needs no improving, which is what keeps `lowest_total_rank` quick.
+- That `lowest_total_rank` is quick: the library's flow needs no improving, and long chains of
+  rotations don't take quadratic time.
 
 The tests compare the package with a plain model, which tries every pairing of up to five people a
 side and searches those of up to nine, and with published counts for larger markets.

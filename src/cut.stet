@@ -9,6 +9,7 @@ import graph { Network }
 import ./closure { Link, includes, is_subset }
 import ./flow { Flow, are_links }
 import ./search { Step, is_reached_by, is_trail, search }
+import ./shortcuts { find_shortcuts, fold_into_links }
 
 const uncuttable: u32 = u32.max_value()
 
@@ -46,6 +47,7 @@ pub fn Cut.smallest_with(self, needed: [Bool]) -> List<Bool>? {
 
 // Returns the flow along each link, or none of them if the network is too large for the library.
 fn propose_amounts(costs: [Int], links: [Link]) -> List<u32> {
+  proved require are_links(links, costs.size)
   claim result.size <= min(links.size, 1 << 30)
 
   source = costs.size
@@ -58,10 +60,13 @@ fn propose_amounts(costs: [Int], links: [Link]) -> List<u32> {
   }
 
   first_link = edges.size
+  shortcuts = find_shortcuts(links, costs.size)
   edges.append(links.map(link => (link.item, link.required)))
-  capacities.grow_by(links.size, uncuttable)
+  edges.append(shortcuts.map(shortcut => (shortcut.link.item, shortcut.link.required)))
+  capacities.grow_by(edges.size - first_link, uncuttable)
   network = Network.from_edges(sink + 1, edges) else return []
-  copy network.max_flow(source, sink, capacities).edge_flows[first_link..]
+  amounts = copy network.max_flow(source, sink, capacities).edge_flows[first_link..]
+  fold_into_links(amounts, shortcuts)
 }
 
 // Starts with any amounts along the first few links, and improves them until nothing more can flow.

@@ -11,6 +11,19 @@ fn random_problem(edit rng: random.Rng) -> Problem {
   Problem { costs, links: links.filter(link => link.item != link.required) }
 }
 
+// These have chains that are long enough for shortcuts of shortcuts.
+fn deep_problem(edit rng: random.Rng) -> Problem {
+  count = rng.between(1, 100)
+  var links = List<Link>()
+  for item in 1..count {
+    for _ in 0..rng.between(1, 2) {
+      links.push(Link { item, required: rng.between(max(item - 3, 0), item - 1) })
+    }
+  }
+
+  Problem { costs: List.filled_by(count, _ => rng.between(-4, 4)), links }
+}
+
 fn Problem.cost(self, set: [Bool]) -> Int {
   List.filled_by(set.size, item => if set[item] { @costs[item] } else { 0 }).sum()
 }
@@ -47,9 +60,10 @@ test "the cheapest sets are found from any head start, however wrong" (seed: u64
 // A poor head start would only make the answers slow, so no other test would notice one.
 test "the library's flow leaves nothing to improve" (seed: u64) {
   var rng = random.new(seed)
-  problem = random_problem(edit rng)
-  expect Cut.new(problem.costs, problem.links).flow.amounts
-    == propose_amounts(problem.costs, problem.links).map(amount => i128(amount))
+  for problem in [random_problem(edit rng), deep_problem(edit rng)] {
+    expect Cut.new(problem.costs, problem.links).flow.amounts
+      == propose_amounts(problem.costs, problem.links).map(amount => i128(amount))
+  }
 }
 
 test "costs that are too large for the library's capacities are still weighed exactly" {
