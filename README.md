@@ -62,6 +62,7 @@ Each step of `pairings()` takes time in proportion to the people and the rotatio
 These hold for all rankings.
 - No returned pairing leaves two people who would both rather have each other, pairs someone with a
   person they left unranked, or gives anyone two partners.
+- Any pairing that does none of those things counts as stable.
 - `pairings()` gives every stable pairing exactly once.
 - The same people are unmatched in every stable pairing.
 - Nobody on a side does better in any stable pairing than in that side's favorite.

@@ -4,7 +4,7 @@ import ./pairings { Market }
 import ./src/lattice { ready_means_unlocked }
 import ./src/opposition { partners_disagree }
 import ./src/order { made_means_ready, rotations_decide }
-import ./src/pairing { Pairing, is_stable_in }
+import ./src/pairing { Pair, Pairing, is_stable_in }
 import ./src/rankings { Rankings, Side }
 import ./src/route { last_has_made }
 
@@ -40,6 +40,47 @@ pub proof fn no_two_would_rather_have_each_other(
   claim if mentors[mentor].find(learner) is some(i) and learners[learner].find(mentor) is some(j) {
     (pairing.learner_of[mentor] is some(partner) and mentors[mentor][..i + 1].has(partner))
       or (pairing.mentor_of[learner] is some(rival) and learners[learner][..j + 1].has(rival))
+  }
+}
+
+// The converse, so that a definition of stability that asked too much couldn't hide any pairings.
+// An audit passes any pairs of people who ranked each other, unless two would rather be together.
+pub proof fn harmless_pairs_are_stable(
+  market: Market,
+  mentors: [List<Int>],
+  learners: [List<Int>],
+  pairs: [Pair],
+) {
+  require market.has_rankings(mentors, learners)
+  require pairs.all_distinct(pair => pair.mentor), pairs.all_distinct(pair => pair.learner)
+  require every pair in pairs {
+    0 <= pair.mentor < mentors.size
+      and 0 <= pair.learner < learners.size
+      and mentors[pair.mentor].has(pair.learner)
+      and learners[pair.learner].has(pair.mentor)
+  }
+
+  require every mentor in 0..mentors.size {
+    every learner in 0..learners.size {
+      if mentors[mentor].find(learner) is some(i) and learners[learner].find(mentor) is some(j) {
+        any pair in pairs {
+          (pair.mentor == mentor and mentors[mentor][..i + 1].has(pair.learner))
+            or (pair.learner == learner and learners[learner][..j + 1].has(pair.mentor))
+        }
+      }
+    }
+  }
+
+  claim market.audit(pairs) returns :stable(_)
+  claim if market.audit(pairs) returns :stable(pairing) {
+    market.is_stable(pairing) and every pair: Pair { pairing.has(pair) == pairs.has(pair) }
+  }
+
+  if market.audit(pairs) returns :unstable(objections) {
+    prove every pair: Pair { not objections.unranked.has(pair) }
+    prove every pair: Pair { not objections.blocking.has(pair) }
+    prove if objections.unranked.size > 0 { objections.unranked.has(objections.unranked[0]) }
+    prove if objections.blocking.size > 0 { objections.blocking.has(objections.blocking[0]) }
   }
 }
 

@@ -87,6 +87,7 @@ pub spec fn is_verdict_on(rankings: Rankings, pairs: [Pair], verdict: Audit) -> 
       and pairing.mentor_of == mentor_of
       and is_stable_in(rankings, pairing)
     :unstable(objections) => not is_stable(mentors, learners, learner_of, mentor_of)
+      and not (objections.unranked.is_empty() and objections.blocking.is_empty())
       and are_in_order(objections.unranked)
       and are_in_order(objections.blocking)
       and every pair: Pair {
