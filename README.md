@@ -63,7 +63,8 @@ These hold for all rankings.
 - No returned pairing leaves two people who would both rather have each other, pairs someone with a
   person they left unranked, or gives anyone two partners.
 - Any pairing that does none of those things counts as stable.
-- `pairings()` gives every stable pairing exactly once.
+- `pairings()` gives every stable pairing exactly once, starting with the mentors' favorite and
+  ending with the learners'.
 - The same people are unmatched in every stable pairing.
 - Nobody on a side does better in any stable pairing than in that side's favorite.
 - No stable pairing has a lower total than `lowest_total_rank`, and a tie is broken as above.
@@ -97,7 +98,7 @@ has the laws that cover several pairings or calls.
 out all but those above, and `stet prove deps` runs them in your project.
 
 ## What's only tested
-- The order of `pairings()`, including that it starts and ends with the two favorites.
+- The order of `pairings()` between the two favorites.
 - Which fault a refusal names if there are several, and its wording.
 - That `lowest_total_rank` is quick: the library's flow needs no improving, and long chains of
   rotations don't take quadratic time.

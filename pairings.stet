@@ -86,6 +86,7 @@ pub fn Market.lowest_total_rank(self) -> Pairing {
 // learners'. There can be exponentially many, so each is only made when it's asked for.
 pub fn Market.pairings(self) -> Listing {
   claim every pairing: Pairing { result.has_yet_to_give(pairing) == @is_stable(pairing) }
+  claim result.gives_next(@favorite_of(:mentors)) and result.stops_at(@favorite_of(:learners))
   claim never panics
 
   list_pairings(@lattice)

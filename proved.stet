@@ -201,6 +201,8 @@ pub proof fn all_the_rotations_lead_to_the_learners_favorite(market: Market, num
 pub fn every_stable_pairing_is_listed_once(market: Market) -> List<Pairing> {
   claim every pairing: Pairing { result.has(pairing) == market.is_stable(pairing) }
   claim result.all_distinct(pairing => pairing)
+  claim result.first() == market.favorite_of(:mentors)
+  claim result.last() == market.favorite_of(:learners)
 
   var listing = market.pairings()
   var listed = List<Pairing>()
@@ -212,6 +214,17 @@ pub fn every_stable_pairing_is_listed_once(market: Market) -> List<Pairing> {
     invariant every pairing: Pairing {
       if listing.has_yet_to_give(pairing) { market.is_stable(pairing) }
     }
+
+    invariant if listed.first() is some(first) {
+      first == market.favorite_of(:mentors)
+    } else {
+      listing.gives_next(market.favorite_of(:mentors))
+    }
+
+    invariant listing.stops_at(market.favorite_of(:learners))
+    invariant listing.has_yet_to_give(market.favorite_of(:learners))
+      or (listed.last() == market.favorite_of(:learners)
+        and every pairing: Pairing { not listing.has_yet_to_give(pairing) })
 
     listed.push(listing.next() else return listed)
   }

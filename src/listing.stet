@@ -6,7 +6,10 @@
 
 import ./cycle { unrotate }
 import ./lattice { Lattice }
-import ./order { differ_by_one, is_cut_at, is_exhausted_from, is_later, is_the_next, parts_before }
+import ./order {
+  differ_by_one, is_cut_at, is_exhausted_from, is_later, is_the_next, none_is_later_than_last,
+  parts_before,
+}
 import ./pairing { Pairing, is_stable_in }
 
 pub type Listing { lattice: read Lattice, cursor: Cursor? }
@@ -16,6 +19,8 @@ pub fn list_pairings(lattice: Lattice) -> Listing {
   claim every pairing: Pairing {
     result.has_yet_to_give(pairing) == is_stable_in(lattice.rankings, pairing)
   }
+
+  claim result.gives_next(lattice.mentors_favorite) and result.stops_at(lattice.learners_favorite)
 
   cursor = Cursor {
     pairing: lattice.mentors_favorite,
@@ -38,10 +43,17 @@ pub Listing is Iterator {
       every pairing: Pairing { not (old self).has_yet_to_give(pairing) }
     }
 
+    claim every pairing: Pairing { (old self).gives_next(pairing) == (result == pairing) }
+    claim every last: Pairing { @stops_at(last) == (old self).stops_at(last) }
+    claim if result is some(given) and @stops_at(given) {
+      every pairing: Pairing { not @has_yet_to_give(pairing) }
+    }
+
     claim never panics
 
     var cursor = try @cursor.take()
     given = copy cursor.pairing
+    proof none_is_later_than_last(@lattice)
     if cursor.advance(@lattice) { @cursor = cursor }
     given
   }
@@ -51,6 +63,14 @@ pub spec fn Listing.has_yet_to_give(self, pairing: Pairing) -> Bool {
   is_stable_in(@lattice.rankings, pairing)
     and @cursor is some(cursor)
     and (pairing == cursor.pairing or is_later(@lattice, pairing, cursor.pairing))
+}
+
+pub spec fn Listing.gives_next(self, pairing: Pairing) -> Bool {
+  @cursor is some(cursor) and cursor.pairing == pairing
+}
+
+pub spec fn Listing.stops_at(self, pairing: Pairing) -> Bool {
+  pairing == @lattice.learners_favorite
 }
 
 // The next pairing to give, and the rotations that it has made. For the proof, `made_from` keeps

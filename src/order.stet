@@ -5,6 +5,7 @@
 import ./cycle { is_exposed, is_rotated, stable_means_refused }
 import ./lattice { Lattice, ready_means_unlocked }
 import ./pairing { Pairing, is_stable_in }
+import ./route { last_has_made }
 
 pub spec fn is_later(lattice: Lattice, later: Pairing, earlier: Pairing) -> Bool {
   lattice.has_made(later, first_difference(lattice, later, earlier))
@@ -72,6 +73,13 @@ pub proof fn is_the_next(
 
   parts_before(lattice, pairing, number + 1, rival)
   rotations_decide(lattice, rival, next)
+}
+
+pub proof fn none_is_later_than_last(lattice: Lattice) {
+  claim every rival: Pairing { not is_later(lattice, rival, lattice.learners_favorite) } by {
+    number = first_difference(lattice, rival, lattice.learners_favorite)
+    if number < lattice.rotations.size { last_has_made(lattice, number) }
+  }
 }
 
 pub proof fn differ_by_one(lattice: Lattice, before: Pairing, pairing: Pairing, number: Int) {
