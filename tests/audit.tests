@@ -56,6 +56,14 @@ test "pairs that name a stranger, or someone twice, aren't a pairing" {
   }
 }
 
+test "of several faults, a refusal names the first" {
+  expect Market.new([[0], [1]], [[0], [1]]).audit(paired([1, 1, 7])) fails NotAPairing {
+    side: :learners,
+    person: 1,
+    reason: :repeated,
+  }
+}
+
 test "a refusal says who is the trouble" {
   expect "{NotAPairing { side: :mentors, person: 9, reason: :unknown }}" == "mentor 9 doesn't exist"
   expect "{NotAPairing { side: :learners, person: 1, reason: :repeated }}"

@@ -39,6 +39,15 @@ test "a ranking can't name anyone twice" {
   }
 }
 
+test "of several faults, a refusal names the first, and reads the mentors before the learners" {
+  expect Market.new([[0], [0, 0, 7], [8]], [[9]]) fails BadRanking {
+    side: :mentors,
+    person: 1,
+    choice: 0,
+    reason: :repeated,
+  }
+}
+
 test "a refusal says whose ranking is wrong" {
   expect "{BadRanking { side: :mentors, person: 1, choice: 7, reason: :unknown }}"
     == "mentor 1 ranks learner 7, who doesn't exist"

@@ -21,6 +21,10 @@ test "a selection needs rotations that exist, and all that they require" {
   expect market.after_rotations([0, 2]) fails :unmet(UnmetRequirement { rotation: 2, requires: 1 })
 }
 
+test "of several faults, a refusal names the first unknown rotation before any requirement" {
+  expect ring_market().after_rotations([2, 9, 7]) fails :unknown(9)
+}
+
 test "a refusal names the rotations" {
   expect "{BadSelection.unknown(3)}" == "rotation 3 doesn't exist"
   expect "{BadSelection.unmet(UnmetRequirement { rotation: 2, requires: 1 })}"
