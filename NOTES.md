@@ -8,6 +8,9 @@
   who don't get their best possible partner. If that ties too, the mentors do.
 - **Does a rank count people who don't rank you back?** It does here. A rank is a position in the
   ranking as the caller gave it. Dropping those people first could change which total is lowest.
+- **Should `==` compare pairings from different markets by their pairs alone?** It doesn't here. It
+  also compares everyone's rank, and how many choices each unmatched person made. So the same pairs
+  can be unequal after an edit to the rankings. Compare `pairs()` to see whether anyone moved.
 
 ## Rules that must always hold
 1. No returned pairing leaves two people who would both rather have each other.

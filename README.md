@@ -45,6 +45,7 @@ example, with names.
 A `Pairing` has `pairs()`, `has(pair)`, `ranks(side)`, `side_total(side)` and `total_rank()`, and
 the lists `learner_of` and `mentor_of`, which have none for someone unmatched. A rank is a position
 in the ranking as you gave it, from 1 for a first choice. Unmatched people add nothing to a total.
+To compare pairings from different markets, compare their `pairs()`, since `==` sees ranks too.
 
 If several pairings have the lowest total, you get the one with the lowest worst rank, among the
 people who don't get their best possible partner. If that ties too, you get the mentors' choice.

@@ -15,6 +15,7 @@ pub type Pairing {
 } where mentor_places.size == learner_of.size, learner_places.size == mentor_of.size
   claim are_bounded(@mentor_places), are_bounded(@learner_places)
 
+// This compares the places too, so across markets the same pairs may be unequal.
 pub Pairing is Equal
 
 internal fn Pairing.new(
