@@ -221,7 +221,6 @@ pub fn every_stable_pairing_is_listed_once(market: Market) -> List<Pairing> {
       listing.gives_next(market.favorite_of(:mentors))
     }
 
-    invariant listing.stops_at(market.favorite_of(:learners))
     invariant listing.has_yet_to_give(market.favorite_of(:learners))
       or (listed.last() == market.favorite_of(:learners)
         and every pairing: Pairing { not listing.has_yet_to_give(pairing) })

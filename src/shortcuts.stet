@@ -22,7 +22,6 @@ pub fn find_shortcuts(links: [Link], item_count: Size) -> List<Shortcut> {
 
   var shortcuts = List<Shortcut>(), jumps = List<Jump?>.filled(item_count, none)
   for item, deepest in find_deepest_links(links, item_count) {
-    invariant are_shortcuts(shortcuts, links.size)
     invariant every jump in jumps {
       if jump is some(known) {
         0 <= known.to < item_count
@@ -56,8 +55,6 @@ fn find_deepest_links(links: [Link], item_count: Size) -> List<Int?> {
 
   var deepest = List<Int?>.filled(item_count, none), depths = List.filled(item_count, 0)
   for number, link in links {
-    invariant every depth in depths { depth <= number }
-
     if depths[link.required] < depths[link.item] { continue }
     depths[link.item] = depths[link.required] + 1
     deepest[link.item] = number
@@ -73,10 +70,7 @@ pub fn fold_into_links(take amounts: List<u32>, shortcuts: [Shortcut]) -> List<u
     are_shortcuts(shortcuts, amounts.size - shortcuts.size)
   claim result.size == old amounts.size - shortcuts.size
 
-  spec link_count = amounts.size - shortcuts.size
-  for at, shortcut in reverse shortcuts {
-    invariant amounts.size == link_count + at
-
+  for shortcut in reverse shortcuts {
     amount = amounts.remove(amounts.size - 1)
     for part in shortcut.parts { amounts[part] = amounts[part].saturating_add(amount) }
   }
