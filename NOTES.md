@@ -1,34 +1,40 @@
 # Notes
 
 ## Open questions about the spec
-- **What is "the most even-handed" pairing?** It's taken to be the one with the lowest total rank,
-  the only measure that the spec names. It isn't the one whose two sides' totals are closest, which
-  is NP-hard to find.
-- **Who wins a tie for the lowest total?** The pairing with the lowest worst rank, among the people
-  who don't get their best possible partner. If that ties too, the mentors do.
-- **Does a rank count people who don't rank you back?** It does here. A rank is a position in the
-  ranking as the caller gave it. Dropping those people first could change which total is lowest.
-- **Should `==` compare pairings from different markets by their pairs alone?** It doesn't here. It
-  also compares everyone's rank, and how many choices each unmatched person made. So the same pairs
-  can be unequal after an edit to the rankings. Compare `pairs()` to see whether anyone moved.
+- **Should markets with and without capacities be one type?** They're two here, `Market` and
+  `CapacityMarket`, with the same methods. An audit has to say that a mentor is over capacity, and
+  any new case, field or type of failure in `Market.audit` would stop some existing programs from
+  compiling. So one type would take a breaking change, or new words for an existing refusal.
 
 ## Rules that must always hold
-1. No returned pairing leaves two people who would both rather have each other.
-2. Nobody is paired with someone they left unranked, and nobody has two partners.
+1. No returned pairing leaves two people who would both rather have each other. A mentor would
+   rather have a learner whom they ranked if they have a free place, or hold someone whom they
+   ranked lower or left unranked.
+2. Nobody is paired with someone they left unranked, no learner has two mentors, and no mentor is
+   over capacity. In a `Market`, every capacity is 1.
 3. Every stable pairing is listed exactly once.
-4. The same people are unmatched in every stable pairing.
-5. Nobody on a side does better in any stable pairing than in that side's favorite, and no stable
-   pairing has a lower total rank than the one returned as lowest.
+4. The same people are unmatched in every stable pairing. Each mentor has equally many learners in
+   all of them, and a mentor with a free place has the very same learners.
+5. Nobody on a side does better in any stable pairing than in that side's favorite. For a mentor,
+   that goes for their best learner, their second best and so on. No stable pairing has a lower
+   total rank than the one returned as lowest.
 6. Someone is listed as a possible partner exactly when some stable pairing puts the two together.
 7. An audit passes every stable pairing, and names all that's wrong with any other.
 8. Each stable pairing comes from exactly one set of rotations that meets its own requirements, by
    making those rotations' exchanges in the mentors' favorite.
 9. Every call ends, and no input that fits in memory makes one panic.
+10. With every capacity 1, a `CapacityMarket` has a `Market`'s pairings and rotations, in its order.
 
 ## Other rules
 - Someone whom an audited proposal pairs with a person they left unranked would rather have anyone
   they did rank, so they can be in blocking pairs too.
-- A refusal names only the first fault found. Mentors' rankings are read before learners'.
+- A refusal names only the first fault found. Mentors' rankings are read before learners', then the
+  number of capacities, and then each capacity.
+- An audit reads the pairs in the order given. Within a pair, a `CapacityMarket` looks for someone
+  unknown, then for a learner who came before, and then for a mentor over capacity.
+- An audit's objections come in order of their mentors. Within a mentor, blocking pairs follow that
+  mentor's ranking, and unranked pairs go by learner number.
+- A mentor whose capacity is 0 is in no blocking pair, but still counts in learners' ranks.
 - A selection of rotations may repeat an index, which counts once.
 - A rotation's `requires` may name one that another of its requirements already implies.
 - `lowest_total_rank` is far slower if its flow network has over 2^30 edges, the most that the graph
