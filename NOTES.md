@@ -5,6 +5,9 @@
   `CapacityMarket`, with the same methods. An audit has to say that a mentor is over capacity, and
   any new case, field or type of failure in `Market.audit` would stop some existing programs from
   compiling. So one type would take a breaking change, or new words for an existing refusal.
+- **Is it all right to refuse capacities whose totals could overflow?** A mentor with n learners adds
+  about n²/2 to a total. So that rule 9 holds, capacities are refused as `:too_large` if the mentors'
+  ranks could add up to over 2^60. That takes rankings with over a billion choices.
 
 ## Rules that must always hold
 1. No returned pairing leaves two people who would both rather have each other. A mentor would

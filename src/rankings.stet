@@ -3,6 +3,7 @@
 // People are numbered from 0 on each side. A ranking lists people of the other side, best first,
 // and someone's *place* in it is their index.
 
+import ./capacities { BadCapacities, are_capacities, check_capacities, is_capacity_fault }
 import ./standings { are_standings, find_standings }
 
 pub table Side | noun: Str {
@@ -39,16 +40,19 @@ pub type Rankings {
   pub readonly mentors: List<List<Int>>,
   pub readonly learners: List<List<Int>>,
   pub readonly mentor_standings: List<List<Int>>,
+  pub readonly capacities: List<Int>,
 }
   claim are_strict(@mentors, @learners.size), are_strict(@learners, @mentors.size)
   claim are_standings(@mentors, @learners, @mentor_standings)
   claim choice_count(@mentors) <= max_choices, choice_count(@learners) <= max_choices
+  claim are_capacities(@mentors, @capacities)
 
+// Each mentor starts with a capacity of 1.
 pub fn Rankings.new(take mentors: List<List<Int>>, take learners: List<List<Int>>) -> Rankings {
   claim succeeds
     == (are_strict(old mentors, old learners.size) and are_strict(old learners, old mentors.size))
   claim if succeeds {
-    result.mentors == old mentors and result.learners == old learners
+    result.mentors == old mentors and result.learners == old learners and result.is_one_to_one()
   }
 
   claim if fails BadRanking(bad) { is_ranking_fault(bad, old mentors, old learners) }
@@ -58,7 +62,22 @@ pub fn Rankings.new(take mentors: List<List<Int>>, take learners: List<List<Int>
   check_count(mentors)
   check_count(learners)
   mentor_standings = find_standings(mentors, learners)
-  Rankings { mentors, learners, mentor_standings }
+  ones = List.filled(mentors.size, 1)
+  Rankings { mentors, learners, mentor_standings, capacities: ones }
+}
+
+pub fn Rankings.set_capacities(edit self, given: [Int]) fails BadCapacities {
+  claim succeeds == are_capacities(@mentors, given)
+  claim @mentors == old @mentors and @learners == old @learners
+  claim if succeeds { @capacities == given }
+  claim if fails BadCapacities(bad) { is_capacity_fault(bad, @mentors, given) }
+
+  check_capacities(@mentors, given)
+  @capacities = given
+}
+
+pub spec fn Rankings.is_one_to_one(self) -> Bool {
+  every capacity in @capacities { capacity == 1 }
 }
 
 pub spec fn Rankings.of(self, side: Side) -> [List<Int>] {
