@@ -1,8 +1,8 @@
 // Judges a pairing that a caller proposes.
 
-import ./pairing { Pair, Pairing, is_stable_in }
+import ./pairing { Pair, Pairing, is_blocking, is_stable_in }
 import ./rankings { Fault, Rankings, Side }
-import ./stability { are_returned, blocks, is_stable, place }
+import ./stability { are_returned, blocks, is_stable, place, rank_each_other }
 
 pub type Audit = stable(Pairing) | unstable(Objections)
 
@@ -79,21 +79,18 @@ spec fn NotAPairing.is_in(self, pair: Pair) -> Bool {
 
 // Whether an audit is the right one for these pairs, with nothing left out and nothing made up.
 pub spec fn is_verdict_on(rankings: Rankings, pairs: [Pair], verdict: Audit) -> Bool {
-  Rankings { mentors, learners, .. } = rankings
-  learner_of = learners_in(pairs, mentors.size)
-  mentor_of = mentors_in(pairs, learners.size)
+  mentor_of = mentors_in(pairs, rankings.learners.size)
   match verdict {
-    :stable(pairing) => pairing.learner_of == learner_of
-      and pairing.mentor_of == mentor_of
-      and is_stable_in(rankings, pairing)
-    :unstable(objections) => not is_stable(mentors, learners, learner_of, mentor_of)
+    :stable(pairing) => pairing.mentor_of == mentor_of and is_stable_in(rankings, pairing)
+    :unstable(objections) => not is_stable(rankings, mentor_of)
       and not (objections.unranked.is_empty() and objections.blocking.is_empty())
       and are_in_order(objections.unranked)
       and are_in_order(objections.blocking)
       and every pair: Pair {
-        objections.unranked.has(pair) == (pairs.has(pair) and not rank_each_other(rankings, pair))
+        objections.unranked.has(pair)
+            == (pairs.has(pair) and not rank_each_other(rankings, pair.mentor, pair.learner))
           and objections.blocking.has(pair)
-            == blocks(mentors, learners, learner_of, mentor_of, pair.mentor, pair.learner)
+            == blocks(rankings, mentor_of, pair.mentor, pair.learner)
       }
   }
 }
@@ -105,32 +102,17 @@ spec fn are_in_order(pairs: [Pair]) -> Bool {
   }
 }
 
-spec fn learners_in(pairs: [Pair], mentor_count: Int) -> [Int?] {
-  range_list(0, mentor_count)
-    .map(mentor => pairs.first_where(pair => pair.mentor == mentor)?.learner)
-}
-
 spec fn mentors_in(pairs: [Pair], learner_count: Int) -> [Int?] {
   range_list(0, learner_count)
     .map(learner => pairs.first_where(pair => pair.learner == learner)?.mentor)
-}
-
-spec fn rank_each_other(rankings: Rankings, pair: Pair) -> Bool {
-  0 <= pair.mentor < rankings.mentors.size
-    and 0 <= pair.learner < rankings.learners.size
-    and rankings.mentors[pair.mentor].has(pair.learner)
-    and rankings.learners[pair.learner].has(pair.mentor)
 }
 
 fn pairing_of(rankings: Rankings, pairs: [Pair]) -> Pairing {
   claim succeeds == is_pairing(rankings, pairs)
   claim if fails NotAPairing(bad) { is_pairing_fault(bad, rankings, pairs) }
   claim if succeeds {
-    result.learner_of == learners_in(pairs, rankings.mentors.size)
-      and result.mentor_of == mentors_in(pairs, rankings.learners.size)
+    result.mentor_of == mentors_in(pairs, rankings.learners.size)
       and result.has_places_in(rankings)
-      and are_returned(result.learner_of, result.mentor_of)
-      and are_returned(result.mentor_of, result.learner_of)
       and every pair: Pair { result.has(pair) == pairs.has(pair) }
   }
 
@@ -157,7 +139,7 @@ fn pairing_of(rankings: Rankings, pairs: [Pair]) -> Pairing {
     mentor_of[pair.learner] = pair.mentor
   }
 
-  Pairing.new(rankings, learner_of, mentor_of)
+  Pairing.new(rankings, mentor_of)
 }
 
 fn check_free(side: Side, partners: [Int?], person: Int) {
@@ -167,22 +149,32 @@ fn check_free(side: Side, partners: [Int?], person: Int) {
 
 fn find_unranked(rankings: Rankings, pairing: Pairing) -> List<Pair> {
   proved require pairing.has_places_in(rankings)
-  proved require are_returned(pairing.learner_of, pairing.mentor_of)
   claim every pair: Pair {
-    result.has(pair) == (pairing.has(pair) and not rank_each_other(rankings, pair))
+    result.has(pair)
+      == (pairing.has(pair) and not rank_each_other(rankings, pair.mentor, pair.learner))
   }
 
   claim are_in_order(result)
 
-  pairing.pairs().filter(pair => {
-    pairing.mentor_places[pair.mentor] == rankings.mentors[pair.mentor].size
-      or pairing.learner_places[pair.learner] == rankings.learners[pair.learner].size
-  })
+  var unranked = List<Pair>()
+  for learner, partner in pairing.mentor_of {
+    mentor = partner else continue
+    if pairing.ranks_received[learner] == 0
+        or pairing.learner_places[learner] == rankings.learners[learner].size {
+      unranked.push(Pair { mentor, learner })
+    }
+  }
+
+  unranked.sort_by_int(pair => pair.mentor)
+  unranked
 }
 
 fn find_blocking(rankings: Rankings, pairing: Pairing) -> List<Pair> {
   proved require pairing.has_places_in(rankings)
-  claim every pair: Pair { result.has(pair) == is_blocking(rankings, pairing, pair) }
+  claim every pair: Pair {
+    result.has(pair) == is_blocking(rankings, pairing, pair.mentor, pair.learner)
+  }
+
   claim are_in_order(result)
 
   var blocking = List<Pair>()
@@ -192,7 +184,7 @@ fn find_blocking(rankings: Rankings, pairing: Pairing) -> List<Pair> {
       invariant are_in_order(blocking)
       invariant every pair: Pair {
         blocking.has(pair)
-          == (is_blocking(rankings, pairing, pair)
+          == (is_blocking(rankings, pairing, pair.mentor, pair.learner)
             and (pair.mentor < mentor
               or pair.mentor == mentor and place(ranking, pair.learner) < at))
       }
@@ -203,11 +195,4 @@ fn find_blocking(rankings: Rankings, pairing: Pairing) -> List<Pair> {
   }
 
   blocking
-}
-
-spec fn is_blocking(rankings: Rankings, pairing: Pairing, pair: Pair) -> Bool {
-  blocks(
-    rankings.mentors, rankings.learners, pairing.learner_of, pairing.mentor_of, pair.mentor,
-    pair.learner,
-  )
 }

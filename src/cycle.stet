@@ -1,11 +1,11 @@
 // A cycle of partner exchanges, and why making one keeps a pairing stable.
 
-import ./pairing { Pairing, is_stable_in }
+import ./pairing { Pairing, is_blocking, is_stable_in }
 import ./rankings { Rankings }
-import ./stability { are_returned, blocks }
 
-// A mentor moves down their ranking, from one place to a later one.
-pub data Move { mentor: Int, old_place: Int, new_place: Int }
+// A mentor's cutoff moves down their ranking, from one place to a later one. They join the learner
+// who is there, and leave the one at `left_place`, who needn't be their worst.
+pub data Move { mentor: Int, old_place: Int, new_place: Int, left_place: Int }
 
 // `requires` has the numbers of earlier rotations that must be made before this one.
 pub data Rotation { moves: List<Move>, requires: List<Int> }
@@ -17,42 +17,7 @@ pub fn rotate(rankings: Rankings, edit pairing: Pairing, moves: [Move]) {
   claim is_stable_in(rankings, pairing) and is_rotated(old pairing, pairing, moves)
   claim every learner, at in pairing.learner_places { at <= old pairing.learner_places[learner] }
 
-  spec before = pairing
-  prove every move in moves {
-    before.mentor_of[left_by(rankings, move)] == move.mentor
-      and before.learner_of[move.mentor] == left_by(rankings, move)
-  }
-
-  prove every i in 0..moves.size {
-    joined_by(rankings, moves[i]) == left_by(rankings, moves[after(moves, i)])
-      and after(moves, previous(moves, i)) == i
-  }
-
-  prove moves.all_distinct(move => joined_by(rankings, move))
-  for at, move in moves {
-    invariant pairing.fits(rankings)
-    invariant every i in 0..at {
-      is_seated(rankings, pairing, moves[i].mentor, moves[i].new_place)
-    }
-
-    invariant every mentor in 0..before.learner_of.size {
-      (any i in 0..at { moves[i].mentor == mentor })
-        or (pairing.learner_of[mentor] == before.learner_of[mentor]
-          and pairing.mentor_places[mentor] == before.mentor_places[mentor])
-    }
-
-    invariant every learner in 0..before.mentor_of.size {
-      (any i in 0..at { joined_by(rankings, moves[i]) == learner })
-        or (pairing.mentor_of[learner] == before.mentor_of[learner]
-          and pairing.learner_places[learner] == before.learner_places[learner])
-    }
-
-    pairing.seat(rankings, move.mentor, move.new_place)
-  }
-
-  prove every learner, at in pairing.learner_places { at <= before.learner_places[learner] }
-  prove are_returned(pairing.learner_of, pairing.mentor_of)
-  prove are_returned(pairing.mentor_of, pairing.learner_of)
+  pairing.reseat(rankings, moves, :forward)
 
   // No learner did worse, and each mentor passed over only learners who refuse them.
   prove every mentor, at in pairing.mentor_places {
@@ -75,22 +40,7 @@ pub fn unrotate(
   proved require is_exposed(rankings, before, moves), is_rotated(before, pairing, moves)
   claim pairing == before
 
-  for at, move in moves {
-    invariant pairing.fits(rankings)
-    invariant every mentor in 0..before.learner_of.size {
-      (any i in at..moves.size { moves[i].mentor == mentor })
-        or (pairing.learner_of[mentor] == before.learner_of[mentor]
-          and pairing.mentor_places[mentor] == before.mentor_places[mentor])
-    }
-
-    invariant every learner in 0..before.mentor_of.size {
-      (any i in at..moves.size { left_by(rankings, moves[i]) == learner })
-        or (pairing.mentor_of[learner] == before.mentor_of[learner]
-          and pairing.learner_places[learner] == before.learner_places[learner])
-    }
-
-    pairing.seat(rankings, move.mentor, move.old_place)
-  }
+  pairing.reseat(rankings, moves, :back)
 }
 
 // Whether each mentor moves to the learner whom the next one leaves, and who likes them better.
@@ -103,17 +53,17 @@ pub spec fn is_cycle(rankings: Rankings, moves: [Move]) -> Bool {
 
 pub spec fn is_move(rankings: Rankings, move: Move) -> Bool {
   0 <= move.mentor < rankings.mentors.size
-    and 0 <= move.old_place < move.new_place < rankings.mentors[move.mentor].size
+    and 0 <= move.left_place <= move.old_place < move.new_place < rankings.mentors[move.mentor].size
 }
 
 pub spec fn displaces(rankings: Rankings, move: Move, next: Move) -> Bool {
   joined_by(rankings, move) == left_by(rankings, next)
     and rankings.mentor_standings[move.mentor][move.new_place]
-      < rankings.mentor_standings[next.mentor][next.old_place]
+      < rankings.mentor_standings[next.mentor][next.left_place]
 }
 
 pub spec fn left_by(rankings: Rankings, move: Move) -> Int {
-  rankings.mentors[move.mentor][move.old_place]
+  rankings.mentors[move.mentor][move.left_place]
 }
 
 pub spec fn joined_by(rankings: Rankings, move: Move) -> Int {
@@ -133,6 +83,7 @@ pub spec fn previous(moves: [Move], i: Int) -> Int {
 pub spec fn is_exposed(rankings: Rankings, pairing: Pairing, moves: [Move]) -> Bool {
   every move in moves {
     pairing.mentor_places[move.mentor] == move.old_place
+      and pairing.mentor_of[left_by(rankings, move)] == move.mentor
       and is_refused_before(rankings, pairing, move.mentor, move.new_place)
   }
 }
@@ -153,14 +104,6 @@ pub spec fn is_rotated(before: Pairing, pairing: Pairing, moves: [Move]) -> Bool
     }
 }
 
-spec fn is_seated(rankings: Rankings, pairing: Pairing, mentor: Int, at: Int) -> Bool {
-  learner = rankings.mentors[mentor][at]
-  pairing.learner_of[mentor] == learner
-    and pairing.mentor_of[learner] == mentor
-    and pairing.mentor_places[mentor] == at
-    and pairing.learner_places[learner] == rankings.mentor_standings[mentor][at]
-}
-
 pub proof fn stable_means_refused(rankings: Rankings, pairing: Pairing) {
   require is_stable_in(rankings, pairing)
   claim every mentor, at in pairing.mentor_places {
@@ -176,9 +119,7 @@ proof fn refused_means_unblocked(rankings: Rankings, pairing: Pairing) {
 
   claim every mentor in 0..rankings.mentors.size {
     every learner in 0..rankings.learners.size {
-      not blocks(
-        rankings.mentors, rankings.learners, pairing.learner_of, pairing.mentor_of, mentor, learner,
-      )
+      not is_blocking(rankings, pairing, mentor, learner)
     }
   }
 }

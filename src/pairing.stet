@@ -1,37 +1,51 @@
 // A pairing, and how well each person does in it.
 
-import ./rankings { Rankings, Side, are_in_reach, max_choices, places_are_bounded }
-import ./stability { is_stable, place, rank, sum_of_ranks }
+import ./cutoffs { are_best, are_cutoffs, are_received, read_ranking }
+import ./cycle { Move }
+import ./rankings { Rankings, Side, max_choices, places_are_bounded }
+import ./reseating { Way, move_learners, move_mentors }
+import ./stability {
+  are_known, are_returned, are_willing, fits, place, rank, sum_of_ranks, sum_of_ranks_received,
+}
 
 pub data Pair { mentor: Int, learner: Int }
 
-// `learner_of[m]` is mentor m's partner, and `mentor_of[l]` is learner l's. Either is none for
-// someone who is unmatched.
+// `learner_of[m]` is mentor m's best learner, and `mentor_of[l]` is learner l's mentor. Either is
+// none for someone who is unmatched.
 pub type Pairing {
   pub readonly learner_of: List<Int?>,
   pub readonly mentor_of: List<Int?>,
+  // Each mentor's cutoff, as src/cutoffs.stet defines it.
   internal readonly mentor_places: List<Int>,
   internal readonly learner_places: List<Int>,
-} where mentor_places.size == learner_of.size, learner_places.size == mentor_of.size
-  claim are_bounded(@mentor_places), are_bounded(@learner_places)
+  // The rank that each learner's mentor gave them, or 0 if there's none.
+  internal readonly ranks_received: List<Int>,
+}
+  where mentor_places.size == learner_of.size,
+    learner_places.size == mentor_of.size,
+    ranks_received.size == mentor_of.size
+  claim are_bounded(@ranks_received), are_bounded(@learner_places)
+  claim sides_agree(@learner_of, @mentor_of)
 
 // This compares the places too, so across markets the same pairs may be unequal.
 pub Pairing is Equal
 
-internal fn Pairing.new(
-  rankings: Rankings,
-  take learner_of: List<Int?>,
-  take mentor_of: List<Int?>,
-) -> Pairing {
-  proved require learner_of.size == rankings.mentors.size, mentor_of.size == rankings.learners.size
-  claim result.learner_of == old learner_of and result.mentor_of == old mentor_of
-  claim result.has_places_in(rankings)
+internal fn Pairing.new(rankings: Rankings, take mentor_of: List<Int?>) -> Pairing {
+  proved require mentor_of.size == rankings.learners.size, fits(rankings.capacities, mentor_of)
+  claim result.mentor_of == old mentor_of and result.has_places_in(rankings)
 
-  mentor_places = find_places(rankings.mentors, learner_of)
+  var learner_of = List<Int?>.filled(rankings.mentors.size, none)
+  var mentor_places = List.filled(rankings.mentors.size, 0)
+  var ranks_received = List.filled(mentor_of.size, 0)
+  for mentor in 0..rankings.mentors.size {
+    (best, cutoff) = read_ranking(rankings, mentor_of, mentor, edit ranks_received)
+    learner_of[mentor] = best
+    mentor_places[mentor] = cutoff
+  }
+
   learner_places = find_places(rankings.learners, mentor_of)
-  proof places_are_bounded(rankings.mentors, mentor_places)
   proof places_are_bounded(rankings.learners, learner_places)
-  Pairing { learner_of, mentor_of, mentor_places, learner_places }
+  Pairing { learner_of, mentor_of, mentor_places, learner_places, ranks_received }
 }
 
 fn find_places(rankings: [List<Int>], partners: [Int?]) -> List<Int> {
@@ -44,28 +58,25 @@ fn find_places(rankings: [List<Int>], partners: [Int?]) -> List<Int> {
   })
 }
 
-// Pairs a mentor with their choice `at`. The pairing is whole again only when both of their former
-// partners have been seated too.
-internal fn Pairing.seat(edit self, rankings: Rankings, mentor: Int, at: Int) {
-  proved require @fits(rankings),
-    0 <= mentor < rankings.mentors.size,
-    0 <= at < rankings.mentors[mentor].size
-  claim @fits(rankings)
-
-  learner = rankings.mentors[mentor][at]
-  @learner_of[mentor] = learner
-  @mentor_of[learner] = mentor
-  @mentor_places[mentor] = at
-  @learner_places[learner] = rankings.mentor_standings[mentor][at]
-  proof places_are_bounded(rankings.mentors, @mentor_places)
-  proof places_are_bounded(rankings.learners, @learner_places)
+// Makes a cycle's moves, or takes them back.
+internal fn Pairing.reseat(edit self, rankings: Rankings, moves: [Move], way: Way) {
+  move_mentors(
+    rankings,
+    moves,
+    way,
+    @mentor_of,
+    @ranks_received,
+    edit @learner_of,
+    edit @mentor_places,
+  )
+  move_learners(rankings, moves, way, edit @mentor_of, edit @learner_places, edit @ranks_received)
 }
 
-// Returns the pairs in order of their mentors.
+// Returns the pairs in order of their mentors, and each mentor's best learner first.
 pub fn Pairing.pairs(self) -> List<Pair> {
   claim every pair: Pair { result.has(pair) == @has(pair) }
   claim every j in 0..result.size {
-    every i in 0..j { result[i].mentor < result[j].mentor }
+    every i in 0..j { @goes_before(result[i], result[j]) }
   }
 
   claim never panics
@@ -75,17 +86,36 @@ pub fn Pairing.pairs(self) -> List<Pair> {
     if partner is some(learner) { pairs.push(Pair { mentor, learner }) }
   }
 
+  // If no mentor has a second learner, there's nothing to sort.
+  if pairs.size == @mentor_of.count(partner => partner is not none) { return pairs }
+  @sorted_pairs()
+}
+
+fn Pairing.sorted_pairs(self) -> List<Pair> {
+  var pairs = List<Pair>()
+  for learner, partner in @mentor_of {
+    if partner is some(mentor) { pairs.push(Pair { mentor, learner }) }
+  }
+
+  pairs.sort_by(pair => (pair.mentor, @ranks_received[pair.learner]))
   pairs
 }
+
+internal spec fn Pairing.goes_before(self, a: Pair, b: Pair) -> Bool {
+  a.learner != b.learner
+    and (a.mentor < b.mentor or a.mentor == b.mentor and @rank_of(a.learner) <= @rank_of(b.learner))
+}
+
+internal spec fn Pairing.rank_of(self, learner: Int) -> Int { @ranks_received.get(learner) else 0 }
 
 pub fn Pairing.has(self, pair: Pair) -> Bool {
   claim never panics
 
-  0 <= pair.mentor < @learner_of.size and @learner_of[pair.mentor] == pair.learner
+  0 <= pair.learner < @mentor_of.size and @mentor_of[pair.learner] == pair.mentor
 }
 
 // Returns the rank that each person on a side gave their partner, which is 1 for a first choice,
-// and none if they're unmatched.
+// and none if they're unmatched. For a mentor with several learners, it's their best one's.
 pub fn Pairing.ranks(self, side: Side) -> List<Int?> {
   claim every rankings: Rankings {
     if @has_places_in(rankings) { are_ranks(rankings.of(side), @partners_of(side), result) }
@@ -94,28 +124,32 @@ pub fn Pairing.ranks(self, side: Side) -> List<Int?> {
   claim never panics
 
   match side {
-    :mentors => ranks_of(@learner_of, @mentor_places)
-    :learners => ranks_of(@mentor_of, @learner_places)
+    :mentors => @learner_of.map(best => best.map(learner => @ranks_received[learner]))
+    :learners => List.filled_by(
+      @mentor_of.size,
+      learner => @mentor_of[learner].map(_ => @learner_places[learner] + 1),
+    )
   }
 }
 
-fn ranks_of(partners: [Int?], places: [Int]) -> List<Int?> {
-  List.filled_by(partners.size, person => partners[person].map(_ => places[person] + 1))
-}
-
-// Adds up one side's ranks. Those who are unmatched add nothing.
+// Adds up one side's ranks of all their partners. Unmatched people and free places add nothing.
 pub fn Pairing.side_total(self, side: Side) -> Int {
   claim every rankings: Rankings {
     if @has_places_in(rankings) {
-      result == sum_of_ranks(rankings.of(side), @partners_of(side))
+      result == match side {
+        :mentors => sum_of_ranks_received(rankings.mentors, @mentor_of)
+        :learners => sum_of_ranks(rankings.learners, @mentor_of)
+      }
     }
   }
 
   claim never panics
   claim 0 <= result <= 2 * max_choices
 
+  if side is :mentors { return @ranks_received.sum() }
+
   ranks = @ranks(side)
-  proof ranks_are_bounded(ranks, if side is :mentors { @mentor_places } else { @learner_places })
+  proof ranks_are_bounded(ranks, @learner_places)
   ranks.sum(rank => rank else 0)
 }
 
@@ -130,7 +164,7 @@ pub fn Pairing.total_rank(self) -> Int {
 }
 
 pub spec fn total_in(rankings: Rankings, pairing: Pairing) -> Int {
-  sum_of_ranks(rankings.mentors, pairing.learner_of)
+  sum_of_ranks_received(rankings.mentors, pairing.mentor_of)
     + sum_of_ranks(rankings.learners, pairing.mentor_of)
 }
 
@@ -156,15 +190,35 @@ spec fn are_ranks(rankings: [List<Int>], partners: [Int?], ranks: [Int?]) -> Boo
 // Whether a pairing is a stable one for these rankings, and has their ranks.
 pub spec fn is_stable_in(rankings: Rankings, pairing: Pairing) -> Bool {
   pairing.has_places_in(rankings)
-    and is_stable(rankings.mentors, rankings.learners, pairing.learner_of, pairing.mentor_of)
+    and are_willing(rankings, pairing.mentor_of)
+    and every mentor in 0..rankings.mentors.size {
+      every learner in 0..rankings.learners.size {
+        not is_blocking(rankings, pairing, mentor, learner)
+      }
+    }
+}
+
+// Whether each of two people comes before the other's place.
+pub spec fn is_blocking(rankings: Rankings, pairing: Pairing, mentor: Int, learner: Int) -> Bool {
+  0 <= mentor < rankings.mentors.size
+    and 0 <= learner < rankings.learners.size
+    and place(rankings.mentors[mentor], learner) < pairing.mentor_places[mentor]
+    and place(rankings.learners[learner], mentor) < pairing.learner_places[learner]
 }
 
 internal spec fn Pairing.has_places_in(self, rankings: Rankings) -> Bool {
-  are_places(rankings.mentors, @learner_of, @mentor_places)
+  are_cutoffs(rankings, @mentor_of, @mentor_places)
     and are_places(rankings.learners, @mentor_of, @learner_places)
+    and are_best(rankings.mentors, @mentor_of, @learner_of)
+    and are_received(rankings.mentors, @mentor_of, @ranks_received)
 }
 
-spec fn are_places(rankings: [List<Int>], partners: [Int?], places: [Int]) -> Bool {
+spec fn sides_agree(learner_of: [Int?], mentor_of: [Int?]) -> Bool {
+  opaque
+  are_returned(learner_of, mentor_of) and are_known(mentor_of, learner_of.size)
+}
+
+pub spec fn are_places(rankings: [List<Int>], partners: [Int?], places: [Int]) -> Bool {
   partners.size == rankings.size
     and places.size == rankings.size
     and every person, ranking in rankings { places[person] == place(ranking, partners[person]) }
@@ -181,10 +235,4 @@ proof fn ranks_are_bounded(ranks: [Int?], places: [Int]) {
   claim every count in 0..=ranks.size {
     0 <= ranks[..count].sum(given => given else 0) <= ranks.sum(given => given else 0)
   }
-}
-
-// This much holds even while a pairing is being reseated.
-internal spec fn Pairing.fits(self, rankings: Rankings) -> Bool {
-  are_in_reach(rankings.mentors, @mentor_places)
-    and are_in_reach(rankings.learners, @learner_places)
 }

@@ -10,14 +10,13 @@ pub fn favorite_of(rankings: Rankings, side: Side) -> Pairing {
 
   match side {
     :mentors => {
-      (learner_of, mentor_of) =
-        propose(rankings.mentors, rankings.learners, rankings.mentor_standings)
-      Pairing.new(rankings, learner_of, mentor_of)
+      (_, mentor_of) = propose(rankings.mentors, rankings.learners, rankings.mentor_standings)
+      Pairing.new(rankings, mentor_of)
     }
     :learners => {
       standings = find_standings(rankings.learners, rankings.mentors)
-      (mentor_of, learner_of) = propose(rankings.learners, rankings.mentors, standings)
-      Pairing.new(rankings, learner_of, mentor_of)
+      (mentor_of, _) = propose(rankings.learners, rankings.mentors, standings)
+      Pairing.new(rankings, mentor_of)
     }
   }
 }
@@ -36,19 +35,6 @@ pub spec fn is_favorite(rankings: Rankings, side: Side, pairing: Pairing) -> Boo
   }
 }
 
-// Whether no stable pairing gives any proposer a partner who comes before their place in `places`.
-spec fn is_unbeaten(proposers: [List<Int>], receivers: [List<Int>], places: [Int]) -> Bool {
-  places.size == proposers.size and every partners: List<Int?> {
-    every other_partners: List<Int?> {
-      if is_stable(proposers, receivers, partners, other_partners) {
-        every proposer, ranking in proposers {
-          places[proposer] <= place(ranking, partners[proposer])
-        }
-      }
-    }
-  }
-}
-
 // Returns the proposers' partners, and then the receivers'.
 fn propose(
   proposers: [List<Int>],
@@ -57,12 +43,6 @@ fn propose(
 ) -> (List<Int?>, List<Int?>) {
   proved require are_strict(proposers, receivers.size), are_strict(receivers, proposers.size)
   proved require are_standings(proposers, receivers, standings)
-  claim is_stable(proposers, receivers, result.0, result.1)
-  claim is_unbeaten(
-    proposers,
-    receivers,
-    range_list(0, proposers.size).map(p => place(proposers[p], result.0[p])),
-  )
 
   var round = Round {
     refusals: List.filled(proposers.size, 0),
@@ -72,14 +52,10 @@ fn propose(
   }
 
   for newcomer in 0..proposers.size {
-    // A proposer is only refused by someone whom no stable pairing gives them.
-    invariant is_unbeaten(proposers, receivers, round.refusals)
-
     var proposer = newcomer
     while round.refusals[proposer] < proposers[proposer].size {
       decreases choice_count(proposers) - round.refusals.sum()
       invariant round.is_sound(proposers, receivers)
-      invariant is_unbeaten(proposers, receivers, round.refusals)
       invariant 0 <= proposer <= newcomer and round.held_by[proposer] is none
       invariant every p in 0..proposers.size {
         if p <= newcomer and p != proposer {
@@ -122,8 +98,6 @@ spec fn Round.is_sound(self, proposers: [List<Int>], receivers: [List<Int>]) -> 
     and @place_to_beat.size == receivers.size
     and are_returned(@held_by, @holding)
     and are_returned(@holding, @held_by)
-    and are_willing(proposers, @held_by)
-    and are_willing(receivers, @holding)
     and (every receiver, ranking in receivers {
       @place_to_beat[receiver] == place(ranking, @holding[receiver])
     })

@@ -1,8 +1,10 @@
 // What it means for a pairing to be stable. The package's claims are written in these terms, and
 // none of them is compiled.
 //
-// A side's `partners` has an entry for each of its people, which is none for someone unmatched.
-// Stability treats both sides alike, so either may come first.
+// `mentor_of` has an entry for each learner, which is none for someone unmatched. That's the whole
+// of a pairing, since a mentor's places aren't numbered.
+
+import ./rankings { Rankings }
 
 // Someone's index in a ranking. Having nobody, or someone unranked, comes after every choice.
 pub spec fn place(ranking: [Int], person: Int?) -> Int {
@@ -26,6 +28,21 @@ pub spec fn sum_of_ranks(rankings: [List<Int>], partners: [Int?]) -> Int {
   range_list(0, rankings.size).sum(person => rank(rankings[person], partners.get(person) else none))
 }
 
+// The rank that a learner's mentor gave them, or 0 if there's none.
+pub spec fn rank_received(mentors: [List<Int>], mentor_of: [Int?], learner: Int) -> Int {
+  if mentor_of.get(learner) is some(some(mentor))
+      and 0 <= mentor < mentors.size
+      and place(mentors[mentor], learner) < mentors[mentor].size {
+    place(mentors[mentor], learner) + 1
+  } else {
+    0
+  }
+}
+
+pub spec fn sum_of_ranks_received(mentors: [List<Int>], mentor_of: [Int?]) -> Int {
+  range_list(0, mentor_of.size).sum(learner => rank_received(mentors, mentor_of, learner))
+}
+
 // Whether everyone is their partner's partner, so that no two of them share one.
 pub spec fn are_returned(partners: [Int?], other_partners: [Int?]) -> Bool {
   every person, partner in partners {
@@ -35,41 +52,63 @@ pub spec fn are_returned(partners: [Int?], other_partners: [Int?]) -> Bool {
   }
 }
 
-// Whether everyone who has a partner ranked them.
-pub spec fn are_willing(rankings: [List<Int>], partners: [Int?]) -> Bool {
-  partners.size == rankings.size and every person, partner in partners {
-    if partner is not none { would_rather(rankings[person], partner, none) }
+pub spec fn holds(mentor_of: [Int?], mentor: Int, learner: Int) -> Bool {
+  0 <= learner < mentor_of.size and mentor_of[learner] == mentor
+}
+
+// How many learners a mentor has.
+pub spec fn load(mentor_of: [Int?], mentor: Int) -> Int {
+  opaque
+
+  claim 0 <= result <= mentor_of.size
+
+  range_list(0, mentor_of.size).count(learner => holds(mentor_of, mentor, learner))
+}
+
+pub spec fn are_known(mentor_of: [Int?], mentor_count: Int) -> Bool {
+  every partner in mentor_of {
+    if partner is some(mentor) { 0 <= mentor < mentor_count }
+  }
+}
+
+// Whether each learner's mentor exists, and no mentor is over capacity.
+pub spec fn fits(capacities: [Int], mentor_of: [Int?]) -> Bool {
+  are_known(mentor_of, capacities.size)
+    and every mentor, capacity in capacities { load(mentor_of, mentor) <= capacity }
+}
+
+pub spec fn rank_each_other(rankings: Rankings, mentor: Int, learner: Int) -> Bool {
+  0 <= mentor < rankings.mentors.size
+    and 0 <= learner < rankings.learners.size
+    and place(rankings.mentors[mentor], learner) < rankings.mentors[mentor].size
+    and place(rankings.learners[learner], mentor) < rankings.learners[learner].size
+}
+
+// Whether everyone ranked each of their partners.
+pub spec fn are_willing(rankings: Rankings, mentor_of: [Int?]) -> Bool {
+  every learner, partner in mentor_of {
+    if partner is some(mentor) { rank_each_other(rankings, mentor, learner) }
   }
 }
 
 // Whether two people would both rather have each other.
-pub spec fn blocks(
-  rankings: [List<Int>],
-  other_rankings: [List<Int>],
-  partners: [Int?],
-  other_partners: [Int?],
-  person: Int,
-  other: Int,
-) -> Bool {
-  0 <= person < min(rankings.size, partners.size)
-    and 0 <= other < min(other_rankings.size, other_partners.size)
-    and would_rather(rankings[person], other, partners[person])
-    and would_rather(other_rankings[other], person, other_partners[other])
+pub spec fn blocks(rankings: Rankings, mentor_of: [Int?], mentor: Int, learner: Int) -> Bool {
+  opaque
+  rank_each_other(rankings, mentor, learner)
+    and learner < mentor_of.size
+    and would_rather(rankings.learners[learner], mentor, mentor_of[learner])
+    and (load(mentor_of, mentor) < rankings.capacities[mentor] or any held, partner in mentor_of {
+      partner == mentor and would_rather(rankings.mentors[mentor], learner, held)
+    })
 }
 
-pub spec fn is_stable(
-  rankings: [List<Int>],
-  other_rankings: [List<Int>],
-  partners: [Int?],
-  other_partners: [Int?],
-) -> Bool {
-  are_returned(partners, other_partners)
-    and are_returned(other_partners, partners)
-    and are_willing(rankings, partners)
-    and are_willing(other_rankings, other_partners)
-    and every person in 0..rankings.size {
-      every other in 0..other_rankings.size {
-        not blocks(rankings, other_rankings, partners, other_partners, person, other)
+pub spec fn is_stable(rankings: Rankings, mentor_of: [Int?]) -> Bool {
+  mentor_of.size == rankings.learners.size
+    and fits(rankings.capacities, mentor_of)
+    and are_willing(rankings, mentor_of)
+    and every mentor in 0..rankings.mentors.size {
+      every learner in 0..rankings.learners.size {
+        not blocks(rankings, mentor_of, mentor, learner)
       }
     }
 }

@@ -94,7 +94,8 @@ fn Walk.extend_to_cycle(edit self, rankings: Rankings, start: Int) -> Int {
 
     new_place = @next_acceptance(rankings, mentor)
     @index_in_path[mentor] = @path.size
-    @path.push(Move { mentor, old_place: @pairing.mentor_places[mentor], new_place })
+    old_place = @pairing.mentor_places[mentor]
+    @path.push(Move { mentor, old_place, new_place, left_place: old_place })
   }
 }
 
@@ -118,6 +119,7 @@ fn Walk.next_acceptance(edit self, rankings: Rankings, mentor: Int) -> Int {
     mentor,
     old_place: @pairing.mentor_places[mentor],
     new_place: result,
+    left_place: @pairing.mentor_places[mentor],
   })
 
   // Their partner in the goal would have them, if nobody earlier will.
