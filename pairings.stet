@@ -4,11 +4,14 @@
 
 pub module
 
+part capacity_market
+
 must terminate
 must only panic explicitly
 
 import graph
 import ./src/audit
+import ./src/capacities { are_capacities, is_capacity_fault }
 import ./src/concessions { wins_ties }
 import ./src/exchanges {
   describe_rotations, describes, described_means_cycles, is_cycle_of_exchanges, is_selection,
@@ -36,6 +39,9 @@ pub type BadSelection = selection.BadSelection
 pub type UnmetRequirement = selection.UnmetRequirement
 pub type BadRanking = rankings.BadRanking
 pub type Fault = rankings.Fault
+pub type BadCapacities = capacities.BadCapacities
+pub type CapacityCount = capacities.CapacityCount
+pub type NegativeCapacity = capacities.NegativeCapacity
 
 // Two sides with their rankings, and all of their stable pairings.
 pub type Market { internal readonly lattice: Lattice }

@@ -59,7 +59,7 @@ pub spec fn is_within(lattice: Lattice, set: [Bool], rank_limit: Int) -> Bool {
 }
 
 spec fn standing_before(rankings: Rankings, move: Move) -> Int {
-  rankings.mentor_standings.get(move.mentor)?.get(move.old_place) else 0
+  rankings.mentor_standings.get(move.mentor)?.get(move.left_place) else 0
 }
 
 pub proof fn rotations_show_concessions(lattice: Lattice, pairing: Pairing, rank_limit: Int) {

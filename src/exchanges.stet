@@ -27,7 +27,7 @@ pub fn describe_rotations(lattice: Lattice) -> List<Rotation> {
       ranking = lattice.rankings.mentors[move.mentor]
       Exchange {
         mentor: move.mentor,
-        leaves: ranking[move.old_place],
+        leaves: ranking[move.left_place],
         joins: ranking[move.new_place],
       }
     }),
@@ -50,7 +50,7 @@ pub spec fn describes(lattice: Lattice, rotations: [Rotation]) -> Bool {
 spec fn stands_for(rankings: Rankings, exchange: Exchange, move: Move) -> Bool {
   exchange.mentor == move.mentor
     and rankings.mentors.get(move.mentor) is some(ranking)
-    and ranking.get(move.old_place) == exchange.leaves
+    and ranking.get(move.left_place) == exchange.leaves
     and ranking.get(move.new_place) == exchange.joins
 }
 
@@ -94,30 +94,30 @@ pub spec fn leads_to(
   numbers: [Int],
   pairing: Pairing,
 ) -> Bool {
-  every mentor, partner in start.learner_of {
-    pairing.learner_of.get(mentor)
-      == some(partner_after(rotations, numbers, rotations.size, mentor, partner))
+  every learner, partner in start.mentor_of {
+    pairing.mentor_of.get(learner)
+      == some(partner_after(rotations, numbers, rotations.size, learner, partner))
   }
 }
 
-// Whom a mentor has once the selected rotations among the first `count` have been made.
+// Whom a learner has once the selected rotations among the first `count` have been made.
 spec fn partner_after(
   rotations: [Rotation],
   numbers: [Int],
   count: Int,
-  mentor: Int,
+  learner: Int,
   start: Int?,
 ) -> Int? {
   decreases count
 
   if not 0 < count <= rotations.size { return start }
   if numbers.has(count - 1)
-      and rotations[count - 1].exchanges.first_where(exchange => exchange.mentor == mentor)
+      and rotations[count - 1].exchanges.first_where(exchange => exchange.joins == learner)
         is some(exchange) {
-    return exchange.joins
+    return exchange.mentor
   }
 
-  partner_after(rotations, numbers, count - 1, mentor, start)
+  partner_after(rotations, numbers, count - 1, learner, start)
 }
 
 pub proof fn described_means_cycles(lattice: Lattice, rotations: [Rotation]) {

@@ -78,7 +78,7 @@ fn fewest_within(lattice: Lattice, cut: Cut, rank_limit: Int) -> List<Bool>? {
   }
 
   needed = lattice.rotations.map(rotation => rotation.moves.any(move => {
-    lattice.rankings.mentor_standings[move.mentor][move.old_place] >= rank_limit
+    lattice.rankings.mentor_standings[move.mentor][move.left_place] >= rank_limit
   }))
 
   chosen = try cut.smallest_with(needed)

@@ -114,6 +114,22 @@ pub fn Pairing.has(self, pair: Pair) -> Bool {
   0 <= pair.learner < @mentor_of.size and @mentor_of[pair.learner] == pair.mentor
 }
 
+// Returns each mentor's learners, best first.
+pub fn Pairing.learners_by_mentor(self) -> List<List<Int>> {
+  claim never panics
+
+  var groups = List<List<Int>>.filled(@learner_of.size, [])
+  for pair in @pairs() { groups[pair.mentor].push(pair.learner) }
+  groups
+}
+
+// Returns the ranks that each mentor gave their learners, best first.
+pub fn Pairing.ranks_by_mentor(self) -> List<List<Int>> {
+  claim never panics
+
+  @learners_by_mentor().map(group => group.map(learner => @ranks_received[learner]))
+}
+
 // Returns the rank that each person on a side gave their partner, which is 1 for a first choice,
 // and none if they're unmatched. For a mentor with several learners, it's their best one's.
 pub fn Pairing.ranks(self, side: Side) -> List<Int?> {

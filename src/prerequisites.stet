@@ -110,8 +110,8 @@ pub fn Milestones.record(edit self, rankings: Rankings, rotations: [Rotation], r
       }
     }
 
-    learner = rankings.mentors[move.mentor][move.old_place]
-    old_place = rankings.mentor_standings[move.mentor][move.old_place]
+    learner = rankings.mentors[move.mentor][move.left_place]
+    old_place = rankings.mentor_standings[move.mentor][move.left_place]
     prove old_place == before.learner_places[learner]
     @last_move[move.mentor] = number
     @refusing_since[learner][reached.learner_places[learner]..old_place].fill(number)

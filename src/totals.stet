@@ -40,9 +40,9 @@ fn change_in_total(rankings: Rankings, moves: [Move]) -> Int {
 
     standings = rankings.mentor_standings[move.mentor]
     change += move.new_place
-      - move.old_place
+      - move.left_place
       + standings[move.new_place]
-      - standings[move.old_place]
+      - standings[move.left_place]
   }
 
   Int(change)
@@ -71,7 +71,7 @@ pub spec fn made_by(lattice: Lattice, pairing: Pairing) -> [Bool] {
 spec fn change_of(rankings: Rankings, moves: [Move]) -> Int {
   moves.sum(
     move => both_ranks(rankings, move.mentor, move.new_place)
-      - both_ranks(rankings, move.mentor, move.old_place)
+      - both_ranks(rankings, move.mentor, move.left_place)
   )
 }
 

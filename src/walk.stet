@@ -49,7 +49,10 @@ pub fn Walk.advance(edit self, rankings: Rankings, start: Int) -> List<Move> {
 
   first = @extend_to_cycle(rankings, start)
   spec whole = @path
-  moves = @path.split_off(first)
+  var moves = @path.split_off(first)
+
+  // The first mentor loses the learner whom the last one joins, and not the one who led to them.
+  moves[0].left_place = @place_lost_to(rankings, moves[moves.size - 1])
   for at, move in moves {
     invariant @index_in_path.size == rankings.mentors.size
     invariant every i in 0..whole.size {
@@ -65,7 +68,7 @@ pub fn Walk.advance(edit self, rankings: Rankings, start: Int) -> List<Move> {
 
   // The move that led into the cycle was to a learner who is about to do better.
   if @path.pop() is some(stale) { @index_in_path[stale.mentor] = none }
-  prove every i, move in moves { move == whole[first + i] }
+  prove every i, move in moves { move.mentor == whole[first + i].mentor }
   rotate(rankings, edit @pairing, moves)
   prove every i in 0..first { not moves.any(move => move.mentor == whole[i].mentor) }
   prove every i in 0..first {
@@ -84,7 +87,8 @@ pub fn Walk.advance(edit self, rankings: Rankings, start: Int) -> List<Move> {
 fn Walk.extend_to_cycle(edit self, rankings: Rankings, start: Int) -> Int {
   proved require @is_sound(rankings), @can_move(start)
   claim @is_sound(rankings) and @pairing == old @pairing and @goal == old @goal
-  claim 0 <= result < @path.size and displaces(rankings, @path[@path.size - 1], @path[result])
+  claim 0 <= result < @path.size
+    and @pairing.mentor_of[joined_by(rankings, @path[@path.size - 1])] == @path[result].mentor
 
   loop {
     decreases @index_in_path.count(index => index is none)
@@ -95,7 +99,8 @@ fn Walk.extend_to_cycle(edit self, rankings: Rankings, start: Int) -> Int {
     new_place = @next_acceptance(rankings, mentor)
     @index_in_path[mentor] = @path.size
     old_place = @pairing.mentor_places[mentor]
-    @path.push(Move { mentor, old_place, new_place, left_place: old_place })
+    left_place = if @path.last() is some(last) { @place_lost_to(rankings, last) } else { old_place }
+    @path.push(Move { mentor, old_place, new_place, left_place })
   }
 }
 
@@ -109,6 +114,11 @@ fn Walk.displaced_by(self, rankings: Rankings, move: Move) -> Int {
   proof partners_disagree(rankings, @goal, @pairing)
   learner = rankings.mentors[move.mentor][move.new_place]
   @pairing.mentor_of[learner] else never
+}
+
+// Returns the place that the learner whom a move joins has with their present mentor.
+fn Walk.place_lost_to(self, rankings: Rankings, move: Move) -> Int {
+  @pairing.ranks_received[rankings.mentors[move.mentor][move.new_place]] - 1
 }
 
 // Returns the place of a mentor's first choice who would leave their partner for that mentor.
