@@ -115,6 +115,18 @@ pub fn CapacityMarket.possible_partners(self, side: Side) -> List<List<Int>> {
   possible_partners(@lattice, side)
 }
 
+// Says whether some pairs are stable, and if they aren't, all that's wrong with them. They may come
+// in any order. It fails if they name someone unknown or a learner twice, or a mentor too often.
+pub fn CapacityMarket.audit(self, pairs: [Pair]) -> Audit fails NotAPairing | OverCapacity {
+  claim succeeds == audit.is_within_capacities(@lattice.rankings, pairs)
+  claim if succeeds { audit.is_verdict_on(@lattice.rankings, pairs, result) }
+  claim if fails NotAPairing(bad) { audit.is_shared_pairing_fault(bad, @lattice.rankings, pairs) }
+  claim if fails OverCapacity(bad) { audit.is_over_capacity(bad, @lattice.rankings, pairs) }
+  claim never panics
+
+  audit.audit_with_capacities(@lattice.rankings, pairs)
+}
+
 // The rest is for claims.
 
 pub spec fn CapacityMarket.is_made_of(

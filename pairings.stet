@@ -35,6 +35,7 @@ pub type Exchange = exchanges.Exchange
 pub type Audit = audit.Audit
 pub type Objections = audit.Objections
 pub type NotAPairing = audit.NotAPairing
+pub type OverCapacity = audit.OverCapacity
 pub type BadSelection = selection.BadSelection
 pub type UnmetRequirement = selection.UnmetRequirement
 pub type BadRanking = rankings.BadRanking
@@ -43,8 +44,10 @@ pub type BadCapacities = capacities.BadCapacities
 pub type CapacityCount = capacities.CapacityCount
 pub type NegativeCapacity = capacities.NegativeCapacity
 
-// Two sides with their rankings, and all of their stable pairings.
+// Two sides with their rankings, and all of their stable pairings. Each mentor takes one learner at
+// most. For more, see `CapacityMarket`.
 pub type Market { internal readonly lattice: Lattice }
+  claim @lattice.rankings.is_one_to_one()
 
 // `mentors[m]` lists the learners whom mentor m would accept, best first, and `learners[l]` does
 // the same for learner l. It fails if a ranking repeats someone, or names someone who doesn't

@@ -2,15 +2,17 @@
 
 import ./pairing { Pair, Pairing, is_blocking, is_stable_in }
 import ./rankings { Fault, Rankings, Side }
-import ./stability { are_returned, blocks, is_stable, place, rank_each_other }
+import ./stability { are_returned, blocks, fits, holds, is_stable, load, place, rank_each_other }
 
 pub type Audit = stable(Pairing) | unstable(Objections)
 
 // At least one of the lists has something in it, and both are in order of their mentors.
 pub data Objections {
-  // The proposed pairs in which one or both left the other unranked.
+  // The proposed pairs in which one or both left the other unranked. A mentor's go by learner
+  // number.
   unranked: List<Pair>,
-  // The mentors and learners who would both rather have each other.
+  // The mentors and learners who would both rather have each other. A mentor's follow their
+  // ranking.
   blocking: List<Pair>,
 }
 
@@ -26,12 +28,37 @@ pub NotAPairing is Shown {
   }
 }
 
+// Says that some pairs give a mentor more learners than their capacity.
+pub data OverCapacity { mentor: Int, capacity: Int }
+
+pub OverCapacity is Shown {
+  fn text(self) -> Text { "mentor {@mentor} is over their capacity of {@capacity}" }
+}
+
 pub fn audit(rankings: Rankings, pairs: [Pair]) -> Audit fails NotAPairing {
+  proved require rankings.is_one_to_one()
   claim succeeds == is_pairing(rankings, pairs)
   claim if fails NotAPairing(bad) { is_pairing_fault(bad, rankings, pairs) }
   claim if succeeds { is_verdict_on(rankings, pairs, result) }
 
-  pairing = pairing_of(rankings, pairs)
+  judge(rankings, proof_only(pairs), read_one_to_one(rankings, pairs))
+}
+
+pub fn audit_with_capacities(rankings: Rankings, pairs: [Pair]) -> Audit
+    fails NotAPairing | OverCapacity {
+  claim succeeds == is_within_capacities(rankings, pairs)
+  claim if fails NotAPairing(bad) { is_shared_pairing_fault(bad, rankings, pairs) }
+  claim if fails OverCapacity(bad) { is_over_capacity(bad, rankings, pairs) }
+  claim if succeeds { is_verdict_on(rankings, pairs, result) }
+
+  judge(rankings, proof_only(pairs), read_with_capacities(rankings, pairs))
+}
+
+fn judge(rankings: Rankings, pairs: ProofOnly<List<Pair>>, take mentor_of: List<Int?>) -> Audit {
+  proved require stands_for(rankings, mentor_of, pairs)
+  claim is_verdict_on(rankings, pairs, result)
+
+  pairing = Pairing.new(rankings, mentor_of)
   unranked = find_unranked(rankings, pairing)
   blocking = find_blocking(rankings, pairing)
   if unranked.is_empty() and blocking.is_empty() {
@@ -73,6 +100,29 @@ pub spec fn is_pairing_fault(bad: NotAPairing, rankings: Rankings, pairs: [Pair]
   }
 }
 
+// Whether the pairs name only people who exist, no learner twice, and no mentor too often.
+pub spec fn is_within_capacities(rankings: Rankings, pairs: [Pair]) -> Bool {
+  pairs.all_distinct(pair => pair.learner)
+    and (every mentor, capacity in rankings.capacities { times_named(pairs, mentor) <= capacity })
+    and every pair in pairs {
+      0 <= pair.mentor < rankings.mentors.size and 0 <= pair.learner < rankings.learners.size
+    }
+}
+
+// Where mentors can be shared, it's no fault that one is in several pairs.
+pub spec fn is_shared_pairing_fault(bad: NotAPairing, rankings: Rankings, pairs: [Pair]) -> Bool {
+  is_pairing_fault(bad, rankings, pairs) and (bad.side is :learners or bad.reason is :unknown)
+}
+
+pub spec fn is_over_capacity(bad: OverCapacity, rankings: Rankings, pairs: [Pair]) -> Bool {
+  rankings.capacities.get(bad.mentor) == bad.capacity
+    and times_named(pairs, bad.mentor) > bad.capacity
+}
+
+spec fn times_named(pairs: [Pair], mentor: Int) -> Int {
+  pairs.count(pair => pair.mentor == mentor)
+}
+
 spec fn NotAPairing.is_in(self, pair: Pair) -> Bool {
   @person == if @side is :mentors { pair.mentor } else { pair.learner }
 }
@@ -84,8 +134,8 @@ pub spec fn is_verdict_on(rankings: Rankings, pairs: [Pair], verdict: Audit) -> 
     :stable(pairing) => pairing.mentor_of == mentor_of and is_stable_in(rankings, pairing)
     :unstable(objections) => not is_stable(rankings, mentor_of)
       and not (objections.unranked.is_empty() and objections.blocking.is_empty())
-      and are_in_order(objections.unranked)
-      and are_in_order(objections.blocking)
+      and are_by_number(objections.unranked)
+      and are_by_ranking(rankings, objections.blocking)
       and every pair: Pair {
         objections.unranked.has(pair)
             == (pairs.has(pair) and not rank_each_other(rankings, pair.mentor, pair.learner))
@@ -95,11 +145,36 @@ pub spec fn is_verdict_on(rankings: Rankings, pairs: [Pair], verdict: Audit) -> 
   }
 }
 
-// Whether the pairs are in order of their mentors, and none comes twice.
-spec fn are_in_order(pairs: [Pair]) -> Bool {
+// Whether the pairs are in order of their mentors and then their learners, so that none comes
+// twice.
+spec fn are_by_number(pairs: [Pair]) -> Bool {
   every j in 0..pairs.size {
-    every i in 0..j { pairs[i].mentor <= pairs[j].mentor and pairs[i] != pairs[j] }
+    every i in 0..j {
+      pairs[i].mentor < pairs[j].mentor
+        or pairs[i].mentor == pairs[j].mentor and pairs[i].learner < pairs[j].learner
+    }
   }
+}
+
+// The same, except that each mentor's learners follow their ranking.
+spec fn are_by_ranking(rankings: Rankings, pairs: [Pair]) -> Bool {
+  every j in 0..pairs.size {
+    every i in 0..j {
+      pairs[i].mentor < pairs[j].mentor
+        or pairs[i].mentor == pairs[j].mentor
+          and rankings.mentors.get(pairs[j].mentor) is some(ranking)
+          and place(ranking, pairs[i].learner) < place(ranking, pairs[j].learner)
+    }
+  }
+}
+
+// Whether `mentor_of` has just these pairs, and puts nobody over capacity.
+spec fn stands_for(rankings: Rankings, mentor_of: [Int?], pairs: [Pair]) -> Bool {
+  mentor_of.size == rankings.learners.size
+    and fits(rankings.capacities, mentor_of)
+    and every pair: Pair {
+      holds(mentor_of, pair.mentor, pair.learner) == pairs.has(pair)
+    }
 }
 
 spec fn mentors_in(pairs: [Pair], learner_count: Int) -> [Int?] {
@@ -107,14 +182,11 @@ spec fn mentors_in(pairs: [Pair], learner_count: Int) -> [Int?] {
     .map(learner => pairs.first_where(pair => pair.learner == learner)?.mentor)
 }
 
-fn pairing_of(rankings: Rankings, pairs: [Pair]) -> Pairing {
+fn read_one_to_one(rankings: Rankings, pairs: [Pair]) -> List<Int?> {
+  proved require rankings.is_one_to_one()
   claim succeeds == is_pairing(rankings, pairs)
   claim if fails NotAPairing(bad) { is_pairing_fault(bad, rankings, pairs) }
-  claim if succeeds {
-    result.mentor_of == mentors_in(pairs, rankings.learners.size)
-      and result.has_places_in(rankings)
-      and every pair: Pair { result.has(pair) == pairs.has(pair) }
-  }
+  claim if succeeds { stands_for(rankings, result, pairs) }
 
   var learner_of = List<Int?>.filled(rankings.mentors.size, none)
   var mentor_of = List<Int?>.filled(rankings.learners.size, none)
@@ -139,11 +211,38 @@ fn pairing_of(rankings: Rankings, pairs: [Pair]) -> Pairing {
     mentor_of[pair.learner] = pair.mentor
   }
 
-  Pairing.new(rankings, mentor_of)
+  mentor_of
+}
+
+fn read_with_capacities(rankings: Rankings, pairs: [Pair]) -> List<Int?> {
+  claim succeeds == is_within_capacities(rankings, pairs)
+  claim if fails NotAPairing(bad) { is_shared_pairing_fault(bad, rankings, pairs) }
+  claim if fails OverCapacity(bad) { is_over_capacity(bad, rankings, pairs) }
+  claim if succeeds { stands_for(rankings, result, pairs) }
+
+  var room = copy rankings.capacities
+  var mentor_of = List<Int?>.filled(rankings.learners.size, none)
+  for pair in pairs {
+    Pair { mentor, learner } = pair
+    check_known(:mentors, room.size, mentor)
+    check_free(:learners, mentor_of, learner)
+    if room[mentor] == 0 {
+      fail OverCapacity { mentor, capacity: rankings.capacities[mentor] }
+    }
+
+    room[mentor] -= 1
+    mentor_of[learner] = mentor
+  }
+
+  mentor_of
+}
+
+fn check_known(side: Side, count: Size, person: Int) {
+  if not 0 <= person < count { fail NotAPairing { side, person, reason: :unknown } }
 }
 
 fn check_free(side: Side, partners: [Int?], person: Int) {
-  if not 0 <= person < partners.size { fail NotAPairing { side, person, reason: :unknown } }
+  check_known(side, partners.size, person)
   if partners[person] is not none { fail NotAPairing { side, person, reason: :repeated } }
 }
 
@@ -154,7 +253,7 @@ fn find_unranked(rankings: Rankings, pairing: Pairing) -> List<Pair> {
       == (pairing.has(pair) and not rank_each_other(rankings, pair.mentor, pair.learner))
   }
 
-  claim are_in_order(result)
+  claim are_by_number(result)
 
   var unranked = List<Pair>()
   for learner, partner in pairing.mentor_of {
@@ -175,13 +274,13 @@ fn find_blocking(rankings: Rankings, pairing: Pairing) -> List<Pair> {
     result.has(pair) == is_blocking(rankings, pairing, pair.mentor, pair.learner)
   }
 
-  claim are_in_order(result)
+  claim are_by_ranking(rankings, result)
 
   var blocking = List<Pair>()
   for mentor, ranking in rankings.mentors {
     standings = rankings.mentor_standings[mentor]
     for at in 0..pairing.mentor_places[mentor] {
-      invariant are_in_order(blocking)
+      invariant are_by_ranking(rankings, blocking)
       invariant every pair: Pair {
         blocking.has(pair)
           == (is_blocking(rankings, pairing, pair.mentor, pair.learner)

@@ -1,8 +1,8 @@
 // Small markets with capacities, whose answers were worked out by hand.
 
 import pairings {
-  BadCapacities, BadRanking, CapacityCount, CapacityMarket, Exchange, NegativeCapacity, Pairing,
-  Side, UnmetRequirement,
+  BadCapacities, BadRanking, CapacityCount, CapacityMarket, Exchange, NegativeCapacity, NotAPairing,
+  Objections, OverCapacity, Pair, Pairing, Side, UnmetRequirement,
 }
 
 fn scarce_market(capacities: [Int]) -> CapacityMarket {
@@ -96,4 +96,68 @@ test "in a tie, a mentor who keeps their favorite learners doesn't count" {
     == [[[1, 2], [3], [0]], [[1, 2], [0], [3]], [[1, 3], [0], [2]]]
   expect market.pairings().all(pairing => pairing.total_rank() == 17)
   expect market.lowest_total_rank().learners_by_mentor() == [[1, 2], [0], [3]]
+}
+
+fn pairs_of(people: [(Int, Int)]) -> List<Pair> {
+  people.map(((mentor, learner)) => Pair { mentor, learner })
+}
+
+test "an audit passes a stable proposal in any order" {
+  market = scarce_market([2, 1])
+  expect market.audit(pairs_of([(1, 1), (0, 0), (0, 2)])) == :stable(market.favorite_of(:mentors))
+}
+
+test "a mentor objects if they hold someone worse, have a free place, or hold someone unranked" {
+  market = scarce_market([2, 1])
+  expect market.audit(pairs_of([(0, 0), (0, 1), (1, 2)]))
+    == :unstable(Objections { unranked: [], blocking: pairs_of([(0, 2)]) })
+  expect market.audit(pairs_of([(0, 2), (1, 1)]))
+    == :unstable(Objections { unranked: [], blocking: pairs_of([(0, 0), (0, 1), (0, 3), (1, 0)]) })
+  expect market.audit(pairs_of([(0, 0), (0, 2), (1, 3)]))
+    == :unstable(Objections { unranked: pairs_of([(1, 3)]), blocking: pairs_of([(1, 1)]) })
+  expect CapacityMarket.new([[0, 1]], [[0], [0], [0]], [2]).audit(pairs_of([(0, 0), (0, 2)]))
+    == :unstable(Objections { unranked: pairs_of([(0, 2)]), blocking: pairs_of([(0, 1)]) })
+}
+
+test "a mentor's unranked pairs go by number, and their blocking pairs by their ranking" {
+  market = CapacityMarket.new([[4, 2, 3, 0]], [[], [], [], [0], [0]], [9])
+  expect market.audit(pairs_of([(0, 2), (0, 1), (0, 0)])) == :unstable(Objections {
+    unranked: pairs_of([(0, 0), (0, 1), (0, 2)]),
+    blocking: pairs_of([(0, 4), (0, 3)]),
+  })
+}
+
+test "an audit refuses a mentor over capacity, a learner twice, or a stranger" {
+  market = scarce_market([2, 1])
+  expect market.audit(pairs_of([(0, 0), (0, 1), (0, 2)])) fails OverCapacity {
+    mentor: 0,
+    capacity: 2,
+  }
+
+  expect scarce_market([0, 1]).audit(pairs_of([(0, 0)])) fails OverCapacity {
+    mentor: 0,
+    capacity: 0,
+  }
+
+  expect "{OverCapacity { mentor: 0, capacity: 2 }}" == "mentor 0 is over their capacity of 2"
+
+  mentor = each(0, 1)
+  expect market.audit(pairs_of([(mentor, 2), (mentor, 2)])) fails NotAPairing {
+    side: :learners,
+    person: 2,
+    reason: :repeated,
+  }
+
+  stranger = each(-1, 4, Int.max_value())
+  expect market.audit(pairs_of([(stranger, 0)])) fails NotAPairing {
+    side: :mentors,
+    person: stranger,
+    reason: :unknown,
+  }
+
+  expect market.audit(pairs_of([(mentor, 0), (mentor, stranger)])) fails NotAPairing {
+    side: :learners,
+    person: stranger,
+    reason: :unknown,
+  }
 }
