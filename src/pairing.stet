@@ -81,13 +81,15 @@ pub fn Pairing.pairs(self) -> List<Pair> {
 
   claim never panics
 
+  count = @mentor_of.count(partner => partner is not none)
   var pairs = List<Pair>()
+  pairs.reserve(count)
   for mentor, partner in @learner_of {
     if partner is some(learner) { pairs.push(Pair { mentor, learner }) }
   }
 
   // If no mentor has a second learner, there's nothing to sort.
-  if pairs.size == @mentor_of.count(partner => partner is not none) { return pairs }
+  if pairs.size == count { return pairs }
   @sorted_pairs()
 }
 

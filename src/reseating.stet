@@ -50,13 +50,27 @@ pub fn move_mentors(
   edit cutoffs: List<Int>,
 ) {
   for move in moves {
-    ranking = rankings.mentors[move.mentor]
-    best = learner_of[move.mentor] else never
-    end = min(cutoffs[move.mentor] + 1, way.won(move))
-    var at = ranks_received[best] - 1
-    while at < end and (at == way.lost(move) or mentor_of[ranking[at]] != move.mentor) { at += 1 }
-
-    learner_of[move.mentor] = ranking[if at < end { at } else { way.won(move) }]
+    learner_of[move.mentor] =
+      best_after(rankings, move, way, mentor_of, ranks_received, learner_of[move.mentor])
     cutoffs[move.mentor] = way.cutoff(move)
   }
+}
+
+// Returns who a mentor's best learner will be, reading on from the present one.
+inline fn best_after(
+  rankings: Rankings,
+  move: Move,
+  way: Way,
+  mentor_of: [Int?],
+  ranks_received: [Int],
+  best: Int?,
+) -> Int {
+  ranking = rankings.mentors[move.mentor]
+  if rankings.capacities[move.mentor] == 1 { return ranking[way.won(move)] }
+
+  for at in ranks_received[best else never] - 1..way.won(move) {
+    if at != way.lost(move) and mentor_of[ranking[at]] == move.mentor { return ranking[at] }
+  }
+
+  ranking[way.won(move)]
 }

@@ -1,7 +1,7 @@
 // Runs large markets of several shapes through the package, checks the answers, and prints the
 // times. An argument multiplies their sizes.
 
-import pairings { Market, Pairing }
+import pairings { CapacityMarket, Market, Pairing }
 import random
 
 data Shape { name: Text, mentors: List<List<Int>>, learners: List<List<Int>> }
@@ -77,6 +77,55 @@ fn chain(couples: Int) -> Shape {
   }
 }
 
+// Each learner ranks ten mentors at random, and is ranked back.
+fn scarce(mentor_count: Int, learner_count: Int) -> Shape {
+  var rng = random.new(4)
+  var mentors = List<List<Int>>.filled(mentor_count, [])
+  var learners = List<List<Int>>.filled(learner_count, [])
+  for learner in 0..learner_count {
+    while learners[learner].size < 10 {
+      mentor = rng.below(mentor_count)
+      if learners[learner].has(mentor) { continue }
+      learners[learner].push(mentor)
+      mentors[mentor].push(learner)
+    }
+  }
+
+  for edit ranking in mentors { rng.shuffle(edit ranking) }
+  Shape { name: "{learner_count} learners for {mentor_count} mentors", mentors, learners }
+}
+
+// With `half` places each, two mentors trade all their learners, one rotation at a time.
+fn traded(half: Int) -> Shape {
+  Shape {
+    name: "two mentors who trade {2 * half} learners",
+    mentors: List.filled_by(
+      2,
+      mentor => List.filled_by(2 * half, at => (at + mentor * half) % (2 * half)),
+    ),
+    learners: List.filled_by(2 * half, learner => if learner < half { [1, 0] } else { [0, 1] }),
+  }
+}
+
+fn check_with_capacity(shape: Shape, capacity: Int) {
+  started = Clock.monotonic()
+  market = CapacityMarket.new(shape.mentors, shape.learners, shape.mentors.map(_ => capacity))
+  lowest = market.lowest_total_rank()
+  taken = Clock.monotonic() - started
+  if taken > 5s { fail Wrong { shape: shape.name, what: "the time" } }
+
+  if market.audit(lowest.pairs()) != :stable(lowest) {
+    fail Wrong { shape: shape.name, what: "the audit" }
+  }
+
+  all = List.filled_by(market.rotations().size, number => number)
+  if market.after_rotations(all) != market.favorite_of(:learners) {
+    fail Wrong { shape: shape.name, what: "the rotations" }
+  }
+
+  Console.print("{shape.name}, with capacity {capacity}: built and weighed in {taken}")
+}
+
 fn check(shape: Shape) {
   started = Clock.monotonic()
   market = Market.new(shape.mentors, shape.learners)
@@ -125,4 +174,9 @@ fn main() {
   check(sparse(100_000 * scale))
   check(crossed(256 * scale))
   check(chain(10_000 * scale))
+  for capacity in [100, Int.max_value()] {
+    check_with_capacity(scarce(500 * scale, 50_000 * scale), capacity)
+  }
+
+  check_with_capacity(traded(100_000 * scale), 100_000 * scale)
 }
