@@ -1,10 +1,17 @@
 // Laws that cover several pairings or calls. This file is only here for its proofs.
 
+import ./src/audit { blocking_in_pairs }
+import ./src/stability { holds }
+import ./src/sums { one_term }
+import ./src/loads { sum_by_mentors }
+import ./src/cutoffs { are_received }
 import ./pairings { Market }
-import ./src/lattice { ready_means_unlocked }
-import ./src/opposition { partners_disagree }
+import ./src/lattice { ready_means_exposed }
+import ./src/opposition { loads_are_fixed, partners_disagree }
 import ./src/order { made_means_ready, rotations_decide }
-import ./src/pairing { Pair, Pairing, is_stable_in }
+import ./src/pairing {
+  Pair, Pairing, best_ranks_add_up, is_stable_in, one_place_each, unmatched_means_no_load,
+}
 import ./src/rankings { Rankings, Side }
 import ./src/route { last_has_made }
 
@@ -24,6 +31,8 @@ pub proof fn nobody_has_an_unranked_or_shared_partner(
     or pairing.mentor_of.get(learner) == some(some(mentor))
   claim pairing.learner_of[mentor] == learner and pairing.mentor_of[learner] == mentor
   claim mentors[mentor].has(learner) and learners[learner].has(mentor)
+
+  one_place_each(market.lattice.rankings, pairing)
 }
 
 // If two people ranked each other, one of them has a partner who's at least as high on their list.
@@ -41,6 +50,8 @@ pub proof fn no_two_would_rather_have_each_other(
     (pairing.learner_of[mentor] is some(partner) and mentors[mentor][..i + 1].has(partner))
       or (pairing.mentor_of[learner] is some(rival) and learners[learner][..j + 1].has(rival))
   }
+
+  one_place_each(market.lattice.rankings, pairing)
 }
 
 // The converse, so that a definition of stability that asked too much couldn't hide any pairings.
@@ -78,7 +89,10 @@ pub proof fn harmless_pairs_are_stable(
 
   if market.audit(pairs) returns :unstable(objections) {
     prove every pair: Pair { not objections.unranked.has(pair) }
-    prove every pair: Pair { not objections.blocking.has(pair) }
+    prove every pair: Pair { not objections.blocking.has(pair) } by {
+      blocking_in_pairs(market.lattice.rankings, pairs, pair.mentor, pair.learner)
+    }
+
     prove if objections.unranked.size > 0 { objections.unranked.has(objections.unranked[0]) }
     prove if objections.blocking.size > 0 { objections.blocking.has(objections.blocking[0]) }
   }
@@ -107,6 +121,8 @@ pub proof fn totals_add_up_the_ranks(market: Market, pairing: Pairing, side: Sid
   require market.is_stable(pairing)
   claim pairing.side_total(side) == pairing.ranks(side).sum(rank => rank else 0)
   claim pairing.total_rank() == pairing.side_total(:mentors) + pairing.side_total(:learners)
+
+  best_ranks_add_up(market.lattice.rankings, pairing)
 }
 
 // This is by the totals that a caller would compare.
@@ -129,6 +145,13 @@ pub proof fn the_same_people_are_unmatched(rankings: Rankings, first: Pairing, s
 
   partners_disagree(rankings, first, second)
   partners_disagree(rankings, second, first)
+  prove every mentor in 0..rankings.mentors.size {
+    (first.learner_of[mentor] is none) == (second.learner_of[mentor] is none)
+  } by {
+    loads_are_fixed(rankings, first, second, mentor)
+    unmatched_means_no_load(rankings, first, mentor)
+    unmatched_means_no_load(rankings, second, mentor)
+  }
 }
 
 // So no rotation requires one that it could be made without.
@@ -166,7 +189,8 @@ pub proof fn a_ready_rotation_starts_from_the_partners_it_names(
   }
 
   if market.after_rotations(numbers) returns reached {
-    ready_means_unlocked(market.lattice, reached, next)
+    ready_means_exposed(market.lattice, reached, next)
+    one_place_each(market.lattice.rankings, reached)
   }
 }
 

@@ -1,8 +1,14 @@
 // Judges a pairing that a caller proposes.
 
-import ./pairing { Pair, Pairing, is_blocking, is_stable_in }
+import ./sums { only_some_count }
+import ./cutoffs { are_received }
+import ./loads { load_of_nobody, loads_after_a_change }
+import ./pairing { Pair, Pairing, is_blocking, is_stable_in, places_show_stability }
 import ./rankings { Fault, Rankings, Side }
-import ./stability { are_returned, blocks, fits, holds, is_stable, load, place, rank_each_other }
+import ./stability {
+  are_returned, blocks, fits, holds, is_stable, load, place, rank_each_other, rank_received,
+  would_rather,
+}
 
 pub type Audit = stable(Pairing) | unstable(Objections)
 
@@ -61,10 +67,12 @@ fn judge(rankings: Rankings, pairs: ProofOnly<List<Pair>>, take mentor_of: List<
   pairing = Pairing.new(rankings, mentor_of)
   unranked = find_unranked(rankings, pairing)
   blocking = find_blocking(rankings, pairing)
+  proof places_show_stability(rankings, pairing)
+  proof pairs_decide(rankings, pairing.mentor_of, pairs)
   if unranked.is_empty() and blocking.is_empty() {
     prove is_stable_in(rankings, pairing) by {
-      prove every mentor, partner in pairing.learner_of {
-        if partner is some(learner) { not unranked.has(Pair { mentor, learner }) }
+      prove every learner, partner in pairing.mentor_of {
+        if partner is some(mentor) { not unranked.has(Pair { mentor, learner }) }
       }
 
       prove every mentor in 0..rankings.mentors.size {
@@ -182,6 +190,59 @@ spec fn mentors_in(pairs: [Pair], learner_count: Int) -> [Int?] {
     .map(learner => pairs.first_where(pair => pair.learner == learner)?.mentor)
 }
 
+// What it means to block, in terms of the pairs themselves.
+pub proof fn blocking_in_pairs(rankings: Rankings, pairs: [Pair], mentor: Int, learner: Int) {
+  require pairs.all_distinct(pair => pair.learner),
+    every pair in pairs { 0 <= pair.learner < rankings.learners.size }
+
+  spec mentor_of = mentors_in(pairs, rankings.learners.size)
+  claim if blocks(rankings, mentor_of, mentor, learner) {
+    rank_each_other(rankings, mentor, learner)
+      and (every pair in pairs {
+        if pair.learner == learner {
+          would_rather(rankings.learners[learner], mentor, pair.mentor)
+        }
+      })
+      and (times_named(pairs, mentor) < rankings.capacities[mentor] or any pair in pairs {
+        pair.mentor == mentor and would_rather(rankings.mentors[mentor], learner, pair.learner)
+      })
+  }
+
+  prove every pair in pairs { mentor_of[pair.learner] == pair.mentor }
+  prove every held, partner in mentor_of {
+    if partner == mentor {
+      any pair in pairs { pair.mentor == mentor and pair.learner == held }
+    }
+  }
+
+  prove load(mentor_of, mentor) == times_named(pairs, mentor) by {
+    unfold load(mentor_of, mentor)
+    only_some_count(
+      mentor_of.size,
+      pairs,
+      pair => pair.learner,
+      held => Int(holds(mentor_of, mentor, held)),
+    )
+    prove times_named(pairs, mentor)
+      == pairs.sum(pair => Int(holds(mentor_of, mentor, pair.learner)))
+  }
+
+  unfold blocks(rankings, mentor_of, mentor, learner)
+}
+
+proof fn pairs_decide(rankings: Rankings, mentor_of: [Int?], pairs: [Pair]) {
+  require stands_for(rankings, mentor_of, pairs)
+  claim mentor_of == mentors_in(pairs, rankings.learners.size)
+
+  prove every pair in pairs {
+    pairs.has(pair) and holds(mentor_of, pair.mentor, pair.learner)
+  }
+
+  prove every learner, partner in mentor_of {
+    if partner is some(mentor) { pairs.has(Pair { mentor, learner }) }
+  }
+}
+
 fn read_one_to_one(rankings: Rankings, pairs: [Pair]) -> List<Int?> {
   proved require rankings.is_one_to_one()
   claim succeeds == is_pairing(rankings, pairs)
@@ -190,8 +251,16 @@ fn read_one_to_one(rankings: Rankings, pairs: [Pair]) -> List<Int?> {
 
   var learner_of = List<Int?>.filled(rankings.mentors.size, none)
   var mentor_of = List<Int?>.filled(rankings.learners.size, none)
+  prove every mentor in 0..rankings.mentors.size { load(mentor_of, mentor) == 0 } by {
+    load_of_nobody(mentor_of, mentor)
+  }
+
   for at, pair in pairs {
     invariant is_pairing(rankings, pairs[..at])
+    invariant every mentor, partner in learner_of {
+      load(mentor_of, mentor) == Int(partner is not none)
+    }
+
     invariant every done in 0..at {
       learner_of[pairs[done].mentor] == pairs[done].learner
         and mentor_of[pairs[done].learner] == pairs[done].mentor
@@ -208,7 +277,9 @@ fn read_one_to_one(rankings: Rankings, pairs: [Pair]) -> List<Int?> {
     check_free(:mentors, learner_of, pair.mentor)
     check_free(:learners, mentor_of, pair.learner)
     learner_of[pair.mentor] = pair.learner
+    spec before = mentor_of
     mentor_of[pair.learner] = pair.mentor
+    proof loads_after_a_change(before, mentor_of, pair.learner)
   }
 
   mentor_of
@@ -222,7 +293,28 @@ fn read_with_capacities(rankings: Rankings, pairs: [Pair]) -> List<Int?> {
 
   var room = copy rankings.capacities
   var mentor_of = List<Int?>.filled(rankings.learners.size, none)
-  for pair in pairs {
+  prove every mentor in 0..rankings.mentors.size { load(mentor_of, mentor) == 0 } by {
+    load_of_nobody(mentor_of, mentor)
+  }
+
+  for at, pair in pairs {
+    invariant room.size == rankings.mentors.size and pairs[..at].all_distinct(each => each.learner)
+    invariant every done in 0..at {
+      0 <= pairs[done].mentor < room.size
+        and holds(mentor_of, pairs[done].mentor, pairs[done].learner)
+    }
+
+    invariant every learner, partner in mentor_of {
+      if partner is some(mentor) { pairs[..at].has(Pair { mentor, learner }) }
+    }
+
+    invariant every mentor, left in room {
+      left >= 0
+        and left + load(mentor_of, mentor) == rankings.capacities[mentor]
+        and load(mentor_of, mentor) == times_named(pairs[..at], mentor)
+    }
+
+    prove times_named(pairs[..at], pair.mentor) < times_named(pairs, pair.mentor)
     Pair { mentor, learner } = pair
     check_known(:mentors, room.size, mentor)
     check_free(:learners, mentor_of, learner)
@@ -231,7 +323,9 @@ fn read_with_capacities(rankings: Rankings, pairs: [Pair]) -> List<Int?> {
     }
 
     room[mentor] -= 1
+    spec before = mentor_of
     mentor_of[learner] = mentor
+    proof loads_after_a_change(before, mentor_of, learner)
   }
 
   mentor_of
@@ -256,7 +350,25 @@ fn find_unranked(rankings: Rankings, pairing: Pairing) -> List<Pair> {
   claim are_by_number(result)
 
   var unranked = List<Pair>()
+  prove every learner, given in pairing.ranks_received {
+    given == rank_received(rankings.mentors, pairing.mentor_of, learner)
+  } by {
+    unfold are_received(rankings.mentors, pairing.mentor_of, pairing.ranks_received)
+  }
+
   for learner, partner in pairing.mentor_of {
+    invariant every pair in unranked { pair.learner < learner }
+    invariant every j in 0..unranked.size {
+      every i in 0..j { unranked[i].learner < unranked[j].learner }
+    }
+
+    invariant every pair: Pair {
+      unranked.has(pair)
+        == (pair.learner < learner
+          and pairing.has(pair)
+          and not rank_each_other(rankings, pair.mentor, pair.learner))
+    }
+
     mentor = partner else continue
     if pairing.ranks_received[learner] == 0
         or pairing.learner_places[learner] == rankings.learners[learner].size {
@@ -264,7 +376,7 @@ fn find_unranked(rankings: Rankings, pairing: Pairing) -> List<Pair> {
     }
   }
 
-  unranked.sort_by_int(pair => pair.mentor)
+  unranked.sort_by(pair => (pair.mentor, pair.learner))
   unranked
 }
 

@@ -35,6 +35,9 @@ pub fn check_capacities(mentors: [List<Int>], capacities: [Int]) fails BadCapaci
 
   var total: i128 = 0
   for mentor, ranking in mentors {
+    invariant total == total_bound(mentors, capacities, mentor) and 0 <= total <= max_choices
+
+    proof bound_grows(mentors, capacities, mentor, mentors.size)
     total += i128(ranking.size) * min(capacities[mentor], ranking.size)
     if total > max_choices { fail :too_large }
   }
@@ -71,4 +74,21 @@ pub spec fn own_bound(mentors: [List<Int>], capacities: [Int], mentor: Int) -> I
 
   if not 0 <= mentor < min(mentors.size, capacities.size) or capacities[mentor] < 0 { return 0 }
   mentors[mentor].size * min(capacities[mentor], mentors[mentor].size)
+}
+
+proof fn bound_grows(mentors: [List<Int>], capacities: [Int], mentor: Int, count: Int) {
+  require 0 <= mentor < count
+  claim total_bound(mentors, capacities, mentor + 1)
+    == total_bound(mentors, capacities, mentor) + own_bound(mentors, capacities, mentor)
+  claim total_bound(mentors, capacities, mentor + 1) <= total_bound(mentors, capacities, count)
+}
+
+pub proof fn ones_are_capacities(mentors: [List<Int>], ones: [Int]) {
+  require choice_count(mentors) <= max_choices,
+    ones.size == mentors.size,
+    every one in ones { one == 1 }
+  claim are_capacities(mentors, ones)
+
+  prove every mentor, ranking in mentors { own_bound(mentors, ones, mentor) == ranking.size }
+  prove total_bound(mentors, ones, mentors.size) == choice_count(mentors)
 }

@@ -1,7 +1,7 @@
 // How a tie for the lowest total is broken, and what that asks of the rotations. Someone *concedes*
 // if another stable pairing would give them a better partner. This module has only proofs.
 
-import ./cycle { Move, left_by }
+import ./cycle { Move, displaces, left_by, previous }
 import ./lattice { Lattice, is_step }
 import ./opposition { partners_disagree }
 import ./order { moved_by_a_rotation }
@@ -106,10 +106,13 @@ proof fn someone_concedes(lattice: Lattice, pairing: Pairing, number: Int, rank_
   moves = lattice.rotations[number].moves
   unfold is_step(lattice.rankings, before, reached, moves)
   learners_gain_together(lattice.rankings, before, reached, moves)
-  prove every move in moves {
+  prove every i, move in moves {
     learner = left_by(lattice.rankings, move)
     before.learner_places[learner] == standing_before(lattice.rankings, move)
       and reached.learner_places[learner] < before.learner_places[learner]
+  } by {
+    prove displaces(lattice.rankings, moves[previous(moves, i)], move)
+    prove reached.mentor_of[left_by(lattice.rankings, move)] == moves[previous(moves, i)].mentor
   }
 }
 
@@ -129,11 +132,8 @@ proof fn nobody_concedes(lattice: Lattice, pairing: Pairing, rival: Pairing, ran
   prove every learner, at in pairing.learner_places {
     at < rank_limit or at <= rival.learner_places[learner]
   } by {
-    partners_disagree(lattice.rankings, rival, pairing)
-    if pairing.mentor_of[learner] is some(mentor) {
-      route_ends(lattice, rival)
-      left_by_a_rotation(lattice, pairing, mentor, lattice.rotations.size)
-    }
+    route_ends(lattice, rival)
+    left_by_a_rotation(lattice, pairing, learner, lattice.rotations.size)
   }
 }
 

@@ -4,6 +4,7 @@
 // a free place, or -1 if their capacity is 0. They would rather have just the learners before it,
 // so it does for a mentor what the place of their one partner does for a learner.
 
+import ./loads { load_before, load_down_a_ranking, load_of_nobody, whole_load_before }
 import ./rankings { Rankings }
 import ./stability { fits, holds, load, place, rank_received }
 
@@ -32,16 +33,37 @@ pub fn read_ranking(
   ranking = rankings.mentors[mentor]
   var room = rankings.capacities[mentor]
   var best: Int? = none
+  proof load_of_nobody(mentor_of, mentor)
   if room == 0 { return (best, -1) }
 
+  proof load_down_a_ranking(rankings, mentor_of, mentor)
   for at, learner in ranking {
+    invariant room > 0
+      and room == rankings.capacities[mentor] - load_before(ranking, mentor_of, mentor, at)
+    invariant if best is none {
+      every i in 0..at { mentor_of[ranking[i]] != mentor }
+    } else {
+      is_best(ranking, mentor_of, mentor, best)
+    }
+
+    invariant ranks_received.size == mentor_of.size and every other, given in ranks_received {
+      given
+        == if mentor_of[other] == mentor and place(ranking, other) < at {
+          place(ranking, other) + 1
+        } else {
+          old ranks_received[other]
+        }
+    }
+
     if mentor_of[learner] != mentor { continue }
     ranks_received[learner] = at + 1
     if best is none { best = learner }
     room -= 1
+    proof whole_load_before(ranking, mentor_of, mentor, at + 1)
     if room == 0 { return (best, at) }
   }
 
+  proof whole_load_before(ranking, mentor_of, mentor, ranking.size)
   (best, ranking.size)
 }
 

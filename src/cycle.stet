@@ -1,6 +1,9 @@
 // A cycle of partner exchanges, and why making one keeps a pairing stable.
 
-import ./pairing { Pairing, is_blocking, is_stable_in }
+import ./opposition { gain_moves_a_cutoff, mentors_decide }
+import ./stability { are_willing }
+import ./reseating { are_reseated, can_reseat, can_swap, one_swaps }
+import ./pairing { Pairing, is_blocking, is_stable_in, learners_decide }
 import ./rankings { Rankings }
 
 // A mentor's cutoff moves down their ranking, from one place to a later one. They join the learner
@@ -17,14 +20,40 @@ pub fn rotate(rankings: Rankings, edit pairing: Pairing, moves: [Move]) {
   claim is_stable_in(rankings, pairing) and is_rotated(old pairing, pairing, moves)
   claim every learner, at in pairing.learner_places { at <= old pairing.learner_places[learner] }
 
+  spec before = pairing
+  proof exposed_can_reseat(rankings, pairing, moves)
   pairing.reseat(rankings, moves, :forward)
+  proof reseated_is_stable(rankings, before, pairing, moves)
+}
+
+proof fn reseated_is_stable(rankings: Rankings, before: Pairing, pairing: Pairing, moves: [Move]) {
+  require is_stable_in(rankings, before),
+    is_cycle(rankings, moves),
+    is_exposed(rankings, before, moves)
+  require pairing.has_places_in(rankings),
+    is_rotated(before, pairing, moves),
+    are_reseated(rankings, before.mentor_of, pairing.mentor_of, moves, :forward)
+  claim is_stable_in(rankings, pairing)
+  claim every learner, at in pairing.learner_places { at <= before.learner_places[learner] }
+
+  prove every i, move in moves {
+    rankings.mentor_standings[move.mentor][move.new_place]
+      < before.learner_places[joined_by(rankings, move)]
+  } by {
+    prove displaces(rankings, move, moves[after(moves, i)])
+  }
+
+  prove every learner, at in pairing.learner_places { at <= before.learner_places[learner] }
+  prove are_willing(rankings, pairing.mentor_of)
+
+  stable_means_refused(rankings, before)
 
   // No learner did worse, and each mentor passed over only learners who refuse them.
   prove every mentor, at in pairing.mentor_places {
     is_refused_before(rankings, pairing, mentor, at)
   }
 
-  proof refused_means_unblocked(rankings, pairing)
+  refused_means_unblocked(rankings, pairing)
 }
 
 // Takes back a cycle that led here from `before`.
@@ -40,7 +69,10 @@ pub fn unrotate(
   proved require is_exposed(rankings, before, moves), is_rotated(before, pairing, moves)
   claim pairing == before
 
+  proof rotated_can_reseat(rankings, before, pairing, moves)
+  spec reached = pairing
   pairing.reseat(rankings, moves, :back)
+  proof there_and_back(rankings, before, reached, pairing, moves)
 }
 
 // Whether each mentor moves to the learner whom the next one leaves, and who likes them better.
@@ -111,7 +143,7 @@ pub proof fn stable_means_refused(rankings: Rankings, pairing: Pairing) {
   }
 }
 
-proof fn refused_means_unblocked(rankings: Rankings, pairing: Pairing) {
+pub proof fn refused_means_unblocked(rankings: Rankings, pairing: Pairing) {
   require pairing.has_places_in(rankings)
   require every mentor, at in pairing.mentor_places {
     is_refused_before(rankings, pairing, mentor, at)
@@ -122,4 +154,80 @@ proof fn refused_means_unblocked(rankings: Rankings, pairing: Pairing) {
       not is_blocking(rankings, pairing, mentor, learner)
     }
   }
+}
+
+proof fn exposed_can_reseat(rankings: Rankings, pairing: Pairing, moves: [Move]) {
+  require is_stable_in(rankings, pairing),
+    is_cycle(rankings, moves),
+    is_exposed(rankings, pairing, moves)
+  claim can_reseat(rankings, pairing.mentor_of, moves, :forward)
+
+  prove every move in moves { can_swap(rankings, pairing.mentor_of, move, :forward) }
+  prove every i in 0..moves.size {
+    joined_by(rankings, moves[i]) == left_by(rankings, moves[after(moves, i)])
+      and after(moves, previous(moves, i)) == i
+  }
+
+  prove moves.all_distinct(move => joined_by(rankings, move))
+}
+
+// A step moves just the learners whom its mentors join.
+pub proof fn rotated_means_reseated(
+  rankings: Rankings,
+  before: Pairing,
+  reached: Pairing,
+  moves: [Move],
+) {
+  require is_stable_in(rankings, before), is_stable_in(rankings, reached), is_cycle(rankings, moves)
+  require is_exposed(rankings, before, moves), is_rotated(before, reached, moves)
+  claim are_reseated(rankings, before.mentor_of, reached.mentor_of, moves, :forward)
+  claim every learner, at in reached.learner_places { at <= before.learner_places[learner] }
+
+  prove every move in moves { reached.mentor_of[joined_by(rankings, move)] == move.mentor }
+  prove every mentor, at in before.mentor_places { at <= reached.mentor_places[mentor] }
+  prove every learner, at in reached.learner_places { at <= before.learner_places[learner] } by {
+    gain_moves_a_cutoff(rankings, before, reached, learner)
+  }
+
+  prove every learner, partner in reached.mentor_of {
+    partner == before.mentor_of[learner]
+      or any move in moves { joined_by(rankings, move) == learner }
+  } by {
+    gain_moves_a_cutoff(rankings, reached, before, learner)
+  }
+}
+
+proof fn rotated_can_reseat(rankings: Rankings, before: Pairing, reached: Pairing, moves: [Move]) {
+  require is_stable_in(rankings, before), is_stable_in(rankings, reached), is_cycle(rankings, moves)
+  require is_exposed(rankings, before, moves), is_rotated(before, reached, moves)
+  claim can_reseat(rankings, reached.mentor_of, moves, :back)
+
+  prove moves.all_distinct(move => left_by(rankings, move))
+  prove every i, move in moves {
+    left_by(rankings, move) == joined_by(rankings, moves[previous(moves, i)])
+  }
+
+  prove every i, move in moves { can_swap(rankings, reached.mentor_of, move, :back) } by {
+    exposed_can_reseat(rankings, before, moves)
+    rotated_means_reseated(rankings, before, reached, moves)
+    one_swaps(rankings, moves, :forward, before.mentor_of, reached.mentor_of, i)
+  }
+}
+
+proof fn there_and_back(
+  rankings: Rankings,
+  before: Pairing,
+  reached: Pairing,
+  pairing: Pairing,
+  moves: [Move],
+) {
+  require is_stable_in(rankings, before), is_stable_in(rankings, reached), is_cycle(rankings, moves)
+  require is_exposed(rankings, before, moves), is_rotated(before, reached, moves)
+  require pairing.has_places_in(rankings),
+    are_reseated(rankings, reached.mentor_of, pairing.mentor_of, moves, :back)
+  claim pairing == before
+
+  rotated_means_reseated(rankings, before, reached, moves)
+  prove every learner, partner in pairing.mentor_of { partner == before.mentor_of[learner] }
+  learners_decide(rankings, pairing, before)
 }

@@ -1,6 +1,6 @@
 // The rotations as callers see them, with people in place of places.
 
-import ./cycle { Move, is_cycle }
+import ./cycle { Move, after, displaces, is_cycle, joined_by }
 import ./lattice { Lattice }
 import ./pairing { Pairing, is_stable_in }
 import ./rankings { Rankings }
@@ -151,10 +151,11 @@ pub proof fn made_rotations_lead_there(
   claim leads_to(lattice.mentors_favorite, rotations, numbers, pairing)
 
   route_ends(lattice, pairing)
-  prove every mentor, partner in lattice.mentors_favorite.learner_of {
-    pairing.learner_of[mentor] == partner_after(rotations, numbers, rotations.size, mentor, partner)
+  prove every learner, partner in lattice.mentors_favorite.mentor_of {
+    pairing.mentor_of[learner]
+      == partner_after(rotations, numbers, rotations.size, learner, partner)
   } by {
-    follows_the_route(lattice, rotations, numbers, pairing, rotations.size, mentor)
+    follows_the_route(lattice, rotations, numbers, pairing, rotations.size, learner)
   }
 }
 
@@ -164,25 +165,58 @@ proof fn follows_the_route(
   numbers: [Int],
   pairing: Pairing,
   count: Int,
-  mentor: Int,
+  learner: Int,
 ) {
   require describes(lattice, rotations), is_stable_in(lattice.rankings, pairing)
   require every number in 0..rotations.size {
     lattice.has_made(pairing, number) == numbers.has(number)
   }
 
-  require 0 <= count <= rotations.size, 0 <= mentor < lattice.rankings.mentors.size
+  require 0 <= count <= rotations.size, 0 <= learner < lattice.rankings.learners.size
   decreases count
   claim partner_after(
     rotations,
     numbers,
     count,
-    mentor,
-    lattice.mentors_favorite.learner_of[mentor],
-  ) == lattice.rankings.mentors[mentor].get(place_by(lattice, pairing, count, mentor))
+    learner,
+    lattice.mentors_favorite.mentor_of[learner],
+  ) == lattice.rankings.learners[learner].get(place_by(lattice, pairing, count, learner))
 
   if count > 0 {
-    follows_the_route(lattice, rotations, numbers, pairing, count - 1, mentor)
-    route_step(lattice, pairing, count - 1)
+    follows_the_route(lattice, rotations, numbers, pairing, count - 1, learner)
+    one_exchange(lattice, rotations, pairing, count - 1, learner)
+  } else {
+    route_ends(lattice, pairing)
+  }
+}
+
+proof fn one_exchange(
+  lattice: Lattice,
+  rotations: [Rotation],
+  pairing: Pairing,
+  number: Int,
+  learner: Int,
+) {
+  require describes(lattice, rotations), is_stable_in(lattice.rankings, pairing)
+  require 0 <= number < rotations.size, 0 <= learner < lattice.rankings.learners.size
+
+  spec reached = place_by(lattice, pairing, number + 1, learner)
+  claim if lattice.has_made(pairing, number)
+      and rotations[number].exchanges.first_where(exchange => exchange.joins == learner)
+        is some(exchange) {
+    lattice.rankings.learners[learner].get(reached) == exchange.mentor
+  } else {
+    reached == place_by(lattice, pairing, number, learner)
+  }
+
+  moves = lattice.rotations[number].moves
+  route_step(lattice, pairing, number)
+  prove every i, move in moves {
+    rotations[number].exchanges[i].joins == joined_by(lattice.rankings, move)
+      and lattice.rankings.learners[joined_by(lattice.rankings, move)].get(
+        lattice.rankings.mentor_standings[move.mentor][move.new_place]
+      ) == rotations[number].exchanges[i].mentor
+  } by {
+    prove displaces(lattice.rankings, move, moves[after(moves, i)])
   }
 }

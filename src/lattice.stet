@@ -2,8 +2,10 @@
 // learners'. There may be exponentially many pairings, but there are fewer rotations than choices
 // in the rankings.
 
-import ./cycle { Move, Rotation, is_cycle, is_exposed, is_rotated, rotate, stable_means_refused }
-import ./opposition { partners_disagree }
+import ./cycle {
+  Move, Rotation, is_cycle, is_exposed, is_rotated, left_by, rotate, stable_means_refused,
+}
+import ./opposition { cutoff_decides, mentors_decide, partners_disagree }
 import ./pairing { Pairing, is_stable_in }
 import ./passing { exposed_means_indivisible, has_passed, is_indivisible }
 import ./prerequisites { Milestones, are_prerequisites, is_unlocked }
@@ -101,8 +103,7 @@ pub fn Lattice.apply(self, edit pairing: Pairing, number: Int) {
     @has_made(pairing, other) == (other == number or @has_made(old pairing, other))
   }
 
-  proof stable_means_refused(@rankings, pairing)
-  proof ready_means_unlocked(self, pairing, number)
+  proof ready_means_exposed(self, pairing, number)
   rotate(@rankings, edit pairing, @rotations[number].moves)
 }
 
@@ -121,6 +122,23 @@ pub proof fn ready_means_unlocked(lattice: Lattice, pairing: Pairing, number: In
   claim every required in lattice.rotations[number].requires { 0 <= required < number }
   claim lattice.is_ready(pairing, number)
     == is_unlocked(lattice.rankings, pairing, lattice.rotations[number].moves)
+}
+
+pub proof fn ready_means_exposed(lattice: Lattice, pairing: Pairing, number: Int) {
+  require is_stable_in(lattice.rankings, pairing), 0 <= number < lattice.rotations.size
+  require lattice.is_ready(pairing, number), not lattice.has_made(pairing, number)
+  claim is_exposed(lattice.rankings, pairing, lattice.rotations[number].moves)
+
+  moves = lattice.rotations[number].moves
+  stable_means_refused(lattice.rankings, pairing)
+  ready_means_unlocked(lattice, pairing, number)
+  prove every move in moves { pairing.mentor_places[move.mentor] == move.old_place }
+  prove every move in moves {
+    pairing.mentor_of[left_by(lattice.rankings, move)] == move.mentor
+  } by {
+    unfold is_step(lattice.rankings, lattice.stations[number], lattice.stations[number + 1], moves)
+    cutoff_decides(lattice.rankings, lattice.stations[number], pairing, move.mentor)
+  }
 }
 
 // Whether each is an indivisible cycle with the right requirements, and each mentor's moves come in
@@ -242,10 +260,4 @@ proof fn cycle_uses_room(rankings: Rankings, before: Pairing, reached: Pairing, 
   unfold is_step(rankings, before, reached, moves)
   prove every mentor, at in before.mentor_places { at <= reached.mentor_places[mentor] }
   prove before.mentor_places[moves[0].mentor] < reached.mentor_places[moves[0].mentor]
-}
-
-pub proof fn mentors_decide(rankings: Rankings, a: Pairing, b: Pairing) {
-  require is_stable_in(rankings, a), is_stable_in(rankings, b)
-  require every mentor, at in a.mentor_places { b.mentor_places[mentor] == at }
-  claim a == b
 }

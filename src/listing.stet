@@ -8,7 +8,7 @@ import ./cycle { unrotate }
 import ./lattice { Lattice }
 import ./order {
   differ_by_one, is_cut_at, is_exhausted_from, is_later, is_the_next, none_is_later_than_last,
-  parts_before,
+  parts_before, rotations_decide,
 }
 import ./pairing { Pairing, is_stable_in }
 
@@ -26,6 +26,14 @@ pub fn list_pairings(lattice: Lattice) -> Listing {
     pairing: lattice.mentors_favorite,
     is_made: List.filled(lattice.rotations.size, false),
     made_from: proof_only(lattice.rotations.map(_ => lattice.mentors_favorite)),
+  }
+
+  prove every rival: Pairing {
+    if is_stable_in(lattice.rankings, rival) {
+      rival == lattice.mentors_favorite or is_later(lattice, rival, lattice.mentors_favorite)
+    }
+  } by {
+    rotations_decide(lattice, rival, lattice.mentors_favorite)
   }
 
   Listing { lattice, cursor }

@@ -2,8 +2,9 @@
 // of two pairings, the later is the one that has made the first rotation on which they differ. This
 // module has only proofs.
 
+import ./opposition { mentors_decide }
 import ./cycle { is_exposed, is_rotated, stable_means_refused }
-import ./lattice { Lattice, ready_means_unlocked }
+import ./lattice { Lattice, ready_means_exposed, ready_means_unlocked }
 import ./pairing { Pairing, is_stable_in }
 import ./route { last_has_made }
 
@@ -93,8 +94,7 @@ pub proof fn differ_by_one(lattice: Lattice, before: Pairing, pairing: Pairing, 
   claim is_rotated(before, pairing, lattice.rotations[number].moves)
 
   made_means_ready(lattice, pairing, number)
-  ready_means_unlocked(lattice, before, number)
-  stable_means_refused(lattice.rankings, before)
+  ready_means_exposed(lattice, before, number)
   moved_by_a_rotation(lattice, before, pairing)
   moved_by_a_rotation(lattice, pairing, before)
 }
@@ -115,6 +115,9 @@ pub proof fn rotations_decide(lattice: Lattice, a: Pairing, b: Pairing) {
   // If they've made the same rotations, no mentor is further down in either.
   moved_by_a_rotation(lattice, a, b)
   moved_by_a_rotation(lattice, b, a)
+  if first_difference(lattice, a, b) == lattice.rotations.size {
+    mentors_decide(lattice.rankings, a, b)
+  }
 }
 
 // A mentor who is further down in one pairing was taken there by a rotation that only it has made.

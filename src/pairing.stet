@@ -1,11 +1,17 @@
 // A pairing, and how well each person does in it.
 
-import ./cutoffs { are_best, are_cutoffs, are_received, read_ranking }
+import ./sums { one_term }
+import ./loads { load_of_nobody, load_of_one, ranks_received_are_bounded, sum_by_mentors }
+import ./cutoffs { are_best, are_cutoffs, are_received, is_best, is_cutoff, read_ranking }
 import ./cycle { Move }
 import ./rankings { Rankings, Side, max_choices, places_are_bounded }
-import ./reseating { Way, move_learners, move_mentors }
+import ./reseating {
+  Way, are_reseated, can_reseat, have_new_cutoffs, move_learners, move_mentors,
+  reseating_keeps_mentors,
+}
 import ./stability {
-  are_known, are_returned, are_willing, fits, place, rank, sum_of_ranks, sum_of_ranks_received,
+  are_known, are_returned, are_willing, blocks, fits, holds, is_stable, load, place, rank,
+  rank_received, sum_of_ranks, sum_of_ranks_received,
 }
 
 pub data Pair { mentor: Int, learner: Int }
@@ -38,13 +44,27 @@ internal fn Pairing.new(rankings: Rankings, take mentor_of: List<Int?>) -> Pairi
   var mentor_places = List.filled(rankings.mentors.size, 0)
   var ranks_received = List.filled(mentor_of.size, 0)
   for mentor in 0..rankings.mentors.size {
+    invariant every done in 0..mentor {
+      is_best(rankings.mentors[done], mentor_of, done, learner_of[done])
+    }
+
+    invariant every done in 0..mentor { is_cutoff(rankings, mentor_of, done, mentor_places[done]) }
+    invariant ranks_received.size == mentor_of.size and every learner, given in ranks_received {
+      given
+        == if mentor_of[learner] is some(own) and own < mentor {
+          rank_received(rankings.mentors, mentor_of, learner)
+        } else {
+          0
+        }
+    }
+
     (best, cutoff) = read_ranking(rankings, mentor_of, mentor, edit ranks_received)
     learner_of[mentor] = best
     mentor_places[mentor] = cutoff
   }
 
   learner_places = find_places(rankings.learners, mentor_of)
-  proof places_are_bounded(rankings.learners, learner_places)
+  proof parts_are_sound(rankings, mentor_of, learner_of, learner_places, ranks_received)
   Pairing { learner_of, mentor_of, mentor_places, learner_places, ranks_received }
 }
 
@@ -60,6 +80,12 @@ fn find_places(rankings: [List<Int>], partners: [Int?]) -> List<Int> {
 
 // Makes a cycle's moves, or takes them back.
 internal fn Pairing.reseat(edit self, rankings: Rankings, moves: [Move], way: Way) {
+  proved require @has_places_in(rankings), can_reseat(rankings, @mentor_of, moves, way)
+  claim @has_places_in(rankings)
+  claim are_reseated(rankings, old @mentor_of, @mentor_of, moves, way)
+  claim have_new_cutoffs(old @mentor_places, @mentor_places, moves, way)
+
+  spec before = self
   move_mentors(
     rankings,
     moves,
@@ -70,6 +96,10 @@ internal fn Pairing.reseat(edit self, rankings: Rankings, moves: [Move], way: Wa
     edit @mentor_places,
   )
   move_learners(rankings, moves, way, edit @mentor_of, edit @learner_places, edit @ranks_received)
+  proof reseating_keeps_mentors(
+    rankings, moves, way, before, @mentor_of, @learner_of, @mentor_places,
+  )
+  proof parts_are_sound(rankings, @mentor_of, @learner_of, @learner_places, @ranks_received)
 }
 
 // Returns the pairs in order of their mentors, and each mentor's best learner first.
@@ -85,17 +115,32 @@ pub fn Pairing.pairs(self) -> List<Pair> {
   var pairs = List<Pair>()
   pairs.reserve(count)
   for mentor, partner in @learner_of {
+    invariant every pair in pairs { @has(pair) and pair.mentor < mentor }
+    invariant every j in 0..pairs.size {
+      every i in 0..j { pairs[i].mentor < pairs[j].mentor }
+    }
+
     if partner is some(learner) { pairs.push(Pair { mentor, learner }) }
   }
 
   // If no mentor has a second learner, there's nothing to sort.
+  proof as_many_means_all(self, pairs)
   if pairs.size == count { return pairs }
   @sorted_pairs()
 }
 
 fn Pairing.sorted_pairs(self) -> List<Pair> {
+  claim every pair: Pair { result.has(pair) == @has(pair) }
+  claim every j in 0..result.size {
+    every i in 0..j { @goes_before(result[i], result[j]) }
+  }
+
   var pairs = List<Pair>()
   for learner, partner in @mentor_of {
+    invariant every pair: Pair { pairs.has(pair) == (@has(pair) and pair.learner < learner) }
+    invariant every pair in pairs { 0 <= pair.learner < learner }
+    invariant pairs.all_distinct(pair => pair.learner)
+
     if partner is some(mentor) { pairs.push(Pair { mentor, learner }) }
   }
 
@@ -118,11 +163,55 @@ pub fn Pairing.has(self, pair: Pair) -> Bool {
 
 // Returns each mentor's learners, best first.
 pub fn Pairing.learners_by_mentor(self) -> List<List<Int>> {
+  claim @has_groups(result)
   claim never panics
 
   var groups = List<List<Int>>.filled(@learner_of.size, [])
-  for pair in @pairs() { groups[pair.mentor].push(pair.learner) }
+  pairs = @pairs()
+  prove are_known(@mentor_of, @learner_of.size)
+  prove every pair in pairs { pairs.has(pair) and @has(pair) }
+  for at, pair in pairs {
+    invariant groups.size == @learner_of.size
+    invariant every mentor, group in groups {
+      every learner in group {
+        any i in 0..at { pairs[i].mentor == mentor and pairs[i].learner == learner }
+      }
+    }
+
+    invariant every i in 0..at { groups[pairs[i].mentor].has(pairs[i].learner) }
+    invariant every group in groups { @is_best_first(group) }
+
+    prove every better in groups[pair.mentor] {
+      better != pair.learner and @rank_of(better) <= @rank_of(pair.learner)
+    }
+
+    groups[pair.mentor].push(pair.learner)
+  }
+
+  prove every learner, partner in @mentor_of {
+    if partner is some(mentor) { pairs.has(Pair { mentor, learner }) }
+  }
+
   groups
+}
+
+// Whether each mentor's group has just their learners, best first.
+internal spec fn Pairing.has_groups(self, groups: [List<Int>]) -> Bool {
+  groups.size == @learner_of.size and every mentor, group in groups { @has_group(mentor, group) }
+}
+
+internal spec fn Pairing.has_group(self, mentor: Int, group: [Int]) -> Bool {
+  (every learner in group { holds(@mentor_of, mentor, learner) })
+    and (every learner, partner in @mentor_of { partner != mentor or group.has(learner) })
+    and @is_best_first(group)
+}
+
+spec fn Pairing.is_best_first(self, group: [Int]) -> Bool {
+  every j in 0..group.size {
+    every i in 0..j {
+      group[i] != group[j] and @rank_of(group[i]) <= @rank_of(group[j])
+    }
+  }
 }
 
 // Returns the ranks that each mentor gave their learners, best first.
@@ -141,6 +230,7 @@ pub fn Pairing.ranks(self, side: Side) -> List<Int?> {
 
   claim never panics
 
+  prove are_returned(@learner_of, @mentor_of)
   match side {
     :mentors => @learner_of.map(best => best.map(learner => @ranks_received[learner]))
     :learners => List.filled_by(
@@ -163,6 +253,14 @@ pub fn Pairing.side_total(self, side: Side) -> Int {
 
   claim never panics
   claim 0 <= result <= 2 * max_choices
+
+  prove every rankings: Rankings {
+    if @has_places_in(rankings) {
+      @ranks_received.sum() == sum_of_ranks_received(rankings.mentors, @mentor_of)
+    }
+  } by {
+    received_add_up(rankings.mentors, @mentor_of, @ranks_received)
+  }
 
   if side is :mentors { return @ranks_received.sum() }
 
@@ -253,4 +351,154 @@ proof fn ranks_are_bounded(ranks: [Int?], places: [Int]) {
   claim every count in 0..=ranks.size {
     0 <= ranks[..count].sum(given => given else 0) <= ranks.sum(given => given else 0)
   }
+}
+
+proof fn received_add_up(mentors: [List<Int>], mentor_of: [Int?], ranks: [Int]) {
+  require are_received(mentors, mentor_of, ranks)
+  claim ranks.sum() == sum_of_ranks_received(mentors, mentor_of)
+
+  unfold are_received(mentors, mentor_of, ranks)
+}
+
+proof fn parts_are_sound(
+  rankings: Rankings,
+  mentor_of: [Int?],
+  learner_of: [Int?],
+  places: [Int],
+  ranks: [Int],
+) {
+  require are_places(rankings.learners, mentor_of, places), fits(rankings.capacities, mentor_of)
+  require are_best(rankings.mentors, mentor_of, learner_of),
+    are_received(rankings.mentors, mentor_of, ranks)
+  claim are_bounded(places), are_bounded(ranks), sides_agree(learner_of, mentor_of)
+
+  places_are_bounded(rankings.learners, places)
+  ranks_received_are_bounded(rankings, mentor_of)
+  received_add_up(rankings.mentors, mentor_of, ranks)
+  unfold are_received(rankings.mentors, mentor_of, ranks)
+  unfold are_best(rankings.mentors, mentor_of, learner_of)
+}
+
+proof fn as_many_means_all(pairing: Pairing, pairs: [Pair]) {
+  require pairs.all_distinct(pair => pair.mentor), every pair in pairs { pairing.has(pair) }
+  claim if pairs.size == pairing.mentor_of.count(partner => partner is not none) {
+    every pair: Pair { pairs.has(pair) == pairing.has(pair) }
+  }
+
+  matched =
+    range_list(0, pairing.mentor_of.size).filter(learner => pairing.mentor_of[learner] is not none)
+  prove matched.size == pairing.mentor_of.count(partner => partner is not none)
+  prove every learner, partner in pairing.mentor_of {
+    matched.has(learner) == (partner is not none)
+  }
+
+  pigeonhole(pairs, pair => pair.learner, matched)
+}
+
+// Going by the places is the same as going by the definitions in src/stability.stet.
+pub proof fn places_show_stability(rankings: Rankings, pairing: Pairing) {
+  require pairing.has_places_in(rankings)
+  claim every mentor: Int {
+    every learner: Int {
+      blocks(rankings, pairing.mentor_of, mentor, learner)
+        == is_blocking(rankings, pairing, mentor, learner)
+    }
+  } by {
+    unfold blocks(rankings, pairing.mentor_of, mentor, learner)
+  }
+
+  claim is_stable_in(rankings, pairing) == is_stable(rankings, pairing.mentor_of)
+}
+
+pub proof fn learners_decide(rankings: Rankings, a: Pairing, b: Pairing) {
+  require a.has_places_in(rankings), b.has_places_in(rankings), a.mentor_of == b.mentor_of
+  claim a == b
+
+  prove a.learner_places == b.learner_places
+  prove every mentor, at in a.mentor_places { at == b.mentor_places[mentor] }
+
+  unfold are_received(rankings.mentors, a.mentor_of, a.ranks_received)
+  unfold are_received(rankings.mentors, b.mentor_of, b.ranks_received)
+  prove a.ranks_received == b.ranks_received
+  unfold are_best(rankings.mentors, a.mentor_of, a.learner_of)
+  unfold are_best(rankings.mentors, b.mentor_of, b.learner_of)
+  prove every mentor, best in a.learner_of { best == b.learner_of[mentor] }
+}
+
+// With one place each, a mentor's best learner is their only one, and is at their cutoff.
+pub proof fn one_place_each(rankings: Rankings, pairing: Pairing) {
+  require rankings.is_one_to_one(), is_stable_in(rankings, pairing)
+  claim are_returned(pairing.learner_of, pairing.mentor_of),
+    are_returned(pairing.mentor_of, pairing.learner_of)
+  claim are_places(rankings.mentors, pairing.learner_of, pairing.mentor_places)
+
+  unfold are_best(rankings.mentors, pairing.mentor_of, pairing.learner_of)
+  prove every learner, partner in pairing.mentor_of {
+    if partner is some(mentor) { pairing.learner_of[mentor] == learner }
+  } by {
+    if partner is some(own) { load_of_one(pairing.mentor_of, own, learner) }
+  }
+
+  prove every mentor, best in pairing.learner_of {
+    pairing.mentor_places[mentor] == place(rankings.mentors[mentor], best)
+  } by {
+    load_of_nobody(pairing.mentor_of, mentor)
+  }
+}
+
+pub proof fn unmatched_means_no_load(rankings: Rankings, pairing: Pairing, mentor: Int) {
+  require is_stable_in(rankings, pairing), 0 <= mentor < rankings.mentors.size
+  claim (pairing.learner_of[mentor] is none) == (load(pairing.mentor_of, mentor) == 0)
+
+  unfold are_best(rankings.mentors, pairing.mentor_of, pairing.learner_of)
+  load_of_nobody(pairing.mentor_of, mentor)
+}
+
+pub proof fn best_ranks_add_up(rankings: Rankings, pairing: Pairing) {
+  require rankings.is_one_to_one(), is_stable_in(rankings, pairing)
+  claim pairing.side_total(:mentors) == pairing.ranks(:mentors).sum(rank => rank else 0)
+
+  one_place_each(rankings, pairing)
+  unfold are_received(rankings.mentors, pairing.mentor_of, pairing.ranks_received)
+  ranks = pairing.ranks(:mentors)
+  learners = range_list(0, pairing.mentor_of.size)
+  prove every mentor in 0..ranks.size {
+    (ranks[mentor] else 0) == learners.sum(learner => if holds(pairing.mentor_of, mentor, learner) {
+      pairing.rank_of(learner)
+    } else {
+      0
+    })
+  } by {
+    one_term(
+      learners,
+      pairing.learner_of[mentor],
+      learner => if holds(pairing.mentor_of, mentor, learner) {
+        pairing.rank_of(learner)
+      } else {
+        0
+      },
+    )
+  }
+
+  sum_by_mentors(
+    pairing.mentor_of,
+    ranks.size,
+    learner => pairing.rank_of(learner),
+    mentor => (ranks.get(mentor) else none) else 0,
+  )
+  prove ranks.sum(rank => rank else 0)
+    == range_list(0, ranks.size).sum(mentor => (ranks.get(mentor) else none) else 0)
+  prove pairing.ranks_received.sum() == learners.sum(learner => pairing.rank_of(learner))
+}
+
+pub proof fn total_is_bounded(rankings: Rankings, pairing: Pairing) {
+  require pairing.has_places_in(rankings)
+  claim 0 <= total_in(rankings, pairing) <= 4 * max_choices
+
+  received_add_up(rankings.mentors, pairing.mentor_of, pairing.ranks_received)
+  places = pairing.learner_places
+  prove 0
+    <= sum_of_ranks(rankings.learners, pairing.mentor_of)
+    <= range_list(0, places.size).sum(learner => places[learner] + 1)
+  prove range_list(0, places.size).sum(learner => places[learner] + 1) == places.sum() + places.size
 }

@@ -1,6 +1,8 @@
 // The partners whom each person could have, read off the rotations without listing any pairings.
 
-import ./cycle { Move, is_move, joined_by }
+import ./cutoffs { are_received }
+import ./route { place_by, route_ends, route_step }
+import ./cycle { Move, is_move, joined_by, rotated_means_reseated }
 import ./lattice { Lattice, is_step }
 import ./opposition { partners_disagree }
 import ./pairing { Pair, Pairing, is_stable_in }
@@ -119,7 +121,38 @@ fn stable_pairs(lattice: Lattice) -> List<Pair> {
     pairs.append(formed)
   }
 
+  prove every rival: Pairing {
+    every pair: Pair {
+      if is_stable_in(lattice.rankings, rival) and rival.has(pair) { pairs.has(pair) }
+    }
+  } by {
+    route_ends(lattice, rival)
+    formed_on_the_route(lattice, rival, pair, lattice.rotations.size)
+  }
+
   pairs
+}
+
+proof fn formed_on_the_route(lattice: Lattice, pairing: Pairing, pair: Pair, count: Int) {
+  require is_stable_in(lattice.rankings, pairing),
+    pairing.has(pair),
+    0 <= count <= lattice.rotations.size
+  require place_by(lattice, pairing, count, pair.learner) == pairing.learner_places[pair.learner]
+  decreases count
+  claim lattice.mentors_favorite.has(pair) or any number in 0..count {
+    any move in lattice.rotations[number].moves {
+      move.mentor == pair.mentor and joined_by(lattice.rankings, move) == pair.learner
+    }
+  }
+
+  if count == 0 {
+    route_ends(lattice, pairing)
+  } else if place_by(lattice, pairing, count - 1, pair.learner)
+      == pairing.learner_places[pair.learner] {
+    formed_on_the_route(lattice, pairing, pair, count - 1)
+  } else {
+    route_step(lattice, pairing, count - 1)
+  }
 }
 
 fn formed_by(rankings: Rankings, move: Move) -> Pair {
@@ -159,9 +192,13 @@ spec fn learner_place(rankings: Rankings, pair: Pair) -> Int {
 
 proof fn own_pairs_are_in_order(rankings: Rankings, pairing: Pairing, pairs: [Pair]) {
   require is_stable_in(rankings, pairing),
-    pairs.all_distinct(pair => pair.mentor),
+    (every j in 0..pairs.size {
+      every i in 0..j { pairing.goes_before(pairs[i], pairs[j]) }
+    }),
     every pair in pairs { pairing.has(pair) }
   claim are_in_order(rankings, pairs) and are_formed_by(rankings, pairs, pairing)
+
+  unfold are_received(rankings.mentors, pairing.mentor_of, pairing.ranks_received)
 }
 
 // Each pair that a rotation forms is its mentor's worst so far, and its learner's best.
@@ -183,6 +220,7 @@ proof fn order_is_kept(
   require are_in_order(rankings, pairs), are_formed_by(rankings, pairs, before)
   claim are_in_order(rankings, pairs + formed) and are_formed_by(rankings, pairs + formed, reached)
 
-  partners_disagree(rankings, before, reached)
+  unfold is_step(rankings, before, reached, moves)
+  rotated_means_reseated(rankings, before, reached, moves)
   prove every learner, at in before.learner_places { at >= reached.learner_places[learner] }
 }

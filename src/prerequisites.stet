@@ -6,7 +6,7 @@
 
 import ./cycle {
   Move, Rotation, is_cycle, is_exposed, is_rotated, joined_by, left_by, previous,
-  stable_means_refused,
+  rotated_means_reseated, stable_means_refused,
 }
 import ./opposition { partners_disagree }
 import ./pairing { Pairing, is_stable_in }
@@ -219,10 +219,9 @@ pub proof fn learners_gain_together(
     stable_means_refused(rankings, rival)
     prove every i, move in moves {
       joined_by(rankings, moves[previous(moves, i)]) == left_by(rankings, move)
-        and reached.learner_of[moves[previous(moves, i)].mentor] == left_by(rankings, move)
+        and reached.mentor_of[left_by(rankings, move)] == moves[previous(moves, i)].mentor
     }
   }
 
-  partners_disagree(rankings, before, reached)
-  partners_disagree(rankings, reached, before)
+  rotated_means_reseated(rankings, before, reached, moves)
 }

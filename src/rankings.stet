@@ -3,7 +3,9 @@
 // People are numbered from 0 on each side. A ranking lists people of the other side, best first,
 // and someone's *place* in it is their index.
 
-import ./capacities { BadCapacities, are_capacities, check_capacities, is_capacity_fault }
+import ./capacities {
+  BadCapacities, are_capacities, check_capacities, is_capacity_fault, ones_are_capacities,
+}
 import ./standings { are_standings, find_standings }
 
 pub table Side | noun: Str {
@@ -63,6 +65,7 @@ pub fn Rankings.new(take mentors: List<List<Int>>, take learners: List<List<Int>
   check_count(learners)
   mentor_standings = find_standings(mentors, learners)
   ones = List.filled(mentors.size, 1)
+  proof ones_are_capacities(mentors, ones)
   Rankings { mentors, learners, mentor_standings, capacities: ones }
 }
 

@@ -1,10 +1,11 @@
 // Makes a cycle's moves in each part of a pairing, or takes them back.
 
-import ./cutoffs { are_best, are_cutoffs, are_received, is_best }
-import ./cycle { Move }
-import ./pairing { are_places }
+import ./loads { load_after_a_swap, load_of_one, load_of_subset }
+import ./cutoffs { are_best, are_cutoffs, are_received, is_best, is_cutoff }
+import ./cycle { Move, after, is_move, previous }
+import ./pairing { Pairing, are_places }
 import ./rankings { Rankings }
-import ./stability { holds, place }
+import ./stability { are_known, holds, load, place, rank_received }
 
 pub type Way = forward | back
 
@@ -30,7 +31,26 @@ pub fn move_learners(
   edit places: List<Int>,
   edit ranks_received: List<Int>,
 ) {
-  for move in moves {
+  proved require are_places(rankings.learners, mentor_of, places),
+    are_received(rankings.mentors, mentor_of, ranks_received)
+  proved require (every move in moves { is_move(rankings, move) }),
+    moves.all_distinct(move => way.taken(rankings, move))
+  claim are_places(rankings.learners, mentor_of, places),
+    are_received(rankings.mentors, mentor_of, ranks_received)
+  claim are_reseated(rankings, old mentor_of, mentor_of, moves, way)
+
+  for done, move in moves {
+    invariant are_places(rankings.learners, mentor_of, places)
+    invariant ranks_received.size == mentor_of.size and every learner, given in ranks_received {
+      given == rank_received(rankings.mentors, mentor_of, learner)
+    }
+
+    invariant every i in 0..done { mentor_of[way.taken(rankings, moves[i])] == moves[i].mentor }
+    invariant every learner, partner in mentor_of {
+      partner == old mentor_of[learner]
+        or any i in 0..done { way.taken(rankings, moves[i]) == learner }
+    }
+
     at = way.won(move)
     learner = rankings.mentors[move.mentor][at]
     mentor_of[learner] = move.mentor
@@ -49,7 +69,31 @@ pub fn move_mentors(
   edit learner_of: List<Int?>,
   edit cutoffs: List<Int>,
 ) {
-  for move in moves {
+  proved require can_reseat(rankings, mentor_of, moves, way),
+    cutoffs.size == rankings.mentors.size,
+    learner_of.size == cutoffs.size
+  proved require are_best(rankings.mentors, mentor_of, learner_of),
+    are_received(rankings.mentors, mentor_of, ranks_received)
+  claim have_new_cutoffs(old cutoffs, cutoffs, moves, way)
+  claim will_be_best(rankings, mentor_of, old learner_of, learner_of, moves, way)
+
+  prove every mentor, best in learner_of {
+    is_best(rankings.mentors[mentor], mentor_of, mentor, best)
+  } by {
+    unfold are_best(rankings.mentors, mentor_of, learner_of)
+  }
+
+  for done, move in moves {
+    invariant every i in 0..done {
+      cutoffs[moves[i].mentor] == way.cutoff(moves[i])
+        and is_best_after(rankings, mentor_of, moves[i], way, learner_of[moves[i].mentor])
+    }
+
+    invariant every mentor in 0..rankings.mentors.size {
+      (any i in 0..done { moves[i].mentor == mentor })
+        or cutoffs[mentor] == old cutoffs[mentor] and learner_of[mentor] == old learner_of[mentor]
+    }
+
     learner_of[move.mentor] =
       best_after(rankings, move, way, mentor_of, ranks_received, learner_of[move.mentor])
     cutoffs[move.mentor] = way.cutoff(move)
@@ -65,7 +109,17 @@ inline fn best_after(
   ranks_received: [Int],
   best: Int?,
 ) -> Int {
+  proved require can_swap(rankings, mentor_of, move, way),
+    are_received(rankings.mentors, mentor_of, ranks_received)
+  proved require is_best(rankings.mentors[move.mentor], mentor_of, move.mentor, best)
+  claim is_best_after(rankings, mentor_of, move, way, result)
+
   ranking = rankings.mentors[move.mentor]
+  prove best is some(learner) and ranks_received.get(learner) == place(ranking, best) + 1 by {
+    unfold are_received(rankings.mentors, mentor_of, ranks_received)
+  }
+
+  proof load_of_one(mentor_of, move.mentor, way.given_up(rankings, move))
   if rankings.capacities[move.mentor] == 1 { return ranking[way.won(move)] }
 
   for at in ranks_received[best else never] - 1..way.won(move) {
@@ -73,4 +127,255 @@ inline fn best_after(
   }
 
   ranking[way.won(move)]
+}
+
+pub spec fn Way.given_up(self, rankings: Rankings, move: Move) -> Int {
+  rankings.mentors[move.mentor][@lost(move)]
+}
+
+pub spec fn Way.taken(self, rankings: Rankings, move: Move) -> Int {
+  rankings.mentors[move.mentor][@won(move)]
+}
+
+// Whether different mentors can each make their swap, and they take just the learners that they
+// give up.
+pub spec fn can_reseat(rankings: Rankings, mentor_of: [Int?], moves: [Move], way: Way) -> Bool {
+  (every move in moves { can_swap(rankings, mentor_of, move, way) })
+    and moves.all_distinct(move => move.mentor)
+    and moves.all_distinct(move => way.taken(rankings, move))
+    and every i, move in moves {
+      way.taken(rankings, move) == way.given_up(rankings, moves[way.giver(moves, i)])
+        and way.given_up(rankings, move) == way.taken(rankings, moves[way.taker(moves, i)])
+    }
+}
+
+spec fn Way.giver(self, moves: [Move], i: Int) -> Int {
+  if self is :forward { after(moves, i) } else { previous(moves, i) }
+}
+
+spec fn Way.taker(self, moves: [Move], i: Int) -> Int {
+  if self is :forward { previous(moves, i) } else { after(moves, i) }
+}
+
+// Whether a full mentor has the one learner and not the other, and will end with that cutoff.
+pub spec fn can_swap(rankings: Rankings, mentor_of: [Int?], move: Move, way: Way) -> Bool {
+  is_move(rankings, move)
+    and mentor_of.size == rankings.learners.size
+    and load(mentor_of, move.mentor) == rankings.capacities[move.mentor]
+    and mentor_of[way.given_up(rankings, move)] == move.mentor
+    and mentor_of[way.taken(rankings, move)] != move.mentor
+    and will_hold(rankings, mentor_of, move, way, rankings.mentors[move.mentor][way.cutoff(move)])
+    and every learner, partner in mentor_of {
+      if partner == move.mentor and learner != way.given_up(rankings, move) {
+        place(rankings.mentors[move.mentor], learner) <= way.cutoff(move)
+      }
+    }
+}
+
+spec fn will_hold(
+  rankings: Rankings,
+  mentor_of: [Int?],
+  move: Move,
+  way: Way,
+  learner: Int,
+) -> Bool {
+  learner == way.taken(rankings, move)
+    or learner != way.given_up(rankings, move) and holds(mentor_of, move.mentor, learner)
+}
+
+spec fn is_best_after(
+  rankings: Rankings,
+  mentor_of: [Int?],
+  move: Move,
+  way: Way,
+  best: Int?,
+) -> Bool {
+  opaque
+  is_move(rankings, move)
+    and best is some(learner)
+    and will_hold(rankings, mentor_of, move, way, learner)
+    and place(rankings.mentors[move.mentor], best) <= way.won(move)
+    and every at in 0..place(rankings.mentors[move.mentor], best) {
+      not will_hold(rankings, mentor_of, move, way, rankings.mentors[move.mentor][at])
+    }
+}
+
+spec fn will_be_best(
+  rankings: Rankings,
+  mentor_of: [Int?],
+  before: [Int?],
+  learner_of: [Int?],
+  moves: [Move],
+  way: Way,
+) -> Bool {
+  learner_of.size == before.size
+    and (every move in moves {
+      is_best_after(rankings, mentor_of, move, way, learner_of[move.mentor])
+    })
+    and every mentor, best in learner_of {
+      best == before[mentor] or any move in moves { move.mentor == mentor }
+    }
+}
+
+pub spec fn have_new_cutoffs(before: [Int], cutoffs: [Int], moves: [Move], way: Way) -> Bool {
+  cutoffs.size == before.size
+    and (every move in moves { cutoffs[move.mentor] == way.cutoff(move) })
+    and every mentor, cutoff in cutoffs {
+      cutoff == before[mentor] or any move in moves { move.mentor == mentor }
+    }
+}
+
+// Whether the learners who are taken have their new mentors, and no other learner has moved.
+pub spec fn are_reseated(
+  rankings: Rankings,
+  before: [Int?],
+  mentor_of: [Int?],
+  moves: [Move],
+  way: Way,
+) -> Bool {
+  mentor_of.size == before.size
+    and (every move in moves { mentor_of[way.taken(rankings, move)] == move.mentor })
+    and every learner, partner in mentor_of {
+      partner == before[learner] or any move in moves { way.taken(rankings, move) == learner }
+    }
+}
+
+// Each mentor in the cycle swaps one learner for another, and the other mentors keep theirs.
+pub proof fn reseating_keeps_mentors(
+  rankings: Rankings,
+  moves: [Move],
+  way: Way,
+  before: Pairing,
+  mentor_of: [Int?],
+  learner_of: [Int?],
+  cutoffs: [Int],
+) {
+  require before.has_places_in(rankings), can_reseat(rankings, before.mentor_of, moves, way)
+  require are_reseated(rankings, before.mentor_of, mentor_of, moves, way),
+    have_new_cutoffs(before.mentor_places, cutoffs, moves, way)
+  require will_be_best(rankings, before.mentor_of, before.learner_of, learner_of, moves, way)
+  claim are_cutoffs(rankings, mentor_of, cutoffs), are_best(rankings.mentors, mentor_of, learner_of)
+
+  unfold are_best(rankings.mentors, before.mentor_of, before.learner_of)
+  prove every mentor in 0..rankings.mentors.size {
+    is_read_right(rankings, mentor_of, mentor, learner_of[mentor], cutoffs[mentor])
+  } by {
+    if moves.find_where(move => move.mentor == mentor) is some(i) {
+      one_swaps(rankings, moves, way, before.mentor_of, mentor_of, i)
+      swap_is_read_right(rankings, moves[i], way, before.mentor_of, mentor_of, learner_of[mentor])
+    } else {
+      others_stay(rankings, moves, way, before.mentor_of, mentor_of, mentor)
+      same_is_read_right(rankings, before, mentor_of, mentor)
+    }
+  }
+
+  prove are_known(mentor_of, rankings.mentors.size)
+  all_are_read_right(rankings, mentor_of, learner_of, cutoffs)
+}
+
+spec fn is_read_right(
+  rankings: Rankings,
+  mentor_of: [Int?],
+  mentor: Int,
+  best: Int?,
+  cutoff: Int,
+) -> Bool {
+  opaque
+  0 <= mentor < rankings.mentors.size
+    and load(mentor_of, mentor) <= rankings.capacities[mentor]
+    and is_best(rankings.mentors[mentor], mentor_of, mentor, best)
+    and is_cutoff(rankings, mentor_of, mentor, cutoff)
+}
+
+proof fn all_are_read_right(
+  rankings: Rankings,
+  mentor_of: [Int?],
+  learner_of: [Int?],
+  cutoffs: [Int],
+) {
+  require learner_of.size == rankings.mentors.size, cutoffs.size == rankings.mentors.size
+  require mentor_of.size == rankings.learners.size, are_known(mentor_of, rankings.mentors.size)
+  require every mentor in 0..rankings.mentors.size {
+    is_read_right(rankings, mentor_of, mentor, learner_of[mentor], cutoffs[mentor])
+  }
+
+  claim are_cutoffs(rankings, mentor_of, cutoffs), are_best(rankings.mentors, mentor_of, learner_of)
+}
+
+pub proof fn one_swaps(
+  rankings: Rankings,
+  moves: [Move],
+  way: Way,
+  before: [Int?],
+  mentor_of: [Int?],
+  i: Int,
+) {
+  require can_reseat(rankings, before, moves, way),
+    are_reseated(rankings, before, mentor_of, moves, way),
+    0 <= i < moves.size
+  claim every learner, partner in mentor_of {
+    (partner == moves[i].mentor) == will_hold(rankings, before, moves[i], way, learner)
+  }
+}
+
+proof fn others_stay(
+  rankings: Rankings,
+  moves: [Move],
+  way: Way,
+  before: [Int?],
+  mentor_of: [Int?],
+  mentor: Int,
+) {
+  require can_reseat(rankings, before, moves, way),
+    are_reseated(rankings, before, mentor_of, moves, way)
+  require every move in moves { move.mentor != mentor }
+  claim every learner, partner in mentor_of { (partner == mentor) == (before[learner] == mentor) }
+}
+
+proof fn swap_is_read_right(
+  rankings: Rankings,
+  move: Move,
+  way: Way,
+  before: [Int?],
+  mentor_of: [Int?],
+  best: Int?,
+) {
+  require can_swap(rankings, before, move, way),
+    is_best_after(rankings, before, move, way, best),
+    mentor_of.size == before.size
+  require every learner, partner in mentor_of {
+    (partner == move.mentor) == will_hold(rankings, before, move, way, learner)
+  }
+
+  claim is_read_right(rankings, mentor_of, move.mentor, best, way.cutoff(move))
+
+  unfold is_best_after(rankings, before, move, way, best)
+  load_after_a_swap(
+    before,
+    mentor_of,
+    move.mentor,
+    way.given_up(rankings, move),
+    way.taken(rankings, move),
+  )
+}
+
+proof fn same_is_read_right(rankings: Rankings, before: Pairing, mentor_of: [Int?], mentor: Int) {
+  require before.has_places_in(rankings),
+    mentor_of.size == before.mentor_of.size,
+    0 <= mentor < rankings.mentors.size
+  require every learner, partner in mentor_of {
+    (partner == mentor) == (before.mentor_of[learner] == mentor)
+  }
+
+  claim is_read_right(
+    rankings,
+    mentor_of,
+    mentor,
+    before.learner_of[mentor],
+    before.mentor_places[mentor],
+  )
+
+  unfold are_best(rankings.mentors, before.mentor_of, before.learner_of)
+  load_of_subset(before.mentor_of, mentor_of, mentor)
+  load_of_subset(mentor_of, before.mentor_of, mentor)
 }

@@ -1,90 +1,117 @@
 // Ways to regroup a sum over people. This module has only proofs.
 
-import ./cycle { Move }
-import ./stability { are_returned }
-
-pub proof fn only_movers_count(mentor_count: Int, moves: [Move], change: fn(Int) -> Int) {
-  require moves.all_distinct(move => move.mentor),
-    every move in moves { 0 <= move.mentor < mentor_count }
-  require every mentor in 0..mentor_count {
-    change(mentor) == 0 or any move in moves { move.mentor == mentor }
+// If only some people's terms aren't 0, it's enough to add up theirs.
+pub proof fn only_some_count<T: Exact>(
+  count: Int,
+  items: [T],
+  who: fn(T) -> Int,
+  term: fn(Int) -> Int,
+) {
+  require count >= 0, items.all_distinct(who), every item in items { 0 <= who(item) < count }
+  require every person in 0..count {
+    term(person) == 0 or any item in items { who(item) == person }
   }
 
-  claim range_list(0, mentor_count).sum(change) == moves.sum(move => change(move.mentor))
+  claim range_list(0, count).sum(term) == items.sum(item => term(who(item)))
 
-  mentors = range_list(0, mentor_count)
-
-  prove every move in moves {
-    change(move.mentor)
-      == mentors.sum(mentor => if move.mentor == mentor { change(mentor) } else { 0 })
-  } by {
-    one_term(mentors, move.mentor, mentor => if move.mentor == mentor { change(mentor) } else { 0 })
-  }
-
-  sum_by_rows_or_columns(
-    mentors,
-    moves,
-    (mentor, move) => if move.mentor == mentor { change(mentor) } else { 0 },
-    change,
-    move => change(move.mentor),
+  first_few_count(count, items, items.size, who, term)
+  sum_same(
+    range_list(0, count),
+    term,
+    person => if items[..items.size].any(item => who(item) == person) { term(person) } else { 0 },
   )
 }
 
-// Nobody has the number -1.
-pub spec fn partner_or_nobody(partners: [Int?], person: Int) -> Int {
-  if partners.get(person) is some(some(partner)) { partner } else { -1 }
-}
+proof fn first_few_count<T: Exact>(
+  count: Int,
+  items: [T],
+  end: Int,
+  who: fn(T) -> Int,
+  term: fn(Int) -> Int,
+) {
+  require count >= 0,
+    0 <= end <= items.size,
+    items.all_distinct(who),
+    every item in items { 0 <= who(item) < count }
+  decreases end
+  claim range_list(0, count)
+      .sum(person => if items[..end].any(item => who(item) == person) { term(person) } else { 0 })
+    == items[..end].sum(item => term(who(item)))
 
-// If the unmatched add nothing, a sum over one side is a sum over the other side's partners.
-pub proof fn sum_by_partners(partners: [Int?], other_partners: [Int?], term: fn(Int) -> Int) {
-  require are_returned(partners, other_partners), are_returned(other_partners, partners)
-  require term(-1) == 0,
-    every other, partner in other_partners { partner is not none or term(other) == 0 }
-  claim range_list(0, partners.size).sum(person => term(partner_or_nobody(partners, person)))
-    == range_list(0, other_partners.size).sum(term)
-
-  people = range_list(0, partners.size)
-  others = range_list(0, other_partners.size)
-  prove every person in people {
-    term(partner_or_nobody(partners, person))
-      == others.sum(other => if partner_or_nobody(partners, person) == other {
-        term(other)
-      } else {
-        0
-      })
-  } by {
-    one_term(others, partners[person], other => if partner_or_nobody(partners, person) == other {
-      term(other)
-    } else {
-      0
-    })
-  }
-
-  prove every other in others {
-    term(other) == people.sum(person => if partner_or_nobody(partners, person) == other {
-      term(other)
-    } else {
-      0
-    })
-  } by {
-    one_term(
-      people,
-      other_partners[other],
-      person => if partner_or_nobody(partners, person) == other { term(other) } else { 0 },
+  if end > 0 {
+    first_few_count(count, items, end - 1, who, term)
+    sum_differs_at(
+      range_list(0, count),
+      who(items[end - 1]),
+      person => if items[..end].any(item => who(item) == person) { term(person) } else { 0 },
+      person => if items[..end - 1].any(item => who(item) == person) { term(person) } else { 0 },
     )
   }
+}
 
-  sum_by_rows_or_columns(
-    people,
-    others,
-    (person, other) => if partner_or_nobody(partners, person) == other { term(other) } else { 0 },
-    person => term(partner_or_nobody(partners, person)),
-    term,
+// If only some people's terms change, the sum changes by theirs, in whatever order they're listed.
+pub proof fn same_people_count(
+  count: Int,
+  first: [Int],
+  second: [Int],
+  before: fn(Int) -> Int,
+  now: fn(Int) -> Int,
+) {
+  require count >= 0, first.all_distinct(person => person), second.all_distinct(person => person)
+  require (every person in first { 0 <= person < count and second.has(person) }),
+    every person in second { first.has(person) }
+  require every person in 0..count { before(person) == now(person) or second.has(person) }
+  claim range_list(0, count).sum(now) - range_list(0, count).sum(before)
+    == second.sum(now) - first.sum(before)
+
+  only_some_count(count, second, person => person, person => now(person) - before(person))
+  only_some_count(
+    count,
+    first,
+    person => person,
+    person => if first.has(person) { before(person) } else { 0 },
   )
+  only_some_count(
+    count,
+    second,
+    person => person,
+    person => if first.has(person) { before(person) } else { 0 },
+  )
+  sum_same(first, before, person => if first.has(person) { before(person) } else { 0 })
+  sum_same(second, before, person => if first.has(person) { before(person) } else { 0 })
+  sums_add(second, before, person => now(person) - before(person), now)
+  sums_add(range_list(0, count), before, person => now(person) - before(person), now)
+}
+
+pub proof fn count_of_subset(count: Int, few: fn(Int) -> Bool, many: fn(Int) -> Bool) {
+  require count >= 0, every person in 0..count { not few(person) or many(person) }
+  decreases count
+  claim range_list(0, count).count(few) <= range_list(0, count).count(many)
+  claim (range_list(0, count).count(few) == range_list(0, count).count(many))
+    == every person in 0..count { few(person) == many(person) }
+
+  if count > 0 {
+    count_of_subset(count - 1, few, many)
+    prove range_list(0, count) == range_list(0, count - 1) + [count - 1]
+  }
+}
+
+pub proof fn sum_of_smaller(count: Int, low: fn(Int) -> Int, high: fn(Int) -> Int) {
+  require count >= 0, every person in 0..count { low(person) <= high(person) }
+  decreases count
+  claim range_list(0, count).sum(low) <= range_list(0, count).sum(high)
+  claim if range_list(0, count).sum(low) == range_list(0, count).sum(high) {
+    every person in 0..count { low(person) == high(person) }
+  }
+
+  if count > 0 {
+    sum_of_smaller(count - 1, low, high)
+    prove range_list(0, count) == range_list(0, count - 1) + [count - 1]
+  }
 }
 
 // A sum in which only the term at one index, if any, isn't 0.
-proof fn one_term<T: Exact>(items: [T], index: Int?, term: fn(T) -> Int) {
+pub proof fn one_term<T: Exact>(items: [T], index: Int?, term: fn(T) -> Int) {
   require if index is some(at) { 0 <= at < items.size }
   require every at, item in items { index == at or term(item) == 0 }
   claim items.sum(term) == if index is some(at) { term(items[at]) } else { 0 }

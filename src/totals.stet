@@ -1,13 +1,13 @@
 // Each rotation changes the total rank by a fixed amount, whichever pairing it's made in.
 
 import ./closure { cost_of, includes }
-import ./cycle { Move, is_cycle }
-import ./lattice { Lattice }
-import ./pairing { Pairing, is_stable_in, total_in }
+import ./cycle { Move, after, is_cycle, joined_by, left_by, previous }
+import ./lattice { Lattice, is_step }
+import ./pairing { Pairing, is_stable_in, total_in, total_is_bounded }
 import ./rankings { Rankings, max_choices }
-import ./route { last_has_made, place_by, route_ends, route_step }
-import ./stability { rank, sum_of_ranks }
-import ./sums { only_movers_count, partner_or_nobody, sum_by_partners, sums_add }
+import ./route { last_has_made, place_by, route_ends, route_step, step_for_learners }
+import ./stability { place, rank, rank_received, sum_of_ranks }
+import ./sums { same_people_count, sums_add }
 
 // Returns what each rotation adds to the total.
 pub fn changes_in_total(lattice: Lattice) -> List<Int> {
@@ -85,10 +85,25 @@ spec fn both_ranks(rankings: Rankings, mentor: Int, at: Int) -> Int {
   }
 }
 
-// The total once those of a pairing's rotations that are among the first `count` are made.
+// The same, for a learner and their choice `at`.
+spec fn ranks_with(rankings: Rankings, learner: Int, at: Int) -> Int {
+  opaque
+  if 0 <= learner < rankings.learners.size and 0 <= at < rankings.learners[learner].size {
+    at + 1 + place(rankings.mentors[rankings.learners[learner][at]], learner) + 1
+  } else {
+    0
+  }
+}
+
+// What a learner's pair adds once those of a pairing's rotations that are among the first `count`
+// are made.
+spec fn share_by(lattice: Lattice, pairing: Pairing, count: Int, learner: Int) -> Int {
+  ranks_with(lattice.rankings, learner, place_by(lattice, pairing, count, learner))
+}
+
 spec fn total_by(lattice: Lattice, pairing: Pairing, count: Int) -> Int {
-  range_list(0, lattice.rankings.mentors.size)
-    .sum(mentor => both_ranks(lattice.rankings, mentor, place_by(lattice, pairing, count, mentor)))
+  range_list(0, lattice.rankings.learners.size)
+    .sum(learner => share_by(lattice, pairing, count, learner))
 }
 
 proof fn changes_add_up(lattice: Lattice, changes: [Int], pairing: Pairing) {
@@ -140,7 +155,7 @@ proof fn total_by_is_bounded(lattice: Lattice, count: Int) {
   route_ends(lattice, station)
   total_is_of_pairs(lattice.rankings, station)
   prove total_by(lattice, lattice.learners_favorite, count) == total_in(lattice.rankings, station)
-  prove station.total_rank() == total_in(lattice.rankings, station)
+  total_is_bounded(lattice.rankings, station)
 }
 
 proof fn steps_add_up(changes: [Int], set: [Bool], count: Int, total: fn(Int) -> Int) {
@@ -166,57 +181,115 @@ proof fn one_change(lattice: Lattice, pairing: Pairing, number: Int) {
 
   route_step(lattice, pairing, number)
   if lattice.has_made(pairing, number) {
+    moves = lattice.rotations[number].moves
+    prove moves.all_distinct(move => left_by(lattice.rankings, move))
+        and moves.all_distinct(move => joined_by(lattice.rankings, move)) by {
+      step_for_learners(
+        lattice.rankings,
+        lattice.stations[number],
+        lattice.stations[number + 1],
+        moves,
+        pairing,
+      )
+    }
+
+    prove every move in moves {
+      lattice.rankings.mentor_standings[move.mentor][move.left_place]
+        < lattice.rankings.learners[left_by(lattice.rankings, move)].size
+    } by {
+      unfold is_step(
+        lattice.rankings,
+        lattice.stations[number],
+        lattice.stations[number + 1],
+        moves,
+      )
+    }
+
     only_movers_count(
-      lattice.rankings.mentors.size,
-      lattice.rotations[number].moves,
-      mentor => both_ranks(lattice.rankings, mentor, place_by(lattice, pairing, number + 1, mentor))
-        - both_ranks(lattice.rankings, mentor, place_by(lattice, pairing, number, mentor)),
+      lattice.rankings,
+      moves,
+      learner => share_by(lattice, pairing, number, learner),
+      learner => share_by(lattice, pairing, number + 1, learner),
+    )
+  } else {
+    sum_same(
+      range_list(0, lattice.rankings.learners.size),
+      learner => share_by(lattice, pairing, number, learner),
+      learner => share_by(lattice, pairing, number + 1, learner),
     )
   }
 }
 
-// Each matched learner's rank can be counted with their mentor's.
-proof fn total_is_of_pairs(rankings: Rankings, pairing: Pairing) {
-  require is_stable_in(rankings, pairing)
-  claim total_in(rankings, pairing) == range_list(0, rankings.mentors.size)
-    .sum(mentor => both_ranks(rankings, mentor, pairing.mentor_places.get(mentor) else 0))
-
-  sum_by_partners(
-    pairing.learner_of,
-    pairing.mentor_of,
-    learner => rank_of(rankings.learners, pairing.mentor_of, learner),
-  )
-  prove every mentor in 0..rankings.mentors.size {
-    both_ranks(rankings, mentor, pairing.mentor_places.get(mentor) else 0)
-      == rank_of(rankings.mentors, pairing.learner_of, mentor) + rank_of(
-        rankings.learners,
-        pairing.mentor_of,
-        partner_or_nobody(pairing.learner_of, mentor),
-      )
+// The learners whom a cycle leaves are those whom it joins, and nobody else's share changes.
+proof fn only_movers_count(
+  rankings: Rankings,
+  moves: [Move],
+  before: fn(Int) -> Int,
+  reached: fn(Int) -> Int,
+) {
+  require is_cycle(rankings, moves),
+    moves.all_distinct(move => left_by(rankings, move)),
+    moves.all_distinct(move => joined_by(rankings, move))
+  require every move in moves {
+    standings = rankings.mentor_standings[move.mentor]
+    standings[move.left_place] < rankings.learners[left_by(rankings, move)].size
+      and before(left_by(rankings, move))
+        == ranks_with(rankings, left_by(rankings, move), standings[move.left_place])
+      and reached(joined_by(rankings, move))
+        == ranks_with(rankings, joined_by(rankings, move), standings[move.new_place])
   }
 
-  mentors = range_list(0, rankings.mentors.size)
-  prove sum_of_ranks(rankings.mentors, pairing.learner_of)
-    == mentors.sum(mentor => rank_of(rankings.mentors, pairing.learner_of, mentor))
+  require every learner in 0..rankings.learners.size {
+    before(learner) == reached(learner)
+      or any move in moves { joined_by(rankings, move) == learner }
+  }
+
+  spec learners = range_list(0, rankings.learners.size)
+  claim learners.sum(reached) - learners.sum(before) == change_of(rankings, moves)
+
+  left = moves.map(move => left_by(rankings, move))
+  joined = moves.map(move => joined_by(rankings, move))
+  prove every i in 0..moves.size {
+    joined[i] == left[after(moves, i)] and left[i] == joined[previous(moves, i)]
+  }
+
+  same_people_count(rankings.learners.size, left, joined, before, reached)
+  prove every i, move in moves {
+    before(left[i]) == both_ranks(rankings, move.mentor, move.left_place)
+      and reached(joined[i]) == both_ranks(rankings, move.mentor, move.new_place)
+  } by {
+    either_side_counts(rankings, move.mentor, move.left_place)
+    either_side_counts(rankings, move.mentor, move.new_place)
+  }
+
+  prove left.sum(before) == moves.sum(move => both_ranks(rankings, move.mentor, move.left_place))
+  prove joined.sum(reached) == moves.sum(move => both_ranks(rankings, move.mentor, move.new_place))
+}
+
+proof fn either_side_counts(rankings: Rankings, mentor: Int, at: Int) {
+  require 0 <= mentor < rankings.mentors.size, 0 <= at < rankings.mentors[mentor].size
+
+  spec learner = rankings.mentors[mentor][at]
+  spec standing = rankings.mentor_standings[mentor][at]
+  claim if standing < rankings.learners[learner].size {
+    ranks_with(rankings, learner, standing) == both_ranks(rankings, mentor, at)
+  }
+}
+
+// Each mentor's rank of a learner can be counted with that learner's own.
+proof fn total_is_of_pairs(rankings: Rankings, pairing: Pairing) {
+  require is_stable_in(rankings, pairing)
+  claim total_in(rankings, pairing) == range_list(0, rankings.learners.size)
+    .sum(learner => ranks_with(rankings, learner, pairing.learner_places.get(learner) else 0))
+
+  learners = range_list(0, rankings.learners.size)
   prove sum_of_ranks(rankings.learners, pairing.mentor_of)
-    == range_list(0, rankings.learners.size)
-      .sum(learner => rank_of(rankings.learners, pairing.mentor_of, learner))
-  prove sum_of_ranks(rankings.learners, pairing.mentor_of) == mentors.sum(
-    mentor => rank_of(
-      rankings.learners,
-      pairing.mentor_of,
-      partner_or_nobody(pairing.learner_of, mentor),
-    )
-  )
+    == learners.sum(learner => rank_of(rankings.learners, pairing.mentor_of, learner))
   sums_add(
-    mentors,
-    mentor => rank_of(rankings.mentors, pairing.learner_of, mentor),
-    mentor => rank_of(
-      rankings.learners,
-      pairing.mentor_of,
-      partner_or_nobody(pairing.learner_of, mentor),
-    ),
-    mentor => both_ranks(rankings, mentor, pairing.mentor_places.get(mentor) else 0),
+    learners,
+    learner => rank_received(rankings.mentors, pairing.mentor_of, learner),
+    learner => rank_of(rankings.learners, pairing.mentor_of, learner),
+    learner => ranks_with(rankings, learner, pairing.learner_places.get(learner) else 0),
   )
 }
 

@@ -5,11 +5,13 @@
 // is made, and a learner who refuses a mentor always will, so the whole walk reads each ranking
 // once.
 
+import ./loads { load_of_nobody }
+import ./cutoffs { are_received }
 import ./cycle {
-  Move, displaces, is_cycle, is_exposed, is_move, is_refused_before, is_rotated, joined_by, rotate,
-  stable_means_refused,
+  Move, displaces, is_cycle, is_exposed, is_move, is_refused_before, is_rotated, joined_by, left_by,
+  rotate, stable_means_refused,
 }
-import ./opposition { partners_disagree }
+import ./opposition { cutoff_decides, partners_disagree }
 import ./pairing { Pairing, is_stable_in }
 import ./rankings { Rankings }
 
@@ -68,16 +70,27 @@ pub fn Walk.advance(edit self, rankings: Rankings, start: Int) -> List<Move> {
 
   // The move that led into the cycle was to a learner who is about to do better.
   if @path.pop() is some(stale) { @index_in_path[stale.mentor] = none }
-  prove every i, move in moves { move.mentor == whole[first + i].mentor }
+  prove every i, move in moves {
+    move == Move { ..whole[first + i], left_place: move.left_place }
+      and (i == 0 or move == whole[first + i])
+  }
+
+  spec before = @pairing
   rotate(rankings, edit @pairing, moves)
   prove every i in 0..first { not moves.any(move => move.mentor == whole[i].mentor) }
   prove every i in 0..first {
     @pairing.mentor_places[whole[i].mentor] == whole[i].old_place
   }
 
+  prove every i in 0..first {
+    @pairing.mentor_of[left_by(rankings, whole[i])] == whole[i].mentor
+  } by {
+    cutoff_decides(rankings, before, @pairing, whole[i].mentor)
+  }
+
   prove every i, move in @path {
     @pairing.mentor_places[whole[i + 1].mentor] == whole[i + 1].old_place
-      and @pairing.learner_of[whole[i + 1].mentor] == joined_by(rankings, move)
+      and @pairing.mentor_of[joined_by(rankings, move)] == whole[i + 1].mentor
   }
 
   moves
@@ -118,6 +131,17 @@ fn Walk.displaced_by(self, rankings: Rankings, move: Move) -> Int {
 
 // Returns the place that the learner whom a move joins has with their present mentor.
 fn Walk.place_lost_to(self, rankings: Rankings, move: Move) -> Int {
+  proved require is_stable_in(rankings, @pairing), is_move(rankings, move)
+  claim if @pairing.mentor_of[joined_by(rankings, move)] is some(mentor) {
+    0 <= result <= @pairing.mentor_places[mentor]
+      and result < rankings.mentors[mentor].size
+      and rankings.mentors[mentor][result] == joined_by(rankings, move)
+      and rankings.mentor_standings[mentor][result]
+        == @pairing.learner_places[joined_by(rankings, move)]
+  } by {
+    unfold are_received(rankings.mentors, @pairing.mentor_of, @pairing.ranks_received)
+  }
+
   @pairing.ranks_received[rankings.mentors[move.mentor][move.new_place]] - 1
 }
 
@@ -134,6 +158,11 @@ fn Walk.next_acceptance(edit self, rankings: Rankings, mentor: Int) -> Int {
 
   // Their partner in the goal would have them, if nobody earlier will.
   proof partners_disagree(rankings, @pairing, @goal)
+  prove @pairing.mentor_places[mentor] >= 0 by {
+    load_of_nobody(@pairing.mentor_of, mentor)
+    load_of_nobody(@goal.mentor_of, mentor)
+  }
+
   ranking = rankings.mentors[mentor]
   standings = rankings.mentor_standings[mentor]
   for at in @refusals[mentor]..ranking.size {
@@ -174,6 +203,7 @@ spec fn Walk.is_open(self, rankings: Rankings, move: Move) -> Bool {
   is_move(rankings, move)
     and @can_move(move.mentor)
     and @pairing.mentor_places[move.mentor] == move.old_place
+    and @pairing.mentor_of[left_by(rankings, move)] == move.mentor
     and is_refused_before(rankings, @pairing, move.mentor, move.new_place)
     and rankings.mentor_standings[move.mentor][move.new_place]
       < @pairing.learner_places[joined_by(rankings, move)]
