@@ -1,16 +1,23 @@
 // Laws that cover several pairings or calls. This file is only here for its proofs.
 
+part proved_capacities
+
+import ./src/groups {
+  earlier_cutoff_is_better, free_place_fixes_the_group, group_follows_the_ranking,
+  pairs_follow_the_rankings, rank_in,
+}
 import ./src/audit { blocking_in_pairs }
 import ./src/stability { holds }
 import ./src/sums { one_term }
 import ./src/loads { sum_by_mentors }
 import ./src/cutoffs { are_received }
-import ./pairings { Market }
+import ./pairings { CapacityMarket, Market }
 import ./src/lattice { ready_means_exposed }
 import ./src/opposition { loads_are_fixed, partners_disagree }
 import ./src/order { made_means_ready, rotations_decide }
 import ./src/pairing {
-  Pair, Pairing, best_ranks_add_up, is_stable_in, one_place_each, unmatched_means_no_load,
+  Pair, Pairing, best_ranks_add_up, is_blocking, is_stable_in, one_place_each,
+  unmatched_means_no_load,
 }
 import ./src/rankings { Rankings, Side }
 import ./src/route { last_has_made }
@@ -95,6 +102,25 @@ pub proof fn harmless_pairs_are_stable(
 
     prove if objections.unranked.size > 0 { objections.unranked.has(objections.unranked[0]) }
     prove if objections.blocking.size > 0 { objections.blocking.has(objections.blocking[0]) }
+  }
+}
+
+pub proof fn pairs_come_one_for_each_mentor(market: Market, pairing: Pairing) {
+  require market.is_stable(pairing)
+  claim every pair: Pair {
+    pairing.has(pair) == (pairing.learner_of.get(pair.mentor) == some(some(pair.learner)))
+  }
+
+  claim if pairing.pairs() returns pairs {
+    every j in 0..pairs.size {
+      every i in 0..j { pairs[i].mentor < pairs[j].mentor }
+    }
+  }
+
+  one_place_each(market.lattice.rankings, pairing)
+
+  if pairing.pairs() returns pairs {
+    prove every pair in pairs { pairs.has(pair) and pairing.has(pair) }
   }
 }
 

@@ -216,6 +216,11 @@ spec fn Pairing.is_best_first(self, group: [Int]) -> Bool {
 
 // Returns the ranks that each mentor gave their learners, best first.
 pub fn Pairing.ranks_by_mentor(self) -> List<List<Int>> {
+  claim result.size == @learner_of.size and every mentor, group in @learners_by_mentor() {
+    result[mentor].size == group.size
+      and every at, learner in group { result[mentor][at] == @rank_of(learner) }
+  }
+
   claim never panics
 
   @learners_by_mentor().map(group => group.map(learner => @ranks_received[learner]))

@@ -293,7 +293,7 @@ proof fn total_is_of_pairs(rankings: Rankings, pairing: Pairing) {
   )
 }
 
-spec fn rank_of(rankings: [List<Int>], partners: [Int?], person: Int) -> Int {
+pub spec fn rank_of(rankings: [List<Int>], partners: [Int?], person: Int) -> Int {
   if 0 <= person < rankings.size {
     rank(rankings[person], partners.get(person) else none)
   } else {
