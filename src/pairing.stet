@@ -430,9 +430,13 @@ pub proof fn learners_decide(rankings: Rankings, a: Pairing, b: Pairing) {
   prove every mentor, best in a.learner_of { best == b.learner_of[mentor] }
 }
 
-// With one place each, a mentor's best learner is their only one, and is at their cutoff.
+// With one place each, a mentor's best learner is their only one, and is at their cutoff. The
+// `about` gives these facts to callers' own proofs about a `Market`, which can't name this lemma.
 pub proof fn one_place_each(rankings: Rankings, pairing: Pairing) {
+  about is_stable_in(rankings, pairing)
+
   require rankings.is_one_to_one(), is_stable_in(rankings, pairing)
+
   claim are_returned(pairing.learner_of, pairing.mentor_of),
     are_returned(pairing.mentor_of, pairing.learner_of)
   claim are_places(rankings.mentors, pairing.learner_of, pairing.mentor_places)

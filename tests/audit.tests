@@ -88,3 +88,21 @@ test "every pairing of a small market gets the model's verdict" (seed: u64) {
     }
   }
 }
+
+// This names every failure, field and case, so it stops compiling if callers' code would.
+fn refusal_of(market: Market, pairs: [Pair]) -> Text? {
+  _ = market.audit(pairs) catch refusal {
+    NotAPairing { side, person, reason } = refusal
+    return match reason {
+      :unknown => "no {side.noun} {person}"
+      :repeated => "{refusal}"
+    }
+  }
+
+  none
+}
+
+test "a market without capacities says that a mentor is repeated, and not over capacity" {
+  expect refusal_of(Market.new([[0]], [[0]]), paired([0]) + paired([0]))
+    == "mentor 0 is in more than one pair"
+}
