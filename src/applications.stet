@@ -9,8 +9,9 @@ import ./proposals { is_favorite }
 import ./rankings { Rankings, are_in_reach, choice_count, places_are_bounded }
 import ./standings { find_standings }
 
-// The learners whom the mentors hold so far. Each mentor has `room` for that many more.
-type Intake { mentor_of: List<Int?>, room: List<Int>, cutoffs: List<Int> }
+// The learners whom the mentors hold so far. Each mentor has `room` for that many more. Once
+// they're full, `worst` has the learner at their cutoff, which saves a slow trip to their ranking.
+type Intake { mentor_of: List<Int?>, room: List<Int>, cutoffs: List<Int>, worst: List<Int> }
 
 pub fn learners_propose(rankings: Rankings) -> Pairing {
   claim is_favorite(rankings, :learners, result)
@@ -76,6 +77,7 @@ fn Intake.new(rankings: Rankings) -> Intake {
   Intake {
     mentor_of: List.filled(rankings.learners.size, none),
     room: rankings.capacities,
+    worst: List.filled(rankings.mentors.size, 0),
     cutoffs: List.filled_by(rankings.mentors.size, mentor => {
       if rankings.capacities[mentor] == 0 { -1 } else { rankings.mentors[mentor].size }
     }),
@@ -110,9 +112,8 @@ fn Intake.admit(edit self, rankings: Rankings, mentor: Int, learner: Int, standi
   if @room[mentor] > 0 {
     @room[mentor] -= 1
   } else {
-    worst = rankings.mentors[mentor][@cutoffs[mentor]]
-    @mentor_of[worst] = none
-    dropped = worst
+    @mentor_of[@worst[mentor]] = none
+    dropped = @worst[mentor]
   }
 
   spec between = @mentor_of
@@ -120,7 +121,9 @@ fn Intake.admit(edit self, rankings: Rankings, mentor: Int, learner: Int, standi
   @mentor_of[learner] = mentor
   proof loads_after_a_change(between, @mentor_of, learner)
   if @room[mentor] == 0 {
-    @cutoffs[mentor] = worst_place(rankings, @mentor_of, mentor, standing, @cutoffs[mentor])
+    at = worst_place(rankings, @mentor_of, mentor, standing, @cutoffs[mentor])
+    @cutoffs[mentor] = at
+    @worst[mentor] = if at == standing { learner } else { rankings.mentors[mentor][at] }
   }
 
   dropped
@@ -158,6 +161,7 @@ spec fn Intake.is_sound(self, rankings: Rankings) -> Bool {
   @mentor_of.size == rankings.learners.size
     and @room.size == rankings.mentors.size
     and @cutoffs.size == rankings.mentors.size
+    and @worst.size == rankings.mentors.size
     and are_willing(rankings, @mentor_of)
     and (every learner, partner in @mentor_of {
       if partner is some(mentor) { place(rankings.mentors[mentor], learner) <= @cutoffs[mentor] }
@@ -170,7 +174,10 @@ spec fn Intake.is_sound(self, rankings: Rankings) -> Bool {
       if @room[mentor] > 0 {
         cutoff == ranking.size
       } else {
-        cutoff == -1 or 0 <= cutoff < ranking.size and @mentor_of[ranking[cutoff]] == mentor
+        cutoff == -1
+          or 0 <= cutoff < ranking.size
+            and @mentor_of[ranking[cutoff]] == mentor
+            and @worst[mentor] == ranking[cutoff]
       }
     }
 }

@@ -15,7 +15,7 @@ pub fn favorite_of(rankings: Rankings, side: Side) -> Pairing {
 }
 
 // Whether a pairing is stable, and nobody on the side would rather have their partner in another.
-// A mentor goes by their worst learner here, and proved.stet has the law for the others.
+// A mentor goes by their worst learner here, and proved_capacities.stet has the law for the others.
 pub spec fn is_favorite(rankings: Rankings, side: Side, pairing: Pairing) -> Bool {
   is_stable_in(rankings, pairing) and every rival: Pairing {
     if is_stable_in(rankings, rival) {

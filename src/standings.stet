@@ -25,7 +25,7 @@ pub fn find_standings(rankings: [List<Int>], other_rankings: [List<Int>]) -> Lis
     are_strict(other_rankings, rankings.size)
   claim are_standings(rankings, other_rankings, result)
 
-  mentions = find_mentions(other_rankings, rankings.size)
+  mentions = find_mentions(other_rankings, rankings)
   var standings = List<List<Int>>()
 
   // This holds one person's places at a time. Between people, it has everyone unranked.
@@ -63,14 +63,17 @@ pub fn find_standings(rankings: [List<Int>], other_rankings: [List<Int>]) -> Lis
 data Mention { by: Int, place: Int }
 
 // Lists, for each person who may be ranked, who ranks them and where.
-fn find_mentions(rankings: [List<Int>], ranked_count: Size) -> List<List<Mention>> {
-  proved require are_strict(rankings, ranked_count)
-  claim result.size == ranked_count and are_true(rankings, result)
+fn find_mentions(rankings: [List<Int>], ranked: [List<Int>]) -> List<List<Mention>> {
+  proved require are_strict(rankings, ranked.size)
+  claim result.size == ranked.size and are_true(rankings, result)
   claim every by, ranking in rankings {
     every choice in ranking { result[choice].any(mention => mention.by == by) }
   }
 
-  var mentions = List<List<Mention>>.filled(ranked_count, [])
+  var mentions = List<List<Mention>>.filled(ranked.size, [])
+
+  // People tend to be ranked by about as many as they rank.
+  for person, own in ranked { mentions[person].reserve(own.size) }
   for by, ranking in rankings {
     for at, choice in ranking { mentions[choice].push(Mention { by, place: at }) }
   }
