@@ -50,6 +50,44 @@ To compare pairings from different markets, compare their `pairs()`, since `==` 
 If several pairings have the lowest total, you get the one with the lowest worst rank, among the
 people who don't get their best possible partner. If that ties too, you get the mentors' choice.
 
+## Mentors who take several learners
+A `CapacityMarket` also takes each mentor's capacity, which is the most learners that they take,
+from 0 to the largest integer. A learner still has one mentor at most.
+
+```stet
+import local/pairings { CapacityMarket }
+
+fn main() {
+  market = CapacityMarket.new(
+    mentors: [[0, 1, 2, 3, 4], [0, 1, 4, 2, 3], [4, 3, 2, 0, 1]],
+    learners: [[2, 1, 0], [2, 0, 1], [2, 1, 0], [1, 0, 2], [0, 1, 2]],
+    capacities: [2, 2, 1],
+  )
+
+  for mentor, learners in market.lowest_total_rank().learners_by_mentor() {
+    Console.print("mentor {mentor} has learners {learners}")
+  }
+}
+```
+
+    mentor 0 has learners [1, 3]
+    mentor 1 has learners [0, 4]
+    mentor 2 has learners [2]
+
+It has all of a `Market`'s methods, and returns the same types.
+- A mentor would rather have a learner whom they ranked if they have a free place, or hold someone
+  whom they ranked lower or left unranked.
+- A pairing's `learners_by_mentor()` and `ranks_by_mentor()` give each mentor's learners and their
+  ranks, best first. `pairs()` goes by mentor and then in that order. `learner_of` and
+  `ranks(:mentors)` show just each mentor's best.
+- Each pair adds both people's ranks to the total, and a free place adds nothing. In a tie, a mentor
+  counts their worst learner, unless they have the same learners as in the mentors' favorite.
+- In a rotation, each mentor leaves one learner, who needn't be their worst, and joins one.
+- `CapacityMarket.new` fails with a `BadRanking`, or else with `BadCapacities` if there isn't one
+  for each mentor (`:wrong_count`), or one is `:negative`.
+- `audit` fails with `NotAPairing` if someone is unknown or a learner is in two pairs, and with
+  `OverCapacity` if a mentor is in too many.
+
 ## Speed
 Building a market takes time and memory roughly in proportion to the rankings' total length. With
 4,000 people a side who rank everyone, that was half a second and 1 GB, and with 800,000 a side and
@@ -59,8 +97,13 @@ rotations takes a tenth of a second, but a crossed market of 2,048 a side, which
 takes about 20 s, and that grows with the cube of the side. test/large.stet makes those markets.
 Each step of `pairings()` takes time in proportion to the people and the rotations' sizes, at worst.
 
+Large capacities are cheap. With 50,000 learners who each rank ten of 500 mentors, building
+the market and finding the lowest total take under a tenth of a second and 100 MB, whether every
+capacity is 100 or the largest integer. With capacities, a step of `pairings()` may also read the
+rankings of the mentors whom it moves, and `pairs()` and the `_by_mentor` methods sort on each call.
+
 ## What's proved
-These hold for all rankings.
+These hold for a `Market`, whatever the rankings.
 - No returned pairing leaves two people who would both rather have each other, pairs someone with a
   person they left unranked, or gives anyone two partners.
 - Any pairing that does none of those things counts as stable.
@@ -85,14 +128,31 @@ These hold for all rankings.
 - Every call ends, and no method of a market, a pairing or a listing panics, apart from the two
   cases below.
 
-src/stability.stet defines stability and ranks, src/concessions.stet the tie-break, and proved.stet
-has the laws that cover several pairings or calls.
+All of that is proved of a `CapacityMarket` too, whatever the capacities, except that a mentor may
+have several partners, and totals, ties and refusals are as its section says. So is this:
+- No returned pairing puts a mentor over capacity.
+- Each mentor has equally many learners in every stable pairing, and a mentor with a free place has
+  the very same learners in all of them.
+- In the mentors' favorite, each mentor's best learner, second best and so on are as good as in any
+  stable pairing.
+- `learners_by_mentor` and `pairs` give just each mentor's learners, best first, `ranks_by_mentor`
+  gives their positions in your rankings, and `learner_of` has the first of them.
+- Each side's total adds up that side's ranks over all the pairs.
+- Within a mentor, an audit's blocking pairs follow that mentor's ranking, and its unranked pairs go
+  by learner number.
+- A bad ranking is reported before the wrong number of capacities, and that before the first
+  negative one.
+
+src/stability.stet defines stability and ranks, and src/concessions.stet the tie-break. proved.stet
+and proved_capacities.stet have the laws that cover several pairings or calls.
 
 ### Where the proofs stop
 - `lowest_total_rank` gets a head start from `max_flow` in Stet's graph library, and it's only
   tested that `max_flow` doesn't panic. If it gave a wrong flow, the answer would be slow but right.
-- `Market.new` checks on every call that neither side makes over 2^60 choices, and panics if one
-  does. No machine has room for that many. It's what shows that no total can overflow.
+- Building a market checks on every call that neither side makes over 2^60 choices, and panics if
+  one does. No machine has room for that many. It's what shows that no total can overflow.
+- For the same reason, `CapacityMarket.new` has one more refusal. It fails with `:too_large` if the
+  mentors' ranks could add up to over 2^60, which takes rankings with over a billion choices.
 - They say nothing of how long a call takes, or of running out of memory.
 
 `stet add` counts a few panics, guards and loops that it can't rule out by itself. The proofs rule
@@ -100,9 +160,13 @@ out all but those above, and `stet prove deps` runs them in your project.
 
 ## What's only tested
 - The order of `pairings()` between the two favorites.
-- Which fault a refusal names if there are several, and its wording.
+- That with every capacity 1, a `CapacityMarket` has a `Market`'s order of pairings and its
+  rotations. They run the same code.
+- Which fault a refusal names if there are several, apart from the order above, and its wording.
+- That large capacities are quick. Their memory was only measured by hand.
 - That `lowest_total_rank` is quick: the library's flow needs no improving, and long chains of
   rotations don't take quadratic time.
 
 The tests compare the package with a plain model, which tries every pairing of up to five people a
-side and searches those of up to nine, and with published counts for larger markets.
+side and searches those of up to nine, and with published counts for larger markets. With
+capacities, the model tries every pairing of up to four mentors and six learners.
