@@ -2,16 +2,12 @@
 
 part proved_capacities
 
+import ./pairings { CapacityMarket, Market }
+import ./src/audit { blocking_in_pairs }
 import ./src/groups {
   earlier_cutoff_is_better, free_place_fixes_the_group, group_follows_the_ranking,
   pairs_follow_the_rankings, rank_in,
 }
-import ./src/audit { blocking_in_pairs }
-import ./src/stability { holds }
-import ./src/sums { one_term }
-import ./src/loads { sum_by_mentors }
-import ./src/cutoffs { are_received }
-import ./pairings { CapacityMarket, Market }
 import ./src/lattice { ready_means_exposed }
 import ./src/opposition { loads_are_fixed, partners_disagree }
 import ./src/order { made_means_ready, rotations_decide }
@@ -38,8 +34,6 @@ pub proof fn nobody_has_an_unranked_or_shared_partner(
     or pairing.mentor_of.get(learner) == some(some(mentor))
   claim pairing.learner_of[mentor] == learner and pairing.mentor_of[learner] == mentor
   claim mentors[mentor].has(learner) and learners[learner].has(mentor)
-
-  one_place_each(market.lattice.rankings, pairing)
 }
 
 // If two people ranked each other, one of them has a partner who's at least as high on their list.
@@ -57,8 +51,6 @@ pub proof fn no_two_would_rather_have_each_other(
     (pairing.learner_of[mentor] is some(partner) and mentors[mentor][..i + 1].has(partner))
       or (pairing.mentor_of[learner] is some(rival) and learners[learner][..j + 1].has(rival))
   }
-
-  one_place_each(market.lattice.rankings, pairing)
 }
 
 // The converse, so that a definition of stability that asked too much couldn't hide any pairings.
@@ -115,12 +107,6 @@ pub proof fn pairs_come_one_for_each_mentor(market: Market, pairing: Pairing) {
     every j in 0..pairs.size {
       every i in 0..j { pairs[i].mentor < pairs[j].mentor }
     }
-  }
-
-  one_place_each(market.lattice.rankings, pairing)
-
-  if pairing.pairs() returns pairs {
-    prove every pair in pairs { pairs.has(pair) and pairing.has(pair) }
   }
 }
 

@@ -1,12 +1,11 @@
 // Deferred acceptance in which the learners propose. Each applies to their choices in turn, and
 // each mentor keeps as many of the best applicants as they can take.
 
-import ./cutoffs { is_cutoff }
-import ./loads { load_of_nobody, load_of_one, load_of_subset, loads_after_a_change }
-import ./stability { are_willing, holds, load, place, rank_each_other }
-import ./pairing { Pairing, is_blocking, is_stable_in }
+import ./loads { load_of_one, load_of_subset, loads_after_a_change }
+import ./pairing { Pairing, is_stable_in }
 import ./proposals { is_favorite }
-import ./rankings { Rankings, are_in_reach, choice_count, places_are_bounded }
+import ./rankings { Rankings, are_in_reach, choice_count }
+import ./stability { are_willing, holds, load, place, rank_each_other }
 import ./standings { find_standings }
 
 // The learners whom the mentors hold so far. Each mentor has `room` for that many more. Once
@@ -56,7 +55,6 @@ pub fn learners_propose(rankings: Rankings) -> Pairing {
 
       proof refusal_is_final(rankings, intake, refusals, mentor, learner)
       refusals[learner] += 1
-      proof places_are_bounded(rankings.learners, refusals)
     }
   }
 
@@ -68,11 +66,7 @@ pub fn learners_propose(rankings: Rankings) -> Pairing {
 
 fn Intake.new(rankings: Rankings) -> Intake {
   claim every partner in result.mentor_of { partner is none }
-  claim result.is_sound(rankings) by {
-    prove every mentor in 0..rankings.mentors.size { load(result.mentor_of, mentor) == 0 } by {
-      load_of_nobody(result.mentor_of, mentor)
-    }
-  }
+  claim result.is_sound(rankings)
 
   Intake {
     mentor_of: List.filled(rankings.learners.size, none),
@@ -226,12 +220,6 @@ proof fn refusal_is_final(
     if is_stable_in(rankings, rival) { refusals[learner] < rival.learner_places[learner] }
   } by {
     if rival.mentor_of[learner] == mentor {
-      prove every other, partner in intake.mentor_of {
-        if partner == mentor { rival.mentor_of[other] == mentor }
-      } by {
-        prove not is_blocking(rankings, rival, mentor, other)
-      }
-
       load_of_subset(intake.mentor_of, rival.mentor_of, mentor)
     }
   }
@@ -254,6 +242,4 @@ proof fn settled_means_favorite(
   claim is_favorite(rankings, :learners, pairing)
 
   prove every mentor, at in pairing.mentor_places { at <= intake.cutoffs[mentor] }
-  prove every learner, at in pairing.learner_places { at == refusals[learner] }
-  prove is_stable_in(rankings, pairing)
 }

@@ -1,14 +1,10 @@
 // Judges a pairing that a caller proposes.
 
-import ./sums { only_some_count }
-import ./cutoffs { are_received }
-import ./loads { load_of_nobody, loads_after_a_change }
+import ./loads { loads_after_a_change }
 import ./pairing { Pair, Pairing, is_blocking, is_stable_in, places_show_stability }
 import ./rankings { Fault, Rankings, Side }
-import ./stability {
-  are_returned, blocks, fits, holds, is_stable, load, place, rank_each_other, rank_received,
-  would_rather,
-}
+import ./stability { blocks, fits, holds, is_stable, load, place, rank_each_other, would_rather }
+import ./sums { only_some_count }
 
 pub type Audit = stable(Pairing) | unstable(Objections)
 
@@ -69,19 +65,7 @@ fn judge(rankings: Rankings, pairs: ProofOnly<List<Pair>>, take mentor_of: List<
   blocking = find_blocking(rankings, pairing)
   proof places_show_stability(rankings, pairing)
   proof pairs_decide(rankings, pairing.mentor_of, pairs)
-  if unranked.is_empty() and blocking.is_empty() {
-    prove is_stable_in(rankings, pairing) by {
-      prove every learner, partner in pairing.mentor_of {
-        if partner is some(mentor) { not unranked.has(Pair { mentor, learner }) }
-      }
-
-      prove every mentor in 0..rankings.mentors.size {
-        every learner in 0..rankings.learners.size { not blocking.has(Pair { mentor, learner }) }
-      }
-    }
-
-    return :stable(pairing)
-  }
+  if unranked.is_empty() and blocking.is_empty() { return :stable(pairing) }
 
   prove not is_stable_in(rankings, pairing) by {
     prove if unranked.size > 0 { unranked.has(unranked[0]) }
@@ -209,34 +193,20 @@ pub proof fn blocking_in_pairs(rankings: Rankings, pairs: [Pair], mentor: Int, l
   }
 
   prove every pair in pairs { mentor_of[pair.learner] == pair.mentor }
-  prove every held, partner in mentor_of {
-    if partner == mentor {
-      any pair in pairs { pair.mentor == mentor and pair.learner == held }
-    }
-  }
 
   prove load(mentor_of, mentor) == times_named(pairs, mentor) by {
-    unfold load(mentor_of, mentor)
     only_some_count(
       mentor_of.size,
       pairs,
       pair => pair.learner,
       held => Int(holds(mentor_of, mentor, held)),
     )
-    prove times_named(pairs, mentor)
-      == pairs.sum(pair => Int(holds(mentor_of, mentor, pair.learner)))
   }
-
-  unfold blocks(rankings, mentor_of, mentor, learner)
 }
 
 proof fn pairs_decide(rankings: Rankings, mentor_of: [Int?], pairs: [Pair]) {
   require stands_for(rankings, mentor_of, pairs)
   claim mentor_of == mentors_in(pairs, rankings.learners.size)
-
-  prove every pair in pairs {
-    pairs.has(pair) and holds(mentor_of, pair.mentor, pair.learner)
-  }
 
   prove every learner, partner in mentor_of {
     if partner is some(mentor) { pairs.has(Pair { mentor, learner }) }
@@ -251,9 +221,6 @@ fn read_one_to_one(rankings: Rankings, pairs: [Pair]) -> List<Int?> {
 
   var learner_of = List<Int?>.filled(rankings.mentors.size, none)
   var mentor_of = List<Int?>.filled(rankings.learners.size, none)
-  prove every mentor in 0..rankings.mentors.size { load(mentor_of, mentor) == 0 } by {
-    load_of_nobody(mentor_of, mentor)
-  }
 
   for at, pair in pairs {
     invariant is_pairing(rankings, pairs[..at])
@@ -293,12 +260,8 @@ fn read_with_capacities(rankings: Rankings, pairs: [Pair]) -> List<Int?> {
 
   var room = copy rankings.capacities
   var mentor_of = List<Int?>.filled(rankings.learners.size, none)
-  prove every mentor in 0..rankings.mentors.size { load(mentor_of, mentor) == 0 } by {
-    load_of_nobody(mentor_of, mentor)
-  }
 
   for at, pair in pairs {
-    invariant room.size == rankings.mentors.size and pairs[..at].all_distinct(each => each.learner)
     invariant every done in 0..at {
       0 <= pairs[done].mentor < room.size
         and holds(mentor_of, pairs[done].mentor, pairs[done].learner)
@@ -314,7 +277,6 @@ fn read_with_capacities(rankings: Rankings, pairs: [Pair]) -> List<Int?> {
         and load(mentor_of, mentor) == times_named(pairs[..at], mentor)
     }
 
-    prove times_named(pairs[..at], pair.mentor) < times_named(pairs, pair.mentor)
     Pair { mentor, learner } = pair
     check_known(:mentors, room.size, mentor)
     check_free(:learners, mentor_of, learner)
@@ -350,14 +312,8 @@ fn find_unranked(rankings: Rankings, pairing: Pairing) -> List<Pair> {
   claim are_by_number(result)
 
   var unranked = List<Pair>()
-  prove every learner, given in pairing.ranks_received {
-    given == rank_received(rankings.mentors, pairing.mentor_of, learner)
-  } by {
-    unfold are_received(rankings.mentors, pairing.mentor_of, pairing.ranks_received)
-  }
 
   for learner, partner in pairing.mentor_of {
-    invariant every pair in unranked { pair.learner < learner }
     invariant every j in 0..unranked.size {
       every i in 0..j { unranked[i].learner < unranked[j].learner }
     }

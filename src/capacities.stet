@@ -88,7 +88,4 @@ pub proof fn ones_are_capacities(mentors: [List<Int>], ones: [Int]) {
     ones.size == mentors.size,
     every one in ones { one == 1 }
   claim are_capacities(mentors, ones)
-
-  prove every mentor, ranking in mentors { own_bound(mentors, ones, mentor) == ranking.size }
-  prove total_bound(mentors, ones, mentors.size) == choice_count(mentors)
 }

@@ -3,7 +3,6 @@
 
 import ./cycle { Move, displaces, left_by, previous }
 import ./lattice { Lattice, is_step }
-import ./opposition { partners_disagree }
 import ./order { moved_by_a_rotation }
 import ./pairing { Pairing, is_stable_in, total_in }
 import ./prerequisites { learners_gain_together }

@@ -63,7 +63,6 @@ pub fn read_ranking(
     if room == 0 { return (best, at) }
   }
 
-  proof whole_load_before(ranking, mentor_of, mentor, ranking.size)
   (best, ranking.size)
 }
 

@@ -1,10 +1,8 @@
 // A cycle of partner exchanges, and why making one keeps a pairing stable.
 
-import ./opposition { gain_moves_a_cutoff, mentors_decide }
-import ./stability { are_willing }
-import ./reseating { are_reseated, can_reseat, can_swap, one_swaps }
 import ./pairing { Pairing, is_blocking, is_stable_in, learners_decide }
 import ./rankings { Rankings }
+import ./reseating { are_reseated, can_reseat, can_swap, one_swaps }
 
 // A mentor's cutoff moves down their ranking, from one place to a later one. They join the learner
 // who is there, and leave the one at `left_place`, who needn't be their worst.
@@ -43,17 +41,10 @@ proof fn reseated_is_stable(rankings: Rankings, before: Pairing, pairing: Pairin
     prove displaces(rankings, move, moves[after(moves, i)])
   }
 
-  prove every learner, at in pairing.learner_places { at <= before.learner_places[learner] }
-  prove are_willing(rankings, pairing.mentor_of)
-
-  stable_means_refused(rankings, before)
-
   // No learner did worse, and each mentor passed over only learners who refuse them.
   prove every mentor, at in pairing.mentor_places {
     is_refused_before(rankings, pairing, mentor, at)
   }
-
-  refused_means_unblocked(rankings, pairing)
 }
 
 // Takes back a cycle that led here from `before`.
@@ -143,32 +134,11 @@ pub proof fn stable_means_refused(rankings: Rankings, pairing: Pairing) {
   }
 }
 
-pub proof fn refused_means_unblocked(rankings: Rankings, pairing: Pairing) {
-  require pairing.has_places_in(rankings)
-  require every mentor, at in pairing.mentor_places {
-    is_refused_before(rankings, pairing, mentor, at)
-  }
-
-  claim every mentor in 0..rankings.mentors.size {
-    every learner in 0..rankings.learners.size {
-      not is_blocking(rankings, pairing, mentor, learner)
-    }
-  }
-}
-
 proof fn exposed_can_reseat(rankings: Rankings, pairing: Pairing, moves: [Move]) {
   require is_stable_in(rankings, pairing),
     is_cycle(rankings, moves),
     is_exposed(rankings, pairing, moves)
   claim can_reseat(rankings, pairing.mentor_of, moves, :forward)
-
-  prove every move in moves { can_swap(rankings, pairing.mentor_of, move, :forward) }
-  prove every i in 0..moves.size {
-    joined_by(rankings, moves[i]) == left_by(rankings, moves[after(moves, i)])
-      and after(moves, previous(moves, i)) == i
-  }
-
-  prove moves.all_distinct(move => joined_by(rankings, move))
 }
 
 // A step moves just the learners whom its mentors join.
@@ -185,27 +155,13 @@ pub proof fn rotated_means_reseated(
 
   prove every move in moves { reached.mentor_of[joined_by(rankings, move)] == move.mentor }
   prove every mentor, at in before.mentor_places { at <= reached.mentor_places[mentor] }
-  prove every learner, at in reached.learner_places { at <= before.learner_places[learner] } by {
-    gain_moves_a_cutoff(rankings, before, reached, learner)
-  }
-
-  prove every learner, partner in reached.mentor_of {
-    partner == before.mentor_of[learner]
-      or any move in moves { joined_by(rankings, move) == learner }
-  } by {
-    gain_moves_a_cutoff(rankings, reached, before, learner)
-  }
+  prove every learner, at in reached.learner_places { at <= before.learner_places[learner] }
 }
 
 proof fn rotated_can_reseat(rankings: Rankings, before: Pairing, reached: Pairing, moves: [Move]) {
   require is_stable_in(rankings, before), is_stable_in(rankings, reached), is_cycle(rankings, moves)
   require is_exposed(rankings, before, moves), is_rotated(before, reached, moves)
   claim can_reseat(rankings, reached.mentor_of, moves, :back)
-
-  prove moves.all_distinct(move => left_by(rankings, move))
-  prove every i, move in moves {
-    left_by(rankings, move) == joined_by(rankings, moves[previous(moves, i)])
-  }
 
   prove every i, move in moves { can_swap(rankings, reached.mentor_of, move, :back) } by {
     exposed_can_reseat(rankings, before, moves)

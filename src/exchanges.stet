@@ -150,7 +150,6 @@ pub proof fn made_rotations_lead_there(
 
   claim leads_to(lattice.mentors_favorite, rotations, numbers, pairing)
 
-  route_ends(lattice, pairing)
   prove every learner, partner in lattice.mentors_favorite.mentor_of {
     pairing.mentor_of[learner]
       == partner_after(rotations, numbers, rotations.size, learner, partner)

@@ -1,12 +1,12 @@
 // Laws about a mentor's *group*, which is their learners, best first. This module has only proofs.
 
-import ./totals { rank_of }
 import ./cutoffs { are_best, are_received }
-import ./opposition { cutoff_decides, gain_moves_a_cutoff, loads_are_fixed, partners_disagree }
+import ./opposition { loads_are_fixed, partners_disagree }
 import ./pairing { Pair, Pairing, is_stable_in }
 import ./rankings { Rankings }
-import ./stability { holds, load, place, rank, rank_received, sum_of_ranks, sum_of_ranks_received }
+import ./stability { holds, load, place, rank_received, sum_of_ranks, sum_of_ranks_received }
 import ./sums { only_some_count }
+import ./totals { rank_of }
 
 pub spec fn follows(ranking: [Int], group: [Int]) -> Bool {
   every j in 0..group.size {
@@ -26,7 +26,6 @@ pub proof fn group_follows_the_ranking(
 
   spec ranking = rankings.mentors[mentor]
   claim group.size == load(pairing.mentor_of, mentor) by {
-    unfold load(pairing.mentor_of, mentor)
     only_some_count(
       pairing.mentor_of.size,
       group,
@@ -77,7 +76,6 @@ pub proof fn earlier_cutoff_is_better(
     prove every learner in worse {
       if place(ranking, learner) <= cutoff { first.mentor_of[learner] == mentor }
     } by {
-      gain_moves_a_cutoff(rankings, second, first, learner)
       partners_disagree(rankings, first, second)
     }
 

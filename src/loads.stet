@@ -1,6 +1,6 @@
 // Facts about how many learners the mentors have. This module has only proofs.
 
-import ./capacities { own_bound, total_bound }
+import ./capacities { own_bound }
 import ./rankings { Rankings, max_choices }
 import ./stability { are_known, fits, holds, load, place, rank_received, sum_of_ranks_received }
 import ./sums { count_of_subset, one_term }
@@ -18,8 +18,6 @@ pub proof fn load_of_subset(fewer: [Int?], more: [Int?], mentor: Int) {
     }
   }
 
-  unfold load(fewer, mentor)
-  unfold load(more, mentor)
   count_of_subset(
     more.size,
     learner => holds(fewer, mentor, learner),
@@ -29,9 +27,6 @@ pub proof fn load_of_subset(fewer: [Int?], more: [Int?], mentor: Int) {
 
 pub proof fn load_of_nobody(mentor_of: [Int?], mentor: Int) {
   claim (load(mentor_of, mentor) == 0) == every partner in mentor_of { partner != mentor }
-
-  unfold load(mentor_of, mentor)
-  count_of_subset(mentor_of.size, _ => false, learner => holds(mentor_of, mentor, learner))
 }
 
 pub proof fn loads_after_a_change(before: [Int?], mentor_of: [Int?], changed: Int) {
@@ -41,8 +36,6 @@ pub proof fn loads_after_a_change(before: [Int?], mentor_of: [Int?], changed: In
     load(mentor_of, mentor) - Int(mentor_of[changed] == mentor)
       == load(before, mentor) - Int(before[changed] == mentor)
   } by {
-    unfold load(before, mentor)
-    unfold load(mentor_of, mentor)
     count_differs_at(
       range_list(0, before.size),
       changed,
@@ -69,8 +62,6 @@ pub proof fn load_after_a_swap(
 
   claim load(mentor_of, mentor) == load(before, mentor)
 
-  unfold load(before, mentor)
-  unfold load(mentor_of, mentor)
   learners = range_list(0, before.size)
   count_differs_at(
     learners,
@@ -92,7 +83,6 @@ pub proof fn load_of_one(mentor_of: [Int?], mentor: Int, only: Int) {
   claim (load(mentor_of, mentor) == 1)
     == every learner, partner in mentor_of { partner != mentor or learner == only }
 
-  unfold load(mentor_of, mentor)
   count_differs_at(
     range_list(0, mentor_of.size),
     only,
@@ -122,8 +112,6 @@ pub proof fn load_down_a_ranking(rankings: Rankings, mentor_of: [Int?], mentor: 
     load_before(ranking, mentor_of, mentor, at + 1)
       == load_before(ranking, mentor_of, mentor, at) + Int(mentor_of[choice] == mentor)
   } by {
-    unfold load_before(ranking, mentor_of, mentor, at)
-    unfold load_before(ranking, mentor_of, mentor, at + 1)
     count_differs_at(
       range_list(0, mentor_of.size),
       choice,
@@ -137,14 +125,6 @@ pub proof fn whole_load_before(ranking: [Int], mentor_of: [Int?], mentor: Int, e
   claim load_before(ranking, mentor_of, mentor, end) <= load(mentor_of, mentor)
   claim (load_before(ranking, mentor_of, mentor, end) == load(mentor_of, mentor))
     == every learner, partner in mentor_of { partner != mentor or place(ranking, learner) < end }
-
-  unfold load(mentor_of, mentor)
-  unfold load_before(ranking, mentor_of, mentor, end)
-  count_of_subset(
-    mentor_of.size,
-    learner => holds(mentor_of, mentor, learner) and place(ranking, learner) < end,
-    learner => holds(mentor_of, mentor, learner),
-  )
 }
 
 // If the unmatched add nothing, a sum over the learners can be taken one mentor at a time.
@@ -209,7 +189,6 @@ pub proof fn ranks_received_are_bounded(rankings: Rankings, mentor_of: [Int?]) {
     mentor => ranks_given(rankings, mentor_of, mentor),
     mentor => own_bound(rankings.mentors, rankings.capacities, mentor),
   )
-  unfold total_bound(rankings.mentors, rankings.capacities, rankings.mentors.size)
 }
 
 spec fn ranks_given(rankings: Rankings, mentor_of: [Int?], mentor: Int) -> Int {
@@ -227,10 +206,8 @@ proof fn ranks_given_are_bounded(rankings: Rankings, mentor_of: [Int?], mentor: 
     <= own_bound(rankings.mentors, rankings.capacities, mentor)
 
   ranking = rankings.mentors[mentor]
-  ranked = load_before(ranking, mentor_of, mentor, ranking.size)
   whole_load_before(ranking, mentor_of, mentor, ranking.size)
   load_before_is_small(rankings, mentor_of, mentor, ranking.size)
-  unfold load_before(ranking, mentor_of, mentor, ranking.size)
   sum_by_count(
     range_list(0, mentor_of.size),
     ranking.size,
@@ -241,7 +218,6 @@ proof fn ranks_given_are_bounded(rankings: Rankings, mentor_of: [Int?], mentor: 
       0
     },
   )
-  prove ranking.size * ranked <= ranking.size * min(rankings.capacities[mentor], ranking.size)
 }
 
 proof fn load_before_is_small(rankings: Rankings, mentor_of: [Int?], mentor: Int, end: Int) {
@@ -252,10 +228,7 @@ proof fn load_before_is_small(rankings: Rankings, mentor_of: [Int?], mentor: Int
   claim load_before(rankings.mentors[mentor], mentor_of, mentor, end) <= end
 
   load_down_a_ranking(rankings, mentor_of, mentor)
-  if end > 0 {
-    prove rankings.mentors[mentor][end - 1] >= 0
-    load_before_is_small(rankings, mentor_of, mentor, end - 1)
-  }
+  if end > 0 { load_before_is_small(rankings, mentor_of, mentor, end - 1) }
 }
 
 proof fn sum_by_count(items: [Int], most: Int, counts: fn(Int) -> Bool, term: fn(Int) -> Int) {

@@ -1,13 +1,12 @@
 // Deferred acceptance in which the mentors propose. Each offers their free places to their choices
 // in turn, and each learner keeps the best offer so far.
 
+import ./loads { load_of_one, load_of_subset, loads_after_a_change }
 import ./opposition { partners_disagree }
-import ./cycle { refused_means_unblocked, stable_means_refused }
-import ./loads { load_of_nobody, load_of_one, load_of_subset, loads_after_a_change }
-import ./stability { are_willing, load, place }
-import ./pairing { Pairing, are_places, is_blocking, is_stable_in }
+import ./pairing { Pairing, are_places, is_stable_in }
 import ./proposals { is_favorite }
-import ./rankings { Rankings, are_in_reach, choice_count, places_are_bounded }
+import ./rankings { Rankings, are_in_reach, choice_count }
+import ./stability { are_willing, load, place }
 
 // Each mentor has made offers to their first few choices, and has `room` for that many more
 // learners.
@@ -23,18 +22,11 @@ pub fn mentors_propose(rankings: Rankings) -> Pairing {
     place_to_beat: rankings.learners.map(ranking => Int(ranking.size)),
   }
 
-  prove every mentor in 0..rankings.mentors.size { load(offers.mentor_of, mentor) == 0 } by {
-    load_of_nobody(offers.mentor_of, mentor)
-  }
-
   for newcomer in 0..rankings.mentors.size {
     invariant offers.are_sound(rankings) and offers.are_needed(rankings)
-    invariant every mentor in 0..newcomer { offers.is_done(rankings, mentor) }
 
     while offers.room[newcomer] > 0 and offers.made[newcomer] < rankings.mentors[newcomer].size {
       decreases rankings.mentors[newcomer].size - offers.made[newcomer]
-      invariant offers.are_sound(rankings) and offers.are_needed(rankings)
-      invariant every mentor in 0..newcomer { offers.is_done(rankings, mentor) }
 
       offers.fill_a_place(rankings, newcomer)
     }
@@ -60,10 +52,7 @@ fn Offers.fill_a_place(edit self, rankings: Rankings, newcomer: Int) {
   var mentor = newcomer
   while @made[mentor] < rankings.mentors[mentor].size {
     decreases choice_count(rankings.mentors) - @made.sum()
-    invariant @are_sound(rankings) and @are_needed(rankings)
     invariant 0 <= mentor < rankings.mentors.size and @room[mentor] > 0
-    invariant @made[newcomer] > old @made[newcomer]
-      or mentor == newcomer and @made[newcomer] == old @made[newcomer]
     invariant every other in 0..rankings.mentors.size {
       if (old self).is_done(rankings, other) {
         @is_done(rankings, other) or other == mentor and @room[other] == 1
@@ -86,9 +75,7 @@ fn Offers.offer(edit self, rankings: Rankings, mentor: Int) -> Int? {
 
   claim @made == (old @made).with_item_at(mentor, old @made[mentor] + 1)
   claim @are_needed(rankings)
-  claim @made.sum() <= choice_count(rankings.mentors) by {
-    places_are_bounded(rankings.mentors, @made)
-  }
+  claim @made.sum() <= choice_count(rankings.mentors)
 
   claim if result is some(next) { 0 <= next < rankings.mentors.size }
   claim every other, room in @room {
@@ -155,16 +142,6 @@ proof fn next_offer_is_needed(rankings: Rankings, offers: Offers, mentor: Int) {
     if is_stable_in(rankings, rival) { offers.made[mentor] <= rival.mentor_places[mentor] }
   } by {
     if rival.mentor_places[mentor] < offers.made[mentor] {
-      prove every learner, partner in rival.mentor_of {
-        if partner == mentor { offers.mentor_of[learner] == mentor }
-      } by {
-        prove offers.place_to_beat[learner]
-          <= rankings.mentor_standings[mentor][place(rankings.mentors[mentor], learner)]
-        if offers.mentor_of[learner] is some(holder) {
-          prove not is_blocking(rankings, rival, holder, learner)
-        }
-      }
-
       load_of_subset(rival.mentor_of, offers.mentor_of, mentor)
     }
   }
@@ -180,7 +157,6 @@ proof fn done_means_favorite(rankings: Rankings, offers: Offers, pairing: Pairin
     at < offers.made[mentor] or at == offers.made[mentor] and at == rankings.mentors[mentor].size
   }
 
-  prove is_stable_in(rankings, pairing) by { refused_means_unblocked(rankings, pairing) }
   prove every rival: Pairing {
     if is_stable_in(rankings, rival) {
       every mentor, at in pairing.mentor_places { at <= rival.mentor_places[mentor] }

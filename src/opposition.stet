@@ -1,11 +1,11 @@
 // The two sides' interests are opposed: between two stable pairings, what one partner gains the
 // other loses. This module has only proofs.
 
-import ./sums { sum_of_smaller }
-import ./stability { holds, load, place }
 import ./loads { load_of_subset, sum_by_mentors }
-import ./pairing { Pairing, is_blocking, is_stable_in, learners_decide }
+import ./pairing { Pairing, is_stable_in }
 import ./rankings { Rankings }
+import ./stability { load, place }
+import ./sums { sum_of_smaller }
 
 // Anyone who does better in `first` has no free place in `second`, where their worst partner does
 // better.
@@ -31,20 +31,6 @@ pub proof fn partners_disagree(rankings: Rankings, first: Pairing, second: Pairi
     if first.learner_places[learner] < second.learner_places[learner] {
       is_with_a_gainer(second, first, first, learner)
     }
-  } by {
-    gain_moves_a_cutoff(rankings, first, second, learner)
-  }
-
-  prove every mentor in 0..rankings.mentors.size {
-    if first.mentor_places[mentor] < second.mentor_places[mentor] {
-      rankings.mentors[mentor].get(second.mentor_places[mentor]) is some(learner)
-        and second.learner_places[learner] < first.learner_places[learner]
-    }
-  } by {
-    worst = rankings.mentors[mentor][second.mentor_places[mentor]]
-    prove second.mentor_of[worst] == mentor and first.mentor_of[worst] != mentor
-    prove is_with_a_gainer(first, second, first, worst)
-    gain_moves_a_cutoff(rankings, first, second, worst)
   }
 }
 
@@ -69,8 +55,6 @@ pub proof fn gain_moves_a_cutoff(
   claim if first.learner_places[learner] == second.learner_places[learner] {
     first.mentor_of[learner] == second.mentor_of[learner]
   }
-
-  if first.mentor_of[learner] is some(own) { prove not is_blocking(rankings, second, own, learner) }
 }
 
 // A mentor who has the same cutoff in two stable pairings has the same learners.
@@ -80,7 +64,6 @@ pub proof fn cutoff_decides(rankings: Rankings, a: Pairing, b: Pairing, mentor: 
   claim every learner, partner in a.mentor_of {
     if partner == mentor { b.mentor_of[learner] == mentor }
   } by {
-    gain_moves_a_cutoff(rankings, a, b, learner)
     partners_disagree(rankings, b, a)
   }
 }
@@ -97,7 +80,6 @@ pub proof fn loads_are_fixed(rankings: Rankings, a: Pairing, b: Pairing, mentor:
     cutoff_decides(rankings, a, b, mentor)
     cutoff_decides(rankings, b, a, mentor)
     load_of_subset(a.mentor_of, b.mentor_of, mentor)
-    load_of_subset(b.mentor_of, a.mentor_of, mentor)
   } else {
     partners_disagree(rankings, a, b)
     partners_disagree(rankings, b, a)
@@ -111,10 +93,7 @@ pub proof fn mentors_decide(rankings: Rankings, a: Pairing, b: Pairing) {
 
   prove every learner, partner in a.mentor_of { partner == b.mentor_of[learner] } by {
     gain_moves_a_cutoff(rankings, a, b, learner)
-    gain_moves_a_cutoff(rankings, b, a, learner)
   }
-
-  learners_decide(rankings, a, b)
 }
 
 // Take the mentors who prefer the first pairing. They're full there, and each of their learners is
@@ -131,6 +110,7 @@ proof fn gainers_trade_among_themselves(rankings: Rankings, first: Pairing, seco
       == is_with_a_gainer(first, second, second, learner)
   }
 
+  // A gainer's learner either stays, or does better with a mentor who has had to look further down.
   prove every learner in 0..rankings.learners.size {
     if is_with_a_gainer(first, second, first, learner) {
       is_with_a_gainer(first, second, second, learner)
@@ -163,19 +143,6 @@ proof fn count_both_ways(rankings: Rankings, first: Pairing, second: Pairing, pa
       .sum(learner => Int(is_with_a_gainer(first, second, pairing, learner)))
     == range_list(0, rankings.mentors.size)
       .sum(mentor => gainers_load(first, second, pairing, mentor))
-
-  prove every mentor in 0..rankings.mentors.size {
-    gainers_load(first, second, pairing, mentor)
-      == range_list(0, pairing.mentor_of.size)
-        .sum(learner => if holds(pairing.mentor_of, mentor, learner) {
-          Int(is_with_a_gainer(first, second, pairing, learner))
-        } else {
-          0
-        })
-  } by {
-    unfold load(pairing.mentor_of, mentor)
-    cases is_gainer(first, second, mentor)
-  }
 
   sum_by_mentors(
     pairing.mentor_of,

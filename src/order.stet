@@ -2,9 +2,9 @@
 // of two pairings, the later is the one that has made the first rotation on which they differ. This
 // module has only proofs.
 
-import ./opposition { mentors_decide }
 import ./cycle { is_exposed, is_rotated, stable_means_refused }
 import ./lattice { Lattice, ready_means_exposed, ready_means_unlocked }
+import ./opposition { mentors_decide }
 import ./pairing { Pairing, is_stable_in }
 import ./route { last_has_made }
 

@@ -1,9 +1,8 @@
 // A pairing, and how well each person does in it.
 
-import ./sums { one_term }
-import ./loads { load_of_nobody, load_of_one, ranks_received_are_bounded, sum_by_mentors }
-import ./cutoffs { are_best, are_cutoffs, are_received, is_best, is_cutoff, read_ranking }
+import ./cutoffs { are_best, are_cutoffs, are_received, is_cutoff, read_ranking }
 import ./cycle { Move }
+import ./loads { load_of_nobody, load_of_one, ranks_received_are_bounded, sum_by_mentors }
 import ./rankings { Rankings, Side, max_choices, places_are_bounded }
 import ./reseating {
   Way, are_reseated, can_reseat, have_new_cutoffs, move_learners, move_mentors,
@@ -11,8 +10,9 @@ import ./reseating {
 }
 import ./stability {
   are_known, are_returned, are_willing, blocks, fits, holds, is_stable, load, place, rank,
-  rank_received, sum_of_ranks, sum_of_ranks_received,
+  sum_of_ranks, sum_of_ranks_received,
 }
+import ./sums { one_term }
 
 pub data Pair { mentor: Int, learner: Int }
 
@@ -44,19 +44,7 @@ internal fn Pairing.new(rankings: Rankings, take mentor_of: List<Int?>) -> Pairi
   var mentor_places = List.filled(rankings.mentors.size, 0)
   var ranks_received = List.filled(mentor_of.size, 0)
   for mentor in 0..rankings.mentors.size {
-    invariant every done in 0..mentor {
-      is_best(rankings.mentors[done], mentor_of, done, learner_of[done])
-    }
-
     invariant every done in 0..mentor { is_cutoff(rankings, mentor_of, done, mentor_places[done]) }
-    invariant ranks_received.size == mentor_of.size and every learner, given in ranks_received {
-      given
-        == if mentor_of[learner] is some(own) and own < mentor {
-          rank_received(rankings.mentors, mentor_of, learner)
-        } else {
-          0
-        }
-    }
 
     (best, cutoff) = read_ranking(rankings, mentor_of, mentor, edit ranks_received)
     learner_of[mentor] = best
@@ -116,9 +104,6 @@ pub fn Pairing.pairs(self) -> List<Pair> {
   pairs.reserve(count)
   for mentor, partner in @learner_of {
     invariant every pair in pairs { @has(pair) and pair.mentor < mentor }
-    invariant every j in 0..pairs.size {
-      every i in 0..j { pairs[i].mentor < pairs[j].mentor }
-    }
 
     if partner is some(learner) { pairs.push(Pair { mentor, learner }) }
   }
@@ -138,7 +123,6 @@ fn Pairing.sorted_pairs(self) -> List<Pair> {
   var pairs = List<Pair>()
   for learner, partner in @mentor_of {
     invariant every pair: Pair { pairs.has(pair) == (@has(pair) and pair.learner < learner) }
-    invariant every pair in pairs { 0 <= pair.learner < learner }
     invariant pairs.all_distinct(pair => pair.learner)
 
     if partner is some(mentor) { pairs.push(Pair { mentor, learner }) }
@@ -180,10 +164,6 @@ pub fn Pairing.learners_by_mentor(self) -> List<List<Int>> {
 
     invariant every i in 0..at { groups[pairs[i].mentor].has(pairs[i].learner) }
     invariant every group in groups { @is_best_first(group) }
-
-    prove every better in groups[pair.mentor] {
-      better != pair.learner and @rank_of(better) <= @rank_of(pair.learner)
-    }
 
     groups[pair.mentor].push(pair.learner)
   }
@@ -235,7 +215,6 @@ pub fn Pairing.ranks(self, side: Side) -> List<Int?> {
 
   claim never panics
 
-  prove are_returned(@learner_of, @mentor_of)
   match side {
     :mentors => @learner_of.map(best => best.map(learner => @ranks_received[learner]))
     :learners => List.filled_by(
@@ -361,8 +340,6 @@ proof fn ranks_are_bounded(ranks: [Int?], places: [Int]) {
 proof fn received_add_up(mentors: [List<Int>], mentor_of: [Int?], ranks: [Int]) {
   require are_received(mentors, mentor_of, ranks)
   claim ranks.sum() == sum_of_ranks_received(mentors, mentor_of)
-
-  unfold are_received(mentors, mentor_of, ranks)
 }
 
 proof fn parts_are_sound(
@@ -380,8 +357,6 @@ proof fn parts_are_sound(
   places_are_bounded(rankings.learners, places)
   ranks_received_are_bounded(rankings, mentor_of)
   received_add_up(rankings.mentors, mentor_of, ranks)
-  unfold are_received(rankings.mentors, mentor_of, ranks)
-  unfold are_best(rankings.mentors, mentor_of, learner_of)
 }
 
 proof fn as_many_means_all(pairing: Pairing, pairs: [Pair]) {
@@ -392,7 +367,6 @@ proof fn as_many_means_all(pairing: Pairing, pairs: [Pair]) {
 
   matched =
     range_list(0, pairing.mentor_of.size).filter(learner => pairing.mentor_of[learner] is not none)
-  prove matched.size == pairing.mentor_of.count(partner => partner is not none)
   prove every learner, partner in pairing.mentor_of {
     matched.has(learner) == (partner is not none)
   }
@@ -408,8 +382,6 @@ pub proof fn places_show_stability(rankings: Rankings, pairing: Pairing) {
       blocks(rankings, pairing.mentor_of, mentor, learner)
         == is_blocking(rankings, pairing, mentor, learner)
     }
-  } by {
-    unfold blocks(rankings, pairing.mentor_of, mentor, learner)
   }
 
   claim is_stable_in(rankings, pairing) == is_stable(rankings, pairing.mentor_of)
@@ -419,15 +391,7 @@ pub proof fn learners_decide(rankings: Rankings, a: Pairing, b: Pairing) {
   require a.has_places_in(rankings), b.has_places_in(rankings), a.mentor_of == b.mentor_of
   claim a == b
 
-  prove a.learner_places == b.learner_places
   prove every mentor, at in a.mentor_places { at == b.mentor_places[mentor] }
-
-  unfold are_received(rankings.mentors, a.mentor_of, a.ranks_received)
-  unfold are_received(rankings.mentors, b.mentor_of, b.ranks_received)
-  prove a.ranks_received == b.ranks_received
-  unfold are_best(rankings.mentors, a.mentor_of, a.learner_of)
-  unfold are_best(rankings.mentors, b.mentor_of, b.learner_of)
-  prove every mentor, best in a.learner_of { best == b.learner_of[mentor] }
 }
 
 // With one place each, a mentor's best learner is their only one, and is at their cutoff. The
@@ -441,7 +405,6 @@ pub proof fn one_place_each(rankings: Rankings, pairing: Pairing) {
     are_returned(pairing.mentor_of, pairing.learner_of)
   claim are_places(rankings.mentors, pairing.learner_of, pairing.mentor_places)
 
-  unfold are_best(rankings.mentors, pairing.mentor_of, pairing.learner_of)
   prove every learner, partner in pairing.mentor_of {
     if partner is some(mentor) { pairing.learner_of[mentor] == learner }
   } by {
@@ -459,7 +422,6 @@ pub proof fn unmatched_means_no_load(rankings: Rankings, pairing: Pairing, mento
   require is_stable_in(rankings, pairing), 0 <= mentor < rankings.mentors.size
   claim (pairing.learner_of[mentor] is none) == (load(pairing.mentor_of, mentor) == 0)
 
-  unfold are_best(rankings.mentors, pairing.mentor_of, pairing.learner_of)
   load_of_nobody(pairing.mentor_of, mentor)
 }
 
@@ -467,8 +429,6 @@ pub proof fn best_ranks_add_up(rankings: Rankings, pairing: Pairing) {
   require rankings.is_one_to_one(), is_stable_in(rankings, pairing)
   claim pairing.side_total(:mentors) == pairing.ranks(:mentors).sum(rank => rank else 0)
 
-  one_place_each(rankings, pairing)
-  unfold are_received(rankings.mentors, pairing.mentor_of, pairing.ranks_received)
   ranks = pairing.ranks(:mentors)
   learners = range_list(0, pairing.mentor_of.size)
   prove every mentor in 0..ranks.size {
@@ -495,8 +455,6 @@ pub proof fn best_ranks_add_up(rankings: Rankings, pairing: Pairing) {
     learner => pairing.rank_of(learner),
     mentor => (ranks.get(mentor) else none) else 0,
   )
-  prove ranks.sum(rank => rank else 0)
-    == range_list(0, ranks.size).sum(mentor => (ranks.get(mentor) else none) else 0)
   prove pairing.ranks_received.sum() == learners.sum(learner => pairing.rank_of(learner))
 }
 
@@ -509,5 +467,4 @@ pub proof fn total_is_bounded(rankings: Rankings, pairing: Pairing) {
   prove 0
     <= sum_of_ranks(rankings.learners, pairing.mentor_of)
     <= range_list(0, places.size).sum(learner => places[learner] + 1)
-  prove range_list(0, places.size).sum(learner => places[learner] + 1) == places.sum() + places.size
 }

@@ -1,12 +1,10 @@
 // The partners whom each person could have, read off the rotations without listing any pairings.
 
-import ./cutoffs { are_received }
-import ./route { place_by, route_ends, route_step }
 import ./cycle { Move, is_move, joined_by, rotated_means_reseated }
 import ./lattice { Lattice, is_step }
-import ./opposition { partners_disagree }
 import ./pairing { Pair, Pairing, is_stable_in }
 import ./rankings { Rankings, Side }
+import ./route { place_by, route_ends, route_step }
 import ./stability { place, would_rather }
 
 pub fn possible_partners(lattice: Lattice, side: Side) -> List<List<Int>> {
@@ -126,7 +124,6 @@ fn stable_pairs(lattice: Lattice) -> List<Pair> {
       if is_stable_in(lattice.rankings, rival) and rival.has(pair) { pairs.has(pair) }
     }
   } by {
-    route_ends(lattice, rival)
     formed_on_the_route(lattice, rival, pair, lattice.rotations.size)
   }
 
@@ -197,8 +194,6 @@ proof fn own_pairs_are_in_order(rankings: Rankings, pairing: Pairing, pairs: [Pa
     }),
     every pair in pairs { pairing.has(pair) }
   claim are_in_order(rankings, pairs) and are_formed_by(rankings, pairs, pairing)
-
-  unfold are_received(rankings.mentors, pairing.mentor_of, pairing.ranks_received)
 }
 
 // Each pair that a rotation forms is its mentor's worst so far, and its learner's best.

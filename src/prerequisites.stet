@@ -4,10 +4,7 @@
 // has someone better. Each of those things comes about in just one rotation, if it isn't so from
 // the first.
 
-import ./cycle {
-  Move, Rotation, is_cycle, is_exposed, is_rotated, joined_by, left_by, previous,
-  rotated_means_reseated, stable_means_refused,
-}
+import ./cycle { Move, Rotation, is_cycle, is_exposed, is_rotated, left_by, rotated_means_reseated }
 import ./opposition { partners_disagree }
 import ./pairing { Pairing, is_stable_in }
 import ./passing { has_passed, is_indivisible }
@@ -216,11 +213,6 @@ pub proof fn learners_gain_together(
   } by {
     partners_disagree(rankings, rival, before)
     partners_disagree(rankings, reached, rival)
-    stable_means_refused(rankings, rival)
-    prove every i, move in moves {
-      joined_by(rankings, moves[previous(moves, i)]) == left_by(rankings, move)
-        and reached.mentor_of[left_by(rankings, move)] == moves[previous(moves, i)].mentor
-    }
   }
 
   rotated_means_reseated(rankings, before, reached, moves)

@@ -1,11 +1,11 @@
 // Makes a cycle's moves in each part of a pairing, or takes them back.
 
-import ./loads { load_after_a_swap, load_of_one, load_of_subset }
 import ./cutoffs { are_best, are_cutoffs, are_received, is_best, is_cutoff }
 import ./cycle { Move, after, is_move, previous }
+import ./loads { load_after_a_swap, load_of_one, load_of_subset }
 import ./pairing { Pairing, are_places }
 import ./rankings { Rankings }
-import ./stability { are_known, holds, load, place, rank_received }
+import ./stability { are_known, holds, load, place }
 
 pub type Way = forward | back
 
@@ -39,18 +39,7 @@ pub fn move_learners(
     are_received(rankings.mentors, mentor_of, ranks_received)
   claim are_reseated(rankings, old mentor_of, mentor_of, moves, way)
 
-  for done, move in moves {
-    invariant are_places(rankings.learners, mentor_of, places)
-    invariant ranks_received.size == mentor_of.size and every learner, given in ranks_received {
-      given == rank_received(rankings.mentors, mentor_of, learner)
-    }
-
-    invariant every i in 0..done { mentor_of[way.taken(rankings, moves[i])] == moves[i].mentor }
-    invariant every learner, partner in mentor_of {
-      partner == old mentor_of[learner]
-        or any i in 0..done { way.taken(rankings, moves[i]) == learner }
-    }
-
+  for move in moves {
     at = way.won(move)
     learner = rankings.mentors[move.mentor][at]
     mentor_of[learner] = move.mentor
@@ -77,18 +66,7 @@ pub fn move_mentors(
   claim have_new_cutoffs(old cutoffs, cutoffs, moves, way)
   claim will_be_best(rankings, mentor_of, old learner_of, learner_of, moves, way)
 
-  prove every mentor, best in learner_of {
-    is_best(rankings.mentors[mentor], mentor_of, mentor, best)
-  } by {
-    unfold are_best(rankings.mentors, mentor_of, learner_of)
-  }
-
   for done, move in moves {
-    invariant every i in 0..done {
-      cutoffs[moves[i].mentor] == way.cutoff(moves[i])
-        and is_best_after(rankings, mentor_of, moves[i], way, learner_of[moves[i].mentor])
-    }
-
     invariant every mentor in 0..rankings.mentors.size {
       (any i in 0..done { moves[i].mentor == mentor })
         or cutoffs[mentor] == old cutoffs[mentor] and learner_of[mentor] == old learner_of[mentor]
@@ -115,9 +93,7 @@ inline fn best_after(
   claim is_best_after(rankings, mentor_of, move, way, result)
 
   ranking = rankings.mentors[move.mentor]
-  prove best is some(learner) and ranks_received.get(learner) == place(ranking, best) + 1 by {
-    unfold are_received(rankings.mentors, mentor_of, ranks_received)
-  }
+  prove best is some(learner) and ranks_received.get(learner) == place(ranking, best) + 1
 
   proof load_of_one(mentor_of, move.mentor, way.given_up(rankings, move))
   if rankings.capacities[move.mentor] == 1 { return ranking[way.won(move)] }
@@ -264,13 +240,11 @@ pub proof fn reseating_keeps_mentors(
       one_swaps(rankings, moves, way, before.mentor_of, mentor_of, i)
       swap_is_read_right(rankings, moves[i], way, before.mentor_of, mentor_of, learner_of[mentor])
     } else {
-      others_stay(rankings, moves, way, before.mentor_of, mentor_of, mentor)
       same_is_read_right(rankings, before, mentor_of, mentor)
     }
   }
 
   prove are_known(mentor_of, rankings.mentors.size)
-  all_are_read_right(rankings, mentor_of, learner_of, cutoffs)
 }
 
 spec fn is_read_right(
@@ -287,21 +261,6 @@ spec fn is_read_right(
     and is_cutoff(rankings, mentor_of, mentor, cutoff)
 }
 
-proof fn all_are_read_right(
-  rankings: Rankings,
-  mentor_of: [Int?],
-  learner_of: [Int?],
-  cutoffs: [Int],
-) {
-  require learner_of.size == rankings.mentors.size, cutoffs.size == rankings.mentors.size
-  require mentor_of.size == rankings.learners.size, are_known(mentor_of, rankings.mentors.size)
-  require every mentor in 0..rankings.mentors.size {
-    is_read_right(rankings, mentor_of, mentor, learner_of[mentor], cutoffs[mentor])
-  }
-
-  claim are_cutoffs(rankings, mentor_of, cutoffs), are_best(rankings.mentors, mentor_of, learner_of)
-}
-
 pub proof fn one_swaps(
   rankings: Rankings,
   moves: [Move],
@@ -316,20 +275,6 @@ pub proof fn one_swaps(
   claim every learner, partner in mentor_of {
     (partner == moves[i].mentor) == will_hold(rankings, before, moves[i], way, learner)
   }
-}
-
-proof fn others_stay(
-  rankings: Rankings,
-  moves: [Move],
-  way: Way,
-  before: [Int?],
-  mentor_of: [Int?],
-  mentor: Int,
-) {
-  require can_reseat(rankings, before, moves, way),
-    are_reseated(rankings, before, mentor_of, moves, way)
-  require every move in moves { move.mentor != mentor }
-  claim every learner, partner in mentor_of { (partner == mentor) == (before[learner] == mentor) }
 }
 
 proof fn swap_is_read_right(
@@ -349,7 +294,6 @@ proof fn swap_is_read_right(
 
   claim is_read_right(rankings, mentor_of, move.mentor, best, way.cutoff(move))
 
-  unfold is_best_after(rankings, before, move, way, best)
   load_after_a_swap(
     before,
     mentor_of,
@@ -377,5 +321,4 @@ proof fn same_is_read_right(rankings: Rankings, before: Pairing, mentor_of: [Int
 
   unfold are_best(rankings.mentors, before.mentor_of, before.learner_of)
   load_of_subset(before.mentor_of, mentor_of, mentor)
-  load_of_subset(mentor_of, before.mentor_of, mentor)
 }

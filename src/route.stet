@@ -1,13 +1,13 @@
 // Any stable pairing can be followed from the mentors' favorite, one rotation at a time, by holding
 // each learner back to where the lattice's own route has got to. This module has only proofs.
 
-import ./rankings { Rankings }
-import ./prerequisites { learners_gain_together }
-import ./passing { has_passed, is_indivisible }
 import ./cycle { Move, after, is_cycle, joined_by, left_by, rotated_means_reseated }
 import ./lattice { Lattice, is_step }
 import ./opposition { gain_moves_a_cutoff, partners_disagree }
 import ./pairing { Pairing, is_stable_in }
+import ./passing { has_passed, is_indivisible }
+import ./prerequisites { learners_gain_together }
+import ./rankings { Rankings }
 
 // A learner's place once those of a pairing's rotations that are among the first `count` are made.
 pub spec fn place_by(lattice: Lattice, pairing: Pairing, count: Int, learner: Int) -> Int {
@@ -100,7 +100,6 @@ pub proof fn step_for_learners(
   claim moves.all_distinct(move => left_by(rankings, move)),
     moves.all_distinct(move => joined_by(rankings, move))
 
-  unfold is_step(rankings, before, reached, moves)
   rotated_means_reseated(rankings, before, reached, moves)
   learners_gain_together(rankings, before, reached, moves)
 }
@@ -125,12 +124,6 @@ pub proof fn last_has_made(lattice: Lattice, number: Int) {
   require 0 <= number < lattice.rotations.size
   claim lattice.has_made(lattice.learners_favorite, number)
 
-  unfold is_step(
-    lattice.rankings,
-    lattice.stations[number],
-    lattice.stations[number + 1],
-    lattice.rotations[number].moves,
-  )
   partners_disagree(lattice.rankings, lattice.learners_favorite, lattice.stations[number + 1])
 }
 

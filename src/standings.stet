@@ -31,9 +31,6 @@ pub fn find_standings(rankings: [List<Int>], other_rankings: [List<Int>]) -> Lis
   // This holds one person's places at a time. Between people, it has everyone unranked.
   var place_with = other_rankings.map(ranking => Int(ranking.size))
   for person, ranking in rankings {
-    invariant standings.size == person
-      and are_standings(rankings[..person], other_rankings, standings)
-
     for at, mention in mentions[person] {
       invariant every other, given in place_with {
         given

@@ -90,10 +90,7 @@ pub proof fn count_of_subset(count: Int, few: fn(Int) -> Bool, many: fn(Int) -> 
   claim (range_list(0, count).count(few) == range_list(0, count).count(many))
     == every person in 0..count { few(person) == many(person) }
 
-  if count > 0 {
-    count_of_subset(count - 1, few, many)
-    prove range_list(0, count) == range_list(0, count - 1) + [count - 1]
-  }
+  if count > 0 { count_of_subset(count - 1, few, many) }
 }
 
 pub proof fn sum_of_smaller(count: Int, low: fn(Int) -> Int, high: fn(Int) -> Int) {
@@ -104,10 +101,7 @@ pub proof fn sum_of_smaller(count: Int, low: fn(Int) -> Int, high: fn(Int) -> In
     every person in 0..count { low(person) == high(person) }
   }
 
-  if count > 0 {
-    sum_of_smaller(count - 1, low, high)
-    prove range_list(0, count) == range_list(0, count - 1) + [count - 1]
-  }
+  if count > 0 { sum_of_smaller(count - 1, low, high) }
 }
 
 // A sum in which only the term at one index, if any, isn't 0.

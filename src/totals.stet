@@ -263,7 +263,6 @@ proof fn only_movers_count(
   }
 
   prove left.sum(before) == moves.sum(move => both_ranks(rankings, move.mentor, move.left_place))
-  prove joined.sum(reached) == moves.sum(move => both_ranks(rankings, move.mentor, move.new_place))
 }
 
 proof fn either_side_counts(rankings: Rankings, mentor: Int, at: Int) {

@@ -5,12 +5,11 @@
 // is made, and a learner who refuses a mentor always will, so the whole walk reads each ranking
 // once.
 
-import ./loads { load_of_nobody }
-import ./cutoffs { are_received }
 import ./cycle {
   Move, displaces, is_cycle, is_exposed, is_move, is_refused_before, is_rotated, joined_by, left_by,
   rotate, stable_means_refused,
 }
+import ./loads { load_of_nobody }
 import ./opposition { cutoff_decides, partners_disagree }
 import ./pairing { Pairing, is_stable_in }
 import ./rankings { Rankings }
@@ -77,7 +76,6 @@ pub fn Walk.advance(edit self, rankings: Rankings, start: Int) -> List<Move> {
 
   spec before = @pairing
   rotate(rankings, edit @pairing, moves)
-  prove every i in 0..first { not moves.any(move => move.mentor == whole[i].mentor) }
   prove every i in 0..first {
     @pairing.mentor_places[whole[i].mentor] == whole[i].old_place
   }
@@ -138,8 +136,6 @@ fn Walk.place_lost_to(self, rankings: Rankings, move: Move) -> Int {
       and rankings.mentors[mentor][result] == joined_by(rankings, move)
       and rankings.mentor_standings[mentor][result]
         == @pairing.learner_places[joined_by(rankings, move)]
-  } by {
-    unfold are_received(rankings.mentors, @pairing.mentor_of, @pairing.ranks_received)
   }
 
   @pairing.ranks_received[rankings.mentors[move.mentor][move.new_place]] - 1
@@ -158,10 +154,7 @@ fn Walk.next_acceptance(edit self, rankings: Rankings, mentor: Int) -> Int {
 
   // Their partner in the goal would have them, if nobody earlier will.
   proof partners_disagree(rankings, @pairing, @goal)
-  prove @pairing.mentor_places[mentor] >= 0 by {
-    load_of_nobody(@pairing.mentor_of, mentor)
-    load_of_nobody(@goal.mentor_of, mentor)
-  }
+  prove @pairing.mentor_places[mentor] >= 0 by { load_of_nobody(@pairing.mentor_of, mentor) }
 
   ranking = rankings.mentors[mentor]
   standings = rankings.mentor_standings[mentor]

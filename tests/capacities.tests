@@ -1,6 +1,6 @@
-import pairings { CapacityMarket, Market, Objections, Pair, Side }
+import pairings { CapacityMarket, Market, Objections, Pair }
 import ./cohort { Cohort, contrary_cohort, learners_in, random_cohort, small_cohort }
-import ./model { medium_model, mentor_in, prefers, rank }
+import ./model { medium_model, prefers, rank }
 
 fn market_of(cohort: Cohort) -> CapacityMarket {
   CapacityMarket.new(cohort.model.mentors, cohort.model.learners, cohort.capacities)

@@ -1,8 +1,8 @@
 // Small markets with capacities, whose answers were worked out by hand.
 
 import pairings {
-  BadCapacities, BadRanking, CapacityCount, CapacityMarket, Exchange, NegativeCapacity, NotAPairing,
-  Objections, OverCapacity, Pair, Pairing, Side, UnmetRequirement,
+  BadRanking, CapacityCount, CapacityMarket, Exchange, NegativeCapacity, NotAPairing, Objections,
+  OverCapacity, Pair, Pairing, Side, UnmetRequirement,
 }
 
 fn scarce_market(capacities: [Int]) -> CapacityMarket {

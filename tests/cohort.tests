@@ -2,7 +2,7 @@
 
 import pairings { Pair }
 import random
-import ./model { Model, contrary_model, mentor_in, prefers, random_model, rank }
+import ./model { Model, mentor_in, prefers, random_model, rank }
 
 pub data Cohort { model: Model, capacities: List<Int> }
 
