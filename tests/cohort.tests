@@ -32,8 +32,9 @@ pub fn contrary_cohort(seed: u64, mentor_count: Int, learner_count: Int) -> Coho
   for edit ranking in learners { ranking.retain(_ => rng.chance(share)) }
 
   var capacities = List.filled(mentor_count, 0)
-  for _ in 0..learner_count + [0, 0, 0, -1, 1][rng.below(5)] {
-    capacities[rng.below(mentor_count)] += 1
+  is_even = rng.chance(0.7)
+  for seat in 0..learner_count + [0, 0, 0, -1, 1][rng.below(5)] {
+    capacities[if is_even { seat % mentor_count } else { rng.below(mentor_count) }] += 1
   }
 
   Cohort { model: Model { mentors, learners }, capacities }
