@@ -1,13 +1,10 @@
 # Notes
 
 ## Open questions about the spec
-- **Should markets with and without capacities be one type?** They're two here, `Market` and
-  `CapacityMarket`, with the same methods. An audit has to say that a mentor is over capacity, and
-  any new case, field or type of failure in `Market.audit` would stop some existing programs from
-  compiling. So one type would take a breaking change, or new words for an existing refusal.
-- **Is it all right to refuse capacities whose totals could overflow?** A mentor with n learners adds
-  about n²/2 to a total. So that rule 9 holds, capacities are refused as `:too_large` if the mentors'
-  ranks could add up to over 2^60. That takes rankings with over a billion choices.
+- **Is a refusal right when every stable pairing has a pair that's to be kept apart?** The ticket
+  doesn't say what happens then. Striking the pairs from the rankings would always give an answer,
+  but it could leave two people who would both rather have each other, against rule 1. So the answer
+  is always one of the market's own stable pairings, and if none will do, the request is refused.
 
 ## Rules that must always hold
 1. No returned pairing leaves two people who would both rather have each other. A mentor would
@@ -27,6 +24,10 @@
    making those rotations' exchanges in the mentors' favorite.
 9. Every call ends, and no input that fits in memory makes one panic.
 10. With every capacity 1, a `CapacityMarket` has a `Market`'s pairings and rotations, in its order.
+11. A pairing that was asked to keep some pairs apart has none of them. No stable pairing without
+    them has a lower total, and a tie is measured against the whole market's two favorites.
+12. With no pairs to keep apart, the answer is `lowest_total_rank`'s.
+13. Asking to keep pairs apart changes none of the market's other answers.
 
 ## Other rules
 - Someone whom an audited proposal pairs with a person they left unranked would rather have anyone
@@ -38,6 +39,8 @@
 - An audit's objections come in order of their mentors. Within a mentor, blocking pairs follow that
   mentor's ranking, and unranked pairs go by learner number.
 - A mentor whose capacity is 0 is in no blocking pair, but still counts in learners' ranks.
+- When no stable pairing keeps some pairs apart, the refusal doesn't name one of them, since it may
+  take several together to rule out every pairing.
 - A selection of rotations may repeat an index, which counts once.
 - A rotation's `requires` may name one that another of its requirements already implies.
 - `lowest_total_rank` is far slower if its flow network has over 2^30 edges, the most that the graph
