@@ -60,6 +60,14 @@ pub fn CapacityMarket.lowest_total_rank(self) -> Pairing {
   lowest_total_rank(@lattice)
 }
 
+// Returns the stable pairing with the lowest total rank, among those that have none of these pairs.
+// Ranks and ties are as for `lowest_total_rank`, and go by the whole market. The pairs may come in
+// any order, and may repeat. It fails with the first person in them who's `:unknown`, or else with
+// `:impossible` if every stable pairing has one of them.
+pub fn CapacityMarket.lowest_keeping_apart(self, pairs: [Pair]) -> Pairing fails BadSeparation {
+  lowest_keeping_apart(@lattice, pairs)
+}
+
 // Gives every stable pairing once, starting with the mentors' favorite and ending with the
 // learners'. There can be exponentially many, so each is only made when it's asked for.
 pub fn CapacityMarket.pairings(self) -> Listing {

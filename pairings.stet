@@ -17,7 +17,7 @@ import ./src/exchanges {
   describe_rotations, describes, described_means_cycles, is_cycle_of_exchanges, is_selection,
   is_selection_fault, leads_to, made_rotations_lead_there,
 }
-import ./src/fairness { is_lowest, lowest_total_rank }
+import ./src/fairness { is_lowest, lowest_keeping_apart, lowest_total_rank }
 import ./src/lattice { Lattice }
 import ./src/listing { list_pairings }
 import ./src/pairing { is_stable_in }
@@ -25,6 +25,7 @@ import ./src/partners { are_best_first, are_possible_partners, possible_partners
 import ./src/proposals { is_favorite }
 import ./src/rankings { Rankings, are_strict, is_ranking_fault, too_many_choices }
 import ./src/selection
+import ./src/separation
 
 pub type Side = rankings.Side
 pub type Pair = pairing.Pair
@@ -38,6 +39,8 @@ pub type NotAPairing = audit.NotAPairing
 pub type OverCapacity = audit.OverCapacity
 pub type BadSelection = selection.BadSelection
 pub type UnmetRequirement = selection.UnmetRequirement
+pub type BadSeparation = separation.BadSeparation
+pub type UnknownPerson = separation.UnknownPerson
 pub type BadRanking = rankings.BadRanking
 pub type Fault = rankings.Fault
 pub type BadCapacities = capacities.BadCapacities
@@ -89,6 +92,14 @@ pub fn Market.lowest_total_rank(self) -> Pairing {
   ]
 
   lowest_total_rank(@lattice)
+}
+
+// Returns the stable pairing with the lowest total rank, among those that have none of these pairs.
+// Ranks and ties are as for `lowest_total_rank`, and go by the whole market. The pairs may come in
+// any order, and may repeat. It fails with the first person in them who's `:unknown`, or else with
+// `:impossible` if every stable pairing has one of them.
+pub fn Market.lowest_keeping_apart(self, pairs: [Pair]) -> Pairing fails BadSeparation {
+  lowest_keeping_apart(@lattice, pairs)
 }
 
 // Gives every stable pairing once, starting with the mentors' favorite and ending with the

@@ -12,19 +12,34 @@ import ./cut { Cut }
 import ./flow { are_links, paid_means_cheapest }
 import ./lattice { Lattice }
 import ./order { made_means_ready, moved_by_a_rotation }
-import ./pairing { Pairing, is_stable_in, total_in }
+import ./pairing { Pair, Pairing, is_stable_in, total_in }
 import ./rankings { Rankings }
 import ./selection { after_rotations }
+import ./separation { BadSeparation, find_spans, first_unknown }
+import ./spans { cut_outside }
 import ./totals { are_changes, changes_in_total, made_by }
 
-// Someone *concedes* if another stable pairing would give them a better partner. Of the pairings
-// that tie, this returns one in which the worst rank of anyone who concedes is lowest. Otherwise a
-// tie would always go to the same side.
 pub fn lowest_total_rank(lattice: Lattice) -> Pairing {
   claim is_lowest(lattice.rankings, result)
   claim any worst: Size { wins_ties(lattice.rankings, result, worst) }
 
-  cut = Cut.new(changes_in_total(lattice), list_requirements(lattice))
+  break_tie(lattice, Cut.new(changes_in_total(lattice), list_requirements(lattice)))
+}
+
+pub fn lowest_keeping_apart(lattice: Lattice, apart: [Pair]) -> Pairing fails BadSeparation {
+  if first_unknown(lattice.rankings, apart) is some(unknown) { fail :unknown(unknown) }
+
+  spans = find_spans(lattice, apart)
+  cut = cut_outside(changes_in_total(lattice), list_requirements(lattice), spans)
+    else fail :impossible
+  break_tie(lattice, cut)
+}
+
+// Someone *concedes* if another stable pairing would give them a better partner. Of the pairings
+// that tie, this returns one in which the worst rank of anyone who concedes is lowest. Otherwise a
+// tie would always go to the same side.
+fn break_tie(lattice: Lattice, cut: Cut) -> Pairing {
+  proved require cut.smallest.size == lattice.rotations.size
 
   var chosen = copy cut.smallest
   var low = 0, high = max(lattice.rankings.mentors.size, lattice.rankings.learners.size)

@@ -9,7 +9,7 @@ fn scarce_market(capacities: [Int]) -> CapacityMarket {
   CapacityMarket.new([[2, 0, 1, 3], [0, 1, 2, 3]], [[0, 1], [0, 1], [0, 1], [0]], capacities)
 }
 
-fn describe(pairing: Pairing) -> Text {
+pub fn describe(pairing: Pairing) -> Text {
   totals = "{pairing.side_total(:mentors)} + {pairing.side_total(:learners)}"
   "{pairing.learners_by_mentor()} with {totals}"
 }
@@ -98,7 +98,7 @@ test "in a tie, a mentor who keeps their favorite learners doesn't count" {
   expect market.lowest_total_rank().learners_by_mentor() == [[1, 2], [0], [3]]
 }
 
-fn pairs_of(people: [(Int, Int)]) -> List<Pair> {
+pub fn pairs_of(people: [(Int, Int)]) -> List<Pair> {
   people.map(((mentor, learner)) => Pair { mentor, learner })
 }
 
