@@ -2,12 +2,12 @@ import pairings { CapacityMarket, Market, Objections, Pair }
 import ./cohort { Cohort, contrary_cohort, learners_in, random_cohort, small_cohort }
 import ./model { medium_model, prefers, rank }
 
-fn market_of(cohort: Cohort) -> CapacityMarket {
+pub fn market_of(cohort: Cohort) -> CapacityMarket {
   CapacityMarket.new(cohort.model.mentors, cohort.model.learners, cohort.capacities)
 }
 
 // This is too large for the model to search, so the listing stands in for it.
-fn larger_cohort(seed: u64) -> Cohort {
+pub fn larger_cohort(seed: u64) -> Cohort {
   if seed % 5 == 0 { random_cohort(seed, 20) } else { contrary_cohort(seed, 2 + Int(seed % 5), 12) }
 }
 

@@ -100,12 +100,13 @@ pub fn Cohort.is_stable(self, pairs: [Pair]) -> Bool {
   @model.unranked(pairs).is_empty() and @blocking(pairs).is_empty()
 }
 
-// Picks the lowest total from all the stable pairings. A tie goes to the lowest worst rank, among
-// those whose partners differ from their own side's favorite, and then to the mentors.
-pub fn Cohort.lowest_of(self, stable: [List<Pair>]) -> List<Pair>? {
+// Given all the stable pairings, picks the lowest total that has no pair to keep apart. A tie goes
+// to the lowest worst rank, among those whose partners differ from their own side's favorite, and
+// then to the mentors. The favorites are the usual two, whichever pairs they have.
+pub fn Cohort.lowest_of(self, stable: [List<Pair>], apart: [Pair] = []) -> List<Pair>? {
   for_mentors = try stable.min_by(pairs => @model.mentor_total(pairs))
   for_learners = try stable.min_by(pairs => @model.learner_total(pairs))
-  stable.min_by(pairs => {
+  stable.filter(pairs => not pairs.any(pair => apart.has(pair))).min_by(pairs => {
     var worst = 0
     for pair in pairs {
       if learners_in(pairs, pair.mentor) != learners_in(for_mentors, pair.mentor) {

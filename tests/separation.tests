@@ -1,0 +1,65 @@
+import pairings { Market, Pair }
+import random
+import ./capacities { larger_cohort, market_of }
+import ./cohort { Cohort, small_cohort }
+import ./model { Model, medium_model }
+
+// Draws a few pairs. Most are in some stable pairings but not all, since the others are either
+// harmless or settle the request by themselves.
+fn random_pairs(edit rng: random.Rng, model: Model, stable: [List<Pair>]) -> List<Pair> {
+  var pairs = List<Pair>()
+  for _ in 0..rng.between(1, 8) {
+    pair = rng.choice(stable[rng.below(stable.size)]) else continue
+    if stable.any(other => not other.has(pair)) { pairs.push(pair) }
+    if rng.chance(0.1) {
+      pairs.push(Pair {
+        mentor: rng.below(model.mentors.size),
+        learner: rng.below(model.learners.size),
+      })
+    }
+  }
+
+  pairs
+}
+
+test "a market keeps pairs apart as the model does, or refuses when it does" (seed: u64) {
+  var rng = random.new(~seed)
+  model = medium_model(seed)
+  market = Market.new(model.mentors, model.learners)
+  stable = model.search_stable_pairings()
+  for _ in 0..10 {
+    apart = random_pairs(edit rng, model, stable)
+    if Cohort { model, capacities: model.mentors.map(_ => 1) }.lowest_of(stable, apart)
+        is some(lowest) {
+      expect market.lowest_keeping_apart(apart).pairs() == lowest
+    } else {
+      expect market.lowest_keeping_apart(apart) fails :impossible
+    }
+  }
+
+  expect market.lowest_keeping_apart([]) == market.lowest_total_rank()
+}
+
+// For the larger ones, the listing stands in for the model's search.
+test "so does a market with capacities, and its answer is an ordinary pairing" (seed: u64) {
+  var rng = random.new(~seed)
+  is_small = seed % 3 == 0
+  cohort = if is_small { small_cohort(seed) } else { larger_cohort(seed) }
+  market = market_of(cohort)
+  stable = if is_small {
+    cohort.stable_pairings()
+  } else {
+    market.pairings().map(listed => listed.pairs())
+  }
+
+  for _ in 0..10 {
+    apart = random_pairs(edit rng, cohort.model, stable)
+    if cohort.lowest_of(stable, apart) is some(lowest) {
+      expect market.audit(lowest) == :stable(market.lowest_keeping_apart(apart))
+    } else {
+      expect market.lowest_keeping_apart(apart) fails :impossible
+    }
+  }
+
+  expect market.lowest_keeping_apart([]) == market.lowest_total_rank()
+}
