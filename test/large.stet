@@ -1,7 +1,7 @@
 // Runs large markets of several shapes through the package, checks the answers, and prints the
 // times. An argument multiplies their sizes.
 
-import pairings { CapacityMarket, Market, Pairing }
+import pairings { CapacityMarket, Market, Pair, Pairing }
 import random
 
 data Shape { name: Text, mentors: List<List<Int>>, learners: List<List<Int>> }
@@ -126,6 +126,51 @@ fn check_with_capacity(shape: Shape, capacity: Int) {
   Console.print("{shape.name}, with capacity {capacity}: built and weighed in {taken}")
 }
 
+// Every two mentors can swap their learners, at no cost, and the first thousand couples have to.
+fn check_swaps_apart(size: Int) {
+  name = "{size} a side, in couples"
+  started = Clock.monotonic()
+  market = Market.new(List.filled_by(size, k => [k, k ^ 1]), List.filled_by(size, k => [k ^ 1, k]))
+  lowest =
+    market.lowest_keeping_apart(List.filled_by(1000, k => Pair { mentor: 2 * k, learner: 2 * k }))
+  taken = Clock.monotonic() - started
+  if taken > 5s { fail Wrong { shape: name, what: "the time" } }
+
+  if lowest.learner_of != List.filled_by(size, k => some(if k < 2000 { k ^ 1 } else { k }))
+      or lowest.side_total(:mentors) != size + 2000
+      or lowest.side_total(:learners) != 2 * size - 2000 {
+    fail Wrong { shape: name, what: "the pairing" }
+  }
+
+  Console.print("{name}: built and kept 1000 pairs apart in {taken}")
+}
+
+// Keeps 1,000 ranked pairs apart. The learners' favorite has none of them, so that can be done.
+fn check_scarce_apart(shape: Shape, capacity: Int) {
+  market = CapacityMarket.new(shape.mentors, shape.learners, shape.mentors.map(_ => capacity))
+  favorite = market.favorite_of(:learners)
+  ranked = List.filled_by(shape.learners.size, learner => Pair {
+    mentor: shape.learners[learner][1],
+    learner,
+  })
+
+  var apart = (market.favorite_of(:mentors).pairs() + ranked).filter(pair => not favorite.has(pair))
+  apart.truncate(1000)
+
+  started = Clock.monotonic()
+  lowest = market.lowest_keeping_apart(apart)
+  taken = Clock.monotonic() - started
+  if taken > 5s { fail Wrong { shape: shape.name, what: "the time" } }
+
+  if market.audit(lowest.pairs()) != :stable(lowest)
+      or apart.any(pair => lowest.has(pair))
+      or lowest.total_rank() > favorite.total_rank() {
+    fail Wrong { shape: shape.name, what: "the pairing" }
+  }
+
+  Console.print("{shape.name}, with capacity {capacity}: kept {apart.size} pairs apart in {taken}")
+}
+
 fn check(shape: Shape) {
   started = Clock.monotonic()
   market = Market.new(shape.mentors, shape.learners)
@@ -176,7 +221,9 @@ fn main() {
   check(chain(10_000 * scale))
   for capacity in [100, Int.max_value()] {
     check_with_capacity(scarce(500 * scale, 50_000 * scale), capacity)
+    check_scarce_apart(scarce(500 * scale, 50_000 * scale), capacity)
   }
 
   check_with_capacity(traded(100_000 * scale), 100_000 * scale)
+  check_swaps_apart(100_000 * scale)
 }
