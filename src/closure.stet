@@ -4,6 +4,10 @@
 
 pub data Link { item: Int, required: Int }
 
+pub fn reverse_links(links: [Link]) -> List<Link> {
+  links.map(link => Link { item: link.required, required: link.item })
+}
+
 pub spec fn includes(set: [Bool], item: Int) -> Bool { 0 <= item < set.size and set[item] }
 
 pub spec fn is_subset(set: [Bool], other: [Bool]) -> Bool {

@@ -46,7 +46,7 @@ pub fn Cut.smallest_with(self, needed: [Bool]) -> List<Bool>? {
 }
 
 // Returns the flow along each link, or none of them if the network is too large for the library.
-fn propose_amounts(costs: [Int], links: [Link]) -> List<u32> {
+pub fn propose_amounts(costs: [Int], links: [Link]) -> List<u32> {
   proved require are_links(links, costs.size)
   claim result.size <= min(links.size, 1 << 30)
 
@@ -70,7 +70,7 @@ fn propose_amounts(costs: [Int], links: [Link]) -> List<u32> {
 }
 
 // Starts with any amounts along the first few links, and improves them until nothing more can flow.
-fn Cut.starting_from(costs: [Int], take links: List<Link>, amounts: [u32]) -> Cut {
+pub fn Cut.starting_from(costs: [Int], take links: List<Link>, amounts: [u32]) -> Cut {
   proved require are_links(links, costs.size), amounts.size <= min(links.size, 1 << 30)
   claim result.flow.costs == costs and result.flow.links == old links
 

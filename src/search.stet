@@ -1,8 +1,8 @@
 // Finds the smallest set that has some given items, meets its requirements, and has every item that
 // took over part of its cost.
 
-import ./closure { includes, is_subset }
-import ./flow { Flow }
+import ./closure { Link, includes, is_closure, is_subset }
+import ./flow { Flow, are_links }
 
 // The steps say how each item that wasn't a start came to be reached, in order.
 pub data Search { is_reached: List<Bool>, steps: List<Step> }
@@ -51,6 +51,13 @@ pub fn search(flow: Flow, starts: [Bool]) -> Search {
   }
 
   Search { is_reached, steps }
+}
+
+// Searches by the requirements alone, with nothing taken over.
+pub fn follow_links(take links: List<Link>, starts: [Bool]) -> Search {
+  proved require are_links(links, starts.size)
+
+  search(Flow.new(List.filled(starts.size, 0), links), starts)
 }
 
 // A link always leads to the item that's required, and leads back if anything was taken over.

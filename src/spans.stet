@@ -4,10 +4,11 @@
 // which is just one more link. If an end is missing, the other is an item that every set needs, or
 // that none may have. Those are settled first, so that no cost has to stand in for infinity.
 
-import ./closure { Link, cost_of, includes, is_closure, is_subset }
+import ./circles { cut_with_circles }
+import ./closure { Link, cost_of, includes, is_closure, is_subset, reverse_links }
 import ./cut { Cut }
-import ./flow { Flow, are_links }
-import ./search { search }
+import ./flow { are_links }
+import ./search { follow_links }
 
 // A set is *inside* a span if it has the item `from`, and lacks the item `until`. Every set passes
 // the test of an end that's none.
@@ -36,11 +37,8 @@ fn cut_between(costs: [Int], take links: List<Link>, wanted: [Bool], unwanted: [
     wanted.size == costs.size,
     unwanted.size == costs.size
 
-  needed = with_requirements(links, wanted)
-  barred = with_requirements(
-    links.map(link => Link { item: link.required, required: link.item }),
-    unwanted,
-  )
+  needed = follow_links(links, wanted).is_reached
+  barred = follow_links(reverse_links(links), unwanted).is_reached
 
   // Any set can take in the needed items and drop the barred ones, and still meet its requirements.
   // So the slightest reward makes all the cheapest sets do that.
@@ -51,14 +49,7 @@ fn cut_between(costs: [Int], take links: List<Link>, wanted: [Bool], unwanted: [
     if barred[item] { steered[item] = 1 }
   }
 
-  Cut.new(steered, links)
-}
-
-// Returns the smallest set that has these items and meets its requirements.
-fn with_requirements(take links: List<Link>, items: [Bool]) -> List<Bool> {
-  proved require are_links(links, items.size)
-
-  search(Flow.new(List.filled(items.size, 0), links), items).is_reached
+  cut_with_circles(steered, links)
 }
 
 pub spec fn are_spans(spans: [Span], item_count: Int) -> Bool {

@@ -82,6 +82,27 @@ pub fn planned_model(costs: [Int], requires: [List<Int>]) -> Model {
   model
 }
 
+// Has a chain of rotations, which change the total by these costs. In the kth, mentor 0 leaves
+// learner k for learner k + 1. Rankings are padded with people who rank nobody.
+pub fn relay_model(costs: [Int]) -> Model {
+  count = costs.size + 1
+  var model = Model { mentors: [List.filled_by(count, learner => learner)], learners: [[0]] }
+  var loner_count = 0
+  for number, cost in costs {
+    next = number + 1
+    loners = List.filled_by(cost.abs(), loner => count + loner)
+    loner_count = max(loner_count, loners.size)
+    model.mentors.push(if cost > 0 { [next] + loners + [number] } else { [next, number] })
+    if cost < 0 { model.learners[number] = loners + model.learners[number] }
+    model.learners[number].insert(0, next)
+    model.learners.push([0, next])
+  }
+
+  model.mentors.grow_by(loner_count, [])
+  model.learners.grow_by(loner_count, [])
+  model
+}
+
 // Makes a market of either kind that's small enough to try every pairing of.
 pub fn small_model(seed: u64) -> Model {
   if seed % 3 == 0 { random_model(seed, 5) } else { contrary_model(seed, 3 + Int(seed % 3)) }

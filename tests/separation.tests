@@ -2,7 +2,7 @@ import pairings { Market, Pair }
 import random
 import ./capacities { larger_cohort, market_of }
 import ./cohort { Cohort, small_cohort }
-import ./model { Model, medium_model }
+import ./model { Model, medium_model, relay_model }
 
 // Draws a few pairs. Most are in some stable pairings but not all, since the others are either
 // harmless or settle the request by themselves.
@@ -62,4 +62,27 @@ test "so does a market with capacities, and its answer is an ordinary pairing" (
   }
 
   expect market.lowest_keeping_apart([]) == market.lowest_total_rank()
+}
+
+// Each pair ties two rotations together. Quadratic time would take this far past a test's limit on
+// steps.
+test "a long chain is weighed quickly, with few, many or all of its middle pairs kept apart" {
+  count = 40_000
+  (early_cost, gap) = (each(1, -1), each(40, 2, 1))
+  costs = List.filled_by(count, number => if number < count / 2 { early_cost } else { -early_cost })
+  model = relay_model(costs)
+  market = Market.new(model.mentors, model.learners)
+
+  var apart = List<Pair>(), total = market.favorite_of(:mentors).total_rank()
+  var lowest = total
+  for learner in 1..=count {
+    total += costs[learner - 1]
+    if learner % gap == 0 and learner < count {
+      apart.push(Pair { mentor: 0, learner })
+    } else {
+      lowest = min(lowest, total)
+    }
+  }
+
+  expect market.lowest_keeping_apart(apart).total_rank() == lowest
 }
