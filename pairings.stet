@@ -25,7 +25,7 @@ import ./src/partners { are_best_first, are_possible_partners, possible_partners
 import ./src/proposals { is_favorite }
 import ./src/rankings { Rankings, are_strict, is_ranking_fault, too_many_choices }
 import ./src/selection
-import ./src/separation
+import ./src/separation { all_exist, can_keep_apart, is_separation_fault }
 
 pub type Side = rankings.Side
 pub type Pair = pairing.Pair
@@ -81,8 +81,8 @@ pub fn Market.favorite_of(self, side: Side) -> Pairing {
 // the pairing with the lowest worst rank, among the people who don't get their best possible
 // partner, and then to the one that the mentors prefer.
 pub fn Market.lowest_total_rank(self) -> Pairing {
-  claim is_lowest(@lattice.rankings, result)
-  claim any worst: Size { wins_ties(@lattice.rankings, result, worst) }
+  claim is_lowest(@lattice.rankings, result, [])
+  claim any worst: Size { wins_ties(@lattice.rankings, result, worst, []) }
   claim never panics except [
     graph.ResidualNetwork.of,
     graph.Network.edge_of_arc,
@@ -99,6 +99,30 @@ pub fn Market.lowest_total_rank(self) -> Pairing {
 // any order, and may repeat. It fails with the first person in them who's `:unknown`, or else with
 // `:impossible` if every stable pairing has one of them.
 pub fn Market.lowest_keeping_apart(self, pairs: [Pair]) -> Pairing fails BadSeparation {
+  claim succeeds
+    == (all_exist(@lattice.rankings, pairs) and can_keep_apart(@lattice.rankings, pairs))
+  claim if fails BadSeparation(bad) { is_separation_fault(bad, @lattice.rankings, pairs) }
+  claim if succeeds {
+    every pair in pairs { not result.has(pair) }
+  }
+
+  claim if succeeds { is_lowest(@lattice.rankings, result, pairs) }
+  claim if succeeds {
+    any worst: Size { wins_ties(@lattice.rankings, result, worst, pairs) }
+  }
+
+  claim never panics except [
+    graph.ResidualNetwork.of,
+    graph.Network.edge_of_arc,
+    graph.ResidualNetwork.push_flow,
+    graph.ResidualNetwork.levels,
+    graph.ResidualNetwork.push,
+    graph.Graph.strongly_connected_components,
+    graph.Graph.checked,
+    graph.Components.root_of,
+    graph.components_of,
+  ]
+
   lowest_keeping_apart(@lattice, pairs)
 }
 

@@ -37,6 +37,9 @@ fn propose_by_groups(costs: [Int], links: [Link]) -> List<u32> {
 }
 
 fn Draft.flow_between(edit self, groups: Components, links: [Link]) {
+  proved require @is_for(links), groups.labels.size == @balances.size
+  claim @amounts.size == old @amounts.size and @balances.size == old @balances.size
+
   var merged = List.filled(groups.count, 0)
   for item, group in groups.labels {
     merged[group] = merged[group].saturating_add(@balances[item])
@@ -44,6 +47,13 @@ fn Draft.flow_between(edit self, groups: Components, links: [Link]) {
 
   var crossings = List<(Int, Link)>()
   for number, link in links {
+    invariant every crossing in crossings {
+      0 <= crossing.0 < links.size
+        and 0 <= crossing.1.item < groups.count
+        and 0 <= crossing.1.required < groups.count
+        and crossing.1.item != crossing.1.required
+    }
+
     (item, required) = (groups.labels[link.item], groups.labels[link.required])
     if item != required { crossings.push((number, Link { item, required })) }
   }
@@ -58,6 +68,9 @@ fn Draft.flow_between(edit self, groups: Components, links: [Link]) {
 // Moves all of a group's balances to its root, along two trees. Negative ones go the way of the
 // links, and positive ones against them.
 fn Draft.settle_within(edit self, groups: Components, links: [Link]) {
+  proved require @is_for(links), groups.labels.size == @balances.size
+  claim @amounts.size == old @amounts.size and @balances.size == old @balances.size
+
   numbers = List
     .filled_by(links.size, number => number)
     .filter(number => groups.labels[links[number].item] == groups.labels[links[number].required])
@@ -74,9 +87,16 @@ fn Draft.settle_within(edit self, groups: Components, links: [Link]) {
 
 // Has a link's item take over what's wanted, if that's positive, and as far as it fits in a u32.
 fn Draft.take_over(edit self, links: [Link], number: Int, wanted: i128) {
+  proved require @is_for(links), 0 <= number < links.size
+  claim @amounts.size == old @amounts.size and @balances.size == old @balances.size
+
   link = links[number]
   amount = u32(min(max(wanted, 0), u32.max_value() - @amounts[number]))
   @amounts[number] += amount
   @balances[link.item] = @balances[link.item].saturating_add(amount)
   @balances[link.required] = @balances[link.required].saturating_sub(amount)
+}
+
+spec fn Draft.is_for(self, links: [Link]) -> Bool {
+  @amounts.size == links.size and are_links(links, @balances.size)
 }

@@ -4,17 +4,21 @@
 import ./cycle { Move, displaces, left_by, previous }
 import ./lattice { Lattice, is_step }
 import ./order { moved_by_a_rotation }
-import ./pairing { Pairing, is_stable_in, total_in }
+import ./pairing { Pair, Pairing, is_stable_in, total_in }
 import ./prerequisites { learners_gain_together }
 import ./rankings { Rankings }
 import ./route { left_by_a_rotation, route_ends }
+import ./separation { keeps_apart }
 import ./totals { made_by }
 
 // Whether nobody concedes a rank above `worst`, every pairing that ties has someone who concedes
-// that much, and no mentor does better in one that has nobody concede more.
-pub spec fn wins_ties(rankings: Rankings, pairing: Pairing, worst: Int) -> Bool {
+// that much, and no mentor does better in one that has nobody concede more. Only rivals that keep
+// the given pairs apart can tie, but what anyone concedes goes by all the stable pairings.
+pub spec fn wins_ties(rankings: Rankings, pairing: Pairing, worst: Int, apart: [Pair]) -> Bool {
   concedes_at_most(rankings, pairing, worst) and every rival: Pairing {
-    if is_stable_in(rankings, rival) and total_in(rankings, rival) == total_in(rankings, pairing) {
+    if is_stable_in(rankings, rival)
+        and keeps_apart(rival, apart)
+        and total_in(rankings, rival) == total_in(rankings, pairing) {
       (worst == 0 or not concedes_at_most(rankings, rival, worst - 1))
         and (not concedes_at_most(rankings, rival, worst) or suits_mentors(pairing, rival))
     }

@@ -9,37 +9,56 @@ import ./concessions {
   all_are_within, concedes_at_most, is_within, rotations_show_concessions, suits_mentors, wins_ties,
 }
 import ./cut { Cut }
-import ./flow { are_links, paid_means_cheapest }
+import ./flow { are_links }
 import ./lattice { Lattice }
 import ./order { made_means_ready, moved_by_a_rotation }
 import ./pairing { Pair, Pairing, is_stable_in, total_in }
 import ./rankings { Rankings }
 import ./selection { after_rotations }
-import ./separation { BadSeparation, find_spans, first_unknown }
-import ./spans { cut_outside }
+import ./separation {
+  BadSeparation, all_exist, are_spans_of, can_keep_apart, find_spans, first_unknown,
+  is_separation_fault, keeps_apart,
+}
+import ./spans { Span, cut_outside, is_allowed, shows_cheapest, with_no_spans }
 import ./totals { are_changes, changes_in_total, made_by }
 
 pub fn lowest_total_rank(lattice: Lattice) -> Pairing {
-  claim is_lowest(lattice.rankings, result)
-  claim any worst: Size { wins_ties(lattice.rankings, result, worst) }
+  claim is_lowest(lattice.rankings, result, [])
+  claim any worst: Size { wins_ties(lattice.rankings, result, worst, []) }
 
-  break_tie(lattice, Cut.new(changes_in_total(lattice), list_requirements(lattice)))
+  cut = Cut.new(changes_in_total(lattice), list_requirements(lattice))
+  proof with_no_spans(cut.flow)
+  proof cheapest_means_lowest(lattice, [], cut, cut.flow.costs, cut.flow.links, [])
+  break_tie(lattice, proof_only([]), cut)
 }
 
 pub fn lowest_keeping_apart(lattice: Lattice, apart: [Pair]) -> Pairing fails BadSeparation {
+  claim succeeds == (all_exist(lattice.rankings, apart) and can_keep_apart(lattice.rankings, apart))
+  claim if fails BadSeparation(bad) { is_separation_fault(bad, lattice.rankings, apart) }
+  claim if succeeds { is_lowest(lattice.rankings, result, apart) }
+  claim if succeeds {
+    any worst: Size { wins_ties(lattice.rankings, result, worst, apart) }
+  }
+
   if first_unknown(lattice.rankings, apart) is some(unknown) { fail :unknown(unknown) }
 
   spans = find_spans(lattice, apart)
-  cut = cut_outside(changes_in_total(lattice), list_requirements(lattice), spans)
-    else fail :impossible
-  break_tie(lattice, cut)
+  changes = changes_in_total(lattice)
+  links = list_requirements(lattice)
+  spec requirements = links
+  proof kept_apart_means_allowed(lattice, apart, changes, links, spans)
+  cut = cut_outside(changes, links, spans) else fail :impossible
+  proof cheapest_means_lowest(lattice, apart, cut, changes, requirements, spans)
+  break_tie(lattice, proof_only(apart), cut)
 }
 
 // Someone *concedes* if another stable pairing would give them a better partner. Of the pairings
 // that tie, this returns one in which the worst rank of anyone who concedes is lowest. Otherwise a
 // tie would always go to the same side.
-fn break_tie(lattice: Lattice, cut: Cut) -> Pairing {
-  proved require cut.smallest.size == lattice.rotations.size
+fn break_tie(lattice: Lattice, apart: ProofOnly<List<Pair>>, cut: Cut) -> Pairing {
+  proved require shows_lowest(lattice, apart, cut)
+  claim is_lowest(lattice.rankings, result, apart)
+  claim any worst: Size { wins_ties(lattice.rankings, result, worst, apart) }
 
   var chosen = copy cut.smallest
   var low = 0, high = max(lattice.rankings.mentors.size, lattice.rankings.learners.size)
@@ -57,16 +76,17 @@ fn break_tie(lattice: Lattice, cut: Cut) -> Pairing {
     }
   }
 
-  pairing = pairing_of(lattice, proof_only(cut.flow.links), chosen)
-  proof lowest_means_paid(lattice, cut, pairing)
-  proof fewest_wins_ties(lattice, cut, pairing, high)
+  pairing = pairing_of(lattice, chosen)
+  proof fewest_wins_ties(lattice, apart, cut, pairing, high)
   pairing
 }
 
-// Whether a pairing is stable, and no stable pairing has a lower total.
-pub spec fn is_lowest(rankings: Rankings, pairing: Pairing) -> Bool {
-  is_stable_in(rankings, pairing) and every rival: Pairing {
-    if is_stable_in(rankings, rival) { total_in(rankings, pairing) <= total_in(rankings, rival) }
+// Whether a pairing is stable and keeps the pairs apart, and no such pairing has a lower total.
+pub spec fn is_lowest(rankings: Rankings, pairing: Pairing, apart: [Pair]) -> Bool {
+  is_stable_in(rankings, pairing) and keeps_apart(pairing, apart) and every rival: Pairing {
+    if is_stable_in(rankings, rival) and keeps_apart(rival, apart) {
+      total_in(rankings, pairing) <= total_in(rankings, rival)
+    }
   }
 }
 
@@ -104,10 +124,8 @@ fn fewest_within(lattice: Lattice, cut: Cut, rank_limit: Int) -> List<Bool>? {
   chosen
 }
 
-fn pairing_of(lattice: Lattice, links: ProofOnly<List<Link>>, set: [Bool]) -> Pairing {
-  proved require are_requirements(lattice, links),
-    is_closure(links, set),
-    set.size == lattice.rotations.size
+fn pairing_of(lattice: Lattice, set: [Bool]) -> Pairing {
+  proved require meets_requirements(lattice, set)
   claim is_stable_in(lattice.rankings, result) and made_by(lattice, result) == set
 
   numbers = List.filled_by(set.size, number => number).filter(number => set[number])
@@ -128,6 +146,12 @@ spec fn are_requirements(lattice: Lattice, links: [Link]) -> Bool {
     }
 }
 
+spec fn meets_requirements(lattice: Lattice, set: [Bool]) -> Bool {
+  set.size == lattice.rotations.size and every number, rotation in lattice.rotations {
+    every required in rotation.requires { not set[number] or includes(set, required) }
+  }
+}
+
 spec fn is_fewest_within(lattice: Lattice, cut: Cut, set: [Bool], rank_limit: Int) -> Bool {
   cut.flow.is_paid_by(set) and is_within(lattice, set, rank_limit) and every rival: List<Bool> {
     if cut.flow.is_paid_by(rival) and is_within(lattice, rival, rank_limit) {
@@ -142,44 +166,84 @@ spec fn is_none_within(lattice: Lattice, cut: Cut, rank_limit: Int) -> Bool {
   }
 }
 
-spec fn is_cut_of(lattice: Lattice, cut: Cut) -> Bool {
-  are_changes(lattice, cut.flow.costs) and are_requirements(lattice, cut.flow.links)
+// Whether the sets that pay a cut are just the rotations of the pairings with the lowest total.
+spec fn shows_lowest(lattice: Lattice, apart: [Pair], cut: Cut) -> Bool {
+  cut.smallest.size == lattice.rotations.size
+    and (every set: List<Bool> {
+      if set.size == lattice.rotations.size and cut.flow.is_paid_by(set) {
+        meets_requirements(lattice, set)
+      }
+    })
+    and every pairing: Pairing {
+      if is_stable_in(lattice.rankings, pairing)
+          and cut.flow.is_paid_by(made_by(lattice, pairing)) {
+        is_lowest(lattice.rankings, pairing, apart) and ties_are_paid(lattice, apart, cut, pairing)
+      }
+    }
 }
 
-// Once one pairing's rotations are a cheapest set, it has the lowest total, and so have just those
-// others whose rotations are.
-proof fn lowest_means_paid(lattice: Lattice, cut: Cut, pairing: Pairing) {
-  require is_cut_of(lattice, cut),
-    is_stable_in(lattice.rankings, pairing),
-    cut.flow.is_paid_by(made_by(lattice, pairing))
+spec fn ties_are_paid(lattice: Lattice, apart: [Pair], cut: Cut, pairing: Pairing) -> Bool {
+  every rival: Pairing {
+    if is_stable_in(lattice.rankings, rival)
+        and keeps_apart(rival, apart)
+        and total_in(lattice.rankings, rival) == total_in(lattice.rankings, pairing) {
+      cut.flow.is_paid_by(made_by(lattice, rival))
+    }
+  }
+}
+
+proof fn kept_apart_means_allowed(
+  lattice: Lattice,
+  apart: [Pair],
+  changes: [Int],
+  links: [Link],
+  spans: [Span],
+) {
+  require changes.size == lattice.rotations.size,
+    are_requirements(lattice, links),
+    are_spans_of(lattice, apart, spans)
   claim every rival: Pairing {
     if is_stable_in(lattice.rankings, rival) {
-      total_in(lattice.rankings, pairing) <= total_in(lattice.rankings, rival)
-        and (total_in(lattice.rankings, pairing) < total_in(lattice.rankings, rival)
-          or cut.flow.is_paid_by(made_by(lattice, rival)))
+      keeps_apart(rival, apart) == is_allowed(changes, links, spans, made_by(lattice, rival))
     }
   } by {
-    prove every link in cut.flow.links {
+    prove every link in links {
       not lattice.has_made(rival, link.item) or lattice.has_made(rival, link.required)
     } by {
       if lattice.has_made(rival, link.item) { made_means_ready(lattice, rival, link.item) }
     }
-
-    paid_means_cheapest(cut.flow, made_by(lattice, pairing), made_by(lattice, rival))
   }
 }
 
-proof fn fewest_wins_ties(lattice: Lattice, cut: Cut, pairing: Pairing, worst: Int) {
-  require is_cut_of(lattice, cut), is_stable_in(lattice.rankings, pairing)
+proof fn cheapest_means_lowest(
+  lattice: Lattice,
+  apart: [Pair],
+  cut: Cut,
+  changes: [Int],
+  links: [Link],
+  spans: [Span],
+) {
+  require are_changes(lattice, changes),
+    are_requirements(lattice, links),
+    are_spans_of(lattice, apart, spans)
+  require cut.smallest.size == changes.size, shows_cheapest(cut.flow, changes, links, spans)
+  claim shows_lowest(lattice, apart, cut)
+
+  kept_apart_means_allowed(lattice, apart, changes, links, spans)
+}
+
+proof fn fewest_wins_ties(lattice: Lattice, apart: [Pair], cut: Cut, pairing: Pairing, worst: Int) {
+  require is_stable_in(lattice.rankings, pairing), ties_are_paid(lattice, apart, cut, pairing)
   require is_fewest_within(lattice, cut, made_by(lattice, pairing), worst),
     worst == 0 or is_none_within(lattice, cut, worst - 1)
-  claim wins_ties(lattice.rankings, pairing, worst)
+  claim wins_ties(lattice.rankings, pairing, worst, apart)
 
   rankings = lattice.rankings
-  lowest_means_paid(lattice, cut, pairing)
   rotations_show_concessions(lattice, pairing, worst)
   prove every rival: Pairing {
-    if is_stable_in(rankings, rival) and total_in(rankings, rival) == total_in(rankings, pairing) {
+    if is_stable_in(rankings, rival)
+        and keeps_apart(rival, apart)
+        and total_in(rankings, rival) == total_in(rankings, pairing) {
       (worst == 0 or not concedes_at_most(rankings, rival, worst - 1))
         and (not concedes_at_most(rankings, rival, worst) or suits_mentors(pairing, rival))
     }

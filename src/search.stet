@@ -56,6 +56,15 @@ pub fn search(flow: Flow, starts: [Bool]) -> Search {
 // Searches by the requirements alone, with nothing taken over.
 pub fn follow_links(take links: List<Link>, starts: [Bool]) -> Search {
   proved require are_links(links, starts.size)
+  claim result.is_reached.size == starts.size and is_subset(starts, result.is_reached)
+  claim is_closure(old links, result.is_reached)
+  claim every set: List<Bool> {
+    if is_closure(old links, set) and is_subset(starts, set) { is_subset(result.is_reached, set) }
+  }
+
+  claim every step in result.steps {
+    0 <= step.link < old links.size and 0 <= step.to < starts.size
+  }
 
   search(Flow.new(List.filled(starts.size, 0), links), starts)
 }
