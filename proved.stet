@@ -4,6 +4,7 @@ part proved_capacities
 
 import ./pairings { CapacityMarket, Market }
 import ./src/audit { blocking_in_pairs }
+import ./src/concessions { one_pairing_wins }
 import ./src/groups {
   earlier_cutoff_is_better, free_place_fixes_the_group, group_follows_the_ranking,
   pairs_follow_the_rankings, rank_in,
@@ -142,6 +143,80 @@ pub proof fn nothing_stable_beats_the_lowest_total(market: Market, rival: Pairin
   require market.is_stable(rival)
   claim if market.lowest_total_rank() returns lowest {
     market.is_stable(lowest) and lowest.total_rank() <= rival.total_rank()
+  }
+}
+
+// If any stable pairing would do, a request that names nobody unknown is answered, and at no higher
+// a total.
+pub proof fn people_are_kept_apart_whenever_they_can_be(
+  market: Market,
+  pairs: [Pair],
+  rival: Pairing,
+) {
+  require market.is_stable(rival)
+  require every pair in pairs {
+    0 <= pair.mentor < rival.learner_of.size
+      and 0 <= pair.learner < rival.mentor_of.size
+      and rival.mentor_of[pair.learner] != pair.mentor
+  }
+
+  claim not (market.lowest_keeping_apart(pairs) fails _)
+  claim if market.lowest_keeping_apart(pairs) returns lowest {
+    market.is_stable(lowest) and lowest.total_rank() <= rival.total_rank() and every pair in pairs {
+      lowest.mentor_of[pair.learner] != pair.mentor
+        and lowest.learner_of[pair.mentor] != pair.learner
+    }
+  }
+}
+
+pub proof fn keeping_nobody_apart_gives_the_lowest_total(market: Market) {
+  claim not (market.lowest_keeping_apart([]) fails _)
+  claim if market.lowest_total_rank() returns lowest
+      and market.lowest_keeping_apart([]) returns answer {
+    answer == lowest
+  }
+
+  if market.lowest_total_rank() returns lowest and market.lowest_keeping_apart([]) returns answer {
+    one_pairing_wins(market.lattice.rankings, lowest, [], answer, [])
+  }
+}
+
+// Two requests get the same pairing if they name the same pairs of people who ranked each other.
+// If one is answered, so is the other, as long as it names nobody unknown.
+pub proof fn order_repeats_and_unranked_pairs_are_harmless(
+  market: Market,
+  mentors: [List<Int>],
+  learners: [List<Int>],
+  a: [Pair],
+  b: [Pair],
+) {
+  require market.has_rankings(mentors, learners)
+  require every pair in b {
+    0 <= pair.mentor < mentors.size and 0 <= pair.learner < learners.size
+  }
+
+  require every pair: Pair {
+    if 0 <= pair.mentor < mentors.size
+        and 0 <= pair.learner < learners.size
+        and mentors[pair.mentor].has(pair.learner)
+        and learners[pair.learner].has(pair.mentor) {
+      a.has(pair) == b.has(pair)
+    }
+  }
+
+  claim if market.lowest_keeping_apart(a) returns _ { not (market.lowest_keeping_apart(b) fails _) }
+  claim if market.lowest_keeping_apart(a) returns first
+      and market.lowest_keeping_apart(b) returns second {
+    first == second
+  }
+
+  if market.lowest_keeping_apart(a) returns first {
+    prove every pair in b { not first.has(pair) } by { prove b.has(pair) }
+    people_are_kept_apart_whenever_they_can_be(market, b, first)
+    if market.lowest_keeping_apart(b) returns second {
+      prove every pair in a { not second.has(pair) } by { prove a.has(pair) }
+      one_pairing_wins(market.lattice.rankings, first, a, second, b)
+    }
   }
 }
 

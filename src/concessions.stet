@@ -3,6 +3,7 @@
 
 import ./cycle { Move, displaces, left_by, previous }
 import ./lattice { Lattice, is_step }
+import ./opposition { mentors_decide }
 import ./order { moved_by_a_rotation }
 import ./pairing { Pair, Pairing, is_stable_in, total_in }
 import ./prerequisites { learners_gain_together }
@@ -63,6 +64,37 @@ pub spec fn is_within(lattice: Lattice, set: [Bool], rank_limit: Int) -> Bool {
 
 spec fn standing_before(rankings: Rankings, move: Move) -> Int {
   rankings.mentor_standings.get(move.mentor)?.get(move.left_place) else 0
+}
+
+// The tie-break leaves no choice, so two winners are the same if each was among the other's rivals.
+pub proof fn one_pairing_wins(
+  rankings: Rankings,
+  first: Pairing,
+  a: [Pair],
+  second: Pairing,
+  b: [Pair],
+) {
+  require is_stable_in(rankings, first),
+    keeps_apart(first, b),
+    any worst: Size { wins_ties(rankings, first, worst, a) }
+  require is_stable_in(rankings, second),
+    keeps_apart(second, a),
+    any worst: Size { wins_ties(rankings, second, worst, b) }
+  require total_in(rankings, first) == total_in(rankings, second)
+  claim first == second
+
+  prove every i: Size {
+    every j: Size {
+      if wins_ties(rankings, first, i, a) and wins_ties(rankings, second, j, b) { i == j }
+    }
+  } by {
+    unfold concedes_at_most(rankings, first, i)
+    unfold concedes_at_most(rankings, first, j - 1)
+    unfold concedes_at_most(rankings, second, j)
+    unfold concedes_at_most(rankings, second, i - 1)
+  }
+
+  mentors_decide(rankings, first, second)
 }
 
 pub proof fn rotations_show_concessions(lattice: Lattice, pairing: Pairing, rank_limit: Int) {
