@@ -43,5 +43,5 @@
   take several together to rule out every pairing.
 - A selection of rotations may repeat an index, which counts once.
 - A rotation's `requires` may name one that another of its requirements already implies.
-- `lowest_total_rank` is far slower if its flow network has over 2^30 edges, the most that the graph
-  library holds. That takes hundreds of millions of ranked choices.
+- `lowest_total_rank` and `lowest_keeping_apart` are far slower if their flow network has over 2^30
+  edges, the most that the graph library holds. That takes hundreds of millions of ranked choices.

@@ -36,6 +36,7 @@ example, with names.
 |-|-|
 | `favorite_of(side)` | The stable pairing that the `:mentors` or the `:learners` like best. |
 | `lowest_total_rank()` | The most even-handed one, whose ranks add up to the least. |
+| `lowest_keeping_apart(pairs)` | The most even-handed one that has none of those pairs. It fails with a `BadSeparation` if someone is unknown, or there's no such pairing. |
 | `pairings()` | Every stable pairing, one at a time. There can be exponentially many, so stop when you've seen enough. |
 | `possible_partners(side)` | For each person, their partners across all the stable pairings, best first. |
 | `rotations()` | The cycles of partner exchanges that lead from the mentors' favorite to the learners', each with the earlier ones that it requires. |
@@ -88,6 +89,35 @@ It has all of a `Market`'s methods, and returns the same types.
 - `audit` fails with `NotAPairing` if someone is unknown or a learner is in two pairs, and with
   `OverCapacity` if a mentor is in too many.
 
+## Keeping some people apart
+If a mentor and a learner shouldn't be together, ask either kind of market to keep them apart.
+
+```stet
+import local/pairings { Market, Pair }
+
+fn main() {
+  market = Market.new(
+    mentors: [[0, 1], [1, 0], [2, 3], [3, 2]],
+    learners: [[1, 0], [0, 1], [3, 2], [2, 3]],
+  )
+
+  pairing = market.lowest_keeping_apart([Pair { mentor: 2, learner: 2 }])
+  Console.print("{pairing.learners_by_mentor()} with a total of {pairing.total_rank()}")
+}
+```
+
+    [[0], [1], [3], [2]] with a total of 12
+
+The answer is one of the market's own stable pairings: the one with the lowest total, of those that
+have none of the pairs. Ranks are still positions in your rankings, and a tie is broken as above,
+against the market's usual two favorites. The pairs may come in any order, may repeat, and may name
+people who didn't rank each other. A request fails with a `BadSeparation`, which is one of these:
+- `:unknown(UnknownPerson { side, person })` names the first person who doesn't exist, reading the
+  pairs in order, mentor before learner. That's reported before anything else.
+- `:impossible` says that every stable pairing has at least one of the pairs, as when two people are
+  each other's first choices. To part them anyway, make a new market whose rankings leave those
+  pairs out. Its pairings won't be stable by the rankings that you began with.
+
 ## Speed
 Building a market takes time and memory roughly in proportion to the rankings' total length. With
 4,000 people a side who rank everyone, that was half a second and 1 GB, and with 800,000 a side and
@@ -101,6 +131,10 @@ Large capacities are cheap. With 50,000 learners who each rank ten of 500 mentor
 the market and finding the lowest total take under a tenth of a second and 100 MB, whether every
 capacity is 100 or the largest integer. With capacities, a step of `pairings()` may also read the
 rankings of the mentors whom it moves, and `pairs()` and the `_by_mentor` methods sort on each call.
+
+Keeping 1,000 pairs apart takes under a tenth of a second among those 50,000 learners, or among
+100,000 people a side with two choices each. On the other markets that were timed, a request takes
+about as long as the lowest total does, plus time in proportion to its pairs.
 
 ## What's proved
 These hold for a `Market`, whatever the rankings.
@@ -125,7 +159,7 @@ These hold for a `Market`, whatever the rankings.
   the people who would rather have each other, once each and in order of their mentors.
 - `Market.new`, `audit` and `after_rotations` refuse just the input that's described above, and the
   fault that a refusal names is really there.
-- Every call ends, and no method of a market, a pairing or a listing panics, apart from the two
+- Every call ends, and no method of a market, a pairing or a listing panics, apart from the
   cases below.
 
 All of that is proved of a `CapacityMarket` too, whatever the capacities, except that a mentor may
@@ -143,12 +177,25 @@ have several partners, and totals, ties and refusals are as its section says. So
 - A bad ranking is reported before the wrong number of capacities, and that before the first
   negative one.
 
+These hold for `lowest_keeping_apart`, in either kind of market and whatever the pairs.
+- Its pairing is stable, and has none of the pairs.
+- No stable pairing without them has a lower total, and a tie is broken as above.
+- It refuses just when someone is unknown or no stable pairing will do, and the refusal is the one
+  that's described above.
+- With no pairs, it gives `lowest_total_rank`'s pairing.
+- The pairs' order, repeats, and pairs who didn't rank each other don't change the pairing, or
+  whether there is one.
+
+It only reads the market, as the compiler checks, so asking changes none of the other answers.
+
 src/stability.stet defines stability and ranks, and src/concessions.stet the tie-break. proved.stet
 and proved_capacities.stet have the laws that cover several pairings or calls.
 
 ### Where the proofs stop
 - `lowest_total_rank` gets a head start from `max_flow` in Stet's graph library, and it's only
   tested that `max_flow` doesn't panic. If it gave a wrong flow, the answer would be slow but right.
+- So does `lowest_keeping_apart`, and the same goes for that library's strongly connected
+  components, which it also uses. It keeps the pairs in a `Set`, which has room for 2^32 - 1.
 - Building a market checks on every call that neither side makes over 2^60 choices, and panics if
   one does. No machine has room for that many. It's what shows that no total can overflow.
 - For the same reason, `CapacityMarket.new` has one more refusal. It fails with `:too_large` if the
@@ -166,6 +213,7 @@ out all but those above, and `stet prove deps` runs them in your project.
 - That large capacities are quick. Their memory was only measured by hand.
 - That `lowest_total_rank` is quick: the library's flow needs no improving, and long chains of
   rotations don't take quadratic time.
+- That `lowest_keeping_apart` is quick, in the same ways and on the two large markets above.
 
 The tests compare the package with a plain model, which tries every pairing of up to five people a
 side and searches those of up to nine, and with published counts for larger markets. With
