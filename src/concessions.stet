@@ -87,11 +87,6 @@ pub proof fn one_pairing_wins(
     every j: Size {
       if wins_ties(rankings, first, i, a) and wins_ties(rankings, second, j, b) { i == j }
     }
-  } by {
-    unfold concedes_at_most(rankings, first, i)
-    unfold concedes_at_most(rankings, first, j - 1)
-    unfold concedes_at_most(rankings, second, j)
-    unfold concedes_at_most(rankings, second, i - 1)
   }
 
   mentors_decide(rankings, first, second)

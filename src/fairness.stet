@@ -48,6 +48,8 @@ pub fn lowest_keeping_apart(lattice: Lattice, apart: [Pair]) -> Pairing fails Ba
   spec requirements = links
   proof kept_apart_means_allowed(lattice, apart, changes, links, spans)
   cut = cut_outside(changes, links, spans) else fail :impossible
+
+  // The sets outside the spans are just the rotations of the pairings that keep the pairs apart.
   proof cheapest_means_lowest(lattice, apart, cut, changes, requirements, spans)
   break_tie(lattice, proof_only(apart), cut)
 }

@@ -66,18 +66,6 @@ fn cut_between(costs: [Int], take links: List<Link>, wanted: [Bool], unwanted: [
   // So the slightest reward makes all the cheapest sets do that.
   var steered = copy costs
   for item in 0..costs.size {
-    invariant every done in 0..item { not (needed[done] and barred[done]) }
-    invariant steered.size == costs.size and every other, cost in steered {
-      cost
-        == if other < item and needed[other] {
-          -1
-        } else if other < item and barred[other] {
-          1
-        } else {
-          costs[other]
-        }
-    }
-
     if needed[item] and barred[item] { return none }
     if needed[item] { steered[item] = -1 }
     if barred[item] { steered[item] = 1 }
@@ -111,7 +99,6 @@ fn with_dependents(links: [Link], items: [Bool]) -> List<Bool> {
   } by {
     others = List.filled_by(items.size, item => not includes(set, item))
     prove is_closure(reverse_links(links), others) and is_subset(items, others)
-    prove is_subset(found, others)
   }
 
   found
