@@ -133,8 +133,12 @@ capacity is 100 or the largest integer. With capacities, a step of `pairings()` 
 rankings of the mentors whom it moves, and `pairs()` and the `_by_mentor` methods sort on each call.
 
 Keeping 1,000 pairs apart takes under a tenth of a second among those 50,000 learners, or among
-100,000 people a side with two choices each. On the other markets that were timed, a request takes
-about as long as the lowest total does, plus time in proportion to its pairs.
+100,000 people a side with two choices each. On most markets, a request takes about as long as the
+lowest total does, plus time in proportion to its pairs.
+
+Either call can take quadratic time if one long chain of rotations depends on another. On one such
+market of 100,000 a side, the lowest total takes a tenth of a second, and keeping one pair apart
+takes 20 s.
 
 ## What's proved
 These hold for a `Market`, whatever the rankings.
@@ -192,10 +196,9 @@ src/stability.stet defines stability and ranks, and src/concessions.stet the tie
 and proved_capacities.stet have the laws that cover several pairings or calls.
 
 ### Where the proofs stop
-- `lowest_total_rank` gets a head start from `max_flow` in Stet's graph library, and it's only
-  tested that `max_flow` doesn't panic. If it gave a wrong flow, the answer would be slow but right.
-- So does `lowest_keeping_apart`, and the same goes for that library's strongly connected
-  components, which it also uses. It keeps the pairs in a `Set`, which has room for 2^32 - 1.
+- `lowest_total_rank` and `lowest_keeping_apart` use Stet's graph library for speed, and it's only
+  tested that the library doesn't panic. A wrong result from it would make them slow, but not wrong.
+- `lowest_keeping_apart` has room for 2^32 - 1 different pairs.
 - Building a market checks on every call that neither side makes over 2^60 choices, and panics if
   one does. No machine has room for that many. It's what shows that no total can overflow.
 - For the same reason, `CapacityMarket.new` has one more refusal. It fails with `:too_large` if the
@@ -203,7 +206,9 @@ and proved_capacities.stet have the laws that cover several pairings or calls.
 - They say nothing of how long a call takes, or of running out of memory.
 
 `stet add` counts a few panics, guards and loops that it can't rule out by itself. The proofs rule
-out all but those above, and `stet prove deps` runs them in your project.
+out all but those above, and `stet prove deps` runs them in your project. But your own
+`stet release` can't yet repeat them all. It fails if your program calls `lowest_keeping_apart`, or
+says `must terminate`. `stet run` and `stet build` work with that method. REVIEWS.md has the details.
 
 ## What's only tested
 - The order of `pairings()` between the two favorites.
@@ -211,9 +216,8 @@ out all but those above, and `stet prove deps` runs them in your project.
   rotations. They run the same code.
 - Which fault a refusal names if there are several, apart from the order above, and its wording.
 - That large capacities are quick. Their memory was only measured by hand.
-- That `lowest_total_rank` is quick: the library's flow needs no improving, and long chains of
-  rotations don't take quadratic time.
-- That `lowest_keeping_apart` is quick, in the same ways and on the two large markets above.
+- That `lowest_total_rank` and `lowest_keeping_apart` are quick on some large markets, such as random
+  ones and a single long chain of rotations. They're slow on others, as "Speed" says.
 
 The tests compare the package with a plain model, which tries every pairing of up to five people a
 side and searches those of up to nine, and with published counts for larger markets. With
