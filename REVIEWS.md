@@ -66,3 +66,48 @@ All of it went through a separate program that added the package with `stet add`
   where they were tried. A million learners for four mentors took under 5 s.
 - README.md's three examples print what it says.
 - Each thing that README.md calls proved was read against its claims, and none says too much.
+
+## 2027-01-07, at 6614028
+One small bug, and no wrong pairing. The code hasn't changed since the review above, so its three
+bugs stand. They weren't tried again.
+
+### Bug
+**README.md's way to compare pairings says that two differ when they have the same pairs.** It says
+"To compare pairings from different markets, compare their `pairs()`", which fails with capacities.
+- Input: `a` is the lowest total of `CapacityMarket.new([[0, 1]], [[0], [0]], [2])`. `b` is the same,
+  but the mentor ranks [1, 0]. Ask whether `a.pairs() == b.pairs()`.
+- Right answer: true. The mentor has both learners in each, and README.md offers this as the
+  comparison that doesn't see ranks.
+- What happened: false, for (0,0), (0,1) against (0,1), (0,0). It's false too for README.md's own
+  example of capacities, if mentor 1's ranking becomes [4, 1, 0, 2, 3]. So an organizer who runs a
+  market again after such an edit is told that the pairing changed, though nobody moved.
+  `a.mentor_of == b.mentor_of` is true in both cases.
+
+### For the owner to decide
+- **A module that says `must not panic` can't be released if it calls most of the package's
+  methods,** and README.md's list of releases that fail leaves this out. One such module is just
+  `pub fn total(p: Pairing) -> Int { p.total_rank() }`, which `stet release` rejects with
+  "`total_rank` may panic". So it does for `pairs`, `learners_by_mentor`, `ranks`, `rotations`,
+  `possible_partners`, `audit`, `after_rotations` and a listing's `next`, though they're proved not
+  to. `has` and `favorite_of` pass. All of them are released if the caller writes
+  `claim never panics` in place of that line, or `must only panic explicitly`.
+- **A crossed market of 4,096 a side takes 109 s** for the lowest total, and as long again for each
+  request to keep a pair apart. It was built in 3 s. README.md's "Speed" warns of that growth.
+
+### What else was tried
+Apart from the last item, it all went through separate programs that imported the package.
+- 6,743 markets with capacities, of 4 to 12 active mentors and up to 62 learners, against a model in
+  Python that uses no rotations. The listings agreed, and so did 209,033 requests to keep pairs
+  apart, of which 3,198 had a tie and 77,614 were impossible.
+- Known answers: one mentor with 100,001 possible learners, kept from none, half or all but one of
+  them, and a ring of 1,500 a side with 2.2 million pairs kept apart. Each was right, in under 1 s.
+- The package at 2ee7cce, before capacities, against today's, on 3,000 markets of up to 24 a side.
+  The lowest totals, rotations, possible partners, first 200 listed pairings, audits and their
+  refusals were the same, and in the same order.
+- The times of every method on some 50 more large markets: chains with other costs, renumbered or
+  with the sides swapped, trees, grids, rings, identical rankings, and capacities whose totals pass
+  2^32. Apart from the crossed markets of 2,048 and 4,096 a side, no call took over about 4 s.
+- The wording of refusals, a listing that's copied partway, and one market shared by four tasks.
+- Releasing a caller of every method of a `CapacityMarket` but `lowest_keeping_apart`, and one whose
+  own claims use `is_stable`. Both passed.
+- The package's tests, built as JavaScript and as Wasm. All 106 passed in each.
