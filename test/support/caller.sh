@@ -1,0 +1,19 @@
+# Sourced by the scripts that try the package as a caller would, from a project of their own. A
+# caller's release repeats the package's proofs by itself, so the package's own proofs can pass
+# while those fail.
+
+package=$PWD
+work=$(mktemp -d)
+trap 'rm -rf "$work"' EXIT
+
+# Releases the file $1 as the program of a new project, and checks that it prints the file $2.
+release_and_run() (
+  project=$(mktemp -d "$work/project.XXXXXX")
+  stet new "$project" tool empty
+  cp "$1" "$project/src/main.stet"
+  cd "$project"
+  stet add "$package" local/pairings
+  stet release
+  out/main > printed
+  diff "$2" printed
+)
