@@ -207,8 +207,7 @@ and proved_capacities.stet have the laws that cover several pairings or calls.
 
 `stet add` counts a few panics, guards and loops that it can't rule out by itself. The proofs rule
 out all but those above, and `stet prove deps` runs them in your project. But your own
-`stet release` can't yet repeat them all. It fails if your program calls `lowest_keeping_apart`, or
-says `must terminate`. `stet run` and `stet build` work with that method. REVIEWS.md has the details.
+`stet release` can't yet repeat them all. It fails if your program says `must terminate`.
 
 ## What's only tested
 - The order of `pairings()` between the two favorites.

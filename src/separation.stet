@@ -164,9 +164,14 @@ spec fn is_tracked(
       (pairing.learner_places[learner] <= places[learner])
         == if last is some(number) { lattice.has_made(pairing, number) } else { true }
     })
-    and is_outside(lattice, pairing, spans) == every pair in pairs {
-      not pairing.has(pair) or pairing.learner_places[pair.learner] <= places[pair.learner]
-    }
+    and is_outside(lattice, pairing, spans) == avoids_parted(pairing, pairs, places)
+}
+
+// Whether a pairing has none of the pairs that were parted in bringing the learners to `places`.
+spec fn avoids_parted(pairing: Pairing, pairs: [Pair], places: [Int]) -> Bool {
+  places.size == pairing.learner_places.size and every pair in pairs {
+    not pairing.has(pair) or pairing.learner_places[pair.learner] <= places[pair.learner]
+  }
 }
 
 spec fn all_are_tracked(
@@ -280,8 +285,44 @@ proof fn tracked_to_the_end(
       is_inside(span, made_by(lattice, rival)) == rival.has(lasting[i])
     }
 
-    prove is_outside(lattice, rival, endless) == keeps_apart(rival, lasting)
-    prove is_outside(lattice, rival, spans + endless)
-      == (is_outside(lattice, rival, spans) and is_outside(lattice, rival, endless))
+    outside_means_apart(lattice, rival, lasting, endless)
+    the_rest_are_lasting(lattice, rival, pairs, lasting)
+    outside_both(lattice, rival, spans, endless)
   }
+}
+
+// The last three lemmas keep that search short. A caller's release has to repeat it without
+// proofs/found/.
+proof fn outside_means_apart(lattice: Lattice, pairing: Pairing, pairs: [Pair], spans: [Span]) {
+  require spans.size == pairs.size
+  require every i, span in spans {
+    is_inside(span, made_by(lattice, pairing)) == pairing.has(pairs[i])
+  }
+
+  claim is_outside(lattice, pairing, spans) == keeps_apart(pairing, pairs)
+}
+
+// A pair that no move parts is one that the learners' favorite has.
+proof fn the_rest_are_lasting(lattice: Lattice, pairing: Pairing, pairs: [Pair], lasting: [Pair]) {
+  spec last = lattice.learners_favorite
+
+  require is_stable_in(lattice.rankings, pairing)
+  require every pair: Pair { lasting.has(pair) == (pairs.has(pair) and last.has(pair)) }
+
+  claim keeps_apart(pairing, pairs)
+    == (keeps_apart(pairing, lasting) and avoids_parted(pairing, pairs, last.learner_places))
+
+  prove every pair in pairs {
+    if pairing.has(pair) {
+      lasting.has(pair)
+        == (pairing.learner_places[pair.learner] <= last.learner_places[pair.learner])
+    }
+  }
+
+  prove every pair in lasting { pairs.has(pair) } by { prove lasting.has(pair) }
+}
+
+proof fn outside_both(lattice: Lattice, pairing: Pairing, first: [Span], second: [Span]) {
+  claim is_outside(lattice, pairing, first + second)
+    == (is_outside(lattice, pairing, first) and is_outside(lattice, pairing, second))
 }
