@@ -1,11 +1,5 @@
 # Notes
 
-## Open questions about the spec
-- **Is a refusal right when every stable pairing has a pair that's to be kept apart?** The ticket
-  doesn't say what happens then. Striking the pairs from the rankings would always give an answer,
-  but it could leave two people who would both rather have each other, against rule 1. So the answer
-  is always one of the market's own stable pairings, and if none will do, the request is refused.
-
 ## Rules that must always hold
 1. No returned pairing leaves two people who would both rather have each other. A mentor would
    rather have a learner whom they ranked if they have a free place, or hold someone whom they
@@ -28,6 +22,9 @@
     them has a lower total, and a tie is measured against the whole market's two favorites.
 12. With no pairs to keep apart, the answer is `lowest_total_rank`'s.
 13. Asking to keep pairs apart changes none of the market's other answers.
+14. Stability comes first, so a request is refused if every stable pairing has one of its pairs. A
+    pair is to blame by itself exactly when it's in every stable pairing.
+15. A program that adds the package can be released, whichever calls it makes.
 
 ## Other rules
 - Someone whom an audited proposal pairs with a person they left unranked would rather have anyone
@@ -39,8 +36,8 @@
 - An audit's objections come in order of their mentors. Within a mentor, blocking pairs follow that
   mentor's ranking, and unranked pairs go by learner number.
 - A mentor whose capacity is 0 is in no blocking pair, but still counts in learners' ranks.
-- When no stable pairing keeps some pairs apart, the refusal doesn't name one of them, since it may
-  take several together to rule out every pairing.
+- An `:impossible` refusal names no pair itself. README.md's way to find the pairs to blame names one
+  as often as the request does.
 - A selection of rotations may repeat an index, which counts once.
 - A rotation's `requires` may name one that another of its requirements already implies.
 - `lowest_total_rank` and `lowest_keeping_apart` are far slower if their flow network has over 2^30

@@ -118,6 +118,39 @@ people who didn't rank each other. A request fails with a `BadSeparation`, which
   each other's first choices. To part them anyway, make a new market whose rankings leave those
   pairs out. Its pairings won't be stable by the rankings that you began with.
 
+### What to give up
+A pair is to blame by itself if it's in every stable pairing, which is just when both sides'
+favorites have it. This finds those pairs in the order that you gave them, in either kind of market.
+
+```stet
+import local/pairings { Market, Pair }
+
+fn main() {
+  market = Market.new(mentors: [[0, 1], [1, 0], [2]], learners: [[1, 0], [0, 1], [2]])
+  apart = [Pair { mentor: 0, learner: 0 }, Pair { mentor: 2, learner: 2 }]
+
+  pairing = market.lowest_keeping_apart(apart) catch :impossible {
+    // Each of these calls copies a pairing, so make them once, and not for each pair.
+    (first, last) = (market.favorite_of(:mentors), market.favorite_of(:learners))
+    to_blame = apart.filter(pair => first.has(pair) and last.has(pair))
+    for pair in to_blame {
+      Console.print("mentor {pair.mentor} and learner {pair.learner} can't be kept apart")
+    }
+
+    if to_blame.is_empty() { Console.print("no one pair is to blame") }
+    return
+  }
+
+  Console.print("{pairing.learners_by_mentor()}")
+}
+```
+
+    mentor 2 and learner 2 can't be kept apart
+
+You have to give up every pair that's named. If none is, no one pair is to blame, and it takes
+several together to rule out every stable pairing, as (0, 0) and (0, 1) would here. That can also be
+so of the pairs that are left once you've given up the named ones.
+
 ## Speed
 Building a market takes time and memory roughly in proportion to the rankings' total length. With
 4,000 people a side who rank everyone, that was half a second and 1 GB, and with 800,000 a side and
@@ -134,7 +167,8 @@ rankings of the mentors whom it moves, and `pairs()` and the `_by_mentor` method
 
 Keeping 1,000 pairs apart takes under a tenth of a second among those 50,000 learners, or among
 100,000 people a side with two choices each. On most markets, a request takes about as long as the
-lowest total does, plus time in proportion to its pairs.
+lowest total does, plus time in proportion to its pairs. Finding which of 1,000 pairs are to blame
+for a refusal takes under a millisecond among those 50,000 learners.
 
 Either call can take quadratic time if one long chain of rotations depends on another. On one such
 market of 100,000 a side, the lowest total takes a tenth of a second, and keeping one pair apart
@@ -189,6 +223,8 @@ These hold for `lowest_keeping_apart`, in either kind of market and whatever the
 - With no pairs, it gives `lowest_total_rank`'s pairing.
 - The pairs' order, repeats, and pairs who didn't rank each other don't change the pairing, or
   whether there is one.
+- Both favorites have a pair exactly when every stable pairing does. A request that has such a pair
+  is never answered, and any other pair of people who exist can be kept apart by itself.
 
 It only reads the market, as the compiler checks, so asking changes none of the other answers.
 

@@ -9,7 +9,7 @@ import ./src/groups {
   earlier_cutoff_is_better, free_place_fixes_the_group, group_follows_the_ranking,
   pairs_follow_the_rankings, rank_in,
 }
-import ./src/lattice { ready_means_exposed }
+import ./src/lattice { Lattice, ready_means_exposed }
 import ./src/opposition { loads_are_fixed, partners_disagree }
 import ./src/order { made_means_ready, rotations_decide }
 import ./src/pairing {
@@ -17,7 +17,7 @@ import ./src/pairing {
   unmatched_means_no_load,
 }
 import ./src/rankings { Rankings, Side }
-import ./src/route { last_has_made }
+import ./src/route { last_has_made, route_ends }
 
 // The next two say what must never happen in terms of the caller's own lists, so that they don't
 // share a slip with the definition of stability.
@@ -217,6 +217,30 @@ pub proof fn order_repeats_and_unranked_pairs_are_harmless(
       prove every pair in a { not second.has(pair) } by { prove a.has(pair) }
       one_pairing_wins(market.lattice.rankings, first, a, second, b)
     }
+  }
+}
+
+// So README.md's way names just the pairs that no stable pairing keeps apart.
+pub proof fn both_favorites_show_who_is_to_blame(market: Market, pair: Pair, apart: [Pair]) {
+  spec is_to_blame =
+    market.favorite_of(:mentors).has(pair) and market.favorite_of(:learners).has(pair)
+  claim is_to_blame == every rival: Pairing { not market.is_stable(rival) or rival.has(pair) }
+  claim if is_to_blame and apart.has(pair) { not (market.lowest_keeping_apart(apart) returns _) }
+  claim if market.lowest_keeping_apart([pair]) fails :impossible { is_to_blame }
+
+  favorites_fix_a_pair(market.lattice, pair)
+}
+
+// A learner's mentors in the two favorites are their worst and their best.
+proof fn favorites_fix_a_pair(lattice: Lattice, pair: Pair) {
+  claim every rival: Pairing {
+    if is_stable_in(lattice.rankings, rival)
+        and lattice.mentors_favorite.has(pair)
+        and lattice.learners_favorite.has(pair) {
+      rival.has(pair)
+    }
+  } by {
+    route_ends(lattice, rival)
   }
 }
 

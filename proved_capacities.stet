@@ -288,6 +288,20 @@ pub proof fn order_repeats_and_unranked_pairs_are_harmless_with_capacities(
   }
 }
 
+pub proof fn both_favorites_show_who_is_to_blame_with_capacities(
+  market: CapacityMarket,
+  pair: Pair,
+  apart: [Pair],
+) {
+  spec is_to_blame =
+    market.favorite_of(:mentors).has(pair) and market.favorite_of(:learners).has(pair)
+  claim is_to_blame == every rival: Pairing { not market.is_stable(rival) or rival.has(pair) }
+  claim if is_to_blame and apart.has(pair) { not (market.lowest_keeping_apart(apart) returns _) }
+  claim if market.lowest_keeping_apart([pair]) fails :impossible { is_to_blame }
+
+  favorites_fix_a_pair(market.lattice, pair)
+}
+
 pub proof fn some_selection_leads_to_each_stable_pairing_with_capacities(
   market: CapacityMarket,
   pairing: Pairing,

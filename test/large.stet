@@ -171,6 +171,31 @@ fn check_scarce_apart(shape: Shape, capacity: Int) {
   Console.print("{shape.name}, with capacity {capacity}: kept {apart.size} pairs apart in {taken}")
 }
 
+// Makes 40 requests of 1,000 ranked pairs, and finds the pairs to blame as README.md does.
+fn check_blame(shape: Shape, capacity: Int) {
+  var rng = random.new(5)
+  market = CapacityMarket.new(shape.mentors, shape.learners, shape.mentors.map(_ => capacity))
+  partners = market.possible_partners(:learners)
+  started = Clock.monotonic()
+  for _ in 0..40 {
+    apart = List.filled_by(1000, _ => {
+      learner = rng.below(shape.learners.size)
+      Pair { mentor: shape.learners[learner][rng.below(10)], learner }
+    })
+
+    (first, last) = (market.favorite_of(:mentors), market.favorite_of(:learners))
+    to_blame = apart.filter(pair => first.has(pair) and last.has(pair))
+    if to_blame.is_empty()
+        or to_blame != apart.filter(pair => partners[pair.learner] == [pair.mentor]) {
+      fail Wrong { shape: shape.name, what: "the pairs to blame" }
+    }
+  }
+
+  taken = Clock.monotonic() - started
+  if taken > 5s { fail Wrong { shape: shape.name, what: "the time" } }
+  Console.print("{shape.name}, with capacity {capacity}: blamed pairs in 40 requests in {taken}")
+}
+
 fn check(shape: Shape) {
   started = Clock.monotonic()
   market = Market.new(shape.mentors, shape.learners)
@@ -222,6 +247,7 @@ fn main() {
   for capacity in [100, Int.max_value()] {
     check_with_capacity(scarce(500 * scale, 50_000 * scale), capacity)
     check_scarce_apart(scarce(500 * scale, 50_000 * scale), capacity)
+    check_blame(scarce(500 * scale, 50_000 * scale), capacity)
   }
 
   check_with_capacity(traded(100_000 * scale), 100_000 * scale)

@@ -3,6 +3,7 @@ import random
 import ./capacities { larger_cohort, market_of }
 import ./cohort { Cohort, small_cohort }
 import ./model { Model, medium_model, relay_model }
+import ./separation_cases { to_blame }
 
 // Draws a few pairs. Most are in some stable pairings but not all, since the others are either
 // harmless or settle the request by themselves.
@@ -62,6 +63,18 @@ test "so does a market with capacities, and its answer is an ordinary pairing" (
   }
 
   expect market.lowest_keeping_apart([]) == market.lowest_total_rank()
+}
+
+test "the pairs to blame are those that the model finds in every stable pairing" (seed: u64) {
+  var rng = random.new(~seed)
+  cohort = small_cohort(seed)
+  market = market_of(cohort)
+  stable = cohort.stable_pairings()
+  var apart =
+    stable.flat_map(pairs => pairs) + [Pair { mentor: rng.below(5), learner: rng.below(7) }]
+  rng.shuffle(edit apart)
+  expect to_blame(apart, market.favorite_of(:mentors), market.favorite_of(:learners))
+    == apart.filter(pair => stable.all(pairs => pairs.has(pair)))
 }
 
 // Each pair ties two rotations together. Quadratic time would take this far past a test's limit on

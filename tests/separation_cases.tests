@@ -1,6 +1,6 @@
 // Requests to keep people apart, whose answers were worked out by hand.
 
-import pairings { BadSeparation, CapacityMarket, Market, UnknownPerson }
+import pairings { BadSeparation, CapacityMarket, Market, Pair, Pairing, UnknownPerson }
 import ./capacity_cases { describe, pairs_of }
 import ./model { ring_model }
 
@@ -52,6 +52,33 @@ test "a request is refused if it could only be met by an unstable pairing" {
   // A mentor with a free place always has the same learners.
   roomy = CapacityMarket.new([[0, 1], [0, 1]], [[0, 1], [0, 1]], [3, 3])
   expect roomy.lowest_keeping_apart(pairs_of([(0, 1)])) fails :impossible
+}
+
+// This is README.md's way, given the two sides' favorites.
+pub fn to_blame(apart: [Pair], first: Pairing, last: Pairing) -> List<Pair> {
+  apart.filter(pair => first.has(pair) and last.has(pair))
+}
+
+test "a pair that's in every stable pairing is to blame, and none is if it takes two" {
+  market = Market.new([[0, 1], [1, 0], [2]], [[1, 0], [0, 1], [2]])
+  (first, last) = (market.favorite_of(:mentors), market.favorite_of(:learners))
+  apart = pairs_of([(0, 0), (2, 2)])
+  expect market.lowest_keeping_apart(apart) fails :impossible
+  expect to_blame(apart, first, last) == pairs_of([(2, 2)])
+  expect describe(market.lowest_keeping_apart(apart[..1])) == "[[1], [0], [2]] with 5 + 3"
+
+  together = pairs_of([(0, 0), (0, 1)])
+  expect market.lowest_keeping_apart(together) fails :impossible
+  expect to_blame(together, first, last).is_empty()
+}
+
+test "the pairs to blame come in the order given, with capacities too" {
+  market = CapacityMarket.new([[0, 1, 2], [1, 0]], [[1, 0], [0, 1], [0]], [2, 1])
+  (first, last) = (market.favorite_of(:mentors), market.favorite_of(:learners))
+  apart = pairs_of([(1, 0), (0, 0), (0, 2)])
+  expect market.lowest_keeping_apart(apart) fails :impossible
+  expect to_blame(apart, first, last) == pairs_of([(1, 0), (0, 2)])
+  expect describe(market.lowest_keeping_apart(pairs_of([(0, 0)]))) == "[[1, 2], [0]] with 7 + 3"
 }
 
 test "a refusal says why" {
