@@ -15,3 +15,6 @@ for example in "$work"/example*.stet; do
   echo "Releasing $(basename "$example")"
   release_and_run "$example" "${example%.stet}.txt"
 done
+
+echo "Releasing example1.stet with must terminate"
+release_and_run "$(with_must_terminate "$work/example1.stet")" "$work/example1.txt"

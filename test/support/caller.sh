@@ -17,3 +17,9 @@ release_and_run() (
   out/main > printed
   diff "$2" printed
 )
+
+# Makes a copy of the program $1 that says `must terminate`, and prints its name.
+with_must_terminate() {
+  { echo "must terminate"; cat "$1"; } > "$1.terminating"
+  echo "$1.terminating"
+}
