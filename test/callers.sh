@@ -1,5 +1,6 @@
 #!/bin/sh
-# A program can be released whichever of the package's calls it makes, on either kind of market.
+# A program can be released whichever of the package's calls it makes, on either kind of market, and
+# whether or not it says `must terminate`.
 set -eu
 . test/support/caller.sh
 
@@ -59,3 +60,4 @@ for method in $(sed -n 's/^pub fn [A-Za-z]*\.\([a-z_]*\)(.*/\1/p' *.stet src/pai
 done
 
 release_and_run "$work/caller.stet" "$work/twice"
+release_and_run "$(with_must_terminate "$work/caller.stet")" "$work/twice"
