@@ -105,12 +105,26 @@ inline fn best_after(
   ranking[way.won(move)]
 }
 
+// These three are `lost`, `won` and `cutoff` for the specs below, which mustn't call ordinary code.
+// A caller's release wouldn't take that to return, and so couldn't prove that any loop ends.
+spec fn Way.place_lost(self, move: Move) -> Int {
+  if self is :forward { move.left_place } else { move.new_place }
+}
+
+spec fn Way.place_won(self, move: Move) -> Int {
+  if self is :forward { move.new_place } else { move.left_place }
+}
+
+spec fn Way.cutoff_after(self, move: Move) -> Int {
+  if self is :forward { move.new_place } else { move.old_place }
+}
+
 pub spec fn Way.given_up(self, rankings: Rankings, move: Move) -> Int {
-  rankings.mentors[move.mentor][@lost(move)]
+  rankings.mentors[move.mentor][@place_lost(move)]
 }
 
 pub spec fn Way.taken(self, rankings: Rankings, move: Move) -> Int {
-  rankings.mentors[move.mentor][@won(move)]
+  rankings.mentors[move.mentor][@place_won(move)]
 }
 
 // Whether different mentors can each make their swap, and they take just the learners that they
@@ -140,10 +154,16 @@ pub spec fn can_swap(rankings: Rankings, mentor_of: [Int?], move: Move, way: Way
     and load(mentor_of, move.mentor) == rankings.capacities[move.mentor]
     and mentor_of[way.given_up(rankings, move)] == move.mentor
     and mentor_of[way.taken(rankings, move)] != move.mentor
-    and will_hold(rankings, mentor_of, move, way, rankings.mentors[move.mentor][way.cutoff(move)])
+    and will_hold(
+      rankings,
+      mentor_of,
+      move,
+      way,
+      rankings.mentors[move.mentor][way.cutoff_after(move)],
+    )
     and every learner, partner in mentor_of {
       if partner == move.mentor and learner != way.given_up(rankings, move) {
-        place(rankings.mentors[move.mentor], learner) <= way.cutoff(move)
+        place(rankings.mentors[move.mentor], learner) <= way.cutoff_after(move)
       }
     }
 }
@@ -170,7 +190,7 @@ spec fn is_best_after(
   is_move(rankings, move)
     and best is some(learner)
     and will_hold(rankings, mentor_of, move, way, learner)
-    and place(rankings.mentors[move.mentor], best) <= way.won(move)
+    and place(rankings.mentors[move.mentor], best) <= way.place_won(move)
     and every at in 0..place(rankings.mentors[move.mentor], best) {
       not will_hold(rankings, mentor_of, move, way, rankings.mentors[move.mentor][at])
     }
@@ -195,7 +215,7 @@ spec fn will_be_best(
 
 pub spec fn have_new_cutoffs(before: [Int], cutoffs: [Int], moves: [Move], way: Way) -> Bool {
   cutoffs.size == before.size
-    and (every move in moves { cutoffs[move.mentor] == way.cutoff(move) })
+    and (every move in moves { cutoffs[move.mentor] == way.cutoff_after(move) })
     and every mentor, cutoff in cutoffs {
       cutoff == before[mentor] or any move in moves { move.mentor == mentor }
     }
@@ -292,7 +312,7 @@ proof fn swap_is_read_right(
     (partner == move.mentor) == will_hold(rankings, before, move, way, learner)
   }
 
-  claim is_read_right(rankings, mentor_of, move.mentor, best, way.cutoff(move))
+  claim is_read_right(rankings, mentor_of, move.mentor, best, way.cutoff_after(move))
 
   load_after_a_swap(
     before,

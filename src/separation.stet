@@ -9,6 +9,7 @@ import ./pairing { Pair, Pairing, is_stable_in }
 import ./rankings { Rankings, Side }
 import ./route { route_ends, step_for_learners }
 import ./spans { Span, are_spans, is_inside }
+import ./stability { holds }
 import ./totals { made_by }
 
 // It's `:impossible` if every stable pairing has at least one of the pairs.
@@ -102,8 +103,9 @@ pub fn find_spans(lattice: Lattice, pairs: [Pair]) -> List<Span> {
   spans + endless
 }
 
+// This is in a `proved require`, so it mustn't call `Pairing.has`, which is ordinary code.
 pub spec fn keeps_apart(pairing: Pairing, pairs: [Pair]) -> Bool {
-  every pair in pairs { not pairing.has(pair) }
+  every pair in pairs { not holds(pairing.mentor_of, pair.mentor, pair.learner) }
 }
 
 pub spec fn can_keep_apart(rankings: Rankings, pairs: [Pair]) -> Bool {
