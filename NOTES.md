@@ -24,7 +24,8 @@
 13. Asking to keep pairs apart changes none of the market's other answers.
 14. Stability comes first, so a request is refused if every stable pairing has one of its pairs. A
     pair is to blame by itself exactly when it's in every stable pairing.
-15. A program that adds the package can be released, whichever calls it makes.
+15. A program that adds the package can be released, whichever calls it makes, and even if it says
+    `must terminate`.
 
 ## Other rules
 - Someone whom an audited proposal pairs with a person they left unranked would rather have anyone

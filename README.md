@@ -180,7 +180,7 @@ These hold for a `Market`, whatever the rankings.
   person they left unranked, or gives anyone two partners.
 - Any pairing that does none of those things counts as stable.
 - `pairings()` gives every stable pairing exactly once, starting with the mentors' favorite and
-  ending with the learners'.
+  ending with the learners'. A loop over it ends.
 - The same people are unmatched in every stable pairing.
 - Nobody on a side does better in any stable pairing than in that side's favorite.
 - No stable pairing has a lower total than `lowest_total_rank`, and a tie is broken as above.
@@ -242,14 +242,17 @@ and proved_capacities.stet have the laws that cover several pairings or calls.
 - They say nothing of how long a call takes, or of running out of memory.
 
 `stet add` counts a few panics, guards and loops that it can't rule out by itself. The proofs rule
-out all but those above, and `stet prove deps` runs them in your project. But your own
-`stet release` can't yet repeat them all. It fails if your program says `must terminate`.
+out all but those above, and `stet prove deps` runs them in your project. Your own `stet release`
+repeats the ones that it needs, which may take half a minute the first time. Your program may say
+`must terminate`, and still loop over `pairings()`.
 
 ## What's only tested
 - The order of `pairings()` between the two favorites.
 - That with every capacity 1, a `CapacityMarket` has a `Market`'s order of pairings and its
   rotations. They run the same code.
 - Which fault a refusal names if there are several, apart from the order above, and its wording.
+- That a new project can release each example here, and a program that calls every method, with or
+  without `must terminate`.
 - That large capacities are quick. Their memory was only measured by hand.
 - That `lowest_total_rank` and `lowest_keeping_apart` are quick on some large markets, such as random
   ones and a single long chain of rotations. They're slow on others, as "Speed" says.

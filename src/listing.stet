@@ -12,8 +12,11 @@ import ./order {
 }
 import ./pairing { Pairing, is_stable_in }
 
-pub type Listing { lattice: read Lattice, cursor: Cursor? }
+// Each pairing uses up one of the `turns`, which shows a caller's release that a loop over the
+// listing ends. They're a list because a proof-only list can be of any size, and an Int can't.
+pub type Listing { lattice: read Lattice, cursor: Cursor?, turns: ProofOnly<List<Bool>> }
   claim if @cursor is some(cursor) { cursor.is_sound(@lattice) }
+  claim if @cursor is some(cursor) { @turns.size > cursor.sets_left() }
 
 pub fn list_pairings(lattice: Lattice) -> Listing {
   claim every pairing: Pairing {
@@ -36,7 +39,8 @@ pub fn list_pairings(lattice: Lattice) -> Listing {
     rotations_decide(lattice, rival, lattice.mentors_favorite)
   }
 
-  Listing { lattice, cursor }
+  spec turns = range_list(0, cursor.sets_left() + 1).map(_ => true)
+  Listing { lattice, cursor, turns: proof_only(turns) }
 }
 
 pub Listing is Iterator {
@@ -57,9 +61,11 @@ pub Listing is Iterator {
       every pairing: Pairing { not @has_yet_to_give(pairing) }
     }
 
+    claim result is none or @turns.size < old @turns.size
     claim never panics
 
     var cursor = try @cursor.take()
+    @turns = proof_only(@turns[1..])
     given = copy cursor.pairing
     proof none_is_later_than_last(@lattice)
     if cursor.advance(@lattice) { @cursor = cursor }
@@ -89,6 +95,7 @@ type Cursor { pairing: Pairing, is_made: List<Bool>, made_from: ProofOnly<List<P
 fn Cursor.advance(edit self, lattice: Lattice) -> Bool {
   proved require @is_sound(lattice)
   claim if result { @is_sound(lattice) }
+  claim if result { @sets_left() < (old self).sets_left() }
   claim every rival: Pairing {
     if is_stable_in(lattice.rankings, rival) {
       is_later(lattice, rival, old @pairing)
@@ -111,6 +118,7 @@ fn Cursor.advance(edit self, lattice: Lattice) -> Bool {
       @made_from = proof_only(@made_from.with_item_at(number, @pairing))
       lattice.apply(edit @pairing, number)
       @is_made[number] = true
+      proof counting_leaves_fewer(old @is_made, @is_made, number, @is_made.size)
       prove every rival: Pairing {
         if is_stable_in(lattice.rankings, rival) {
           is_later(lattice, rival, start)
@@ -141,4 +149,28 @@ spec fn Cursor.is_sound(self, lattice: Lattice) -> Bool {
       is_made == lattice.has_made(@pairing, number)
         and (not is_made or is_cut_at(lattice, @made_from[number], @pairing, number))
     }
+}
+
+// How many sets of rotations the counter has yet to reach, with those that it will skip.
+spec fn Cursor.sets_left(self) -> Int { unmade_as_binary(@is_made, @is_made.size) }
+
+// Reads the first few flags as a binary number, in which a rotation that isn't made is a 1.
+spec fn unmade_as_binary(is_made: [Bool], digits: Int) -> Int {
+  claim result >= 0
+
+  if not 0 < digits <= is_made.size { return 0 }
+  2 * unmade_as_binary(is_made, digits - 1) + Int(not is_made[digits - 1])
+}
+
+proof fn counting_leaves_fewer(before: [Bool], now: [Bool], number: Int, digits: Int) {
+  require before.size == now.size, 0 <= number < now.size, 0 <= digits <= now.size
+  require now[number], not before[number], every i in 0..number { now[i] == before[i] }
+  decreases digits
+  claim if digits <= number {
+    unmade_as_binary(now, digits) == unmade_as_binary(before, digits)
+  } else {
+    unmade_as_binary(now, digits) < unmade_as_binary(before, digits)
+  }
+
+  if digits > 0 { counting_leaves_fewer(before, now, number, digits - 1) }
 }
