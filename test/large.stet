@@ -77,6 +77,30 @@ fn chain(couples: Int) -> Shape {
   }
 }
 
+// Has `count` swaps, like `two_chains` in tests/chains.tests, and three people a side who rank
+// nobody.
+fn two_chains(count: Int) -> Shape {
+  var mentors = List<List<Int>>(), learners = List<List<Int>>()
+  for i in 0..count {
+    (a, b) = (2 * i, 2 * i + 1)
+    cost = if i % 2 == 0 { 0 } else if i < count / 2 { 1 } else { -1 }
+    var earlier: List<Int> = if i % 2 == 0 { [a - 4] } else { [a - 4, a - 6] }
+    var later: List<Int> = if i % 2 == 0 { [a + 4, a + 6] } else { [a + 4] }
+    earlier.retain(learner => learner >= 0)
+    later.retain(mentor => mentor < 2 * count)
+    padding = cost - earlier.size + later.size
+    loners = List.filled_by(padding.abs(), loner => 2 * count + loner)
+    mentors.push([a] + earlier + [b])
+    mentors.push(if padding > 0 { [b] + loners + [a] } else { [b, a] })
+    learners.push([b] + later + [a])
+    learners.push(if padding < 0 { [a] + loners + [b] } else { [a, b] })
+  }
+
+  mentors.grow_by(3, [])
+  learners.grow_by(3, [])
+  Shape { name: "two chains of {count} rotations in all", mentors, learners }
+}
+
 // Each learner ranks ten mentors at random, and is ranked back.
 fn scarce(mentor_count: Int, learner_count: Int) -> Shape {
   var rng = random.new(4)
@@ -143,6 +167,30 @@ fn check_swaps_apart(size: Int) {
   }
 
   Console.print("{name}: built and kept 1000 pairs apart in {taken}")
+}
+
+// Weighs two chains, and then puts one more swap at the start of one, and keeps its pair apart.
+fn check_two_chains(count: Int) {
+  var shape = two_chains(count)
+  started = Clock.monotonic()
+  lowest = Market.new(shape.mentors, shape.learners).lowest_total_rank()
+  weighed = Clock.monotonic()
+
+  extra = shape.mentors.size
+  shape.mentors.push([3, extra])
+  shape.learners.push([extra, 3])
+  shape.mentors[3].insert(0, extra)
+  shape.learners[3].push(extra)
+  market = Market.new(shape.mentors, shape.learners)
+  apart = market.lowest_keeping_apart([Pair { mentor: 3, learner: 3 }])
+  (first, second) = (weighed - started, Clock.monotonic() - weighed)
+  if first > 5s or second > 5s { fail Wrong { shape: shape.name, what: "the time" } }
+
+  if lowest.total_rank() != 8 * count - 1 or apart.total_rank() != 8 * count + 3 {
+    fail Wrong { shape: shape.name, what: "the total" }
+  }
+
+  Console.print("{shape.name}: built and weighed in {first}, and with a pair apart in {second}")
 }
 
 // Keeps 1,000 ranked pairs apart. The learners' favorite has none of them, so that can be done.
@@ -244,6 +292,7 @@ fn main() {
   check(sparse(100_000 * scale))
   check(crossed(256 * scale))
   check(chain(10_000 * scale))
+  for count in [50_000, 150_000] { check_two_chains(count * scale) }
   for capacity in [100, Int.max_value()] {
     check_with_capacity(scarce(500 * scale, 50_000 * scale), capacity)
     check_scarce_apart(scarce(500 * scale, 50_000 * scale), capacity)
