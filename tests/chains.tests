@@ -2,6 +2,7 @@
 // far past a test's limit on steps.
 
 import pairings { Market, Pair }
+import random
 import ./model { Model, planned_model }
 
 // The even rotations are a chain that costs nothing. The odd ones are a chain that depends on it,
@@ -47,4 +48,48 @@ test "so is one that keeping a pair apart makes no deeper than the other" {
   })
 
   expect lowest.side_total(:mentors) == 100_001 and lowest.side_total(:learners) == 300_002
+}
+
+// Has two to four chains, each of which depends on the one before at every step or at some. Each
+// step may also have a rotation off to one side. One chain's costs have to travel half its length.
+fn random_chains(edit rng: random.Rng, count: Int) -> Model {
+  (chain_count, lag, share) = (rng.between(2, 4), rng.below(3), [1.0, 0.5][rng.below(2)])
+  width = chain_count + rng.below(2)
+  var weights = List.filled_by(width, _ => rng.between(-1, 2))
+  weights[rng.below(chain_count)] = 1
+  noise = rng.below(2)
+  costs = List.filled_by(count, i => {
+    rng.between(-noise, noise)
+      + if i < count / 2 { weights[i % width] } else { -weights[i % width] }
+  })
+
+  planned_model(costs, List.filled_by(count, i => {
+    var earlier = List<Int>()
+    if i % width < chain_count { earlier.push(i - width) }
+    if i % width > 0 and rng.chance(share) { earlier.push(i - 1 - lag * width) }
+    earlier.filter(required => required >= 0)
+  }))
+}
+
+fn renumber_mentors(edit rng: random.Rng, model: Model) -> Model {
+  var numbers = List.filled_by(model.mentors.size, mentor => mentor)
+  rng.shuffle(edit numbers)
+  var mentors = copy model.mentors
+  for mentor, number in numbers { mentors[number] = model.mentors[mentor] }
+  Model { mentors, learners: model.learners.map(ranking => ranking.map(mentor => numbers[mentor])) }
+}
+
+test "any few chains are weighed quickly, however people are numbered and whichever side is which" {
+  var rng = random.new(u64(each(0..24)))
+  model = random_chains(edit rng, 60_000)
+  market = Market.new(model.mentors, model.learners)
+  lowest = market.lowest_total_rank()
+  other = renumber_mentors(edit rng, model)
+  expect Market.new(other.learners, other.mentors).lowest_total_rank().total_rank()
+    == lowest.total_rank()
+
+  // The first rotation's pair can always be kept apart, by making it or by not.
+  pair = lowest.pairs()[0]
+  apart = market.lowest_keeping_apart([pair])
+  expect not apart.has(pair) and apart.total_rank() >= lowest.total_rank()
 }
