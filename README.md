@@ -170,9 +170,12 @@ Keeping 1,000 pairs apart takes under a tenth of a second among those 50,000 lea
 lowest total does, plus time in proportion to its pairs. Finding which of 1,000 pairs are to blame
 for a refusal takes under a millisecond among those 50,000 learners.
 
-Either call can take quadratic time if one long chain of rotations depends on another. On one such
-market of 100,000 a side, the lowest total takes a tenth of a second, and keeping one pair apart
-takes 20 s.
+A few long chains of rotations that depend on each other are quick too. With two of them among
+100,000 people a side, either call takes a tenth of a second, and with 300,000, under half a second.
+
+The slow markets are those whose rotations form very many chains that each depend on the next, where
+the time of either call grows faster than the market. Crossed markets are one kind. Grids of
+rotations are another: one of 100 by 600, among 120,000 people a side, can take 4 s.
 
 ## What's proved
 These hold for a `Market`, whatever the rankings.
@@ -255,7 +258,7 @@ repeats the ones that it needs, which may take half a minute the first time. You
   without `must terminate`.
 - That large capacities are quick. Their memory was only measured by hand.
 - That `lowest_total_rank` and `lowest_keeping_apart` are quick on some large markets, such as random
-  ones and a single long chain of rotations. They're slow on others, as "Speed" says.
+  ones and a few long chains of rotations. They're slow on others, as "Speed" says.
 
 The tests compare the package with a plain model, which tries every pairing of up to five people a
 side and searches those of up to nine, and with published counts for larger markets. With

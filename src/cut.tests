@@ -24,6 +24,18 @@ fn deep_problem(edit rng: random.Rng) -> Problem {
   Problem { costs: List.filled_by(count, _ => rng.between(-4, 4)), links }
 }
 
+// These have two long chains, one of which depends on the other.
+fn two_chain_problem(edit rng: random.Rng) -> Problem {
+  count = rng.between(100, 200)
+  var links = List<Link>()
+  for item in 3..count {
+    links.push(Link { item, required: item - 2 })
+    if item % 2 == 1 and rng.chance(0.8) { links.push(Link { item, required: item - 3 }) }
+  }
+
+  Problem { costs: List.filled_by(count, _ => rng.between(-4, 4)), links }
+}
+
 fn Problem.cost(self, set: [Bool]) -> Int {
   List.filled_by(set.size, item => if set[item] { @costs[item] } else { 0 }).sum()
 }
@@ -60,7 +72,7 @@ test "the cheapest sets are found from any head start, however wrong" (seed: u64
 // A poor head start would only make the answers slow, so no other test would notice one.
 test "the library's flow leaves nothing to improve" (seed: u64) {
   var rng = random.new(seed)
-  for problem in [random_problem(edit rng), deep_problem(edit rng)] {
+  for problem in [random_problem(edit rng), deep_problem(edit rng), two_chain_problem(edit rng)] {
     expect Cut.new(problem.costs, problem.links).flow.amounts
       == propose_amounts(problem.costs, problem.links).map(amount => i128(amount))
   }

@@ -3,8 +3,9 @@
 // The graph library's maximum flow searches the whole network once for each length of path that it
 // uses, so a long chain takes quadratic time. A shortcut says nothing new, since an item requires
 // whatever its requirements do, but it keeps the paths short. These are skew-binary jump pointers
-// (Myers, 1983): an item has at most one, and gets anywhere on its longest chain in O(log n) steps.
+// (Myers, 1983): an item has at most one, and gets anywhere on its chain in O(log n) steps.
 
+import ./chains { find_chain_links }
 import ./closure { Link }
 import ./flow { are_links }
 
@@ -21,7 +22,7 @@ pub fn find_shortcuts(links: [Link], item_count: Size) -> List<Shortcut> {
   claim are_shortcuts(result, links.size)
 
   var shortcuts = List<Shortcut>(), jumps = List<Jump?>.filled(item_count, none)
-  for item, deepest in find_deepest_links(links, item_count) {
+  for item, picked in find_chain_links(links, item_count) {
     invariant every jump in jumps {
       if jump is some(known) {
         0 <= known.to < item_count
@@ -30,7 +31,7 @@ pub fn find_shortcuts(links: [Link], item_count: Size) -> List<Shortcut> {
       }
     }
 
-    number = deepest else continue
+    number = picked else continue
     required = links[number].required
     if jumps[required] is some(near) and jumps[near.to] is some(far) and near.height == far.height {
       jumps[item] = Jump { number: links.size + shortcuts.size, to: far.to, height: far.height + 1 }
@@ -42,25 +43,6 @@ pub fn find_shortcuts(links: [Link], item_count: Size) -> List<Shortcut> {
   }
 
   shortcuts
-}
-
-// Returns the number of the link that begins each item's longest chain, if it has any. That takes
-// links that are in order of their items and lead to earlier ones. Others just give shorter chains.
-fn find_deepest_links(links: [Link], item_count: Size) -> List<Int?> {
-  proved require are_links(links, item_count)
-  claim result.size == item_count
-  claim every deepest in result {
-    if deepest is some(number) { 0 <= number < links.size }
-  }
-
-  var deepest = List<Int?>.filled(item_count, none), depths = List.filled(item_count, 0)
-  for number, link in links {
-    if depths[link.required] < depths[link.item] { continue }
-    depths[link.item] = depths[link.required] + 1
-    deepest[link.item] = number
-  }
-
-  deepest
 }
 
 // Given the flow along each link and then each shortcut, returns the same flow by the links alone.
