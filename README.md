@@ -46,7 +46,6 @@ example, with names.
 A `Pairing` has `pairs()`, `has(pair)`, `ranks(side)`, `side_total(side)` and `total_rank()`, and
 the lists `learner_of` and `mentor_of`, which have none for someone unmatched. A rank is a position
 in the ranking as you gave it, from 1 for a first choice. Unmatched people add nothing to a total.
-To compare pairings from different markets, compare their `pairs()`, since `==` sees ranks too.
 
 If several pairings have the lowest total, you get the one with the lowest worst rank, among the
 people who don't get their best possible partner. If that ties too, you get the mentors' choice.
@@ -150,6 +149,24 @@ fn main() {
 You have to give up every pair that's named. If none is, no one pair is to blame, and it takes
 several together to rule out every stable pairing, as (0, 0) and (0, 1) would here. That can also be
 so of the pairs that are left once you've given up the named ones.
+
+## Comparing pairings
+To compare pairings from different markets, compare their `pairs()`, since `==` sees ranks too.
+
+```stet
+import local/pairings { CapacityMarket }
+
+fn main() {
+  // The mentor changes their mind, and a third learner joins, who ranks nobody.
+  before = CapacityMarket.new([[0, 1]], [[0], [0]], [2]).lowest_total_rank()
+  after = CapacityMarket.new([[1, 0]], [[0], [0], []], [2]).lowest_total_rank()
+
+  is_same = before.pairs() == after.pairs()
+  Console.print(if is_same { "nobody moved" } else { "somebody moved" })
+}
+```
+
+    nobody moved
 
 ## Speed
 Building a market takes time and memory roughly in proportion to the rankings' total length. With
