@@ -26,6 +26,8 @@
     pair is to blame by itself exactly when it's in every stable pairing.
 15. A program that adds the package can be released, whichever calls it makes, and even if it says
     `must terminate`.
+16. README.md's way to compare pairings says that two are the same exactly when they have the same
+    pairs.
 
 ## Other rules
 - Someone whom an audited proposal pairs with a person they left unranked would rather have anyone

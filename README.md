@@ -151,7 +151,9 @@ several together to rule out every stable pairing, as (0, 0) and (0, 1) would he
 so of the pairs that are left once you've given up the named ones.
 
 ## Comparing pairings
-To compare pairings from different markets, compare their `pairs()`, since `==` sees ranks too.
+To ask whether two pairings have the same pairs, compare their `pairs()` as Sets. That works across
+markets of either kind, whatever the ranks and however many people are unmatched. Comparing the
+pairings themselves with `==` sees both of those, and the order of `pairs()` follows the ranks.
 
 ```stet
 import local/pairings { CapacityMarket }
@@ -161,7 +163,7 @@ fn main() {
   before = CapacityMarket.new([[0, 1]], [[0], [0]], [2]).lowest_total_rank()
   after = CapacityMarket.new([[1, 0]], [[0], [0], []], [2]).lowest_total_rank()
 
-  is_same = before.pairs() == after.pairs()
+  is_same = Set.of(before.pairs()) == Set.of(after.pairs())
   Console.print(if is_same { "nobody moved" } else { "somebody moved" })
 }
 ```
@@ -247,6 +249,8 @@ These hold for `lowest_keeping_apart`, in either kind of market and whatever the
   is never answered, and any other pair of people who exist can be kept apart by itself.
 
 It only reads the market, as the compiler checks, so asking changes none of the other answers.
+
+For any two pairings, the Sets of their `pairs()` are equal exactly when they have the same pairs.
 
 src/stability.stet defines stability and ranks, and src/concessions.stet the tie-break. proved.stet
 and proved_capacities.stet have the laws that cover several pairings or calls.

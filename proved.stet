@@ -111,6 +111,11 @@ pub proof fn pairs_come_one_for_each_mentor(market: Market, pairing: Pairing) {
   }
 }
 
+// This is README.md's way to compare pairings, which may come from any two markets.
+pub proof fn sets_of_pairs_show_whether_anyone_moved(a: Pairing, b: Pairing) {
+  claim (Set.of(a.pairs()) == Set.of(b.pairs())) == every pair: Pair { a.has(pair) == b.has(pair) }
+}
+
 // Counting down a ranking as far as the rank says leads to the partner.
 pub proof fn ranks_lead_to_partners(
   market: Market,

@@ -1,0 +1,39 @@
+import pairings { CapacityMarket, Market, Pairing }
+import ./capacities { market_of }
+import ./cohort { random_cohort }
+
+// This is README.md's way.
+fn are_same(a: Pairing, b: Pairing) -> Bool { Set.of(a.pairs()) == Set.of(b.pairs()) }
+
+fn lowest(ranking: [Int], learners: [List<Int>], capacity: Int) -> Pairing {
+  CapacityMarket.new([ranking], learners, [capacity]).lowest_total_rank()
+}
+
+test "pairings are the same if nobody moved, whatever the ranks and whoever is unmatched" {
+  (first, second) = (lowest([0, 1], [[0], [0]], 2), lowest([1, 0], [[0], [0]], 2))
+  expect first.learners_by_mentor() == [[0, 1]] and second.learners_by_mentor() == [[1, 0]]
+  expect are_same(first, second)
+  expect are_same(first, lowest([1, 0], [[0], [0], []], 2))
+  expect are_same(
+    lowest([0, 1], [[0], [0]], 1),
+    Market.new([[0], []], [[1, 0]]).lowest_total_rank(),
+  )
+}
+
+test "they differ if somebody did" {
+  (first, second) = (lowest([0, 1], [[0], [0]], 1), lowest([1, 0], [[0], [0]], 1))
+  expect first.learners_by_mentor() == [[0]] and second.learners_by_mentor() == [[1]]
+  expect not are_same(first, second)
+  expect not are_same(first, lowest([0, 1], [[0], [0]], 2))
+}
+
+test "that holds when a market is run again with a ranking reversed and more people" (seed: u64) {
+  var cohort = random_cohort(seed, 5)
+  before = market_of(cohort).lowest_total_rank()
+  cohort.model.mentors.push([])
+  cohort.capacities.push(1)
+  cohort.model.learners.push([])
+  cohort.model.mentors[0].reverse()
+  after = market_of(cohort).lowest_total_rank()
+  expect are_same(before, after) == (before.mentor_of + [none] == after.mentor_of)
+}
