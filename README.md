@@ -192,8 +192,8 @@ for a refusal takes under a millisecond among those 50,000 learners.
 A few long chains of rotations that depend on each other are quick too. With two of them among
 100,000 people a side, either call takes a tenth of a second, and with 300,000, under half a second.
 
-The slow markets are those whose rotations form very many chains that each depend on the next, where
-the time of either call grows faster than the market. Crossed markets are one kind. Grids of
+Either call can still be slow if the rotations form very many chains that depend on each other, and
+its time then grows faster than the market does. Crossed markets are one such kind. Grids of
 rotations are another: one of 100 by 600, among 120,000 people a side, can take 4 s.
 
 ## What's proved
@@ -267,7 +267,7 @@ and proved_capacities.stet have the laws that cover several pairings or calls.
 
 `stet add` counts a few panics, guards and loops that it can't rule out by itself. The proofs rule
 out all but those above, and `stet prove deps` runs them in your project. Your own `stet release`
-repeats the ones that it needs, which may take half a minute the first time. Your program may say
+repeats the ones that it needs, which may take about a minute the first time. Your program may say
 `must terminate`, and still loop over `pairings()`.
 
 ## What's only tested
@@ -276,7 +276,7 @@ repeats the ones that it needs, which may take half a minute the first time. You
   rotations. They run the same code.
 - Which fault a refusal names if there are several, apart from the order above, and its wording.
 - That a new project can release each example here, and a program that calls every method, with or
-  without `must terminate`.
+  without `must terminate`. The scripts for that are in slow/.
 - That large capacities are quick. Their memory was only measured by hand.
 - That `lowest_total_rank` and `lowest_keeping_apart` are quick on some large markets, such as random
   ones and a few long chains of rotations. They're slow on others, as "Speed" says.

@@ -23,3 +23,13 @@ with_must_terminate() {
   { echo "must terminate"; cat "$1"; } > "$1.terminating"
   echo "$1.terminating"
 }
+
+# Writes README.md's examples to $work/exampleN.stet, and what each prints to $work/exampleN.txt.
+extract_examples() {
+  awk -v work="$work" '
+    /^```stet/ { example = work "/example" ++count; state = "code"; next }
+    state == "code" { if (/^```/) state = "before"; else print > (example ".stet"); next }
+    state != "" && /^    / { state = "output"; print substr($0, 5) > (example ".txt"); next }
+    state == "output" { state = "" }
+  ' README.md
+}
