@@ -267,7 +267,7 @@ and proved_capacities.stet have the laws that cover several pairings or calls.
 
 `stet add` counts a few panics, guards and loops that it can't rule out by itself. The proofs rule
 out all but those above, and `stet prove deps` runs them in your project. Your own `stet release`
-repeats the ones that it needs, which may take about a minute the first time. Your program may say
+repeats the ones that it needs, which may take half a minute the first time. Your program may say
 `must terminate`, and still loop over `pairings()`.
 
 ## What's only tested

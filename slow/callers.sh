@@ -2,7 +2,7 @@
 # A program can be released whichever of the package's calls it makes, on either kind of market, and
 # whether or not it says `must terminate`.
 set -eu
-. test/support/caller.sh
+. slow/support/caller.sh
 
 # Prints a function, named $1, that makes every call on a market of the type $2.
 every_call() {

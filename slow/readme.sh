@@ -2,7 +2,7 @@
 # Each example in README.md can be released from a new project, with or without `must terminate`,
 # and prints the indented lines that come next there.
 set -eu
-. test/support/caller.sh
+. slow/support/caller.sh
 
 extract_examples
 for example in "$work"/example*.stet; do
