@@ -1,5 +1,6 @@
 import pairings { Market, NotAPairing, Objections, Pair }
-import ./model { paired, random_model }
+import ./support/markets { market_of }
+import ./support/model { paired, random_model }
 
 test "a stable proposal comes back with its ranks" {
   market = Market.new([[1, 0], [1], [1]], [[2, 0], [1, 0]])
@@ -72,7 +73,7 @@ test "a refusal says who is the trouble" {
 
 test "every pairing of a small market gets the model's verdict" (seed: u64) {
   model = random_model(seed, 4)
-  market = Market.new(model.mentors, model.learners)
+  market = market_of(model)
   for pairs in model.all_pairings() {
     match market.audit(pairs.reversed()) {
       :stable(pairing) => {

@@ -1,19 +1,13 @@
-import pairings { CapacityMarket, Market, Objections, Pair }
-import ./cohort { Cohort, contrary_cohort, learners_in, random_cohort, small_cohort }
-import ./model { medium_model, prefers, rank }
-
-pub fn market_of(cohort: Cohort) -> CapacityMarket {
-  CapacityMarket.new(cohort.model.mentors, cohort.model.learners, cohort.capacities)
+import pairings { Objections, Pair }
+import ./support/cohort {
+  contrary_cohort, larger_cohort, learners_in, one_each, random_cohort, small_cohort,
 }
-
-// This is too large for the model to search, so the listing stands in for it.
-pub fn larger_cohort(seed: u64) -> Cohort {
-  if seed % 5 == 0 { random_cohort(seed, 20) } else { contrary_cohort(seed, 2 + Int(seed % 5), 12) }
-}
+import ./support/markets { capacity_market_of, market_of }
+import ./support/model { medium_model, prefers, rank }
 
 test "the listing and the possible partners are those that the model finds" (seed: u64) {
   cohort = small_cohort(seed)
-  market = market_of(cohort)
+  market = capacity_market_of(cohort)
   listed = market.pairings().map(pairing => pairing.pairs())
   stable = cohort.stable_pairings()
   expect listed.size == stable.size and stable.all(pairs => listed.has(pairs))
@@ -32,7 +26,7 @@ test "the listing and the possible partners are those that the model finds" (see
 
 test "each listed pairing is stable, and has its true learners, ranks and totals" (seed: u64) {
   cohort = larger_cohort(seed)
-  market = market_of(cohort)
+  market = capacity_market_of(cohort)
   for pairing in market.pairings() {
     pairs = pairing.pairs()
     expect cohort.is_stable(pairs) and pairs == cohort.best_first(pairs)
@@ -52,7 +46,7 @@ test "each listed pairing is stable, and has its true learners, ranks and totals
 
 test "each mentor keeps as many learners, and nobody beats their side's favorite" (seed: u64) {
   cohort = larger_cohort(seed)
-  market = market_of(cohort)
+  market = capacity_market_of(cohort)
   expect market.pairings().first() == market.favorite_of(:mentors)
   expect market.pairings().last() == market.favorite_of(:learners)
 
@@ -76,14 +70,14 @@ test "each mentor keeps as many learners, and nobody beats their side's favorite
 
 test "the lowest total and its tie are those that the model picks" (seed: u64) {
   cohort = if seed % 3 == 0 { small_cohort(seed) } else { larger_cohort(seed) }
-  market = market_of(cohort)
+  market = capacity_market_of(cohort)
   expect cohort.lowest_of(market.pairings().map(pairing => pairing.pairs()))
     == market.lowest_total_rank().pairs()
 }
 
 test "each stable pairing comes from the exchanges of exactly one selection" (seed: u64) {
   cohort = small_cohort(seed)
-  market = market_of(cohort)
+  market = capacity_market_of(cohort)
   var selections: List<(List<Int>, List<Pair>)> = [([], market.favorite_of(:mentors).pairs())]
   for number, rotation in market.rotations() {
     exchanges = rotation.exchanges
@@ -117,7 +111,7 @@ test "each stable pairing comes from the exchanges of exactly one selection" (se
 
 test "every pairing within the capacities gets the model's verdict" (seed: u64) {
   cohort = if seed % 2 == 0 { random_cohort(seed, 4) } else { contrary_cohort(seed, 2, 5) }
-  market = market_of(cohort)
+  market = capacity_market_of(cohort)
   for pairs in cohort.all_pairings() {
     match market.audit(pairs.reversed()) {
       :stable(pairing) =>
@@ -133,8 +127,8 @@ test "every pairing within the capacities gets the model's verdict" (seed: u64) 
 
 test "with every capacity 1, the answers are a plain market's" (seed: u64) {
   model = medium_model(seed)
-  plain = Market.new(model.mentors, model.learners)
-  market = CapacityMarket.new(model.mentors, model.learners, model.mentors.map(_ => 1))
+  plain = market_of(model)
+  market = capacity_market_of(one_each(model))
   expect market.pairings().list() == plain.pairings().list()
   expect market.rotations() == plain.rotations()
   expect market.lowest_total_rank() == plain.lowest_total_rank()

@@ -2,16 +2,12 @@
 
 import pairings {
   BadRanking, CapacityCount, CapacityMarket, Exchange, NegativeCapacity, NotAPairing, Objections,
-  OverCapacity, Pair, Pairing, Side, UnmetRequirement,
+  OverCapacity, Side, UnmetRequirement,
 }
+import ./support/markets { describe, pairs_of }
 
 fn scarce_market(capacities: [Int]) -> CapacityMarket {
   CapacityMarket.new([[2, 0, 1, 3], [0, 1, 2, 3]], [[0, 1], [0, 1], [0, 1], [0]], capacities)
-}
-
-pub fn describe(pairing: Pairing) -> Text {
-  totals = "{pairing.side_total(:mentors)} + {pairing.side_total(:learners)}"
-  "{pairing.learners_by_mentor()} with {totals}"
 }
 
 fn listed(market: CapacityMarket) -> List<Text> {
@@ -96,10 +92,6 @@ test "in a tie, a mentor who keeps their favorite learners doesn't count" {
     == [[[1, 2], [3], [0]], [[1, 2], [0], [3]], [[1, 3], [0], [2]]]
   expect market.pairings().all(pairing => pairing.total_rank() == 17)
   expect market.lowest_total_rank().learners_by_mentor() == [[1, 2], [0], [3]]
-}
-
-pub fn pairs_of(people: [(Int, Int)]) -> List<Pair> {
-  people.map(((mentor, learner)) => Pair { mentor, learner })
 }
 
 test "an audit passes a stable proposal in any order" {

@@ -3,7 +3,8 @@
 
 import pairings { Market, Pair }
 import random
-import ./model { Model, planned_model }
+import ./support/markets { market_of }
+import ./support/model { Model, planned_model }
 
 // The even rotations are a chain that costs nothing. The odd ones are a chain that depends on it,
 // whose first half raises the total and whose second half lowers it.
@@ -19,7 +20,7 @@ fn two_chains(count: Int) -> Model {
 
 test "a chain that depends on another is weighed quickly" {
   model = two_chains(50_000)
-  lowest = Market.new(model.mentors, model.learners).lowest_total_rank()
+  lowest = market_of(model).lowest_total_rank()
   expect lowest.learner_of == List.filled_by(100_003, mentor => match mentor {
     99_996 | 99_997 => some(mentor)
     0..=99_999 => some(mentor ^ 1)
@@ -38,7 +39,7 @@ test "so is one that keeping a pair apart makes no deeper than the other" {
   model.mentors[3].insert(0, extra)
   model.learners[3].push(extra)
 
-  market = Market.new(model.mentors, model.learners)
+  market = market_of(model)
   lowest = market.lowest_keeping_apart([Pair { mentor: 3, learner: 3 }])
   expect lowest.learner_of == List.filled_by(100_004, mentor => match mentor {
     3 => some(extra)
@@ -82,7 +83,7 @@ fn renumber_mentors(edit rng: random.Rng, model: Model) -> Model {
 test "any few chains are weighed quickly, however people are numbered and whichever side is which" {
   var rng = random.new(u64(each(0..24)))
   model = random_chains(edit rng, 60_000)
-  market = Market.new(model.mentors, model.learners)
+  market = market_of(model)
   lowest = market.lowest_total_rank()
   other = renumber_mentors(edit rng, model)
   expect Market.new(other.learners, other.mentors).lowest_total_rank().total_rank()

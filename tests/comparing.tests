@@ -1,6 +1,6 @@
 import pairings { CapacityMarket, Market, Pairing }
-import ./capacities { market_of }
-import ./cohort { random_cohort }
+import ./support/cohort { random_cohort }
+import ./support/markets { capacity_market_of }
 
 // This is README.md's way.
 fn are_same(a: Pairing, b: Pairing) -> Bool { Set.of(a.pairs()) == Set.of(b.pairs()) }
@@ -29,11 +29,11 @@ test "they differ if somebody did" {
 
 test "that holds when a market is run again with a ranking reversed and more people" (seed: u64) {
   var cohort = random_cohort(seed, 5)
-  before = market_of(cohort).lowest_total_rank()
+  before = capacity_market_of(cohort).lowest_total_rank()
   cohort.model.mentors.push([])
   cohort.capacities.push(1)
   cohort.model.learners.push([])
   cohort.model.mentors[0].reverse()
-  after = market_of(cohort).lowest_total_rank()
+  after = capacity_market_of(cohort).lowest_total_rank()
   expect are_same(before, after) == (before.mentor_of + [none] == after.mentor_of)
 }

@@ -1,6 +1,7 @@
 import pairings { Market }
 import random
-import ./model {
+import ./support/markets { market_of }
+import ./support/model {
   contrary_model, medium_model, paired, planned_model, random_model, ring_model, small_model,
 }
 
@@ -19,7 +20,7 @@ test "an empty market has a total of 0" {
 
 test "no stable pairing has a lower total" (seed: u64) {
   model = small_model(seed)
-  lowest = Market.new(model.mentors, model.learners).lowest_total_rank().pairs()
+  lowest = market_of(model).lowest_total_rank().pairs()
   expect model.is_stable(lowest)
   expect model.stable_pairings().all(pairs => model.total(pairs) >= model.total(lowest))
 }
@@ -27,14 +28,13 @@ test "no stable pairing has a lower total" (seed: u64) {
 // These are too large for the model to search, so the listing stands in for it.
 test "no listed pairing of a larger market has a lower total" (seed: u64) {
   model = if seed % 2 == 0 { random_model(seed, 40) } else { contrary_model(seed, 8) }
-  market = Market.new(model.mentors, model.learners)
+  market = market_of(model)
   expect market.pairings().map(pairing => model.total(pairing.pairs())).min()
     == model.total(market.lowest_total_rank().pairs())
 }
 
 test "when every total is the same, the sides meet in the middle" {
-  ring = ring_model(5)
-  lowest = Market.new(ring.mentors, ring.learners).lowest_total_rank()
+  lowest = market_of(ring_model(5)).lowest_total_rank()
   expect lowest.ranks(:mentors) == [3, 3, 3, 3, 3] and lowest.ranks(:learners) == [3, 3, 3, 3, 3]
 }
 
@@ -51,7 +51,7 @@ test "a tie goes to the mildest worst concession, and then to the mentors" (seed
     contrary_model(seed, 4 + Int(seed % 5))
   }
 
-  market = Market.new(model.mentors, model.learners)
+  market = market_of(model)
   listed = market.pairings().map(pairing => pairing.pairs())
   expect listed.min_by(
     pairs => (model.total(pairs), model.worst_concession(pairs, listed), model.mentor_total(pairs))
@@ -63,7 +63,7 @@ test "a medium market's lowest total and its tie are those that the model finds"
   stable = model.search_stable_pairings()
   expect stable.min_by(
     pairs => (model.total(pairs), model.worst_concession(pairs, stable), model.mentor_total(pairs))
-  ) == Market.new(model.mentors, model.learners).lowest_total_rank().pairs()
+  ) == market_of(model).lowest_total_rank().pairs()
 }
 
 // Quadratic time would take the next two far past a test's limit on steps.
@@ -75,7 +75,7 @@ test "a long chain of rotations is weighed quickly" {
   )
 
   // Only all of the others together make up for the first.
-  market = Market.new(model.mentors, model.learners)
+  market = market_of(model)
   expect market.lowest_total_rank() == market.favorite_of(:learners)
 }
 
@@ -95,8 +95,7 @@ test "a deep market of any shape is weighed quickly" (seed: u64) {
       .filter(required => required >= 0)
   })
 
-  model = planned_model(costs, requires)
-  market = Market.new(model.mentors, model.learners)
+  market = market_of(planned_model(costs, requires))
   lowest = market.lowest_total_rank().total_rank()
   var total = market.favorite_of(:mentors).total_rank()
   for cost in costs {

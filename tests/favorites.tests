@@ -1,9 +1,9 @@
 import pairings { Market, Pair, Side }
-import ./model { learner_in, mentor_in, paired, prefers, ring_model, small_model }
+import ./support/markets { market_of }
+import ./support/model { learner_in, mentor_in, paired, prefers, ring_model, small_model }
 
 test "each side's favorite gives it its first choices, where they don't clash" {
-  model = ring_model(3)
-  market = Market.new(model.mentors, model.learners)
+  market = market_of(ring_model(3))
   expect market.favorite_of(:mentors).pairs() == paired([0, 1, 2])
   expect market.favorite_of(:learners).pairs() == paired([2, 0, 1])
 }
@@ -19,7 +19,7 @@ test "an empty side leaves everyone unmatched" {
 
 test "nobody does better than in their side's favorite" (seed: u64) {
   model = small_model(seed)
-  market = Market.new(model.mentors, model.learners)
+  market = market_of(model)
   for_mentors = market.favorite_of(:mentors)
   for_learners = market.favorite_of(:learners)
   expect model.is_stable(for_mentors.pairs()) and model.is_stable(for_learners.pairs())
@@ -37,7 +37,7 @@ test "nobody does better than in their side's favorite" (seed: u64) {
 
 test "the same people are unmatched in every stable pairing" (seed: u64) {
   model = small_model(seed)
-  favorite = Market.new(model.mentors, model.learners).favorite_of(:mentors)
+  favorite = market_of(model).favorite_of(:mentors)
   for pairs in model.stable_pairings() {
     for mentor, partner in favorite.learner_of {
       expect (partner is none) == (learner_in(pairs, mentor) is none)

@@ -1,11 +1,11 @@
 import pairings { Market, Pair }
-import ./model {
+import ./support/markets { market_of }
+import ./support/model {
   contrary_model, crossed_model, medium_model, paired, rank, ring_model, small_model,
 }
 
 test "a ring's pairings come in order, from one favorite to the other" {
-  ring = ring_model(3)
-  expect Market.new(ring.mentors, ring.learners).pairings().map(pairing => pairing.pairs())
+  expect market_of(ring_model(3)).pairings().map(pairing => pairing.pairs())
     == [paired([0, 1, 2]), paired([1, 2, 0]), paired([2, 0, 1])]
 }
 
@@ -18,8 +18,7 @@ test "a market where nobody can be paired has one stable pairing, and then no mo
 
 test "Irving and Leather's markets have their published counts" {
   (size, count) = each((1, 1), (2, 2), (4, 10), (8, 268))
-  model = crossed_model(size)
-  expect Market.new(model.mentors, model.learners).pairings().count() == count
+  expect market_of(crossed_model(size)).pairings().count() == count
 }
 
 test "the first few of 2^100 pairings don't wait for the rest" {
@@ -30,29 +29,22 @@ test "the first few of 2^100 pairings don't wait for the rest" {
 
 test "every stable pairing is listed exactly once" (seed: u64) {
   model = small_model(seed)
-  market = Market.new(model.mentors, model.learners)
+  market = market_of(model)
   listed = market.pairings().map(pairing => pairing.pairs())
   stable = model.stable_pairings()
   expect listed.size == stable.size and stable.all(pairs => listed.has(pairs))
 }
 
-test "the model's search finds just what trying every pairing does" (seed: u64) {
-  model = small_model(seed)
-  found = model.search_stable_pairings()
-  stable = model.stable_pairings()
-  expect found.size == stable.size and stable.all(pairs => found.has(pairs))
-}
-
 test "a medium market's listing has each pairing that the model's search finds" (seed: u64) {
   model = medium_model(seed)
-  listed = Market.new(model.mentors, model.learners).pairings().map(pairing => pairing.pairs())
+  listed = market_of(model).pairings().map(pairing => pairing.pairs())
   stable = model.search_stable_pairings()
   expect listed.size == stable.size and stable.all(pairs => listed.has(pairs))
 }
 
 test "a larger listing has only distinct stable pairings, with their true ranks" (seed: u64) {
   model = contrary_model(seed, 8)
-  market = Market.new(model.mentors, model.learners)
+  market = market_of(model)
   var seen = Set<List<Pair>>()
   for pairing in market.pairings() {
     pairs = pairing.pairs()

@@ -1,9 +1,10 @@
 import pairings { Market }
-import ./model { learner_in, mentor_in, ring_model, small_model }
+import ./support/markets { market_of }
+import ./support/model { learner_in, mentor_in, ring_model, small_model }
 
 test "in a ring, anyone could have any of their choices" {
   model = ring_model(4)
-  market = Market.new(model.mentors, model.learners)
+  market = market_of(model)
   expect market.possible_partners(:mentors) == model.mentors
   expect market.possible_partners(:learners) == model.learners
 }
@@ -16,7 +17,7 @@ test "someone who is always unmatched has no possible partners" {
 
 test "the possible partners are those of the stable pairings, best first" (seed: u64) {
   model = small_model(seed)
-  market = Market.new(model.mentors, model.learners)
+  market = market_of(model)
   stable = model.stable_pairings()
   expect market.possible_partners(:mentors) == List.filled_by(model.mentors.size, mentor => {
     model.mentors[mentor].filter(

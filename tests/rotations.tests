@@ -1,5 +1,6 @@
 import pairings { Exchange, Market, Pair }
-import ./model { contrary_model, crossed_model, random_model, ring_model, small_model }
+import ./support/markets { market_of }
+import ./support/model { contrary_model, crossed_model, random_model, ring_model, small_model }
 
 test "two mentors whom the learners would swap make one rotation" {
   [rotation] = Market.new([[0, 1], [1, 0]], [[1, 0], [0, 1]]).rotations() else panic("there's one")
@@ -18,17 +19,15 @@ test "a learner who is free and willing stops a swap" {
 }
 
 test "known markets have the known number of rotations" {
-  ring = ring_model(9)
-  expect Market.new(ring.mentors, ring.learners).rotations().size == 8
+  expect market_of(ring_model(9)).rotations().size == 8
 
   // Every mentor meets every learner, two mentors at a time, which is the most there can be.
-  crossed = crossed_model(16)
-  expect Market.new(crossed.mentors, crossed.learners).rotations().size == 16 * 15 / 2
+  expect market_of(crossed_model(16)).rotations().size == 16 * 15 / 2
 }
 
 test "the rotations lead from one favorite to the other, by stable pairings" (seed: u64) {
   model = if seed % 2 == 0 { random_model(seed, 30) } else { contrary_model(seed, 8) }
-  market = Market.new(model.mentors, model.learners)
+  market = market_of(model)
   var pairs = market.favorite_of(:mentors).pairs()
   for rotation in market.rotations() {
     for at, exchange in rotation.exchanges {
@@ -45,8 +44,7 @@ test "the rotations lead from one favorite to the other, by stable pairings" (se
 }
 
 test "a rotation waits for the one that last moved its mentors" {
-  ring = ring_model(4)
-  rotations = Market.new(ring.mentors, ring.learners).rotations()
+  rotations = market_of(ring_model(4)).rotations()
   expect rotations.map(rotation => rotation.requires) == [[], [0], [1]]
 }
 
@@ -62,7 +60,7 @@ test "a rotation waits for the one that satisfies a learner whom it passes over"
 test "there's a stable pairing for each set of rotations that meets its requirements" (seed: u64) {
   model = small_model(seed)
   var sets: List<List<Int>> = [[]]
-  for number, rotation in Market.new(model.mentors, model.learners).rotations() {
+  for number, rotation in market_of(model).rotations() {
     ready = sets.filter(set => rotation.requires.all(required => set.has(required)))
     sets.append(ready.map(set => set + [number]))
   }

@@ -1,28 +1,24 @@
-import pairings { BadSelection, Market, UnmetRequirement }
+import pairings { BadSelection, UnmetRequirement }
 import random
-import ./model { medium_model, paired, ring_model, small_model }
-
-fn ring_market() -> Market {
-  ring = ring_model(4)
-  Market.new(ring.mentors, ring.learners)
-}
+import ./support/markets { market_of }
+import ./support/model { medium_model, paired, ring_model, small_model }
 
 test "a selection may be empty, out of order or repetitive" {
-  market = ring_market()
+  market = market_of(ring_model(4))
   expect market.after_rotations([]) == market.favorite_of(:mentors)
   expect market.after_rotations([1, 0, 1]).pairs() == paired([2, 3, 0, 1])
   expect market.after_rotations([2, 1, 0]) == market.favorite_of(:learners)
 }
 
 test "a selection needs rotations that exist, and all that they require" {
-  market = ring_market()
+  market = market_of(ring_model(4))
   stranger = each(-1, 3)
   expect market.after_rotations([0, stranger]) fails :unknown(number) and number == stranger
   expect market.after_rotations([0, 2]) fails :unmet(UnmetRequirement { rotation: 2, requires: 1 })
 }
 
 test "of several faults, a refusal names the first unknown rotation before any requirement" {
-  expect ring_market().after_rotations([2, 9, 7]) fails :unknown(9)
+  expect market_of(ring_model(4)).after_rotations([2, 9, 7]) fails :unknown(9)
 }
 
 test "a refusal names the rotations" {
@@ -33,7 +29,7 @@ test "a refusal names the rotations" {
 
 test "the selections that are accepted lead to each stable pairing once" (seed: u64) {
   model = small_model(seed)
-  market = Market.new(model.mentors, model.learners)
+  market = market_of(model)
   var selections: List<List<Int>> = [[]]
   for number in 0..market.rotations().size {
     selections.append(selections.map(numbers => numbers + [number]))
@@ -49,8 +45,7 @@ test "the selections that are accepted lead to each stable pairing once" (seed: 
 }
 
 test "a selection makes just the exchanges of its own rotations" (seed: u64) {
-  model = medium_model(seed)
-  market = Market.new(model.mentors, model.learners)
+  market = market_of(medium_model(seed))
   var rng = random.new(seed), numbers = List<Int>()
   var learner_of = market.favorite_of(:mentors).learner_of
   for number, rotation in market.rotations() {

@@ -1,9 +1,8 @@
-import pairings { Market, Pair }
+import pairings { Pair }
 import random
-import ./capacities { larger_cohort, market_of }
-import ./cohort { Cohort, small_cohort }
-import ./model { Model, medium_model, relay_model }
-import ./separation_cases { to_blame }
+import ./support/cohort { larger_cohort, one_each, small_cohort }
+import ./support/markets { capacity_market_of, market_of, to_blame }
+import ./support/model { Model, medium_model, relay_model }
 
 // Draws a few pairs. Most are in some stable pairings but not all, since the others are either
 // harmless or settle the request by themselves.
@@ -26,12 +25,11 @@ fn random_pairs(edit rng: random.Rng, model: Model, stable: [List<Pair>]) -> Lis
 test "a market keeps pairs apart as the model does, or refuses when it does" (seed: u64) {
   var rng = random.new(~seed)
   model = medium_model(seed)
-  market = Market.new(model.mentors, model.learners)
+  market = market_of(model)
   stable = model.search_stable_pairings()
   for _ in 0..10 {
     apart = random_pairs(edit rng, model, stable)
-    if Cohort { model, capacities: model.mentors.map(_ => 1) }.lowest_of(stable, apart)
-        is some(lowest) {
+    if one_each(model).lowest_of(stable, apart) is some(lowest) {
       expect market.lowest_keeping_apart(apart).pairs() == lowest
     } else {
       expect market.lowest_keeping_apart(apart) fails :impossible
@@ -46,7 +44,7 @@ test "so does a market with capacities, and its answer is an ordinary pairing" (
   var rng = random.new(~seed)
   is_small = seed % 3 == 0
   cohort = if is_small { small_cohort(seed) } else { larger_cohort(seed) }
-  market = market_of(cohort)
+  market = capacity_market_of(cohort)
   stable = if is_small {
     cohort.stable_pairings()
   } else {
@@ -68,7 +66,7 @@ test "so does a market with capacities, and its answer is an ordinary pairing" (
 test "the pairs to blame are those that the model finds in every stable pairing" (seed: u64) {
   var rng = random.new(~seed)
   cohort = small_cohort(seed)
-  market = market_of(cohort)
+  market = capacity_market_of(cohort)
   stable = cohort.stable_pairings()
   var apart =
     stable.flat_map(pairs => pairs) + [Pair { mentor: rng.below(5), learner: rng.below(7) }]
@@ -83,8 +81,7 @@ test "a long chain is weighed quickly, with few, many or all of its middle pairs
   count = 40_000
   (early_cost, gap) = (each(1, -1), each(40, 2, 1))
   costs = List.filled_by(count, number => if number < count / 2 { early_cost } else { -early_cost })
-  model = relay_model(costs)
-  market = Market.new(model.mentors, model.learners)
+  market = market_of(relay_model(costs))
 
   var apart = List<Pair>(), total = market.favorite_of(:mentors).total_rank()
   var lowest = total

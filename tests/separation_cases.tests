@@ -1,8 +1,8 @@
 // Requests to keep people apart, whose answers were worked out by hand.
 
-import pairings { BadSeparation, CapacityMarket, Market, Pair, Pairing, UnknownPerson }
-import ./capacity_cases { describe, pairs_of }
-import ./model { ring_model }
+import pairings { BadSeparation, CapacityMarket, Market, UnknownPerson }
+import ./support/markets { describe, market_of, pairs_of, to_blame }
+import ./support/model { ring_model }
 
 fn two_swaps() -> Market {
   Market.new([[0, 1], [1, 0], [2, 3], [3, 2]], [[1, 0], [0, 1], [3, 2], [2, 3]])
@@ -54,11 +54,6 @@ test "a request is refused if it could only be met by an unstable pairing" {
   expect roomy.lowest_keeping_apart(pairs_of([(0, 1)])) fails :impossible
 }
 
-// This is README.md's way, given the two sides' favorites.
-pub fn to_blame(apart: [Pair], first: Pairing, last: Pairing) -> List<Pair> {
-  apart.filter(pair => first.has(pair) and last.has(pair))
-}
-
 test "a pair that's in every stable pairing is to blame, and none is if it takes two" {
   market = Market.new([[0, 1], [1, 0], [2]], [[1, 0], [0, 1], [2]])
   (first, last) = (market.favorite_of(:mentors), market.favorite_of(:learners))
@@ -88,8 +83,7 @@ test "a refusal says why" {
 }
 
 test "a pair that neither favorite has is avoided on its more even side" {
-  ring = ring_model(6)
-  market = Market.new(ring.mentors, ring.learners)
+  market = market_of(ring_model(6))
 
   // Every total is the same. With learner k, mentor 0 has rank k + 1, and the learner 6 - k.
   expect market.lowest_keeping_apart(pairs_of([(0, 2)])).learner_of[0] == 3

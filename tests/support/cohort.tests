@@ -6,6 +6,8 @@ import ./model { Model, mentor_in, prefers, random_model, rank }
 
 pub data Cohort { model: Model, capacities: List<Int> }
 
+pub fn one_each(model: Model) -> Cohort { Cohort { model, capacities: model.mentors.map(_ => 1) } }
+
 // Makes a market of up to `most` people a side, with capacities of every kind.
 pub fn random_cohort(seed: u64, most: Int) -> Cohort {
   var rng = random.new(~seed)
@@ -43,6 +45,11 @@ pub fn contrary_cohort(seed: u64, mentor_count: Int, learner_count: Int) -> Coho
 // Makes a cohort of either kind that's small enough to try every pairing of.
 pub fn small_cohort(seed: u64) -> Cohort {
   if seed % 4 == 0 { random_cohort(seed, 4) } else { contrary_cohort(seed, 1 + Int(seed % 4), 6) }
+}
+
+// Makes a cohort that's too large for that, so that the listing has to stand in for the model.
+pub fn larger_cohort(seed: u64) -> Cohort {
+  if seed % 5 == 0 { random_cohort(seed, 20) } else { contrary_cohort(seed, 2 + Int(seed % 5), 12) }
 }
 
 // Lists every way to share out the learners within the capacities, whomever they ranked.

@@ -1,4 +1,6 @@
 // A slow, plain reading of the spec, which tries every pairing. It calls nothing of the package's.
+//
+// This isn't a .tests file, because test/large.stet uses its markets too.
 
 import pairings { Pair }
 import random
@@ -37,7 +39,7 @@ pub fn contrary_model(seed: u64, size: Int) -> Model {
   model
 }
 
-// Has `size` stable pairings. In the kth, each mentor has the learner k seats further round a ring.
+// Has `size` stable pairings. In the kth, each mentor has the learner k steps further round a ring.
 pub fn ring_model(size: Int) -> Model {
   Model {
     mentors: List.filled_by(size, mentor => List.filled_by(size, at => (mentor + at) % size)),
