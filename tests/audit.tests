@@ -1,5 +1,6 @@
-import pairings { Market, NotAPairing, Objections, Pair }
-import ./support/markets { market_of }
+import pairings { CapacityMarket, Market, NotAPairing, Objections, OverCapacity, Pair }
+import ./support/cohort { contrary_cohort, random_cohort }
+import ./support/markets { capacity_market_of, market_of, pairs_of, scarce_market }
 import ./support/model { paired, random_model }
 
 test "a stable proposal comes back with its ranks" {
@@ -106,4 +107,80 @@ fn refusal_of(market: Market, pairs: [Pair]) -> Text? {
 test "a market without capacities says that a mentor is repeated, and not over capacity" {
   expect refusal_of(Market.new([[0]], [[0]]), paired([0]) + paired([0]))
     == "mentor 0 is in more than one pair"
+}
+
+test "an audit passes a stable proposal in any order" {
+  market = scarce_market([2, 1])
+  expect market.audit(pairs_of([(1, 1), (0, 0), (0, 2)])) == :stable(market.favorite_of(:mentors))
+}
+
+test "a mentor objects if they hold someone worse, have a free place, or hold someone unranked" {
+  market = scarce_market([2, 1])
+  expect market.audit(pairs_of([(0, 0), (0, 1), (1, 2)]))
+    == :unstable(Objections { unranked: [], blocking: pairs_of([(0, 2)]) })
+  expect market.audit(pairs_of([(0, 2), (1, 1)]))
+    == :unstable(Objections { unranked: [], blocking: pairs_of([(0, 0), (0, 1), (0, 3), (1, 0)]) })
+  expect market.audit(pairs_of([(0, 0), (0, 2), (1, 3)]))
+    == :unstable(Objections { unranked: pairs_of([(1, 3)]), blocking: pairs_of([(1, 1)]) })
+  expect CapacityMarket.new([[0, 1]], [[0], [0], [0]], [2]).audit(pairs_of([(0, 0), (0, 2)]))
+    == :unstable(Objections { unranked: pairs_of([(0, 2)]), blocking: pairs_of([(0, 1)]) })
+}
+
+test "a mentor's unranked pairs go by number, and their blocking pairs by their ranking" {
+  market = CapacityMarket.new([[4, 2, 3, 0]], [[], [], [], [0], [0]], [9])
+  expect market.audit(pairs_of([(0, 2), (0, 1), (0, 0)])) == :unstable(Objections {
+    unranked: pairs_of([(0, 0), (0, 1), (0, 2)]),
+    blocking: pairs_of([(0, 4), (0, 3)]),
+  })
+}
+
+test "an audit refuses a mentor over capacity, a learner twice, or a stranger" {
+  market = scarce_market([2, 1])
+  expect market.audit(pairs_of([(0, 0), (0, 1), (0, 2)])) fails OverCapacity {
+    mentor: 0,
+    capacity: 2,
+  }
+
+  expect scarce_market([0, 1]).audit(pairs_of([(0, 0)])) fails OverCapacity {
+    mentor: 0,
+    capacity: 0,
+  }
+
+  expect "{OverCapacity { mentor: 0, capacity: 2 }}" == "mentor 0 is over their capacity of 2"
+
+  mentor = each(0, 1)
+  expect market.audit(pairs_of([(mentor, 2), (mentor, 2)])) fails NotAPairing {
+    side: :learners,
+    person: 2,
+    reason: :repeated,
+  }
+
+  stranger = each(-1, 4, Int.max_value())
+  expect market.audit(pairs_of([(stranger, 0)])) fails NotAPairing {
+    side: :mentors,
+    person: stranger,
+    reason: :unknown,
+  }
+
+  expect market.audit(pairs_of([(mentor, 0), (mentor, stranger)])) fails NotAPairing {
+    side: :learners,
+    person: stranger,
+    reason: :unknown,
+  }
+}
+
+test "every pairing within the capacities gets the model's verdict" (seed: u64) {
+  cohort = if seed % 2 == 0 { random_cohort(seed, 4) } else { contrary_cohort(seed, 2, 5) }
+  market = capacity_market_of(cohort)
+  for pairs in cohort.all_pairings() {
+    match market.audit(pairs.reversed()) {
+      :stable(pairing) =>
+        expect cohort.is_stable(pairs) and pairing.pairs() == cohort.best_first(pairs)
+      :unstable(objections) => {
+        expect not cohort.is_stable(pairs)
+        expect objections
+          == Objections { unranked: cohort.unranked(pairs), blocking: cohort.blocking(pairs) }
+      }
+    }
+  }
 }

@@ -1,6 +1,7 @@
-import pairings { Market }
+import pairings { CapacityMarket, Market }
 import random
-import ./support/markets { market_of }
+import ./support/cohort { larger_cohort, small_cohort }
+import ./support/markets { capacity_market_of, describe, market_of, three_mentor_market }
 import ./support/model {
   contrary_model, medium_model, paired, planned_model, random_model, ring_model, small_model,
 }
@@ -104,4 +105,31 @@ test "a deep market of any shape is weighed quickly" (seed: u64) {
   }
 
   expect lowest <= total and total == market.favorite_of(:learners).total_rank()
+}
+
+test "the lowest total may be neither side's favorite" {
+  market = three_mentor_market()
+  expect describe(market.favorite_of(:mentors)) == "[[1, 2], [0, 4], [3]] with 11 + 12"
+  expect describe(market.favorite_of(:learners)) == "[[1, 4], [0, 3], [2]] with 16 + 7"
+  expect describe(market.lowest_total_rank()) == "[[1, 3], [0, 4], [2]] with 13 + 9"
+}
+
+test "in a tie, a mentor who keeps their favorite learners doesn't count" {
+  market = CapacityMarket.new(
+    mentors: [[0, 1, 2, 3], [3, 0, 2, 1], [0, 3, 2, 1]],
+    learners: [[1, 2, 0], [1, 2, 0], [2, 0, 1], [0, 2, 1]],
+    capacities: [2, 1, 1],
+  )
+
+  expect market.pairings().map(pairing => pairing.learners_by_mentor())
+    == [[[1, 2], [3], [0]], [[1, 2], [0], [3]], [[1, 3], [0], [2]]]
+  expect market.pairings().all(pairing => pairing.total_rank() == 17)
+  expect market.lowest_total_rank().learners_by_mentor() == [[1, 2], [0], [3]]
+}
+
+test "with capacities, the lowest total and its tie are those that the model picks" (seed: u64) {
+  cohort = if seed % 3 == 0 { small_cohort(seed) } else { larger_cohort(seed) }
+  market = capacity_market_of(cohort)
+  expect cohort.lowest_of(market.pairings().map(pairing => pairing.pairs()))
+    == market.lowest_total_rank().pairs()
 }

@@ -1,5 +1,6 @@
 import pairings { Market, Pair, Side }
-import ./support/markets { market_of }
+import ./support/cohort { larger_cohort }
+import ./support/markets { capacity_market_of, market_of }
 import ./support/model { learner_in, mentor_in, paired, prefers, ring_model, small_model }
 
 test "each side's favorite gives it its first choices, where they don't clash" {
@@ -45,6 +46,30 @@ test "the same people are unmatched in every stable pairing" (seed: u64) {
 
     for learner, partner in favorite.mentor_of {
       expect (partner is none) == (mentor_in(pairs, learner) is none)
+    }
+  }
+}
+
+test "each mentor keeps as many learners, and nobody beats their side's favorite" (seed: u64) {
+  cohort = larger_cohort(seed)
+  market = capacity_market_of(cohort)
+  expect market.pairings().first() == market.favorite_of(:mentors)
+  expect market.pairings().last() == market.favorite_of(:learners)
+
+  best_groups = market.favorite_of(:mentors).learners_by_mentor()
+  best_mentors = market.favorite_of(:learners).mentor_of
+  for pairing in market.pairings() {
+    for mentor, group in pairing.learners_by_mentor() {
+      best = best_groups[mentor]
+      expect group.size == best.size and group.size <= cohort.capacities[mentor]
+      expect group.size == cohort.capacities[mentor] or group == best
+      for at, learner in group {
+        expect not prefers(cohort.model.mentors[mentor], learner, best[at])
+      }
+    }
+
+    for learner, ranking in cohort.model.learners {
+      expect not prefers(ranking, pairing.mentor_of[learner], best_mentors[learner])
     }
   }
 }

@@ -1,5 +1,6 @@
 import pairings { Market, Pair }
-import ./support/markets { market_of }
+import ./support/cohort { small_cohort }
+import ./support/markets { capacity_market_of, market_of }
 import ./support/model {
   contrary_model, crossed_model, medium_model, paired, rank, ring_model, small_model,
 }
@@ -61,4 +62,11 @@ test "a larger listing has only distinct stable pairings, with their true ranks"
 
   expect market.pairings().first() == market.favorite_of(:mentors)
   expect market.pairings().last() == market.favorite_of(:learners)
+}
+
+test "every stable pairing with capacities is listed exactly once" (seed: u64) {
+  cohort = small_cohort(seed)
+  listed = capacity_market_of(cohort).pairings().map(pairing => pairing.pairs())
+  stable = cohort.stable_pairings()
+  expect listed.size == stable.size and stable.all(pairs => listed.has(pairs))
 }

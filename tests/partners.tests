@@ -1,5 +1,6 @@
-import pairings { Market }
-import ./support/markets { market_of }
+import pairings { Market, Pair }
+import ./support/cohort { small_cohort }
+import ./support/markets { capacity_market_of, market_of }
 import ./support/model { learner_in, mentor_in, ring_model, small_model }
 
 test "in a ring, anyone could have any of their choices" {
@@ -30,4 +31,19 @@ test "the possible partners are those of the stable pairings, best first" (seed:
       mentor => stable.any(pairs => mentor_in(pairs, learner) == mentor)
     )
   })
+}
+
+test "with capacities, the possible partners are those that the model finds" (seed: u64) {
+  cohort = small_cohort(seed)
+  market = capacity_market_of(cohort)
+  possible = cohort.stable_pairings().flat_map(pairs => pairs)
+  for mentor, ranking in cohort.model.mentors {
+    expect market.possible_partners(:mentors)[mentor]
+      == ranking.filter(learner => possible.has(Pair { mentor, learner }))
+  }
+
+  for learner, ranking in cohort.model.learners {
+    expect market.possible_partners(:learners)[learner]
+      == ranking.filter(mentor => possible.has(Pair { mentor, learner }))
+  }
 }

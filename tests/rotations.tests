@@ -1,5 +1,5 @@
-import pairings { Exchange, Market, Pair }
-import ./support/markets { market_of }
+import pairings { CapacityMarket, Exchange, Market, Pair, UnmetRequirement }
+import ./support/markets { describe, describe_all, market_of, trading_market }
 import ./support/model { contrary_model, crossed_model, random_model, ring_model, small_model }
 
 test "two mentors whom the learners would swap make one rotation" {
@@ -66,4 +66,32 @@ test "there's a stable pairing for each set of rotations that meets its requirem
   }
 
   expect sets.size == model.stable_pairings().size
+}
+
+test "two mentors exchange their learners one at a time" {
+  market = trading_market()
+  expect describe_all(market) == [
+    "[[0, 1], [2, 3]] with 6 + 8",
+    "[[1, 2], [3, 0]] with 10 + 6",
+    "[[2, 3], [0, 1]] with 14 + 4",
+  ]
+  expect market.rotations().map(rotation => rotation.exchanges) == [
+    [Exchange { mentor: 0, leaves: 0, joins: 2 }, Exchange { mentor: 1, leaves: 2, joins: 0 }],
+    [Exchange { mentor: 0, leaves: 1, joins: 3 }, Exchange { mentor: 1, leaves: 3, joins: 1 }],
+  ]
+
+  expect describe(market.after_rotations([0])) == "[[1, 2], [3, 0]] with 10 + 6"
+  expect market.after_rotations([1]) fails :unmet(UnmetRequirement { rotation: 1, requires: 0 })
+}
+
+test "a mentor may leave a learner who is neither their best nor their worst" {
+  market =
+    CapacityMarket.new([[0, 1, 2, 3], [2, 3, 1, 0]], [[1, 0], [1, 0], [0, 1], [0, 1]], [3, 1])
+  expect describe_all(market) == ["[[0, 1, 2], [3]] with 8 + 7", "[[0, 2, 3], [1]] with 11 + 5"]
+  expect describe(market.lowest_total_rank()) == "[[0, 1, 2], [3]] with 8 + 7"
+  expect market.rotations().map(rotation => rotation.exchanges)
+    == [[Exchange { mentor: 0, leaves: 1, joins: 3 }, Exchange { mentor: 1, leaves: 3, joins: 1 }]]
+
+  expect market.possible_partners(:mentors) == [[0, 1, 2, 3], [3, 1]]
+  expect market.possible_partners(:learners) == [[0], [1, 0], [0], [0, 1]]
 }

@@ -1,6 +1,7 @@
-import pairings { BadSelection, UnmetRequirement }
+import pairings { BadSelection, Pair, UnmetRequirement }
 import random
-import ./support/markets { market_of }
+import ./support/cohort { small_cohort }
+import ./support/markets { capacity_market_of, market_of }
 import ./support/model { medium_model, paired, ring_model, small_model }
 
 test "a selection may be empty, out of order or repetitive" {
@@ -59,4 +60,38 @@ test "a selection makes just the exchanges of its own rotations" (seed: u64) {
 
   rng.shuffle(edit numbers)
   expect market.after_rotations(numbers).learner_of == learner_of
+}
+
+test "with capacities, each stable pairing comes from one selection's exchanges" (seed: u64) {
+  cohort = small_cohort(seed)
+  market = capacity_market_of(cohort)
+  var selections: List<(List<Int>, List<Pair>)> = [([], market.favorite_of(:mentors).pairs())]
+  for number, rotation in market.rotations() {
+    exchanges = rotation.exchanges
+    expect Set.of(exchanges.map(exchange => exchange.mentor)).size == exchanges.size
+    for (numbers, before) in copy selections {
+      if not rotation.requires.all(required => numbers.has(required)) {
+        expect market.after_rotations(numbers + [number]) fails :unmet(_)
+        continue
+      }
+
+      var pairs = copy before
+      for at, exchange in exchanges {
+        expect exchange.joins == exchanges[(at + 1) % exchanges.size].leaves
+        index = pairs.find(Pair { mentor: exchange.mentor, learner: exchange.leaves })
+          else panic("a mentor can only leave a learner of theirs")
+        pairs[index].learner = exchange.joins
+      }
+
+      selections.push((numbers + [number], cohort.best_first(pairs)))
+    }
+  }
+
+  var unseen = cohort.stable_pairings()
+  for (numbers, pairs) in selections {
+    expect market.after_rotations(numbers).pairs() == pairs
+    _ = unseen.remove(unseen.find(pairs) else panic("it's unstable, or came twice"))
+  }
+
+  expect unseen.is_empty()
 }

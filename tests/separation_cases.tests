@@ -1,7 +1,9 @@
 // Requests to keep people apart, whose answers were worked out by hand.
 
 import pairings { BadSeparation, CapacityMarket, Market, UnknownPerson }
-import ./support/markets { describe, market_of, pairs_of, to_blame }
+import ./support/markets {
+  describe, market_of, pairs_of, three_mentor_market, to_blame, trading_market,
+}
 import ./support/model { ring_model }
 
 fn two_swaps() -> Market {
@@ -92,19 +94,13 @@ test "a pair that neither favorite has is avoided on its more even side" {
 }
 
 test "a mentor with several learners is kept from either of them" {
-  market =
-    CapacityMarket.new([[0, 1, 2, 3], [2, 3, 0, 1]], [[1, 0], [1, 0], [0, 1], [0, 1]], [2, 2])
+  market = trading_market()
   expect describe(market.lowest_keeping_apart(pairs_of([(0, 0)]))) == "[[1, 2], [3, 0]] with 10 + 6"
   expect describe(market.lowest_keeping_apart(pairs_of([(0, 1)]))) == "[[2, 3], [0, 1]] with 14 + 4"
 }
 
 test "keeping a pair apart may lead back to the mentors' favorite" {
-  market = CapacityMarket.new(
-    mentors: [[0, 1, 2, 3, 4], [0, 1, 4, 2, 3], [4, 3, 2, 0, 1]],
-    learners: [[2, 1, 0], [2, 0, 1], [2, 1, 0], [1, 0, 2], [0, 1, 2]],
-    capacities: [2, 2, 1],
-  )
-
+  market = three_mentor_market()
   expect describe(market.lowest_keeping_apart(pairs_of([(0, 3)])))
     == "[[1, 2], [0, 4], [3]] with 11 + 12"
 }

@@ -15,6 +15,10 @@ pub fn describe(pairing: Pairing) -> Text {
   "{pairing.learners_by_mentor()} with {totals}"
 }
 
+pub fn describe_all(market: CapacityMarket) -> List<Text> {
+  market.pairings().map(pairing => describe(pairing))
+}
+
 pub fn pairs_of(people: [(Int, Int)]) -> List<Pair> {
   people.map(((mentor, learner)) => Pair { mentor, learner })
 }
@@ -22,4 +26,23 @@ pub fn pairs_of(people: [(Int, Int)]) -> List<Pair> {
 // This is README.md's way, given the two sides' favorites.
 pub fn to_blame(apart: [Pair], first: Pairing, last: Pairing) -> List<Pair> {
   apart.filter(pair => first.has(pair) and last.has(pair))
+}
+
+// The rest are small markets whose answers were worked out by hand, for several subjects' tests.
+
+pub fn scarce_market(capacities: [Int]) -> CapacityMarket {
+  CapacityMarket.new([[2, 0, 1, 3], [0, 1, 2, 3]], [[0, 1], [0, 1], [0, 1], [0]], capacities)
+}
+
+pub fn trading_market() -> CapacityMarket {
+  CapacityMarket.new([[0, 1, 2, 3], [2, 3, 0, 1]], [[1, 0], [1, 0], [0, 1], [0, 1]], [2, 2])
+}
+
+// This is README.md's example of capacities.
+pub fn three_mentor_market() -> CapacityMarket {
+  CapacityMarket.new(
+    mentors: [[0, 1, 2, 3, 4], [0, 1, 4, 2, 3], [4, 3, 2, 0, 1]],
+    learners: [[2, 1, 0], [2, 0, 1], [2, 1, 0], [1, 0, 2], [0, 1, 2]],
+    capacities: [2, 2, 1],
+  )
 }
