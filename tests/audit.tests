@@ -66,7 +66,7 @@ test "of several faults, a refusal names the first" {
   }
 }
 
-test "a refusal says who is the trouble" {
+test "an audit's refusal says who is the trouble" {
   expect "{NotAPairing { side: :mentors, person: 9, reason: :unknown }}" == "mentor 9 doesn't exist"
   expect "{NotAPairing { side: :learners, person: 1, reason: :repeated }}"
     == "learner 1 is in more than one pair"

@@ -51,7 +51,7 @@ test "of several faults, a refusal names the first, and reads the mentors before
   }
 }
 
-test "a refusal says whose ranking is wrong" {
+test "a bad ranking's refusal says whose it is" {
   expect "{BadRanking { side: :mentors, person: 1, choice: 7, reason: :unknown }}"
     == "mentor 1 ranks learner 7, who doesn't exist"
   expect "{BadRanking { side: :learners, person: 0, choice: 2, reason: :repeated }}"

@@ -20,14 +20,14 @@ test "pairings are the same if nobody moved, whatever the ranks and whoever is u
   )
 }
 
-test "they differ if somebody did" {
+test "pairings differ if somebody moved" {
   (first, second) = (lowest([0, 1], [[0], [0]], 1), lowest([1, 0], [[0], [0]], 1))
   expect first.learners_by_mentor() == [[0]] and second.learners_by_mentor() == [[1]]
   expect not are_same(first, second)
   expect not are_same(first, lowest([0, 1], [[0], [0]], 2))
 }
 
-test "that holds when a market is run again with a ranking reversed and more people" (seed: u64) {
+test "a comparison shows if anyone moved after a ranking is reversed and people join" (seed: u64) {
   var cohort = random_cohort(seed, 5)
   before = capacity_market_of(cohort).lowest_total_rank()
   cohort.model.mentors.push([])

@@ -1,9 +1,8 @@
 import pairings { CapacityMarket, Market }
-import random
 import ./support/cohort { larger_cohort, small_cohort }
 import ./support/markets { capacity_market_of, describe, market_of, three_mentor_market }
 import ./support/model {
-  contrary_model, medium_model, paired, planned_model, random_model, ring_model, small_model,
+  contrary_model, medium_model, paired, random_model, ring_model, small_model,
 }
 
 test "a rank counts the choices who didn't rank you back" {
@@ -65,46 +64,6 @@ test "a medium market's lowest total and its tie are those that the model finds"
   expect stable.min_by(
     pairs => (model.total(pairs), model.worst_concession(pairs, stable), model.mentor_total(pairs))
   ) == market_of(model).lowest_total_rank().pairs()
-}
-
-// Quadratic time would take the next two far past a test's limit on steps.
-test "a long chain of rotations is weighed quickly" {
-  count = 60_000
-  model = planned_model(
-    List.filled_by(count, number => if number == 0 { count - 2 } else { -1 }),
-    List.filled_by(count, number => if number == 0 { [] } else { [number - 1] }),
-  )
-
-  // Only all of the others together make up for the first.
-  market = market_of(model)
-  expect market.lowest_total_rank() == market.favorite_of(:learners)
-}
-
-// Each rotation requires one or two of the few before it, which makes chains, trees and braids.
-// The early ones tend to raise the total and the late ones to lower it.
-test "a deep market of any shape is weighed quickly" (seed: u64) {
-  var rng = random.new(seed)
-  count = 60_000
-  (reach, ties, noise) = (rng.between(1, 8), rng.between(1, 2), rng.below(4))
-  turn = rng.between(count / 4, 3 * count / 4)
-  costs =
-    List.filled_by(count, number => rng.between(-noise, noise) + if number < turn { 1 } else { -1 })
-
-  requires = List.filled_by(count, number => {
-    List
-      .filled_by(ties, tie => number - tie * reach - rng.between(1, reach))
-      .filter(required => required >= 0)
-  })
-
-  market = market_of(planned_model(costs, requires))
-  lowest = market.lowest_total_rank().total_rank()
-  var total = market.favorite_of(:mentors).total_rank()
-  for cost in costs {
-    expect lowest <= total
-    total += cost
-  }
-
-  expect lowest <= total and total == market.favorite_of(:learners).total_rank()
 }
 
 test "the lowest total may be neither side's favorite" {

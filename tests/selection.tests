@@ -22,7 +22,7 @@ test "of several faults, a refusal names the first unknown rotation before any r
   expect market_of(ring_model(4)).after_rotations([2, 9, 7]) fails :unknown(9)
 }
 
-test "a refusal names the rotations" {
+test "a selection's refusal names the rotations" {
   expect "{BadSelection.unknown(3)}" == "rotation 3 doesn't exist"
   expect "{BadSelection.unmet(UnmetRequirement { rotation: 2, requires: 1 })}"
     == "rotation 2 can't be made without rotation 1"

@@ -1,8 +1,83 @@
-import pairings { Pair }
+import pairings { BadSeparation, CapacityMarket, Market, Pair, UnknownPerson }
 import random
 import ./support/cohort { larger_cohort, one_each, small_cohort }
-import ./support/markets { capacity_market_of, market_of, to_blame }
-import ./support/model { Model, medium_model, relay_model }
+import ./support/markets {
+  capacity_market_of, describe, market_of, pairs_of, three_mentor_market, trading_market, two_swaps,
+}
+import ./support/model { Model, medium_model, ring_model }
+
+test "keeping nobody apart, or two who didn't rank each other, gives the lowest total" {
+  expect describe(two_swaps().lowest_keeping_apart([])) == "[[0], [1], [2], [3]] with 4 + 8"
+  expect two_swaps().lowest_keeping_apart(pairs_of([(0, 3)])) == two_swaps().lowest_total_rank()
+  expect describe(Market.new([], []).lowest_keeping_apart([])) == "[] with 0 + 0"
+}
+
+test "a pair is kept apart however often it's named, and only for that request" {
+  market = two_swaps()
+  for pairs in [pairs_of([(2, 2)]), pairs_of([(2, 2), (0, 3), (2, 2)])] {
+    expect describe(market.lowest_keeping_apart(pairs)) == "[[0], [1], [3], [2]] with 6 + 6"
+  }
+
+  expect describe(market.lowest_total_rank()) == "[[0], [1], [2], [3]] with 4 + 8"
+}
+
+test "the first unknown person is named, mentor before learner" {
+  market = two_swaps()
+  expect market.lowest_keeping_apart(pairs_of([(2, 2), (1, 4), (7, 0)])) fails :unknown(
+    UnknownPerson { side: :learners, person: 4 }
+  )
+
+  stranger = each(-1, 4, Int.min_value(), Int.max_value())
+  expect market.lowest_keeping_apart(pairs_of([(stranger, 9)])) fails :unknown(UnknownPerson {
+    side: :mentors,
+    person: stranger,
+  })
+
+  // The first two pairs would be refused by themselves.
+  expect market.lowest_keeping_apart(pairs_of([(2, 2), (2, 3), (0, stranger)])) fails :unknown(
+    UnknownPerson { side: :learners, person: stranger }
+  )
+}
+
+test "a request is refused if it could only be met by an unstable pairing" {
+  // These two are each other's first choices.
+  market = Market.new([[0, 1], [0, 1]], [[0, 1], [0, 1]])
+  expect market.lowest_keeping_apart(pairs_of([(0, 0)])) fails :impossible
+
+  // Either of these pairs can be kept apart, but only by making the other.
+  expect two_swaps().lowest_keeping_apart(pairs_of([(2, 2), (3, 2)])) fails :impossible
+
+  // A mentor with a free place always has the same learners.
+  roomy = CapacityMarket.new([[0, 1], [0, 1]], [[0, 1], [0, 1]], [3, 3])
+  expect roomy.lowest_keeping_apart(pairs_of([(0, 1)])) fails :impossible
+}
+
+test "a refusal to keep pairs apart says why" {
+  expect "{BadSeparation.unknown(UnknownPerson { side: :learners, person: 4 })}"
+    == "learner 4 doesn't exist"
+  expect "{BadSeparation.impossible}" == "no stable pairing keeps all of those pairs apart"
+}
+
+test "a pair that neither favorite has is avoided on its more even side" {
+  market = market_of(ring_model(6))
+
+  // Every total is the same. With learner k, mentor 0 has rank k + 1, and the learner 6 - k.
+  expect market.lowest_keeping_apart(pairs_of([(0, 2)])).learner_of[0] == 3
+  expect market.lowest_keeping_apart(pairs_of([(0, 2), (0, 3)])).learner_of[0] == 1
+  expect market.lowest_keeping_apart(pairs_of([(0, 2), (0, 3), (0, 1)])).learner_of[0] == 4
+}
+
+test "a mentor with several learners is kept from either of them" {
+  market = trading_market()
+  expect describe(market.lowest_keeping_apart(pairs_of([(0, 0)]))) == "[[1, 2], [3, 0]] with 10 + 6"
+  expect describe(market.lowest_keeping_apart(pairs_of([(0, 1)]))) == "[[2, 3], [0, 1]] with 14 + 4"
+}
+
+test "keeping a pair apart may lead back to the mentors' favorite" {
+  market = three_mentor_market()
+  expect describe(market.lowest_keeping_apart(pairs_of([(0, 3)])))
+    == "[[1, 2], [0, 4], [3]] with 11 + 12"
+}
 
 // Draws a few pairs. Most are in some stable pairings but not all, since the others are either
 // harmless or settle the request by themselves.
@@ -40,7 +115,7 @@ test "a market keeps pairs apart as the model does, or refuses when it does" (se
 }
 
 // For the larger ones, the listing stands in for the model's search.
-test "so does a market with capacities, and its answer is an ordinary pairing" (seed: u64) {
+test "a market with capacities keeps pairs apart as the model does, or refuses" (seed: u64) {
   var rng = random.new(~seed)
   is_small = seed % 3 == 0
   cohort = if is_small { small_cohort(seed) } else { larger_cohort(seed) }
@@ -61,38 +136,4 @@ test "so does a market with capacities, and its answer is an ordinary pairing" (
   }
 
   expect market.lowest_keeping_apart([]) == market.lowest_total_rank()
-}
-
-test "the pairs to blame are those that the model finds in every stable pairing" (seed: u64) {
-  var rng = random.new(~seed)
-  cohort = small_cohort(seed)
-  market = capacity_market_of(cohort)
-  stable = cohort.stable_pairings()
-  var apart =
-    stable.flat_map(pairs => pairs) + [Pair { mentor: rng.below(5), learner: rng.below(7) }]
-  rng.shuffle(edit apart)
-  expect to_blame(apart, market.favorite_of(:mentors), market.favorite_of(:learners))
-    == apart.filter(pair => stable.all(pairs => pairs.has(pair)))
-}
-
-// Each pair ties two rotations together. Quadratic time would take this far past a test's limit on
-// steps.
-test "a long chain is weighed quickly, with few, many or all of its middle pairs kept apart" {
-  count = 40_000
-  (early_cost, gap) = (each(1, -1), each(40, 2, 1))
-  costs = List.filled_by(count, number => if number < count / 2 { early_cost } else { -early_cost })
-  market = market_of(relay_model(costs))
-
-  var apart = List<Pair>(), total = market.favorite_of(:mentors).total_rank()
-  var lowest = total
-  for learner in 1..=count {
-    total += costs[learner - 1]
-    if learner % gap == 0 and learner < count {
-      apart.push(Pair { mentor: 0, learner })
-    } else {
-      lowest = min(lowest, total)
-    }
-  }
-
-  expect market.lowest_keeping_apart(apart).total_rank() == lowest
 }

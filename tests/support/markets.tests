@@ -23,11 +23,6 @@ pub fn pairs_of(people: [(Int, Int)]) -> List<Pair> {
   people.map(((mentor, learner)) => Pair { mentor, learner })
 }
 
-// This is README.md's way, given the two sides' favorites.
-pub fn to_blame(apart: [Pair], first: Pairing, last: Pairing) -> List<Pair> {
-  apart.filter(pair => first.has(pair) and last.has(pair))
-}
-
 // The rest are small markets whose answers were worked out by hand, for several subjects' tests.
 
 pub fn scarce_market(capacities: [Int]) -> CapacityMarket {
@@ -45,4 +40,8 @@ pub fn three_mentor_market() -> CapacityMarket {
     learners: [[2, 1, 0], [2, 0, 1], [2, 1, 0], [1, 0, 2], [0, 1, 2]],
     capacities: [2, 2, 1],
   )
+}
+
+pub fn two_swaps() -> Market {
+  Market.new([[0, 1], [1, 0], [2, 3], [3, 2]], [[1, 0], [0, 1], [3, 2], [2, 3]])
 }

@@ -1,10 +1,70 @@
-// Markets in which long chains of rotations depend on each other. Quadratic time would take these
-// far past a test's limit on steps.
+// Markets with long chains of rotations. Quadratic time would take these far past a test's limit on
+// steps. test/large.stet times larger markets, in a built program.
 
 import pairings { Market, Pair }
 import random
 import ./support/markets { market_of }
-import ./support/model { Model, planned_model }
+import ./support/model { Model, planned_model, relay_model }
+
+test "a long chain of rotations is weighed quickly" {
+  count = 60_000
+  model = planned_model(
+    List.filled_by(count, number => if number == 0 { count - 2 } else { -1 }),
+    List.filled_by(count, number => if number == 0 { [] } else { [number - 1] }),
+  )
+
+  // Only all of the others together make up for the first.
+  market = market_of(model)
+  expect market.lowest_total_rank() == market.favorite_of(:learners)
+}
+
+// Each rotation requires one or two of the few before it, which makes chains, trees and braids.
+// The early ones tend to raise the total and the late ones to lower it.
+test "a deep market of any shape is weighed quickly" (seed: u64) {
+  var rng = random.new(seed)
+  count = 60_000
+  (reach, ties, noise) = (rng.between(1, 8), rng.between(1, 2), rng.below(4))
+  turn = rng.between(count / 4, 3 * count / 4)
+  costs =
+    List.filled_by(count, number => rng.between(-noise, noise) + if number < turn { 1 } else { -1 })
+
+  requires = List.filled_by(count, number => {
+    List
+      .filled_by(ties, tie => number - tie * reach - rng.between(1, reach))
+      .filter(required => required >= 0)
+  })
+
+  market = market_of(planned_model(costs, requires))
+  lowest = market.lowest_total_rank().total_rank()
+  var total = market.favorite_of(:mentors).total_rank()
+  for cost in costs {
+    expect lowest <= total
+    total += cost
+  }
+
+  expect lowest <= total and total == market.favorite_of(:learners).total_rank()
+}
+
+// Each pair ties two rotations together.
+test "a long chain is weighed quickly, with few, many or all of its middle pairs kept apart" {
+  count = 40_000
+  (early_cost, gap) = (each(1, -1), each(40, 2, 1))
+  costs = List.filled_by(count, number => if number < count / 2 { early_cost } else { -early_cost })
+  market = market_of(relay_model(costs))
+
+  var apart = List<Pair>(), total = market.favorite_of(:mentors).total_rank()
+  var lowest = total
+  for learner in 1..=count {
+    total += costs[learner - 1]
+    if learner % gap == 0 and learner < count {
+      apart.push(Pair { mentor: 0, learner })
+    } else {
+      lowest = min(lowest, total)
+    }
+  }
+
+  expect market.lowest_keeping_apart(apart).total_rank() == lowest
+}
 
 // The even rotations are a chain that costs nothing. The odd ones are a chain that depends on it,
 // whose first half raises the total and whose second half lowers it.
@@ -31,7 +91,7 @@ test "a chain that depends on another is weighed quickly" {
   expect lowest.side_total(:mentors) == 299_996 and lowest.side_total(:learners) == 100_003
 }
 
-test "so is one that keeping a pair apart makes no deeper than the other" {
+test "two chains are weighed quickly when keeping a pair apart leaves neither deeper" {
   var model = two_chains(50_000)
   extra = 100_003
   model.mentors.push([3, extra])
