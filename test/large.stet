@@ -3,8 +3,9 @@
 
 import pairings { CapacityMarket, Market, Pair, Pairing }
 import random
+import ../tests/support/model { Model, crossed_model, two_chains_model, with_extra_swap }
 
-data Shape { name: Text, mentors: List<List<Int>>, learners: List<List<Int>> }
+data Shape { name: Text, model: Model }
 data Wrong { shape: Text, what: Text }
 data NotANumber {}
 
@@ -16,44 +17,52 @@ fn shuffled(size: Int, edit rng: random.Rng) -> List<Int> {
 
 fn dense(size: Int) -> Shape {
   var rng = random.new(1)
-  Shape {
-    name: "{size} a side, in random order",
-    mentors: List.filled_by(size, _ => shuffled(size, edit rng)),
-    learners: List.filled_by(size, _ => shuffled(size, edit rng)),
-  }
+  mentors = List.filled_by(size, _ => shuffled(size, edit rng))
+  learners = List.filled_by(size, _ => shuffled(size, edit rng))
+  Shape { name: "{size} a side, in random order", model: Model { mentors, learners } }
 }
 
-fn sparse(size: Int) -> Shape {
-  var rng = random.new(2)
-  var mentors = List<List<Int>>.filled(size, []), learners = List<List<Int>>.filled(size, [])
-  for mentor in 0..size {
-    while mentors[mentor].size < 10 {
-      learner = rng.below(size)
-      if mentors[mentor].has(learner) { continue }
-      mentors[mentor].push(learner)
-      learners[learner].push(mentor)
+// Each person on one side ranks ten others at random, and is ranked back. Returns that side's
+// rankings, and then the others'.
+fn ten_choices(seed: u64, count: Int, other_count: Int) -> (List<List<Int>>, List<List<Int>>) {
+  var rng = random.new(seed)
+  var rankings = List<List<Int>>.filled(count, []), others = List<List<Int>>.filled(other_count, [])
+  for person in 0..count {
+    while rankings[person].size < 10 {
+      other = rng.below(other_count)
+      if rankings[person].has(other) { continue }
+      rankings[person].push(other)
+      others[other].push(person)
     }
   }
 
-  for edit ranking in learners { rng.shuffle(edit ranking) }
-  Shape { name: "{size} a side, with ten choices each", mentors, learners }
+  for edit ranking in others { rng.shuffle(edit ranking) }
+  (rankings, others)
+}
+
+fn sparse(size: Int) -> Shape {
+  (mentors, learners) = ten_choices(2, size, size)
+  Shape { name: "{size} a side, with ten choices each", model: Model { mentors, learners } }
+}
+
+fn scarce(mentor_count: Int, learner_count: Int) -> Shape {
+  (learners, mentors) = ten_choices(4, learner_count, mentor_count)
+  name = "{learner_count} learners for {mentor_count} mentors"
+  Shape { name, model: Model { mentors, learners } }
 }
 
 // Nearly every choice is in a rotation of two, which is the most rotations that a market can have.
 // Some neighbors are swapped, so that the totals differ.
 fn crossed(size: Int) -> Shape {
-  var rng = random.new(3)
-  everyone = List.filled_by(size, person => person)
-  var learners = everyone.map(learner => everyone.sorted_by(mentor => -(mentor ^ learner)))
-  for edit ranking in learners {
+  var rng = random.new(3), model = crossed_model(size)
+  for edit ranking in model.learners {
     for _ in 0..size / 20 {
       at = rng.below(size - 1)
       ranking.swap(at, at + 1)
     }
   }
 
-  mentors = everyone.map(mentor => everyone.sorted_by(learner => mentor ^ learner))
-  Shape { name: "{size} a side, crossed", mentors, learners }
+  Shape { name: "{size} a side, crossed", model }
 }
 
 // Each couple's swap waits for the couple before. The early swaps raise the total and the late ones
@@ -72,71 +81,37 @@ fn chain(couples: Int) -> Shape {
 
   Shape {
     name: "a chain of {couples} rotations",
-    mentors: mentors + [[]],
-    learners: learners + [[]],
+    model: Model { mentors: mentors + [[]], learners: learners + [[]] },
   }
 }
 
-// Has `count` swaps, like `two_chains` in tests/chains.tests, and three people a side who rank
-// nobody.
-fn two_chains(count: Int) -> Shape {
-  var mentors = List<List<Int>>(), learners = List<List<Int>>()
-  for i in 0..count {
-    (a, b) = (2 * i, 2 * i + 1)
-    cost = if i % 2 == 0 { 0 } else if i < count / 2 { 1 } else { -1 }
-    var earlier: List<Int> = if i % 2 == 0 { [a - 4] } else { [a - 4, a - 6] }
-    var later: List<Int> = if i % 2 == 0 { [a + 4, a + 6] } else { [a + 4] }
-    earlier.retain(learner => learner >= 0)
-    later.retain(mentor => mentor < 2 * count)
-    padding = cost - earlier.size + later.size
-    loners = List.filled_by(padding.abs(), loner => 2 * count + loner)
-    mentors.push([a] + earlier + [b])
-    mentors.push(if padding > 0 { [b] + loners + [a] } else { [b, a] })
-    learners.push([b] + later + [a])
-    learners.push(if padding < 0 { [a] + loners + [b] } else { [a, b] })
-  }
-
-  mentors.grow_by(3, [])
-  learners.grow_by(3, [])
-  Shape { name: "two chains of {count} rotations in all", mentors, learners }
-}
-
-// Each learner ranks ten mentors at random, and is ranked back.
-fn scarce(mentor_count: Int, learner_count: Int) -> Shape {
-  var rng = random.new(4)
-  var mentors = List<List<Int>>.filled(mentor_count, [])
-  var learners = List<List<Int>>.filled(learner_count, [])
-  for learner in 0..learner_count {
-    while learners[learner].size < 10 {
-      mentor = rng.below(mentor_count)
-      if learners[learner].has(mentor) { continue }
-      learners[learner].push(mentor)
-      mentors[mentor].push(learner)
-    }
-  }
-
-  for edit ranking in mentors { rng.shuffle(edit ranking) }
-  Shape { name: "{learner_count} learners for {mentor_count} mentors", mentors, learners }
-}
-
-// With `half` places each, two mentors trade all their learners, one rotation at a time.
+// With `half` seats each, two mentors trade all their learners, one rotation at a time.
 fn traded(half: Int) -> Shape {
-  Shape {
-    name: "two mentors who trade {2 * half} learners",
-    mentors: List.filled_by(
-      2,
-      mentor => List.filled_by(2 * half, at => (at + mentor * half) % (2 * half)),
-    ),
-    learners: List.filled_by(2 * half, learner => if learner < half { [1, 0] } else { [0, 1] }),
-  }
+  mentors =
+    List.filled_by(2, mentor => List.filled_by(2 * half, at => (at + mentor * half) % (2 * half)))
+  learners =
+    List<List<Int>>.filled_by(2 * half, learner => if learner < half { [1, 0] } else { [0, 1] })
+  Shape { name: "two mentors who trade {2 * half} learners", model: Model { mentors, learners } }
+}
+
+fn market_of(model: Model) -> Market { Market.new(model.mentors, model.learners) }
+
+fn with_capacity(model: Model, capacity: Int) -> CapacityMarket {
+  CapacityMarket.new(model.mentors, model.learners, model.mentors.map(_ => capacity))
+}
+
+// Returns the time that some work on a shape has taken, and fails if that's too long.
+fn check_time(name: Str, started: MonotonicTime) -> Duration {
+  taken = Clock.monotonic() - started
+  if taken > 5s { fail Wrong { shape: name, what: "the time" } }
+  taken
 }
 
 fn check_with_capacity(shape: Shape, capacity: Int) {
   started = Clock.monotonic()
-  market = CapacityMarket.new(shape.mentors, shape.learners, shape.mentors.map(_ => capacity))
+  market = with_capacity(shape.model, capacity)
   lowest = market.lowest_total_rank()
-  taken = Clock.monotonic() - started
-  if taken > 5s { fail Wrong { shape: shape.name, what: "the time" } }
+  taken = check_time(shape.name, started)
 
   if market.audit(lowest.pairs()) != :stable(lowest) {
     fail Wrong { shape: shape.name, what: "the audit" }
@@ -157,8 +132,7 @@ fn check_swaps_apart(size: Int) {
   market = Market.new(List.filled_by(size, k => [k, k ^ 1]), List.filled_by(size, k => [k ^ 1, k]))
   lowest =
     market.lowest_keeping_apart(List.filled_by(1000, k => Pair { mentor: 2 * k, learner: 2 * k }))
-  taken = Clock.monotonic() - started
-  if taken > 5s { fail Wrong { shape: name, what: "the time" } }
+  taken = check_time(name, started)
 
   if lowest.learner_of != List.filled_by(size, k => some(if k < 2000 { k ^ 1 } else { k }))
       or lowest.side_total(:mentors) != size + 2000
@@ -171,34 +145,29 @@ fn check_swaps_apart(size: Int) {
 
 // Weighs two chains, and then puts one more swap at the start of one, and keeps its pair apart.
 fn check_two_chains(count: Int) {
-  var shape = two_chains(count)
+  name = "two chains of {count} rotations in all"
+  model = two_chains_model(count)
   started = Clock.monotonic()
-  lowest = Market.new(shape.mentors, shape.learners).lowest_total_rank()
-  weighed = Clock.monotonic()
+  lowest = market_of(model).lowest_total_rank()
+  first = check_time(name, started)
 
-  extra = shape.mentors.size
-  shape.mentors.push([3, extra])
-  shape.learners.push([extra, 3])
-  shape.mentors[3].insert(0, extra)
-  shape.learners[3].push(extra)
-  market = Market.new(shape.mentors, shape.learners)
-  apart = market.lowest_keeping_apart([Pair { mentor: 3, learner: 3 }])
-  (first, second) = (weighed - started, Clock.monotonic() - weighed)
-  if first > 5s or second > 5s { fail Wrong { shape: shape.name, what: "the time" } }
+  restarted = Clock.monotonic()
+  apart = market_of(with_extra_swap(model)).lowest_keeping_apart([Pair { mentor: 3, learner: 3 }])
+  second = check_time(name, restarted)
 
   if lowest.total_rank() != 8 * count - 1 or apart.total_rank() != 8 * count + 3 {
-    fail Wrong { shape: shape.name, what: "the total" }
+    fail Wrong { shape: name, what: "the total" }
   }
 
-  Console.print("{shape.name}: built and weighed in {first}, and with a pair apart in {second}")
+  Console.print("{name}: built and weighed in {first}, and with a pair apart in {second}")
 }
 
 // Keeps 1,000 ranked pairs apart. The learners' favorite has none of them, so that can be done.
 fn check_scarce_apart(shape: Shape, capacity: Int) {
-  market = CapacityMarket.new(shape.mentors, shape.learners, shape.mentors.map(_ => capacity))
+  market = with_capacity(shape.model, capacity)
   favorite = market.favorite_of(:learners)
-  ranked = List.filled_by(shape.learners.size, learner => Pair {
-    mentor: shape.learners[learner][1],
+  ranked = List.filled_by(shape.model.learners.size, learner => Pair {
+    mentor: shape.model.learners[learner][1],
     learner,
   })
 
@@ -207,8 +176,7 @@ fn check_scarce_apart(shape: Shape, capacity: Int) {
 
   started = Clock.monotonic()
   lowest = market.lowest_keeping_apart(apart)
-  taken = Clock.monotonic() - started
-  if taken > 5s { fail Wrong { shape: shape.name, what: "the time" } }
+  taken = check_time(shape.name, started)
 
   if market.audit(lowest.pairs()) != :stable(lowest)
       or apart.any(pair => lowest.has(pair))
@@ -222,13 +190,13 @@ fn check_scarce_apart(shape: Shape, capacity: Int) {
 // Makes 40 requests of 1,000 ranked pairs, and finds the pairs to blame as README.md does.
 fn check_blame(shape: Shape, capacity: Int) {
   var rng = random.new(5)
-  market = CapacityMarket.new(shape.mentors, shape.learners, shape.mentors.map(_ => capacity))
+  market = with_capacity(shape.model, capacity)
   partners = market.possible_partners(:learners)
   started = Clock.monotonic()
   for _ in 0..40 {
     apart = List.filled_by(1000, _ => {
-      learner = rng.below(shape.learners.size)
-      Pair { mentor: shape.learners[learner][rng.below(10)], learner }
+      learner = rng.below(shape.model.learners.size)
+      Pair { mentor: shape.model.learners[learner][rng.below(10)], learner }
     })
 
     (first, last) = (market.favorite_of(:mentors), market.favorite_of(:learners))
@@ -239,14 +207,13 @@ fn check_blame(shape: Shape, capacity: Int) {
     }
   }
 
-  taken = Clock.monotonic() - started
-  if taken > 5s { fail Wrong { shape: shape.name, what: "the time" } }
+  taken = check_time(shape.name, started)
   Console.print("{shape.name}, with capacity {capacity}: blamed pairs in 40 requests in {taken}")
 }
 
 fn check(shape: Shape) {
   started = Clock.monotonic()
-  market = Market.new(shape.mentors, shape.learners)
+  market = market_of(shape.model)
   built = Clock.monotonic()
   lowest = market.lowest_total_rank()
   chosen = Clock.monotonic()
@@ -279,9 +246,7 @@ fn find_fault(market: Market, lowest: Pairing) -> Text? {
 // Irving and Leather's market of 16 a side has a published count, which is too many for a quick
 // test.
 fn check_count() {
-  everyone = List.filled_by(16, person => person)
-  mentors = everyone.map(mentor => everyone.map(at => mentor ^ at))
-  market = Market.new(mentors, mentors.map(ranking => ranking.reversed()))
+  market = market_of(crossed_model(16))
   if market.pairings().count() != 195_472 { fail Wrong { shape: "16 a side", what: "the count" } }
 }
 
@@ -293,10 +258,12 @@ fn main() {
   check(crossed(256 * scale))
   check(chain(10_000 * scale))
   for count in [50_000, 150_000] { check_two_chains(count * scale) }
+
+  few_mentors = scarce(500 * scale, 50_000 * scale)
   for capacity in [100, Int.max_value()] {
-    check_with_capacity(scarce(500 * scale, 50_000 * scale), capacity)
-    check_scarce_apart(scarce(500 * scale, 50_000 * scale), capacity)
-    check_blame(scarce(500 * scale, 50_000 * scale), capacity)
+    check_with_capacity(few_mentors, capacity)
+    check_scarce_apart(few_mentors, capacity)
+    check_blame(few_mentors, capacity)
   }
 
   check_with_capacity(traded(100_000 * scale), 100_000 * scale)

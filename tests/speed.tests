@@ -4,7 +4,7 @@
 import pairings { Market, Pair }
 import random
 import ./support/markets { market_of }
-import ./support/model { Model, planned_model, relay_model }
+import ./support/model { Model, planned_model, relay_model, two_chains_model, with_extra_swap }
 
 test "a long chain of rotations is weighed quickly" {
   count = 60_000
@@ -66,21 +66,8 @@ test "a long chain is weighed quickly, with few, many or all of its middle pairs
   expect market.lowest_keeping_apart(apart).total_rank() == lowest
 }
 
-// The even rotations are a chain that costs nothing. The odd ones are a chain that depends on it,
-// whose first half raises the total and whose second half lowers it.
-fn two_chains(count: Int) -> Model {
-  planned_model(
-    List.filled_by(count, i => if i % 2 == 0 { 0 } else if i < count / 2 { 1 } else { -1 }),
-    List.filled_by(count, i => {
-      earlier: List<Int> = if i % 2 == 0 { [i - 2] } else { [i - 2, i - 3] }
-      earlier.filter(required => required >= 0)
-    }),
-  )
-}
-
 test "a chain that depends on another is weighed quickly" {
-  model = two_chains(50_000)
-  lowest = market_of(model).lowest_total_rank()
+  lowest = market_of(two_chains_model(50_000)).lowest_total_rank()
   expect lowest.learner_of == List.filled_by(100_003, mentor => match mentor {
     99_996 | 99_997 => some(mentor)
     0..=99_999 => some(mentor ^ 1)
@@ -92,17 +79,10 @@ test "a chain that depends on another is weighed quickly" {
 }
 
 test "two chains are weighed quickly when keeping a pair apart leaves neither deeper" {
-  var model = two_chains(50_000)
-  extra = 100_003
-  model.mentors.push([3, extra])
-  model.learners.push([extra, 3])
-  model.mentors[3].insert(0, extra)
-  model.learners[3].push(extra)
-
-  market = market_of(model)
+  market = market_of(with_extra_swap(two_chains_model(50_000)))
   lowest = market.lowest_keeping_apart([Pair { mentor: 3, learner: 3 }])
   expect lowest.learner_of == List.filled_by(100_004, mentor => match mentor {
-    3 => some(extra)
+    3 => some(100_003)
     100_003 => some(3)
     0..=99_999 => some(mentor)
     else => none

@@ -105,6 +105,29 @@ pub fn relay_model(costs: [Int]) -> Model {
   model
 }
 
+// The even rotations are a chain that costs nothing. The odd ones are a chain that depends on it,
+// whose first half raises the total and whose second half lowers it.
+pub fn two_chains_model(count: Int) -> Model {
+  planned_model(
+    List.filled_by(count, i => if i % 2 == 0 { 0 } else if i < count / 2 { 1 } else { -1 }),
+    List.filled_by(count, i => {
+      earlier: List<Int> = if i % 2 == 0 { [i - 2] } else { [i - 2, i - 3] }
+      earlier.filter(required => required >= 0)
+    }),
+  )
+}
+
+// Adds a last mentor and learner to a `two_chains_model`, for one more swap at the start of the odd
+// chain. Keeping (3, 3) apart then leaves neither chain deeper than the other.
+pub fn with_extra_swap(take model: Model) -> Model {
+  extra = model.mentors.size
+  model.mentors.push([3, extra])
+  model.learners.push([extra, 3])
+  model.mentors[3].insert(0, extra)
+  model.learners[3].push(extra)
+  model
+}
+
 // Makes a market of either kind that's small enough to try every pairing of.
 pub fn small_model(seed: u64) -> Model {
   if seed % 3 == 0 { random_model(seed, 5) } else { contrary_model(seed, 3 + Int(seed % 3)) }
