@@ -184,3 +184,21 @@ test "every pairing within the capacities gets the model's verdict" (seed: u64) 
     }
   }
 }
+
+test "a market names a repeated mentor before the learner, and one with capacities does so after" {
+  rankings: List<List<Int>> = [[0], [1]]
+  (proposal, with_capacities) = each(
+    (pairs_of([(0, 0), (0, 7)]), "learner 7 doesn't exist"),
+    (pairs_of([(0, 0), (0, 0)]), "learner 0 is in more than one pair"),
+    (pairs_of([(0, 0), (0, 1), (9, 9)]), "mentor 0 is over their capacity of 1"),
+  )
+
+  expect refusal_of(Market.new(rankings, rankings), proposal) == "mentor 0 is in more than one pair"
+  expect capacity_refusal_of(CapacityMarket.new(rankings, rankings, [1, 1]), proposal)
+    == with_capacities
+}
+
+fn capacity_refusal_of(market: CapacityMarket, pairs: [Pair]) -> Text? {
+  _ = market.audit(pairs) catch refusal { return "{refusal}" }
+  none
+}

@@ -21,6 +21,19 @@ test "a pair that's in every stable pairing is to blame, and none is if it takes
   expect to_blame(together, first, last).is_empty()
 }
 
+test "a pair is blamed as often as it's named, and giving it up may not be enough" {
+  market = Market.new([[0, 1], [1, 0], [2]], [[1, 0], [0, 1], [2]])
+  (first, last) = (market.favorite_of(:mentors), market.favorite_of(:learners))
+  apart = pairs_of([(2, 2), (0, 0), (2, 2), (0, 1)])
+  expect market.lowest_keeping_apart(apart) fails :impossible
+  blamed = to_blame(apart, first, last)
+  expect blamed == pairs_of([(2, 2), (2, 2)])
+
+  rest = apart.filter(pair => not blamed.has(pair))
+  expect market.lowest_keeping_apart(rest) fails :impossible
+  expect to_blame(rest, first, last).is_empty()
+}
+
 test "the pairs to blame come in the order given, with capacities too" {
   market = CapacityMarket.new([[0, 1, 2], [1, 0]], [[1, 0], [0, 1], [0]], [2, 1])
   (first, last) = (market.favorite_of(:mentors), market.favorite_of(:learners))

@@ -1,6 +1,6 @@
 import pairings { CapacityMarket, Market, Pairing }
 import ./support/cohort { random_cohort }
-import ./support/markets { capacity_market_of }
+import ./support/markets { capacity_market_of, describe }
 
 // This is README.md's way.
 fn are_same(a: Pairing, b: Pairing) -> Bool { Set.of(a.pairs()) == Set.of(b.pairs()) }
@@ -25,6 +25,18 @@ test "pairings differ if somebody moved" {
   expect first.learners_by_mentor() == [[0]] and second.learners_by_mentor() == [[1]]
   expect not are_same(first, second)
   expect not are_same(first, lowest([0, 1], [[0], [0]], 2))
+}
+
+fn lowest_alone(ranking: [Int], learners: [List<Int>]) -> Pairing {
+  Market.new([ranking], learners).lowest_total_rank()
+}
+
+test "== sees partners' ranks and who is unmatched, and not the rest of a ranking" {
+  (first, second) = (lowest_alone([0, 1], [[0], []]), lowest_alone([1, 0], [[0], []]))
+  expect describe(first) == "[[0]] with 1 + 1" and describe(second) == "[[0]] with 2 + 1"
+  expect first != second and are_same(first, second)
+  expect lowest_alone([0], [[0], []]) == first
+  expect lowest_alone([0], [[0]]) != first
 }
 
 test "a comparison shows if anyone moved after a ranking is reversed and people join" (seed: u64) {

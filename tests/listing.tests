@@ -1,6 +1,6 @@
 import pairings { Market, Pair }
 import ./support/cohort { small_cohort }
-import ./support/markets { capacity_market_of, market_of }
+import ./support/markets { capacity_market_of, market_of, two_swaps }
 import ./support/model {
   contrary_model, crossed_model, medium_model, paired, rank, ring_model, small_model,
 }
@@ -15,6 +15,19 @@ test "a market where nobody can be paired has one stable pairing, and then no mo
   var listing = market.pairings()
   expect listing.next()?.pairs() == []
   expect listing.next() is none and listing.next() is none
+}
+
+test "a copy of a listing carries on from where it was copied" {
+  market = two_swaps()
+  var listing = market.pairings()
+  expect listing.next()?.learners_by_mentor() == [[0], [1], [2], [3]]
+
+  var copied = copy listing
+  rest: List<List<List<Int>>> = [[[0], [1], [3], [2]], [[1], [0], [2], [3]], [[1], [0], [3], [2]]]
+  for groups in rest { expect listing.next()?.learners_by_mentor() == groups }
+  expect listing.next() is none
+  for groups in rest { expect copied.next()?.learners_by_mentor() == groups }
+  expect copied.next() is none
 }
 
 test "Irving and Leather's markets have their published counts" {

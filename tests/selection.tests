@@ -22,6 +22,15 @@ test "of several faults, a refusal names the first unknown rotation before any r
   expect market_of(ring_model(4)).after_rotations([2, 9, 7]) fails :unknown(9)
 }
 
+test "of several unmet requirements, a refusal names the earliest rotation's" {
+  market = market_of(ring_model(5))
+  expect market.rotations().map(rotation => rotation.requires) == [[], [0], [1], [2]]
+  expect market.after_rotations([3, 1]) fails BadSelection(bad)
+    and "{bad}" == "rotation 1 can't be made without rotation 0"
+  expect market.after_rotations([3, 1, 0]) fails BadSelection(bad)
+    and "{bad}" == "rotation 3 can't be made without rotation 2"
+}
+
 test "a selection's refusal names the rotations" {
   expect "{BadSelection.unknown(3)}" == "rotation 3 doesn't exist"
   expect "{BadSelection.unmet(UnmetRequirement { rotation: 2, requires: 1 })}"

@@ -1,4 +1,4 @@
-import pairings { BadSeparation, CapacityMarket, Market, Pair, UnknownPerson }
+import pairings { BadSeparation, CapacityMarket, Market, Objections, Pair, UnknownPerson }
 import random
 import ./support/cohort { larger_cohort, one_each, small_cohort }
 import ./support/markets {
@@ -50,6 +50,16 @@ test "a request is refused if it could only be met by an unstable pairing" {
   // A mentor with a free place always has the same learners.
   roomy = CapacityMarket.new([[0, 1], [0, 1]], [[0, 1], [0, 1]], [3, 3])
   expect roomy.lowest_keeping_apart(pairs_of([(0, 1)])) fails :impossible
+}
+
+test "striking a pair out of the rankings can leave both of them unmatched" {
+  market = Market.new([[0, 1], [1, 0]], [[0, 1], [1, 0]])
+  expect market.lowest_keeping_apart(pairs_of([(0, 0)])) fails :impossible
+
+  parted = Market.new([[1], [1, 0]], [[1], [1, 0]]).lowest_total_rank()
+  expect describe(parted) == "[[], [1]] with 1 + 1"
+  expect market.audit(parted.pairs())
+    == :unstable(Objections { unranked: [], blocking: pairs_of([(0, 0)]) })
 }
 
 test "a refusal to keep pairs apart says why" {

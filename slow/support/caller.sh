@@ -7,10 +7,12 @@ work=$(mktemp -d)
 trap 'rm -rf "$work"' EXIT
 
 # Releases the file $1 as the program of a new project, and checks that it prints the file $2.
+# The file $3, if there is one, is another of its modules.
 release_and_run() (
   project=$(mktemp -d "$work/project.XXXXXX")
   stet new "$project" tool empty
   cp "$1" "$project/src/main.stet"
+  if [ $# -gt 2 ]; then cp "$3" "$project/src/"; fi
   cd "$project"
   stet add "$package" local/pairings
   stet release
