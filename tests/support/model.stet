@@ -95,7 +95,10 @@ pub fn relay_model(costs: [Int]) -> Model {
     loners = List.filled_by(cost.abs(), loner => count + loner)
     loner_count = max(loner_count, loners.size)
     model.mentors.push(if cost > 0 { [next] + loners + [number] } else { [next, number] })
-    if cost < 0 { model.learners[number] = loners + model.learners[number] }
+    if cost < 0 {
+      model.learners[number] = loners + copy model.learners[number]
+    }
+
     model.learners[number].insert(0, next)
     model.learners.push([0, next])
   }
