@@ -1,4 +1,4 @@
-// The laws for markets with capacities, in terms of the caller's own lists and calls.
+// The laws that capacities change or add, in terms of the caller's own lists and calls.
 
 part of proved
 
@@ -202,210 +202,5 @@ pub proof fn the_mentors_favorite_is_best_in_each_position(
       best[mentor],
       other[mentor],
     )
-  }
-}
-
-// The rest say the same as they do of a `Market`.
-
-pub proof fn nothing_stable_beats_the_lowest_total_with_capacities(
-  market: CapacityMarket,
-  rival: Pairing,
-) {
-  require market.is_stable(rival)
-  claim if market.lowest_total_rank() returns lowest {
-    market.is_stable(lowest) and lowest.total_rank() <= rival.total_rank()
-  }
-}
-
-pub proof fn people_are_kept_apart_whenever_they_can_be_with_capacities(
-  market: CapacityMarket,
-  pairs: [Pair],
-  rival: Pairing,
-) {
-  require market.is_stable(rival)
-  require every pair in pairs {
-    0 <= pair.mentor < rival.learner_of.size
-      and 0 <= pair.learner < rival.mentor_of.size
-      and rival.mentor_of[pair.learner] != pair.mentor
-  }
-
-  claim not (market.lowest_keeping_apart(pairs) fails _)
-  claim if market.lowest_keeping_apart(pairs) returns lowest {
-    market.is_stable(lowest) and lowest.total_rank() <= rival.total_rank() and every pair in pairs {
-      lowest.mentor_of[pair.learner] != pair.mentor
-        and lowest.learner_of[pair.mentor] != pair.learner
-    }
-  }
-}
-
-pub proof fn keeping_nobody_apart_gives_the_lowest_total_with_capacities(market: CapacityMarket) {
-  claim not (market.lowest_keeping_apart([]) fails _)
-  claim if market.lowest_total_rank() returns lowest
-      and market.lowest_keeping_apart([]) returns answer {
-    answer == lowest
-  }
-
-  if market.lowest_total_rank() returns lowest and market.lowest_keeping_apart([]) returns answer {
-    one_pairing_wins(market.lattice.rankings, lowest, [], answer, [])
-  }
-}
-
-pub proof fn order_repeats_and_unranked_pairs_are_harmless_with_capacities(
-  market: CapacityMarket,
-  mentors: [List<Int>],
-  learners: [List<Int>],
-  capacities: [Int],
-  a: [Pair],
-  b: [Pair],
-) {
-  require market.is_made_of(mentors, learners, capacities)
-  require every pair in b {
-    0 <= pair.mentor < mentors.size and 0 <= pair.learner < learners.size
-  }
-
-  require every pair: Pair {
-    if 0 <= pair.mentor < mentors.size
-        and 0 <= pair.learner < learners.size
-        and mentors[pair.mentor].has(pair.learner)
-        and learners[pair.learner].has(pair.mentor) {
-      a.has(pair) == b.has(pair)
-    }
-  }
-
-  claim if market.lowest_keeping_apart(a) returns _ { not (market.lowest_keeping_apart(b) fails _) }
-  claim if market.lowest_keeping_apart(a) returns first
-      and market.lowest_keeping_apart(b) returns second {
-    first == second
-  }
-
-  if market.lowest_keeping_apart(a) returns first {
-    prove every pair in b { not first.has(pair) } by { prove b.has(pair) }
-    people_are_kept_apart_whenever_they_can_be_with_capacities(market, b, first)
-    if market.lowest_keeping_apart(b) returns second {
-      prove every pair in a { not second.has(pair) } by { prove a.has(pair) }
-      one_pairing_wins(market.lattice.rankings, first, a, second, b)
-    }
-  }
-}
-
-pub proof fn both_favorites_show_who_is_to_blame_with_capacities(
-  market: CapacityMarket,
-  pair: Pair,
-  apart: [Pair],
-) {
-  spec is_to_blame =
-    market.favorite_of(:mentors).has(pair) and market.favorite_of(:learners).has(pair)
-  claim is_to_blame == every rival: Pairing { not market.is_stable(rival) or rival.has(pair) }
-  claim if is_to_blame and apart.has(pair) { not (market.lowest_keeping_apart(apart) returns _) }
-  claim if market.lowest_keeping_apart([pair]) fails :impossible { is_to_blame }
-
-  favorites_fix_a_pair(market.lattice, pair)
-}
-
-pub proof fn some_selection_leads_to_each_stable_pairing_with_capacities(
-  market: CapacityMarket,
-  pairing: Pairing,
-) {
-  spec numbers = range_list(0, market.lattice.rotations.size)
-    .filter(number => market.lattice.has_made(pairing, number))
-
-  require market.is_stable(pairing)
-
-  claim market.after_rotations(numbers) == pairing
-
-  prove every number in numbers { market.lattice.is_ready(pairing, number) } by {
-    made_means_ready(market.lattice, pairing, number)
-  }
-
-  prove every number: Int {
-    numbers.has(number) == market.lattice.has_made(pairing, number)
-  }
-
-  rotations_decide(market.lattice, market.after_rotations(numbers), pairing)
-}
-
-pub proof fn a_ready_rotation_starts_from_the_partners_it_names_with_capacities(
-  market: CapacityMarket,
-  numbers: [Int],
-  next: Int,
-) {
-  require 0 <= next < market.rotations().size, not numbers.has(next)
-  require every required in market.rotations()[next].requires { numbers.has(required) }
-  claim if market.after_rotations(numbers) returns pairing {
-    every exchange in market.rotations()[next].exchanges {
-      pairing.mentor_of[exchange.leaves] == exchange.mentor
-    }
-  }
-
-  if market.after_rotations(numbers) returns reached {
-    ready_means_exposed(market.lattice, reached, next)
-  }
-}
-
-pub proof fn different_selections_lead_to_different_pairings_with_capacities(
-  market: CapacityMarket,
-  a: [Int],
-  b: [Int],
-) {
-  claim if market.after_rotations(a) returns first
-      and market.after_rotations(b) returns second
-      and first == second {
-    every number in a { b.has(number) }
-  }
-}
-
-pub proof fn all_the_rotations_lead_to_the_learners_favorite_with_capacities(
-  market: CapacityMarket,
-  numbers: [Int],
-) {
-  require every number: Int {
-    numbers.has(number) == (0 <= number < market.rotations().size)
-  }
-
-  claim market.after_rotations(numbers) == market.favorite_of(:learners)
-
-  prove every number in numbers {
-    market.lattice.has_made(market.lattice.learners_favorite, number)
-  } by {
-    last_has_made(market.lattice, number)
-  }
-
-  rotations_decide(
-    market.lattice,
-    market.after_rotations(numbers),
-    market.lattice.learners_favorite,
-  )
-}
-
-pub fn every_stable_pairing_is_listed_once_with_capacities(
-  market: CapacityMarket,
-) -> List<Pairing> {
-  claim every pairing: Pairing { result.has(pairing) == market.is_stable(pairing) }
-  claim result.all_distinct(pairing => pairing)
-  claim result.first() == market.favorite_of(:mentors)
-  claim result.last() == market.favorite_of(:learners)
-
-  var listing = market.pairings()
-  var listed = List<Pairing>()
-  loop {
-    invariant every pairing: Pairing {
-      listed.has(pairing) == (market.is_stable(pairing) and not listing.has_yet_to_give(pairing))
-    }
-
-    invariant every pairing: Pairing {
-      if listing.has_yet_to_give(pairing) { market.is_stable(pairing) }
-    }
-
-    invariant if listed.first() is some(first) {
-      first == market.favorite_of(:mentors)
-    } else {
-      listing.gives_next(market.favorite_of(:mentors))
-    }
-
-    invariant listing.has_yet_to_give(market.favorite_of(:learners))
-      or (listed.last() == market.favorite_of(:learners)
-        and every pairing: Pairing { not listing.has_yet_to_give(pairing) })
-
-    listed.push(listing.next() else return listed)
   }
 }
