@@ -95,13 +95,7 @@ pub proof fn harmless_pairs_are_stable_with_capacities(
   }
 
   if market.audit(pairs) returns :unstable(objections) {
-    prove every pair: Pair { not objections.unranked.has(pair) }
-    prove every pair: Pair { not objections.blocking.has(pair) } by {
-      blocking_in_pairs(market.lattice.rankings, pairs, pair.mentor, pair.learner)
-    }
-
-    prove if objections.unranked.size > 0 { objections.unranked.has(objections.unranked[0]) }
-    prove if objections.blocking.size > 0 { objections.blocking.has(objections.blocking[0]) }
+    objections_show_a_harm(market.lattice.rankings, pairs, objections)
   }
 }
 

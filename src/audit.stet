@@ -175,21 +175,40 @@ spec fn mentors_in(pairs: [Pair], learner_count: Int) -> [Int?] {
 }
 
 // What it means to block, in terms of the pairs themselves.
-pub proof fn blocking_in_pairs(rankings: Rankings, pairs: [Pair], mentor: Int, learner: Int) {
+spec fn blocks_pairs(rankings: Rankings, pairs: [Pair], mentor: Int, learner: Int) -> Bool {
+  rank_each_other(rankings, mentor, learner)
+    and (every pair in pairs {
+      if pair.learner == learner {
+        would_rather(rankings.learners[learner], mentor, pair.mentor)
+      }
+    })
+    and (times_named(pairs, mentor) < rankings.capacities[mentor] or any pair in pairs {
+      pair.mentor == mentor and would_rather(rankings.mentors[mentor], learner, pair.learner)
+    })
+}
+
+// If people ranked their partners, an audit only objects when two would rather have each other.
+pub proof fn objections_show_a_harm(rankings: Rankings, pairs: [Pair], objections: Objections) {
+  require pairs.all_distinct(pair => pair.learner),
+    every pair in pairs { rank_each_other(rankings, pair.mentor, pair.learner) }
+  require is_verdict_on(rankings, pairs, :unstable(objections))
+  claim objections.blocking.size > 0
+    and blocks_pairs(rankings, pairs, objections.blocking[0].mentor, objections.blocking[0].learner)
+
+  prove if objections.unranked.size > 0 { objections.unranked.has(objections.unranked[0]) }
+
+  first = objections.blocking[0]
+  prove objections.blocking.has(first)
+  blocking_in_pairs(rankings, pairs, first.mentor, first.learner)
+}
+
+proof fn blocking_in_pairs(rankings: Rankings, pairs: [Pair], mentor: Int, learner: Int) {
   require pairs.all_distinct(pair => pair.learner),
     every pair in pairs { 0 <= pair.learner < rankings.learners.size }
 
   spec mentor_of = mentors_in(pairs, rankings.learners.size)
   claim if blocks(rankings, mentor_of, mentor, learner) {
-    rank_each_other(rankings, mentor, learner)
-      and (every pair in pairs {
-        if pair.learner == learner {
-          would_rather(rankings.learners[learner], mentor, pair.mentor)
-        }
-      })
-      and (times_named(pairs, mentor) < rankings.capacities[mentor] or any pair in pairs {
-        pair.mentor == mentor and would_rather(rankings.mentors[mentor], learner, pair.learner)
-      })
+    blocks_pairs(rankings, pairs, mentor, learner)
   }
 
   prove every pair in pairs { mentor_of[pair.learner] == pair.mentor }
