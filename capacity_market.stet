@@ -49,13 +49,6 @@ pub fn CapacityMarket.favorite_of(self, side: Side) -> Pairing {
 pub fn CapacityMarket.lowest_total_rank(self) -> Pairing {
   claim is_lowest(@lattice.rankings, result, [])
   claim any worst: Size { wins_ties(@lattice.rankings, result, worst, []) }
-  claim never panics except [
-    graph.ResidualNetwork.of,
-    graph.Network.edge_of_arc,
-    graph.ResidualNetwork.push_flow,
-    graph.ResidualNetwork.levels,
-    graph.ResidualNetwork.push,
-  ]
 
   lowest_total_rank(@lattice)
 }
@@ -76,18 +69,6 @@ pub fn CapacityMarket.lowest_keeping_apart(self, pairs: [Pair]) -> Pairing fails
   claim if succeeds {
     any worst: Size { wins_ties(@lattice.rankings, result, worst, pairs) }
   }
-
-  claim never panics except [
-    graph.ResidualNetwork.of,
-    graph.Network.edge_of_arc,
-    graph.ResidualNetwork.push_flow,
-    graph.ResidualNetwork.levels,
-    graph.ResidualNetwork.push,
-    graph.Graph.strongly_connected_components,
-    graph.Graph.checked,
-    graph.Components.root_of,
-    graph.components_of,
-  ]
 
   lowest_keeping_apart(@lattice, pairs)
 }

@@ -1,6 +1,9 @@
 // Finds the stable pairings of mentors with learners, and helps to choose among them.
 //
 // People are numbered from 0 on each side, in the order that their rankings were given.
+//
+// `lowest_total_rank` and `lowest_keeping_apart` can only panic inside the graph library. That's
+// claimed for both kinds of market at once, in proved_any_market.stet.
 
 pub module
 
@@ -9,7 +12,6 @@ part capacity_market
 must terminate
 must only panic explicitly
 
-import graph
 import ./src/audit
 import ./src/capacities { are_capacities, is_capacity_fault }
 import ./src/concessions { wins_ties }
@@ -83,13 +85,6 @@ pub fn Market.favorite_of(self, side: Side) -> Pairing {
 pub fn Market.lowest_total_rank(self) -> Pairing {
   claim is_lowest(@lattice.rankings, result, [])
   claim any worst: Size { wins_ties(@lattice.rankings, result, worst, []) }
-  claim never panics except [
-    graph.ResidualNetwork.of,
-    graph.Network.edge_of_arc,
-    graph.ResidualNetwork.push_flow,
-    graph.ResidualNetwork.levels,
-    graph.ResidualNetwork.push,
-  ]
 
   lowest_total_rank(@lattice)
 }
@@ -110,18 +105,6 @@ pub fn Market.lowest_keeping_apart(self, pairs: [Pair]) -> Pairing fails BadSepa
   claim if succeeds {
     any worst: Size { wins_ties(@lattice.rankings, result, worst, pairs) }
   }
-
-  claim never panics except [
-    graph.ResidualNetwork.of,
-    graph.Network.edge_of_arc,
-    graph.ResidualNetwork.push_flow,
-    graph.ResidualNetwork.levels,
-    graph.ResidualNetwork.push,
-    graph.Graph.strongly_connected_components,
-    graph.Graph.checked,
-    graph.Components.root_of,
-    graph.components_of,
-  ]
 
   lowest_keeping_apart(@lattice, pairs)
 }

@@ -5,6 +5,7 @@
 
 part proved_any_market, proved_capacities, proved_one_to_one
 
+import graph
 import ./pairings { BadSelection, BadSeparation, CapacityMarket, Listing, Market, Rotation }
 import ./src/audit { objections_show_a_harm }
 import ./src/concessions { one_pairing_wins }

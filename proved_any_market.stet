@@ -12,14 +12,38 @@ fn AnyMarket.favorite_of(self, side: Side) -> Pairing {
   }
 }
 
+// The markets' other methods claim never to panic. These two get a head start from the graph
+// library, whose own guards are only tested, so they claim it here, of all but the library's
+// maximum flow.
 fn AnyMarket.lowest_total_rank(self) -> Pairing {
+  claim never panics except [
+    graph.ResidualNetwork.of,
+    graph.Network.edge_of_arc,
+    graph.ResidualNetwork.push_flow,
+    graph.ResidualNetwork.levels,
+    graph.ResidualNetwork.push,
+  ]
+
   match self {
     :plain(market) => market.lowest_total_rank()
     :with_capacities(market) => market.lowest_total_rank()
   }
 }
 
+// This one also has the library find the circles among its requirements.
 fn AnyMarket.lowest_keeping_apart(self, pairs: [Pair]) -> Pairing fails BadSeparation {
+  claim never panics except [
+    graph.ResidualNetwork.of,
+    graph.Network.edge_of_arc,
+    graph.ResidualNetwork.push_flow,
+    graph.ResidualNetwork.levels,
+    graph.ResidualNetwork.push,
+    graph.Graph.strongly_connected_components,
+    graph.Graph.checked,
+    graph.Components.root_of,
+    graph.components_of,
+  ]
+
   match self {
     :plain(market) => market.lowest_keeping_apart(pairs)
     :with_capacities(market) => market.lowest_keeping_apart(pairs)
