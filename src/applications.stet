@@ -238,8 +238,8 @@ proof fn settled_means_favorite(
     intake.has_settled(rankings, refusals, learner)
   }
 
-  require pairing.has_places_in(rankings), pairing.mentor_of == intake.mentor_of
+  require pairing.is_ranked_by(rankings), pairing.mentor_of == intake.mentor_of
   claim is_favorite(rankings, :learners, pairing)
 
-  prove every mentor, at in pairing.mentor_places { at <= intake.cutoffs[mentor] }
+  prove every mentor, at in pairing.cutoffs { at <= intake.cutoffs[mentor] }
 }

@@ -322,7 +322,7 @@ fn check_free(side: Side, partners: [Int?], person: Int) {
 }
 
 fn find_unranked(rankings: Rankings, pairing: Pairing) -> List<Pair> {
-  proved require pairing.has_places_in(rankings)
+  proved require pairing.is_ranked_by(rankings)
   claim every pair: Pair {
     result.has(pair)
       == (pairing.has(pair) and not rank_each_other(rankings, pair.mentor, pair.learner))
@@ -356,7 +356,7 @@ fn find_unranked(rankings: Rankings, pairing: Pairing) -> List<Pair> {
 }
 
 fn find_blocking(rankings: Rankings, pairing: Pairing) -> List<Pair> {
-  proved require pairing.has_places_in(rankings)
+  proved require pairing.is_ranked_by(rankings)
   claim every pair: Pair {
     result.has(pair) == is_blocking(rankings, pairing, pair.mentor, pair.learner)
   }
@@ -366,7 +366,7 @@ fn find_blocking(rankings: Rankings, pairing: Pairing) -> List<Pair> {
   var blocking = List<Pair>()
   for mentor, ranking in rankings.mentors {
     standings = rankings.mentor_standings[mentor]
-    for at in 0..pairing.mentor_places[mentor] {
+    for at in 0..pairing.cutoffs[mentor] {
       invariant are_by_ranking(rankings, blocking)
       invariant every pair: Pair {
         blocking.has(pair)

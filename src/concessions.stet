@@ -36,8 +36,8 @@ pub spec fn concedes_at_most(rankings: Rankings, pairing: Pairing, rank_limit: I
 
 // Whether everyone who does better in `rival` has a rank within the limit in `pairing`.
 spec fn trails_within(pairing: Pairing, rival: Pairing, rank_limit: Int) -> Bool {
-  (every mentor, at in pairing.mentor_places {
-    at < rank_limit or at <= (rival.mentor_places.get(mentor) else 0)
+  (every mentor, at in pairing.cutoffs {
+    at < rank_limit or at <= (rival.cutoffs.get(mentor) else 0)
   })
     and every learner, at in pairing.learner_places {
       at < rank_limit or at <= (rival.learner_places.get(learner) else 0)
@@ -45,7 +45,7 @@ spec fn trails_within(pairing: Pairing, rival: Pairing, rank_limit: Int) -> Bool
 }
 
 pub spec fn suits_mentors(pairing: Pairing, rival: Pairing) -> Bool {
-  every mentor, at in pairing.mentor_places { at <= (rival.mentor_places.get(mentor) else 0) }
+  every mentor, at in pairing.cutoffs { at <= (rival.cutoffs.get(mentor) else 0) }
 }
 
 // Whether a set has each rotation that rescues a learner from a rank above the limit, and none that
@@ -54,7 +54,7 @@ pub spec fn is_within(lattice: Lattice, set: [Bool], rank_limit: Int) -> Bool {
   set.size == lattice.rotations.size and every number, rotation in lattice.rotations {
     every move in rotation.moves {
       if set[number] {
-        move.new_place < rank_limit
+        move.new_cutoff < rank_limit
       } else {
         standing_before(lattice.rankings, move) < rank_limit
       }
@@ -101,7 +101,7 @@ pub proof fn rotations_show_concessions(lattice: Lattice, pairing: Pairing, rank
     prove every number, rotation in lattice.rotations {
       every move in rotation.moves {
         if lattice.has_made(pairing, number) {
-          move.new_place < rank_limit
+          move.new_cutoff < rank_limit
         } else {
           standing_before(lattice.rankings, move) < rank_limit
         }
@@ -125,7 +125,7 @@ proof fn someone_concedes(lattice: Lattice, pairing: Pairing, number: Int, rank_
     trails_within(pairing, lattice.stations[number + 1], rank_limit)
   claim every move in lattice.rotations[number].moves {
     if lattice.has_made(pairing, number) {
-      move.new_place < rank_limit
+      move.new_cutoff < rank_limit
     } else {
       standing_before(lattice.rankings, move) < rank_limit
     }
@@ -153,9 +153,7 @@ proof fn nobody_concedes(lattice: Lattice, pairing: Pairing, rival: Pairing, ran
   require is_within(lattice, made_by(lattice, pairing), rank_limit)
   claim trails_within(pairing, rival, rank_limit)
 
-  prove every mentor, at in pairing.mentor_places {
-    at < rank_limit or at <= rival.mentor_places[mentor]
-  } by {
+  prove every mentor, at in pairing.cutoffs { at < rank_limit or at <= rival.cutoffs[mentor] } by {
     moved_by_a_rotation(lattice, rival, pairing)
   }
 
@@ -183,7 +181,7 @@ pub proof fn all_are_within(lattice: Lattice, set: [Bool], rank_limit: Int) {
 
   prove every number, rotation in lattice.rotations {
     every move in rotation.moves {
-      move.new_place < rank_limit and standing_before(lattice.rankings, move) < rank_limit
+      move.new_cutoff < rank_limit and standing_before(lattice.rankings, move) < rank_limit
     }
   } by {
     unfold is_step(

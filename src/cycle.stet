@@ -4,9 +4,9 @@ import ./pairing { Pairing, is_blocking, is_stable_in, learners_decide }
 import ./rankings { Rankings }
 import ./reseating { are_reseated, can_reseat, can_swap, one_swaps }
 
-// A mentor's cutoff moves down their ranking, from one place to a later one. They join the learner
-// who is there, and leave the one at `left_place`, who needn't be their worst.
-pub data Move { mentor: Int, old_place: Int, new_place: Int, left_place: Int }
+// A mentor's cutoff moves down their ranking. They join the learner who is at the new one, and
+// leave the one at `left_place`, who needn't be their worst.
+pub data Move { mentor: Int, old_cutoff: Int, new_cutoff: Int, left_place: Int }
 
 // `requires` has the numbers of earlier rotations that must be made before this one.
 pub data Rotation { moves: List<Move>, requires: List<Int> }
@@ -28,23 +28,21 @@ proof fn reseated_is_stable(rankings: Rankings, before: Pairing, pairing: Pairin
   require is_stable_in(rankings, before),
     is_cycle(rankings, moves),
     is_exposed(rankings, before, moves)
-  require pairing.has_places_in(rankings),
+  require pairing.is_ranked_by(rankings),
     is_rotated(before, pairing, moves),
     are_reseated(rankings, before.mentor_of, pairing.mentor_of, moves, :forward)
   claim is_stable_in(rankings, pairing)
   claim every learner, at in pairing.learner_places { at <= before.learner_places[learner] }
 
   prove every i, move in moves {
-    rankings.mentor_standings[move.mentor][move.new_place]
+    rankings.mentor_standings[move.mentor][move.new_cutoff]
       < before.learner_places[joined_by(rankings, move)]
   } by {
     prove displaces(rankings, move, moves[after(moves, i)])
   }
 
   // No learner did worse, and each mentor passed over only learners who refuse them.
-  prove every mentor, at in pairing.mentor_places {
-    is_refused_before(rankings, pairing, mentor, at)
-  }
+  prove every mentor, at in pairing.cutoffs { is_refused_before(rankings, pairing, mentor, at) }
 }
 
 // Takes back a cycle that led here from `before`.
@@ -76,12 +74,16 @@ pub spec fn is_cycle(rankings: Rankings, moves: [Move]) -> Bool {
 
 pub spec fn is_move(rankings: Rankings, move: Move) -> Bool {
   0 <= move.mentor < rankings.mentors.size
-    and 0 <= move.left_place <= move.old_place < move.new_place < rankings.mentors[move.mentor].size
+    and 0
+      <= move.left_place
+      <= move.old_cutoff
+      < move.new_cutoff
+      < rankings.mentors[move.mentor].size
 }
 
 pub spec fn displaces(rankings: Rankings, move: Move, next: Move) -> Bool {
   joined_by(rankings, move) == left_by(rankings, next)
-    and rankings.mentor_standings[move.mentor][move.new_place]
+    and rankings.mentor_standings[move.mentor][move.new_cutoff]
       < rankings.mentor_standings[next.mentor][next.left_place]
 }
 
@@ -90,7 +92,7 @@ pub spec fn left_by(rankings: Rankings, move: Move) -> Int {
 }
 
 pub spec fn joined_by(rankings: Rankings, move: Move) -> Int {
-  rankings.mentors[move.mentor][move.new_place]
+  rankings.mentors[move.mentor][move.new_cutoff]
 }
 
 pub spec fn after(moves: [Move], i: Int) -> Int {
@@ -105,9 +107,9 @@ pub spec fn previous(moves: [Move], i: Int) -> Int {
 // would have them.
 pub spec fn is_exposed(rankings: Rankings, pairing: Pairing, moves: [Move]) -> Bool {
   every move in moves {
-    pairing.mentor_places[move.mentor] == move.old_place
+    pairing.cutoffs[move.mentor] == move.old_cutoff
       and pairing.mentor_of[left_by(rankings, move)] == move.mentor
-      and is_refused_before(rankings, pairing, move.mentor, move.new_place)
+      and is_refused_before(rankings, pairing, move.mentor, move.new_cutoff)
   }
 }
 
@@ -120,16 +122,16 @@ pub spec fn is_refused_before(rankings: Rankings, pairing: Pairing, mentor: Int,
 
 // Whether the mentors in `moves` have made them, and no other mentor has moved.
 pub spec fn is_rotated(before: Pairing, pairing: Pairing, moves: [Move]) -> Bool {
-  pairing.mentor_places.size == before.mentor_places.size
-    and (every move in moves { pairing.mentor_places[move.mentor] == move.new_place })
-    and every mentor, at in before.mentor_places {
-      pairing.mentor_places[mentor] == at or any move in moves { move.mentor == mentor }
+  pairing.cutoffs.size == before.cutoffs.size
+    and (every move in moves { pairing.cutoffs[move.mentor] == move.new_cutoff })
+    and every mentor, at in before.cutoffs {
+      pairing.cutoffs[mentor] == at or any move in moves { move.mentor == mentor }
     }
 }
 
 pub proof fn stable_means_refused(rankings: Rankings, pairing: Pairing) {
   require is_stable_in(rankings, pairing)
-  claim every mentor, at in pairing.mentor_places {
+  claim every mentor, at in pairing.cutoffs {
     is_refused_before(rankings, pairing, mentor, min(at + 1, rankings.mentors[mentor].size))
   }
 }
@@ -154,7 +156,7 @@ pub proof fn rotated_means_reseated(
   claim every learner, at in reached.learner_places { at <= before.learner_places[learner] }
 
   prove every move in moves { reached.mentor_of[joined_by(rankings, move)] == move.mentor }
-  prove every mentor, at in before.mentor_places { at <= reached.mentor_places[mentor] }
+  prove every mentor, at in before.cutoffs { at <= reached.cutoffs[mentor] }
   prove every learner, at in reached.learner_places { at <= before.learner_places[learner] }
 }
 
@@ -179,7 +181,7 @@ proof fn there_and_back(
 ) {
   require is_stable_in(rankings, before), is_stable_in(rankings, reached), is_cycle(rankings, moves)
   require is_exposed(rankings, before, moves), is_rotated(before, reached, moves)
-  require pairing.has_places_in(rankings),
+  require pairing.is_ranked_by(rankings),
     are_reseated(rankings, reached.mentor_of, pairing.mentor_of, moves, :back)
   claim pairing == before
 

@@ -5,7 +5,7 @@ test "a rotation moves its own people, and leaves the others alone" {
   var pairing = favorite_of(rankings, :mentors)
   expect pairing.learner_of == [0, 1, 2]
 
-  moves = [0, 1].map(mentor => Move { mentor, old_place: 0, new_place: 1, left_place: 0 })
+  moves = [0, 1].map(mentor => Move { mentor, old_cutoff: 0, new_cutoff: 1, left_place: 0 })
   rotate(rankings, edit pairing, moves)
   expect pairing.learner_of == [1, 0, 2] and pairing == favorite_of(rankings, :learners)
 }
@@ -16,8 +16,8 @@ test "a mentor can leave any of their learners, and take them back" {
   rankings.set_capacities([3, 1])
   before = Pairing.new(rankings, [0, 0, 0, 1])
   moves = [
-    Move { mentor: 0, old_place: 2, new_place: 3, left_place: left },
-    Move { mentor: 1, old_place: 0, new_place: 1, left_place: 0 },
+    Move { mentor: 0, old_cutoff: 2, new_cutoff: 3, left_place: left },
+    Move { mentor: 1, old_cutoff: 0, new_cutoff: 1, left_place: 0 },
   ]
 
   var pairing = copy before

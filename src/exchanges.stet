@@ -28,7 +28,7 @@ pub fn describe_rotations(lattice: Lattice) -> List<Rotation> {
       Exchange {
         mentor: move.mentor,
         leaves: ranking[move.left_place],
-        joins: ranking[move.new_place],
+        joins: ranking[move.new_cutoff],
       }
     }),
     requires: rotation.requires,
@@ -51,7 +51,7 @@ spec fn stands_for(rankings: Rankings, exchange: Exchange, move: Move) -> Bool {
   exchange.mentor == move.mentor
     and rankings.mentors.get(move.mentor) is some(ranking)
     and ranking.get(move.left_place) == exchange.leaves
-    and ranking.get(move.new_place) == exchange.joins
+    and ranking.get(move.new_cutoff) == exchange.joins
 }
 
 // Whether each mentor moves down their ranking to the learner whom the next one leaves, and that
@@ -213,7 +213,7 @@ proof fn one_exchange(
   prove every i, move in moves {
     rotations[number].exchanges[i].joins == joined_by(lattice.rankings, move)
       and lattice.rankings.learners[joined_by(lattice.rankings, move)].get(
-        lattice.rankings.mentor_standings[move.mentor][move.new_place]
+        lattice.rankings.mentor_standings[move.mentor][move.new_cutoff]
       ) == rotations[number].exchanges[i].mentor
   } by {
     prove displaces(lattice.rankings, move, moves[after(moves, i)])

@@ -120,7 +120,7 @@ fn fewest_within(lattice: Lattice, cut: Cut, rank_limit: Int) -> List<Bool>? {
 
   chosen = try cut.smallest_with(needed)
   for number, rotation in lattice.rotations {
-    if chosen[number] and rotation.moves.any(move => move.new_place >= rank_limit) { return none }
+    if chosen[number] and rotation.moves.any(move => move.new_cutoff >= rank_limit) { return none }
   }
 
   chosen

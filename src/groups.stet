@@ -64,15 +64,15 @@ pub proof fn earlier_cutoff_is_better(
 
   spec ranking = rankings.mentors[mentor]
   claim better.size == worse.size
-  claim if first.mentor_places[mentor] <= second.mentor_places[mentor] {
+  claim if first.cutoffs[mentor] <= second.cutoffs[mentor] {
     every at in 0..better.size { place(ranking, better[at]) <= place(ranking, worse[at]) }
   }
 
   group_follows_the_ranking(rankings, first, mentor, better)
   group_follows_the_ranking(rankings, second, mentor, worse)
   loads_are_fixed(rankings, first, second, mentor)
-  cutoff = first.mentor_places[mentor]
-  if cutoff <= second.mentor_places[mentor] {
+  cutoff = first.cutoffs[mentor]
+  if cutoff <= second.cutoffs[mentor] {
     prove every learner in worse {
       if place(ranking, learner) <= cutoff { first.mentor_of[learner] == mentor }
     } by {

@@ -29,7 +29,7 @@ pub type Lattice {
     and @stations[@rotations.size] == @learners_favorite
   claim every rival: Pairing {
     if is_stable_in(@rankings, rival) {
-      every mentor, at in rival.mentor_places { is_stop(@mentors_favorite, @rotations, mentor, at) }
+      every mentor, at in rival.cutoffs { is_stop(@mentors_favorite, @rotations, mentor, at) }
     }
   }
 
@@ -42,7 +42,7 @@ pub fn Lattice.new(take rankings: Rankings) -> Lattice {
   var milestones = Milestones.new(rankings, mentors_favorite)
   var rotations = List<Rotation>()
   spec var stations: [Pairing] = [mentors_favorite]
-  for start, last_place in learners_favorite.mentor_places {
+  for start, last_cutoff in learners_favorite.cutoffs {
     invariant walk.is_sound(rankings)
       and walk.goal == learners_favorite
       and is_route(rankings, mentors_favorite, rotations, walk.pairing)
@@ -51,14 +51,14 @@ pub fn Lattice.new(take rankings: Rankings) -> Lattice {
       and stations[rotations.size] == walk.pairing
     invariant milestones.are_true(rankings, rotations) and milestones.reached == walk.pairing
 
-    while walk.pairing.mentor_places[start] < last_place {
+    while walk.pairing.cutoffs[start] < last_cutoff {
       decreases room_below(rankings, walk.pairing)
       invariant are_stations(rankings, rotations, stations)
         and stations[0] == mentors_favorite
         and stations[rotations.size] == walk.pairing
       invariant milestones.are_true(rankings, rotations) and milestones.reached == walk.pairing
       invariant every done in 0..start {
-        walk.pairing.mentor_places[done] >= learners_favorite.mentor_places[done]
+        walk.pairing.cutoffs[done] >= learners_favorite.cutoffs[done]
       }
 
       spec before = walk.pairing
@@ -74,7 +74,7 @@ pub fn Lattice.new(take rankings: Rankings) -> Lattice {
 
   prove every rival: Pairing {
     if is_stable_in(rankings, rival) {
-      every mentor, at in rival.mentor_places { at <= learners_favorite.mentor_places[mentor] }
+      every mentor, at in rival.cutoffs { at <= learners_favorite.cutoffs[mentor] }
     }
   } by {
     partners_disagree(rankings, learners_favorite, rival)
@@ -132,7 +132,7 @@ pub proof fn ready_means_exposed(lattice: Lattice, pairing: Pairing, number: Int
   moves = lattice.rotations[number].moves
   stable_means_refused(lattice.rankings, pairing)
   ready_means_unlocked(lattice, pairing, number)
-  prove every move in moves { pairing.mentor_places[move.mentor] == move.old_place }
+  prove every move in moves { pairing.cutoffs[move.mentor] == move.old_cutoff }
   prove every move in moves {
     pairing.mentor_of[left_by(lattice.rankings, move)] == move.mentor
   } by {
@@ -185,22 +185,22 @@ pub spec fn is_step(rankings: Rankings, before: Pairing, reached: Pairing, moves
 spec fn is_attained(rankings: Rankings, moves: [Move]) -> Bool {
   any pairing: Pairing {
     is_stable_in(rankings, pairing)
-      and every move in moves { pairing.mentor_places.get(move.mentor) == move.new_place }
+      and every move in moves { pairing.cutoffs.get(move.mentor) == move.new_cutoff }
   }
 }
 
 pub spec fn goes_before(earlier: [Move], later: [Move]) -> Bool {
   every a in earlier {
     every b in later {
-      if a.mentor == b.mentor { a.new_place <= b.old_place }
+      if a.mentor == b.mentor { a.new_cutoff <= b.old_cutoff }
     }
   }
 }
 
-// Whether a mentor starts at a place, or some rotation takes them there.
-pub spec fn is_stop(first: Pairing, rotations: [Rotation], mentor: Int, at: Int) -> Bool {
-  first.mentor_places.get(mentor) == at or any rotation in rotations {
-    any move in rotation.moves { move.mentor == mentor and move.new_place == at }
+// Whether a mentor starts with a cutoff, or some rotation takes them to it.
+pub spec fn is_stop(first: Pairing, rotations: [Rotation], mentor: Int, cutoff: Int) -> Bool {
+  first.cutoffs.get(mentor) == cutoff or any rotation in rotations {
+    any move in rotation.moves { move.mentor == mentor and move.new_cutoff == cutoff }
   }
 }
 
@@ -214,12 +214,12 @@ spec fn is_route(
   is_stable_in(rankings, reached)
     and are_rotations(rankings, first, rotations)
     and (every rotation in rotations {
-      every move in rotation.moves { move.new_place <= reached.mentor_places[move.mentor] }
+      every move in rotation.moves { move.new_cutoff <= reached.cutoffs[move.mentor] }
     })
     and every rival: Pairing {
       if is_stable_in(rankings, rival) {
-        every mentor, at in rival.mentor_places {
-          if at <= reached.mentor_places[mentor] { is_stop(first, rotations, mentor, at) }
+        every mentor, at in rival.cutoffs {
+          if at <= reached.cutoffs[mentor] { is_stop(first, rotations, mentor, at) }
         }
       }
     }
@@ -244,13 +244,13 @@ proof fn route_grows(
 
   exposed_means_indivisible(rankings, before, rotation.moves)
   prove are_rotations(rankings, first, rotations + [rotation])
-  prove every mentor, at in before.mentor_places { at <= reached.mentor_places[mentor] }
+  prove every mentor, at in before.cutoffs { at <= reached.cutoffs[mentor] }
 }
 
 // How many places the mentors could still move down, in all.
 spec fn room_below(rankings: Rankings, pairing: Pairing) -> Int {
   range_list(0, rankings.mentors.size)
-    .sum(mentor => rankings.mentors[mentor].size - (pairing.mentor_places.get(mentor) else 0))
+    .sum(mentor => rankings.mentors[mentor].size - (pairing.cutoffs.get(mentor) else 0))
 }
 
 proof fn cycle_uses_room(rankings: Rankings, before: Pairing, reached: Pairing, moves: [Move]) {
@@ -258,6 +258,6 @@ proof fn cycle_uses_room(rankings: Rankings, before: Pairing, reached: Pairing, 
   claim 0 <= room_below(rankings, reached) < room_below(rankings, before)
 
   unfold is_step(rankings, before, reached, moves)
-  prove every mentor, at in before.mentor_places { at <= reached.mentor_places[mentor] }
-  prove before.mentor_places[moves[0].mentor] < reached.mentor_places[moves[0].mentor]
+  prove every mentor, at in before.cutoffs { at <= reached.cutoffs[mentor] }
+  prove before.cutoffs[moves[0].mentor] < reached.cutoffs[moves[0].mentor]
 }

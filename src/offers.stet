@@ -122,7 +122,7 @@ spec fn Offers.are_sound(self, rankings: Rankings) -> Bool {
 spec fn Offers.are_needed(self, rankings: Rankings) -> Bool {
   every rival: Pairing {
     if is_stable_in(rankings, rival) {
-      every mentor, at in rival.mentor_places { @made[mentor] <= at + 1 }
+      every mentor, at in rival.cutoffs { @made[mentor] <= at + 1 }
     }
   }
 }
@@ -139,9 +139,9 @@ proof fn next_offer_is_needed(rankings: Rankings, offers: Offers, mentor: Int) {
     0 <= mentor < rankings.mentors.size,
     not offers.is_done(rankings, mentor)
   claim every rival: Pairing {
-    if is_stable_in(rankings, rival) { offers.made[mentor] <= rival.mentor_places[mentor] }
+    if is_stable_in(rankings, rival) { offers.made[mentor] <= rival.cutoffs[mentor] }
   } by {
-    if rival.mentor_places[mentor] < offers.made[mentor] {
+    if rival.cutoffs[mentor] < offers.made[mentor] {
       load_of_subset(rival.mentor_of, offers.mentor_of, mentor)
     }
   }
@@ -150,16 +150,16 @@ proof fn next_offer_is_needed(rankings: Rankings, offers: Offers, mentor: Int) {
 proof fn done_means_favorite(rankings: Rankings, offers: Offers, pairing: Pairing) {
   require offers.are_sound(rankings), offers.are_needed(rankings)
   require every mentor in 0..rankings.mentors.size { offers.is_done(rankings, mentor) }
-  require pairing.has_places_in(rankings), pairing.mentor_of == offers.mentor_of
+  require pairing.is_ranked_by(rankings), pairing.mentor_of == offers.mentor_of
   claim is_favorite(rankings, :mentors, pairing)
 
-  prove every mentor, at in pairing.mentor_places {
+  prove every mentor, at in pairing.cutoffs {
     at < offers.made[mentor] or at == offers.made[mentor] and at == rankings.mentors[mentor].size
   }
 
   prove every rival: Pairing {
     if is_stable_in(rankings, rival) {
-      every mentor, at in pairing.mentor_places { at <= rival.mentor_places[mentor] }
+      every mentor, at in pairing.cutoffs { at <= rival.cutoffs[mentor] }
     }
   } by {
     partners_disagree(rankings, rival, pairing)

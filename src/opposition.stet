@@ -12,16 +12,15 @@ import ./sums { sum_of_smaller }
 pub proof fn partners_disagree(rankings: Rankings, first: Pairing, second: Pairing) {
   require is_stable_in(rankings, first), is_stable_in(rankings, second)
   claim every mentor in 0..rankings.mentors.size {
-    if first.mentor_places[mentor] < second.mentor_places[mentor] {
-      rankings.mentors[mentor].get(second.mentor_places[mentor]) is some(learner)
+    if first.cutoffs[mentor] < second.cutoffs[mentor] {
+      rankings.mentors[mentor].get(second.cutoffs[mentor]) is some(learner)
         and second.learner_places[learner] < first.learner_places[learner]
     }
   }
 
   claim every learner in 0..rankings.learners.size {
     if first.learner_places[learner] < second.learner_places[learner] {
-      second.mentor_of[learner] is some(mentor)
-        and second.mentor_places[mentor] < first.mentor_places[mentor]
+      second.mentor_of[learner] is some(mentor) and second.cutoffs[mentor] < first.cutoffs[mentor]
     }
   }
 
@@ -47,9 +46,7 @@ pub proof fn gain_moves_a_cutoff(
     0 <= learner < rankings.learners.size
   claim if first.learner_places[learner] < second.learner_places[learner] {
     first.mentor_of[learner] is some(mentor)
-      and second.mentor_places[mentor]
-        < place(rankings.mentors[mentor], learner)
-        <= first.mentor_places[mentor]
+      and second.cutoffs[mentor] < place(rankings.mentors[mentor], learner) <= first.cutoffs[mentor]
   }
 
   claim if first.learner_places[learner] == second.learner_places[learner] {
@@ -60,7 +57,7 @@ pub proof fn gain_moves_a_cutoff(
 // A mentor who has the same cutoff in two stable pairings has the same learners.
 pub proof fn cutoff_decides(rankings: Rankings, a: Pairing, b: Pairing, mentor: Int) {
   require is_stable_in(rankings, a), is_stable_in(rankings, b), 0 <= mentor < rankings.mentors.size
-  require a.mentor_places[mentor] == b.mentor_places[mentor]
+  require a.cutoffs[mentor] == b.cutoffs[mentor]
   claim every learner, partner in a.mentor_of {
     if partner == mentor { b.mentor_of[learner] == mentor }
   } by {
@@ -73,10 +70,10 @@ pub proof fn loads_are_fixed(rankings: Rankings, a: Pairing, b: Pairing, mentor:
   require is_stable_in(rankings, a), is_stable_in(rankings, b), 0 <= mentor < rankings.mentors.size
   claim load(a.mentor_of, mentor) == load(b.mentor_of, mentor)
   claim if load(a.mentor_of, mentor) < rankings.capacities[mentor] {
-    a.mentor_places[mentor] == b.mentor_places[mentor]
+    a.cutoffs[mentor] == b.cutoffs[mentor]
   }
 
-  if a.mentor_places[mentor] == b.mentor_places[mentor] {
+  if a.cutoffs[mentor] == b.cutoffs[mentor] {
     cutoff_decides(rankings, a, b, mentor)
     cutoff_decides(rankings, b, a, mentor)
     load_of_subset(a.mentor_of, b.mentor_of, mentor)
@@ -88,7 +85,7 @@ pub proof fn loads_are_fixed(rankings: Rankings, a: Pairing, b: Pairing, mentor:
 
 pub proof fn mentors_decide(rankings: Rankings, a: Pairing, b: Pairing) {
   require is_stable_in(rankings, a), is_stable_in(rankings, b)
-  require every mentor, at in a.mentor_places { b.mentor_places[mentor] == at }
+  require every mentor, at in a.cutoffs { b.cutoffs[mentor] == at }
   claim a == b
 
   prove every learner, partner in a.mentor_of { partner == b.mentor_of[learner] } by {
@@ -101,7 +98,7 @@ pub proof fn mentors_decide(rankings: Rankings, a: Pairing, b: Pairing) {
 // learners.
 proof fn gainers_trade_among_themselves(rankings: Rankings, first: Pairing, second: Pairing) {
   require is_stable_in(rankings, first), is_stable_in(rankings, second)
-  claim every mentor, at in second.mentor_places {
+  claim every mentor, at in second.cutoffs {
     if is_gainer(first, second, mentor) { at < rankings.mentors[mentor].size }
   }
 
@@ -138,7 +135,7 @@ proof fn gainers_trade_among_themselves(rankings: Rankings, first: Pairing, seco
 }
 
 proof fn count_both_ways(rankings: Rankings, first: Pairing, second: Pairing, pairing: Pairing) {
-  require pairing.has_places_in(rankings)
+  require pairing.is_ranked_by(rankings)
   claim range_list(0, rankings.learners.size)
       .sum(learner => Int(is_with_a_gainer(first, second, pairing, learner)))
     == range_list(0, rankings.mentors.size)
@@ -153,8 +150,8 @@ proof fn count_both_ways(rankings: Rankings, first: Pairing, second: Pairing, pa
 }
 
 spec fn is_gainer(first: Pairing, second: Pairing, mentor: Int) -> Bool {
-  0 <= mentor < min(first.mentor_places.size, second.mentor_places.size)
-    and first.mentor_places[mentor] < second.mentor_places[mentor]
+  0 <= mentor < min(first.cutoffs.size, second.cutoffs.size)
+    and first.cutoffs[mentor] < second.cutoffs[mentor]
 }
 
 spec fn is_with_a_gainer(first: Pairing, second: Pairing, pairing: Pairing, learner: Int) -> Bool {

@@ -123,13 +123,13 @@ pub proof fn rotations_decide(lattice: Lattice, a: Pairing, b: Pairing) {
 // A mentor who is further down in one pairing was taken there by a rotation that only it has made.
 pub proof fn moved_by_a_rotation(lattice: Lattice, nearer: Pairing, further: Pairing) {
   require is_stable_in(lattice.rankings, nearer), is_stable_in(lattice.rankings, further)
-  claim every mentor, at in further.mentor_places {
-    if nearer.mentor_places[mentor] < at {
+  claim every mentor, at in further.cutoffs {
+    if nearer.cutoffs[mentor] < at {
       any number in 0..lattice.rotations.size {
         lattice.has_made(further, number)
           and not lattice.has_made(nearer, number)
           and any move in lattice.rotations[number].moves {
-            move.mentor == mentor and move.new_place == at
+            move.mentor == mentor and move.new_cutoff == at
           }
       }
     }

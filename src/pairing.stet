@@ -22,38 +22,39 @@ pub type Pairing {
   pub readonly learner_of: List<Int?>,
   pub readonly mentor_of: List<Int?>,
   // Each mentor's cutoff, as src/cutoffs.stet defines it.
-  internal readonly mentor_places: List<Int>,
+  internal readonly cutoffs: List<Int>,
+  // The place that each learner's mentor has in their ranking.
   internal readonly learner_places: List<Int>,
   // The rank that each learner's mentor gave them, or 0 if there's none.
   internal readonly ranks_received: List<Int>,
 }
-  where mentor_places.size == learner_of.size,
+  where cutoffs.size == learner_of.size,
     learner_places.size == mentor_of.size,
     ranks_received.size == mentor_of.size
   claim are_bounded(@ranks_received), are_bounded(@learner_places)
   claim sides_agree(@learner_of, @mentor_of)
 
-// This compares the places too, so across markets the same pairs may be unequal.
+// This compares the ranks and cutoffs too, so across markets the same pairs may be unequal.
 pub Pairing is Equal
 
 internal fn Pairing.new(rankings: Rankings, take mentor_of: List<Int?>) -> Pairing {
   proved require mentor_of.size == rankings.learners.size, fits(rankings.capacities, mentor_of)
-  claim result.mentor_of == old mentor_of and result.has_places_in(rankings)
+  claim result.mentor_of == old mentor_of and result.is_ranked_by(rankings)
 
   var learner_of = List<Int?>.filled(rankings.mentors.size, none)
-  var mentor_places = List.filled(rankings.mentors.size, 0)
+  var cutoffs = List.filled(rankings.mentors.size, 0)
   var ranks_received = List.filled(mentor_of.size, 0)
   for mentor in 0..rankings.mentors.size {
-    invariant every done in 0..mentor { is_cutoff(rankings, mentor_of, done, mentor_places[done]) }
+    invariant every done in 0..mentor { is_cutoff(rankings, mentor_of, done, cutoffs[done]) }
 
     (best, cutoff) = read_ranking(rankings, mentor_of, mentor, edit ranks_received)
     learner_of[mentor] = best
-    mentor_places[mentor] = cutoff
+    cutoffs[mentor] = cutoff
   }
 
   learner_places = find_places(rankings.learners, mentor_of)
   proof parts_are_sound(rankings, mentor_of, learner_of, learner_places, ranks_received)
-  Pairing { learner_of, mentor_of, mentor_places, learner_places, ranks_received }
+  Pairing { learner_of, mentor_of, cutoffs, learner_places, ranks_received }
 }
 
 fn find_places(rankings: [List<Int>], partners: [Int?]) -> List<Int> {
@@ -68,25 +69,15 @@ fn find_places(rankings: [List<Int>], partners: [Int?]) -> List<Int> {
 
 // Makes a cycle's moves, or takes them back.
 internal fn Pairing.reseat(edit self, rankings: Rankings, moves: [Move], way: Way) {
-  proved require @has_places_in(rankings), can_reseat(rankings, @mentor_of, moves, way)
-  claim @has_places_in(rankings)
+  proved require @is_ranked_by(rankings), can_reseat(rankings, @mentor_of, moves, way)
+  claim @is_ranked_by(rankings)
   claim are_reseated(rankings, old @mentor_of, @mentor_of, moves, way)
-  claim have_new_cutoffs(old @mentor_places, @mentor_places, moves, way)
+  claim have_new_cutoffs(old @cutoffs, @cutoffs, moves, way)
 
   spec before = self
-  move_mentors(
-    rankings,
-    moves,
-    way,
-    @mentor_of,
-    @ranks_received,
-    edit @learner_of,
-    edit @mentor_places,
-  )
+  move_mentors(rankings, moves, way, @mentor_of, @ranks_received, edit @learner_of, edit @cutoffs)
   move_learners(rankings, moves, way, edit @mentor_of, edit @learner_places, edit @ranks_received)
-  proof reseating_keeps_mentors(
-    rankings, moves, way, before, @mentor_of, @learner_of, @mentor_places,
-  )
+  proof reseating_keeps_mentors(rankings, moves, way, before, @mentor_of, @learner_of, @cutoffs)
   proof parts_are_sound(rankings, @mentor_of, @learner_of, @learner_places, @ranks_received)
 }
 
@@ -210,7 +201,7 @@ pub fn Pairing.ranks_by_mentor(self) -> List<List<Int>> {
 // and none if they're unmatched. For a mentor with several learners, it's their best one's.
 pub fn Pairing.ranks(self, side: Side) -> List<Int?> {
   claim every rankings: Rankings {
-    if @has_places_in(rankings) { are_ranks(rankings.of(side), @partners_of(side), result) }
+    if @is_ranked_by(rankings) { are_ranks(rankings.of(side), @partners_of(side), result) }
   }
 
   claim never panics
@@ -227,7 +218,7 @@ pub fn Pairing.ranks(self, side: Side) -> List<Int?> {
 // Adds up one side's ranks of all their partners. Unmatched people and free places add nothing.
 pub fn Pairing.side_total(self, side: Side) -> Int {
   claim every rankings: Rankings {
-    if @has_places_in(rankings) {
+    if @is_ranked_by(rankings) {
       result == match side {
         :mentors => sum_of_ranks_received(rankings.mentors, @mentor_of)
         :learners => sum_of_ranks(rankings.learners, @mentor_of)
@@ -239,7 +230,7 @@ pub fn Pairing.side_total(self, side: Side) -> Int {
   claim 0 <= result <= 2 * max_choices
 
   prove every rankings: Rankings {
-    if @has_places_in(rankings) {
+    if @is_ranked_by(rankings) {
       @ranks_received.sum() == sum_of_ranks_received(rankings.mentors, @mentor_of)
     }
   } by {
@@ -255,7 +246,7 @@ pub fn Pairing.side_total(self, side: Side) -> Int {
 
 pub fn Pairing.total_rank(self) -> Int {
   claim every rankings: Rankings {
-    if @has_places_in(rankings) { result == total_in(rankings, self) }
+    if @is_ranked_by(rankings) { result == total_in(rankings, self) }
   }
 
   claim never panics
@@ -289,7 +280,7 @@ spec fn are_ranks(rankings: [List<Int>], partners: [Int?], ranks: [Int?]) -> Boo
 
 // Whether a pairing is a stable one for these rankings, and has their ranks.
 pub spec fn is_stable_in(rankings: Rankings, pairing: Pairing) -> Bool {
-  pairing.has_places_in(rankings)
+  pairing.is_ranked_by(rankings)
     and are_willing(rankings, pairing.mentor_of)
     and every mentor in 0..rankings.mentors.size {
       every learner in 0..rankings.learners.size {
@@ -298,16 +289,18 @@ pub spec fn is_stable_in(rankings: Rankings, pairing: Pairing) -> Bool {
     }
 }
 
-// Whether each of two people comes before the other's place.
+// Whether the learner comes before the mentor's cutoff, and the mentor before the learner's
+// partner.
 pub spec fn is_blocking(rankings: Rankings, pairing: Pairing, mentor: Int, learner: Int) -> Bool {
   0 <= mentor < rankings.mentors.size
     and 0 <= learner < rankings.learners.size
-    and place(rankings.mentors[mentor], learner) < pairing.mentor_places[mentor]
+    and place(rankings.mentors[mentor], learner) < pairing.cutoffs[mentor]
     and place(rankings.learners[learner], mentor) < pairing.learner_places[learner]
 }
 
-internal spec fn Pairing.has_places_in(self, rankings: Rankings) -> Bool {
-  are_cutoffs(rankings, @mentor_of, @mentor_places)
+// Whether the other fields are what these rankings make of `mentor_of`.
+internal spec fn Pairing.is_ranked_by(self, rankings: Rankings) -> Bool {
+  are_cutoffs(rankings, @mentor_of, @cutoffs)
     and are_places(rankings.learners, @mentor_of, @learner_places)
     and are_best(rankings.mentors, @mentor_of, @learner_of)
     and are_received(rankings.mentors, @mentor_of, @ranks_received)
@@ -374,9 +367,9 @@ proof fn as_many_means_all(pairing: Pairing, pairs: [Pair]) {
   pigeonhole(pairs, pair => pair.learner, matched)
 }
 
-// Going by the places is the same as going by the definitions in src/stability.stet.
+// Going by the cutoffs and places is the same as going by the definitions in src/stability.stet.
 pub proof fn places_show_stability(rankings: Rankings, pairing: Pairing) {
-  require pairing.has_places_in(rankings)
+  require pairing.is_ranked_by(rankings)
   claim every mentor: Int {
     every learner: Int {
       blocks(rankings, pairing.mentor_of, mentor, learner)
@@ -388,10 +381,10 @@ pub proof fn places_show_stability(rankings: Rankings, pairing: Pairing) {
 }
 
 pub proof fn learners_decide(rankings: Rankings, a: Pairing, b: Pairing) {
-  require a.has_places_in(rankings), b.has_places_in(rankings), a.mentor_of == b.mentor_of
+  require a.is_ranked_by(rankings), b.is_ranked_by(rankings), a.mentor_of == b.mentor_of
   claim a == b
 
-  prove every mentor, at in a.mentor_places { at == b.mentor_places[mentor] }
+  prove every mentor, at in a.cutoffs { at == b.cutoffs[mentor] }
 }
 
 // With one place each, a mentor's best learner is their only one, and is at their cutoff. The
@@ -403,7 +396,7 @@ pub proof fn one_place_each(rankings: Rankings, pairing: Pairing) {
 
   claim are_returned(pairing.learner_of, pairing.mentor_of),
     are_returned(pairing.mentor_of, pairing.learner_of)
-  claim are_places(rankings.mentors, pairing.learner_of, pairing.mentor_places)
+  claim are_places(rankings.mentors, pairing.learner_of, pairing.cutoffs)
 
   prove every learner, partner in pairing.mentor_of {
     if partner is some(mentor) { pairing.learner_of[mentor] == learner }
@@ -412,7 +405,7 @@ pub proof fn one_place_each(rankings: Rankings, pairing: Pairing) {
   }
 
   prove every mentor, best in pairing.learner_of {
-    pairing.mentor_places[mentor] == place(rankings.mentors[mentor], best)
+    pairing.cutoffs[mentor] == place(rankings.mentors[mentor], best)
   } by {
     load_of_nobody(pairing.mentor_of, mentor)
   }
@@ -459,7 +452,7 @@ pub proof fn best_ranks_add_up(rankings: Rankings, pairing: Pairing) {
 }
 
 pub proof fn total_is_bounded(rankings: Rankings, pairing: Pairing) {
-  require pairing.has_places_in(rankings)
+  require pairing.is_ranked_by(rankings)
   claim 0 <= total_in(rankings, pairing) <= 4 * max_choices
 
   received_add_up(rankings.mentors, pairing.mentor_of, pairing.ranks_received)

@@ -13,6 +13,6 @@ test "a pairing shows each mentor's best learner, and counts them all" {
 }
 
 test "a cutoff is at the worst learner, unless there's a free place or no place at all" {
-  expect Pairing.new(rankings_with([2, 2]), [0, 1, 0, none]).mentor_places == [1, 4]
-  expect Pairing.new(rankings_with([0, 2]), [1, 1, none, none]).mentor_places == [-1, 1]
+  expect Pairing.new(rankings_with([2, 2]), [0, 1, 0, none]).cutoffs == [1, 4]
+  expect Pairing.new(rankings_with([0, 2]), [1, 1, none, none]).cutoffs == [-1, 1]
 }

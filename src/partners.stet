@@ -155,7 +155,7 @@ proof fn formed_on_the_route(lattice: Lattice, pairing: Pairing, pair: Pair, cou
 fn formed_by(rankings: Rankings, move: Move) -> Pair {
   proved require is_move(rankings, move)
 
-  Pair { mentor: move.mentor, learner: rankings.mentors[move.mentor][move.new_place] }
+  Pair { mentor: move.mentor, learner: rankings.mentors[move.mentor][move.new_cutoff] }
 }
 
 spec fn are_in_order(rankings: Rankings, pairs: [Pair]) -> Bool {
@@ -172,7 +172,7 @@ spec fn may_precede(rankings: Rankings, a: Pair, b: Pair) -> Bool {
 // Whether each pair is one that a pairing has, or has left behind.
 spec fn are_formed_by(rankings: Rankings, pairs: [Pair], pairing: Pairing) -> Bool {
   every pair in pairs {
-    pairing.mentor_places.get(pair.mentor) is some(at)
+    pairing.cutoffs.get(pair.mentor) is some(at)
       and mentor_place(rankings, pair) <= at
       and pairing.learner_places.get(pair.learner) is some(standing)
       and learner_place(rankings, pair) >= standing

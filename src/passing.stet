@@ -9,8 +9,8 @@ import ./rankings { Rankings }
 // Whether a pairing lies beyond a cycle, on the way from the mentors' favorite to the learners'.
 pub spec fn has_passed(pairing: Pairing, moves: [Move]) -> Bool {
   moves.size > 0
-    and 0 <= moves[0].mentor < pairing.mentor_places.size
-    and pairing.mentor_places[moves[0].mentor] > moves[0].old_place
+    and 0 <= moves[0].mentor < pairing.cutoffs.size
+    and pairing.cutoffs[moves[0].mentor] > moves[0].old_cutoff
 }
 
 // Whether every stable pairing has made all of the moves or none of them.
@@ -19,9 +19,9 @@ pub spec fn is_indivisible(rankings: Rankings, moves: [Move]) -> Bool {
     if is_stable_in(rankings, rival) {
       every move in moves {
         if has_passed(rival, moves) {
-          rival.mentor_places[move.mentor] >= move.new_place
+          rival.cutoffs[move.mentor] >= move.new_cutoff
         } else {
-          rival.mentor_places[move.mentor] <= move.old_place
+          rival.cutoffs[move.mentor] <= move.old_cutoff
         }
       }
     }
@@ -38,17 +38,16 @@ pub proof fn exposed_means_indivisible(rankings: Rankings, pairing: Pairing, mov
     if is_stable_in(rankings, rival) {
       every move in moves {
         if has_passed(rival, moves) {
-          rival.mentor_places[move.mentor] >= move.new_place
+          rival.cutoffs[move.mentor] >= move.new_cutoff
         } else {
-          rival.mentor_places[move.mentor] <= move.old_place
+          rival.cutoffs[move.mentor] <= move.old_cutoff
         }
       }
     }
   } by {
     prove every i, move in moves {
       if has_left(rival, move) {
-        rival.mentor_places[move.mentor] >= move.new_place
-          and has_left(rival, moves[after(moves, i)])
+        rival.cutoffs[move.mentor] >= move.new_cutoff and has_left(rival, moves[after(moves, i)])
       }
     } by {
       one_pushes_the_next(rankings, pairing, moves, rival, i)
@@ -63,8 +62,7 @@ pub proof fn exposed_means_indivisible(rankings: Rankings, pairing: Pairing, mov
 }
 
 spec fn has_left(pairing: Pairing, move: Move) -> Bool {
-  0 <= move.mentor < pairing.mentor_places.size
-    and pairing.mentor_places[move.mentor] > move.old_place
+  0 <= move.mentor < pairing.cutoffs.size and pairing.cutoffs[move.mentor] > move.old_cutoff
 }
 
 // A mentor who has left can't stop short, since those learners do better without them. So the
@@ -80,7 +78,7 @@ proof fn one_pushes_the_next(
     is_cycle(rankings, moves),
     is_exposed(rankings, pairing, moves)
   require is_stable_in(rankings, rival), 0 <= i < moves.size, has_left(rival, moves[i])
-  claim rival.mentor_places[moves[i].mentor] >= moves[i].new_place
+  claim rival.cutoffs[moves[i].mentor] >= moves[i].new_cutoff
     and has_left(rival, moves[after(moves, i)])
 
   partners_disagree(rankings, pairing, rival)

@@ -26,7 +26,7 @@ pub fn Milestones.new(rankings: Rankings, first: Pairing) -> Milestones {
 
   Milestones {
     reached: proof_only(first),
-    last_move: List.filled(first.mentor_places.size, none),
+    last_move: List.filled(first.cutoffs.size, none),
     refusing_since: first.learner_places.map(place => List<Int?>.filled(place, none)),
   }
 }
@@ -48,7 +48,7 @@ pub fn Milestones.required_by(
     invariant are_prerequisites(rankings, rotations, moves[..done], required)
 
     if @last_move[move.mentor] is some(number) { required.push(number) }
-    for at in move.old_place + 1..move.new_place {
+    for at in move.old_cutoff + 1..move.new_cutoff {
       invariant every number in required { 0 <= number < rotations.size }
       invariant every rival: Pairing {
         if is_stable_in(rankings, rival) {
@@ -108,10 +108,10 @@ pub fn Milestones.record(edit self, rankings: Rankings, rotations: [Rotation], r
     }
 
     learner = rankings.mentors[move.mentor][move.left_place]
-    old_place = rankings.mentor_standings[move.mentor][move.left_place]
-    prove old_place == before.learner_places[learner]
+    former_place = rankings.mentor_standings[move.mentor][move.left_place]
+    prove former_place == before.learner_places[learner]
     @last_move[move.mentor] = number
-    @refusing_since[learner][reached.learner_places[learner]..old_place].fill(number)
+    @refusing_since[learner][reached.learner_places[learner]..former_place].fill(number)
   }
 
   @reached = proof_only(reached)
@@ -131,7 +131,7 @@ pub spec fn Milestones.are_true(self, rankings: Rankings, rotations: [Rotation])
       if is_stable_in(rankings, rival) {
         (every mentor, entry in @last_move {
           has_reached(rival, rotations, entry)
-            == (rival.mentor_places[mentor] >= @reached.mentor_places[mentor])
+            == (rival.cutoffs[mentor] >= @reached.cutoffs[mentor])
         })
           and every learner, since in @refusing_since {
             rival.learner_places[learner] <= since.size
@@ -171,12 +171,12 @@ pub spec fn has_passed_all(pairing: Pairing, rotations: [Rotation], numbers: [In
 }
 
 pub spec fn is_unlocked(rankings: Rankings, pairing: Pairing, moves: [Move]) -> Bool {
-  every move in moves { is_free_up_to(rankings, pairing, move, move.new_place) }
+  every move in moves { is_free_up_to(rankings, pairing, move, move.new_cutoff) }
 }
 
 // Whether a mentor has reached a move's start, and is refused from there until the place `end`.
 pub spec fn is_free_up_to(rankings: Rankings, pairing: Pairing, move: Move, end: Int) -> Bool {
-  pairing.mentor_places[move.mentor] >= move.old_place and every at in move.old_place + 1..end {
+  pairing.cutoffs[move.mentor] >= move.old_cutoff and every at in move.old_cutoff + 1..end {
     pairing.learner_places[rankings.mentors[move.mentor][at]]
       <= rankings.mentor_standings[move.mentor][at]
   }

@@ -20,7 +20,7 @@ pub spec fn is_favorite(rankings: Rankings, side: Side, pairing: Pairing) -> Boo
   is_stable_in(rankings, pairing) and every rival: Pairing {
     if is_stable_in(rankings, rival) {
       match side {
-        :mentors => every mentor, at in pairing.mentor_places { at <= rival.mentor_places[mentor] }
+        :mentors => every mentor, at in pairing.cutoffs { at <= rival.cutoffs[mentor] }
         :learners => every learner, at in pairing.learner_places {
           at <= rival.learner_places[learner]
         }

@@ -11,16 +11,16 @@ pub type Way = forward | back
 
 // The place of the learner whom the mentor gives up.
 pub fn Way.lost(self, move: Move) -> Int {
-  if self is :forward { move.left_place } else { move.new_place }
+  if self is :forward { move.left_place } else { move.new_cutoff }
 }
 
 // The place of the learner whom they get.
 pub fn Way.won(self, move: Move) -> Int {
-  if self is :forward { move.new_place } else { move.left_place }
+  if self is :forward { move.new_cutoff } else { move.left_place }
 }
 
 pub fn Way.cutoff(self, move: Move) -> Int {
-  if self is :forward { move.new_place } else { move.old_place }
+  if self is :forward { move.new_cutoff } else { move.old_cutoff }
 }
 
 pub fn move_learners(
@@ -108,15 +108,15 @@ inline fn best_after(
 // These three are `lost`, `won` and `cutoff` for the specs below, which mustn't call ordinary code.
 // A caller's release wouldn't take that to return, and so couldn't prove that any loop ends.
 spec fn Way.place_lost(self, move: Move) -> Int {
-  if self is :forward { move.left_place } else { move.new_place }
+  if self is :forward { move.left_place } else { move.new_cutoff }
 }
 
 spec fn Way.place_won(self, move: Move) -> Int {
-  if self is :forward { move.new_place } else { move.left_place }
+  if self is :forward { move.new_cutoff } else { move.left_place }
 }
 
 spec fn Way.cutoff_after(self, move: Move) -> Int {
-  if self is :forward { move.new_place } else { move.old_place }
+  if self is :forward { move.new_cutoff } else { move.old_cutoff }
 }
 
 pub spec fn Way.given_up(self, rankings: Rankings, move: Move) -> Int {
@@ -246,9 +246,9 @@ pub proof fn reseating_keeps_mentors(
   learner_of: [Int?],
   cutoffs: [Int],
 ) {
-  require before.has_places_in(rankings), can_reseat(rankings, before.mentor_of, moves, way)
+  require before.is_ranked_by(rankings), can_reseat(rankings, before.mentor_of, moves, way)
   require are_reseated(rankings, before.mentor_of, mentor_of, moves, way),
-    have_new_cutoffs(before.mentor_places, cutoffs, moves, way)
+    have_new_cutoffs(before.cutoffs, cutoffs, moves, way)
   require will_be_best(rankings, before.mentor_of, before.learner_of, learner_of, moves, way)
   claim are_cutoffs(rankings, mentor_of, cutoffs), are_best(rankings.mentors, mentor_of, learner_of)
 
@@ -324,7 +324,7 @@ proof fn swap_is_read_right(
 }
 
 proof fn same_is_read_right(rankings: Rankings, before: Pairing, mentor_of: [Int?], mentor: Int) {
-  require before.has_places_in(rankings),
+  require before.is_ranked_by(rankings),
     mentor_of.size == before.mentor_of.size,
     0 <= mentor < rankings.mentors.size
   require every learner, partner in mentor_of {
@@ -336,7 +336,7 @@ proof fn same_is_read_right(rankings: Rankings, before: Pairing, mentor_of: [Int
     mentor_of,
     mentor,
     before.learner_of[mentor],
-    before.mentor_places[mentor],
+    before.cutoffs[mentor],
   )
 
   unfold are_best(rankings.mentors, before.mentor_of, before.learner_of)

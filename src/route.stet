@@ -38,7 +38,7 @@ pub proof fn route_step(lattice: Lattice, pairing: Pairing, number: Int) {
       place_by(lattice, pairing, number, left_by(rankings, move))
           == rankings.mentor_standings[move.mentor][move.left_place]
         and place_by(lattice, pairing, number + 1, joined_by(rankings, move))
-          == rankings.mentor_standings[move.mentor][move.new_place]
+          == rankings.mentor_standings[move.mentor][move.new_cutoff]
     }
   }
 
@@ -74,7 +74,7 @@ pub proof fn step_for_learners(
     before.learner_places[left_by(rankings, move)]
         == rankings.mentor_standings[move.mentor][move.left_place]
       and reached.learner_places[joined_by(rankings, move)]
-        == rankings.mentor_standings[move.mentor][move.new_place]
+        == rankings.mentor_standings[move.mentor][move.new_cutoff]
   }
 
   claim every move in moves {

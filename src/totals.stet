@@ -39,9 +39,9 @@ fn change_in_total(rankings: Rankings, moves: [Move]) -> Int {
     invariant change == change_of(rankings, moves[..done])
 
     standings = rankings.mentor_standings[move.mentor]
-    change += move.new_place
+    change += move.new_cutoff
       - move.left_place
-      + standings[move.new_place]
+      + standings[move.new_cutoff]
       - standings[move.left_place]
   }
 
@@ -70,7 +70,7 @@ pub spec fn made_by(lattice: Lattice, pairing: Pairing) -> [Bool] {
 
 spec fn change_of(rankings: Rankings, moves: [Move]) -> Int {
   moves.sum(
-    move => both_ranks(rankings, move.mentor, move.new_place)
+    move => both_ranks(rankings, move.mentor, move.new_cutoff)
       - both_ranks(rankings, move.mentor, move.left_place)
   )
 }
@@ -236,7 +236,7 @@ proof fn only_movers_count(
       and before(left_by(rankings, move))
         == ranks_with(rankings, left_by(rankings, move), standings[move.left_place])
       and reached(joined_by(rankings, move))
-        == ranks_with(rankings, joined_by(rankings, move), standings[move.new_place])
+        == ranks_with(rankings, joined_by(rankings, move), standings[move.new_cutoff])
   }
 
   require every learner in 0..rankings.learners.size {
@@ -256,10 +256,10 @@ proof fn only_movers_count(
   same_people_count(rankings.learners.size, left, joined, before, reached)
   prove every i, move in moves {
     before(left[i]) == both_ranks(rankings, move.mentor, move.left_place)
-      and reached(joined[i]) == both_ranks(rankings, move.mentor, move.new_place)
+      and reached(joined[i]) == both_ranks(rankings, move.mentor, move.new_cutoff)
   } by {
     either_side_counts(rankings, move.mentor, move.left_place)
-    either_side_counts(rankings, move.mentor, move.new_place)
+    either_side_counts(rankings, move.mentor, move.new_cutoff)
   }
 
   prove left.sum(before) == moves.sum(move => both_ranks(rankings, move.mentor, move.left_place))

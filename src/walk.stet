@@ -76,9 +76,7 @@ pub fn Walk.advance(edit self, rankings: Rankings, start: Int) -> List<Move> {
 
   spec before = @pairing
   rotate(rankings, edit @pairing, moves)
-  prove every i in 0..first {
-    @pairing.mentor_places[whole[i].mentor] == whole[i].old_place
-  }
+  prove every i in 0..first { @pairing.cutoffs[whole[i].mentor] == whole[i].old_cutoff }
 
   prove every i in 0..first {
     @pairing.mentor_of[left_by(rankings, whole[i])] == whole[i].mentor
@@ -87,7 +85,7 @@ pub fn Walk.advance(edit self, rankings: Rankings, start: Int) -> List<Move> {
   }
 
   prove every i, move in @path {
-    @pairing.mentor_places[whole[i + 1].mentor] == whole[i + 1].old_place
+    @pairing.cutoffs[whole[i + 1].mentor] == whole[i + 1].old_cutoff
       and @pairing.mentor_of[joined_by(rankings, move)] == whole[i + 1].mentor
   }
 
@@ -107,11 +105,16 @@ fn Walk.extend_to_cycle(edit self, rankings: Rankings, start: Int) -> Int {
     mentor = if @path.last() is some(last) { @displaced_by(rankings, last) } else { start }
     if @index_in_path[mentor] is some(index) { return index }
 
-    new_place = @next_acceptance(rankings, mentor)
+    new_cutoff = @next_acceptance(rankings, mentor)
     @index_in_path[mentor] = @path.size
-    old_place = @pairing.mentor_places[mentor]
-    left_place = if @path.last() is some(last) { @place_lost_to(rankings, last) } else { old_place }
-    @path.push(Move { mentor, old_place, new_place, left_place })
+    old_cutoff = @pairing.cutoffs[mentor]
+    left_place = if @path.last() is some(last) {
+      @place_lost_to(rankings, last)
+    } else {
+      old_cutoff
+    }
+
+    @path.push(Move { mentor, old_cutoff, new_cutoff, left_place })
   }
 }
 
@@ -123,7 +126,7 @@ fn Walk.displaced_by(self, rankings: Rankings, move: Move) -> Int {
   proof stable_means_refused(rankings, @goal)
   proof partners_disagree(rankings, @pairing, @goal)
   proof partners_disagree(rankings, @goal, @pairing)
-  learner = rankings.mentors[move.mentor][move.new_place]
+  learner = rankings.mentors[move.mentor][move.new_cutoff]
   @pairing.mentor_of[learner] else never
 }
 
@@ -131,14 +134,14 @@ fn Walk.displaced_by(self, rankings: Rankings, move: Move) -> Int {
 fn Walk.place_lost_to(self, rankings: Rankings, move: Move) -> Int {
   proved require is_stable_in(rankings, @pairing), is_move(rankings, move)
   claim if @pairing.mentor_of[joined_by(rankings, move)] is some(mentor) {
-    0 <= result <= @pairing.mentor_places[mentor]
+    0 <= result <= @pairing.cutoffs[mentor]
       and result < rankings.mentors[mentor].size
       and rankings.mentors[mentor][result] == joined_by(rankings, move)
       and rankings.mentor_standings[mentor][result]
         == @pairing.learner_places[joined_by(rankings, move)]
   }
 
-  @pairing.ranks_received[rankings.mentors[move.mentor][move.new_place]] - 1
+  @pairing.ranks_received[rankings.mentors[move.mentor][move.new_cutoff]] - 1
 }
 
 // Returns the place of a mentor's first choice who would leave their partner for that mentor.
@@ -147,14 +150,14 @@ fn Walk.next_acceptance(edit self, rankings: Rankings, mentor: Int) -> Int {
   claim @is_sound(rankings) and identical(self, Walk { ..old self, refusals: @refusals })
   claim @is_open(rankings, Move {
     mentor,
-    old_place: @pairing.mentor_places[mentor],
-    new_place: result,
-    left_place: @pairing.mentor_places[mentor],
+    old_cutoff: @pairing.cutoffs[mentor],
+    new_cutoff: result,
+    left_place: @pairing.cutoffs[mentor],
   })
 
   // Their partner in the goal would have them, if nobody earlier will.
   proof partners_disagree(rankings, @pairing, @goal)
-  prove @pairing.mentor_places[mentor] >= 0 by { load_of_nobody(@pairing.mentor_of, mentor) }
+  prove @pairing.cutoffs[mentor] >= 0 by { load_of_nobody(@pairing.mentor_of, mentor) }
 
   ranking = rankings.mentors[mentor]
   standings = rankings.mentor_standings[mentor]
@@ -187,17 +190,17 @@ pub spec fn Walk.is_sound(self, rankings: Rankings) -> Bool {
 }
 
 pub spec fn Walk.can_move(self, mentor: Int) -> Bool {
-  0 <= mentor < min(@pairing.mentor_places.size, @goal.mentor_places.size)
-    and @pairing.mentor_places[mentor] < @goal.mentor_places[mentor]
+  0 <= mentor < min(@pairing.cutoffs.size, @goal.cutoffs.size)
+    and @pairing.cutoffs[mentor] < @goal.cutoffs[mentor]
 }
 
 // Whether a move takes a mentor from where they are to the first choice who would have them.
 spec fn Walk.is_open(self, rankings: Rankings, move: Move) -> Bool {
   is_move(rankings, move)
     and @can_move(move.mentor)
-    and @pairing.mentor_places[move.mentor] == move.old_place
+    and @pairing.cutoffs[move.mentor] == move.old_cutoff
     and @pairing.mentor_of[left_by(rankings, move)] == move.mentor
-    and is_refused_before(rankings, @pairing, move.mentor, move.new_place)
-    and rankings.mentor_standings[move.mentor][move.new_place]
+    and is_refused_before(rankings, @pairing, move.mentor, move.new_cutoff)
+    and rankings.mentor_standings[move.mentor][move.new_cutoff]
       < @pairing.learner_places[joined_by(rankings, move)]
 }
