@@ -75,12 +75,12 @@ fn main() {
     mentor 2 has learners [2]
 
 It has all of a `Market`'s methods, and returns the same types.
-- A mentor would rather have a learner whom they ranked if they have a free place, or hold someone
+- A mentor would rather have a learner whom they ranked if they have a free seat, or hold someone
   whom they ranked lower or left unranked.
 - A pairing's `learners_by_mentor()` and `ranks_by_mentor()` give each mentor's learners and their
   ranks, best first. `pairs()` goes by mentor and then in that order. `learner_of` and
   `ranks(:mentors)` show just each mentor's best.
-- Each pair adds both people's ranks to the total, and a free place adds nothing. In a tie, a mentor
+- Each pair adds both people's ranks to the total, and a free seat adds nothing. In a tie, a mentor
   counts their worst learner, unless they have the same learners as in the mentors' favorite.
 - In a rotation, each mentor leaves one learner, who needn't be their worst, and joins one.
 - `CapacityMarket.new` fails with a `BadRanking`, or else with `BadCapacities` if there isn't one
@@ -225,7 +225,7 @@ These hold for a `Market`, whatever the rankings.
 All of that is proved of a `CapacityMarket` too, whatever the capacities, except that a mentor may
 have several partners, and totals, ties and refusals are as its section says. So is this:
 - No returned pairing puts a mentor over capacity.
-- Each mentor has equally many learners in every stable pairing, and a mentor with a free place has
+- Each mentor has equally many learners in every stable pairing, and a mentor with a free seat has
   the very same learners in all of them.
 - In the mentors' favorite, each mentor's best learner, second best and so on are as good as in any
   stable pairing.

@@ -10,14 +10,14 @@ import ./pairings { BadSelection, BadSeparation, CapacityMarket, Listing, Market
 import ./src/audit { objections_show_a_harm }
 import ./src/concessions { one_pairing_wins }
 import ./src/groups {
-  earlier_cutoff_is_better, free_place_fixes_the_group, group_follows_the_ranking,
+  earlier_cutoff_is_better, free_seat_fixes_the_group, group_follows_the_ranking,
   pairs_follow_the_rankings, rank_in,
 }
 import ./src/lattice { Lattice, ready_means_exposed }
 import ./src/opposition { loads_are_fixed, partners_disagree }
 import ./src/order { made_means_ready, rotations_decide }
 import ./src/pairing {
-  Pair, Pairing, best_ranks_add_up, is_blocking, is_stable_in, one_place_each,
+  Pair, Pairing, best_ranks_add_up, is_blocking, is_stable_in, one_seat_each,
   unmatched_means_no_load,
 }
 import ./src/rankings { Rankings, Side }

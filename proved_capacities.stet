@@ -162,7 +162,7 @@ pub proof fn a_mentor_always_has_as_many_learners(
   }
 
   if first.learners_by_mentor() returns a and second.learners_by_mentor() returns b {
-    free_place_fixes_the_group(market.lattice.rankings, first, second, mentor, a[mentor], b[mentor])
+    free_seat_fixes_the_group(market.lattice.rankings, first, second, mentor, a[mentor], b[mentor])
   }
 }
 

@@ -1,4 +1,4 @@
-// A mentor's capacity is the most learners that they take.
+// A mentor's capacity is the most learners that they take, and they have a *seat* for each.
 
 import ./rankings { choice_count, max_choices }
 

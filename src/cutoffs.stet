@@ -1,7 +1,7 @@
 // The mentors' side of a pairing, as it follows from each learner's mentor.
 //
 // A mentor's *cutoff* is the place of their worst learner, or the end of their ranking if they have
-// a free place, or -1 if their capacity is 0. They would rather have just the learners before it,
+// a free seat, or -1 if their capacity is 0. They would rather have just the learners before it,
 // so it does for a mentor what the place of their one partner does for a learner.
 
 import ./loads { load_before, load_down_a_ranking, load_of_nobody, whole_load_before }

@@ -1,4 +1,4 @@
-// The rotations as callers see them, with people in place of places.
+// The rotations as callers see them, which name people and not places.
 
 import ./cycle { Move, after, displaces, is_cycle, joined_by }
 import ./lattice { Lattice }

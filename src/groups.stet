@@ -100,7 +100,7 @@ proof fn leads_at(ranking: [Int], cutoff: Int, better: [Int], worse: [Int], at: 
   if at > 0 { leads_at(ranking, cutoff, better, worse, at - 1) }
 }
 
-pub proof fn free_place_fixes_the_group(
+pub proof fn free_seat_fixes_the_group(
   rankings: Rankings,
   first: Pairing,
   second: Pairing,

@@ -52,7 +52,7 @@ pub fn Lattice.new(take rankings: Rankings) -> Lattice {
     invariant milestones.are_true(rankings, rotations) and milestones.reached == walk.pairing
 
     while walk.pairing.cutoffs[start] < last_cutoff {
-      decreases room_below(rankings, walk.pairing)
+      decreases places_below(rankings, walk.pairing)
       invariant are_stations(rankings, rotations, stations)
         and stations[0] == mentors_favorite
         and stations[rotations.size] == walk.pairing
@@ -65,7 +65,7 @@ pub fn Lattice.new(take rankings: Rankings) -> Lattice {
       moves = walk.advance(rankings, start)
       rotation = Rotation { moves, requires: milestones.required_by(rankings, rotations, moves) }
       proof route_grows(rankings, mentors_favorite, rotations, before, rotation, walk.pairing)
-      proof cycle_uses_room(rankings, before, walk.pairing, rotation.moves)
+      proof cycle_moves_down(rankings, before, walk.pairing, rotation.moves)
       spec stations = stations + [walk.pairing]
       rotations.push(rotation)
       milestones.record(rankings, rotations, walk.pairing)
@@ -248,14 +248,14 @@ proof fn route_grows(
 }
 
 // How many places the mentors could still move down, in all.
-spec fn room_below(rankings: Rankings, pairing: Pairing) -> Int {
+spec fn places_below(rankings: Rankings, pairing: Pairing) -> Int {
   range_list(0, rankings.mentors.size)
     .sum(mentor => rankings.mentors[mentor].size - (pairing.cutoffs.get(mentor) else 0))
 }
 
-proof fn cycle_uses_room(rankings: Rankings, before: Pairing, reached: Pairing, moves: [Move]) {
+proof fn cycle_moves_down(rankings: Rankings, before: Pairing, reached: Pairing, moves: [Move]) {
   require is_step(rankings, before, reached, moves)
-  claim 0 <= room_below(rankings, reached) < room_below(rankings, before)
+  claim 0 <= places_below(rankings, reached) < places_below(rankings, before)
 
   unfold is_step(rankings, before, reached, moves)
   prove every mentor, at in before.cutoffs { at <= reached.cutoffs[mentor] }

@@ -1,4 +1,4 @@
-// Deferred acceptance in which the mentors propose. Each offers their free places to their choices
+// Deferred acceptance in which the mentors propose. Each offers their free seats to their choices
 // in turn, and each learner keeps the best offer so far.
 
 import ./loads { load_of_one, load_of_subset, loads_after_a_change }
@@ -28,7 +28,7 @@ pub fn mentors_propose(rankings: Rankings) -> Pairing {
     while offers.room[newcomer] > 0 and offers.made[newcomer] < rankings.mentors[newcomer].size {
       decreases rankings.mentors[newcomer].size - offers.made[newcomer]
 
-      offers.fill_a_place(rankings, newcomer)
+      offers.fill_a_seat(rankings, newcomer)
     }
   }
 
@@ -38,8 +38,8 @@ pub fn mentors_propose(rankings: Rankings) -> Pairing {
   pairing
 }
 
-// Offers one of a mentor's places. If its taker leaves another mentor, that one offers theirs next.
-fn Offers.fill_a_place(edit self, rankings: Rankings, newcomer: Int) {
+// Offers one of a mentor's seats. If its taker leaves another mentor, that one offers theirs next.
+fn Offers.fill_a_seat(edit self, rankings: Rankings, newcomer: Int) {
   proved require @are_sound(rankings),
     @are_needed(rankings),
     0 <= newcomer < rankings.mentors.size,
@@ -63,7 +63,7 @@ fn Offers.fill_a_place(edit self, rankings: Rankings, newcomer: Int) {
   }
 }
 
-// Makes a mentor's next offer, and returns who is left with a place to fill, if anyone is.
+// Makes a mentor's next offer, and returns who is left with a seat to fill, if anyone is.
 fn Offers.offer(edit self, rankings: Rankings, mentor: Int) -> Int? {
   proved require @are_sound(rankings),
     @are_needed(rankings),
@@ -131,7 +131,7 @@ spec fn Offers.is_done(self, rankings: Rankings, mentor: Int) -> Bool {
   @room[mentor] == 0 or @made[mentor] == rankings.mentors[mentor].size
 }
 
-// If a stable pairing filled a mentor's places from their offers so far, they'd hold all of those
+// If a stable pairing filled a mentor's seats from their offers so far, they'd hold all of those
 // learners now, and would have no room.
 proof fn next_offer_is_needed(rankings: Rankings, offers: Offers, mentor: Int) {
   require offers.are_sound(rankings),

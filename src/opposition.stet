@@ -7,7 +7,7 @@ import ./rankings { Rankings }
 import ./stability { load, place }
 import ./sums { sum_of_smaller }
 
-// Anyone who does better in `first` has no free place in `second`, where their worst partner does
+// Anyone who does better in `first` has no free seat in `second`, where their worst partner does
 // better.
 pub proof fn partners_disagree(rankings: Rankings, first: Pairing, second: Pairing) {
   require is_stable_in(rankings, first), is_stable_in(rankings, second)

@@ -215,7 +215,7 @@ pub fn Pairing.ranks(self, side: Side) -> List<Int?> {
   }
 }
 
-// Adds up one side's ranks of all their partners. Unmatched people and free places add nothing.
+// Adds up one side's ranks of all their partners. Unmatched people and free seats add nothing.
 pub fn Pairing.side_total(self, side: Side) -> Int {
   claim every rankings: Rankings {
     if @is_ranked_by(rankings) {
@@ -387,9 +387,9 @@ pub proof fn learners_decide(rankings: Rankings, a: Pairing, b: Pairing) {
   prove every mentor, at in a.cutoffs { at == b.cutoffs[mentor] }
 }
 
-// With one place each, a mentor's best learner is their only one, and is at their cutoff. The
+// With one seat each, a mentor's best learner is their only one, and is at their cutoff. The
 // `about` gives these facts to callers' own proofs about a `Market`, which can't name this lemma.
-pub proof fn one_place_each(rankings: Rankings, pairing: Pairing) {
+pub proof fn one_seat_each(rankings: Rankings, pairing: Pairing) {
   about is_stable_in(rankings, pairing)
 
   require rankings.is_one_to_one(), is_stable_in(rankings, pairing)

@@ -12,7 +12,7 @@ test "a pairing shows each mentor's best learner, and counts them all" {
   expect pairing.side_total(:mentors) == 5 and pairing.side_total(:learners) == 4
 }
 
-test "a cutoff is at the worst learner, unless there's a free place or no place at all" {
+test "a cutoff is at the worst learner, unless there's a free seat or no seat at all" {
   expect Pairing.new(rankings_with([2, 2]), [0, 1, 0, none]).cutoffs == [1, 4]
   expect Pairing.new(rankings_with([0, 2]), [1, 1, none, none]).cutoffs == [-1, 1]
 }

@@ -1,4 +1,4 @@
-test "each side's favorite fills the mentors' places its own way" {
+test "each side's favorite fills the mentors' seats its own way" {
   var rankings = Rankings.new([[0, 1, 2, 3], [2, 3, 1, 0]], [[1, 0], [1, 0], [0, 1], [0, 1]])
   rankings.set_capacities([3, 1])
   expect favorite_of(rankings, :mentors).mentor_of == [0, 0, 0, 1]

@@ -2,7 +2,7 @@
 // none of them is compiled.
 //
 // `mentor_of` has an entry for each learner, which is none for someone unmatched. That's the whole
-// of a pairing, since a mentor's places aren't numbered.
+// of a pairing, since a mentor's seats aren't numbered.
 
 import ./rankings { Rankings }
 

@@ -114,7 +114,7 @@ test "an audit passes a stable proposal in any order" {
   expect market.audit(pairs_of([(1, 1), (0, 0), (0, 2)])) == :stable(market.favorite_of(:mentors))
 }
 
-test "a mentor objects if they hold someone worse, have a free place, or hold someone unranked" {
+test "a mentor objects if they hold someone worse, have a free seat, or hold someone unranked" {
   market = scarce_market([2, 1])
   expect market.audit(pairs_of([(0, 0), (0, 1), (1, 2)]))
     == :unstable(Objections { unranked: [], blocking: pairs_of([(0, 2)]) })

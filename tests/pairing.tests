@@ -3,7 +3,7 @@ import ./support/cohort { larger_cohort, learners_in }
 import ./support/markets { capacity_market_of, describe_all, scarce_market }
 import ./support/model { rank }
 
-test "a mentor takes learners up to their capacity, and free places add nothing" {
+test "a mentor takes learners up to their capacity, and free seats add nothing" {
   expect describe_all(scarce_market([2, each(1, 2)])) == ["[[2, 0], [1]] with 5 + 4"]
   expect describe_all(scarce_market([0, 2])) == ["[[], [0, 1]] with 3 + 4"]
   expect describe_all(scarce_market([Int.max_value(), 1])) == ["[[2, 0, 1, 3], []] with 10 + 4"]

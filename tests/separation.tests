@@ -47,7 +47,7 @@ test "a request is refused if it could only be met by an unstable pairing" {
   // Either of these pairs can be kept apart, but only by making the other.
   expect two_swaps().lowest_keeping_apart(pairs_of([(2, 2), (3, 2)])) fails :impossible
 
-  // A mentor with a free place always has the same learners.
+  // A mentor with a free seat always has the same learners.
   roomy = CapacityMarket.new([[0, 1], [0, 1]], [[0, 1], [0, 1]], [3, 3])
   expect roomy.lowest_keeping_apart(pairs_of([(0, 1)])) fails :impossible
 }

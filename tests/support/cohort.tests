@@ -16,7 +16,7 @@ pub fn random_cohort(seed: u64, most: Int) -> Cohort {
   Cohort { model, capacities }
 }
 
-// Has about as many places as learners, and many stable pairings, since each learner tends to
+// Has about as many seats as learners, and many stable pairings, since each learner tends to
 // prefer the mentors who think least of them.
 pub fn contrary_cohort(seed: u64, mentor_count: Int, learner_count: Int) -> Cohort {
   var rng = random.new(seed)
