@@ -11,7 +11,7 @@ import ./src/audit { objections_show_a_harm }
 import ./src/concessions { one_pairing_wins }
 import ./src/groups {
   earlier_cutoff_is_better, free_seat_fixes_the_group, group_follows_the_ranking,
-  pairs_follow_the_rankings, rank_in,
+  pairs_follow_the_rankings, rank_given,
 }
 import ./src/lattice { Lattice, ready_means_exposed }
 import ./src/opposition { loads_are_fixed, partners_disagree }

@@ -133,9 +133,10 @@ pub proof fn each_pair_adds_its_two_ranks(
 ) {
   require market.is_made_of(mentors, learners, capacities), market.is_stable(pairing)
   claim if pairing.pairs() returns pairs {
-    pairing.side_total(:mentors) == pairs.sum(pair => rank_in(mentors, pair.mentor, pair.learner))
+    pairing.side_total(:mentors)
+        == pairs.sum(pair => rank_given(mentors, pair.mentor, pair.learner))
       and pairing.side_total(:learners)
-        == pairs.sum(pair => rank_in(learners, pair.learner, pair.mentor))
+        == pairs.sum(pair => rank_given(learners, pair.learner, pair.mentor))
   }
 
   claim pairing.total_rank() == pairing.side_total(:mentors) + pairing.side_total(:learners)
@@ -181,7 +182,7 @@ pub proof fn the_mentors_favorite_is_best_in_each_position(
       and favorite.learners_by_mentor() returns best
       and rival.learners_by_mentor() returns other {
     best[mentor].size == other[mentor].size and every at, learner in best[mentor] {
-      rank_in(mentors, mentor, learner) <= rank_in(mentors, mentor, other[mentor][at])
+      rank_given(mentors, mentor, learner) <= rank_given(mentors, mentor, other[mentor][at])
     }
   }
 

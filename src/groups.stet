@@ -4,9 +4,10 @@ import ./cutoffs { are_best, are_received }
 import ./opposition { loads_are_fixed, partners_disagree }
 import ./pairing { Pair, Pairing, is_stable_in }
 import ./rankings { Rankings }
-import ./stability { holds, load, place, rank_received, sum_of_ranks, sum_of_ranks_received }
+import ./stability {
+  holds, load, place, rank_given_to_partner, rank_received, sum_of_ranks, sum_of_ranks_received,
+}
 import ./sums { only_some_count }
-import ./totals { rank_of }
 
 pub spec fn follows(ranking: [Int], group: [Int]) -> Bool {
   every j in 0..group.size {
@@ -36,7 +37,7 @@ pub proof fn group_follows_the_ranking(
   }
 
   claim every learner in group {
-    pairing.rank_of(learner) == place(ranking, learner) + 1 <= ranking.size
+    pairing.rank_received(learner) == place(ranking, learner) + 1 <= ranking.size
   }
 
   claim follows(ranking, group)
@@ -133,13 +134,13 @@ pub proof fn pairs_follow_the_rankings(rankings: Rankings, pairing: Pairing, pai
     every i in 0..j {
       pairs[i].mentor < pairs[j].mentor
         or pairs[i].mentor == pairs[j].mentor
-          and rank_in(mentors, pairs[i].mentor, pairs[i].learner)
-            < rank_in(mentors, pairs[j].mentor, pairs[j].learner)
+          and rank_given(mentors, pairs[i].mentor, pairs[i].learner)
+            < rank_given(mentors, pairs[j].mentor, pairs[j].learner)
     }
   }
 
   claim sum_of_ranks_received(mentors, pairing.mentor_of)
-      == pairs.sum(pair => rank_in(mentors, pair.mentor, pair.learner)) by {
+      == pairs.sum(pair => rank_given(mentors, pair.mentor, pair.learner)) by {
     only_some_count(
       learners.size,
       pairs,
@@ -149,24 +150,24 @@ pub proof fn pairs_follow_the_rankings(rankings: Rankings, pairing: Pairing, pai
     sum_same(
       pairs,
       pair => rank_received(mentors, pairing.mentor_of, pair.learner),
-      pair => rank_in(mentors, pair.mentor, pair.learner),
+      pair => rank_given(mentors, pair.mentor, pair.learner),
     )
   }
 
   claim sum_of_ranks(learners, pairing.mentor_of)
-      == pairs.sum(pair => rank_in(learners, pair.learner, pair.mentor)) by {
+      == pairs.sum(pair => rank_given(learners, pair.learner, pair.mentor)) by {
     only_some_count(
       learners.size,
       pairs,
       pair => pair.learner,
-      learner => rank_of(learners, pairing.mentor_of, learner),
+      learner => rank_given_to_partner(learners, pairing.mentor_of, learner),
     )
-    prove sum_of_ranks(learners, pairing.mentor_of)
-      == range_list(0, learners.size).sum(learner => rank_of(learners, pairing.mentor_of, learner))
+    prove sum_of_ranks(learners, pairing.mentor_of) == range_list(0, learners.size)
+      .sum(learner => rank_given_to_partner(learners, pairing.mentor_of, learner))
     sum_same(
       pairs,
-      pair => rank_of(learners, pairing.mentor_of, pair.learner),
-      pair => rank_in(learners, pair.learner, pair.mentor),
+      pair => rank_given_to_partner(learners, pairing.mentor_of, pair.learner),
+      pair => rank_given(learners, pair.learner, pair.mentor),
     )
   }
 
@@ -178,8 +179,8 @@ pub proof fn pairs_follow_the_rankings(rankings: Rankings, pairing: Pairing, pai
   unfold are_received(mentors, pairing.mentor_of, pairing.ranks_received)
 }
 
-// Where a person's ranking has someone, counting from 1, or 0 if it doesn't.
-pub spec fn rank_in(rankings: [List<Int>], person: Int, other: Int) -> Int {
+// The rank that a person gave someone, or 0 if they gave none.
+pub spec fn rank_given(rankings: [List<Int>], person: Int, other: Int) -> Int {
   claim if 0 <= person < rankings.size and place(rankings[person], other) < rankings[person].size {
     result == place(rankings[person], other) + 1
   }

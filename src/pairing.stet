@@ -125,10 +125,13 @@ fn Pairing.sorted_pairs(self) -> List<Pair> {
 
 internal spec fn Pairing.goes_before(self, a: Pair, b: Pair) -> Bool {
   a.learner != b.learner
-    and (a.mentor < b.mentor or a.mentor == b.mentor and @rank_of(a.learner) <= @rank_of(b.learner))
+    and (a.mentor < b.mentor
+      or a.mentor == b.mentor and @rank_received(a.learner) <= @rank_received(b.learner))
 }
 
-internal spec fn Pairing.rank_of(self, learner: Int) -> Int { @ranks_received.get(learner) else 0 }
+internal spec fn Pairing.rank_received(self, learner: Int) -> Int {
+  @ranks_received.get(learner) else 0
+}
 
 pub fn Pairing.has(self, pair: Pair) -> Bool {
   claim never panics
@@ -180,7 +183,7 @@ internal spec fn Pairing.has_group(self, mentor: Int, group: [Int]) -> Bool {
 spec fn Pairing.is_best_first(self, group: [Int]) -> Bool {
   every j in 0..group.size {
     every i in 0..j {
-      group[i] != group[j] and @rank_of(group[i]) <= @rank_of(group[j])
+      group[i] != group[j] and @rank_received(group[i]) <= @rank_received(group[j])
     }
   }
 }
@@ -189,7 +192,7 @@ spec fn Pairing.is_best_first(self, group: [Int]) -> Bool {
 pub fn Pairing.ranks_by_mentor(self) -> List<List<Int>> {
   claim result.size == @learner_of.size and every mentor, group in @learners_by_mentor() {
     result[mentor].size == group.size
-      and every at, learner in group { result[mentor][at] == @rank_of(learner) }
+      and every at, learner in group { result[mentor][at] == @rank_received(learner) }
   }
 
   claim never panics
@@ -426,7 +429,7 @@ pub proof fn best_ranks_add_up(rankings: Rankings, pairing: Pairing) {
   learners = range_list(0, pairing.mentor_of.size)
   prove every mentor in 0..ranks.size {
     (ranks[mentor] else 0) == learners.sum(learner => if holds(pairing.mentor_of, mentor, learner) {
-      pairing.rank_of(learner)
+      pairing.rank_received(learner)
     } else {
       0
     })
@@ -435,7 +438,7 @@ pub proof fn best_ranks_add_up(rankings: Rankings, pairing: Pairing) {
       learners,
       pairing.learner_of[mentor],
       learner => if holds(pairing.mentor_of, mentor, learner) {
-        pairing.rank_of(learner)
+        pairing.rank_received(learner)
       } else {
         0
       },
@@ -445,10 +448,10 @@ pub proof fn best_ranks_add_up(rankings: Rankings, pairing: Pairing) {
   sum_by_mentors(
     pairing.mentor_of,
     ranks.size,
-    learner => pairing.rank_of(learner),
+    learner => pairing.rank_received(learner),
     mentor => (ranks.get(mentor) else none) else 0,
   )
-  prove pairing.ranks_received.sum() == learners.sum(learner => pairing.rank_of(learner))
+  prove pairing.ranks_received.sum() == learners.sum(learner => pairing.rank_received(learner))
 }
 
 pub proof fn total_is_bounded(rankings: Rankings, pairing: Pairing) {

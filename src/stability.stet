@@ -28,6 +28,14 @@ pub spec fn sum_of_ranks(rankings: [List<Int>], partners: [Int?]) -> Int {
   range_list(0, rankings.size).sum(person => rank(rankings[person], partners.get(person) else none))
 }
 
+pub spec fn rank_given_to_partner(rankings: [List<Int>], partners: [Int?], person: Int) -> Int {
+  if 0 <= person < rankings.size {
+    rank(rankings[person], partners.get(person) else none)
+  } else {
+    0
+  }
+}
+
 // The rank that a learner's mentor gave them, or 0 if there's none.
 pub spec fn rank_received(mentors: [List<Int>], mentor_of: [Int?], learner: Int) -> Int {
   if mentor_of.get(learner) is some(some(mentor))

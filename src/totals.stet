@@ -6,7 +6,7 @@ import ./lattice { Lattice, is_step }
 import ./pairing { Pairing, is_stable_in, total_in, total_is_bounded }
 import ./rankings { Rankings, max_choices }
 import ./route { last_has_made, place_by, route_ends, route_step, step_for_learners }
-import ./stability { place, rank, rank_received, sum_of_ranks }
+import ./stability { place, rank_given_to_partner, rank_received, sum_of_ranks }
 import ./sums { same_people_count, sums_add }
 
 // Returns what each rotation adds to the total.
@@ -283,19 +283,11 @@ proof fn total_is_of_pairs(rankings: Rankings, pairing: Pairing) {
 
   learners = range_list(0, rankings.learners.size)
   prove sum_of_ranks(rankings.learners, pairing.mentor_of)
-    == learners.sum(learner => rank_of(rankings.learners, pairing.mentor_of, learner))
+    == learners.sum(learner => rank_given_to_partner(rankings.learners, pairing.mentor_of, learner))
   sums_add(
     learners,
     learner => rank_received(rankings.mentors, pairing.mentor_of, learner),
-    learner => rank_of(rankings.learners, pairing.mentor_of, learner),
+    learner => rank_given_to_partner(rankings.learners, pairing.mentor_of, learner),
     learner => ranks_with(rankings, learner, pairing.learner_places.get(learner) else 0),
   )
-}
-
-pub spec fn rank_of(rankings: [List<Int>], partners: [Int?], person: Int) -> Int {
-  if 0 <= person < rankings.size {
-    rank(rankings[person], partners.get(person) else none)
-  } else {
-    0
-  }
 }
