@@ -8,8 +8,9 @@ import ./reseating { are_reseated, can_reseat, can_swap, one_swaps }
 // leave the one at `left_place`, who needn't be their worst.
 pub data Move { mentor: Int, old_cutoff: Int, new_cutoff: Int, left_place: Int }
 
+// A rotation as the lattice keeps it. Callers get a `Rotation`, which names people and not places.
 // `requires` has the numbers of earlier rotations that must be made before this one.
-pub data Rotation { moves: List<Move>, requires: List<Int> }
+pub data LatticeRotation { moves: List<Move>, requires: List<Int> }
 
 pub fn rotate(rankings: Rankings, edit pairing: Pairing, moves: [Move]) {
   proved require is_stable_in(rankings, pairing),

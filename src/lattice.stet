@@ -3,7 +3,7 @@
 // in the rankings.
 
 import ./cycle {
-  Move, Rotation, is_cycle, is_exposed, is_rotated, left_by, rotate, stable_means_refused,
+  Move, LatticeRotation, is_cycle, is_exposed, is_rotated, left_by, rotate, stable_means_refused,
 }
 import ./opposition { cutoff_decides, mentors_decide, partners_disagree }
 import ./pairing { Pairing, is_stable_in }
@@ -17,7 +17,7 @@ pub type Lattice {
   pub readonly rankings: Rankings,
   pub readonly mentors_favorite: Pairing,
   pub readonly learners_favorite: Pairing,
-  pub readonly rotations: List<Rotation>,
+  pub readonly rotations: List<LatticeRotation>,
   // For proofs, the pairing that each rotation was found in, and then the one that the last led to.
   pub readonly stations: ProofOnly<List<Pairing>>,
 }
@@ -40,7 +40,7 @@ pub fn Lattice.new(take rankings: Rankings) -> Lattice {
   learners_favorite = favorite_of(rankings, :learners)
   var walk = Walk.new(rankings, mentors_favorite, proof_only(learners_favorite))
   var milestones = Milestones.new(rankings, mentors_favorite)
-  var rotations = List<Rotation>()
+  var rotations = List<LatticeRotation>()
   spec var stations: [Pairing] = [mentors_favorite]
   for start, last_cutoff in learners_favorite.cutoffs {
     invariant walk.is_sound(rankings)
@@ -63,7 +63,11 @@ pub fn Lattice.new(take rankings: Rankings) -> Lattice {
 
       spec before = walk.pairing
       moves = walk.advance(rankings, start)
-      rotation = Rotation { moves, requires: milestones.required_by(rankings, rotations, moves) }
+      rotation = LatticeRotation {
+        moves,
+        requires: milestones.required_by(rankings, rotations, moves),
+      }
+
       proof route_grows(rankings, mentors_favorite, rotations, before, rotation, walk.pairing)
       proof cycle_moves_down(rankings, before, walk.pairing, rotation.moves)
       spec stations = stations + [walk.pairing]
@@ -143,7 +147,11 @@ pub proof fn ready_means_exposed(lattice: Lattice, pairing: Pairing, number: Int
 
 // Whether each is an indivisible cycle with the right requirements, and each mentor's moves come in
 // order, from `first` on.
-pub spec fn are_rotations(rankings: Rankings, first: Pairing, rotations: [Rotation]) -> Bool {
+pub spec fn are_rotations(
+  rankings: Rankings,
+  first: Pairing,
+  rotations: [LatticeRotation],
+) -> Bool {
   (every rotation in rotations {
     is_cycle(rankings, rotation.moves)
       and is_indivisible(rankings, rotation.moves)
@@ -164,7 +172,11 @@ pub spec fn are_rotations(rankings: Rankings, first: Pairing, rotations: [Rotati
 }
 
 // Whether each rotation leads from one of these stable pairings to the next.
-pub spec fn are_stations(rankings: Rankings, rotations: [Rotation], stations: [Pairing]) -> Bool {
+pub spec fn are_stations(
+  rankings: Rankings,
+  rotations: [LatticeRotation],
+  stations: [Pairing],
+) -> Bool {
   stations.size == rotations.size + 1
     and (every station in stations { is_stable_in(rankings, station) })
     and every number, rotation in rotations {
@@ -198,7 +210,12 @@ pub spec fn goes_before(earlier: [Move], later: [Move]) -> Bool {
 }
 
 // Whether a mentor starts with a cutoff, or some rotation takes them to it.
-pub spec fn is_stop(first: Pairing, rotations: [Rotation], mentor: Int, cutoff: Int) -> Bool {
+pub spec fn is_stop(
+  first: Pairing,
+  rotations: [LatticeRotation],
+  mentor: Int,
+  cutoff: Int,
+) -> Bool {
   first.cutoffs.get(mentor) == cutoff or any rotation in rotations {
     any move in rotation.moves { move.mentor == mentor and move.new_cutoff == cutoff }
   }
@@ -208,7 +225,7 @@ pub spec fn is_stop(first: Pairing, rotations: [Rotation], mentor: Int, cutoff: 
 spec fn is_route(
   rankings: Rankings,
   first: Pairing,
-  rotations: [Rotation],
+  rotations: [LatticeRotation],
   reached: Pairing,
 ) -> Bool {
   is_stable_in(rankings, reached)
@@ -228,9 +245,9 @@ spec fn is_route(
 proof fn route_grows(
   rankings: Rankings,
   first: Pairing,
-  rotations: [Rotation],
+  rotations: [LatticeRotation],
   before: Pairing,
-  rotation: Rotation,
+  rotation: LatticeRotation,
   reached: Pairing,
 ) {
   require is_favorite(rankings, :mentors, first),

@@ -4,7 +4,9 @@
 // has someone better. Each of those things comes about in just one rotation, if it isn't so from
 // the first.
 
-import ./cycle { Move, Rotation, is_cycle, is_exposed, is_rotated, left_by, rotated_means_reseated }
+import ./cycle {
+  Move, LatticeRotation, is_cycle, is_exposed, is_rotated, left_by, rotated_means_reseated,
+}
 import ./opposition { partners_disagree }
 import ./pairing { Pairing, is_stable_in }
 import ./passing { has_passed, is_indivisible }
@@ -35,7 +37,7 @@ pub fn Milestones.new(rankings: Rankings, first: Pairing) -> Milestones {
 pub fn Milestones.required_by(
   self,
   rankings: Rankings,
-  rotations: [Rotation],
+  rotations: [LatticeRotation],
   moves: [Move],
 ) -> List<Int> {
   proved require @are_true(rankings, rotations),
@@ -70,7 +72,12 @@ pub fn Milestones.required_by(
 }
 
 // Takes note of the last of `rotations`, which led to `reached`.
-pub fn Milestones.record(edit self, rankings: Rankings, rotations: [Rotation], reached: Pairing) {
+pub fn Milestones.record(
+  edit self,
+  rankings: Rankings,
+  rotations: [LatticeRotation],
+  reached: Pairing,
+) {
   spec last = rotations.size - 1
   proved require last >= 0, @are_true(rankings, rotations[..last]), is_stable_in(rankings, reached)
   proved require is_cycle(rankings, rotations[last].moves),
@@ -118,7 +125,7 @@ pub fn Milestones.record(edit self, rankings: Rankings, rotations: [Rotation], r
 }
 
 // Whether a stable pairing has passed each milestone just when it has come as far as that says.
-pub spec fn Milestones.are_true(self, rankings: Rankings, rotations: [Rotation]) -> Bool {
+pub spec fn Milestones.are_true(self, rankings: Rankings, rotations: [LatticeRotation]) -> Bool {
   is_stable_in(rankings, @reached)
     and @last_move.size == rankings.mentors.size
     and @refusing_since.size == rankings.learners.size
@@ -144,18 +151,18 @@ pub spec fn Milestones.are_true(self, rankings: Rankings, rotations: [Rotation])
     }
 }
 
-spec fn is_known(rotations: [Rotation], milestone: Int?) -> Bool {
+spec fn is_known(rotations: [LatticeRotation], milestone: Int?) -> Bool {
   if milestone is some(number) { 0 <= number < rotations.size } else { true }
 }
 
-spec fn has_reached(pairing: Pairing, rotations: [Rotation], milestone: Int?) -> Bool {
+spec fn has_reached(pairing: Pairing, rotations: [LatticeRotation], milestone: Int?) -> Bool {
   if milestone is some(number) { has_passed(pairing, rotations[number].moves) } else { true }
 }
 
 // Whether `required` names earlier rotations, and passing those is just what unlocks the moves.
 pub spec fn are_prerequisites(
   rankings: Rankings,
-  earlier: [Rotation],
+  earlier: [LatticeRotation],
   moves: [Move],
   required: [Int],
 ) -> Bool {
@@ -166,7 +173,7 @@ pub spec fn are_prerequisites(
   }
 }
 
-pub spec fn has_passed_all(pairing: Pairing, rotations: [Rotation], numbers: [Int]) -> Bool {
+pub spec fn has_passed_all(pairing: Pairing, rotations: [LatticeRotation], numbers: [Int]) -> Bool {
   every number in numbers { has_passed(pairing, rotations[number].moves) }
 }
 
