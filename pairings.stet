@@ -14,18 +14,19 @@ must only panic explicitly
 
 import ./src/audit
 import ./src/capacities { are_capacities, is_capacity_fault }
+import ./src/choices { are_strict }
 import ./src/concessions { wins_ties }
 import ./src/exchanges {
-  describe_rotations, describes, described_means_cycles, is_cycle_of_exchanges, is_selection,
+  describe_rotations, described_means_cycles, describes, is_cycle_of_exchanges, is_selection,
   is_selection_fault, leads_to, made_rotations_lead_there,
 }
 import ./src/fairness { is_lowest, lowest_keeping_apart, lowest_total_rank }
+import ./src/favorites { is_favorite }
 import ./src/lattice { Lattice }
 import ./src/listing { list_pairings }
 import ./src/pairing { is_stable_in }
 import ./src/partners { are_best_first, are_possible_partners, possible_partners }
-import ./src/proposals { is_favorite }
-import ./src/rankings { Rankings, are_strict, is_ranking_fault, too_many_choices }
+import ./src/rankings { Rankings, is_ranking_fault, too_many_choices }
 import ./src/selection
 import ./src/separation { all_exist, can_keep_apart, is_separation_fault }
 

@@ -8,6 +8,7 @@ part proved_any_market, proved_capacities, proved_one_to_one
 import graph
 import ./pairings { BadSelection, BadSeparation, CapacityMarket, Listing, Market, Rotation }
 import ./src/audit { objections_show_a_harm }
+import ./src/choices { would_rather }
 import ./src/concessions { one_pairing_wins }
 import ./src/groups {
   earlier_cutoff_is_better, free_seat_fixes_the_group, group_follows_the_ranking,
@@ -22,7 +23,6 @@ import ./src/pairing {
 }
 import ./src/rankings { Rankings, Side }
 import ./src/route { last_has_made, route_ends }
-import ./src/stability { would_rather }
 
 // This is README.md's way to compare pairings, which may come from any two markets.
 pub proof fn sets_of_pairs_show_whether_anyone_moved(a: Pairing, b: Pairing) {

@@ -1,11 +1,12 @@
 // Deferred acceptance in which the learners propose. Each applies to their choices in turn, and
 // each mentor keeps as many of the best applicants as they can take.
 
+import ./choices { are_in_reach, choice_count, place }
+import ./favorites { is_favorite }
 import ./loads { load_of_one, load_of_subset, loads_after_a_change }
 import ./pairing { Pairing, is_stable_in }
-import ./proposals { is_favorite }
-import ./rankings { Rankings, are_in_reach, choice_count }
-import ./stability { are_willing, holds, load, place, rank_each_other }
+import ./rankings { Rankings }
+import ./stability { are_willing, holds, load, rank_each_other }
 import ./standings { find_standings }
 
 // The learners whom the mentors hold so far. Each mentor has `room` for that many more. Once

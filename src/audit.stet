@@ -1,9 +1,10 @@
 // Judges a pairing that a caller proposes.
 
+import ./choices { place, would_rather }
 import ./loads { loads_after_a_change }
 import ./pairing { Pair, Pairing, is_blocking, is_stable_in, places_show_stability }
 import ./rankings { Fault, Rankings, Side }
-import ./stability { blocks, fits, holds, is_stable, load, place, rank_each_other, would_rather }
+import ./stability { blocks, fits, holds, is_stable, load, rank_each_other }
 import ./sums { only_some_count }
 
 pub type Audit = stable(Pairing) | unstable(Objections)

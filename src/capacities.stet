@@ -1,6 +1,6 @@
 // A mentor's capacity is the most learners that they take, and they have a *seat* for each.
 
-import ./rankings { choice_count, max_choices }
+import ./choices { choice_count, max_choices }
 
 // `too_large` says that the mentors' ranks could add up to over 2^60, which takes rankings with
 // over a billion choices. No capacity is too large by itself.

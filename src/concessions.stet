@@ -1,8 +1,9 @@
 // How a tie for the lowest total is broken, and what that asks of the rotations. Someone *concedes*
 // if another stable pairing would give them a better partner. This module has only proofs.
 
-import ./cycle { Move, displaces, left_by, previous }
+import ./cycle { displaces }
 import ./lattice { Lattice, is_step }
+import ./moves { Move, left_by, previous }
 import ./opposition { mentors_decide }
 import ./order { moved_by_a_rotation }
 import ./pairing { Pair, Pairing, is_stable_in, total_in }

@@ -4,9 +4,10 @@
 // a free seat, or -1 if their capacity is 0. They would rather have just the learners before it,
 // so it does for a mentor what the place of their one partner does for a learner.
 
+import ./choices { place }
 import ./loads { load_before, load_down_a_ranking, load_of_nobody, whole_load_before }
 import ./rankings { Rankings }
-import ./stability { fits, holds, load, place, rank_received }
+import ./stability { fits, holds, load, rank_received }
 
 // Returns a mentor's best learner and their cutoff, and notes the rank of each of their learners.
 pub fn read_ranking(

@@ -1,12 +1,9 @@
 // A cycle of partner exchanges, and why making one keeps a pairing stable.
 
-import ./pairing { Pairing, is_blocking, is_stable_in, learners_decide }
+import ./moves { Move, after, is_move, joined_by, left_by }
+import ./pairing { Pairing, is_stable_in, learners_decide }
 import ./rankings { Rankings }
 import ./reseating { are_reseated, can_reseat, can_swap, one_swaps }
-
-// A mentor's cutoff moves down their ranking. They join the learner who is at the new one, and
-// leave the one at `left_place`, who needn't be their worst.
-pub data Move { mentor: Int, old_cutoff: Int, new_cutoff: Int, left_place: Int }
 
 // A rotation as the lattice keeps it. Callers get a `Rotation`, which names people and not places.
 // `requires` has the numbers of earlier rotations that must be made before this one.
@@ -73,35 +70,10 @@ pub spec fn is_cycle(rankings: Rankings, moves: [Move]) -> Bool {
     and every i, move in moves { displaces(rankings, move, moves[after(moves, i)]) }
 }
 
-pub spec fn is_move(rankings: Rankings, move: Move) -> Bool {
-  0 <= move.mentor < rankings.mentors.size
-    and 0
-      <= move.left_place
-      <= move.old_cutoff
-      < move.new_cutoff
-      < rankings.mentors[move.mentor].size
-}
-
 pub spec fn displaces(rankings: Rankings, move: Move, next: Move) -> Bool {
   joined_by(rankings, move) == left_by(rankings, next)
     and rankings.mentor_standings[move.mentor][move.new_cutoff]
       < rankings.mentor_standings[next.mentor][next.left_place]
-}
-
-pub spec fn left_by(rankings: Rankings, move: Move) -> Int {
-  rankings.mentors[move.mentor][move.left_place]
-}
-
-pub spec fn joined_by(rankings: Rankings, move: Move) -> Int {
-  rankings.mentors[move.mentor][move.new_cutoff]
-}
-
-pub spec fn after(moves: [Move], i: Int) -> Int {
-  if i == moves.size - 1 { 0 } else { i + 1 }
-}
-
-pub spec fn previous(moves: [Move], i: Int) -> Int {
-  if i == 0 { moves.size - 1 } else { i - 1 }
 }
 
 // Whether the moves can be made now: each starts where its mentor is, and passes over nobody who

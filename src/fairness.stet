@@ -4,7 +4,7 @@
 // meets its own requirements. That's a minimum cut (Irving, Leather and Gusfield, 1987), and the
 // flow that shows it also describes every set that ties (Picard and Queyranne, 1980).
 
-import ./closure { Link, includes, is_closure, is_subset }
+import ./closure { Link, includes, is_subset }
 import ./concessions {
   all_are_within, concedes_at_most, is_within, rotations_show_concessions, suits_mentors, wins_ties,
 }

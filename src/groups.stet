@@ -1,11 +1,12 @@
 // Laws about a mentor's *group*, which is their learners, best first. This module has only proofs.
 
+import ./choices { place }
 import ./cutoffs { are_best, are_received }
 import ./opposition { loads_are_fixed, partners_disagree }
 import ./pairing { Pair, Pairing, is_stable_in }
 import ./rankings { Rankings }
 import ./stability {
-  holds, load, place, rank_given_to_partner, rank_received, sum_of_ranks, sum_of_ranks_received,
+  holds, load, rank_given_to_partner, rank_received, sum_of_ranks, sum_of_ranks_received,
 }
 import ./sums { only_some_count }
 

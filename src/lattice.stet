@@ -2,14 +2,14 @@
 // learners'. There may be exponentially many pairings, but there are fewer rotations than choices
 // in the rankings.
 
-import ./cycle {
-  Move, LatticeRotation, is_cycle, is_exposed, is_rotated, left_by, rotate, stable_means_refused,
-}
+import ./cycle { LatticeRotation, is_cycle, is_exposed, is_rotated, rotate, stable_means_refused }
+import ./favorites { is_favorite }
+import ./moves { Move, left_by }
 import ./opposition { cutoff_decides, mentors_decide, partners_disagree }
 import ./pairing { Pairing, is_stable_in }
 import ./passing { exposed_means_indivisible, has_passed, is_indivisible }
 import ./prerequisites { Milestones, are_prerequisites, is_unlocked }
-import ./proposals { favorite_of, is_favorite }
+import ./proposals { favorite_of }
 import ./rankings { Rankings }
 import ./walk { Walk }
 

@@ -1,8 +1,10 @@
 // Facts about how many learners the mentors have. This module has only proofs.
 
 import ./capacities { own_bound }
-import ./rankings { Rankings, max_choices }
-import ./stability { are_known, fits, holds, load, place, rank_received, sum_of_ranks_received }
+import ./choices { max_choices, place }
+import ./flow { share }
+import ./rankings { Rankings }
+import ./stability { are_known, fits, holds, load, rank_received, sum_of_ranks_received }
 import ./sums { count_of_subset, one_term }
 
 pub proof fn load_of_subset(fewer: [Int?], more: [Int?], mentor: Int) {

@@ -1,12 +1,13 @@
 // Deferred acceptance in which the mentors propose. Each offers their free seats to their choices
 // in turn, and each learner keeps the best offer so far.
 
+import ./choices { are_in_reach, choice_count, place }
+import ./favorites { is_favorite }
 import ./loads { load_of_one, load_of_subset, loads_after_a_change }
 import ./opposition { partners_disagree }
 import ./pairing { Pairing, are_places, is_stable_in }
-import ./proposals { is_favorite }
-import ./rankings { Rankings, are_in_reach, choice_count }
-import ./stability { are_willing, load, place }
+import ./rankings { Rankings }
+import ./stability { are_willing, load }
 
 // Each mentor has made offers to their first few choices, and has `room` for that many more
 // learners.

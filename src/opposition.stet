@@ -1,10 +1,11 @@
 // The two sides' interests are opposed: between two stable pairings, what one partner gains the
 // other loses. This module has only proofs.
 
+import ./choices { place }
 import ./loads { load_of_subset, sum_by_mentors }
 import ./pairing { Pairing, is_stable_in }
 import ./rankings { Rankings }
-import ./stability { load, place }
+import ./stability { load }
 import ./sums { sum_of_smaller }
 
 // Anyone who does better in `first` has no free seat in `second`, where their worst partner does

@@ -1,16 +1,17 @@
 // A pairing, and how well each person does in it.
 
+import ./choices { max_choices, place, places_are_bounded, rank }
 import ./cutoffs { are_best, are_cutoffs, are_received, is_cutoff, read_ranking }
-import ./cycle { Move }
 import ./loads { load_of_nobody, load_of_one, ranks_received_are_bounded, sum_by_mentors }
-import ./rankings { Rankings, Side, max_choices, places_are_bounded }
+import ./moves { Move }
+import ./rankings { Rankings, Side }
 import ./reseating {
   Way, are_reseated, can_reseat, have_new_cutoffs, move_learners, move_mentors,
   reseating_keeps_mentors,
 }
 import ./stability {
-  are_known, are_returned, are_willing, blocks, fits, holds, is_stable, load, place, rank,
-  sum_of_ranks, sum_of_ranks_received,
+  are_known, are_returned, are_willing, blocks, fits, holds, is_stable, load, sum_of_ranks,
+  sum_of_ranks_received,
 }
 import ./sums { one_term }
 

@@ -1,11 +1,12 @@
 // The partners whom each person could have, read off the rotations without listing any pairings.
 
-import ./cycle { Move, is_move, joined_by, rotated_means_reseated }
+import ./choices { place, would_rather }
+import ./cycle { rotated_means_reseated }
 import ./lattice { Lattice, is_step }
+import ./moves { Move, is_move, joined_by }
 import ./pairing { Pair, Pairing, is_stable_in }
 import ./rankings { Rankings, Side }
 import ./route { place_by, route_ends, route_step }
-import ./stability { place, would_rather }
 
 pub fn possible_partners(lattice: Lattice, side: Side) -> List<List<Int>> {
   claim are_possible_partners(lattice.rankings, side, result)

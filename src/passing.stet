@@ -1,7 +1,8 @@
 // A cycle that's exposed in one stable pairing divides all of them in two: those in which each of
 // its mentors has yet to move, and those in which each has. This module has only proofs.
 
-import ./cycle { Move, after, is_cycle, is_exposed }
+import ./cycle { is_cycle, is_exposed }
+import ./moves { Move, after }
 import ./opposition { partners_disagree }
 import ./pairing { Pairing, is_stable_in }
 import ./rankings { Rankings }

@@ -4,13 +4,12 @@
 // has someone better. Each of those things comes about in just one rotation, if it isn't so from
 // the first.
 
-import ./cycle {
-  Move, LatticeRotation, is_cycle, is_exposed, is_rotated, left_by, rotated_means_reseated,
-}
+import ./cycle { LatticeRotation, is_cycle, is_exposed, is_rotated, rotated_means_reseated }
+import ./favorites { is_favorite }
+import ./moves { Move, left_by }
 import ./opposition { partners_disagree }
 import ./pairing { Pairing, is_stable_in }
 import ./passing { has_passed, is_indivisible }
-import ./proposals { is_favorite }
 import ./rankings { Rankings }
 
 // The rotations that brought everyone to where they are, on a walk from the mentors' favorite.

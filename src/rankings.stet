@@ -1,11 +1,9 @@
 // Both sides' rankings, checked once so that the rest of the package can rely on them.
-//
-// People are numbered from 0 on each side. A ranking lists people of the other side, best first,
-// and someone's *place* in it is their index.
 
 import ./capacities {
   BadCapacities, are_capacities, check_capacities, is_capacity_fault, ones_are_capacities,
 }
+import ./choices { are_strict, choice_count, max_choices }
 import ./standings { are_standings, find_standings }
 
 pub table Side | noun: Str {
@@ -33,10 +31,6 @@ pub BadRanking is Shown {
     }
   }
 }
-
-// No total of ranks can overflow if each side makes at most this many choices. They would take 2^63
-// bytes, so no machine can get near it, but a proof has to be told.
-pub const max_choices = 1 << 60
 
 pub type Rankings {
   pub readonly mentors: List<List<Int>>,
@@ -130,18 +124,6 @@ fn check_count(rankings: [List<Int>]) {
 
 pub fn too_many_choices() -> never { panic("a side makes at most 2^60 choices") }
 
-pub spec fn choice_count(rankings: [List<Int>]) -> Int { rankings.sum(ranking => ranking.size) }
-
-// Whether each person has a place in their ranking, or just past its end.
-pub spec fn are_in_reach(rankings: [List<Int>], places: [Int]) -> Bool {
-  places.size == rankings.size and every person, at in places { 0 <= at <= rankings[person].size }
-}
-
-pub proof fn places_are_bounded(rankings: [List<Int>], places: [Int]) {
-  require are_in_reach(rankings, places)
-  claim places.sum() <= choice_count(rankings)
-}
-
 pub spec fn is_ranking_fault(bad: BadRanking, mentors: [List<Int>], learners: [List<Int>]) -> Bool {
   match bad.side {
     :mentors => bad.is_fault_in(mentors, learners.size)
@@ -155,13 +137,4 @@ spec fn BadRanking.is_fault_in(self, rankings: [List<Int>], other_count: Int) ->
     :unknown => ranking.has(@choice) and not 0 <= @choice < other_count
     :repeated => any at, choice in ranking { choice == @choice and ranking[..at].has(choice) }
   }
-}
-
-// Whether a ranking names only people who exist, and none of them twice.
-pub spec fn is_strict(ranking: [Int], other_count: Int) -> Bool {
-  (every choice in ranking { 0 <= choice < other_count }) and ranking.all_distinct(choice => choice)
-}
-
-pub spec fn are_strict(rankings: [List<Int>], other_count: Int) -> Bool {
-  every ranking in rankings { is_strict(ranking, other_count) }
 }

@@ -1,11 +1,12 @@
 // Makes a cycle's moves in each part of a pairing, or takes them back.
 
+import ./choices { place }
 import ./cutoffs { are_best, are_cutoffs, are_received, is_best, is_cutoff }
-import ./cycle { Move, after, is_move, previous }
 import ./loads { load_after_a_swap, load_of_one, load_of_subset }
+import ./moves { Move, after, is_move, previous }
 import ./pairing { Pairing, are_places }
 import ./rankings { Rankings }
-import ./stability { are_known, holds, load, place }
+import ./stability { are_known, holds, load }
 
 pub type Way = forward | back
 

@@ -1,8 +1,9 @@
 // Any stable pairing can be followed from the mentors' favorite, one rotation at a time, by holding
 // each learner back to where the lattice's own route has got to. This module has only proofs.
 
-import ./cycle { Move, after, is_cycle, joined_by, left_by, rotated_means_reseated }
+import ./cycle { is_cycle, rotated_means_reseated }
 import ./lattice { Lattice, is_step }
+import ./moves { Move, after, joined_by, left_by }
 import ./opposition { gain_moves_a_cutoff, partners_disagree }
 import ./pairing { Pairing, is_stable_in }
 import ./passing { has_passed, is_indivisible }

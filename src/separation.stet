@@ -3,8 +3,9 @@
 // Learners only do better as rotations are made, so two people are together for one span at most:
 // from the rotation that joins them until the one that parts them.
 
-import ./cycle { displaces, left_by, previous }
+import ./cycle { displaces }
 import ./lattice { Lattice, is_step }
+import ./moves { left_by, previous }
 import ./pairing { Pair, Pairing, is_stable_in }
 import ./rankings { Rankings, Side }
 import ./route { route_ends, step_for_learners }

@@ -4,25 +4,8 @@
 // `mentor_of` has an entry for each learner, which is none for someone unmatched. That's the whole
 // of a pairing, since a mentor's seats aren't numbered.
 
+import ./choices { place, rank, would_rather }
 import ./rankings { Rankings }
-
-// Someone's index in a ranking. Having nobody, or someone unranked, comes after every choice.
-pub spec fn place(ranking: [Int], person: Int?) -> Int {
-  claim 0 <= result <= ranking.size
-  claim if result < ranking.size { person == ranking[result] }
-  claim every at in 0..result { person != ranking[at] }
-
-  ranking.find_where(choice => person == choice) else ranking.size
-}
-
-pub spec fn would_rather(ranking: [Int], other: Int?, partner: Int?) -> Bool {
-  place(ranking, other) < place(ranking, partner)
-}
-
-// What a partner adds to a total: 1 for a first choice, and nothing for nobody.
-pub spec fn rank(ranking: [Int], partner: Int?) -> Int {
-  if partner is none { 0 } else { place(ranking, partner) + 1 }
-}
 
 pub spec fn sum_of_ranks(rankings: [List<Int>], partners: [Int?]) -> Int {
   range_list(0, rankings.size).sum(person => rank(rankings[person], partners.get(person) else none))

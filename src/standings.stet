@@ -1,8 +1,7 @@
 // Where each person stands with the people whom they rank. With this table, asking whether a choice
 // would have you takes no search.
 
-import ./rankings { are_strict }
-import ./stability { place }
+import ./choices { are_strict, place }
 
 // Whether `standings[person][at]` is the place that person has in the ranking of their choice `at`.
 pub spec fn are_standings(

@@ -6,10 +6,10 @@
 // once.
 
 import ./cycle {
-  Move, displaces, is_cycle, is_exposed, is_move, is_refused_before, is_rotated, joined_by, left_by,
-  rotate, stable_means_refused,
+  displaces, is_cycle, is_exposed, is_refused_before, is_rotated, rotate, stable_means_refused,
 }
 import ./loads { load_of_nobody }
+import ./moves { Move, is_move, joined_by, left_by }
 import ./opposition { cutoff_decides, partners_disagree }
 import ./pairing { Pairing, is_stable_in }
 import ./rankings { Rankings }
