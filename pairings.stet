@@ -24,11 +24,12 @@ import ./src/fairness { is_lowest, lowest_keeping_apart, lowest_total_rank }
 import ./src/favorites { is_favorite }
 import ./src/lattice { Lattice }
 import ./src/listing { list_pairings }
-import ./src/pairing { is_stable_in }
+import ./src/pairing
 import ./src/partners { are_best_first, are_possible_partners, possible_partners }
 import ./src/rankings { Rankings, is_ranking_fault, too_many_choices }
 import ./src/selection
 import ./src/separation { all_exist, can_keep_apart, is_separation_fault }
+import ./src/stability { is_stable_in }
 
 pub type Side = rankings.Side
 pub type Pair = pairing.Pair

@@ -11,18 +11,16 @@ import ./src/audit { objections_show_a_harm }
 import ./src/choices { would_rather }
 import ./src/concessions { one_pairing_wins }
 import ./src/groups {
-  earlier_cutoff_is_better, free_seat_fixes_the_group, group_follows_the_ranking,
-  pairs_follow_the_rankings, rank_given,
+  best_ranks_add_up, earlier_cutoff_is_better, free_seat_fixes_the_group, group_follows_the_ranking,
+  pairs_follow_the_rankings, rank_given, unmatched_means_no_load,
 }
 import ./src/lattice { Lattice, ready_means_exposed }
 import ./src/opposition { loads_are_fixed, partners_disagree }
 import ./src/order { made_means_ready, rotations_decide }
-import ./src/pairing {
-  Pair, Pairing, best_ranks_add_up, is_blocking, is_stable_in, one_seat_each,
-  unmatched_means_no_load,
-}
+import ./src/pairing { Pair, Pairing }
 import ./src/rankings { Rankings, Side }
 import ./src/route { last_has_made, route_ends }
+import ./src/stability { is_blocking, is_stable_in, one_seat_each }
 
 // This is README.md's way to compare pairings, which may come from any two markets.
 pub proof fn sets_of_pairs_show_whether_anyone_moved(a: Pairing, b: Pairing) {

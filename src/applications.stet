@@ -4,9 +4,10 @@
 import ./choices { are_in_reach, choice_count, place }
 import ./favorites { is_favorite }
 import ./loads { load_of_one, load_of_subset, loads_after_a_change }
-import ./pairing { Pairing, is_stable_in }
+import ./pairing { Pairing }
 import ./rankings { Rankings }
-import ./stability { are_willing, holds, load, rank_each_other }
+import ./seating { holds, load }
+import ./stability { are_willing, is_stable_in, rank_each_other }
 import ./standings { find_standings }
 
 // The learners whom the mentors hold so far. Each mentor has `room` for that many more. Once

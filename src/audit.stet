@@ -2,9 +2,12 @@
 
 import ./choices { place, would_rather }
 import ./loads { loads_after_a_change }
-import ./pairing { Pair, Pairing, is_blocking, is_stable_in, places_show_stability }
+import ./pairing { Pair, Pairing }
 import ./rankings { Fault, Rankings, Side }
-import ./stability { blocks, fits, holds, is_stable, load, rank_each_other }
+import ./seating { fits, holds, load }
+import ./stability {
+  blocks, is_blocking, is_stable, is_stable_in, places_show_stability, rank_each_other,
+}
 import ./sums { only_some_count }
 
 pub type Audit = stable(Pairing) | unstable(Objections)

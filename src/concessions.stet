@@ -6,11 +6,12 @@ import ./lattice { Lattice, is_step }
 import ./moves { Move, left_by, previous }
 import ./opposition { mentors_decide }
 import ./order { moved_by_a_rotation }
-import ./pairing { Pair, Pairing, is_stable_in, total_in }
+import ./pairing { Pair, Pairing, total_in }
 import ./prerequisites { learners_gain_together }
 import ./rankings { Rankings }
 import ./route { left_by_a_rotation, route_ends }
 import ./separation { keeps_apart }
+import ./stability { is_stable_in }
 import ./totals { made_by }
 
 // Whether nobody concedes a rank above `worst`, every pairing that ties has someone who concedes

@@ -7,7 +7,7 @@
 import ./choices { place }
 import ./loads { load_before, load_down_a_ranking, load_of_nobody, whole_load_before }
 import ./rankings { Rankings }
-import ./stability { fits, holds, load, rank_received }
+import ./seating { fits, holds, load, rank_received }
 
 // Returns a mentor's best learner and their cutoff, and notes the rank of each of their learners.
 pub fn read_ranking(

@@ -1,9 +1,10 @@
 // A cycle of partner exchanges, and why making one keeps a pairing stable.
 
 import ./moves { Move, after, is_move, joined_by, left_by }
-import ./pairing { Pairing, is_stable_in, learners_decide }
+import ./pairing { Pairing, learners_decide }
 import ./rankings { Rankings }
 import ./reseating { are_reseated, can_reseat, can_swap, one_swaps }
+import ./stability { is_stable_in }
 
 // A rotation as the lattice keeps it. Callers get a `Rotation`, which names people and not places.
 // `requires` has the numbers of earlier rotations that must be made before this one.

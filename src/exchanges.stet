@@ -4,10 +4,11 @@ import ./choices { would_rather }
 import ./cycle { displaces, is_cycle }
 import ./lattice { Lattice }
 import ./moves { Move, after, joined_by }
-import ./pairing { Pairing, is_stable_in }
+import ./pairing { Pairing }
 import ./rankings { Rankings }
 import ./route { place_by, route_ends, route_step }
 import ./selection { BadSelection }
+import ./stability { is_stable_in }
 
 // A cycle of partner exchanges that leads from one stable pairing to another. Each mentor in it
 // joins the learner whom the next one leaves. Its mentors all do worse, and its learners better.

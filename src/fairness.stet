@@ -12,7 +12,7 @@ import ./cut { Cut }
 import ./flow { are_links }
 import ./lattice { Lattice }
 import ./order { made_means_ready, moved_by_a_rotation }
-import ./pairing { Pair, Pairing, is_stable_in, total_in }
+import ./pairing { Pair, Pairing, total_in }
 import ./rankings { Rankings }
 import ./selection { after_rotations }
 import ./separation {
@@ -20,6 +20,7 @@ import ./separation {
   is_separation_fault, keeps_apart,
 }
 import ./spans { Span, cut_outside, is_allowed, shows_cheapest, with_no_spans }
+import ./stability { is_stable_in }
 import ./totals { are_changes, changes_in_total, made_by }
 
 pub fn lowest_total_rank(lattice: Lattice) -> Pairing {

@@ -1,7 +1,8 @@
 // What it means for a side to like a stable pairing best.
 
-import ./pairing { Pairing, is_stable_in }
+import ./pairing { Pairing }
 import ./rankings { Rankings, Side }
+import ./stability { is_stable_in }
 
 // Whether a pairing is stable, and nobody on the side would rather have their partner in another.
 // A mentor goes by their worst learner here, and proved_capacities.stet has the law for the others.

@@ -2,13 +2,15 @@
 
 import ./choices { place }
 import ./cutoffs { are_best, are_received }
+import ./loads { load_of_nobody, sum_by_mentors }
 import ./opposition { loads_are_fixed, partners_disagree }
-import ./pairing { Pair, Pairing, is_stable_in }
+import ./pairing { Pair, Pairing }
 import ./rankings { Rankings }
-import ./stability {
+import ./seating {
   holds, load, rank_given_to_partner, rank_received, sum_of_ranks, sum_of_ranks_received,
 }
-import ./sums { only_some_count }
+import ./stability { is_stable_in }
+import ./sums { one_term, only_some_count }
 
 pub spec fn follows(ranking: [Int], group: [Int]) -> Bool {
   every j in 0..group.size {
@@ -187,4 +189,44 @@ pub spec fn rank_given(rankings: [List<Int>], person: Int, other: Int) -> Int {
   }
 
   if 0 <= person < rankings.size and rankings[person].find(other) is some(at) { at + 1 } else { 0 }
+}
+
+pub proof fn unmatched_means_no_load(rankings: Rankings, pairing: Pairing, mentor: Int) {
+  require is_stable_in(rankings, pairing), 0 <= mentor < rankings.mentors.size
+  claim (pairing.learner_of[mentor] is none) == (load(pairing.mentor_of, mentor) == 0)
+
+  load_of_nobody(pairing.mentor_of, mentor)
+}
+
+pub proof fn best_ranks_add_up(rankings: Rankings, pairing: Pairing) {
+  require rankings.is_one_to_one(), is_stable_in(rankings, pairing)
+  claim pairing.side_total(:mentors) == pairing.ranks(:mentors).sum(rank => rank else 0)
+
+  ranks = pairing.ranks(:mentors)
+  learners = range_list(0, pairing.mentor_of.size)
+  prove every mentor in 0..ranks.size {
+    (ranks[mentor] else 0) == learners.sum(learner => if holds(pairing.mentor_of, mentor, learner) {
+      pairing.rank_received(learner)
+    } else {
+      0
+    })
+  } by {
+    one_term(
+      learners,
+      pairing.learner_of[mentor],
+      learner => if holds(pairing.mentor_of, mentor, learner) {
+        pairing.rank_received(learner)
+      } else {
+        0
+      },
+    )
+  }
+
+  sum_by_mentors(
+    pairing.mentor_of,
+    ranks.size,
+    learner => pairing.rank_received(learner),
+    mentor => (ranks.get(mentor) else none) else 0,
+  )
+  prove pairing.ranks_received.sum() == learners.sum(learner => pairing.rank_received(learner))
 }

@@ -6,11 +6,12 @@ import ./cycle { LatticeRotation, is_cycle, is_exposed, is_rotated, rotate, stab
 import ./favorites { is_favorite }
 import ./moves { Move, left_by }
 import ./opposition { cutoff_decides, mentors_decide, partners_disagree }
-import ./pairing { Pairing, is_stable_in }
+import ./pairing { Pairing }
 import ./passing { exposed_means_indivisible, has_passed, is_indivisible }
 import ./prerequisites { Milestones, are_prerequisites, is_unlocked }
 import ./proposals { favorite_of }
 import ./rankings { Rankings }
+import ./stability { is_stable_in }
 import ./walk { Walk }
 
 pub type Lattice {

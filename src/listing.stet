@@ -10,7 +10,8 @@ import ./order {
   differ_by_one, is_cut_at, is_exhausted_from, is_later, is_the_next, none_is_later_than_last,
   parts_before, rotations_decide,
 }
-import ./pairing { Pairing, is_stable_in }
+import ./pairing { Pairing }
+import ./stability { is_stable_in }
 
 // Each pairing uses up one of the `turns`, which shows a caller's release that a loop over the
 // listing ends. They're a list because a proof-only list can be of any size, and an Int can't.

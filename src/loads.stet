@@ -4,7 +4,7 @@ import ./capacities { own_bound }
 import ./choices { max_choices, place }
 import ./flow { share }
 import ./rankings { Rankings }
-import ./stability { are_known, fits, holds, load, rank_received, sum_of_ranks_received }
+import ./seating { are_known, fits, holds, load, rank_received, sum_of_ranks_received }
 import ./sums { count_of_subset, one_term }
 
 pub proof fn load_of_subset(fewer: [Int?], more: [Int?], mentor: Int) {

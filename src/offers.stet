@@ -5,9 +5,10 @@ import ./choices { are_in_reach, choice_count, place }
 import ./favorites { is_favorite }
 import ./loads { load_of_one, load_of_subset, loads_after_a_change }
 import ./opposition { partners_disagree }
-import ./pairing { Pairing, are_places, is_stable_in }
+import ./pairing { Pairing, are_places }
 import ./rankings { Rankings }
-import ./stability { are_willing, load }
+import ./seating { load }
+import ./stability { are_willing, is_stable_in }
 
 // Each mentor has made offers to their first few choices, and has `room` for that many more
 // learners.

@@ -3,9 +3,10 @@
 
 import ./choices { place }
 import ./loads { load_of_subset, sum_by_mentors }
-import ./pairing { Pairing, is_stable_in }
+import ./pairing { Pairing }
 import ./rankings { Rankings }
-import ./stability { load }
+import ./seating { load }
+import ./stability { is_stable_in }
 import ./sums { sum_of_smaller }
 
 // Anyone who does better in `first` has no free seat in `second`, where their worst partner does

@@ -5,8 +5,9 @@
 import ./cycle { is_exposed, is_rotated, stable_means_refused }
 import ./lattice { Lattice, ready_means_exposed, ready_means_unlocked }
 import ./opposition { mentors_decide }
-import ./pairing { Pairing, is_stable_in }
+import ./pairing { Pairing }
 import ./route { last_has_made }
+import ./stability { is_stable_in }
 
 pub spec fn is_later(lattice: Lattice, later: Pairing, earlier: Pairing) -> Bool {
   lattice.has_made(later, first_difference(lattice, later, earlier))

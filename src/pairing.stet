@@ -2,18 +2,14 @@
 
 import ./choices { max_choices, place, places_are_bounded, rank }
 import ./cutoffs { are_best, are_cutoffs, are_received, is_cutoff, read_ranking }
-import ./loads { load_of_nobody, load_of_one, ranks_received_are_bounded, sum_by_mentors }
+import ./loads { ranks_received_are_bounded }
 import ./moves { Move }
 import ./rankings { Rankings, Side }
 import ./reseating {
   Way, are_reseated, can_reseat, have_new_cutoffs, move_learners, move_mentors,
   reseating_keeps_mentors,
 }
-import ./stability {
-  are_known, are_returned, are_willing, blocks, fits, holds, is_stable, load, sum_of_ranks,
-  sum_of_ranks_received,
-}
-import ./sums { one_term }
+import ./seating { are_known, are_returned, fits, holds, sum_of_ranks, sum_of_ranks_received }
 
 pub data Pair { mentor: Int, learner: Int }
 
@@ -282,26 +278,6 @@ spec fn are_ranks(rankings: [List<Int>], partners: [Int?], ranks: [Int?]) -> Boo
     }
 }
 
-// Whether a pairing is a stable one for these rankings, and has their ranks.
-pub spec fn is_stable_in(rankings: Rankings, pairing: Pairing) -> Bool {
-  pairing.is_ranked_by(rankings)
-    and are_willing(rankings, pairing.mentor_of)
-    and every mentor in 0..rankings.mentors.size {
-      every learner in 0..rankings.learners.size {
-        not is_blocking(rankings, pairing, mentor, learner)
-      }
-    }
-}
-
-// Whether the learner comes before the mentor's cutoff, and the mentor before the learner's
-// partner.
-pub spec fn is_blocking(rankings: Rankings, pairing: Pairing, mentor: Int, learner: Int) -> Bool {
-  0 <= mentor < rankings.mentors.size
-    and 0 <= learner < rankings.learners.size
-    and place(rankings.mentors[mentor], learner) < pairing.cutoffs[mentor]
-    and place(rankings.learners[learner], mentor) < pairing.learner_places[learner]
-}
-
 // Whether the other fields are what these rankings make of `mentor_of`.
 internal spec fn Pairing.is_ranked_by(self, rankings: Rankings) -> Bool {
   are_cutoffs(rankings, @mentor_of, @cutoffs)
@@ -371,88 +347,11 @@ proof fn as_many_means_all(pairing: Pairing, pairs: [Pair]) {
   pigeonhole(pairs, pair => pair.learner, matched)
 }
 
-// Going by the cutoffs and places is the same as going by the definitions in src/stability.stet.
-pub proof fn places_show_stability(rankings: Rankings, pairing: Pairing) {
-  require pairing.is_ranked_by(rankings)
-  claim every mentor: Int {
-    every learner: Int {
-      blocks(rankings, pairing.mentor_of, mentor, learner)
-        == is_blocking(rankings, pairing, mentor, learner)
-    }
-  }
-
-  claim is_stable_in(rankings, pairing) == is_stable(rankings, pairing.mentor_of)
-}
-
 pub proof fn learners_decide(rankings: Rankings, a: Pairing, b: Pairing) {
   require a.is_ranked_by(rankings), b.is_ranked_by(rankings), a.mentor_of == b.mentor_of
   claim a == b
 
   prove every mentor, at in a.cutoffs { at == b.cutoffs[mentor] }
-}
-
-// With one seat each, a mentor's best learner is their only one, and is at their cutoff. The
-// `about` gives these facts to callers' own proofs about a `Market`, which can't name this lemma.
-pub proof fn one_seat_each(rankings: Rankings, pairing: Pairing) {
-  about is_stable_in(rankings, pairing)
-
-  require rankings.is_one_to_one(), is_stable_in(rankings, pairing)
-
-  claim are_returned(pairing.learner_of, pairing.mentor_of),
-    are_returned(pairing.mentor_of, pairing.learner_of)
-  claim are_places(rankings.mentors, pairing.learner_of, pairing.cutoffs)
-
-  prove every learner, partner in pairing.mentor_of {
-    if partner is some(mentor) { pairing.learner_of[mentor] == learner }
-  } by {
-    if partner is some(own) { load_of_one(pairing.mentor_of, own, learner) }
-  }
-
-  prove every mentor, best in pairing.learner_of {
-    pairing.cutoffs[mentor] == place(rankings.mentors[mentor], best)
-  } by {
-    load_of_nobody(pairing.mentor_of, mentor)
-  }
-}
-
-pub proof fn unmatched_means_no_load(rankings: Rankings, pairing: Pairing, mentor: Int) {
-  require is_stable_in(rankings, pairing), 0 <= mentor < rankings.mentors.size
-  claim (pairing.learner_of[mentor] is none) == (load(pairing.mentor_of, mentor) == 0)
-
-  load_of_nobody(pairing.mentor_of, mentor)
-}
-
-pub proof fn best_ranks_add_up(rankings: Rankings, pairing: Pairing) {
-  require rankings.is_one_to_one(), is_stable_in(rankings, pairing)
-  claim pairing.side_total(:mentors) == pairing.ranks(:mentors).sum(rank => rank else 0)
-
-  ranks = pairing.ranks(:mentors)
-  learners = range_list(0, pairing.mentor_of.size)
-  prove every mentor in 0..ranks.size {
-    (ranks[mentor] else 0) == learners.sum(learner => if holds(pairing.mentor_of, mentor, learner) {
-      pairing.rank_received(learner)
-    } else {
-      0
-    })
-  } by {
-    one_term(
-      learners,
-      pairing.learner_of[mentor],
-      learner => if holds(pairing.mentor_of, mentor, learner) {
-        pairing.rank_received(learner)
-      } else {
-        0
-      },
-    )
-  }
-
-  sum_by_mentors(
-    pairing.mentor_of,
-    ranks.size,
-    learner => pairing.rank_received(learner),
-    mentor => (ranks.get(mentor) else none) else 0,
-  )
-  prove pairing.ranks_received.sum() == learners.sum(learner => pairing.rank_received(learner))
 }
 
 pub proof fn total_is_bounded(rankings: Rankings, pairing: Pairing) {

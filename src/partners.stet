@@ -4,9 +4,10 @@ import ./choices { place, would_rather }
 import ./cycle { rotated_means_reseated }
 import ./lattice { Lattice, is_step }
 import ./moves { Move, is_move, joined_by }
-import ./pairing { Pair, Pairing, is_stable_in }
+import ./pairing { Pair, Pairing }
 import ./rankings { Rankings, Side }
 import ./route { place_by, route_ends, route_step }
+import ./stability { is_stable_in }
 
 pub fn possible_partners(lattice: Lattice, side: Side) -> List<List<Int>> {
   claim are_possible_partners(lattice.rankings, side, result)

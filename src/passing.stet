@@ -4,8 +4,9 @@
 import ./cycle { is_cycle, is_exposed }
 import ./moves { Move, after }
 import ./opposition { partners_disagree }
-import ./pairing { Pairing, is_stable_in }
+import ./pairing { Pairing }
 import ./rankings { Rankings }
+import ./stability { is_stable_in }
 
 // Whether a pairing lies beyond a cycle, on the way from the mentors' favorite to the learners'.
 pub spec fn has_passed(pairing: Pairing, moves: [Move]) -> Bool {

@@ -8,9 +8,10 @@ import ./cycle { LatticeRotation, is_cycle, is_exposed, is_rotated, rotated_mean
 import ./favorites { is_favorite }
 import ./moves { Move, left_by }
 import ./opposition { partners_disagree }
-import ./pairing { Pairing, is_stable_in }
+import ./pairing { Pairing }
 import ./passing { has_passed, is_indivisible }
 import ./rankings { Rankings }
+import ./stability { is_stable_in }
 
 // The rotations that brought everyone to where they are, on a walk from the mentors' favorite.
 pub type Milestones {

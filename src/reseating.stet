@@ -6,7 +6,7 @@ import ./loads { load_after_a_swap, load_of_one, load_of_subset }
 import ./moves { Move, after, is_move, previous }
 import ./pairing { Pairing, are_places }
 import ./rankings { Rankings }
-import ./stability { are_known, holds, load }
+import ./seating { are_known, holds, load }
 
 pub type Way = forward | back
 

@@ -5,10 +5,11 @@ import ./cycle { is_cycle, rotated_means_reseated }
 import ./lattice { Lattice, is_step }
 import ./moves { Move, after, joined_by, left_by }
 import ./opposition { gain_moves_a_cutoff, partners_disagree }
-import ./pairing { Pairing, is_stable_in }
+import ./pairing { Pairing }
 import ./passing { has_passed, is_indivisible }
 import ./prerequisites { learners_gain_together }
 import ./rankings { Rankings }
+import ./stability { is_stable_in }
 
 // A learner's place once those of a pairing's rotations that are among the first `count` are made.
 pub spec fn place_by(lattice: Lattice, pairing: Pairing, count: Int, learner: Int) -> Int {

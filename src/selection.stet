@@ -1,7 +1,8 @@
 // Turns a selection of rotations into the stable pairing that they lead to.
 
 import ./lattice { Lattice }
-import ./pairing { Pairing, is_stable_in }
+import ./pairing { Pairing }
+import ./stability { is_stable_in }
 
 pub type BadSelection = unknown(Int) | unmet(UnmetRequirement)
 pub data UnmetRequirement { rotation: Int, requires: Int }

@@ -6,11 +6,12 @@
 import ./cycle { displaces }
 import ./lattice { Lattice, is_step }
 import ./moves { left_by, previous }
-import ./pairing { Pair, Pairing, is_stable_in }
+import ./pairing { Pair, Pairing }
 import ./rankings { Rankings, Side }
 import ./route { route_ends, step_for_learners }
+import ./seating { holds }
 import ./spans { Span, are_spans, is_inside }
-import ./stability { holds }
+import ./stability { is_stable_in }
 import ./totals { made_by }
 
 // It's `:impossible` if every stable pairing has at least one of the pairs.

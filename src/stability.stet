@@ -1,72 +1,14 @@
-// What it means for a pairing to be stable. The package's claims are written in these terms, and
-// none of them is compiled.
+// What it means for a pairing to be stable. None of this is compiled.
 //
-// `mentor_of` has an entry for each learner, which is none for someone unmatched. That's the whole
-// of a pairing, since a mentor's seats aren't numbered.
+// `is_stable` is the plain definition, which reads just who has whom. The public claims use
+// `is_stable_in`, which reads a `Pairing`'s cutoffs and places, since that's far easier to prove
+// things of. `places_show_stability` proves that the two agree.
 
-import ./choices { place, rank, would_rather }
+import ./choices { place, would_rather }
+import ./loads { load_of_nobody, load_of_one }
+import ./pairing { Pairing, are_places }
 import ./rankings { Rankings }
-
-pub spec fn sum_of_ranks(rankings: [List<Int>], partners: [Int?]) -> Int {
-  range_list(0, rankings.size).sum(person => rank(rankings[person], partners.get(person) else none))
-}
-
-pub spec fn rank_given_to_partner(rankings: [List<Int>], partners: [Int?], person: Int) -> Int {
-  if 0 <= person < rankings.size {
-    rank(rankings[person], partners.get(person) else none)
-  } else {
-    0
-  }
-}
-
-// The rank that a learner's mentor gave them, or 0 if there's none.
-pub spec fn rank_received(mentors: [List<Int>], mentor_of: [Int?], learner: Int) -> Int {
-  if mentor_of.get(learner) is some(some(mentor))
-      and 0 <= mentor < mentors.size
-      and place(mentors[mentor], learner) < mentors[mentor].size {
-    place(mentors[mentor], learner) + 1
-  } else {
-    0
-  }
-}
-
-pub spec fn sum_of_ranks_received(mentors: [List<Int>], mentor_of: [Int?]) -> Int {
-  range_list(0, mentor_of.size).sum(learner => rank_received(mentors, mentor_of, learner))
-}
-
-// Whether everyone is their partner's partner, so that no two of them share one.
-pub spec fn are_returned(partners: [Int?], other_partners: [Int?]) -> Bool {
-  every person, partner in partners {
-    if partner is some(other) {
-      0 <= other < other_partners.size and other_partners[other] == person
-    }
-  }
-}
-
-pub spec fn holds(mentor_of: [Int?], mentor: Int, learner: Int) -> Bool {
-  0 <= learner < mentor_of.size and mentor_of[learner] == mentor
-}
-
-// How many learners a mentor has.
-pub spec fn load(mentor_of: [Int?], mentor: Int) -> Int {
-  opaque
-
-  claim 0 <= result <= mentor_of.size
-
-  range_list(0, mentor_of.size).count(learner => holds(mentor_of, mentor, learner))
-}
-
-pub spec fn are_known(mentor_of: [Int?], mentor_count: Int) -> Bool {
-  every partner in mentor_of {
-    if partner is some(mentor) { 0 <= mentor < mentor_count }
-  }
-}
-
-// Whether each learner's mentor exists, and no mentor is over capacity.
-pub spec fn fits(capacities: [Int], mentor_of: [Int?]) -> Bool {
-  are_known(mentor_of, capacities.size)
-    and every mentor, capacity in capacities { load(mentor_of, mentor) <= capacity }
-}
+import ./seating { are_returned, fits, load }
 
 pub spec fn rank_each_other(rankings: Rankings, mentor: Int, learner: Int) -> Bool {
   0 <= mentor < rankings.mentors.size
@@ -102,4 +44,61 @@ pub spec fn is_stable(rankings: Rankings, mentor_of: [Int?]) -> Bool {
         not blocks(rankings, mentor_of, mentor, learner)
       }
     }
+}
+
+// Whether a pairing is a stable one for these rankings, and has their ranks.
+pub spec fn is_stable_in(rankings: Rankings, pairing: Pairing) -> Bool {
+  pairing.is_ranked_by(rankings)
+    and are_willing(rankings, pairing.mentor_of)
+    and every mentor in 0..rankings.mentors.size {
+      every learner in 0..rankings.learners.size {
+        not is_blocking(rankings, pairing, mentor, learner)
+      }
+    }
+}
+
+// Whether the learner comes before the mentor's cutoff, and the mentor before the learner's
+// partner.
+pub spec fn is_blocking(rankings: Rankings, pairing: Pairing, mentor: Int, learner: Int) -> Bool {
+  0 <= mentor < rankings.mentors.size
+    and 0 <= learner < rankings.learners.size
+    and place(rankings.mentors[mentor], learner) < pairing.cutoffs[mentor]
+    and place(rankings.learners[learner], mentor) < pairing.learner_places[learner]
+}
+
+// Going by the cutoffs and places is the same as going by the plain definitions.
+pub proof fn places_show_stability(rankings: Rankings, pairing: Pairing) {
+  require pairing.is_ranked_by(rankings)
+  claim every mentor: Int {
+    every learner: Int {
+      blocks(rankings, pairing.mentor_of, mentor, learner)
+        == is_blocking(rankings, pairing, mentor, learner)
+    }
+  }
+
+  claim is_stable_in(rankings, pairing) == is_stable(rankings, pairing.mentor_of)
+}
+
+// With one seat each, a mentor's best learner is their only one, and is at their cutoff. The
+// `about` gives these facts to callers' own proofs about a `Market`, which can't name this lemma.
+pub proof fn one_seat_each(rankings: Rankings, pairing: Pairing) {
+  about is_stable_in(rankings, pairing)
+
+  require rankings.is_one_to_one(), is_stable_in(rankings, pairing)
+
+  claim are_returned(pairing.learner_of, pairing.mentor_of),
+    are_returned(pairing.mentor_of, pairing.learner_of)
+  claim are_places(rankings.mentors, pairing.learner_of, pairing.cutoffs)
+
+  prove every learner, partner in pairing.mentor_of {
+    if partner is some(mentor) { pairing.learner_of[mentor] == learner }
+  } by {
+    if partner is some(own) { load_of_one(pairing.mentor_of, own, learner) }
+  }
+
+  prove every mentor, best in pairing.learner_of {
+    pairing.cutoffs[mentor] == place(rankings.mentors[mentor], best)
+  } by {
+    load_of_nobody(pairing.mentor_of, mentor)
+  }
 }

@@ -5,10 +5,11 @@ import ./closure { cost_of, includes }
 import ./cycle { is_cycle }
 import ./lattice { Lattice, is_step }
 import ./moves { Move, after, joined_by, left_by, previous }
-import ./pairing { Pairing, is_stable_in, total_in, total_is_bounded }
+import ./pairing { Pairing, total_in, total_is_bounded }
 import ./rankings { Rankings }
 import ./route { last_has_made, place_by, route_ends, route_step, step_for_learners }
-import ./stability { rank_given_to_partner, rank_received, sum_of_ranks }
+import ./seating { rank_given_to_partner, rank_received, sum_of_ranks }
+import ./stability { is_stable_in }
 import ./sums { same_people_count, sums_add }
 
 // Returns what each rotation adds to the total.

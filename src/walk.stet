@@ -11,8 +11,9 @@ import ./cycle {
 import ./loads { load_of_nobody }
 import ./moves { Move, is_move, joined_by, left_by }
 import ./opposition { cutoff_decides, partners_disagree }
-import ./pairing { Pairing, is_stable_in }
+import ./pairing { Pairing }
 import ./rankings { Rankings }
+import ./stability { is_stable_in }
 
 pub type Walk {
   pub readonly pairing: Pairing,
