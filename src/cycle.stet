@@ -1,9 +1,8 @@
 // A cycle of partner exchanges, and why making one keeps a pairing stable.
 
 import ./moves { Move, after, is_move, joined_by, left_by }
-import ./pairing { Pairing, learners_decide }
+import ./pairing { Pairing, are_reseated, can_reseat, can_swap, learners_decide, one_swaps }
 import ./rankings { Rankings }
-import ./reseating { are_reseated, can_reseat, can_swap, one_swaps }
 import ./stability { is_stable_in }
 
 // A rotation as the lattice keeps it. Callers get a `Rotation`, which names people and not places.

@@ -1,15 +1,14 @@
-// A pairing, and how well each person does in it.
+// A pairing, and the methods that callers use to see how well each person does in it. Its parts
+// build one and change one, and src/stability.stet says when one is stable.
+
+part pairing/building, pairing/lemmas, pairing/reseating
 
 import ./choices { max_choices, place, places_are_bounded, rank }
-import ./cutoffs { are_best, are_cutoffs, are_received, is_cutoff, read_ranking }
-import ./loads { ranks_received_are_bounded }
-import ./moves { Move }
+import ./cutoffs { are_best, are_cutoffs, are_received, is_best, is_cutoff, read_ranking }
+import ./loads { load_after_a_swap, load_of_one, load_of_subset, ranks_received_are_bounded }
+import ./moves { Move, after, is_move, previous }
 import ./rankings { Rankings, Side }
-import ./reseating {
-  Way, are_reseated, can_reseat, have_new_cutoffs, move_learners, move_mentors,
-  reseating_keeps_mentors,
-}
-import ./seating { are_known, are_returned, fits, holds, sum_of_ranks, sum_of_ranks_received }
+import ./seating { are_known, are_returned, fits, holds, load, sum_of_ranks, sum_of_ranks_received }
 
 pub data Pair { mentor: Int, learner: Int }
 
@@ -33,50 +32,6 @@ pub type Pairing {
 
 // This compares the ranks and cutoffs too, so across markets the same pairs may be unequal.
 pub Pairing is Equal
-
-internal fn Pairing.new(rankings: Rankings, take mentor_of: List<Int?>) -> Pairing {
-  proved require mentor_of.size == rankings.learners.size, fits(rankings.capacities, mentor_of)
-  claim result.mentor_of == old mentor_of and result.is_ranked_by(rankings)
-
-  var learner_of = List<Int?>.filled(rankings.mentors.size, none)
-  var cutoffs = List.filled(rankings.mentors.size, 0)
-  var ranks_received = List.filled(mentor_of.size, 0)
-  for mentor in 0..rankings.mentors.size {
-    invariant every done in 0..mentor { is_cutoff(rankings, mentor_of, done, cutoffs[done]) }
-
-    (best, cutoff) = read_ranking(rankings, mentor_of, mentor, edit ranks_received)
-    learner_of[mentor] = best
-    cutoffs[mentor] = cutoff
-  }
-
-  learner_places = find_places(rankings.learners, mentor_of)
-  proof parts_are_sound(rankings, mentor_of, learner_of, learner_places, ranks_received)
-  Pairing { learner_of, mentor_of, cutoffs, learner_places, ranks_received }
-}
-
-fn find_places(rankings: [List<Int>], partners: [Int?]) -> List<Int> {
-  proved require partners.size == rankings.size
-  claim are_places(rankings, partners, result)
-
-  List.filled_by(rankings.size, person => {
-    partner = partners[person] else return rankings[person].size
-    rankings[person].find(partner) else rankings[person].size
-  })
-}
-
-// Makes a cycle's moves, or takes them back.
-internal fn Pairing.reseat(edit self, rankings: Rankings, moves: [Move], way: Way) {
-  proved require @is_ranked_by(rankings), can_reseat(rankings, @mentor_of, moves, way)
-  claim @is_ranked_by(rankings)
-  claim are_reseated(rankings, old @mentor_of, @mentor_of, moves, way)
-  claim have_new_cutoffs(old @cutoffs, @cutoffs, moves, way)
-
-  spec before = self
-  move_mentors(rankings, moves, way, @mentor_of, @ranks_received, edit @learner_of, edit @cutoffs)
-  move_learners(rankings, moves, way, edit @mentor_of, edit @learner_places, edit @ranks_received)
-  proof reseating_keeps_mentors(rankings, moves, way, before, @mentor_of, @learner_of, @cutoffs)
-  proof parts_are_sound(rankings, @mentor_of, @learner_of, @learner_places, @ranks_received)
-}
 
 // Returns the pairs in order of their mentors, and each mentor's best learner first.
 pub fn Pairing.pairs(self) -> List<Pair> {
@@ -120,16 +75,6 @@ fn Pairing.sorted_pairs(self) -> List<Pair> {
   pairs
 }
 
-internal spec fn Pairing.goes_before(self, a: Pair, b: Pair) -> Bool {
-  a.learner != b.learner
-    and (a.mentor < b.mentor
-      or a.mentor == b.mentor and @rank_received(a.learner) <= @rank_received(b.learner))
-}
-
-internal spec fn Pairing.rank_received(self, learner: Int) -> Int {
-  @ranks_received.get(learner) else 0
-}
-
 pub fn Pairing.has(self, pair: Pair) -> Bool {
   claim never panics
 
@@ -164,25 +109,6 @@ pub fn Pairing.learners_by_mentor(self) -> List<List<Int>> {
   }
 
   groups
-}
-
-// Whether each mentor's group has just their learners, best first.
-internal spec fn Pairing.has_groups(self, groups: [List<Int>]) -> Bool {
-  groups.size == @learner_of.size and every mentor, group in groups { @has_group(mentor, group) }
-}
-
-internal spec fn Pairing.has_group(self, mentor: Int, group: [Int]) -> Bool {
-  (every learner in group { holds(@mentor_of, mentor, learner) })
-    and (every learner, partner in @mentor_of { partner != mentor or group.has(learner) })
-    and @is_best_first(group)
-}
-
-spec fn Pairing.is_best_first(self, group: [Int]) -> Bool {
-  every j in 0..group.size {
-    every i in 0..j {
-      group[i] != group[j] and @rank_received(group[i]) <= @rank_received(group[j])
-    }
-  }
 }
 
 // Returns the ranks that each mentor gave their learners, best first.
@@ -254,6 +180,37 @@ pub fn Pairing.total_rank(self) -> Int {
   @side_total(:mentors) + @side_total(:learners)
 }
 
+// The rest is for claims.
+
+internal spec fn Pairing.goes_before(self, a: Pair, b: Pair) -> Bool {
+  a.learner != b.learner
+    and (a.mentor < b.mentor
+      or a.mentor == b.mentor and @rank_received(a.learner) <= @rank_received(b.learner))
+}
+
+internal spec fn Pairing.rank_received(self, learner: Int) -> Int {
+  @ranks_received.get(learner) else 0
+}
+
+// Whether each mentor's group has just their learners, best first.
+internal spec fn Pairing.has_groups(self, groups: [List<Int>]) -> Bool {
+  groups.size == @learner_of.size and every mentor, group in groups { @has_group(mentor, group) }
+}
+
+internal spec fn Pairing.has_group(self, mentor: Int, group: [Int]) -> Bool {
+  (every learner in group { holds(@mentor_of, mentor, learner) })
+    and (every learner, partner in @mentor_of { partner != mentor or group.has(learner) })
+    and @is_best_first(group)
+}
+
+spec fn Pairing.is_best_first(self, group: [Int]) -> Bool {
+  every j in 0..group.size {
+    every i in 0..j {
+      group[i] != group[j] and @rank_received(group[i]) <= @rank_received(group[j])
+    }
+  }
+}
+
 pub spec fn total_in(rankings: Rankings, pairing: Pairing) -> Int {
   sum_of_ranks_received(rankings.mentors, pairing.mentor_of)
     + sum_of_ranks(rankings.learners, pairing.mentor_of)
@@ -299,68 +256,4 @@ pub spec fn are_places(rankings: [List<Int>], partners: [Int?], places: [Int]) -
 
 spec fn are_bounded(places: [Int]) -> Bool {
   places.sum() <= max_choices and every at in places { 0 <= at <= max_choices }
-}
-
-proof fn ranks_are_bounded(ranks: [Int?], places: [Int]) {
-  require ranks.size == places.size,
-    every person, given in ranks { 0 <= (given else 0) <= places[person] + 1 }
-  claim 0 <= ranks.sum(given => given else 0) <= places.sum() + places.size
-  claim every count in 0..=ranks.size {
-    0 <= ranks[..count].sum(given => given else 0) <= ranks.sum(given => given else 0)
-  }
-}
-
-proof fn received_add_up(mentors: [List<Int>], mentor_of: [Int?], ranks: [Int]) {
-  require are_received(mentors, mentor_of, ranks)
-  claim ranks.sum() == sum_of_ranks_received(mentors, mentor_of)
-}
-
-proof fn parts_are_sound(
-  rankings: Rankings,
-  mentor_of: [Int?],
-  learner_of: [Int?],
-  places: [Int],
-  ranks: [Int],
-) {
-  require are_places(rankings.learners, mentor_of, places), fits(rankings.capacities, mentor_of)
-  require are_best(rankings.mentors, mentor_of, learner_of),
-    are_received(rankings.mentors, mentor_of, ranks)
-  claim are_bounded(places), are_bounded(ranks), sides_agree(learner_of, mentor_of)
-
-  places_are_bounded(rankings.learners, places)
-  ranks_received_are_bounded(rankings, mentor_of)
-  received_add_up(rankings.mentors, mentor_of, ranks)
-}
-
-proof fn as_many_means_all(pairing: Pairing, pairs: [Pair]) {
-  require pairs.all_distinct(pair => pair.mentor), every pair in pairs { pairing.has(pair) }
-  claim if pairs.size == pairing.mentor_of.count(partner => partner is not none) {
-    every pair: Pair { pairs.has(pair) == pairing.has(pair) }
-  }
-
-  matched =
-    range_list(0, pairing.mentor_of.size).filter(learner => pairing.mentor_of[learner] is not none)
-  prove every learner, partner in pairing.mentor_of {
-    matched.has(learner) == (partner is not none)
-  }
-
-  pigeonhole(pairs, pair => pair.learner, matched)
-}
-
-pub proof fn learners_decide(rankings: Rankings, a: Pairing, b: Pairing) {
-  require a.is_ranked_by(rankings), b.is_ranked_by(rankings), a.mentor_of == b.mentor_of
-  claim a == b
-
-  prove every mentor, at in a.cutoffs { at == b.cutoffs[mentor] }
-}
-
-pub proof fn total_is_bounded(rankings: Rankings, pairing: Pairing) {
-  require pairing.is_ranked_by(rankings)
-  claim 0 <= total_in(rankings, pairing) <= 4 * max_choices
-
-  received_add_up(rankings.mentors, pairing.mentor_of, pairing.ranks_received)
-  places = pairing.learner_places
-  prove 0
-    <= sum_of_ranks(rankings.learners, pairing.mentor_of)
-    <= range_list(0, places.size).sum(learner => places[learner] + 1)
 }

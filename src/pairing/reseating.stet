@@ -1,30 +1,37 @@
 // Makes a cycle's moves in each part of a pairing, or takes them back.
 
-import ./choices { place }
-import ./cutoffs { are_best, are_cutoffs, are_received, is_best, is_cutoff }
-import ./loads { load_after_a_swap, load_of_one, load_of_subset }
-import ./moves { Move, after, is_move, previous }
-import ./pairing { Pairing, are_places }
-import ./rankings { Rankings }
-import ./seating { are_known, holds, load }
+part of pairing
 
 pub type Way = forward | back
 
+internal fn Pairing.reseat(edit self, rankings: Rankings, moves: [Move], way: Way) {
+  proved require @is_ranked_by(rankings), can_reseat(rankings, @mentor_of, moves, way)
+  claim @is_ranked_by(rankings)
+  claim are_reseated(rankings, old @mentor_of, @mentor_of, moves, way)
+  claim have_new_cutoffs(old @cutoffs, @cutoffs, moves, way)
+
+  spec before = self
+  move_mentors(rankings, moves, way, @mentor_of, @ranks_received, edit @learner_of, edit @cutoffs)
+  move_learners(rankings, moves, way, edit @mentor_of, edit @learner_places, edit @ranks_received)
+  proof reseating_keeps_mentors(rankings, moves, way, before, @mentor_of, @learner_of, @cutoffs)
+  proof parts_are_sound(rankings, @mentor_of, @learner_of, @learner_places, @ranks_received)
+}
+
 // The place of the learner whom the mentor gives up.
-pub fn Way.lost(self, move: Move) -> Int {
+fn Way.lost(self, move: Move) -> Int {
   if self is :forward { move.left_place } else { move.new_cutoff }
 }
 
 // The place of the learner whom they get.
-pub fn Way.won(self, move: Move) -> Int {
+fn Way.won(self, move: Move) -> Int {
   if self is :forward { move.new_cutoff } else { move.left_place }
 }
 
-pub fn Way.cutoff(self, move: Move) -> Int {
+fn Way.cutoff(self, move: Move) -> Int {
   if self is :forward { move.new_cutoff } else { move.old_cutoff }
 }
 
-pub fn move_learners(
+fn move_learners(
   rankings: Rankings,
   moves: [Move],
   way: Way,
@@ -50,7 +57,7 @@ pub fn move_learners(
 }
 
 // This comes first, since it reads the learners' side as it was.
-pub fn move_mentors(
+fn move_mentors(
   rankings: Rankings,
   moves: [Move],
   way: Way,
@@ -120,11 +127,11 @@ spec fn Way.cutoff_after(self, move: Move) -> Int {
   if self is :forward { move.new_cutoff } else { move.old_cutoff }
 }
 
-pub spec fn Way.given_up(self, rankings: Rankings, move: Move) -> Int {
+spec fn Way.given_up(self, rankings: Rankings, move: Move) -> Int {
   rankings.mentors[move.mentor][@place_lost(move)]
 }
 
-pub spec fn Way.taken(self, rankings: Rankings, move: Move) -> Int {
+spec fn Way.taken(self, rankings: Rankings, move: Move) -> Int {
   rankings.mentors[move.mentor][@place_won(move)]
 }
 
@@ -238,7 +245,7 @@ pub spec fn are_reseated(
 }
 
 // Each mentor in the cycle swaps one learner for another, and the other mentors keep theirs.
-pub proof fn reseating_keeps_mentors(
+proof fn reseating_keeps_mentors(
   rankings: Rankings,
   moves: [Move],
   way: Way,
