@@ -1,17 +1,12 @@
-// Finds the cheapest sets by a minimum cut: a source feeds each item whose cost is negative, each
-// one whose cost is positive drains to a sink, and an edge too wide to cut follows each link.
+// Finds the cheapest sets by a minimum cut: it passes costs along the links until nothing more can
+// flow, and the flow then shows which sets are cheapest.
 //
-// The graph library's maximum flow is only tested, so nothing here relies on it. It's a head start,
-// and proved code carries on from there until the flow shows which sets are cheapest. If the
-// library was right, that takes one search.
+// That goes one unit at a time, so callers bring a head start from src/head_start.stet. Nothing
+// here relies on it being right, but if it is, the rest takes one search.
 
-import graph { Network }
 import ./closure { Link, includes, is_subset }
 import ./flow { Flow, are_links }
 import ./search { Step, is_reached_by, is_trail, search }
-import ./shortcuts { find_shortcuts, fold_into_links }
-
-const uncuttable: u32 = u32.max_value()
 
 pub type Cut { pub readonly flow: Flow, pub readonly smallest: List<Bool> }
   claim @smallest.size == @flow.costs.size and @flow.is_paid_by(@smallest)
@@ -19,63 +14,13 @@ pub type Cut { pub readonly flow: Flow, pub readonly smallest: List<Bool> }
     if @flow.is_paid_by(set) { is_subset(@smallest, set) }
   }
 
-pub fn Cut.new(costs: [Int], take links: List<Link>) -> Cut {
-  proved require are_links(links, costs.size)
-  claim result.flow.costs == costs and result.flow.links == old links
-
-  amounts = propose_amounts(costs, links)
-  Cut.starting_from(costs, links, amounts)
-}
-
-// Returns the smallest of the cheapest sets that have all the needed items, if any does.
-pub fn Cut.smallest_with(self, needed: [Bool]) -> List<Bool>? {
-  proved require needed.size == @smallest.size
-  claim if result is some(set) {
-    set.size == needed.size and @flow.is_paid_by(set) and is_subset(needed, set)
-  }
-
-  claim every rival: List<Bool> {
-    if @flow.is_paid_by(rival) and is_subset(needed, rival) {
-      result is some(set) and is_subset(set, rival)
-    }
-  }
-
-  starts = List.filled_by(needed.size, item => needed[item] or @smallest[item])
-  set = search(@flow, starts).is_reached
-  if first_to_pay(@flow, set) is none { set } else { none }
-}
-
-// Returns the flow along each link, or none of them if the network is too large for the library.
-pub fn propose_amounts(costs: [Int], links: [Link]) -> List<u32> {
-  proved require are_links(links, costs.size)
-  claim result.size <= min(links.size, 1 << 30)
-
-  source = costs.size
-  sink = source + 1
-  var edges = List<(Int, Int)>(), capacities = List<u32>()
-  for item, cost in costs {
-    if cost == 0 { continue }
-    edges.push(if cost < 0 { (source, item) } else { (item, sink) })
-    capacities.push(u32(cost.clamp(-Int(uncuttable), uncuttable).abs()))
-  }
-
-  first_link = edges.size
-  shortcuts = find_shortcuts(links, costs.size)
-  edges.append(links.map(link => (link.item, link.required)))
-  edges.append(shortcuts.map(shortcut => (shortcut.link.item, shortcut.link.required)))
-  capacities.grow_by(edges.size - first_link, uncuttable)
-  network = Network.from_edges(sink + 1, edges) else return []
-  amounts = copy network.max_flow(source, sink, capacities).edge_flows[first_link..]
-  fold_into_links(amounts, shortcuts)
-}
-
-// Starts with any amounts along the first few links, and improves them until nothing more can flow.
-pub fn Cut.starting_from(costs: [Int], take links: List<Link>, amounts: [u32]) -> Cut {
-  proved require are_links(links, costs.size), amounts.size <= min(links.size, 1 << 30)
+// The head start may be any amounts along the first few links, or none at all.
+pub fn Cut.new(costs: [Int], take links: List<Link>, head_start: [u32]) -> Cut {
+  proved require are_links(links, costs.size), head_start.size <= min(links.size, 1 << 30)
   claim result.flow.costs == costs and result.flow.links == old links
 
   var flow = Flow.new(costs, links)
-  for number, amount in amounts {
+  for number, amount in head_start {
     invariant every balance in flow.balances {
       max(balance, -balance) <= (1 << 63) + number * (1 << 32)
     }
@@ -100,6 +45,24 @@ pub fn Cut.starting_from(costs: [Int], take links: List<Link>, amounts: [u32]) -
       else return Cut { flow, smallest: found.is_reached }
     relieve(edit flow, payer, found.steps, proof_only(starts), proof_only(found.is_reached))
   }
+}
+
+// Returns the smallest of the cheapest sets that have all the needed items, if any does.
+pub fn Cut.smallest_with(self, needed: [Bool]) -> List<Bool>? {
+  proved require needed.size == @smallest.size
+  claim if result is some(set) {
+    set.size == needed.size and @flow.is_paid_by(set) and is_subset(needed, set)
+  }
+
+  claim every rival: List<Bool> {
+    if @flow.is_paid_by(rival) and is_subset(needed, rival) {
+      result is some(set) and is_subset(set, rival)
+    }
+  }
+
+  starts = List.filled_by(needed.size, item => needed[item] or @smallest[item])
+  set = search(@flow, starts).is_reached
+  if first_to_pay(@flow, set) is none { set } else { none }
 }
 
 fn first_to_pay(flow: Flow, set: [Bool]) -> Int? {

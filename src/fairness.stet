@@ -10,6 +10,7 @@ import ./concessions {
 }
 import ./cut { Cut }
 import ./flow { are_links }
+import ./head_start { head_start_in_order }
 import ./lattice { Lattice }
 import ./order { made_means_ready, moved_by_a_rotation }
 import ./pairing { Pair, Pairing, total_in }
@@ -27,7 +28,10 @@ pub fn lowest_total_rank(lattice: Lattice) -> Pairing {
   claim is_lowest(lattice.rankings, result, [])
   claim any worst: Size { wins_ties(lattice.rankings, result, worst, []) }
 
-  cut = Cut.new(changes_in_total(lattice), list_requirements(lattice))
+  changes = changes_in_total(lattice)
+  links = list_requirements(lattice)
+  amounts = head_start_in_order(changes, links)
+  cut = Cut.new(changes, links, amounts)
   proof with_no_spans(cut.flow)
   proof cheapest_means_lowest(lattice, [], cut, cut.flow.costs, cut.flow.links, [])
   break_tie(lattice, proof_only([]), cut)

@@ -4,10 +4,10 @@
 // which is just one more link. If an end is missing, the other is an item that every set needs, or
 // that none may have. Those are settled first, so that no cost has to stand in for infinity.
 
-import ./circles { cut_with_circles }
 import ./closure { Link, cost_of, includes, is_closure, is_subset, reverse_links }
 import ./cut { Cut }
 import ./flow { Flow, are_links, paid_means_cheapest }
+import ./head_start { head_start_with_circles }
 import ./search { follow_links }
 import ./sums { sum_of_smaller }
 
@@ -71,7 +71,8 @@ fn cut_between(costs: [Int], take links: List<Link>, wanted: [Bool], unwanted: [
     if barred[item] { steered[item] = 1 }
   }
 
-  cut = cut_with_circles(steered, links)
+  amounts = head_start_with_circles(steered, links)
+  cut = Cut.new(steered, links, amounts)
   prove every set: List<Bool> {
     if set.size == costs.size and cut.flow.is_paid_by(set) {
       is_between(cut.flow.links, needed, barred, set) and every rival: List<Bool> {

@@ -3,11 +3,10 @@
 // This takes links that are in order of their items and lead to earlier ones. Others just give
 // shorter chains.
 
-import ./closure { Link }
-import ./flow { are_links }
+part of head_start
 
 // Returns the number of a link for each item that has any.
-pub fn find_chain_links(links: [Link], item_count: Size) -> List<Int?> {
+fn find_chain_links(links: [Link], item_count: Size) -> List<Int?> {
   proved require are_links(links, item_count)
   claim result.size == item_count and are_link_numbers(result, links.size)
 

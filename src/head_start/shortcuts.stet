@@ -5,19 +5,17 @@
 // whatever its requirements do, but it keeps the paths short. These are skew-binary jump pointers
 // (Myers, 1983): an item has at most one, and gets anywhere on its chain in O(log n) steps.
 
-import ./chains { find_chain_links }
-import ./closure { Link }
-import ./flow { are_links }
+part of head_start
 
 // Does the work of three links in a row. Shortcuts are numbered on from the last link, and may be
 // parts of later ones.
-pub data Shortcut { link: Link, parts: [Int; 3] }
+data Shortcut { link: Link, parts: [Int; 3] }
 
 // An item's longest way along its chain: by the link or shortcut `number`, which leads to the item
 // `to`, and stands for 2^height - 1 links.
 data Jump { number: Int, to: Int, height: Int }
 
-pub fn find_shortcuts(links: [Link], item_count: Size) -> List<Shortcut> {
+fn find_shortcuts(links: [Link], item_count: Size) -> List<Shortcut> {
   proved require are_links(links, item_count)
   claim are_shortcuts(result, links.size)
 
@@ -47,7 +45,7 @@ pub fn find_shortcuts(links: [Link], item_count: Size) -> List<Shortcut> {
 
 // Given the flow along each link and then each shortcut, returns the same flow by the links alone.
 // An amount that's too large for a u32 is cut short, which only makes it a poorer head start.
-pub fn fold_into_links(take amounts: List<u32>, shortcuts: [Shortcut]) -> List<u32> {
+fn fold_into_links(take amounts: List<u32>, shortcuts: [Shortcut]) -> List<u32> {
   proved require shortcuts.size <= amounts.size,
     are_shortcuts(shortcuts, amounts.size - shortcuts.size)
   claim result.size == old amounts.size - shortcuts.size
