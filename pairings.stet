@@ -174,7 +174,7 @@ pub fn Market.audit(self, pairs: [Pair]) -> Audit fails NotAPairing {
   claim if fails NotAPairing(bad) { audit.is_pairing_fault(bad, @lattice.rankings, pairs) }
   claim never panics
 
-  audit.audit(@lattice.rankings, pairs)
+  audit.audit_one_to_one(@lattice.rankings, pairs)
 }
 
 // The rest is for claims. src/stability.stet defines stability.

@@ -1,4 +1,9 @@
 // Judges a pairing that a caller proposes.
+//
+// Both kinds of market read and judge the pairs by the same code. They differ only in how they
+// refuse a pair whose mentor is already full. To a `Market`, that mentor is repeated, which it says
+// whoever the learner is. A `CapacityMarket` first refuses a learner who is unknown or repeated,
+// and otherwise says that the mentor is over capacity.
 
 import ./choices { place, would_rather }
 import ./loads { loads_after_a_change }
@@ -41,13 +46,19 @@ pub OverCapacity is Shown {
   fn text(self) -> Text { "mentor {@mentor} is over their capacity of {@capacity}" }
 }
 
-pub fn audit(rankings: Rankings, pairs: [Pair]) -> Audit fails NotAPairing {
+// Says that a pair's mentor had no seat left, and what else is wrong with that pair, if anything.
+data FullMentor { mentor: Int, bad_learner: NotAPairing? }
+
+pub fn audit_one_to_one(rankings: Rankings, pairs: [Pair]) -> Audit fails NotAPairing {
   proved require rankings.is_one_to_one()
   claim succeeds == is_pairing(rankings, pairs)
   claim if fails NotAPairing(bad) { is_pairing_fault(bad, rankings, pairs) }
   claim if succeeds { is_verdict_on(rankings, pairs, result) }
 
-  judge(rankings, proof_only(pairs), read_one_to_one(rankings, pairs))
+  proof one_seat_means_one_pair(rankings, pairs)
+  judge(rankings, pairs) catch FullMentor(full) {
+    fail NotAPairing { side: :mentors, person: full.mentor, reason: :repeated }
+  }
 }
 
 pub fn audit_with_capacities(rankings: Rankings, pairs: [Pair]) -> Audit
@@ -57,14 +68,19 @@ pub fn audit_with_capacities(rankings: Rankings, pairs: [Pair]) -> Audit
   claim if fails OverCapacity(bad) { is_over_capacity(bad, rankings, pairs) }
   claim if succeeds { is_verdict_on(rankings, pairs, result) }
 
-  judge(rankings, proof_only(pairs), read_with_capacities(rankings, pairs))
+  judge(rankings, pairs) catch FullMentor(full) {
+    if full.bad_learner is some(bad) { fail bad }
+    fail OverCapacity { mentor: full.mentor, capacity: rankings.capacities[full.mentor] }
+  }
 }
 
-fn judge(rankings: Rankings, pairs: ProofOnly<List<Pair>>, take mentor_of: List<Int?>) -> Audit {
-  proved require stands_for(rankings, mentor_of, pairs)
-  claim is_verdict_on(rankings, pairs, result)
+fn judge(rankings: Rankings, pairs: [Pair]) -> Audit fails NotAPairing | FullMentor {
+  claim succeeds == is_within_capacities(rankings, pairs)
+  claim if fails NotAPairing(bad) { is_shared_pairing_fault(bad, rankings, pairs) }
+  claim if fails FullMentor(full) { full.is_fault_in(rankings, pairs) }
+  claim if succeeds { is_verdict_on(rankings, pairs, result) }
 
-  pairing = Pairing.new(rankings, mentor_of)
+  pairing = Pairing.new(rankings, read_pairs(rankings, pairs))
   unranked = find_unranked(rankings, pairing)
   blocking = find_blocking(rankings, pairing)
   proof places_show_stability(rankings, pairing)
@@ -78,13 +94,149 @@ fn judge(rankings: Rankings, pairs: ProofOnly<List<Pair>>, take mentor_of: List<
   :unstable(Objections { unranked, blocking })
 }
 
-// Whether the pairs name only people who exist, and none of them twice.
+// Returns each learner's mentor.
+fn read_pairs(rankings: Rankings, pairs: [Pair]) -> List<Int?> fails NotAPairing | FullMentor {
+  claim succeeds == is_within_capacities(rankings, pairs)
+  claim if fails NotAPairing(bad) { is_shared_pairing_fault(bad, rankings, pairs) }
+  claim if fails FullMentor(full) { full.is_fault_in(rankings, pairs) }
+  claim if succeeds { stands_for(rankings, result, pairs) }
+
+  var room = copy rankings.capacities
+  var mentor_of = List<Int?>.filled(rankings.learners.size, none)
+
+  for at, pair in pairs {
+    invariant every done in 0..at {
+      0 <= pairs[done].mentor < room.size
+        and holds(mentor_of, pairs[done].mentor, pairs[done].learner)
+    }
+
+    invariant every learner, partner in mentor_of {
+      if partner is some(mentor) { pairs[..at].has(Pair { mentor, learner }) }
+    }
+
+    invariant every mentor, left in room {
+      left >= 0
+        and left + load(mentor_of, mentor) == rankings.capacities[mentor]
+        and load(mentor_of, mentor) == times_named(pairs[..at], mentor)
+    }
+
+    Pair { mentor, learner } = pair
+    if not 0 <= mentor < room.size {
+      fail NotAPairing { side: :mentors, person: mentor, reason: :unknown }
+    }
+
+    bad_learner = learner_fault(mentor_of, learner)
+    if room[mentor] == 0 { fail FullMentor { mentor, bad_learner } }
+    if bad_learner is some(bad) { fail bad }
+
+    room[mentor] -= 1
+    spec before = mentor_of
+    mentor_of[learner] = mentor
+    proof loads_after_a_change(before, mentor_of, learner)
+  }
+
+  mentor_of
+}
+
+fn learner_fault(mentor_of: [Int?], learner: Int) -> NotAPairing? {
+  match mentor_of.get(learner) {
+    none => NotAPairing { side: :learners, person: learner, reason: :unknown }
+    some(some(_)) => NotAPairing { side: :learners, person: learner, reason: :repeated }
+    some(none) => none
+  }
+}
+
+fn find_unranked(rankings: Rankings, pairing: Pairing) -> List<Pair> {
+  proved require pairing.is_ranked_by(rankings)
+  claim every pair: Pair {
+    result.has(pair)
+      == (pairing.has(pair) and not rank_each_other(rankings, pair.mentor, pair.learner))
+  }
+
+  claim are_by_number(result)
+
+  var unranked = List<Pair>()
+
+  for learner, partner in pairing.mentor_of {
+    invariant every j in 0..unranked.size {
+      every i in 0..j { unranked[i].learner < unranked[j].learner }
+    }
+
+    invariant every pair: Pair {
+      unranked.has(pair)
+        == (pair.learner < learner
+          and pairing.has(pair)
+          and not rank_each_other(rankings, pair.mentor, pair.learner))
+    }
+
+    mentor = partner else continue
+    if pairing.ranks_received[learner] == 0
+        or pairing.learner_places[learner] == rankings.learners[learner].size {
+      unranked.push(Pair { mentor, learner })
+    }
+  }
+
+  unranked.sort_by(pair => (pair.mentor, pair.learner))
+  unranked
+}
+
+fn find_blocking(rankings: Rankings, pairing: Pairing) -> List<Pair> {
+  proved require pairing.is_ranked_by(rankings)
+  claim every pair: Pair {
+    result.has(pair) == is_blocking(rankings, pairing, pair.mentor, pair.learner)
+  }
+
+  claim are_by_ranking(rankings, result)
+
+  var blocking = List<Pair>()
+  for mentor, ranking in rankings.mentors {
+    standings = rankings.mentor_standings[mentor]
+    for at in 0..pairing.cutoffs[mentor] {
+      invariant are_by_ranking(rankings, blocking)
+      invariant every pair: Pair {
+        blocking.has(pair)
+          == (is_blocking(rankings, pairing, pair.mentor, pair.learner)
+            and (pair.mentor < mentor
+              or pair.mentor == mentor and place(ranking, pair.learner) < at))
+      }
+
+      learner = ranking[at]
+      if standings[at] < pairing.learner_places[learner] { blocking.push(Pair { mentor, learner }) }
+    }
+  }
+
+  blocking
+}
+
+// The rest is for claims.
+
+// Whether the pairs name only people who exist, no learner twice, and no mentor too often.
+pub spec fn is_within_capacities(rankings: Rankings, pairs: [Pair]) -> Bool {
+  pairs.all_distinct(pair => pair.learner)
+    and (every mentor, capacity in rankings.capacities { times_named(pairs, mentor) <= capacity })
+    and every pair in pairs {
+      0 <= pair.mentor < rankings.mentors.size and 0 <= pair.learner < rankings.learners.size
+    }
+}
+
+// The same, where every capacity is 1.
 pub spec fn is_pairing(rankings: Rankings, pairs: [Pair]) -> Bool {
   pairs.all_distinct(pair => pair.mentor)
     and pairs.all_distinct(pair => pair.learner)
     and every pair in pairs {
       0 <= pair.mentor < rankings.mentors.size and 0 <= pair.learner < rankings.learners.size
     }
+}
+
+proof fn one_seat_means_one_pair(rankings: Rankings, pairs: [Pair]) {
+  require rankings.is_one_to_one()
+  claim is_pairing(rankings, pairs) == is_within_capacities(rankings, pairs)
+
+  prove every j in 0..pairs.size {
+    every i in 0..j {
+      if pairs[i].mentor == pairs[j].mentor { times_named(pairs, pairs[j].mentor) > 1 }
+    }
+  }
 }
 
 pub spec fn is_pairing_fault(bad: NotAPairing, rankings: Rankings, pairs: [Pair]) -> Bool {
@@ -96,15 +248,6 @@ pub spec fn is_pairing_fault(bad: NotAPairing, rankings: Rankings, pairs: [Pair]
   }
 }
 
-// Whether the pairs name only people who exist, no learner twice, and no mentor too often.
-pub spec fn is_within_capacities(rankings: Rankings, pairs: [Pair]) -> Bool {
-  pairs.all_distinct(pair => pair.learner)
-    and (every mentor, capacity in rankings.capacities { times_named(pairs, mentor) <= capacity })
-    and every pair in pairs {
-      0 <= pair.mentor < rankings.mentors.size and 0 <= pair.learner < rankings.learners.size
-    }
-}
-
 // Where mentors can be shared, it's no fault that one is in several pairs.
 pub spec fn is_shared_pairing_fault(bad: NotAPairing, rankings: Rankings, pairs: [Pair]) -> Bool {
   is_pairing_fault(bad, rankings, pairs) and (bad.side is :learners or bad.reason is :unknown)
@@ -113,6 +256,12 @@ pub spec fn is_shared_pairing_fault(bad: NotAPairing, rankings: Rankings, pairs:
 pub spec fn is_over_capacity(bad: OverCapacity, rankings: Rankings, pairs: [Pair]) -> Bool {
   rankings.capacities.get(bad.mentor) == bad.capacity
     and times_named(pairs, bad.mentor) > bad.capacity
+}
+
+spec fn FullMentor.is_fault_in(self, rankings: Rankings, pairs: [Pair]) -> Bool {
+  0 <= @mentor < rankings.capacities.size
+    and times_named(pairs, @mentor) > rankings.capacities[@mentor]
+    and if @bad_learner is some(bad) { is_shared_pairing_fault(bad, rankings, pairs) } else { true }
 }
 
 spec fn times_named(pairs: [Pair], mentor: Int) -> Int {
@@ -234,155 +383,4 @@ proof fn pairs_decide(rankings: Rankings, mentor_of: [Int?], pairs: [Pair]) {
   prove every learner, partner in mentor_of {
     if partner is some(mentor) { pairs.has(Pair { mentor, learner }) }
   }
-}
-
-fn read_one_to_one(rankings: Rankings, pairs: [Pair]) -> List<Int?> {
-  proved require rankings.is_one_to_one()
-  claim succeeds == is_pairing(rankings, pairs)
-  claim if fails NotAPairing(bad) { is_pairing_fault(bad, rankings, pairs) }
-  claim if succeeds { stands_for(rankings, result, pairs) }
-
-  var learner_of = List<Int?>.filled(rankings.mentors.size, none)
-  var mentor_of = List<Int?>.filled(rankings.learners.size, none)
-
-  for at, pair in pairs {
-    invariant is_pairing(rankings, pairs[..at])
-    invariant every mentor, partner in learner_of {
-      load(mentor_of, mentor) == Int(partner is not none)
-    }
-
-    invariant every done in 0..at {
-      learner_of[pairs[done].mentor] == pairs[done].learner
-        and mentor_of[pairs[done].learner] == pairs[done].mentor
-    }
-
-    invariant every mentor, partner in learner_of {
-      if partner is some(learner) { pairs[..at].has(Pair { mentor, learner }) }
-    }
-
-    invariant every learner, partner in mentor_of {
-      if partner is some(mentor) { pairs[..at].has(Pair { mentor, learner }) }
-    }
-
-    check_free(:mentors, learner_of, pair.mentor)
-    check_free(:learners, mentor_of, pair.learner)
-    learner_of[pair.mentor] = pair.learner
-    spec before = mentor_of
-    mentor_of[pair.learner] = pair.mentor
-    proof loads_after_a_change(before, mentor_of, pair.learner)
-  }
-
-  mentor_of
-}
-
-fn read_with_capacities(rankings: Rankings, pairs: [Pair]) -> List<Int?> {
-  claim succeeds == is_within_capacities(rankings, pairs)
-  claim if fails NotAPairing(bad) { is_shared_pairing_fault(bad, rankings, pairs) }
-  claim if fails OverCapacity(bad) { is_over_capacity(bad, rankings, pairs) }
-  claim if succeeds { stands_for(rankings, result, pairs) }
-
-  var room = copy rankings.capacities
-  var mentor_of = List<Int?>.filled(rankings.learners.size, none)
-
-  for at, pair in pairs {
-    invariant every done in 0..at {
-      0 <= pairs[done].mentor < room.size
-        and holds(mentor_of, pairs[done].mentor, pairs[done].learner)
-    }
-
-    invariant every learner, partner in mentor_of {
-      if partner is some(mentor) { pairs[..at].has(Pair { mentor, learner }) }
-    }
-
-    invariant every mentor, left in room {
-      left >= 0
-        and left + load(mentor_of, mentor) == rankings.capacities[mentor]
-        and load(mentor_of, mentor) == times_named(pairs[..at], mentor)
-    }
-
-    Pair { mentor, learner } = pair
-    check_known(:mentors, room.size, mentor)
-    check_free(:learners, mentor_of, learner)
-    if room[mentor] == 0 {
-      fail OverCapacity { mentor, capacity: rankings.capacities[mentor] }
-    }
-
-    room[mentor] -= 1
-    spec before = mentor_of
-    mentor_of[learner] = mentor
-    proof loads_after_a_change(before, mentor_of, learner)
-  }
-
-  mentor_of
-}
-
-fn check_known(side: Side, count: Size, person: Int) {
-  if not 0 <= person < count { fail NotAPairing { side, person, reason: :unknown } }
-}
-
-fn check_free(side: Side, partners: [Int?], person: Int) {
-  check_known(side, partners.size, person)
-  if partners[person] is not none { fail NotAPairing { side, person, reason: :repeated } }
-}
-
-fn find_unranked(rankings: Rankings, pairing: Pairing) -> List<Pair> {
-  proved require pairing.is_ranked_by(rankings)
-  claim every pair: Pair {
-    result.has(pair)
-      == (pairing.has(pair) and not rank_each_other(rankings, pair.mentor, pair.learner))
-  }
-
-  claim are_by_number(result)
-
-  var unranked = List<Pair>()
-
-  for learner, partner in pairing.mentor_of {
-    invariant every j in 0..unranked.size {
-      every i in 0..j { unranked[i].learner < unranked[j].learner }
-    }
-
-    invariant every pair: Pair {
-      unranked.has(pair)
-        == (pair.learner < learner
-          and pairing.has(pair)
-          and not rank_each_other(rankings, pair.mentor, pair.learner))
-    }
-
-    mentor = partner else continue
-    if pairing.ranks_received[learner] == 0
-        or pairing.learner_places[learner] == rankings.learners[learner].size {
-      unranked.push(Pair { mentor, learner })
-    }
-  }
-
-  unranked.sort_by(pair => (pair.mentor, pair.learner))
-  unranked
-}
-
-fn find_blocking(rankings: Rankings, pairing: Pairing) -> List<Pair> {
-  proved require pairing.is_ranked_by(rankings)
-  claim every pair: Pair {
-    result.has(pair) == is_blocking(rankings, pairing, pair.mentor, pair.learner)
-  }
-
-  claim are_by_ranking(rankings, result)
-
-  var blocking = List<Pair>()
-  for mentor, ranking in rankings.mentors {
-    standings = rankings.mentor_standings[mentor]
-    for at in 0..pairing.cutoffs[mentor] {
-      invariant are_by_ranking(rankings, blocking)
-      invariant every pair: Pair {
-        blocking.has(pair)
-          == (is_blocking(rankings, pairing, pair.mentor, pair.learner)
-            and (pair.mentor < mentor
-              or pair.mentor == mentor and place(ranking, pair.learner) < at))
-      }
-
-      learner = ranking[at]
-      if standings[at] < pairing.learner_places[learner] { blocking.push(Pair { mentor, learner }) }
-    }
-  }
-
-  blocking
 }
