@@ -103,6 +103,8 @@ inline fn best_after(
   ranking = rankings.mentors[move.mentor]
   prove best is some(learner) and ranks_received.get(learner) == place(ranking, best) + 1
 
+  // The search would give the same answer, but would read every choice that the mentor passes over,
+  // at each step of a listing. README.md promises that a `Market`'s steps don't.
   proof load_of_one(mentor_of, move.mentor, way.given_up(rankings, move))
   if rankings.capacities[move.mentor] == 1 { return ranking[way.won(move)] }
 
