@@ -125,9 +125,11 @@ fn read_pairs(rankings: Rankings, pairs: [Pair]) -> List<Int?> fails NotAPairing
       fail NotAPairing { side: :mentors, person: mentor, reason: :unknown }
     }
 
-    bad_learner = learner_fault(mentor_of, learner)
-    if room[mentor] == 0 { fail FullMentor { mentor, bad_learner } }
-    if bad_learner is some(bad) { fail bad }
+    if room[mentor] == 0 {
+      fail FullMentor { mentor, bad_learner: learner_fault(mentor_of, learner) }
+    }
+
+    if learner_fault(mentor_of, learner) is some(bad) { fail bad }
 
     room[mentor] -= 1
     spec before = mentor_of
