@@ -2,7 +2,6 @@
 
 import ./capacities { own_bound }
 import ./choices { max_choices, place }
-import ./flow { share }
 import ./rankings { Rankings }
 import ./seating { are_known, fits, holds, load, rank_received, sum_of_ranks_received }
 import ./sums { count_of_subset, one_term }
