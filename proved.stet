@@ -20,7 +20,7 @@ import ./src/order { made_means_ready, rotations_decide }
 import ./src/pairing { Pair, Pairing }
 import ./src/rankings { Rankings, Side }
 import ./src/route { last_has_made, route_ends }
-import ./src/stability { is_blocking, is_stable_in, one_seat_each }
+import ./src/stability { is_blocking, is_stable_in }
 
 // This is README.md's way to compare pairings, which may come from any two markets.
 pub proof fn sets_of_pairs_show_whether_anyone_moved(a: Pairing, b: Pairing) {

@@ -133,7 +133,4 @@ pub proof fn a_ready_rotation_leaves_each_mentors_only_learner(
   }
 
   a_ready_rotation_starts_from_the_partners_it_names(:plain(market), numbers, next)
-  if market.after_rotations(numbers) returns reached {
-    one_seat_each(market.lattice.rankings, reached)
-  }
 }

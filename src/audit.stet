@@ -353,7 +353,6 @@ pub proof fn objections_show_a_harm(rankings: Rankings, pairs: [Pair], objection
   prove if objections.unranked.size > 0 { objections.unranked.has(objections.unranked[0]) }
 
   first = objections.blocking[0]
-  prove objections.blocking.has(first)
   blocking_in_pairs(rankings, pairs, first.mentor, first.learner)
 }
 
