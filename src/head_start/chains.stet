@@ -43,6 +43,9 @@ fn separate_chains(edit picked: List<Int?>, links: [Link]) {
   turns.sort_by_int(turn => turn.0)
   var lengths = List.filled(picked.size, 0), is_continued = List.filled(picked.size, false)
   for (_, number) in turns {
+    // A caller's release doesn't find this by itself, and needs it to rule out a panic.
+    invariant are_link_numbers(picked, links.size)
+
     link = links[number]
     if is_continued[link.required] or lengths[link.required] < lengths[link.item] { continue }
     if lengths[link.item] > 0 and picked[link.item] is some(former) {
